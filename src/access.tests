@@ -1,6 +1,7 @@
 import server/access_test { Customer }
 import server/scenarios
 import ./account { joined }
+import ./helpers { admitted, asking, founder }
 import ./main { play }
 
 // This fails if one family can see or change what's another's. It finds each export by itself.
@@ -9,12 +10,19 @@ test "each route keeps families apart" with scenarios {
   access_test.run(play, set_up_family, [
     :shared("/_calls/account/join"),
     :shared("/_calls/reset/*"),
+    :shared_input("/_calls/joining/invitation", "code"),
+    :shared_input("/_calls/joining/ask", "code"),
   ])
 }
 
 // This is called for each of two families, on one server.
 fn set_up_family(name: Str) -> Customer {
-  (organizer, signed_out) = (joined(name), joined("old-{name}"))
+  (organizer, signed_out) = (founder(name), joined("old-{name}"))
   expect signed_out.post("/_calls/sign_out", "").status() == 204
-  Customer { people: [organizer], refused: [(signed_out, "/_calls/account/my_name")] }
+  sibling = admitted(organizer, "far-{name}", :far)
+  (newcomer, _) = asking(organizer, "new-{name}")
+  Customer {
+    people: [organizer, sibling, newcomer],
+    refused: [(signed_out, "/_calls/account/my_name")],
+  }
 }

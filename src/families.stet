@@ -1,7 +1,49 @@
-// Starting a family.
+// Starting a family, and who is in it.
 import server/backend { Tx, User }
-import ./state { Family, State, UserName }
+import ./access
+import ./account
+import ./joining
+import ./state { Family, Sibling, State, UserName }
 
-export mutation start(user: User, edit db: State, edit tx: Tx, father: UserName) {
-  db.families.insert(tx.new_id(), Family { father, organizer_id: user.id })
+pub type Lives = state.Lives
+
+pub data Relative { key id: Text, name: Text, lives: Lives, is_organizer: Bool, is_me: Bool }
+pub data Applicant { key id: Text, name: Text, email: Text }
+
+// Only the organizer gets `invitation` and `waiting`.
+pub data Roster {
+  father: UserName,
+  may_organize: Bool,
+  siblings: List<Relative>,
+  waiting: List<Applicant>,
+  invitation: Text?,
+}
+
+export query roster(user: User, db: State) -> Roster {
+  viewer = access.viewer_for(db, user)
+  family = access.family(db, viewer)
+  Roster {
+    father: family.father,
+    may_organize: viewer.is_organizer,
+    siblings: access.siblings(db, viewer).map(((id, sibling)) => Relative {
+      id,
+      name: account.name_of(db, id),
+      lives: sibling.lives,
+      is_organizer: id == family.organizer_id,
+      is_me: id == viewer.id,
+    }),
+    waiting: access.newcomers(db, viewer).map(((id, newcomer)) => {
+      Applicant { id, name: account.name_of(db, id), email: newcomer.email }
+    }),
+    invitation: if viewer.is_organizer { family.invitation } else { none },
+  }
+}
+
+export mutation start(user: User, edit db: State, edit tx: Tx, father: UserName, lives: Lives) {
+  joining.check_has_no_family(db, user)
+  family_id = tx.new_id()
+  if db.families.has(family_id) { panic("a new id is never in use") }
+  db.families.insert(family_id, Family { father, organizer_id: user.id, invitation: tx.new_id() })
+  db.siblings.insert(user.id, Sibling { family_id, lives, joined: tx.now })
+  db.newcomers.remove(user.id)
 }

@@ -3,17 +3,45 @@
 import server/members
 import server/saved_state
 import server/store
+import ./rules
 
 // A form shows the message that follows each `where`.
 pub type UserName = Text
   where not it.is_blank() and it.char_count() <= 40, "Enter a name of up to 40 characters."
 
-// `father` is what the siblings call him.
-pub data Family { father: UserName, organizer_id: Text }
+// `father` is what the siblings call him, and `invitation` is the code in the link to join them.
+pub data Family { father: UserName, organizer_id: Text, invitation: Text }
+pub data FamilyIndexes { invitation: store.Index<Text> }
+
+pub FamilyIndexes is store.Indexes<Text, Family> {
+  fn add_keys(edit self, _id: Text, family: Family) { @invitation.add_unique(family.invitation) }
+}
+
+pub type Lives = nearby | far
+
+pub data Sibling { family_id: Text, lives: Lives, joined: Moment }
+pub data SiblingIndexes { family: store.Index<Text> }
+
+pub SiblingIndexes is store.Indexes<Text, Sibling> {
+  fn add_keys(edit self, _id: Text, sibling: Sibling) { @family.add(sibling.family_id) }
+}
+
+// Someone who is waiting to be let in. Anyone can take any name, so the organizer also gets their
+// confirmed address.
+pub data Newcomer { family_id: Text, email: Text }
+pub data NewcomerIndexes { family: store.Index<Text> }
+
+pub NewcomerIndexes is store.Indexes<Text, Newcomer> {
+  fn add_keys(edit self, _id: Text, newcomer: Newcomer) { @family.add(newcomer.family_id) }
+}
 
 pub type State {
-  pub names: store.Table<Text, UserName> = store.Table(),   // by user id
-  pub families: store.Table<Text, Family> = store.Table(),  // by id
+  // These three are by user id.
+  pub names: store.Table<Text, UserName> = store.Table(),
+  pub siblings: store.Table<Text, Sibling, store.InMemory, SiblingIndexes> = store.Table(),
+  pub newcomers: store.Table<Text, Newcomer, store.InMemory, NewcomerIndexes> = store.Table(),
+
+  pub families: store.Table<Text, Family, store.InMemory, FamilyIndexes> = store.Table(),
 }
 
 pub State is store.Tables
@@ -33,16 +61,46 @@ pub State is saved_state.Stored {
   // nothing is saved. A `proved require` has `stet prove` show that no mutation breaks that rule.
   fn rules(before: State, after: State, edit tx: saved_state.Tx) {
     // A new table won't compile until it's listed here.
-    State { names, families } = after
+    State { names, siblings, newcomers, families } = after
+    user = tx.user_id
 
-    only_own_name = names.all_changes(before.names, (id, _, _) => id == tx.user_id)
+    only_own_name = names.all_changes(before.names, (id, _, _) => id == user)
     tx.guard_rule("nobody sets someone else's name", only_own_name)
 
-    only_organizer = families.all_changes(before.families, (_, old_family, new_family) => {
-      (old_family?.organizer_id else new_family?.organizer_id else "") == tx.user_id
+    by_organizer = families.all_changes(before.families, (_, was, now) => {
+      (was?.organizer_id else now?.organizer_id else "") == user
     })
 
-    kept_families = tx.keeps_rule("only its organizer changes a family", only_organizer)
+    kept_families = tx.keeps_rule("only its organizer changes a family", by_organizer)
     proved require kept_families
+
+    asks_for_self =
+      newcomers.all_changes(before.newcomers, (id, _, now) => now is none or id == user)
+    kept_asking = tx.keeps_rule("nobody asks to join for someone else", asks_for_self)
+    proved require kept_asking
+
+    places_recorded = siblings.all_changes(before.siblings, (id, was, now) => {
+      rules.may_change_sibling(before, user, id, was, now)
+    })
+
+    kept_siblings =
+      tx.keeps_rule("only the organizer says who is in, and who lives nearby", places_recorded)
+    proved require kept_siblings
+  }
+
+  // These are true of all the rows, so a release also tests them on the ones that it starts with.
+  fn invariants(before: State, after: State, edit checks: saved_state.Checks) {
+    has_organizer = after.families.all_changes(before.families, (id, _, _) => {
+      rules.has_its_organizer(after, id)
+    })
+
+    keeps_organizer = after.siblings.all_old_rows(before.siblings, sibling => {
+      rules.has_its_organizer(after, sibling.family_id)
+    })
+
+    checks.guard_rule(
+      "a family's organizer is one of its siblings",
+      has_organizer and keeps_organizer,
+    )
   }
 }

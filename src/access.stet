@@ -1,0 +1,65 @@
+// Who may see and do what. Queries and mutations get their rows from these functions, and don't
+// test the user themselves.
+import calls
+import server/backend { User }
+import ./state { Family, Newcomer, Sibling, State }
+
+// A caller who is one of a family's siblings. Only this module can make one, so an export can't
+// skip the check, or ask as someone else.
+pub check Viewer {
+  pub readonly id: Text,
+  pub readonly family_id: Text,
+  pub readonly is_organizer: Bool,
+}
+
+pub fn viewer_for(db: State, user: User) -> Viewer {
+  claim if succeeds { db.siblings.row(user.id)?.family_id == result.family_id }
+
+  sibling = db.siblings.get(user.id)
+    else fail calls.forbidden("You aren't in a family yet.").with_code("no_family")
+  is_organizer = saved_family(db, sibling.family_id).organizer_id == user.id
+  Viewer { id: user.id, family_id: sibling.family_id, is_organizer }
+}
+
+pub fn organizer_for(db: State, user: User) -> Viewer {
+  viewer = viewer_for(db, user)
+  if not viewer.is_organizer { fail calls.forbidden("Only the organizer can do that.") }
+  viewer
+}
+
+fn saved_family(db: State, id: Str) -> Family {
+  db.families.get(id) else panic("a family is only removed with its last sibling")
+}
+
+// ## People
+
+pub fn family(db: State, viewer: Viewer) -> Family { saved_family(db, viewer.family_id) }
+
+// The viewer's family with their ids, in the order that they joined.
+pub fn siblings(db: State, viewer: Viewer) -> List<(Text, Sibling)> {
+  in_family = db.siblings.all_with_key(it => it.family, viewer.family_id).to_list()
+  in_family.sorted_by(((_, sibling)) => sibling.joined)
+}
+
+// Only the organizer sees who is waiting.
+pub fn newcomers(db: State, viewer: Viewer) -> List<(Text, Newcomer)> {
+  if not viewer.is_organizer { return [] }
+  db.newcomers.all_with_key(it => it.family, viewer.family_id).to_list()
+}
+
+pub fn check_is_waiting(db: State, viewer: Viewer, id: Str) {
+  if db.newcomers.get(id)?.family_id != viewer.family_id {
+    fail calls.not_found("They're no longer waiting to be let in.")
+  }
+}
+
+// Whoever has the link may ask to join. Returns the family and its id.
+pub fn inviting_family(db: State, invitation: Str) -> (Text, Family) {
+  db.families.find(it => it.invitation, invitation)
+    else fail calls.not_found("That link no longer works. Ask your sibling for a new one.")
+}
+
+// The family that the user has asked to join, if any.
+pub fn awaited_family(db: State, user: User) -> Family? {
+  db.families.get((try db.newcomers.get(user.id)).family_id)
+}

@@ -1,0 +1,44 @@
+// What the scenes share.
+import calls { ExportCall }
+import server/scenarios { TestClient, wait }
+import ./account { joined }
+import ./families
+import ./joining
+import ./state { Lives }
+
+// Maya organizes and lives nearby. Noor and then Theo have joined from far away.
+pub fn three_siblings() -> (TestClient, TestClient, TestClient) {
+  maya = founder("Maya")
+  (copy maya, admitted(maya, "Noor", :far), admitted(maya, "Theo", :far))
+}
+
+pub fn founder(name: Str, lives: Lives = :nearby) -> TestClient {
+  organizer = joined(name)
+  organizer.send(Server.families.start("Dad", lives))
+  organizer
+}
+
+pub fn invitation_code(organizer: TestClient) -> Text {
+  organizer.send(Server.families.roster()).invitation else panic("the organizer has the link")
+}
+
+// Returns someone who has asked to join, and their id.
+pub fn asking(organizer: TestClient, name: Str) -> (TestClient, Text) {
+  newcomer = joined(name)
+  newcomer.send(Server.joining.ask(invitation_code(organizer)))
+  waiting = organizer.send(Server.families.roster()).waiting
+  (newcomer, copy (waiting.first_where(it => it.name == name) else panic("not waiting")).id)
+}
+
+pub fn admitted(organizer: TestClient, name: Str, lives: Lives) -> TestClient {
+  (newcomer, id) = asking(organizer, name)
+  wait(1s)  // So that the order of joining is never a tie.
+  organizer.send(Server.joining.let_in(id, lives))
+  newcomer
+}
+
+// Returns what the caller is told, or "" if the call works.
+pub fn refusal<T: Owned>(caller: TestClient, call: ExportCall<T>) -> Text {
+  _ = caller.send(call) catch error { return error.message }
+  ""
+}
