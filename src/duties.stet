@@ -1,0 +1,74 @@
+// How a step becomes someone's duty, and stops being one. Each function takes the step's position.
+import calls
+import ./need { Completion, Need, Note, Step }
+import ./sharing { Minutes }
+
+pub fn accept(edit need: Need, at: Size, sibling: Str) {
+  require at < need.steps.size
+  claim succeeds == ((old need).steps[at].progress is :open(_))
+  claim if succeeds { need.steps[at].progress == :accepted(sibling) }
+
+  check_is_open(need.steps[at])
+  need.steps[at].progress = :accepted(sibling)
+}
+
+pub fn pass(edit need: Need, at: Size, sibling: Str) {
+  require at < need.steps.size
+
+  check_is_open(need.steps[at])
+  if edit need.steps[at].progress is :open(passed_by) and not passed_by.has(sibling) {
+    passed_by.push(sibling)
+  }
+}
+
+pub fn check_is_open(step: Step) {
+  if step.progress is not :open(_) { fail calls.invalid("That step has already been accepted.") }
+}
+
+// This counts as its holder passing on it, or it would often be suggested straight back to them.
+pub fn release(edit need: Need, at: Size) {
+  require at < need.steps.size
+
+  holder = accepted_by(need.steps[at])
+  need.steps[at].progress = :open([holder])
+}
+
+fn accepted_by(step: Step) -> Text {
+  match step.progress {
+    :open(_) => fail calls.invalid("Nobody has accepted that step.")
+    :accepted(by) => by
+    :done(_) => fail calls.invalid("That step is already done.")
+  }
+}
+
+// `minutes` is how long it really took, which replaces the estimate.
+pub fn finish(edit need: Need, at: Size, completion: Completion, minutes: Minutes) {
+  require at < need.steps.size
+  claim succeeds
+    == ((old need).steps[at].progress == :accepted(completion.by) and (old need).can_begin(at))
+
+  if accepted_by(need.steps[at]) != completion.by {
+    fail calls.forbidden("Only the sibling who accepted a step can finish it.")
+  }
+
+  if not need.can_begin(at) { fail calls.invalid("An earlier step has to be done first.") }
+  need.steps[at].task.minutes = minutes
+  need.steps[at].progress = :done(completion)
+}
+
+// For a step that was marked as done too soon. It's that sibling's duty again.
+pub fn reopen(edit need: Need, at: Size, sibling: Str) {
+  require at < need.steps.size
+
+  if reopening_refusal(need, at, sibling) is some(reason) { fail calls.invalid(reason) }
+  need.steps[at].progress = :accepted(sibling)
+}
+
+pub fn reopening_refusal(need: Need, at: Size, sibling: Str) -> Str? {
+  require at < need.steps.size
+
+  :done(completion) = need.steps[at].progress else return "That step isn't done yet."
+  if completion.by != sibling { return "Only the sibling who did a step can reopen it." }
+  if need.steps.get(at + 1)?.is_done() == true { return "The next step has been done since." }
+  none
+}

@@ -1,0 +1,57 @@
+import ./need { Progress, Task, is_done_in_order }
+
+pub fn done_by(by: Str) -> Progress { :done(Completion { by, at: Moment.epoch(), note: "" }) }
+
+// Its steps have the ids 0, 1 and so on.
+pub fn need_with(progress: [Progress]) -> Need {
+  steps = List.filled_by(progress.size, id => Step {
+    task: Task { id, title: "Call", minutes: 30, place: :anywhere },
+    progress: progress[id],
+  })
+
+  Need { title: "Furnace", notes: "", due: none, steps }
+}
+
+fn finish_as(edit need: Need, at: Size, by: Str) {
+  finish(edit need, at, Completion { by, at: Moment.epoch(), note: "" }, 50)
+}
+
+test "a step is accepted once" {
+  var need = need_with([:open([])])
+  accept(edit need, 0, "noor")
+  expect accept(edit need, 0, "theo") fails _
+  expect pass(edit need, 0, "theo") fails _
+  expect need.steps[0].holder() == "noor"
+}
+
+test "passing twice counts once, and so does handing a step back" {
+  var need = need_with([:open([]), :accepted("theo")])
+  for sibling in ["noor", "maya", "noor"] { pass(edit need, 0, sibling) }
+  release(edit need, 1)
+  expect need == need_with([:open(["noor", "maya"]), :open(["theo"])])
+}
+
+test "steps are finished in order, each by its holder" {
+  var need = need_with([:accepted("noor"), :accepted("maya"), :open([])])
+  expect finish_as(edit need, 1, "maya") fails e and e.message.contains("earlier step")
+  expect finish_as(edit need, 0, "maya") fails e and e.kind is :forbidden
+  finish_as(edit need, 0, "noor")
+  finish_as(edit need, 1, "maya")
+  expect finish_as(edit need, 2, "maya") fails e and e.message.contains("Nobody has accepted")
+  expect need.steps.map(step => step.task.minutes) == [50, 50, 30]
+  expect need.can_begin(2) and not need.is_finished()
+}
+
+test "only the latest finished step is reopened, and only by whoever did it" {
+  var need = need_with([done_by("noor"), done_by("maya")])
+  expect release(edit need, 1) fails e and e.message.contains("already done")
+  expect reopen(edit need, 0, "noor") fails e and e.message.contains("The next step")
+  expect reopen(edit need, 1, "noor") fails e and e.message.contains("Only the sibling")
+  reopen(edit need, 1, "maya")
+  expect need == need_with([done_by("noor"), :accepted("maya")])
+}
+
+test "a need can't hold a finished step after an unfinished one" {
+  expect is_done_in_order(need_with([done_by("noor"), :open([])]).steps)
+  expect not is_done_in_order(need_with([done_by("noor"), :open([])]).steps.reversed())
+}

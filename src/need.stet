@@ -1,0 +1,53 @@
+// Something that the father needs, as a list of steps that are done in order. Steps are accepted
+// and finished in duties.stet.
+import time
+import ./sharing { Minutes, Place }
+
+pub const max_steps = 20
+
+// A form shows the message that follows each `where`.
+pub type Title = Text
+  where not it.is_blank() and it.char_count() <= 100, "Describe it in up to 100 characters."
+
+pub type Note = Text where it.char_count() <= 2_000, "Keep it to 2,000 characters."
+
+// What a step asks of someone, and so what they agree to by accepting it. The page makes up `id`.
+pub data Task { key id: Int, title: Title, minutes: Minutes, place: Place }
+
+// The note is for whoever comes next.
+pub data Completion { by: Text, at: Moment, note: Note }
+
+pub type Progress = open(passed_by: List<Text>) | accepted(by: Text) | done(Completion)
+
+pub data Step { task: Task, progress: Progress = :open([]) }
+
+pub data Need { title: Title, notes: Note, due: time.Date?, steps: List<Step> }
+  where is_done_in_order(steps)
+
+// No step is done while an earlier one isn't.
+pub fn is_done_in_order(steps: [Step]) -> Bool {
+  every i in 1..steps.size { steps[i - 1].is_done() or not steps[i].is_done() }
+}
+
+pub fn Step.is_done(self) -> Bool { @progress is :done(_) }
+
+// Whoever has accepted the step, whether or not they've finished it.
+pub fn Step.holder(self) -> Text? {
+  match @progress {
+    :open(_) => none
+    :accepted(by) => by
+    :done(completion) => completion.by
+  }
+}
+
+pub fn Need.is_finished(self) -> Bool { @steps.all(step => step.is_done()) }
+
+// Whether the step at this position is the one that the rest are waiting for.
+pub fn Need.can_begin(self, at: Size) -> Bool {
+  claim result
+    == (at < @steps.size
+      and @steps[at].progress is not :done(_)
+      and every earlier in 0..at { @steps[earlier].progress is :done(_) })
+
+  @steps.find_where(step => not step.is_done()) == at
+}
