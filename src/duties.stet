@@ -1,6 +1,6 @@
 // How a step becomes someone's duty, and stops being one. Each function takes the step's position.
 import calls
-import ./need { Completion, Need, Note, Step }
+import ./need { Completion, Need, Step, Task }
 import ./sharing { Minutes }
 
 pub fn accept(edit need: Need, at: Size, sibling: Str) {
@@ -9,28 +9,33 @@ pub fn accept(edit need: Need, at: Size, sibling: Str) {
   claim if succeeds { need.steps[at].progress == :accepted(sibling) }
 
   check_is_open(need.steps[at])
-  need.steps[at].progress = :accepted(sibling)
+  need.set_progress(at, :accepted(sibling))
 }
 
 pub fn pass(edit need: Need, at: Size, sibling: Str) {
   require at < need.steps.size
 
-  check_is_open(need.steps[at])
-  if edit need.steps[at].progress is :open(passed_by) and not passed_by.has(sibling) {
-    passed_by.push(sibling)
-  }
+  passed_by = who_passed(need.steps[at])
+  if not passed_by.has(sibling) { need.set_progress(at, :open(passed_by + [Text(sibling)])) }
+}
+
+fn who_passed(step: Step) -> List<Text> {
+  :open(passed_by) = step.progress else fail already_accepted()
+  passed_by
 }
 
 pub fn check_is_open(step: Step) {
-  if step.progress is not :open(_) { fail calls.invalid("That step has already been accepted.") }
+  if step.progress is not :open(_) { fail already_accepted() }
 }
+
+fn already_accepted() -> calls.CallError { calls.invalid("That step has already been accepted.") }
 
 // This counts as its holder passing on it, or it would often be suggested straight back to them.
 pub fn release(edit need: Need, at: Size) {
   require at < need.steps.size
 
   holder = accepted_by(need.steps[at])
-  need.steps[at].progress = :open([holder])
+  need.set_progress(at, :open([holder]))
 }
 
 fn accepted_by(step: Step) -> Text {
@@ -52,8 +57,8 @@ pub fn finish(edit need: Need, at: Size, completion: Completion, minutes: Minute
   }
 
   if not need.can_begin(at) { fail calls.invalid("An earlier step has to be done first.") }
-  need.steps[at].task.minutes = minutes
-  need.steps[at].progress = :done(completion)
+  task = Task { ..need.steps[at].task, minutes }
+  need.set_step(at, Step { task, progress: :done(completion) })
 }
 
 // For a step that was marked as done too soon. It's that sibling's duty again.
@@ -61,7 +66,7 @@ pub fn reopen(edit need: Need, at: Size, sibling: Str) {
   require at < need.steps.size
 
   if reopening_refusal(need, at, sibling) is some(reason) { fail calls.invalid(reason) }
-  need.steps[at].progress = :accepted(sibling)
+  need.set_progress(at, :accepted(sibling))
 }
 
 pub fn reopening_refusal(need: Need, at: Size, sibling: Str) -> Str? {

@@ -1,4 +1,4 @@
-import ./need { Progress, Task, is_done_in_order }
+import ./need { Progress, is_done_in_order }
 
 pub fn done_by(by: Str) -> Progress { :done(Completion { by, at: Moment.epoch(), note: "" }) }
 

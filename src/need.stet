@@ -1,5 +1,5 @@
 // Something that the father needs, as a list of steps that are done in order. Steps are accepted
-// and finished in duties.stet.
+// and finished in duties.stet, and rewritten in planning.stet.
 import time
 import ./sharing { Minutes, Place }
 
@@ -21,7 +21,8 @@ pub type Progress = open(passed_by: List<Text>) | accepted(by: Text) | done(Comp
 
 pub data Step { task: Task, progress: Progress = :open([]) }
 
-pub data Need { title: Title, notes: Note, due: time.Date?, steps: List<Step> }
+// A need that was called off keeps only the steps that had been done.
+pub data Need { title: Title, notes: Note, due: time.Date?, steps: List<Step>, is_called_off: Bool = false }
   where is_done_in_order(steps)
 
 // No step is done while an earlier one isn't.
@@ -50,4 +51,17 @@ pub fn Need.can_begin(self, at: Size) -> Bool {
       and every earlier in 0..at { @steps[earlier].progress is :done(_) })
 
   @steps.find_where(step => not step.is_done()) == at
+}
+
+pub fn Need.set_step(edit self, at: Size, take step: Step) {
+  require at < @steps.size
+
+  // allow(slow-guard): the order is tested again, and a need has few steps.
+  @steps[at] = step
+}
+
+pub fn Need.set_progress(edit self, at: Size, take progress: Progress) {
+  require at < @steps.size
+
+  @set_step(at, Step { task: @steps[at].task, progress })
 }

@@ -1,0 +1,91 @@
+// Writing a need's steps, and rewriting them once people have taken some on.
+import calls
+import time
+import ./need { Need, Note, Step, Task, Title, is_done_in_order, max_steps }
+
+// The part of a need that its form edits.
+pub data Plan { title: Title, notes: Note, due: time.Date?, tasks: List<Task> }
+
+pub fn plan_of(need: Need) -> Plan {
+  tasks = need.steps.map(step => step.task)
+  Plan { title: need.title, notes: need.notes, due: need.due, tasks }
+}
+
+pub fn new_need(plan: Plan) -> Need {
+  claim if succeeds {
+    every step in result.steps { step.progress is :open(_) }
+  }
+
+  check_tasks(plan.tasks)
+  steps = plan.tasks.map(task => Step { task })
+  Need { title: plan.title, notes: plan.notes, due: plan.due, steps }
+}
+
+pub fn revised(need: Need, plan: Plan, editor: Str) -> Need {
+  claim if succeeds {
+    every step in need.steps {
+      if is_locked(step, editor) { result.steps.has(step) }
+    }
+  }
+
+  claim if succeeds {
+    every step in result.steps {
+      if is_locked(step, editor) { need.steps.has(step) }
+    }
+  }
+
+  check_tasks(plan.tasks)
+  steps = plan.tasks.map(task => carried_over(need, task, editor))
+  if need.steps.first_where(step => is_locked(step, editor) and not steps.has(step)) is some(lost) {
+    fail calls.invalid(why_locked(lost))
+  }
+
+  if not is_done_in_order(steps) {
+    fail calls.invalid("The steps that are done have to stay first.")
+  }
+
+  is_called_off = need.is_called_off and steps.size == need.steps.size
+  Need { title: plan.title, notes: plan.notes, due: plan.due, steps, is_called_off }
+}
+
+// Whether the editor has to leave this step's task as it is.
+pub fn is_locked(step: Step, editor: Str) -> Bool {
+  match step.progress {
+    :open(_) => false
+    :accepted(by) => by != editor
+    :done(_) => true
+  }
+}
+
+fn why_locked(step: Step) -> Text {
+  reason = if step.is_done() { "is done" } else { "has been accepted by someone else" }
+  "“{step.task.title}” {reason}, so it can't be changed or removed."
+}
+
+// A step that asks for something new is offered afresh, even to those who had passed on it.
+fn carried_over(need: Need, task: Task, editor: Str) -> Step {
+  saved = need.steps.first_where(step => step.task.id == task.id) else return Step { task }
+  if saved.task == task or saved.progress == :accepted(editor) {
+    Step { task, progress: saved.progress }
+  } else {
+    Step { task }
+  }
+}
+
+fn check_tasks(tasks: [Task]) {
+  if tasks.is_empty() { fail calls.invalid("Add at least one step.") }
+  if tasks.size > max_steps {
+    fail calls.invalid("A need can have up to {max_steps} steps.")
+  }
+
+  if Set.of(tasks.map(task => task.id)).size < tasks.size {
+    fail calls.invalid("A step is listed twice. Reload the page and try again.")
+  }
+}
+
+// Drops the steps that aren't done. The rest stay, so that nobody loses credit for their work.
+pub fn called_off(need: Need) -> Need {
+  claim result.steps == need.steps.filter(step => step.is_done())
+
+  Need { ..need, steps: need.steps.filter(step => step.is_done()), is_called_off: true }
+}
