@@ -2,6 +2,8 @@
 // test the user themselves.
 import calls
 import server/backend { User }
+import server/private_rows { Private, Reader }
+import ./need { Need }
 import ./state { Family, Newcomer, Sibling, State }
 
 // A caller who is one of a family's siblings. Only this module can make one, so an export can't
@@ -10,15 +12,17 @@ pub check Viewer {
   pub readonly id: Text,
   pub readonly family_id: Text,
   pub readonly is_organizer: Bool,
+  reader: Reader,
 }
 
 pub fn viewer_for(db: State, user: User) -> Viewer {
-  claim if succeeds { db.siblings.row(user.id)?.family_id == result.family_id }
+  claim if succeeds { db.siblings.row(user.id)?.family_id == result.reader.owner }
 
   sibling = db.siblings.get(user.id)
     else fail calls.forbidden("You aren't in a family yet.").with_code("no_family")
   is_organizer = saved_family(db, sibling.family_id).organizer_id == user.id
-  Viewer { id: user.id, family_id: sibling.family_id, is_organizer }
+  reader = private_rows.read_as(sibling.family_id)
+  Viewer { id: user.id, family_id: sibling.family_id, is_organizer, reader }
 }
 
 pub fn organizer_for(db: State, user: User) -> Viewer {
@@ -62,4 +66,36 @@ pub fn inviting_family(db: State, invitation: Str) -> (Text, Family) {
 // The family that the user has asked to join, if any.
 pub fn awaited_family(db: State, user: User) -> Family? {
   db.families.get((try db.newcomers.get(user.id)).family_id)
+}
+
+// ## Needs
+// Every sibling may read and edit each of their family's needs.
+
+pub fn need(db: State, viewer: Viewer, id: Str) -> Need {
+  stored = db.needs.get((viewer.family_id, id))
+    else fail calls.not_found("That need is no longer on the list.")
+  opened(viewer, stored)
+}
+
+// The family's needs with their ids, oldest first.
+pub fn needs(db: State, viewer: Viewer) -> List<(Text, Need)> {
+  db.needs.all().under(viewer.family_id).map(row => (row.key().1, opened(viewer, row.value())))
+}
+
+fn opened(viewer: Viewer, stored: Private<Need>) -> Need {
+  stored.read(viewer.reader) else panic("a need's key begins with its owner")
+}
+
+pub fn put_need(edit db: State, viewer: Viewer, id: Str, take saved: Need) {
+  db.needs.put((viewer.family_id, id), Private(viewer.family_id, saved))
+}
+
+pub fn remove_need(edit db: State, viewer: Viewer, id: Str) {
+  db.needs.remove((viewer.family_id, id))
+}
+
+// Calling a need off would take its steps from whoever has accepted them.
+pub fn may_call_off(viewer: Viewer, saved: Need) -> Bool {
+  viewer.is_organizer
+    or saved.steps.all(step => step.progress is not :accepted(by) or by == viewer.id)
 }

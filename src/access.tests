@@ -1,7 +1,9 @@
 import server/access_test { Customer }
 import server/scenarios
 import ./account { joined }
-import ./helpers { admitted, asking, founder }
+import ./helpers { admitted, asking, founder, furnace }
+import ./needs
+import ./planning { Plan }
 import ./main { play }
 
 // This fails if one family can see or change what's another's. It finds each export by itself.
@@ -21,6 +23,7 @@ fn set_up_family(name: Str) -> Customer {
   expect signed_out.post("/_calls/sign_out", "").status() == 204
   sibling = admitted(organizer, "far-{name}", :far)
   (newcomer, _) = asking(organizer, "new-{name}")
+  _ = sibling.send(Server.needs.add(Plan { ..furnace(), title: "{name}'s furnace" }))
   Customer {
     people: [organizer, sibling, newcomer],
     refused: [(signed_out, "/_calls/account/my_name")],

@@ -4,6 +4,9 @@ import server/scenarios { TestClient, wait }
 import ./account { joined }
 import ./families
 import ./joining
+import ./need { Task, Title }
+import ./planning { Plan }
+import ./sharing { Minutes, Place }
 import ./state { Lives }
 
 // Maya organizes and lives nearby. Noor and then Theo have joined from far away.
@@ -41,4 +44,22 @@ pub fn admitted(organizer: TestClient, name: Str, lives: Lives) -> TestClient {
 pub fn refusal<T: Owned>(caller: TestClient, call: ExportCall<T>) -> Text {
   _ = caller.send(call) catch error { return error.message }
   ""
+}
+
+// Each step is a title, its minutes and its place. Their ids count from 0.
+pub fn plan(title: Title, steps: [(Title, Minutes, Place)]) -> Plan {
+  tasks = List.filled_by(steps.size, id => {
+    Task { id, title: steps[id].0, minutes: steps[id].1, place: steps[id].2 }
+  })
+
+  Plan { title, notes: "", due: none, tasks }
+}
+
+pub fn furnace() -> Plan {
+  plan("Furnace", [
+    ("Get quotes", 45, :anywhere),
+    ("Book the visit", 10, :anywhere),
+    ("Let them in", 120, :in_person),
+    ("Pay the bill", 15, :anywhere),
+  ])
 }

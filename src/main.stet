@@ -10,9 +10,14 @@ import server/compression
 import server/config
 import server/earlier_pages
 import server/http
+import server/private_rows
 import server/saved_state
+import ./access
 import ./routes
 import ./state { database }
+
+// Only a Viewer, which is one of the family, and the store's rules can look inside a saved need.
+claim never uses private_rows.read_as except [access.viewer_for, state.State.rules]
 
 fn main() {
   system.private_file_modes()  // so that this machine's other users can't read what it saves

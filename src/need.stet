@@ -22,8 +22,13 @@ pub type Progress = open(passed_by: List<Text>) | accepted(by: Text) | done(Comp
 pub data Step { task: Task, progress: Progress = :open([]) }
 
 // A need that was called off keeps only the steps that had been done.
-pub data Need { title: Title, notes: Note, due: time.Date?, steps: List<Step>, is_called_off: Bool = false }
-  where is_done_in_order(steps)
+pub data Need {
+  title: Title,
+  notes: Note,
+  due: time.Date?,
+  steps: List<Step>,
+  is_called_off: Bool = false,
+} where is_done_in_order(steps)
 
 // No step is done while an earlier one isn't.
 pub fn is_done_in_order(steps: [Step]) -> Bool {
@@ -53,10 +58,10 @@ pub fn Need.can_begin(self, at: Size) -> Bool {
   @steps.find_where(step => not step.is_done()) == at
 }
 
+// allow(slow-guard): the order is tested again, and a need has few steps.
 pub fn Need.set_step(edit self, at: Size, take step: Step) {
   require at < @steps.size
 
-  // allow(slow-guard): the order is tested again, and a need has few steps.
   @steps[at] = step
 }
 

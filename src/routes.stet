@@ -5,6 +5,7 @@ import ./account
 import ./account_mail
 import ./families
 import ./joining
+import ./needs
 import ./reset
 import ./state { database }
 
@@ -20,6 +21,7 @@ pub fn add(edit router: backend.Router) {
   account.add_routes(edit router)
   families.add_routes(edit router)
   joining.add_routes(edit router)
+  needs.add_routes(edit router)
   reset.add_routes(edit router)
   backend.add_sign_out(edit router, database)
   router.background(() => account_mail.send_codes(database))

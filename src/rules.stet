@@ -1,8 +1,14 @@
 // The tests behind `State.rules`. The mutations don't use them, so that one slip can't get into
 // both a mutation and the rule that would have stopped it.
+import server/private_rows { Private }
+import ./need { Need, Step }
 import ./state { Sibling, State }
 
-fn organizes(db: State, user: Str, family_id: Str) -> Bool {
+pub fn is_sibling(db: State, user: Str, family_id: Str) -> Bool {
+  db.siblings.get(user) is some(sibling) and sibling.family_id == family_id
+}
+
+pub fn organizes(db: State, user: Str, family_id: Str) -> Bool {
   db.families.get(family_id) is some(family) and family.organizer_id == user
 }
 
@@ -22,5 +28,35 @@ pub fn may_change_sibling(before: State, user: Str, id: Str, was: Sibling?, now:
 
 pub fn has_its_organizer(db: State, family_id: Str) -> Bool {
   family = db.families.get(family_id) else return true
-  db.siblings.get(family.organizer_id) is some(organizer) and organizer.family_id == family_id
+  is_sibling(db, family.organizer_id, family_id)
+}
+
+// ## Duties
+
+// A need that hasn't been added yet, or has been removed, has no steps.
+pub fn steps_in(row: Private<Need>?) -> List<Step> {
+  stored = row else return []
+  stored.read(private_rows.read_as(stored.owner))?.steps else []
+}
+
+// Each step that's someone else's was theirs before, with the same task and the same progress.
+pub fn binds_nobody_else(user: Str, was: [Step], now: [Step]) -> Bool {
+  now.all(step => not is_someone_elses(step, user) or was.has(step))
+}
+
+// Each step that was someone else's still is, unless the organizer has released an unfinished one.
+pub fn spares_others(user: Str, is_organizer: Bool, was: [Step], now: [Step]) -> Bool {
+  was.all(step => {
+    not is_someone_elses(step, user)
+      or now.has(step)
+      or (is_organizer and step.progress is :accepted(_))
+  })
+}
+
+fn is_someone_elses(step: Step, user: Str) -> Bool {
+  match step.progress {
+    :open(_) => false
+    :accepted(by) => by != user
+    :done(completion) => completion.by != user
+  }
 }

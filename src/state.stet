@@ -1,8 +1,10 @@
 // What the server saves, and the rules that it follows. Rows are held in memory, and each change is
 // synced to a log on disk before the reply is sent.
 import server/members
+import server/private_rows { Private }
 import server/saved_state
 import server/store
+import ./need { Need }
 import ./rules
 
 // A form shows the message that follows each `where`.
@@ -42,6 +44,10 @@ pub type State {
   pub newcomers: store.Table<Text, Newcomer, store.InMemory, NewcomerIndexes> = store.Table(),
 
   pub families: store.Table<Text, Family, store.InMemory, FamilyIndexes> = store.Table(),
+
+  // By family and id. These tell of the father's health and money, so only his family can read
+  // them.
+  pub needs: store.Table<(Text, Text), Private<Need>> = store.Table(),
 }
 
 pub State is store.Tables
@@ -61,7 +67,7 @@ pub State is saved_state.Stored {
   // nothing is saved. A `proved require` has `stet prove` show that no mutation breaks that rule.
   fn rules(before: State, after: State, edit tx: saved_state.Tx) {
     // A new table won't compile until it's listed here.
-    State { names, siblings, newcomers, families } = after
+    State { names, siblings, newcomers, families, needs } = after
     user = tx.user_id
 
     only_own_name = names.all_changes(before.names, (id, _, _) => id == user)
@@ -86,6 +92,28 @@ pub State is saved_state.Stored {
     kept_siblings =
       tx.keeps_rule("only the organizer says who is in, and who lives nearby", places_recorded)
     proved require kept_siblings
+
+    by_sibling = needs.all_changes(before.needs, (key, _, now) => {
+      rules.is_sibling(before, user, key.0) and (now is none or now?.owner == key.0)
+    })
+
+    kept_needs = tx.keeps_rule("only a family's siblings change its needs", by_sibling)
+    proved require kept_needs
+
+    by_consent = needs.all_changes(before.needs, (_, was, now) => {
+      rules.binds_nobody_else(user, rules.steps_in(was), rules.steps_in(now))
+    })
+
+    kept_consent = tx.keeps_rule("a step is someone's duty only if they accepted it", by_consent)
+    proved require kept_consent
+
+    left_alone = needs.all_changes(before.needs, (key, was, now) => {
+      is_organizer = rules.organizes(before, user, key.0)
+      rules.spares_others(user, is_organizer, rules.steps_in(was), rules.steps_in(now))
+    })
+
+    kept_duties = tx.keeps_rule("only the organizer takes a step off someone's hands", left_alone)
+    proved require kept_duties
   }
 
   // These are true of all the rows, so a release also tests them on the ones that it starts with.

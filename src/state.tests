@@ -1,5 +1,7 @@
 // These tests break each rule in `State.rules` on purpose. The mutations never do, so nothing else
 // would notice if a rule were weakened or removed.
+import ./duties { done_by, need_with }
+import ./need { Progress }
 
 // Maya organizes the Reyes family, which has Sam and Noor too. Theo is waiting to be let in, and
 // Zed is a stranger.
@@ -9,7 +11,12 @@ fn sample_state() -> State {
   for id in ["maya", "sam"] { sample.siblings.insert(id, reyes(:nearby)) }
   sample.siblings.insert("noor", reyes(:far))
   sample.newcomers.insert("theo", newcomer)
+  set_steps(edit sample, [done_by("sam"), :accepted("noor"), :open([])])
   sample
+}
+
+fn set_steps(edit db: State, progress: [Progress]) {
+  db.needs.put(("reyes", "furnace"), Private("reyes", need_with(progress)))
 }
 
 const newcomer = Newcomer { family_id: "reyes", email: "someone@example.com" }
@@ -66,4 +73,44 @@ test "a sibling can leave, or be removed by the organizer" {
 test "a family's organizer is one of its siblings" {
   expect not is_allowed("maya", db => db.siblings.remove("maya"))
   expect not is_allowed("maya", db => db.families.put("reyes", family_of("theo")))
+}
+
+test "only a family's siblings change its needs" {
+  gutters = need_with([:open([])])
+  expect is_allowed("sam", db => db.needs.put(("reyes", "gutters"), Private("reyes", gutters)))
+  expect not is_allowed("sam", db => db.needs.put(("reyes", "gutters"), Private("other", gutters)))
+  expect not is_allowed(each("theo", "zed"), db => {
+    db.needs.put(("reyes", "gutters"), Private("reyes", gutters))
+  })
+}
+
+fn may_set(user_id: Str, progress: [Progress]) -> Bool {
+  is_allowed(user_id, db => set_steps(edit db, progress))
+}
+
+test "a step is someone's duty only if they accepted it" {
+  sam_accepts = [done_by("sam"), :accepted("noor"), :accepted("sam")]
+  expect may_set("sam", sam_accepts) and not may_set(each("maya", "noor"), sam_accepts)
+}
+
+test "only its holder finishes a step, or changes what it asks" {
+  noor_finishes = [done_by("sam"), done_by("noor"), :open([])]
+  expect may_set("noor", noor_finishes) and not may_set(each("maya", "sam"), noor_finishes)
+
+  var longer = need_with([done_by("sam"), :accepted("noor"), :open([])])
+  longer.set_step(1, need.Step {
+    ..longer.steps[1],
+    task: need.Task { ..longer.steps[1].task, minutes: 600 },
+  })
+
+  user = each("maya", "noor")
+  expect is_allowed(user, db => db.needs.put(("reyes", "furnace"), Private("reyes", longer)))
+    == (user == "noor")
+}
+
+test "only the organizer takes a step off someone's hands, and not even she takes their credit" {
+  released = [done_by("sam"), :open([]), :open([])]
+  expect may_set(each("noor", "maya"), released) and not may_set("sam", released)
+  expect not may_set("maya", [:open([]), :accepted("noor"), :open([])])
+  expect not is_allowed("maya", db => db.needs.remove(("reyes", "furnace")))
 }

@@ -1,0 +1,59 @@
+// Adding a need, editing it and calling it off.
+import calls { Edit, Seen }
+import server/backend { Tx, User }
+import ./access { Viewer }
+import ./planning { Plan }
+import ./state { State }
+
+pub const max_unfinished = 50
+
+// Returns the new need's id.
+export mutation add(user: User, edit db: State, edit tx: Tx, plan: Plan) -> Text {
+  viewer = access.viewer_for(db, user)
+  id = tx.new_id()
+  if db.needs.has((viewer.family_id, id)) { panic("a new id is never in use") }
+  access.put_need(edit db, viewer, id, planning.new_need(plan))
+  check_list_fits(db, viewer)
+  id
+}
+
+export query plan(user: User, db: State, id: Text) -> Plan {
+  planning.plan_of(access.need(db, access.viewer_for(db, user), id))
+}
+
+export mutation revise(user: User, edit db: State, id: Text, change: Edit<Plan>) -> Plan {
+  viewer = access.viewer_for(db, user)
+  saved = access.need(db, viewer, id)
+  typed = change.over(planning.plan_of(saved))
+  access.put_need(edit db, viewer, id, planning.revised(saved, typed, viewer.id))
+  if saved.is_finished() { check_list_fits(db, viewer) }
+  typed
+}
+
+// A need that nobody has done any of is removed altogether.
+export mutation call_off(user: User, edit db: State, id: Text, seen: Seen<Plan>) {
+  viewer = access.viewer_for(db, user)
+  saved = access.need(db, viewer, id)
+  seen.check_unchanged(planning.plan_of(saved))
+  if saved.is_finished() { fail calls.invalid("That's already finished.") }
+  if not access.may_call_off(viewer, saved) {
+    fail calls.forbidden(
+      "Someone else has accepted a step, so only the organizer can call this off."
+    )
+  }
+
+  remains = planning.called_off(saved)
+  if remains.steps.is_empty() {
+    access.remove_need(edit db, viewer, id)
+  } else {
+    access.put_need(edit db, viewer, id, remains)
+  }
+}
+
+fn check_list_fits(db: State, viewer: Viewer) {
+  if access.needs(db, viewer).count(((_, need)) => not need.is_finished()) > max_unfinished {
+    fail calls.invalid(
+      "There are already {max_unfinished} needs under way. Finish one or call one off first."
+    )
+  }
+}
