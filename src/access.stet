@@ -4,7 +4,7 @@ import calls
 import server/backend { User }
 import server/private_rows { Private, Reader }
 import ./need { Need }
-import ./state { Family, Newcomer, Sibling, State }
+import ./state { Family, Newcomer, Round, Sibling, State }
 
 // A caller who is one of a family's siblings. Only this module can make one, so an export can't
 // skip the check, or ask as someone else.
@@ -45,6 +45,11 @@ pub fn siblings(db: State, viewer: Viewer) -> List<(Text, Sibling)> {
   in_family.sorted_by(((_, sibling)) => sibling.joined)
 }
 
+pub fn sibling(db: State, viewer: Viewer, id: Str) -> Sibling {
+  if db.siblings.get(id) is some(found) and found.family_id == viewer.family_id { return found }
+  fail calls.not_found("They're no longer in the family.")
+}
+
 // Only the organizer sees who is waiting.
 pub fn newcomers(db: State, viewer: Viewer) -> List<(Text, Newcomer)> {
   if not viewer.is_organizer { return [] }
@@ -82,8 +87,8 @@ pub fn needs(db: State, viewer: Viewer) -> List<(Text, Need)> {
   db.needs.all().under(viewer.family_id).map(row => (row.key().1, opened(viewer, row.value())))
 }
 
-fn opened(viewer: Viewer, stored: Private<Need>) -> Need {
-  stored.read(viewer.reader) else panic("a need's key begins with its owner")
+fn opened<T: Owned + Copy>(viewer: Viewer, stored: Private<T>) -> T {
+  stored.read(viewer.reader) else panic("a row's key begins with its owner")
 }
 
 pub fn put_need(edit db: State, viewer: Viewer, id: Str, take saved: Need) {
@@ -98,4 +103,14 @@ pub fn remove_need(edit db: State, viewer: Viewer, id: Str) {
 pub fn may_call_off(viewer: Viewer, saved: Need) -> Bool {
   viewer.is_organizer
     or saved.steps.all(step => step.progress is not :accepted(by) or by == viewer.id)
+}
+
+// ## Suggestions
+
+pub fn round(db: State, viewer: Viewer) -> Round {
+  opened(viewer, db.rounds.get(viewer.family_id) else panic("a family starts with a round"))
+}
+
+pub fn put_round(edit db: State, viewer: Viewer, take latest: Round) {
+  db.rounds.put(viewer.family_id, Private(viewer.family_id, latest))
 }

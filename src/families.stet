@@ -3,6 +3,7 @@ import server/backend { Tx, User }
 import ./access
 import ./account
 import ./joining
+import ./rounds
 import ./state { Family, Sibling, State, UserName }
 
 pub type Lives = state.Lives
@@ -46,4 +47,12 @@ export mutation start(user: User, edit db: State, edit tx: Tx, father: UserName,
   db.families.insert(family_id, Family { father, organizer_id: user.id, invitation: tx.new_id() })
   db.siblings.insert(user.id, Sibling { family_id, lives, joined: tx.now })
   db.newcomers.remove(user.id)
+  rounds.renew(edit db, access.viewer_for(db, user))
+}
+
+// The steps that they've accepted stay theirs, wherever they live now.
+export mutation set_lives(user: User, edit db: State, id: Text, lives: Lives) {
+  organizer = access.organizer_for(db, user)
+  db.siblings.put(id, Sibling { ..access.sibling(db, organizer, id), lives })
+  rounds.renew(edit db, organizer)
 }

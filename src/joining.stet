@@ -4,6 +4,7 @@ import calls
 import server/backend { Tx, User }
 import ./access
 import ./account
+import ./rounds
 import ./state { Family, Lives, Newcomer, Sibling, State }
 
 const max_siblings = 12
@@ -56,6 +57,7 @@ export mutation let_in(user: User, edit db: State, edit tx: Tx, id: Text, lives:
 
   db.newcomers.remove(id)
   db.siblings.insert(id, Sibling { family_id: organizer.family_id, lives, joined: tx.now })
+  rounds.renew(edit db, organizer)
 }
 
 export mutation turn_away(user: User, edit db: State, id: Text) {

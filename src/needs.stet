@@ -3,6 +3,7 @@ import calls { Edit, Seen }
 import server/backend { Tx, User }
 import ./access { Viewer }
 import ./planning { Plan }
+import ./rounds
 import ./state { State }
 
 pub const max_unfinished = 50
@@ -14,6 +15,7 @@ export mutation add(user: User, edit db: State, edit tx: Tx, plan: Plan) -> Text
   if db.needs.has((viewer.family_id, id)) { panic("a new id is never in use") }
   access.put_need(edit db, viewer, id, planning.new_need(plan))
   check_list_fits(db, viewer)
+  rounds.renew(edit db, viewer)
   id
 }
 
@@ -27,6 +29,7 @@ export mutation revise(user: User, edit db: State, id: Text, change: Edit<Plan>)
   typed = change.over(planning.plan_of(saved))
   access.put_need(edit db, viewer, id, planning.revised(saved, typed, viewer.id))
   if saved.is_finished() { check_list_fits(db, viewer) }
+  rounds.renew(edit db, viewer)
   typed
 }
 
@@ -48,6 +51,8 @@ export mutation call_off(user: User, edit db: State, id: Text, seen: Seen<Plan>)
   } else {
     access.put_need(edit db, viewer, id, remains)
   }
+
+  rounds.renew(edit db, viewer)
 }
 
 fn check_list_fits(db: State, viewer: Viewer) {

@@ -36,7 +36,11 @@ pub fn has_its_organizer(db: State, family_id: Str) -> Bool {
 // A need that hasn't been added yet, or has been removed, has no steps.
 pub fn steps_in(row: Private<Need>?) -> List<Step> {
   stored = row else return []
-  stored.read(private_rows.read_as(stored.owner))?.steps else []
+  need_in(stored).steps
+}
+
+pub fn need_in(stored: Private<Need>) -> Need {
+  stored.read(private_rows.read_as(stored.owner)) else panic("an owner can read its own row")
 }
 
 // Each step that's someone else's was theirs before, with the same task and the same progress.

@@ -5,7 +5,9 @@ import server/private_rows { Private }
 import server/saved_state
 import server/store
 import ./need { Need }
+import ./round_rules
 import ./rules
+import ./sharing { Sharer, Suggestion }
 
 // A form shows the message that follows each `where`.
 pub type UserName = Text
@@ -37,6 +39,9 @@ pub NewcomerIndexes is store.Indexes<Text, Newcomer> {
   fn add_keys(edit self, _id: Text, newcomer: Newcomer) { @family.add(newcomer.family_id) }
 }
 
+// The latest sharing-out: where everyone's total stood, and the suggestions in the order made.
+pub data Round { sharers: List<Sharer>, suggestions: List<Suggestion> }
+
 pub type State {
   // These three are by user id.
   pub names: store.Table<Text, UserName> = store.Table(),
@@ -48,6 +53,7 @@ pub type State {
   // By family and id. These tell of the father's health and money, so only his family can read
   // them.
   pub needs: store.Table<(Text, Text), Private<Need>> = store.Table(),
+  pub rounds: store.Table<Text, Private<Round>> = store.Table(),  // by family
 }
 
 pub State is store.Tables
@@ -67,7 +73,7 @@ pub State is saved_state.Stored {
   // nothing is saved. A `proved require` has `stet prove` show that no mutation breaks that rule.
   fn rules(before: State, after: State, edit tx: saved_state.Tx) {
     // A new table won't compile until it's listed here.
-    State { names, siblings, newcomers, families, needs } = after
+    State { names, siblings, newcomers, families, needs, rounds: _ } = after
     user = tx.user_id
 
     only_own_name = names.all_changes(before.names, (id, _, _) => id == user)
@@ -114,6 +120,13 @@ pub State is saved_state.Stored {
 
     kept_duties = tx.keeps_rule("only the organizer takes a step off someone's hands", left_alone)
     proved require kept_duties
+
+    changed = round_rules.changed_families(before, after)
+    within_reach = changed.all(id => round_rules.asks_nobody_to_travel(after, id))
+    tx.guard_rule("an in-person step is never suggested for a distant sibling", within_reach)
+
+    is_current = changed.all(id => round_rules.is_up_to_date(after, id))
+    tx.guard_rule("the suggestions go by today's steps and siblings", is_current)
   }
 
   // These are true of all the rows, so a release also tests them on the ones that it starts with.

@@ -1,7 +1,10 @@
 // These tests break each rule in `State.rules` on purpose. The mutations never do, so nothing else
 // would notice if a rule were weakened or removed.
 import ./duties { done_by, need_with }
+import ./helpers
 import ./need { Progress }
+import ./planning
+import ./rounds
 
 // Maya organizes the Reyes family, which has Sam and Noor too. Theo is waiting to be let in, and
 // Zed is a stranger.
@@ -12,6 +15,7 @@ fn sample_state() -> State {
   sample.siblings.insert("noor", reyes(:far))
   sample.newcomers.insert("theo", newcomer)
   set_steps(edit sample, [done_by("sam"), :accepted("noor"), :open([])])
+  suggest_all(edit sample, "sam")
   sample
 }
 
@@ -29,12 +33,29 @@ fn reyes(lives: Lives) -> Sibling {
   Sibling { family_id: "reyes", lives, joined: Moment.epoch() }
 }
 
+// Each sibling's total starts at 0, and every open step is suggested for the one that's given.
+fn suggest_all(edit db: State, sharer_id: Text?) {
+  siblings = db.siblings.all_with_key(it => it.family, "reyes").to_list()
+  sharers = siblings.map(((id, it)) => Sharer { id, is_nearby: it.lives is :nearby, minutes: 0 })
+  needs = db.needs.all().to_list().map(((key, stored)) => (key.1, rules.need_in(stored)))
+  suggestions = rounds.openings(needs).map(opening => Suggestion { opening, sharer_id })
+  db.rounds.put("reyes", Private("reyes", Round { sharers, suggestions }))
+}
+
+// This brings the suggestions up to date, so that only the edit itself can break a rule.
 fn is_allowed(user_id: Str, make_edit: fn(edit State)) -> Bool {
+  broken_rule(user_id, db => {
+    make_edit(edit db)
+    suggest_all(edit db, none)
+  }) is none
+}
+
+fn broken_rule(user_id: Str, make_edit: fn(edit State)) -> Text? {
   before = sample_state()
   var after = copy before, tx = saved_state.fake_tx(user_id, Moment.epoch())
   make_edit(edit after)
   saved_state.run_rules(before, after, edit tx)
-  tx.broken_rule is none
+  tx.broken_rule.map(error => "{error.text()}")
 }
 
 test "nobody sets someone else's name" {
@@ -113,4 +134,35 @@ test "only the organizer takes a step off someone's hands, and not even she take
   expect may_set(each("noor", "maya"), released) and not may_set("sam", released)
   expect not may_set("maya", [:open([]), :accepted("noor"), :open([])])
   expect not is_allowed("maya", db => db.needs.remove(("reyes", "furnace")))
+}
+
+fn add_visit(edit db: State) {
+  visit = planning.new_need(helpers.plan("Visit", [("Drive him", 60, :in_person)]))
+  db.needs.put(("reyes", "visit"), Private("reyes", visit))
+}
+
+test "an in-person step is never suggested for a distant sibling" {
+  sharer_id = each("sam", "noor", "zed")
+  broken = broken_rule("maya", db => {
+    add_visit(edit db)
+    suggest_all(edit db, sharer_id)
+  })
+
+  expect if sharer_id == "sam" {
+    broken is none
+  } else {
+    broken?.contains("never suggested") == true
+  }
+}
+
+test "a change that should share the steps out again can't forget to" {
+  way = each(0..4)
+  broken = broken_rule("maya", db => match way {
+    0 => add_visit(edit db)
+    1 => db.siblings.put("sam", reyes(:far))
+    2 => db.siblings.put("theo", reyes(:far))
+    else => set_steps(edit db, [done_by("sam"), :accepted("noor"), :open(["sam"])])
+  })
+
+  expect broken?.contains("today's steps") == true
 }

@@ -1,0 +1,48 @@
+// Keeps a family's suggestions up to date. They're saved, and not worked out for each screen, so
+// that accepting one, which changes nobody's running total, doesn't reshuffle the rest.
+import ./access { Viewer }
+import ./need { Need, Step }
+import ./sharing { Opening, Sharer }
+import ./state { Round, State }
+
+// Shares out again every step that nobody has accepted. Call it after any change to the steps, the
+// siblings or their totals.
+pub fn renew(edit db: State, viewer: Viewer) {
+  needs = by_urgency(access.needs(db, viewer))
+  steps = needs.flat_map(((_, need)) => need.steps)
+  sharers = access.siblings(db, viewer).map(((id, sibling)) => {
+    Sharer { id, is_nearby: sibling.lives is :nearby, minutes: minutes_held(steps, id) }
+  })
+
+  suggestions = sharing.share_out(sharers, openings(needs))
+  access.put_round(edit db, viewer, Round { sharers, suggestions })
+}
+
+// The soonest date comes first, and needs with no date come last. The rest stay as they were.
+pub fn by_urgency(needs: [(Text, Need)]) -> List<(Text, Need)> {
+  dated = needs.filter(((_, need)) => need.due is not none)
+  dated.sorted_by(((_, need)) => need.due else never)
+    + needs.filter(((_, need)) => need.due is none)
+}
+
+fn minutes_held(steps: [Step], sibling_id: Str) -> Int {
+  steps.filter(step => step.holder() == sibling_id).sum(step => Int(step.task.minutes))
+}
+
+pub fn openings(needs: [(Text, Need)]) -> List<Opening> {
+  needs.flat_map(((need_id, need)) => need.steps.filter_map(step => opening(need_id, step)))
+}
+
+fn opening(need_id: Str, step: Step) -> Opening? {
+  :open(passed_by) = step.progress else return none
+  task = step.task
+  Opening { need_id, step_id: task.id, minutes: task.minutes, place: task.place, passed_by }
+}
+
+// Who a step was suggested for in this round. It may have been accepted since.
+pub fn suggested_for(round: Round, need_id: Str, step_id: Int) -> Text? {
+  found = round.suggestions.first_where(
+    it => it.opening.step_id == step_id and it.opening.need_id == need_id
+  )
+  (try found).sharer_id
+}
