@@ -3,7 +3,8 @@
 import calls
 import server/backend { User }
 import server/private_rows { Private, Reader }
-import ./need { Need }
+import ./duties
+import ./need { Need, Step }
 import ./state { Family, Newcomer, Round, Sibling, State }
 
 // A caller who is one of a family's siblings. Only this module can make one, so an export can't
@@ -113,4 +114,31 @@ pub fn round(db: State, viewer: Viewer) -> Round {
 
 pub fn put_round(edit db: State, viewer: Viewer, take latest: Round) {
   db.rounds.put(viewer.family_id, Private(viewer.family_id, latest))
+}
+
+// ## Steps
+
+pub type StepAction = accept | pass | volunteer | finish | release | reopen
+
+// What the page offers the viewer for the step at this position.
+pub fn step_actions(
+  viewer: Viewer,
+  saved: Need,
+  at: Size,
+  suggested_id: Text?,
+) -> List<StepAction> {
+  step = saved.steps[at]
+  is_open = step.progress is :open(_)
+  StepAction.all.filter(action => match action {
+    :accept | :pass => is_open and suggested_id == viewer.id
+    :volunteer => is_open and suggested_id != viewer.id
+    :finish => step.progress == :accepted(viewer.id) and saved.can_begin(at)
+    :release => step.progress is :accepted(_) and may_release(viewer, step)
+    :reopen => duties.reopening_refusal(saved, at, viewer.id) is none
+  })
+}
+
+// The organizer can, so that a step isn't stuck with someone who can't be reached.
+pub fn may_release(viewer: Viewer, step: Step) -> Bool {
+  viewer.is_organizer or step.holder() == viewer.id
 }

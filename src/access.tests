@@ -1,9 +1,10 @@
 import server/access_test { Customer }
 import server/scenarios
 import ./account { joined }
-import ./helpers { admitted, asking, founder, furnace }
+import ./helpers { admitted, asking, founder, furnace, seen }
 import ./needs
 import ./planning { Plan }
+import ./steps { call_for }
 import ./main { play }
 
 // This fails if one family can see or change what's another's. It finds each export by itself.
@@ -23,7 +24,12 @@ fn set_up_family(name: Str) -> Customer {
   expect signed_out.post("/_calls/sign_out", "").status() == 204
   sibling = admitted(organizer, "far-{name}", :far)
   (newcomer, _) = asking(organizer, "new-{name}")
-  _ = sibling.send(Server.needs.add(Plan { ..furnace(), title: "{name}'s furnace" }))
+  need_id = sibling.send(Server.needs.add(Plan { ..furnace(), title: "{name}'s furnace" }))
+  for action in [StepAction.accept, :finish, :reopen, :release] {
+    sibling.send(call_for(action, seen(sibling, need_id, 0)))
+  }
+
+  sibling.send(call_for(:pass, seen(sibling, need_id, 1)))
   Customer {
     people: [organizer, sibling, newcomer],
     refused: [(signed_out, "/_calls/account/my_name")],

@@ -1,13 +1,16 @@
 // What the scenes share.
-import calls { ExportCall }
+import calls { ExportCall, Seen }
 import server/scenarios { TestClient, wait }
 import ./account { joined }
+import ./cards { StepTerms }
 import ./families
 import ./joining
 import ./need { Task, Title }
+import ./needs
 import ./planning { Plan }
 import ./sharing { Minutes, Place }
 import ./state { Lives }
+import ./steps
 
 // Maya organizes and lives nearby. Noor and then Theo have joined from far away.
 pub fn three_siblings() -> (TestClient, TestClient, TestClient) {
@@ -62,4 +65,35 @@ pub fn furnace() -> Plan {
     ("Let them in", 120, :in_person),
     ("Pay the bill", 15, :anywhere),
   ])
+}
+
+// The step at this position, as the sibling sees it now.
+pub fn seen(sibling: TestClient, need_id: Str, at: Size) -> Seen<StepTerms> {
+  Seen.of(sibling.send(Server.needs.one(need_id)).steps[at].terms)
+}
+
+pub fn take_step(sibling: TestClient, need_id: Str, at: Size) {
+  sibling.send(Server.steps.volunteer(seen(sibling, need_id, at)))
+}
+
+pub fn finish_step(sibling: TestClient, need_id: Str, at: Size, note: Str = "") {
+  step = seen(sibling, need_id, at)
+  sibling.send(Server.steps.finish(step, step.value.task.minutes, note))
+}
+
+// Says who has each step, as in "Noor did, Theo has, Maya?, nobody", where ? marks a suggestion.
+pub fn who_has(sibling: TestClient, need_id: Str) -> Text {
+  sibling.send(Server.needs.one(need_id)).steps
+    .map(step => match step.status {
+      :unclaimed => Text("nobody")
+      :suggested(person) => "{person.name}?"
+      :accepted(person) => "{person.name} has"
+      :done(person, _, _) => "{person.name} did"
+    })
+    .join(", ")
+}
+
+pub fn id_of(sibling: TestClient) -> Text {
+  siblings = sibling.send(Server.families.roster()).siblings
+  copy (siblings.first_where(it => it.is_me) else panic("not listed")).id
 }

@@ -1,12 +1,18 @@
-// Adding a need, editing it and calling it off.
+// Showing a need, adding one, editing it and calling it off.
 import calls { Edit, Seen }
 import server/backend { Tx, User }
 import ./access { Viewer }
+import ./cards { NeedCard }
 import ./planning { Plan }
 import ./rounds
 import ./state { State }
 
 pub const max_unfinished = 50
+
+export query one(user: User, db: State, id: Text) -> NeedCard {
+  viewer = access.viewer_for(db, user)
+  cards.need_card(db, viewer, access.round(db, viewer), id, access.need(db, viewer, id))
+}
 
 // Returns the new need's id.
 export mutation add(user: User, edit db: State, edit tx: Tx, plan: Plan) -> Text {

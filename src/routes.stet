@@ -8,6 +8,7 @@ import ./joining
 import ./needs
 import ./reset
 import ./state { database }
+import ./steps
 
 // To keep one user from filling the server, add `calls_per_tenant` (`stet doc OVERLOAD`).
 pub fn config() -> http.Config {
@@ -23,6 +24,7 @@ pub fn add(edit router: backend.Router) {
   joining.add_routes(edit router)
   needs.add_routes(edit router)
   reset.add_routes(edit router)
+  steps.add_routes(edit router)
   backend.add_sign_out(edit router, database)
   router.background(() => account_mail.send_codes(database))
   router.background(() => account_mail.send_links(database))

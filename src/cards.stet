@@ -1,0 +1,102 @@
+// Needs and steps as the page is sent them.
+import time
+import ./access { StepAction, Viewer }
+import ./account
+import ./need { Need, Step, Task }
+import ./rounds
+import ./state { Round, State }
+
+// All that a decision about a step depends on. The page passes it back, and the call is refused if
+// any of it has changed.
+pub data StepTerms { need_id: Text, task: Task, holder_id: Text? }
+
+pub data Person { name: Text, is_me: Bool }
+
+pub type Status =
+  | unclaimed
+  | suggested(Person)
+  | accepted(Person)
+  | done(by: Person, at: Moment, note: Text)
+
+pub data StepCard {
+  key id: Text,
+  terms: StepTerms,
+  status: Status,
+  can_begin: Bool,
+  passed_by: List<Text>,
+
+  // Whether it's in person, and has been accepted by someone who lives far away.
+  needs_a_trip: Bool,
+  actions: List<StepAction>,
+}
+
+pub data NeedCard {
+  key id: Text,
+  title: Text,
+  notes: Text,
+  due: time.Date?,
+  steps: List<StepCard>,
+  is_finished: Bool,
+  is_called_off: Bool,
+  may_call_off: Bool,
+}
+
+pub fn terms_of(need_id: Str, step: Step) -> StepTerms {
+  StepTerms { need_id, task: step.task, holder_id: step.holder() }
+}
+
+pub fn need_card(db: State, viewer: Viewer, round: Round, id: Str, need: Need) -> NeedCard {
+  NeedCard {
+    id,
+    title: need.title,
+    notes: need.notes,
+    due: need.due,
+    steps: List.filled_by(need.steps.size, at => step_card(db, viewer, round, id, need, at)),
+    is_finished: need.is_finished(),
+    is_called_off: need.is_called_off,
+    may_call_off: not need.is_finished() and access.may_call_off(viewer, need),
+  }
+}
+
+fn step_card(
+  db: State,
+  viewer: Viewer,
+  round: Round,
+  need_id: Str,
+  need: Need,
+  at: Size,
+) -> StepCard {
+  step = need.steps[at]
+  suggested_id = rounds.suggested_for(round, need_id, step.task.id)
+  StepCard {
+    id: "{need_id}/{step.task.id}",
+    terms: terms_of(need_id, step),
+    status: status_of(db, viewer, step, suggested_id),
+    can_begin: need.can_begin(at),
+    passed_by: if step.progress is :open(ids) {
+      ids.map(id => account.name_of(db, id))
+    } else {
+      []
+    },
+    needs_a_trip: step.task.place is :in_person
+      and step.progress is :accepted(by)
+      and access.sibling(db, viewer, by).lives is :far,
+    actions: access.step_actions(viewer, need, at, suggested_id),
+  }
+}
+
+fn status_of(db: State, viewer: Viewer, step: Step, suggested_id: Text?) -> Status {
+  match step.progress {
+    :open(_) => if suggested_id is some(id) {
+      :suggested(person(db, viewer, id))
+    } else {
+      :unclaimed
+    }
+    :accepted(by) => :accepted(person(db, viewer, by))
+    :done(it) => :done(person(db, viewer, it.by), it.at, it.note)
+  }
+}
+
+pub fn person(db: State, viewer: Viewer, id: Str) -> Person {
+  Person { name: account.name_of(db, id), is_me: id == viewer.id }
+}

@@ -1,0 +1,100 @@
+// What a sibling does with one step. Each mutation takes the step as they saw it.
+import calls { Seen }
+import server/backend { Tx, User }
+import ./access { Viewer }
+import ./account
+import ./cards { StepTerms }
+import ./duties
+import ./need { Completion, Need, Note }
+import ./rounds
+import ./sharing { Minutes }
+import ./state { State }
+
+// Takes up a suggestion. Its minutes were already in their running total, so the rest stay put.
+export mutation accept(user: User, edit db: State, seen: Seen<StepTerms>) {
+  viewer = access.viewer_for(db, user)
+  check_is_suggested(db, viewer, seen.value)
+  change_step(edit db, viewer, seen, (edit need, at) => duties.accept(edit need, at, viewer.id))
+}
+
+export mutation pass(user: User, edit db: State, seen: Seen<StepTerms>) {
+  viewer = access.viewer_for(db, user)
+  check_is_suggested(db, viewer, seen.value)
+  change_step(edit db, viewer, seen, (edit need, at) => duties.pass(edit need, at, viewer.id))
+  rounds.renew(edit db, viewer)
+}
+
+// Takes any step that nobody has accepted, whoever it was suggested for.
+export mutation volunteer(user: User, edit db: State, seen: Seen<StepTerms>) {
+  viewer = access.viewer_for(db, user)
+  change_step(edit db, viewer, seen, (edit need, at) => duties.accept(edit need, at, viewer.id))
+  rounds.renew(edit db, viewer)
+}
+
+export mutation release(user: User, edit db: State, seen: Seen<StepTerms>) {
+  viewer = access.viewer_for(db, user)
+  change_step(edit db, viewer, seen, (edit need, at) => {
+    if not access.may_release(viewer, need.steps[at]) {
+      fail calls.forbidden(
+        "Only the sibling who accepted a step, or the organizer, can hand it back."
+      )
+    }
+
+    duties.release(edit need, at)
+  })
+
+  rounds.renew(edit db, viewer)
+}
+
+export mutation finish(
+  user: User,
+  edit db: State,
+  edit tx: Tx,
+  seen: Seen<StepTerms>,
+  minutes: Minutes,
+  note: Note,
+) {
+  viewer = access.viewer_for(db, user)
+  completion = Completion { by: viewer.id, at: tx.now, note }
+  change_step(
+    edit db,
+    viewer,
+    seen,
+    (edit need, at) => duties.finish(edit need, at, completion, minutes),
+  )
+  if minutes != seen.value.task.minutes { rounds.renew(edit db, viewer) }
+}
+
+export mutation reopen(user: User, edit db: State, seen: Seen<StepTerms>) {
+  viewer = access.viewer_for(db, user)
+  change_step(edit db, viewer, seen, (edit need, at) => duties.reopen(edit need, at, viewer.id))
+}
+
+fn check_is_suggested(db: State, viewer: Viewer, terms: StepTerms) {
+  if rounds.suggested_for(access.round(db, viewer), terms.need_id, terms.task.id) != viewer.id {
+    fail calls.invalid("The plan has changed, and that step is no longer suggested for you.")
+  }
+}
+
+// Finds the step, and saves what `change` does to its need, which is given the step's position.
+fn change_step(
+  edit db: State,
+  viewer: Viewer,
+  seen: Seen<StepTerms>,
+  change: fn(edit Need, Size) fails calls.CallError,
+) {
+  need_id = seen.value.need_id
+  var need = access.need(db, viewer, need_id)
+  at = need.steps.find_where(step => step.task.id == seen.value.task.id)
+    else fail calls.not_found("That step has been removed.")
+  current = cards.terms_of(need_id, need.steps[at])
+  seen.check_unchanged(current, message: what_changed(db, seen.value, current))
+  change(edit need, at)
+  access.put_need(edit db, viewer, need_id, need)
+}
+
+fn what_changed(db: State, seen: StepTerms, current: StepTerms) -> Text {
+  if current.holder_id == seen.holder_id { return "That step has been edited. Have another look." }
+  holder_id = current.holder_id else return "That step has been handed back."
+  "{account.name_of(db, holder_id)} has already accepted that step."
+}
