@@ -45,6 +45,15 @@ pub fn terms_of(need_id: Str, step: Step) -> StepTerms {
   StepTerms { need_id, task: step.task, holder_id: step.holder() }
 }
 
+pub fn step_id(need_id: Str, step: Step) -> Text { "{need_id}/{step.task.id}" }
+
+// The needs that are under way, most urgent first.
+pub fn unfinished(db: State, viewer: Viewer) -> List<NeedCard> {
+  round = access.round(db, viewer)
+  needs = access.needs(db, viewer).filter(((_, need)) => not need.is_finished())
+  rounds.by_urgency(needs).map(((id, need)) => need_card(db, viewer, round, id, need))
+}
+
 pub fn need_card(db: State, viewer: Viewer, round: Round, id: Str, need: Need) -> NeedCard {
   NeedCard {
     id,
@@ -69,7 +78,7 @@ fn step_card(
   step = need.steps[at]
   suggested_id = rounds.suggested_for(round, need_id, step.task.id)
   StepCard {
-    id: "{need_id}/{step.task.id}",
+    id: step_id(need_id, step),
     terms: terms_of(need_id, step),
     status: status_of(db, viewer, step, suggested_id),
     can_begin: need.can_begin(at),

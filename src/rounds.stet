@@ -9,9 +9,10 @@ import ./state { Round, State }
 // siblings or their totals.
 pub fn renew(edit db: State, viewer: Viewer) {
   needs = by_urgency(access.needs(db, viewer))
-  steps = needs.flat_map(((_, need)) => need.steps)
+  counted = counted_steps(needs)
   sharers = access.siblings(db, viewer).map(((id, sibling)) => {
-    Sharer { id, is_nearby: sibling.lives is :nearby, minutes: minutes_held(steps, id) }
+    held = counted.filter(step => step.holder() == id)
+    Sharer { id, is_nearby: sibling.lives is :nearby, minutes: minutes(held) }
   })
 
   suggestions = sharing.share_out(sharers, openings(needs))
@@ -25,9 +26,12 @@ pub fn by_urgency(needs: [(Text, Need)]) -> List<(Text, Need)> {
     + needs.filter(((_, need)) => need.due is none)
 }
 
-fn minutes_held(steps: [Step], sibling_id: Str) -> Int {
-  steps.filter(step => step.holder() == sibling_id).sum(step => Int(step.task.minutes))
+// The steps that count toward their holders' totals.
+pub fn counted_steps(needs: [(Text, Need)]) -> List<Step> {
+  needs.flat_map(((_, need)) => need.steps.filter(step => step.holder() is not none))
 }
+
+pub fn minutes(steps: [Step]) -> Int { steps.sum(step => Int(step.task.minutes)) }
 
 pub fn openings(needs: [(Text, Need)]) -> List<Opening> {
   needs.flat_map(((need_id, need)) => need.steps.filter_map(step => opening(need_id, step)))

@@ -3,8 +3,10 @@ import server/backend
 import server/http
 import ./account
 import ./account_mail
+import ./balance
 import ./families
 import ./joining
+import ./my_share
 import ./needs
 import ./reset
 import ./state { database }
@@ -20,8 +22,10 @@ pub fn config() -> http.Config {
 // A file's add_routes serves its queries and mutations.
 pub fn add(edit router: backend.Router) {
   account.add_routes(edit router)
+  balance.add_routes(edit router)
   families.add_routes(edit router)
   joining.add_routes(edit router)
+  my_share.add_routes(edit router)
   needs.add_routes(edit router)
   reset.add_routes(edit router)
   steps.add_routes(edit router)

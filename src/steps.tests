@@ -12,7 +12,7 @@ import ./families
 
 with scenarios
 
-fn with_furnace(scene: fn(TestClient, TestClient, TestClient, Text)) {
+pub fn with_furnace(scene: fn(TestClient, TestClient, TestClient, Text)) {
   play(() => {
     (maya, noor, theo) = three_siblings()
     scene(maya, noor, theo, maya.send(Server.needs.add(furnace())))

@@ -1,0 +1,108 @@
+// Everyone's totals, and the reason for each suggestion.
+import server/backend { User }
+import ./access { Viewer }
+import ./cards { Person }
+import ./need { Need, Step }
+import ./rounds
+import ./sharing { Opening, Place, Sharer, Suggestion }
+import ./state { Lives, State }
+
+// A sibling's minutes. `in_person` is the part of `done` and `accepted` that takes being there.
+pub data Load {
+  key id: Text,
+  person: Person,
+  lives: Lives,
+  done: Int,
+  accepted: Int,
+  suggested: Int,
+  in_person: Int,
+}
+
+export query loads(user: User, db: State) -> List<Load> {
+  viewer = access.viewer_for(db, user)
+  needs = access.needs(db, viewer)
+  counted = rounds.counted_steps(needs)
+  waiting =
+    access.round(db, viewer).suggestions.filter(it => step_for(needs, it.opening).holder() is none)
+  access.siblings(db, viewer).map(((id, sibling)) => {
+    held = counted.filter(step => step.holder() == id)
+    Load {
+      id,
+      person: cards.person(db, viewer, id),
+      lives: sibling.lives,
+      done: rounds.minutes(held.filter(step => step.is_done())),
+      accepted: rounds.minutes(held.filter(step => not step.is_done())),
+      suggested: waiting.filter(it => it.sharer_id == id).sum(it => Int(it.opening.minutes)),
+      in_person: rounds.minutes(held.filter(step => step.task.place is :in_person)),
+    }
+  })
+}
+
+pub type Verdict = chosen | in_the_running | too_far | passed
+
+// Where a sibling stood just before a suggestion was made.
+pub data Standing { person: Person, minutes: Int, verdict: Verdict }
+
+// One suggestion. `id` is that of its step's card.
+pub data Turn {
+  key id: Text,
+  need_id: Text,
+  need_title: Text,
+  title: Text,
+  place: Place,
+  minutes: Int,
+  standings: List<Standing>,
+  is_accepted: Bool,
+}
+
+// The latest round, in the order that it was shared out.
+export query turns(user: User, db: State) -> List<Turn> { replay(db, access.viewer_for(db, user)) }
+
+pub fn replay(db: State, viewer: Viewer) -> List<Turn> {
+  (needs, round) = (access.needs(db, viewer), access.round(db, viewer))
+  var replayed = List<Turn>(), totals = round.sharers.map(sharer => sharer.minutes)
+  for suggestion in round.suggestions {
+    standings = List.filled_by(totals.size, i => Standing {
+      person: cards.person(db, viewer, round.sharers[i].id),
+      minutes: totals[i],
+      verdict: verdict(round.sharers[i], suggestion),
+    })
+
+    replayed.push(turn(needs, suggestion.opening, standings))
+    totals = sharing.totals_after(round.sharers, totals, suggestion)
+  }
+
+  replayed
+}
+
+fn turn(needs: [(Text, Need)], opening: Opening, take standings: List<Standing>) -> Turn {
+  step = step_for(needs, opening)
+  Turn {
+    id: cards.step_id(opening.need_id, step),
+    need_id: opening.need_id,
+    need_title: need_for(needs, opening).title,
+    title: step.task.title,
+    place: opening.place,
+    minutes: opening.minutes,
+    standings,
+    is_accepted: step.holder() is not none,
+  }
+}
+
+fn verdict(sharer: Sharer, suggestion: Suggestion) -> Verdict {
+  if suggestion.sharer_id == sharer.id { return :chosen }
+  if sharing.may_be_asked(sharer, suggestion.opening) { return :in_the_running }
+  if suggestion.opening.passed_by.has(sharer.id) { :passed } else { :too_far }
+}
+
+fn need_for(needs: [(Text, Need)], opening: Opening) -> read Need {
+  from needs
+
+  needs.first_where(((id, _)) => id == opening.need_id)?.1
+    else panic("removing a need renews the round")
+}
+
+fn step_for(needs: [(Text, Need)], opening: Opening) -> Step {
+  need_for(needs, opening).steps.first_where(step => step.task.id == opening.step_id)
+    else panic("removing a step renews the round")
+}
