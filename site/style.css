@@ -33,3 +33,11 @@
 .sign-in-again > .row { order: -1 }
 .sign-in-again::backdrop { background: var(--background) }
 fieldset[name=code] { display: contents }
+
+/* A screen with one thing to do */
+.lone { width: 100%; max-width: 34rem; margin-inline: auto }
+
+.invite-link { flex: 1 1 16rem }
+
+/* A card that asks for attention */
+.highlight { border-color: var(--primary); box-shadow: 0 0 0 3px color-mix(in srgb, var(--primary) 12%, transparent) }

@@ -1,14 +1,59 @@
-import test_tabs { open_tab }
-import server/scenarios { stored_rows }
+import test_tabs { css, open_tab }
+import server/scenarios { becomes_true, wait }
 import ./account { join_by_form }
+import ./helpers { asking, founder, invitation_code, three_siblings }
 import ./main { play }
 
-test "a newcomer creates an account and starts a family" with scenarios, test_tabs {
+with scenarios
+
+test "a newcomer creates an account and starts a family" with test_tabs {
   play(() => {
-    tab = open_tab("/")
+    tab = open_tab("/family")
     join_by_form(tab, "Maya")
     tab.type("What do you call your father?", "Papa")
+    tab.click("Far away")
     tab.click("Start our family")
-    expect stored_rows().count(row => row.value.contains("Papa")) == 1
+    expect tab.is_visible("Who's helping Papa")
+    expect tab.attribute("Maya: Far away", "aria-pressed") == "true"
+  })
+}
+
+test "a sibling follows the link, and their page opens when they're let in" with test_tabs {
+  play(() => {
+    maya = founder("Maya")
+    (organizer, path) = (maya.open_tab("/family"), "/join/{invitation_code(maya)}")
+    organizer.click("Copy link")
+    expect organizer.copied() is some(link) and link.starts_with("http") and link.ends_with(path)
+
+    noor = open_tab(path, browser: "Noor's")
+    join_by_form(noor, "Noor")
+    expect noor.is_visible("Maya is organizing help for Dad")
+    noor.click("Ask to join")
+    expect noor.is_visible("Waiting for Maya")
+
+    wait(2s)
+    expect organizer.is_visible("noor@example.com")
+    organizer.click("Let Noor in as far away")
+    expect becomes_true(15s, () => noor.is_visible("Who's helping Dad"))
+    expect noor.texts(css(".siblings .badge")) == ["Nearby", "Far away"]
+    expect not noor.is_visible("Copy link") and not noor.is_visible("Noor: Nearby")
+  })
+}
+
+test "the organizer records that a sibling has moved nearby" with test_tabs {
+  play(() => {
+    (maya, noor, _) = three_siblings()
+    maya.open_tab("/family").click("Theo: Nearby")
+    expect noor.open_tab("/family").texts(css(".siblings .badge"))
+      == ["Nearby", "Far away", "Nearby"]
+  })
+}
+
+test "someone who is turned away can start their own family" with test_tabs {
+  play(() => {
+    maya = founder("Maya")
+    tab = asking(maya, "Zed").0.open_tab("/family")
+    maya.open_tab("/family").click("Turn away Zed")
+    expect becomes_true(15s, () => tab.is_visible("Start our family"))
   })
 }

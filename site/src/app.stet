@@ -2,10 +2,12 @@
 import calls { CallError }
 import site
 import ./account_screen
+import ./family_screen
+import ./join_screen
 import ./landing { Landing }
 import ./layout { Layout }
 import ./reset_screens
-import ./start_screen
+import ./share_screen
 
 const config = site.Config {}
 

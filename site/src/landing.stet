@@ -1,5 +1,6 @@
 // What a visitor sees.
 import icons { Icon }
+import router
 import ./sign_in { SignInForm }
 
 pub view Landing() {
@@ -12,7 +13,14 @@ pub view Landing() {
       </p>
       <Example/>
     </div>
-    <SignInForm/>
+    <div class="stack">
+      if router.segments().first() == "join" {
+        <p class="alert primary">
+          "You've been invited. Create an account or sign in, and then you can ask to join."
+        </p>
+      }
+      <SignInForm/>
+    </div>
   </main>
 }
 

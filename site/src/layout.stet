@@ -1,8 +1,13 @@
 // What the screens share.
 import avatar { Avatar }
 import icons { Icon }
+import router
+import widgets/dialog
+import widgets/toasts
 import ../../src/account
+import ../../src/joining
 import ./sign_in { SignInAgain }
+import ./welcome { StartFamily, Waiting }
 
 // Goes around every screen.
 pub view Layout(children: view()) {
@@ -22,6 +27,7 @@ pub view Doorway(children: view()) in Layout { <main class="flow narrow">childre
 // Goes around the screens that need one.
 pub view Shell(children: view()) in Layout {
   live name = await Server.account.my_name()
+  live standing = await Server.joining.my_standing()
 
   // Shows what the rest of the family has done meanwhile.
   task live { await Server.follow_changes() }
@@ -29,6 +35,7 @@ pub view Shell(children: view()) in Layout {
   <div class="shell">
     <header>
       <a class="brand" href="/"><Icon name={icons.house_heart}/>"The Far Sibling's Share"</a>
+      if @standing is :in_family { <Sections/> }
       <a class="row account-link" href="/account" aria-label="Your account">
         <Avatar name={@name}/>
         <span class="wide-only">{@name}</span>
@@ -36,6 +43,30 @@ pub view Shell(children: view()) in Layout {
     </header>
     <main class="flow">children()</main>
   </div>
+  <dialog.ConfirmDialog/>
+  <toasts.ToastList/>
+}
+
+view Sections() {
+  live section = router.segments().first() else ""
+
+  <nav>
+    <a href="/family" aria-current={if @section == "family" { "page" }}>
+      <Icon name={icons.users}/>
+      "Family"
+    </a>
+  </nav>
+}
+
+// Goes around the screens that need a family, and stands in for them until there is one.
+pub view InFamily(children: view()) in Shell {
+  live standing = await Server.joining.my_standing()
+
+  match @standing {
+    :alone => <StartFamily/>
+    :waiting(invitation) => <Waiting invitation={invitation}/>
+    :in_family => children()
+  }
 }
 
 // An input and its label. If what's typed is refused, Stet puts the reason after the label, inside
