@@ -41,3 +41,24 @@ fieldset[name=code] { display: contents }
 
 /* A card that asks for attention */
 .highlight { border-color: var(--primary); box-shadow: 0 0 0 3px color-mix(in srgb, var(--primary) 12%, transparent) }
+
+.place { display: inline-flex; align-items: center; gap: .3rem; color: var(--place); white-space: nowrap }
+
+/* A suggestion is drawn as an outline, since it's nobody's duty yet. */
+.badge.tentative { border: 1px dashed var(--muted-foreground); background: none }
+
+/* What someone wrote on finishing a step */
+.note {
+  margin: 0;
+  padding: .5rem .75rem;
+  border: 0;
+  border-radius: calc(var(--radius) / 1.5);
+  background: var(--muted);
+  color: var(--foreground);
+  font-size: .95rem;
+  white-space: pre-line;
+}
+
+h1, h2, h3, .note { overflow-wrap: anywhere }
+
+.plan { width: 100%; max-width: 52rem; margin-inline: auto }

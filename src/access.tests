@@ -1,7 +1,7 @@
 import server/access_test { Customer }
 import server/scenarios
 import ./account { joined }
-import ./helpers { admitted, asking, founder, furnace, seen }
+import ./helpers { admitted, asking, calling_off, founder, furnace, seen }
 import ./needs
 import ./planning { Plan }
 import ./steps { call_for }
@@ -30,6 +30,7 @@ fn set_up_family(name: Str) -> Customer {
   }
 
   sibling.send(call_for(:pass, seen(sibling, need_id, 1)))
+  sibling.send(calling_off(sibling, sibling.send(Server.needs.add(furnace()))))
   Customer {
     people: [organizer, sibling, newcomer],
     refused: [(signed_out, "/_calls/account/my_name")],

@@ -3,6 +3,7 @@ import time
 import ./access { StepAction, Viewer }
 import ./account
 import ./need { Need, Step, Task }
+import ./planning
 import ./rounds
 import ./state { Round, State }
 
@@ -27,6 +28,12 @@ pub data StepCard {
 
   // Whether it's in person, and has been accepted by someone who lives far away.
   needs_a_trip: Bool,
+
+  // Whether it's in person, and the viewer lives far away.
+  is_out_of_reach: Bool,
+
+  // Whether the viewer has to leave it as it is when they edit the need.
+  is_locked: Bool,
   actions: List<StepAction>,
 }
 
@@ -87,11 +94,15 @@ fn step_card(
     } else {
       []
     },
-    needs_a_trip: step.task.place is :in_person
-      and step.progress is :accepted(by)
-      and access.sibling(db, viewer, by).lives is :far,
+    needs_a_trip: step.progress is :accepted(by) and is_too_far(db, viewer, step, by),
+    is_out_of_reach: is_too_far(db, viewer, step, viewer.id),
+    is_locked: planning.is_locked(step, viewer.id),
     actions: access.step_actions(viewer, need, at, suggested_id),
   }
+}
+
+fn is_too_far(db: State, viewer: Viewer, step: Step, sibling_id: Str) -> Bool {
+  step.task.place is :in_person and access.sibling(db, viewer, sibling_id).lives is :far
 }
 
 fn status_of(db: State, viewer: Viewer, step: Step, suggested_id: Text?) -> Status {

@@ -97,3 +97,8 @@ pub fn id_of(sibling: TestClient) -> Text {
   siblings = sibling.send(Server.families.roster()).siblings
   copy (siblings.first_where(it => it.is_me) else panic("not listed")).id
 }
+
+pub fn calling_off(sibling: TestClient, need_id: Str) -> ExportCall<()> {
+  terms = sibling.send(Server.needs.one(need_id)).steps.map(step => step.terms)
+  Server.needs.call_off(need_id, Seen.of(terms))
+}

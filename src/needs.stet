@@ -2,7 +2,7 @@
 import calls { Edit, Seen }
 import server/backend { Tx, User }
 import ./access { Viewer }
-import ./cards { NeedCard }
+import ./cards { NeedCard, StepTerms }
 import ./planning { Plan }
 import ./rounds
 import ./state { State }
@@ -39,11 +39,12 @@ export mutation revise(user: User, edit db: State, id: Text, change: Edit<Plan>)
   typed
 }
 
-// A need that nobody has done any of is removed altogether.
-export mutation call_off(user: User, edit db: State, id: Text, seen: Seen<Plan>) {
+// `seen` has its steps, so that nobody drops one without knowing who has accepted it. A need that
+// nobody has done any of is removed altogether.
+export mutation call_off(user: User, edit db: State, id: Text, seen: Seen<List<StepTerms>>) {
   viewer = access.viewer_for(db, user)
   saved = access.need(db, viewer, id)
-  seen.check_unchanged(planning.plan_of(saved))
+  seen.check_unchanged(saved.steps.map(step => cards.terms_of(id, step)))
   if saved.is_finished() { fail calls.invalid("That's already finished.") }
   if not access.may_call_off(viewer, saved) {
     fail calls.forbidden(

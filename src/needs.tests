@@ -1,6 +1,8 @@
-import server/scenarios { anonymous, kill, start }
-import ./helpers { asking, founder, furnace, refusal, three_siblings }
+import test_tabs { css }
+import server/scenarios { anonymous, kill, start, wait }
+import ./helpers { asking, calling_off, founder, furnace, refusal, take_step, three_siblings }
 import ./main { play }
+import ./steps { with_furnace }
 
 with scenarios
 
@@ -13,7 +15,7 @@ test "any sibling adds a need, edits it and calls it off" {
     boiler = Plan { ..furnace(), title: "Boiler" }
     _ = maya.send(Server.needs.revise(id, Edit.of(furnace(), boiler)))
     expect theo.send(Server.needs.plan(id)) == boiler
-    theo.send(Server.needs.call_off(id, Seen.of(boiler)))
+    theo.send(calling_off(theo, id))
     expect refusal(noor, Server.needs.plan(id)) == gone
   })
 }
@@ -29,8 +31,10 @@ test "a screen that's behind can't overwrite an edit, or call off what it hasn't
 
     stale = Edit.of(furnace(), Plan { ..furnace(), title: "Heater" })
     expect noor.send(Server.needs.revise(id, stale)) fails e and e.code == "changed_elsewhere"
-    expect noor.send(Server.needs.call_off(id, Seen.of(furnace()))) fails e
-      and e.code == "changed_elsewhere"
+
+    before_noor_accepted = calling_off(maya, id)
+    take_step(noor, id, 0)
+    expect maya.send(before_noor_accepted) fails e and e.code == "changed_elsewhere"
   })
 }
 
@@ -41,7 +45,7 @@ test "nobody outside the family reads or changes a need" {
     outsider = [anonymous(), asking(maya, "Sam").0, founder("Zed")][each(0..3)]
     expect outsider.send(Server.needs.plan(id)) fails _
     expect outsider.send(Server.needs.revise(id, Edit.of(furnace(), furnace()))) fails _
-    expect outsider.send(Server.needs.call_off(id, Seen.of(furnace()))) fails _
+    expect outsider.send(calling_off(maya, id)) fails _
   })
 }
 
@@ -60,5 +64,69 @@ test "a family has up to fifty needs under way" {
     maya = founder("Maya")
     for _ in 0..50 { _ = maya.send(Server.needs.add(furnace())) }
     expect refusal(maya, Server.needs.add(furnace())).contains("already 50 needs")
+  })
+}
+
+// ## Through the page
+
+test "a sibling writes out a need, and its steps are shared out" with test_tabs {
+  play(() => {
+    tab = three_siblings().1.open_tab("/new")
+    tab.type("What does he need?", "Clear the gutters")
+    tab.type("Step 1: what to do", "Hold the ladder")
+    tab.type("Step 1: minutes", "90")
+    tab.type("Step 1: where", "in_person")
+    tab.click("Add a step")
+    expect tab.is_focused("Step 2: what to do")
+    tab.type("Step 2: what to do", "Hire someone")
+    expect tab.is_visible("15 min from anywhere · 1 h 30 min in person")
+
+    tab.press_in(css(".step-fields li:last-child > button"), "space")
+    tab.press("up")
+    tab.press("space")
+    tab.click("Add and share out")
+    expect tab.texts(css(".timeline h2")) == ["Hire someone", "Hold the ladder"]
+    expect tab.texts(css(".holder")) == ["Suggested for you", "Suggested for Maya"]
+  })
+}
+
+test "each template is ready to add as it is" with test_tabs {
+  play(() => {
+    tab = founder("Maya").open_tab("/new")
+    tab.click(each("A repair", "An appointment", "Prescriptions", "Groceries", "Paperwork"))
+    tab.click("Add and share out")
+    expect tab.count(css(".timeline .in_person")) >= 1
+      and tab.count(css(".timeline .anywhere")) >= 2
+  })
+}
+
+test "a mistake is explained, and what was typed stays, even through a reload" with test_tabs {
+  play(() => {
+    tab = founder("Maya").open_tab("/new")
+    tab.click("Groceries")
+    tab.type("Step 2: minutes", "5000")
+    tab.click("Add and share out")
+    expect tab.is_visible("Enter from 1 to 1,440 minutes.")
+    wait(2s)
+    tab.reload()
+    expect tab.value("Step 3: what to do") == "Put it away and clear out the fridge"
+    for _ in 0..3 { tab.click("Remove step 1") }
+    tab.click("Add and share out")
+    expect tab.is_visible("Add at least one step.")
+  })
+}
+
+test "a step that's accepted during an edit is locked, and the rest of the edit is saved"
+    with test_tabs {
+  with_furnace((maya, noor, _, id) => {
+    tab = maya.open_tab("/needs/{id}")
+    tab.click("Edit")
+    tab.type("Step 1: minutes", "300")
+    tab.type("Step 4: minutes", "25")
+    take_step(noor, id, 0)
+    wait(2s)
+    expect tab.is_disabled("Step 1: minutes") and tab.is_visible("Accepted by Noor")
+    tab.click("Save")
+    expect noor.send(Server.needs.plan(id)).tasks.map(task => task.minutes) == [45, 10, 120, 25]
   })
 }

@@ -3,8 +3,7 @@ import tasks
 import server/scenarios { TestClient }
 import ./access { StepAction }
 import ./helpers {
-  admitted, finish_step, founder, furnace, id_of, plan, refusal, seen, take_step, three_siblings,
-  who_has,
+  calling_off, finish_step, furnace, id_of, plan, refusal, seen, take_step, three_siblings, who_has,
 }
 import ./main { play }
 import ./needs
@@ -102,7 +101,7 @@ test "only the organizer calls off a need that others are working on, and finish
   with_furnace((maya, noor, theo, id) => {
     for at in 0..2 { take_step(noor, id, at) }
     finish_step(noor, id, 0)
-    call = Server.needs.call_off(id, Seen.of(furnace()))
+    call = calling_off(theo, id)
     expect not theo.send(Server.needs.one(id)).may_call_off
     expect refusal(theo, call).contains("only the organizer")
     maya.send(call)

@@ -6,6 +6,8 @@ import ./family_screen
 import ./join_screen
 import ./landing { Landing }
 import ./layout { Layout }
+import ./need_screen
+import ./plan_screens
 import ./reset_screens
 import ./share_screen
 

@@ -1,0 +1,114 @@
+// One need, with its steps in order.
+import calls
+import icons { Icon }
+import router
+import widgets/dialog
+import widgets/relative_time { RelativeTime }
+import ../../src/cards { NeedCard, StepCard }
+import ../../src/needs
+import ./layout { InFamily }
+import ./step_buttons { StepButtons }
+import ./wording { DueDate, PlaceIcon, place_name, span, status_text }
+
+view NeedScreen(id: Text) at "/needs/{id}" in InFamily {
+  live need = await Server.needs.one(id)
+
+  <title>{@need.title}</title>
+  <header>
+    <hgroup>
+      <h1>{@need.title}</h1>
+      <p class="row"><Progress need={@need}/></p>
+    </hgroup>
+    <div class="row">
+      if @need.may_call_off { <CallOffButton id={id} need={@need}/> }
+      <a class="button" href="/needs/{id}/edit"><Icon name={icons.pencil}/>"Edit"</a>
+    </div>
+  </header>
+  if not @need.notes.is_blank() { <p class="notes">{@need.notes}</p> }
+  <ol class="card timeline">
+    for step in @need.steps { <StepRow step={step}/> }
+  </ol>
+}
+
+pub view Progress(need: NeedCard) {
+  done = need.steps.count(step => step.status is :done(_, _, _))
+  minutes = need.steps.sum(step => Int(step.terms.task.minutes))
+
+  <span class="tally">
+    "{done} of {need.steps.size.with_noun("step", "steps")} done · {span(minutes)} in all"
+  </span>
+  if need.is_called_off {
+    <span class="badge">"Called off"</span>
+  } else if need.is_finished {
+    <span class="badge success">"Finished"</span>
+  } else {
+    <DueDate due={need.due}/>
+  }
+}
+
+// A step's place, or a tick once it's done. It's filled in if the step can begin.
+pub view StepDisc(step: StepCard) {
+  place = step.terms.task.place
+  is_done = step.status is :done(_, _, _)
+
+  <span class="disc {place.name}" class.done={is_done} class.next={step.can_begin}>
+    if is_done { <Icon name={icons.check}/> } else { <PlaceIcon place={place}/> }
+  </span>
+}
+
+view StepRow(step: StepCard) {
+  live asked = step.terms.task
+
+  <li aria-current={if step.can_begin { "step" }}>
+    <StepDisc step={step}/>
+    <div class="about">
+      <h2>{@asked.title}</h2>
+      <p class="muted terms">"{place_name(@asked.place)} · {span(@asked.minutes)}"</p>
+      <p class="row"><StatusLine step={step}/></p>
+      if step.status is :done(_, _, note) and not note.is_blank() {
+        <blockquote class="note">{note}</blockquote>
+      }
+    </div>
+    <StepButtons step={step}/>
+  </li>
+}
+
+view StatusLine(step: StepCard) {
+  tone: Literal = match step.status {
+    :unclaimed => "warning"
+    :suggested(_) => "tentative"
+    :accepted(_) => "primary"
+    :done(_, _, _) => "success"
+  }
+
+  <span class="badge holder {tone}">{status_text(step.status)}</span>
+  match step.status {
+    :done(_, at, _) => <RelativeTime class="muted" at={at} is_past={true}/>
+    :accepted(_) => <span class="muted">
+      if step.can_begin { "Can begin now" } else { "Waiting for an earlier step" }
+    </span>
+    else => if not step.passed_by.is_empty() {
+      <span class="muted">"Passed on by {step.passed_by.join(", ")}"</span>
+    }
+  }
+  if step.needs_a_trip { <span class="badge warning">"Takes a trip"</span> }
+}
+
+view CallOffButton(id: Str, need: NeedCard) {
+  live decision = calls.deciding_on(need.steps.map(step => step.terms))
+
+  fn call_off() {
+    detail = "Its unfinished steps will be dropped, even those that someone has accepted."
+    if await dialog.confirm(
+      "Call off “{need.title}”?",
+      detail: detail,
+      accept: "Call it off",
+      is_destructive: true,
+    ) {
+      await Server.needs.call_off(id, @decision.seen)
+      router.push("/")
+    }
+  }
+
+  <button class="ghost" on.click={await call_off()}>"Call off"</button>
+}

@@ -1,0 +1,20 @@
+.heading-fields { display: grid; grid-template-columns: minmax(0, 1fr) 12rem; gap: 1rem }
+
+.step {
+  display: grid;
+  flex: 1;
+  grid-template-columns: auto minmax(0, 1fr) 6.5rem 10.5rem auto;
+  align-items: start;
+  gap: .5rem;
+  min-width: 0;
+  margin: 0;
+}
+
+.step input, .step select, .step .input { width: 100% }
+
+@media (max-width: 44rem) {
+  .heading-fields { grid-template-columns: minmax(0, 1fr) }
+  .step { grid-template-columns: 5.5rem minmax(0, 1fr) auto }
+  .disc { display: none }
+  .what { grid-column: 1 / -1 }
+}

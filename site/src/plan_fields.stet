@@ -1,0 +1,126 @@
+// The fields for a need and its steps, which the forms for adding and editing share.
+import editing { Draft }
+import icons { Icon }
+import extra/sortable { Sortable }
+import ../../src/need { Task }
+import ../../src/planning { Plan }
+import ../../src/sharing { Place }
+import ./layout { Field }
+import ./wording { PlaceIcon, place_name, span }
+
+// `locks` says why a step can't be changed, by its id.
+pub view PlanFields(edit plan: Draft<Plan>, locks: Map<Int, Text> = Map()) {
+  live ids = @plan.tasks.map(row => row.id.value() else 0)
+
+  fn add_step() {
+    id = Random.below(1 << 50)
+    edit row = @plan.tasks.add()
+    row.id.set(id)
+    row.minutes.set(15)
+    row.place.set(:anywhere)
+    Window.focus("step-{id}")
+  }
+
+  fn position(id: Int) -> Size? { @ids.find(id) }
+
+  <div class="card stack">
+    <div class="heading-fields">
+      <Field
+        label="What does he need?"
+        value={edit @plan.title}
+        placeholder="Get the gutters cleared"
+        required
+      />
+      <Field label="Needed by (optional)" type="date" value={edit @plan.due}/>
+    </div>
+    <div>
+      <label>
+        "Anything the others should know (optional)" <textarea value={edit @plan.notes}></textarea>
+      </label>
+    </div>
+  </div>
+  <hgroup>
+    <h2>"Steps, in order"</h2>
+    <p>
+      "Split the arranging from the showing up. Each call, form or bill is a step that someone far away can take."
+    </p>
+  </hgroup>
+  <Sortable
+    class="step-fields"
+    items={@ids}
+    id={id => id}
+    name={id => "step {(position(id) else 0) + 1}"}
+    label="Steps"
+    by_handle_only={true}
+    on.move={
+      moved = @plan.tasks.remove(value.from.index)
+      @plan.tasks.insert(value.to.index, moved)
+    }
+  >
+    view row(id) {
+      at = position(id) else return
+      <StepFields
+        row={edit @plan.tasks[at]}
+        number={at + 1}
+        lock={locks.get(id)}
+        on.remove={@plan.tasks.retain(row => row.id.value() != id)}
+      />
+    }
+  </Sortable>
+  <div class="row">
+    <button type="button" on.click={add_step()}><Icon name={icons.plus}/>"Add a step"</button>
+    <output class="end muted">{split(@plan.tasks)}</output>
+  </div>
+}
+
+fn split(rows: Draft<List<Task>>) -> Text {
+  "{span(minutes_at(rows, :anywhere))} from anywhere · {span(minutes_at(rows, :in_person))} in person"
+}
+
+fn minutes_at(rows: Draft<List<Task>>, place: Place) -> Int {
+  rows.filter(row => row.place.value() == place).sum(row => Int(row.minutes.value() else 0))
+}
+
+view StepFields(edit row: Draft<Task>, number: Int, lock: Text?, on.remove) {
+  live place = @row.place.value() else :anywhere
+
+  <fieldset class="step {@place.name}" disabled={lock is not none} aria-label="Step {number}">
+    <span class="disc"><PlaceIcon place={@place}/></span>
+    <div class="what">
+      <input
+        id="step-{@row.id.value() else 0}"
+        aria-label="Step {number}: what to do"
+        placeholder="What has to be done"
+        value={edit @row.title}
+        required
+      />
+      if lock is some(reason) { <small class="muted">{reason}</small> }
+    </div>
+    <div class="minutes">
+      <span class="input">
+        <input
+          aria-label="Step {number}: minutes"
+          inputmode="numeric"
+          value={edit @row.minutes}
+          required
+        />
+        "min"
+      </span>
+    </div>
+    <div class="where">
+      <select aria-label="Step {number}: where" value={edit @row.place}>
+        for choice in Place.all {
+          <option value={choice.name}>{place_name(choice)}</option>
+        }
+      </select>
+    </div>
+    <button
+      type="button"
+      class="ghost icon"
+      aria-label="Remove step {number}"
+      on.click={on.remove()}
+    >
+      <Icon name={if lock is none { icons.trash_2 } else { icons.lock }}/>
+    </button>
+  </fieldset>
+}

@@ -1,0 +1,104 @@
+// The forms for adding a need and editing one.
+import drafts
+import editing { Draft }
+import router
+import ../../src/needs
+import ../../src/planning { Plan }
+import ./layout { InFamily }
+import ./plan_fields { PlanFields }
+import ./templates { Template }
+import ./wording { status_text }
+
+view NewNeedScreen() at "/new" in InFamily {
+  var draft = Draft<Plan>.blank().preset((edit plan) => {
+    edit first = plan.tasks.add()
+    first.id.set(0)
+    first.minutes.set(15)
+    first.place.set(:anywhere)
+  })
+
+  <title>"Add a need"</title>
+  <form
+    class="plan"
+    edits={edit @draft}
+    key={0}
+    on.submit={
+      id = await Server.needs.add(form)
+      form.reset()
+      router.push("/needs/{id}")
+    }
+  >
+    <h1>"Add a need"</h1>
+    <div class="row" role="group" aria-label="Start from a common one">
+      <span class="muted">"Start from"</span>
+      for template in Template.all key template {
+        <button type="button" class="small" on.click={@draft.set(templates.plan_from(template))}>
+          {template.label}
+        </button>
+      }
+    </div>
+    <PlanFields plan={edit @draft}/>
+    <drafts.Autosave name="new need"/>
+    <footer>
+      <button
+        type="button"
+        on.click={
+          form.reset()
+          router.return_to("/")
+        }
+      >
+        "Cancel"
+      </button>
+      <button class="primary">"Add and share out"</button>
+    </footer>
+  </form>
+}
+
+view EditNeedScreen(id: Text) at "/needs/{id}/edit" in InFamily {
+  live plan = await Server.needs.plan(id)
+  live need = await Server.needs.one(id)
+  live locked = @need.steps.filter(step => step.is_locked)
+  var draft = Draft.of(@plan)
+
+  // If someone accepts a step meanwhile, its fields lock, so they go back to what was accepted.
+  task restore_locked_steps {
+    restart on @locked
+
+    for step in @locked {
+      saved = step.terms.task
+      if @draft.tasks.find_where(row => row.id.value() == saved.id) is some(at)
+          and @draft.tasks[at].value() != saved {
+        @draft.tasks[at].set(saved)
+      }
+    }
+  }
+
+  <title>"Edit {@plan.title}"</title>
+  <form
+    class="plan"
+    edits={edit @draft}
+    key={id}
+    on.submit={
+      await Server.needs.revise(id, form)
+      router.return_to("/needs/{id}")
+    }
+  >
+    <h1>"Edit this need"</h1>
+    <PlanFields
+      plan={edit @draft}
+      locks={Map.of(@locked, step => (step.terms.task.id, status_text(step.status)))}
+    />
+    <footer>
+      <button
+        type="button"
+        on.click={
+          form.reset()
+          router.return_to("/needs/{id}")
+        }
+      >
+        "Cancel"
+      </button>
+      <button class="primary">"Save"</button>
+    </footer>
+  </form>
+}

@@ -1,0 +1,114 @@
+// The screen for one need.
+import calls { Edit }
+import test_tabs { css, open_blank_tab }
+import server/scenarios { becomes_true, wait }
+import ./helpers { finish_step, furnace, seen, take_step, who_has }
+import ./needs
+import ./planning { Plan }
+import ./steps { with_furnace }
+
+with scenarios, test_tabs
+
+test "a need shows each step's place, minutes and holder, and which is next" {
+  with_furnace((maya, noor, theo, id) => {
+    take_step(noor, id, 0)
+    finish_step(noor, id, 0, "Use Baker & Sons.")
+    take_step(theo, id, 1)
+    tab = maya.open_tab("/needs/{id}")
+    expect tab.texts(css(".terms")) == [
+      "From anywhere · 45 min",
+      "From anywhere · 10 min",
+      "In person · 2 h",
+      "From anywhere · 15 min",
+    ]
+    expect tab.texts(css(".holder"))
+      == ["Done by Noor", "Accepted by Theo", "Suggested for you", "Suggested for Theo"]
+    expect tab.texts(css("[aria-current=step] h2")) == ["Book the visit"]
+    expect tab.is_visible("1 of 4 steps done · 3 h 10 min in all")
+      and tab.is_visible("Use Baker & Sons.")
+  })
+}
+
+test "a step is accepted, finished with its real minutes, and undone" {
+  with_furnace((maya, noor, _, id) => {
+    tab = noor.open_tab("/needs/{id}")
+    tab.click("Accept Get quotes")
+    wait(1s)
+    tab.click("Mark done: Get quotes")
+    tab.type("Minutes it really took", "0")
+    tab.click("It's done")
+    expect tab.is_visible("Enter from 1 to 1,440 minutes.")
+    tab.type("Minutes it really took", "70")
+    tab.click("It's done")
+    expect tab.is_visible("Thank you. That's 1 h 10 min done.")
+      and who_has(maya, id).starts_with("Noor did")
+    tab.click("Undo")
+    expect who_has(maya, id).starts_with("Noor has") and not tab.is_visible("It's done")
+  })
+}
+
+test "a distant sibling has to say that they'll be there before taking an in-person step" {
+  with_furnace((maya, noor, _, id) => {
+    tab = noor.open_tab("/needs/{id}")
+    tab.click("Volunteer for Let them in")
+    expect who_has(maya, id).contains("Maya?")
+    tab.click("I'll be there")
+    expect tab.is_visible("Takes a trip") and tab.texts(css(".holder"))[2] == "Accepted by you"
+  })
+}
+
+test "the organizer releases a step, and the others see it go to someone else" {
+  with_furnace((maya, noor, theo, id) => {
+    take_step(noor, id, 0)
+    (organizer, other) =
+      (maya.open_tab("/needs/{id}"), theo.open_tab("/needs/{id}", browser: "Theo's"))
+    expect not other.is_visible("Release Get quotes") and not other.is_visible("Call off")
+    organizer.click("Release Get quotes")
+    organizer.click(css("dialog button", text: "Release"))
+    expect becomes_true(5s, () => other.is_visible("Accept Get quotes"))
+    expect other.is_visible("Passed on by Noor")
+  })
+}
+
+test "a step is accepted once, whatever the network does" {
+  with_furnace((maya, noor, _, id) => {
+    tab = noor.open_tab("/needs/{id}")
+    tab.set_network(each(:lost_request(1), :lost_reply(1), :repeat(5s)))
+    tab.click("Accept Get quotes")
+    wait(45s)
+    expect who_has(maya, id) == "Noor has, Theo?, Maya?, Theo?"
+    expect tab.is_visible("Accepted by you") and not tab.screen().contains("already accepted")
+  })
+}
+
+// A scene starts at 09:00 UTC on March 1, which is an hour before midnight in Honolulu.
+test "a date goes by the reader's own day, even in a tab that's left open past midnight" {
+  (day, at_night, next_morning) = each(
+    ("2027-02-28", "Needed today", "Was needed by Feb 28"),
+    ("2027-03-01", "Needed by Mar 1", "Needed today"),
+    ("2028-03-01", "Needed by Mar 1, 2028", "Needed by Mar 1, 2028"),
+  )
+
+  with_furnace((maya, _, _, id) => {
+    dated = Plan { ..furnace(), due: time.Date.parse(day) }
+    _ = maya.send(Server.needs.revise(id, Edit.of(furnace(), dated)))
+    maya.open_tab("/", browser: "laptop").close()  // This signs the browser in.
+    tab = open_blank_tab(browser: "laptop")
+    tab.set_time_zone("Pacific/Honolulu")
+    tab.visit("/needs/{id}")
+    expect tab.texts(css(".due")) == [at_night]
+    wait(75m)
+    expect tab.texts(css(".due")) == [next_morning]
+  })
+}
+
+test "calling off a need that nobody has started removes it" {
+  with_furnace((maya, _, _, id) => {
+    tab = maya.open_tab("/needs/{id}")
+    tab.click("Call off")
+    tab.click("Call it off")
+    expect not tab.address().contains(id)
+    tab.visit("/needs/{id}")
+    expect tab.is_visible("That need is no longer on the list.")
+  })
+}
