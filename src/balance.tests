@@ -1,5 +1,6 @@
+import test_tabs { css }
 import server/scenarios
-import ./helpers { finish_step, seen }
+import ./helpers { finish_step, seen, take_step }
 import ./steps { with_furnace }
 
 with scenarios
@@ -30,5 +31,28 @@ test "each suggestion shows the running totals that it went by" {
       "Book the visit: 120 in_the_running, 0 chosen, 45 in_the_running",
       "Pay the bill: 120 in_the_running, 10 chosen, 45 in_the_running",
     ]
+  })
+}
+
+// ## Through the page
+
+test "each bar shows a sibling's minutes, on the scale of the heaviest" with test_tabs {
+  with_furnace((maya, noor, _, id) => {
+    take_step(maya, id, 2)
+    take_step(maya, id, 0)
+    maya.send(Server.steps.finish(seen(maya, id, 0), 80, ""))
+    tab = noor.open_tab("/")
+    expect tab.texts(css(".loads strong")) == ["Maya", "Noor (you)", "Theo"]
+    expect tab.texts(css(".total")) == ["3 h 20 min", "10 min", "15 min"]
+    expect tab.texts(css(".parts")) == [
+      "1 h 20 min done · 2 h to do · 0 min suggested",
+      "0 min done · 0 min to do · 10 min suggested",
+      "0 min done · 0 min to do · 15 min suggested",
+    ]
+
+    full = tab.bounding_boxes(css(".bar"))[0].width
+    parts = tab.bounding_boxes(css(".bar i")).filter(box => box.width > 0.0)
+    expect parts.map(box => (100.0 * box.width / full).to_fixed(1))
+      == ["60.0", "40.0", "5.0", "7.5"]
   })
 }

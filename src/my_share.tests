@@ -1,5 +1,7 @@
-import server/scenarios { TestClient }
-import ./helpers { finish_step, furnace, plan, take_step }
+import test_tabs { css }
+import server/scenarios { becomes_true, wait }
+import ./helpers { finish_step, founder, furnace, plan, take_step }
+import ./main { play }
 import ./needs
 import ./planning { Plan }
 import ./steps { with_furnace }
@@ -43,5 +45,71 @@ test "the most urgent need comes first, whether its date is past or far off" {
 
     expect titles(maya.send(Server.my_share.share()).suggested)
       == ["On 2020-01-01", "On 2027-03-05", "On 2999-01-01", "Let them in"]
+  })
+}
+
+// ## Through the page
+
+test "a step goes from suggested, to waiting, to ready, to done" with test_tabs {
+  with_furnace((_, noor, theo, id) => {
+    tab = theo.open_tab("/")
+    expect tab.texts(css("#suggested h3")) == ["Book the visit", "Pay the bill"]
+    expect tab.texts(css(".terms"))
+      == ["Furnace · From anywhere · 10 min", "Furnace · From anywhere · 15 min"]
+    expect tab.is_visible(
+      "Nothing of yours can begin right now. 2 suggestions are waiting for your answer."
+    )
+
+    tab.click("Accept Book the visit")
+    expect tab.texts(css("#waiting h3")) == ["Book the visit"] and tab.count(css("#ready")) == 0
+    expect tab.texts(css("#waiting .waits-for")) == ["Waiting on “Get quotes” · Suggested for Noor"]
+
+    take_step(noor, id, 0)
+    finish_step(noor, id, 0, "Use Baker & Sons.")
+    expect becomes_true(5s, () => tab.texts(css("#ready h3")) == ["Book the visit"])
+    expect tab.texts(css(".note")) == ["Noor: Use Baker & Sons."]
+    expect tab.is_visible("You can begin 1 step. 1 suggestion is waiting for your answer.")
+
+    wait(1s)
+    tab.click("Mark done: Book the visit")
+    tab.click("It's done")
+    expect tab.texts(css(".errands h3")) == ["Pay the bill"]
+    tab.click("Undo")
+    expect tab.texts(css("#ready h3")) == ["Book the visit"]
+  })
+}
+
+test "each suggestion says why it came to you" with test_tabs {
+  with_furnace((maya, noor, theo, _) => {
+    expect maya.open_tab("/").texts(css(".reason")) == ["Why you? You're the only one nearby."]
+    expect noor.open_tab("/").texts(css(".reason"))
+      == ["Why you? You and Theo were tied for the lightest total, at 0 min."]
+    expect theo.open_tab("/").texts(css(".reason")) == [
+      "Why you? You had the lightest total, 0 min to Noor's 45 min.",
+      "Why you? You had the lightest total, 10 min to Noor's 45 min.",
+    ]
+  })
+}
+
+test "a step that the only one nearby passes on is shown to everyone, and suggested for nobody"
+    with test_tabs {
+  with_furnace((maya, noor, _, _) => {
+    maya.open_tab("/").click("Pass on Let them in")
+    tab = noor.open_tab("/")
+    expect tab.texts(css("#unclaimed h3")) == ["Let them in"]
+    expect tab.texts(css("#unclaimed .reason")) == ["Passed on by Maya."]
+    expect not tab.is_visible("Accept Let them in")
+  })
+}
+
+test "a new family is told what to do first, and what happens when nobody lives nearby"
+    with test_tabs {
+  play(() => {
+    noor = founder("Noor", lives: :far)
+    tab = noor.open_tab("/")
+    expect tab.is_visible("What does Dad need?") and tab.is_visible("Invite your siblings")
+    expect tab.texts(css(".total")) == ["0 min"]
+    _ = noor.send(Server.needs.add(furnace()))
+    expect becomes_true(5s, () => tab.texts(css("#unclaimed .reason")) == ["Nobody lives nearby."])
   })
 }

@@ -51,6 +51,9 @@ view Sections() {
   live section = router.segments().first() else ""
 
   <nav>
+    <a href="/" aria-current={if @section == "" { "page" }}>
+      <Icon name={icons.hand_heart}/>"Your share"
+    </a>
     <a href="/family" aria-current={if @section == "family" { "page" }}>
       <Icon name={icons.users}/>
       "Family"

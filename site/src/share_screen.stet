@@ -1,7 +1,90 @@
-// The first screen.
+// The first screen: what this sibling can begin, what's suggested for them, and what they're
+// waiting on.
+import icons { Icon }
+import ../../src/balance
+import ../../src/families
+import ../../src/my_share { Share }
+import ./errands { ErrandList }
 import ./layout { InFamily }
+import ./loads { LoadBars }
 
 view ShareScreen() at "/" in InFamily {
+  live share = await Server.my_share.share()
+  live loads = await Server.balance.loads()
+  live roster = await Server.families.roster()
+
   <title>"Your share"</title>
-  <h1>"Your share"</h1>
+  <header>
+    <hgroup><h1>"Your share"</h1><p class="headline">{headline(@share)}</p></hgroup>
+    <a class="button" href="/new"><Icon name={icons.plus}/>"Add a need"</a>
+  </header>
+  if @roster.waiting.first() is some(applicant) {
+    <p class="alert primary">
+      <span>"{applicant.name} is asking to join. " <a href="/family">"Answer them"</a></span>
+    </p>
+  } else if @roster.siblings.size == 1 {
+    <p class="alert primary">
+      <span>"It's only you so far. " <a href="/family">"Invite your siblings"</a></span>
+    </p>
+  }
+  <div class="share">
+    <div class="errands"><Errands share={@share} father={@roster.father}/></div>
+    <aside class="card stack">
+      <h2>"Who's carrying what"</h2>
+      <LoadBars loads={@loads}/>
+    </aside>
+  </div>
+}
+
+fn headline(share: Share) -> Text {
+  ready = match share.ready.size {
+    0 => Text("Nothing of yours can begin right now.")
+    else => "You can begin {share.ready.size.with_noun("step", "steps")}."
+  }
+
+  if share.suggested.is_empty() { return ready }
+  "{ready} {share.suggested.size.with_noun("suggestion is", "suggestions are")} waiting for your answer."
+}
+
+view Errands(share: Share, father: Str) {
+  <ErrandList
+    id="ready"
+    title="You can begin"
+    hint="Every step before these is done."
+    errands={share.ready}
+  />
+  <ErrandList
+    id="suggested"
+    title="Suggested for you"
+    hint="None of these is yours unless you accept it."
+    errands={share.suggested}
+  />
+  <ErrandList
+    id="unclaimed"
+    title="Needs a volunteer"
+    hint="There's nobody left to ask, so these will wait until someone offers."
+    errands={share.unclaimed}
+  />
+  <ErrandList
+    id="waiting"
+    title="Yours, but not yet"
+    hint="These move up when the steps before them are done."
+    errands={share.waiting}
+  />
+  if not share.has_needs {
+    <div class="empty">
+      <Icon name={icons.list_plus}/>
+      <h2>"What does {father} need?"</h2>
+      <p>"Add a job and split it into steps, and they'll be shared out among you."</p>
+      <a class="button primary" href="/new">"Add something he needs"</a>
+    </div>
+  } else if [share.ready, share.suggested, share.unclaimed, share.waiting].all(
+    it => it.is_empty()
+  ) {
+    <div class="empty">
+      <Icon name={icons.coffee}/>
+      <h2>"Nothing for you at the moment"</h2>
+      <p>"What's left is with your siblings. It might be a good time to give {father} a call."</p>
+    </div>
+  }
 }

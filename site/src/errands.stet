@@ -1,0 +1,78 @@
+// The cards on the first screen, each of which is one step.
+import ../../src/balance { Standing }
+import ../../src/my_share { Errand }
+import ./step_buttons { StepButtons }
+import ./wording { DueDate, PlaceIcon, name_or_you, place_name, span, status_text }
+
+// This draws nothing if there are no errands.
+pub view ErrandList(title: Str, hint: Str, errands: [Errand], ...section) {
+  if errands.is_empty() { return }
+  <section aria-label={title} ...>
+    <hgroup><h2>{title}</h2><p>{hint}</p></hgroup>
+    <ul>
+      for errand in errands key errand.step.id { <ErrandCard errand={errand}/> }
+    </ul>
+  </section>
+}
+
+view ErrandCard(errand: Errand) {
+  live step = errand.step
+  live asked = @step.terms.task
+
+  <li
+    class="card"
+    class.highlight={@step.actions.has(:finish)}
+    class.tentative={@step.terms.holder_id is none}
+  >
+    <span class="disc {@asked.place.name}"><PlaceIcon place={@asked.place}/></span>
+    <div class="about">
+      <h3>{@asked.title}</h3>
+      <p class="row muted">
+        <span class="terms">
+          <a href="/needs/{@step.terms.need_id}">{errand.need_title}</a>
+          " · {place_name(@asked.place)} · {span(@asked.minutes)}"
+        </span>
+        <DueDate due={errand.due}/>
+      </p>
+      if errand.waits_for is some(next) {
+        <p class="muted waits-for">
+          "Waiting on “{next.terms.task.title}” · {status_text(next.status)}"
+        </p>
+      }
+      if @step.terms.holder_id is none {
+        <p class="muted reason">{reason(errand.standings)}</p>
+      } else {
+        for i, handoff in errand.handoffs key i {
+          <blockquote class="note"><strong>"{handoff.name}: "</strong>{handoff.note}</blockquote>
+        }
+      }
+    </div>
+    <StepButtons step={@step}/>
+  </li>
+}
+
+// Says why a step was suggested for the reader, or for nobody.
+fn reason(standings: [Standing]) -> Text {
+  mine = standings.first_where(it => it.verdict is :chosen) else return why_nobody(standings)
+  next = standings.filter(it => it.verdict is :in_the_running).min_by(it => it.minutes)
+    else return why_alone(standings)
+  if next.minutes == mine.minutes {
+    "Why you? You and {next.person.name} were tied for the lightest total, at {span(mine.minutes)}."
+  } else {
+    "Why you? You had the lightest total, {span(mine.minutes)} to {next.person.name}'s {span(next.minutes)}."
+  }
+}
+
+fn why_alone(standings: [Standing]) -> Str {
+  if standings.size == 1 { return "Why you? Nobody else has joined yet." }
+  if standings.any(it => it.verdict is :passed) {
+    return "Why you? Anyone else who could do it has passed."
+  }
+
+  "Why you? You're the only one nearby."
+}
+
+fn why_nobody(standings: [Standing]) -> Text {
+  passed = standings.filter(it => it.verdict is :passed).map(it => name_or_you(it.person))
+  if passed.is_empty() { "Nobody lives nearby." } else { "Passed on by {passed.join(", ")}." }
+}
