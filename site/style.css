@@ -23,6 +23,9 @@
   color: var(--place);
 }
 
+.disc.next { background: var(--place); color: var(--card) }
+.disc.done { --place: var(--muted-foreground) }
+
 .account-link { margin-inline-start: auto; color: inherit; text-decoration: none }
 
 /* Signing in */

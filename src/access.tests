@@ -1,7 +1,9 @@
 import server/access_test { Customer }
 import server/scenarios
 import ./account { joined }
-import ./helpers { admitted, asking, calling_off, founder, furnace, seen }
+import ./helpers {
+  admitted, asking, calling_off, finish_step, founder, furnace, plan, seen, take_step,
+}
 import ./needs
 import ./planning { Plan }
 import ./steps { call_for }
@@ -31,6 +33,9 @@ fn set_up_family(name: Str) -> Customer {
 
   sibling.send(call_for(:pass, seen(sibling, need_id, 1)))
   sibling.send(calling_off(sibling, sibling.send(Server.needs.add(furnace()))))
+  errand = sibling.send(Server.needs.add(plan("{name}'s bill", [("Pay it", 5, :anywhere)])))
+  take_step(sibling, errand, 0)
+  finish_step(sibling, errand, 0, "Paid by {name}.")
   Customer {
     people: [organizer, sibling, newcomer],
     refused: [(signed_out, "/_calls/account/my_name")],

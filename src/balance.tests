@@ -56,3 +56,20 @@ test "each bar shows a sibling's minutes, on the scale of the heaviest" with tes
       == ["60.0", "40.0", "5.0", "7.5"]
   })
 }
+
+test "the table shows each turn in order, with everyone's running total" with test_tabs {
+  with_furnace((maya, noor, theo, id) => {
+    noor.send(Server.steps.pass(seen(noor, id, 0)))
+    theo.send(Server.steps.accept(seen(theo, id, 0)))
+    tab = maya.open_tab("/balance")
+    expect tab.texts(css("th")) == ["Step", "Where", "Takes", "Maya", "Noor", "Theo"]
+    expect tab.texts(css(".step > span"))
+      == ["Let them in", "Get quotes", "Book the visit", "Pay the bill"]
+    expect tab.texts(css(".standing")).chunks(3).map(row => row.join(", ")) == [
+      "0 min suggested, far away, far away",
+      "2 h, passed, 0 min accepted",
+      "2 h, 0 min suggested, 45 min",
+      "2 h, 10 min suggested, 45 min",
+    ]
+  })
+}

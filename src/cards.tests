@@ -107,7 +107,7 @@ test "calling off a need that nobody has started removes it" {
     tab = maya.open_tab("/needs/{id}")
     tab.click("Call off")
     tab.click("Call it off")
-    expect not tab.address().contains(id)
+    expect tab.address() == "/needs" and tab.is_visible("Nothing is under way")
     tab.visit("/needs/{id}")
     expect tab.is_visible("That need is no longer on the list.")
   })

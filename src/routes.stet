@@ -4,6 +4,7 @@ import server/http
 import ./account
 import ./account_mail
 import ./balance
+import ./board
 import ./families
 import ./joining
 import ./my_share
@@ -23,6 +24,7 @@ pub fn config() -> http.Config {
 pub fn add(edit router: backend.Router) {
   account.add_routes(edit router)
   balance.add_routes(edit router)
+  board.add_routes(edit router)
   families.add_routes(edit router)
   joining.add_routes(edit router)
   my_share.add_routes(edit router)

@@ -2,6 +2,8 @@
 import calls { CallError }
 import site
 import ./account_screen
+import ./balance_screen
+import ./board_screen
 import ./family_screen
 import ./join_screen
 import ./landing { Landing }

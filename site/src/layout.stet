@@ -54,9 +54,14 @@ view Sections() {
     <a href="/" aria-current={if @section == "" { "page" }}>
       <Icon name={icons.hand_heart}/>"Your share"
     </a>
+    <a href="/needs" aria-current={if @section is "needs" | "new" { "page" }}>
+      <Icon name={icons.list_checks}/>"Needs"
+    </a>
+    <a href="/balance" aria-current={if @section == "balance" { "page" }}>
+      <Icon name={icons.scale}/>"Balance"
+    </a>
     <a href="/family" aria-current={if @section == "family" { "page" }}>
-      <Icon name={icons.users}/>
-      "Family"
+      <Icon name={icons.users}/>"Family"
     </a>
   </nav>
 }

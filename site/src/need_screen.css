@@ -25,8 +25,6 @@
 .about > * { margin: 0 }
 h2 { font: 600 1.05rem/1.4 var(--font-sans) }
 .about .muted { font-size: .9rem }
-.disc.next { background: var(--place); color: var(--card) }
-.disc.done { --place: var(--muted-foreground) }
 
 @media (max-width: 40rem) {
   .timeline > li { grid-template-columns: auto minmax(0, 1fr) }

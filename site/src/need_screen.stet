@@ -106,7 +106,7 @@ view CallOffButton(id: Str, need: NeedCard) {
       is_destructive: true,
     ) {
       await Server.needs.call_off(id, @decision.seen)
-      router.push("/")
+      router.push("/needs")
     }
   }
 

@@ -44,7 +44,7 @@ view NewNeedScreen() at "/new" in InFamily {
         type="button"
         on.click={
           form.reset()
-          router.return_to("/")
+          router.return_to("/needs")
         }
       >
         "Cancel"

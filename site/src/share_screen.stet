@@ -32,6 +32,7 @@ view ShareScreen() at "/" in InFamily {
     <aside class="card stack">
       <h2>"Who's carrying what"</h2>
       <LoadBars loads={@loads}/>
+      <a href="/balance">"See how it was worked out"</a>
     </aside>
   </div>
 }

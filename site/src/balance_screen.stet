@@ -1,0 +1,87 @@
+// Everyone's totals, and the working behind each suggestion.
+import fields
+import extra/data_table
+import ../../src/balance { Standing, Turn }
+import ./layout { InFamily }
+import ./loads { LoadBars }
+import ./wording { PlaceLabel, span }
+
+view BalanceScreen() at "/balance" in InFamily {
+  live loads = await Server.balance.loads()
+  live turns = await Server.balance.turns()
+
+  <title>"Balance"</title>
+  <header>
+    <hgroup>
+      <h1>"Who's carrying what"</h1>
+      <p>"An hour on the phone counts the same as an hour at the house."</p>
+    </hgroup>
+  </header>
+  <div class="card stack"><LoadBars loads={@loads}/></div>
+  <section>
+    <hgroup>
+      <h2>"How the steps were shared out"</h2>
+      <p>
+        "In-person steps go first, and only to those nearby. Then each remote step goes to the lowest running total. Each row has the totals from just before its turn."
+      </p>
+    </hgroup>
+    <TurnTable turns={@turns} names={@loads.map(load => load.person.name)}/>
+  </section>
+}
+
+// A turn's place in the round. The table's cells are drawn from the turn itself.
+data Row { at: Int }
+
+Row is fields.Fields
+
+// Each turn has a standing for each of `names`, in the same order.
+view TurnTable(turns: [Turn], names: [Text]) {
+  live rows = List.filled_by(turns.size, at => Row { at })
+  live columns = [
+    data_table.column("step", "Step", cell_class: "wrap", has_data: false),
+    data_table.column("place", "Where", has_data: false),
+    data_table.column("minutes", "Takes", numeric: true, has_data: false),
+  ]
+    + List.filled_by(
+      names.size,
+      i => data_table.column("{i}", names[i], numeric: true, has_data: false),
+    )
+  live table = data_table.table(@rows, row => "{row.at}", @columns, is_paged: false)
+
+  <data_table.Table
+    table={@table}
+    label="Suggestions, in order"
+    empty="No steps are waiting to be accepted."
+  >
+    view cell(row, field) {
+      if turns.get(row.at) is some(turn) { <TurnCell turn={turn} field={field}/> }
+    }
+  </data_table.Table>
+}
+
+view TurnCell(turn: Turn, field: Str) {
+  match field {
+    "step" => <span class="step">
+      <span>{turn.title}</span><a href="/needs/{turn.need_id}">{turn.need_title}</a>
+    </span>
+    "place" => <PlaceLabel place={turn.place}/>
+    "minutes" => "{span(turn.minutes)}"
+    else => if field.to_int() is some(i) and turn.standings.get(i) is some(standing) {
+      <StandingCell standing={standing} is_accepted={turn.is_accepted}/>
+    }
+  }
+}
+
+view StandingCell(standing: Standing, is_accepted: Bool) {
+  match standing.verdict {
+    :chosen => <span class="chosen standing">
+      <strong>{span(standing.minutes)}</strong>
+      <small>
+        if is_accepted { " accepted" } else { " suggested" }
+      </small>
+    </span>
+    :in_the_running => <span class="standing">{span(standing.minutes)}</span>
+    :too_far => <span class="standing muted">"far away"</span>
+    :passed => <span class="standing muted">"passed"</span>
+  }
+}

@@ -1,0 +1,50 @@
+// The whole list of needs.
+import fields
+import server/backend { User }
+import ./access
+import ./account
+import ./cards { NeedCard }
+import ./need { Need }
+import ./rounds
+import ./state { State }
+
+pub data Board { father: Text, under_way: List<NeedCard> }
+
+export query under_way(user: User, db: State) -> Board {
+  viewer = access.viewer_for(db, user)
+  Board { father: access.family(db, viewer).father, under_way: cards.unfinished(db, viewer) }
+}
+
+// `ended` is when its last step was done.
+pub data FinishedNeed {
+  id: Text,
+  title: Text,
+  helpers: Text,
+  minutes: Int,
+  ended: Moment,
+  is_called_off: Bool,
+}
+
+pub FinishedNeed is fields.Fields
+
+export query finished(user: User, db: State) -> List<FinishedNeed> {
+  access.needs(db, access.viewer_for(db, user)).filter_map(((id, need)) => summary(db, id, need))
+}
+
+// Returns none for a need that's under way.
+fn summary(db: State, id: Str, need: Need) -> FinishedNeed? {
+  :done(last) = (try need.steps.last()).progress else return none
+  var names = List<Text>()
+  for helper_id in Set.of(need.steps.filter_map(step => step.holder())) {
+    names.push(account.name_of(db, helper_id))
+  }
+
+  FinishedNeed {
+    id,
+    title: need.title,
+    helpers: names.join(", "),
+    minutes: rounds.minutes(need.steps),
+    ended: last.at,
+    is_called_off: need.is_called_off,
+  }
+}
