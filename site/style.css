@@ -45,7 +45,7 @@ fieldset[name=code] { display: contents }
 /* A card that asks for attention */
 .highlight { border-color: var(--primary); box-shadow: 0 0 0 3px color-mix(in srgb, var(--primary) 12%, transparent) }
 
-.place { display: inline-flex; align-items: center; gap: .3rem; color: var(--place); white-space: nowrap }
+.terms { color: var(--place); font-weight: 500; white-space: nowrap }
 
 /* A suggestion is drawn as an outline, since it's nobody's duty yet. */
 .badge.tentative { border: 1px dashed var(--muted-foreground); background: none }
@@ -65,3 +65,8 @@ fieldset[name=code] { display: contents }
 h1, h2, h3, .note { overflow-wrap: anywhere }
 
 .plan { width: 100%; max-width: 52rem; margin-inline: auto }
+
+/* Lists of people */
+.list > li { align-items: center }
+.list > li > div { overflow-wrap: anywhere }
+.answers { flex: 0 1 auto; flex-wrap: wrap; max-width: 100% }

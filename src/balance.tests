@@ -44,11 +44,8 @@ test "each bar shows a sibling's minutes, on the scale of the heaviest" with tes
     tab = noor.open_tab("/")
     expect tab.texts(css(".loads strong")) == ["Maya", "Noor (you)", "Theo"]
     expect tab.texts(css(".total")) == ["3 h 20 min", "10 min", "15 min"]
-    expect tab.texts(css(".parts")) == [
-      "1 h 20 min done · 2 h to do · 0 min suggested",
-      "0 min done · 0 min to do · 10 min suggested",
-      "0 min done · 0 min to do · 15 min suggested",
-    ]
+    expect tab.texts(css(".parts"))
+      == ["1 h 20 min done · 2 h to do", "10 min suggested", "15 min suggested"]
 
     full = tab.bounding_boxes(css(".bar"))[0].width
     parts = tab.bounding_boxes(css(".bar i")).filter(box => box.width > 0.0)
@@ -62,14 +59,15 @@ test "the table shows each turn in order, with everyone's running total" with te
     noor.send(Server.steps.pass(seen(noor, id, 0)))
     theo.send(Server.steps.accept(seen(theo, id, 0)))
     tab = maya.open_tab("/balance")
-    expect tab.texts(css("th")) == ["Step", "Where", "Takes", "Maya", "Noor", "Theo"]
-    expect tab.texts(css(".step > span"))
+    expect tab.texts(css("th")) == ["Step", "Maya", "Noor", "Theo"]
+    expect tab.texts(css(".step > a"))
       == ["Let them in", "Get quotes", "Book the visit", "Pay the bill"]
+    expect tab.texts(css(".step .terms"))[..2] == ["In person · 2 h", "From anywhere · 45 min"]
     expect tab.texts(css(".standing")).chunks(3).map(row => row.join(", ")) == [
-      "0 min suggested, far away, far away",
-      "2 h, passed, 0 min accepted",
-      "2 h, 0 min suggested, 45 min",
-      "2 h, 10 min suggested, 45 min",
+      "0 min +2 h suggested, far away, far away",
+      "2 h, passed, 0 min +45 min accepted",
+      "2 h, 0 min +10 min suggested, 45 min",
+      "2 h, 10 min +15 min suggested, 45 min",
     ]
   })
 }

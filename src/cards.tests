@@ -32,7 +32,7 @@ test "a need shows each step's place, minutes and holder, and which is next" {
 test "a step is accepted, finished with its real minutes, and undone" {
   with_furnace((maya, noor, _, id) => {
     tab = noor.open_tab("/needs/{id}")
-    tab.click("Accept Get quotes")
+    tab.click("Accept: Get quotes")
     wait(1s)
     tab.click("Mark done: Get quotes")
     tab.type("Minutes it really took", "0")
@@ -50,7 +50,7 @@ test "a step is accepted, finished with its real minutes, and undone" {
 test "a distant sibling has to say that they'll be there before taking an in-person step" {
   with_furnace((maya, noor, _, id) => {
     tab = noor.open_tab("/needs/{id}")
-    tab.click("Volunteer for Let them in")
+    tab.click("Volunteer: Let them in")
     expect who_has(maya, id).contains("Maya?")
     tab.click("I'll be there")
     expect tab.is_visible("Takes a trip") and tab.texts(css(".holder"))[2] == "Accepted by you"
@@ -62,10 +62,10 @@ test "the organizer releases a step, and the others see it go to someone else" {
     take_step(noor, id, 0)
     (organizer, other) =
       (maya.open_tab("/needs/{id}"), theo.open_tab("/needs/{id}", browser: "Theo's"))
-    expect not other.is_visible("Release Get quotes") and not other.is_visible("Call off")
-    organizer.click("Release Get quotes")
+    expect not other.is_visible("Release: Get quotes") and not other.is_visible("Call off")
+    organizer.click("Release: Get quotes")
     organizer.click(css("dialog button", text: "Release"))
-    expect becomes_true(5s, () => other.is_visible("Accept Get quotes"))
+    expect becomes_true(5s, () => other.is_visible("Accept: Get quotes"))
     expect other.is_visible("Passed on by Noor")
   })
 }
@@ -74,7 +74,7 @@ test "a step is accepted once, whatever the network does" {
   with_furnace((maya, noor, _, id) => {
     tab = noor.open_tab("/needs/{id}")
     tab.set_network(each(:lost_request(1), :lost_reply(1), :repeat(5s)))
-    tab.click("Accept Get quotes")
+    tab.click("Accept: Get quotes")
     wait(45s)
     expect who_has(maya, id) == "Noor has, Theo?, Maya?, Theo?"
     expect tab.is_visible("Accepted by you") and not tab.screen().contains("already accepted")

@@ -12,7 +12,7 @@ test "a newcomer creates an account and starts a family" with test_tabs {
     join_by_form(tab, "Maya")
     tab.type("What do you call your father?", "Papa")
     tab.click("Far away")
-    tab.click("Start our family")
+    tab.click("Start the list")
     expect tab.is_visible("Who's helping Papa")
     expect tab.attribute("Maya: Far away", "aria-pressed") == "true"
   })
@@ -54,6 +54,6 @@ test "someone who is turned away can start their own family" with test_tabs {
     maya = founder("Maya")
     tab = asking(maya, "Zed").0.open_tab("/family")
     maya.open_tab("/family").click("Turn away Zed")
-    expect becomes_true(15s, () => tab.is_visible("Start our family"))
+    expect becomes_true(15s, () => tab.is_visible("Start the list"))
   })
 }

@@ -54,13 +54,13 @@ test "a step goes from suggested, to waiting, to ready, to done" with test_tabs 
   with_furnace((_, noor, theo, id) => {
     tab = theo.open_tab("/")
     expect tab.texts(css("#suggested h3")) == ["Book the visit", "Pay the bill"]
-    expect tab.texts(css(".terms"))
-      == ["Furnace · From anywhere · 10 min", "Furnace · From anywhere · 15 min"]
+    expect tab.texts(css(".terms")) == ["From anywhere · 10 min", "From anywhere · 15 min"]
+    expect tab.texts(css(".need")) == ["Furnace", "Furnace"]
     expect tab.is_visible(
       "Nothing of yours can begin right now. 2 suggestions are waiting for your answer."
     )
 
-    tab.click("Accept Book the visit")
+    tab.click("Accept: Book the visit")
     expect tab.texts(css("#waiting h3")) == ["Book the visit"] and tab.count(css("#ready")) == 0
     expect tab.texts(css("#waiting .waits-for")) == ["Waiting on “Get quotes” · Suggested for Noor"]
 
@@ -83,10 +83,15 @@ test "each suggestion says why it came to you" with test_tabs {
   with_furnace((maya, noor, theo, _) => {
     expect maya.open_tab("/").texts(css(".reason")) == ["Why you? You're the only one nearby."]
     expect noor.open_tab("/").texts(css(".reason"))
-      == ["Why you? You and Theo were tied for the lightest total, at 0 min."]
+      == ["Why you? At its turn, you and Theo were tied for the lightest total."]
     expect theo.open_tab("/").texts(css(".reason")) == [
-      "Why you? You had the lightest total, 0 min to Noor's 45 min.",
-      "Why you? You had the lightest total, 10 min to Noor's 45 min.",
+      "Why you? At its turn, yours was the lightest total: 0 min to Noor's 45 min.",
+      "Why you? At its turn, yours was the lightest total: 10 min to Noor's 45 min.",
+    ]
+
+    noor.open_tab("/").click("Pass: Get quotes")
+    expect theo.open_tab("/").texts(css(".reason")) == [
+      "Why you? At its turn, yours was the lightest total of those who could take it: 0 min to Maya's 2 h.",
     ]
   })
 }
@@ -94,11 +99,11 @@ test "each suggestion says why it came to you" with test_tabs {
 test "a step that the only one nearby passes on is shown to everyone, and suggested for nobody"
     with test_tabs {
   with_furnace((maya, noor, _, _) => {
-    maya.open_tab("/").click("Pass on Let them in")
+    maya.open_tab("/").click("Pass: Let them in")
     tab = noor.open_tab("/")
     expect tab.texts(css("#unclaimed h3")) == ["Let them in"]
     expect tab.texts(css("#unclaimed .reason")) == ["Passed on by Maya."]
-    expect not tab.is_visible("Accept Let them in")
+    expect not tab.is_visible("Accept: Let them in")
   })
 }
 

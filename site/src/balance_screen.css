@@ -1,5 +1,8 @@
-.step { display: grid; justify-items: start; padding-block: .25rem }
-.step a { color: var(--muted-foreground); font-size: .85rem; font-weight: 400 }
+.step { display: grid; justify-items: start; min-width: min(22rem, 70vw); padding-block: .4rem }
+.step a { color: inherit; font-weight: 600; text-decoration: none }
+.step a:hover { text-decoration: underline }
+.step small { --gap: 0 .75rem; font-weight: 400 }
+.chosen small { font-size: .8rem }
 .standing { display: inline-grid; padding: .2rem .5rem; line-height: 1.2 }
 
 .chosen {

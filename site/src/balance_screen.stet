@@ -4,7 +4,7 @@ import extra/data_table
 import ../../src/balance { Standing, Turn }
 import ./layout { InFamily }
 import ./loads { LoadBars }
-import ./wording { PlaceLabel, span }
+import ./wording { Terms, span }
 
 view BalanceScreen() at "/balance" in InFamily {
   live loads = await Server.balance.loads()
@@ -37,15 +37,8 @@ Row is fields.Fields
 // Each turn has a standing for each of `names`, in the same order.
 view TurnTable(turns: [Turn], names: [Text]) {
   live rows = List.filled_by(turns.size, at => Row { at })
-  live columns = [
-    data_table.column("step", "Step", cell_class: "wrap", has_data: false),
-    data_table.column("place", "Where", has_data: false),
-    data_table.column("minutes", "Takes", numeric: true, has_data: false),
-  ]
-    + List.filled_by(
-      names.size,
-      i => data_table.column("{i}", names[i], numeric: true, has_data: false),
-    )
+  live columns =
+    [data_table.column("step", "Step", cell_class: "wrap", has_data: false)] + total_columns(names)
   live table = data_table.table(@rows, row => "{row.at}", @columns, is_paged: false)
 
   <data_table.Table
@@ -59,26 +52,33 @@ view TurnTable(turns: [Turn], names: [Text]) {
   </data_table.Table>
 }
 
+// Each one's field is its sibling's position.
+fn total_columns(names: [Text]) -> List<data_table.Column> {
+  List.filled_by(
+    names.size,
+    i => data_table.column("{i}", names[i], numeric: true, has_data: false),
+  )
+}
+
 view TurnCell(turn: Turn, field: Str) {
-  match field {
-    "step" => <span class="step">
-      <span>{turn.title}</span><a href="/needs/{turn.need_id}">{turn.need_title}</a>
+  if field.to_int() is some(i) {
+    if turn.standings.get(i) is some(standing) { <StandingCell turn={turn} standing={standing}/> }
+  } else {
+    <span class="step">
+      <a href="/needs/{turn.need_id}">{turn.title}</a>
+      <small class="row muted">
+        <Terms place={turn.place} minutes={turn.minutes}/>{turn.need_title}
+      </small>
     </span>
-    "place" => <PlaceLabel place={turn.place}/>
-    "minutes" => "{span(turn.minutes)}"
-    else => if field.to_int() is some(i) and turn.standings.get(i) is some(standing) {
-      <StandingCell standing={standing} is_accepted={turn.is_accepted}/>
-    }
   }
 }
 
-view StandingCell(standing: Standing, is_accepted: Bool) {
+view StandingCell(turn: Turn, standing: Standing) {
+  outcome = if turn.is_accepted { "accepted" } else { "suggested" }
+
   match standing.verdict {
     :chosen => <span class="chosen standing">
-      <strong>{span(standing.minutes)}</strong>
-      <small>
-        if is_accepted { " accepted" } else { " suggested" }
-      </small>
+      <strong>{span(standing.minutes)}</strong><small>" +{span(turn.minutes)} {outcome}"</small>
     </span>
     :in_the_running => <span class="standing">{span(standing.minutes)}</span>
     :too_far => <span class="standing muted">"far away"</span>

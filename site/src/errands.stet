@@ -2,7 +2,7 @@
 import ../../src/balance { Standing }
 import ../../src/my_share { Errand }
 import ./step_buttons { StepButtons }
-import ./wording { DueDate, PlaceIcon, name_or_you, place_name, span, status_text }
+import ./wording { DueDate, PlaceIcon, Terms, name_or_you, span, status_text }
 
 // This draws nothing if there are no errands.
 pub view ErrandList(title: Str, hint: Str, errands: [Errand], ...section) {
@@ -28,10 +28,8 @@ view ErrandCard(errand: Errand) {
     <div class="about">
       <h3>{@asked.title}</h3>
       <p class="row muted">
-        <span class="terms">
-          <a href="/needs/{@step.terms.need_id}">{errand.need_title}</a>
-          " · {place_name(@asked.place)} · {span(@asked.minutes)}"
-        </span>
+        <Terms place={@asked.place} minutes={@asked.minutes}/>
+        <a class="need" href="/needs/{@step.terms.need_id}">{errand.need_title}</a>
         <DueDate due={errand.due}/>
       </p>
       if errand.waits_for is some(next) {
@@ -56,10 +54,16 @@ fn reason(standings: [Standing]) -> Text {
   mine = standings.first_where(it => it.verdict is :chosen) else return why_nobody(standings)
   next = standings.filter(it => it.verdict is :in_the_running).min_by(it => it.minutes)
     else return why_alone(standings)
-  if next.minutes == mine.minutes {
-    "Why you? You and {next.person.name} were tied for the lightest total, at {span(mine.minutes)}."
+  rivals = if standings.any(it => it.verdict is :too_far | :passed) {
+    " of those who could take it"
   } else {
-    "Why you? You had the lightest total, {span(mine.minutes)} to {next.person.name}'s {span(next.minutes)}."
+    ""
+  }
+
+  if next.minutes == mine.minutes {
+    "Why you? At its turn, you and {next.person.name} were tied for the lightest total{rivals}."
+  } else {
+    "Why you? At its turn, yours was the lightest total{rivals}: {span(mine.minutes)} to {next.person.name}'s {span(next.minutes)}."
   }
 }
 

@@ -61,7 +61,7 @@ view ApplicantRow(applicant: Applicant) {
   <li>
     <Avatar name={applicant.name}/>
     <div><strong>{applicant.name}</strong><small>{applicant.email}</small></div>
-    <span class="row">
+    <span class="row answers">
       <button
         aria-label="Let {applicant.name} in as nearby"
         on.click={await Server.joining.let_in(applicant.id, :nearby)}

@@ -11,11 +11,17 @@ pub view LoadBars(loads: [Load]) {
   <p class="row legend muted">
     <span><i class="in_person"></i>"Showing up"</span>
     <span><i class="anywhere"></i>"Arranging"</span>
-    <span><i class="suggested"></i>"Only suggested"</span>
+    <span><i class="suggested"></i>"Suggested"</span>
   </p>
 }
 
 fn total(load: Load) -> Int { load.done + load.accepted + load.suggested }
+
+fn breakdown(load: Load) -> Text {
+  parts = [(load.done, "done"), (load.accepted, "to do"), (load.suggested, "suggested")]
+  if total(load) == 0 { return "Nothing yet" }
+  parts.filter(part => part.0 > 0).map(((minutes, label)) => "{span(minutes)} {label}").join(" · ")
+}
 
 view LoadBar(load: Load, scale: Int) {
   live remote = load.done + load.accepted - load.in_person
@@ -23,7 +29,7 @@ view LoadBar(load: Load, scale: Int) {
   fn width(minutes: Int) -> F64 { 100.0 * F64(minutes) / F64(scale) }
 
   <li>
-    <p class="row">
+    <div class="row">
       <strong>
         {load.person.name} if load.person.is_me { " (you)" }
       </strong>
@@ -31,7 +37,7 @@ view LoadBar(load: Load, scale: Int) {
         if load.lives is :nearby { "nearby" } else { "far away" }
       </small>
       <span class="end number total">{span(total(load))}</span>
-    </p>
+    </div>
     <div
       class="bar"
       role="img"
@@ -41,8 +47,6 @@ view LoadBar(load: Load, scale: Int) {
       <i class="anywhere" style.width="{width(@remote)}%"></i>
       <i class="suggested" style.width="{width(load.suggested)}%"></i>
     </div>
-    <small class="muted parts">
-      "{span(load.done)} done · {span(load.accepted)} to do · {span(load.suggested)} suggested"
-    </small>
+    <small class="muted parts">{breakdown(load)}</small>
   </li>
 }

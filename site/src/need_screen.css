@@ -24,7 +24,8 @@
 .about { display: grid; gap: .3rem }
 .about > * { margin: 0 }
 h2 { font: 600 1.05rem/1.4 var(--font-sans) }
-.about .muted { font-size: .9rem }
+.facts { --gap: .3rem .75rem; font-size: .9rem }
+.about .note { justify-self: start; margin-top: .25rem }
 
 @media (max-width: 40rem) {
   .timeline > li { grid-template-columns: auto minmax(0, 1fr) }

@@ -8,7 +8,7 @@ import ../../src/cards { NeedCard, StepCard }
 import ../../src/needs
 import ./layout { InFamily }
 import ./step_buttons { StepButtons }
-import ./wording { DueDate, PlaceIcon, place_name, span, status_text }
+import ./wording { DueDate, PlaceIcon, Terms, span, status_text }
 
 view NeedScreen(id: Text) at "/needs/{id}" in InFamily {
   live need = await Server.needs.one(id)
@@ -63,8 +63,9 @@ view StepRow(step: StepCard) {
     <StepDisc step={step}/>
     <div class="about">
       <h2>{@asked.title}</h2>
-      <p class="muted terms">"{place_name(@asked.place)} · {span(@asked.minutes)}"</p>
-      <p class="row"><StatusLine step={step}/></p>
+      <p class="row facts">
+        <Terms place={@asked.place} minutes={@asked.minutes}/><StatusLine step={step}/>
+      </p>
       if step.status is :done(_, _, note) and not note.is_blank() {
         <blockquote class="note">{note}</blockquote>
       }

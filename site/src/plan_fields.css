@@ -8,13 +8,15 @@
   gap: .5rem;
   min-width: 0;
   margin: 0;
+  padding-block: .5rem;
 }
 
 .step input, .step select, .step .input { width: 100% }
+.step .disc { width: 2rem; height: 2rem }
 
 @media (max-width: 44rem) {
   .heading-fields { grid-template-columns: minmax(0, 1fr) }
-  .step { grid-template-columns: 5.5rem minmax(0, 1fr) auto }
+  .step { grid-template-columns: 6rem minmax(0, 1fr) auto }
   .disc { display: none }
   .what { grid-column: 1 / -1 }
 }

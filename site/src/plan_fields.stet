@@ -104,7 +104,7 @@ view StepFields(edit row: Draft<Task>, number: Int, lock: Text?, on.remove) {
           value={edit @row.minutes}
           required
         />
-        "min"
+        <span>"min"</span>
       </span>
     </div>
     <div class="where">

@@ -73,7 +73,7 @@ view Errands(share: Share, father: Str) {
     errands={share.waiting}
   />
   if not share.has_needs {
-    <div class="empty">
+    <div class="card empty">
       <Icon name={icons.list_plus}/>
       <h2>"What does {father} need?"</h2>
       <p>"Add a job and split it into steps, and they'll be shared out among you."</p>
@@ -82,7 +82,7 @@ view Errands(share: Share, father: Str) {
   } else if [share.ready, share.suggested, share.unclaimed, share.waiting].all(
     it => it.is_empty()
   ) {
-    <div class="empty">
+    <div class="card empty">
       <Icon name={icons.coffee}/>
       <h2>"Nothing for you at the moment"</h2>
       <p>"What's left is with your siblings. It might be a good time to give {father} a call."</p>

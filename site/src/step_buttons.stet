@@ -1,14 +1,11 @@
 // The buttons for one step. The server says which to offer, and each sends the step as it was seen.
-import calls { Seen }
-import icons { Icon }
+import calls
 import widgets/dialog
 import widgets/toasts
-import ../../src/cards { StepCard, StepTerms }
-import ../../src/need { Note, Task }
-import ../../src/sharing { Minutes }
+import ../../src/access { StepAction }
+import ../../src/cards { StepCard }
 import ../../src/steps
-import ./layout { Field }
-import ./wording { span }
+import ./finish_dialog { FinishDialog }
 
 pub view StepButtons(step: StepCard) {
   live decision = calls.deciding_on(step.terms)
@@ -29,52 +26,52 @@ pub view StepButtons(step: StepCard) {
     if await confirm_release(step) { await Server.steps.release(@decision.seen) }
   }
 
+  fn reopen() {
+    has_note = step.status is :done(_, _, note) and not note.is_blank()
+    if has_note and not await confirm_reopen(@title) { return }
+    await Server.steps.reopen(@decision.seen)
+  }
+
+  fn perform(chosen: StepAction) {
+    match chosen {
+      :accept => await Server.steps.accept(@decision.seen)
+      :pass => await pass()
+      :volunteer => await volunteer()
+      :finish => @is_finishing = true
+      :release => await release()
+      :reopen => await reopen()
+    }
+  }
+
   if step.actions.is_empty() { return }
   <div class="row step-buttons">
     for offered in step.actions key offered {
-      match offered {
-        :accept => <button
-          class="primary"
-          aria-label="Accept {@title}"
-          on.click={await Server.steps.accept(@decision.seen)}
-        >
-          "Accept"
-        </button>
-        :pass => <button class="ghost" aria-label="Pass on {@title}" on.click={await pass()}>
-          "Pass"
-        </button>
-        :volunteer => <button aria-label="Volunteer for {@title}" on.click={await volunteer()}>
-          "Volunteer"
-        </button>
-        :finish => <button
-          class="primary"
-          aria-label="Mark done: {@title}"
-          on.click={@is_finishing = true}
-        >
-          <Icon name={icons.check}/>
-          "Mark done"
-        </button>
-        :release => <button
-          class="ghost"
-          aria-label="{release_verb(step)} {@title}"
-          on.click={await release()}
-        >
-          {release_verb(step)}
-        </button>
-        :reopen => <button
-          class="ghost"
-          aria-label="Reopen {@title}"
-          on.click={await Server.steps.reopen(@decision.seen)}
-        >
-          "Reopen"
-        </button>
-      }
+      <button
+        class.primary={offered is :accept | :finish}
+        class.ghost={offered is :pass | :release | :reopen}
+        aria-label="{label(offered, is_mine(step))}: {@title}"
+        on.click={await perform(offered)}
+      >
+        {label(offered, is_mine(step))}
+      </button>
     }
   </div>
   if @is_finishing {
     <FinishDialog terms={step.terms} seen={@decision.seen} on.close={@is_finishing = false}/>
   }
 }
+
+table label(offered: StepAction, is_own: Bool) -> Str {
+  :accept    | _     => "Accept"
+  :pass      | _     => "Pass"
+  :volunteer | _     => "Volunteer"
+  :finish    | _     => "Mark done"
+  :release   | true  => "Hand back"
+  :release   | false => "Release"
+  :reopen    | _     => "Reopen"
+}
+
+fn is_mine(step: StepCard) -> Bool { step.status is :accepted(holder) and holder.is_me }
 
 fn confirm_trip(title: Str) -> Bool {
   await dialog.confirm(
@@ -84,59 +81,19 @@ fn confirm_trip(title: Str) -> Bool {
   )
 }
 
-fn release_verb(step: StepCard) -> Str {
-  if step.status is :accepted(holder) and holder.is_me { "Hand back" } else { "Release" }
-}
-
 fn confirm_release(step: StepCard) -> Bool {
+  verb = label(:release, is_mine(step))
   await dialog.confirm(
-    "{release_verb(step)} “{step.terms.task.title}”?",
+    "{verb} “{step.terms.task.title}”?",
     detail: "It will be suggested for someone else, if there's anyone left to ask.",
-    accept: release_verb(step),
+    accept: verb,
   )
 }
 
-view FinishDialog(terms: StepTerms, seen: Seen<StepTerms>, on.close) {
-  fn finish(minutes: Minutes, note: Note) {
-    finished = StepTerms { ..terms, task: Task { ..terms.task, minutes } }
-    await Server.steps.finish(seen, minutes, note)
-    offer_undo(finished)
-    on.close()
-  }
-
-  <dialog.Dialog aria-label="Mark this step done" on.close={on.close()}>
-    <form on.submit={await finish(form)}>
-      <h2>{terms.task.title}</h2>
-      <label>
-        "What should the others know?"
-        <textarea
-          name="note"
-          rows="3"
-          placeholder="A name, a phone number, a time…"
-          autofocus
-        ></textarea>
-      </label>
-      <Field
-        label="Minutes it really took"
-        name="minutes"
-        type="number"
-        value="{terms.task.minutes}"
-        required
-      />
-      <footer>
-        <button type="button" on.click={on.close()}>"Cancel"</button>
-        <button class="primary">"It's done"</button>
-      </footer>
-    </form>
-  </dialog.Dialog>
-}
-
-// This is at the top of the file, since the step's own view may be gone once it's done.
-action offer_undo(finished: StepTerms) {
-  overlap if running
-
-  thanks = "Thank you. That's {span(finished.task.minutes)} done."
-  if await toasts.show_with_button(thanks, "Undo", kind: :success) {
-    await Server.steps.reopen(Seen.of(finished))
-  }
+fn confirm_reopen(title: Str) -> Bool {
+  await dialog.confirm(
+    "Reopen “{title}”?",
+    detail: "The note that you left will be removed.",
+    accept: "Reopen",
+  )
 }

@@ -17,7 +17,7 @@ pub view StartFamily() {
         <label><input type="radio" name="lives" value="nearby" required/>"Near him"</label>
         <label><input type="radio" name="lives" value="far" required/>"Far away"</label>
       </fieldset>
-      <button class="primary">"Start our family"</button>
+      <button class="primary">"Start the list"</button>
     </form>
     <p class="muted">
       "Has a sibling already started one? Ask them for the link on their Family screen."

@@ -37,8 +37,8 @@ pub view PlaceIcon(place: Place) {
   <Icon name={if place is :in_person { icons.house } else { icons.phone }}/>
 }
 
-pub view PlaceLabel(place: Place) {
-  <span class="place {place.name}"><PlaceIcon place={place}/>{place_name(place)}</span>
+pub view Terms(place: Place, minutes: Int) {
+  <span class="terms {place.name}">"{place_name(place)} · {span(minutes)}"</span>
 }
 
 var today = locale.local_date(Clock.now())
