@@ -88,6 +88,10 @@ pub fn needs(db: State, viewer: Viewer) -> List<(Text, Need)> {
   db.needs.all().under(viewer.family_id).map(row => (row.key().1, opened(viewer, row.value())))
 }
 
+pub fn need_keys(db: State, viewer: Viewer) -> List<(Text, Text)> {
+  db.needs.all().under(viewer.family_id).keys()
+}
+
 fn opened<T: Owned + Copy>(viewer: Viewer, stored: Private<T>) -> T {
   stored.read(viewer.reader) else panic("a row's key begins with its owner")
 }

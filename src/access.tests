@@ -2,12 +2,13 @@ import server/access_test { Customer }
 import server/scenarios
 import ./account { joined }
 import ./helpers {
-  admitted, asking, calling_off, finish_step, founder, furnace, plan, seen, take_step,
+  admitted, asking, calling_off, finish_step, founder, furnace, id_of, plan, seen, take_step,
 }
+import ./leaving
+import ./main { play }
 import ./needs
 import ./planning { Plan }
 import ./steps { call_for }
-import ./main { play }
 
 // This fails if one family can see or change what's another's. It finds each export by itself.
 test "each route keeps families apart" with scenarios {
@@ -25,6 +26,7 @@ fn set_up_family(name: Str) -> Customer {
   (organizer, signed_out) = (founder(name), joined("old-{name}"))
   expect signed_out.post("/_calls/sign_out", "").status() == 204
   sibling = admitted(organizer, "far-{name}", :far)
+  spare = admitted(organizer, "left-{name}", :nearby)
   (newcomer, _) = asking(organizer, "new-{name}")
   need_id = sibling.send(Server.needs.add(Plan { ..furnace(), title: "{name}'s furnace" }))
   for action in [StepAction.accept, :finish, :reopen, :release] {
@@ -36,8 +38,11 @@ fn set_up_family(name: Str) -> Customer {
   errand = sibling.send(Server.needs.add(plan("{name}'s bill", [("Pay it", 5, :anywhere)])))
   take_step(sibling, errand, 0)
   finish_step(sibling, errand, 0, "Paid by {name}.")
+  admitted(organizer, "gone-{name}", :far).send(Server.leaving.leave())
+  founder("alone-{name}").send(Server.leaving.close())
   Customer {
-    people: [organizer, sibling, newcomer],
+    people: [copy organizer, sibling, newcomer],
     refused: [(signed_out, "/_calls/account/my_name")],
+    leavers: [(copy spare, organizer.new_call(Server.leaving.remove(id_of(spare))))],
   }
 }

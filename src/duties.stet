@@ -38,6 +38,25 @@ pub fn release(edit need: Need, at: Size) {
   need.set_progress(at, :open([holder]))
 }
 
+// The need with none of its unfinished steps held by this sibling.
+pub fn without(need: Need, sibling: Str) -> Need {
+  claim only_releases(need.steps, result.steps, sibling)
+
+  steps = need.steps.map(step => if step.progress == :accepted(sibling) {
+    Step { task: step.task }
+  } else {
+    step
+  })
+
+  Need { ..need, steps }
+}
+
+// The only difference is that some steps which the sibling had accepted are now open.
+pub spec fn only_releases(was: [Step], now: [Step], sibling: Str) -> Bool {
+  (every step in now { step.progress is :open(_) or was.has(step) })
+    and every step in was { step.progress == :accepted(sibling) or now.has(step) }
+}
+
 fn accepted_by(step: Step) -> Text {
   match step.progress {
     :open(_) => fail calls.invalid("Nobody has accepted that step.")

@@ -8,6 +8,8 @@ import ./state { Round, State }
 // Shares out again every step that nobody has accepted. Call it after any change to the steps, the
 // siblings or their totals.
 pub fn renew(edit db: State, viewer: Viewer) {
+  claim identical(db, State { ..old db, rounds: db.rounds })
+
   needs = by_urgency(access.needs(db, viewer))
   counted = counted_steps(needs)
   sharers = access.siblings(db, viewer).map(((id, sibling)) => {

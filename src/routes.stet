@@ -7,6 +7,7 @@ import ./balance
 import ./board
 import ./families
 import ./joining
+import ./leaving
 import ./my_share
 import ./needs
 import ./reset
@@ -27,6 +28,7 @@ pub fn add(edit router: backend.Router) {
   board.add_routes(edit router)
   families.add_routes(edit router)
   joining.add_routes(edit router)
+  leaving.add_routes(edit router)
   my_share.add_routes(edit router)
   needs.add_routes(edit router)
   reset.add_routes(edit router)

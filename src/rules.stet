@@ -26,8 +26,10 @@ pub fn may_change_sibling(before: State, user: Str, id: Str, was: Sibling?, now:
   }
 }
 
+// A family that has been closed has to have no siblings left.
 pub fn has_its_organizer(db: State, family_id: Str) -> Bool {
-  family = db.families.get(family_id) else return true
+  family =
+    db.families.get(family_id) else return db.siblings.count_by(it => it.family, family_id) == 0
   is_sibling(db, family.organizer_id, family_id)
 }
 

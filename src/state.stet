@@ -115,7 +115,9 @@ pub State is saved_state.Stored {
 
     left_alone = needs.all_changes(before.needs, (key, was, now) => {
       is_organizer = rules.organizes(before, user, key.0)
-      rules.spares_others(user, is_organizer, rules.steps_in(was), rules.steps_in(now))
+      is_closing = is_organizer and not families.has(key.0)
+      is_closing
+        or rules.spares_others(user, is_organizer, rules.steps_in(was), rules.steps_in(now))
     })
 
     kept_duties = tx.keeps_rule("only the organizer takes a step off someone's hands", left_alone)

@@ -94,6 +94,7 @@ test "a sibling can leave, or be removed by the organizer" {
 test "a family's organizer is one of its siblings" {
   expect not is_allowed("maya", db => db.siblings.remove("maya"))
   expect not is_allowed("maya", db => db.families.put("reyes", family_of("theo")))
+  expect not is_allowed("maya", db => db.families.remove("reyes"))
 }
 
 test "only a family's siblings change its needs" {

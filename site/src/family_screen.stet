@@ -3,6 +3,7 @@ import avatar { Avatar }
 import ../../src/families { Lives, Relative }
 import ./inviting { InviteLink, WaitingList }
 import ./layout { InFamily }
+import ./sibling_menu { Leaving, SiblingMenu }
 
 view FamilyScreen() at "/family" in InFamily {
   live roster = await Server.families.roster()
@@ -21,6 +22,7 @@ view FamilyScreen() at "/family" in InFamily {
     }
   </ul>
   if @roster.invitation is some(code) { <InviteLink code={code}/> }
+  <Leaving roster={@roster}/>
 }
 
 pub table describe(lives: Lives) -> Str {
@@ -37,6 +39,7 @@ view SiblingRow(sibling: Relative, may_organize: Bool) {
       if sibling.is_organizer { <small>"Organizer"</small> }
     </div>
     if may_organize {
+      if not sibling.is_me { <SiblingMenu sibling={sibling}/> }
       <LivesSwitch sibling={sibling}/>
     } else {
       <span class="badge">{describe(sibling.lives)}</span>

@@ -18,6 +18,7 @@ pub view FinishDialog(terms: StepTerms, seen: Seen<StepTerms>, on.close) {
   }
 
   <dialog.Dialog aria-label="Mark this step done" on.close={on.close()}>
+    // allow(unchecked-edit): the minutes start from the estimate, which `seen` already covers.
     <form on.submit={await finish(form)}>
       <h2>{terms.task.title}</h2>
       <label>
@@ -50,6 +51,7 @@ action offer_undo(finished: StepTerms) {
 
   thanks = "Thank you. That's {span(finished.task.minutes)} done."
   if await toasts.show_with_button(thanks, "Undo", kind: :success) {
+    // allow(unchecked-edit): this is the step as it was just saved, which no refresh changes.
     await Server.steps.reopen(Seen.of(finished))
   }
 }

@@ -1,0 +1,91 @@
+import test_tabs { css }
+import server/scenarios { becomes_true, stored_rows }
+import ./families
+import ./helpers { asking, finish_step, founder, id_of, refusal, take_step, who_has }
+import ./joining
+import ./needs
+import ./steps { with_furnace }
+
+with scenarios
+
+test "a sibling who goes keeps their credit, loses their steps, and sees nothing more" {
+  with_furnace((maya, noor, theo, id) => {
+    for at in 0..2 { take_step(noor, id, at) }
+    finish_step(noor, id, 0)
+    if each(true, false) {
+      noor.send(Server.leaving.leave())
+    } else {
+      maya.send(Server.leaving.remove(id_of(noor)))
+    }
+
+    expect who_has(theo, id) == "Noor did, Theo?, Maya?, Theo?"
+    expect refusal(noor, Server.needs.one(id)) == "You aren't in a family yet."
+  })
+}
+
+test "only the organizer removes someone, hands over or deletes the list" {
+  with_furnace((maya, noor, theo, _) => {
+    for call in [
+      Server.leaving.remove(id_of(theo)),
+      Server.leaving.hand_over(id_of(noor)),
+      Server.leaving.close(),
+    ] {
+      expect refusal(noor, call) == "Only the organizer can do that."
+    }
+
+    outsider_id = each(id_of(founder("Zed")), asking(maya, "Sam").1)
+    for call in [Server.leaving.remove(outsider_id), Server.leaving.hand_over(outsider_id)] {
+      expect refusal(maya, call) == "They're no longer in the family."
+    }
+  })
+}
+
+test "a family is never left without an organizer" {
+  with_furnace((maya, _, _, _) => {
+    call = each(Server.leaving.leave(), Server.leaving.remove(id_of(maya)))
+    expect refusal(maya, call) == "Make someone else the organizer before you leave."
+    expect refusal(maya, Server.leaving.close()).contains("while others are in the family")
+  })
+}
+
+test "the organizer hands over and leaves" with test_tabs {
+  with_furnace((maya, noor, _, _) => {
+    tab = maya.open_tab("/family")
+    tab.click("More for Noor")
+    tab.click("Make organizer")
+    tab.click("Hand over")
+    tab.click("Leave this family")
+    tab.click("Leave")
+    expect tab.is_visible("Start the list") and noor.send(Server.families.roster()).may_organize
+  })
+}
+
+test "a sibling's open page empties when they're removed" with test_tabs {
+  with_furnace((maya, noor, _, id) => {
+    (organizer, tab) = (maya.open_tab("/family"), noor.open_tab("/needs/{id}"))
+    organizer.click("More for Noor")
+    organizer.click("Remove from the family")
+    organizer.click("Remove")
+    expect organizer.texts(css(".siblings strong")) == ["Maya", "Theo"]
+    expect becomes_true(5s, () => not tab.screen().contains("Furnace"))
+  })
+}
+
+test "the last sibling deletes the list, with the others' old steps and anyone waiting"
+    with test_tabs {
+  with_furnace((maya, noor, theo, id) => {
+    take_step(noor, id, 0)
+    finish_step(noor, id, 0)
+    for sibling in [copy noor, copy theo] { sibling.send(Server.leaving.leave()) }
+    (sam, _) = asking(maya, "Sam")
+    tab = maya.open_tab("/family")
+    tab.click("Delete this list")
+    tab.click("Delete")
+    expect tab.is_visible("Start the list") and sam.send(Server.joining.my_standing()) is :alone
+    for name in ["needs", "rounds", "families", "siblings", "newcomers"] {
+      expect stored_rows(name).is_empty()
+    }
+
+    expect stored_rows("names").size == 4
+  })
+}
