@@ -1,11 +1,11 @@
 // Everyone's totals, and the reason for each suggestion.
-import server/backend { User }
+import server/backend { Tx, User }
 import ./access { Viewer }
 import ./cards { Person }
 import ./need { Need, Step }
 import ./rounds
 import ./sharing { Opening, Place, Sharer, Suggestion }
-import ./state { Lives, State }
+import ./state { Family, Lives, State }
 
 // A sibling's minutes. `in_person` is the part of `done` and `accepted` that takes being there.
 pub data Load {
@@ -21,7 +21,7 @@ pub data Load {
 export query loads(user: User, db: State) -> List<Load> {
   viewer = access.viewer_for(db, user)
   needs = access.needs(db, viewer)
-  counted = rounds.counted_steps(needs)
+  counted = rounds.counted_steps(needs, access.family(db, viewer).tally_began)
   waiting =
     access.round(db, viewer).suggestions.filter(it => step_for(needs, it.opening).holder() is none)
   access.siblings(db, viewer).map(((id, sibling)) => {
@@ -36,6 +36,21 @@ export query loads(user: User, db: State) -> List<Load> {
       in_person: rounds.minutes(held.filter(step => step.task.place is :in_person)),
     }
   })
+}
+
+// Stops counting the work that's been finished so far, as after a hard month or when someone joins
+// late. The steps themselves are kept, so `count_everything` undoes it.
+export mutation start_fresh_tally(user: User, edit db: State, edit tx: Tx) {
+  count_from(edit db, access.organizer_for(db, user), tx.now)
+}
+
+export mutation count_everything(user: User, edit db: State) {
+  count_from(edit db, access.organizer_for(db, user), none)
+}
+
+fn count_from(edit db: State, organizer: Viewer, tally_began: Moment?) {
+  db.families.put(organizer.family_id, Family { ..access.family(db, organizer), tally_began })
+  rounds.renew(edit db, organizer)
 }
 
 pub type Verdict = chosen | in_the_running | too_far | passed

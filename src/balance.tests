@@ -1,6 +1,6 @@
 import test_tabs { css }
-import server/scenarios
-import ./helpers { finish_step, seen, take_step }
+import server/scenarios { wait }
+import ./helpers { finish_step, refusal, seen, take_step, who_has }
 import ./steps { with_furnace }
 
 with scenarios
@@ -31,6 +31,27 @@ test "each suggestion shows the running totals that it went by" {
       "Book the visit: 120 in_the_running, 0 chosen, 45 in_the_running",
       "Pay the bill: 120 in_the_running, 10 chosen, 45 in_the_running",
     ]
+  })
+}
+
+test "a fresh tally forgets finished work, until it's reopened or everything is counted again" {
+  with_furnace((maya, noor, _, id) => {
+    take_step(noor, id, 0)
+    finish_step(noor, id, 0)
+    wait(1s)
+    for call in [Server.balance.start_fresh_tally(), Server.balance.count_everything()] {
+      expect refusal(noor, call) == "Only the organizer can do that."
+    }
+
+    maya.send(Server.balance.start_fresh_tally())
+    expect who_has(maya, id) == "Noor did, Noor?, Maya?, Theo?"
+    if each(true, false) {
+      maya.send(Server.balance.count_everything())
+    } else {
+      noor.send(Server.steps.reopen(seen(noor, id, 0)))
+    }
+
+    expect who_has(maya, id).ends_with("Theo?, Maya?, Theo?")
   })
 }
 
@@ -69,5 +90,25 @@ test "the table shows each turn in order, with everyone's running total" with te
       "2 h, 0 min +10 min suggested, 45 min",
       "2 h, 10 min +15 min suggested, 45 min",
     ]
+  })
+}
+
+test "after a fresh tally, the totals have what's accepted and what's been done since"
+    with test_tabs {
+  with_furnace((maya, noor, _, id) => {
+    for at in [0, 1, 3] { take_step(noor, id, at) }
+    finish_step(noor, id, 0)
+    wait(1s)
+    tab = maya.open_tab("/balance")
+    tab.click("Start a fresh tally")
+    tab.click("Start afresh")
+    finish_step(noor, id, 1)
+    wait(2s)
+    expect tab.texts(css(".parts"))
+      == ["2 h suggested", "10 min done · 15 min to do", "Nothing yet"]
+    expect tab.is_visible("Finished work counts from Mar 1, 2027.")
+    expect not noor.open_tab("/balance").is_visible("Start a fresh tally")
+    tab.click("Count everything")
+    expect tab.texts(css(".total")) == ["2 h", "1 h 10 min", "0 min"]
   })
 }

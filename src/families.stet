@@ -14,6 +14,7 @@ pub data Applicant { key id: Text, name: Text, email: Text }
 // Only the organizer gets `invitation` and `waiting`.
 pub data Roster {
   father: UserName,
+  tally_began: Moment?,
   may_organize: Bool,
   siblings: List<Relative>,
   waiting: List<Applicant>,
@@ -25,6 +26,7 @@ export query roster(user: User, db: State) -> Roster {
   family = access.family(db, viewer)
   Roster {
     father: family.father,
+    tally_began: family.tally_began,
     may_organize: viewer.is_organizer,
     siblings: access.siblings(db, viewer).map(((id, sibling)) => Relative {
       id,

@@ -11,7 +11,7 @@ pub fn renew(edit db: State, viewer: Viewer) {
   claim identical(db, State { ..old db, rounds: db.rounds })
 
   needs = by_urgency(access.needs(db, viewer))
-  counted = counted_steps(needs)
+  counted = counted_steps(needs, access.family(db, viewer).tally_began)
   sharers = access.siblings(db, viewer).map(((id, sibling)) => {
     held = counted.filter(step => step.holder() == id)
     Sharer { id, is_nearby: sibling.lives is :nearby, minutes: minutes(held) }
@@ -29,8 +29,16 @@ pub fn by_urgency(needs: [(Text, Need)]) -> List<(Text, Need)> {
 }
 
 // The steps that count toward their holders' totals.
-pub fn counted_steps(needs: [(Text, Need)]) -> List<Step> {
-  needs.flat_map(((_, need)) => need.steps.filter(step => step.holder() is not none))
+pub fn counted_steps(needs: [(Text, Need)], tally_began: Moment?) -> List<Step> {
+  needs.flat_map(((_, need)) => need.steps.filter(step => counts(step, tally_began)))
+}
+
+fn counts(step: Step, tally_began: Moment?) -> Bool {
+  match step.progress {
+    :open(_) => false
+    :accepted(_) => true
+    :done(completion) => tally_began is not some(began) or completion.at >= began
+  }
 }
 
 pub fn minutes(steps: [Step]) -> Int { steps.sum(step => Int(step.task.minutes)) }

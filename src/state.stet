@@ -14,7 +14,14 @@ pub type UserName = Text
   where not it.is_blank() and it.char_count() <= 40, "Enter a name of up to 40 characters."
 
 // `father` is what the siblings call him, and `invitation` is the code in the link to join them.
-pub data Family { father: UserName, organizer_id: Text, invitation: Text }
+// Work that was finished before `tally_began` no longer counts toward anyone's total.
+pub data Family {
+  father: UserName,
+  organizer_id: Text,
+  invitation: Text,
+  tally_began: Moment? = none,
+}
+
 pub data FamilyIndexes { invitation: store.Index<Text> }
 
 pub FamilyIndexes is store.Indexes<Text, Family> {

@@ -68,6 +68,7 @@ export mutation finish(
 export mutation reopen(user: User, edit db: State, seen: Seen<StepTerms>) {
   viewer = access.viewer_for(db, user)
   change_step(edit db, viewer, seen, (edit need, at) => duties.reopen(edit need, at, viewer.id))
+  rounds.renew(edit db, viewer)  // If it was done before a fresh tally, it now counts again.
 }
 
 fn check_is_suggested(db: State, viewer: Viewer, terms: StepTerms) {

@@ -1,7 +1,10 @@
 // Everyone's totals, and the working behind each suggestion.
 import fields
+import locale
 import extra/data_table
+import widgets/dialog
 import ../../src/balance { Standing, Turn }
+import ../../src/families
 import ./layout { InFamily }
 import ./loads { LoadBars }
 import ./wording { Terms, span }
@@ -9,13 +12,18 @@ import ./wording { Terms, span }
 view BalanceScreen() at "/balance" in InFamily {
   live loads = await Server.balance.loads()
   live turns = await Server.balance.turns()
+  live roster = await Server.families.roster()
 
   <title>"Balance"</title>
   <header>
     <hgroup>
       <h1>"Who's carrying what"</h1>
       <p>"An hour on the phone counts the same as an hour at the house."</p>
+      if @roster.tally_began is some(began) {
+        <p>"Finished work counts from {locale.moment_date(began)}."</p>
+      }
     </hgroup>
+    if @roster.may_organize { <TallyButtons is_fresh={@roster.tally_began is not none}/> }
   </header>
   <div class="card stack"><LoadBars loads={@loads}/></div>
   <section>
@@ -27,6 +35,24 @@ view BalanceScreen() at "/balance" in InFamily {
     </hgroup>
     <TurnTable turns={@turns} names={@loads.map(load => load.person.name)}/>
   </section>
+}
+
+view TallyButtons(is_fresh: Bool) {
+  fn start_fresh() {
+    detail = "Work that's already finished will stop counting. Accepted steps still count."
+    if await dialog.confirm("Start a fresh tally?", detail: detail, accept: "Start afresh") {
+      await Server.balance.start_fresh_tally()
+    }
+  }
+
+  <div class="row">
+    if is_fresh {
+      <button class="ghost" on.click={await Server.balance.count_everything()}>
+        "Count everything"
+      </button>
+    }
+    <button on.click={await start_fresh()}>"Start a fresh tally"</button>
+  </div>
 }
 
 // A turn's place in the round. The table's cells are drawn from the turn itself.
