@@ -16,8 +16,13 @@ import ./access
 import ./routes
 import ./state { database }
 
-// Only a Viewer, which is one of the family, and the store's rules can look inside a saved need.
-claim never uses private_rows.read_as except [access.viewer_for, state.State.rules]
+// A saved need can only be read by a Viewer, which is one of its family, or by the store's own
+// rules and mail queue, which send nothing of it anywhere.
+claim never uses private_rows.read_as except [
+  access.viewer_for,
+  state.State.rules,
+  state.State.add_to_change,
+]
 
 fn main() {
   system.private_file_modes()  // so that this machine's other users can't read what it saves

@@ -50,7 +50,7 @@ pub fn is_up_to_date(db: State, family_id: Str) -> Bool {
 }
 
 // Each step that nobody has accepted, with what the round says of it.
-fn open_steps(db: State, family_id: Str) -> List<(Step, Suggestion?)> {
+pub fn open_steps(db: State, family_id: Str) -> List<(Step, Suggestion?)> {
   suggestions = Map.of(saved_round(db, family_id).suggestions, it => {
     ((it.opening.need_id, it.opening.step_id), it)
   })

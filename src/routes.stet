@@ -10,6 +10,7 @@ import ./joining
 import ./leaving
 import ./my_share
 import ./needs
+import ./nudges
 import ./reset
 import ./state { database }
 import ./steps
@@ -31,11 +32,13 @@ pub fn add(edit router: backend.Router) {
   leaving.add_routes(edit router)
   my_share.add_routes(edit router)
   needs.add_routes(edit router)
+  nudges.add_routes(edit router)
   reset.add_routes(edit router)
   steps.add_routes(edit router)
   backend.add_sign_out(edit router, database)
   router.background(() => account_mail.send_codes(database))
   router.background(() => account_mail.send_links(database))
+  router.background(() => nudges.send_all())
 }
 
 // Says who sent each request.

@@ -5,6 +5,7 @@ import server/private_rows { Private }
 import server/saved_state
 import server/store
 import ./need { Need }
+import ./nudges
 import ./round_rules
 import ./rules
 import ./sharing { Sharer, Suggestion }
@@ -50,8 +51,9 @@ pub NewcomerIndexes is store.Indexes<Text, Newcomer> {
 pub data Round { sharers: List<Sharer>, suggestions: List<Suggestion> }
 
 pub type State {
-  // These three are by user id.
+  // These four are by user id.
   pub names: store.Table<Text, UserName> = store.Table(),
+  pub muted: store.Table<Text, Bool> = store.Table(),  // Those who want no mail have a row.
   pub siblings: store.Table<Text, Sibling, store.InMemory, SiblingIndexes> = store.Table(),
   pub newcomers: store.Table<Text, Newcomer, store.InMemory, NewcomerIndexes> = store.Table(),
 
@@ -76,15 +78,22 @@ pub State is saved_state.Stored {
   keeps_members = true
   keeps_jobs = true
 
+  fn add_to_change(before: State, edit after: State, edit tx: saved_state.Tx) {
+    nudges.queue_for_change(before, after, edit tx)
+  }
+
   // This runs after every change, whichever mutation, job or sign-up made it. If a rule is broken,
   // nothing is saved. A `proved require` has `stet prove` show that no mutation breaks that rule.
   fn rules(before: State, after: State, edit tx: saved_state.Tx) {
     // A new table won't compile until it's listed here.
-    State { names, siblings, newcomers, families, needs, rounds: _ } = after
+    State { names, muted, siblings, newcomers, families, needs, rounds: _ } = after
     user = tx.user_id
 
     only_own_name = names.all_changes(before.names, (id, _, _) => id == user)
     tx.guard_rule("nobody sets someone else's name", only_own_name)
+
+    only_own_mail = muted.all_changes(before.muted, (id, _, _) => id == user)
+    tx.guard_rule("nobody turns off someone else's mail", only_own_mail)
 
     by_organizer = families.all_changes(before.families, (_, was, now) => {
       (was?.organizer_id else now?.organizer_id else "") == user

@@ -63,6 +63,11 @@ test "nobody sets someone else's name" {
   expect not is_allowed("maya", db => db.names.put("sam", "Sam"))
 }
 
+test "nobody turns off someone else's mail" {
+  expect is_allowed("sam", db => db.muted.put("sam", true))
+  expect not is_allowed("maya", db => db.muted.put("sam", true))
+}
+
 test "only its organizer changes a family" {
   expect is_allowed("maya", db => db.families.put("reyes", family_of("sam")))
   expect not is_allowed("sam", db => db.families.put("reyes", family_of("sam")))

@@ -1,16 +1,45 @@
 // A user's own account.
 import ../../src/account
+import ../../src/nudges
 import ./layout { Field, Shell }
 
 view AccountScreen() at "/account" in Shell {
-  var is_changed = false
+  live wants_mail = await Server.nudges.is_wanted()
 
   <title>"Your account"</title>
-  <header>
-    <h1>"Your account"</h1>
-    // This waits for unfinished saves itself, and holds even if the tab is closed meanwhile.
-    <button on.click={Server.sign_out("/")}>"Sign out"</button>
-  </header>
+  <div class="stack lone">
+    <div class="row">
+      <h1>"Your account"</h1>
+      // This waits for unfinished saves itself, and holds even if the tab is closed meanwhile.
+      <button class="end" on.click={Server.sign_out("/")}>"Sign out"</button>
+    </div>
+    <MailSwitch is_saved_on={@wants_mail}/>
+    <PasswordForm/>
+  </div>
+}
+
+view MailSwitch(is_saved_on: Bool) {
+  live is_on = Server.nudges.set_wanted.pending.last()?.args.is_on else is_saved_on
+
+  <div class="card stack">
+    <label>
+      <input
+        type="checkbox"
+        role="switch"
+        checked={@is_on}
+        on.change={Server.nudges.set_wanted(checked)}
+      />
+      "Email me when there's something for me"
+    </label>
+    <small class="muted">
+      "That's a suggestion to answer, or a step that can begin. The email is only a link."
+    </small>
+  </div>
+}
+
+view PasswordForm() {
+  var is_changed = false
+
   <form
     class="card"
     on.submit={

@@ -1,0 +1,116 @@
+// Tells someone by mail when there's something new for them, since a sibling far away may not open
+// the app for days. A mail has only a link, and nothing about the father.
+import error
+import json { Json }
+import smtp
+import server/backend { Tx, User }
+import server/jobs
+import server/mail
+import ./account_mail
+import ./mail_settings { Mailer }
+import ./round_rules
+import ./rules
+import ./state { database, State }
+
+table Kind  | subject: Str {
+  can_begin | "One of your steps can begin"
+  suggested | "A step has been suggested for you"
+  asking    | "Someone is asking to join your family"
+}
+
+Kind is Json
+
+data Nudge { user_id: Text, kind: Kind }
+Nudge is Json { is_saved = true }
+
+data Nudges {}
+
+Nudges is jobs.Queue {
+  name = "nudges"
+  Value = Nudge
+}
+
+export query is_wanted(user: User, db: State) -> Bool { not db.muted.has(user.id) }
+
+export mutation set_wanted(user: User, edit db: State, is_on: Bool) {
+  if is_on { db.muted.remove(user.id) } else { db.muted.put(user.id, true) }
+}
+
+// ## Deciding who to tell
+
+// This runs with every change, so no mutation has to remember it.
+pub fn queue_for_change(before: State, after: State, edit tx: Tx) {
+  for family_id in round_rules.changed_families(before, after) {
+    (was_ready, was_asked) = (ready_steps(before, family_id), asked(before, family_id))
+    for step in ready_steps(after, family_id) {
+      if not was_ready.has(step) { queue(edit tx, step.holder_id, :can_begin) }
+    }
+
+    // Someone who has yet to answer an earlier suggestion isn't told again.
+    for id in asked(after, family_id) {
+      if not was_asked.has(id) { queue(edit tx, id, :suggested) }
+    }
+  }
+
+  _ = after.newcomers.all_changes(before.newcomers, (_, _, now) => {
+    if now is some(newcomer) and after.families.get(newcomer.family_id) is some(family) {
+      queue(edit tx, family.organizer_id, :asking)
+    }
+
+    true
+  })
+}
+
+// Nobody is told of their own doing, and nobody has two of a kind waiting to be sent.
+fn queue(edit tx: Tx, user_id: Str, kind: Kind) {
+  owner: Text = "{user_id} {kind.name}"
+  if user_id != tx.user_id and Nudges {}.count_for(tx, owner) == 0 {
+    Nudges {}.add(edit tx, owner, Nudge { user_id, kind })
+  }
+}
+
+data ReadyStep { need_id: Text, step_id: Int, holder_id: Text }
+
+fn ready_steps(db: State, family_id: Str) -> List<ReadyStep> {
+  db.needs.all().under(family_id).to_list().filter_map(((key, stored)) => {
+    need = rules.need_in(stored)
+    next = try need.steps.first_where(step => not step.is_done())
+    ReadyStep { need_id: key.1, step_id: next.task.id, holder_id: try next.holder() }
+  })
+}
+
+// The siblings who have a suggestion to answer.
+fn asked(db: State, family_id: Str) -> Set<Text> {
+  Set.of(
+    round_rules.open_steps(db, family_id).filter_map(((_, suggestion)) => suggestion?.sharer_id)
+  )
+}
+
+// ## Sending
+
+// Runs until the server stops. `account_mail.send_links` logs what's wrong with the settings.
+pub fn send_all() {
+  (mailer, site_url) = account_mail.read_settings() catch _ { return }
+  Nudges {}.run_calls(
+    database,
+    :one_peer,
+    job => send(mailer, site_url, job.value, job.idempotency_key),
+  )
+}
+
+fn send(mailer: Mailer, site_url: Href, nudge: Nudge, key: Str) {
+  db = database.state()
+  if db.muted.has(nudge.user_id) or not db.siblings.has(nudge.user_id) { return }
+  member = database.members().get(nudge.user_id) else return
+  address =
+    smtp.Address.parse_international(member.name) else fail jobs.give_up(error.other("bad address"))
+  (home, account): (Href, Href) = ("{site_url}/", "{site_url}/account")
+  message = smtp.Mail {
+    sender: smtp.Mailbox { name: "The Far Sibling's Share", address: mailer.sender },
+    to: [smtp.Mailbox { name: "", address }],
+    subject: nudge.kind.subject,
+    text: "{nudge.kind.subject}. Have a look:\n{home}\n\nTo stop these emails:\n{account}\n",
+  }
+
+  with mail.Transport = mailer.relay { jobs.require_sent(mail.try_send(key, message)) }
+}
