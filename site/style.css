@@ -70,3 +70,6 @@ h1, h2, h3, .note { overflow-wrap: anywhere }
 .list > li { align-items: center }
 .list > li > div { overflow-wrap: anywhere }
 .answers { flex: 0 1 auto; flex-wrap: wrap; max-width: 100% }
+
+.name-form { align-items: end; max-width: 32rem }
+.name-form > div { flex: 1 }

@@ -1,4 +1,5 @@
 // Starting a family, and who is in it.
+import calls { Edit }
 import server/backend { Tx, User }
 import ./access
 import ./account
@@ -50,6 +51,14 @@ export mutation start(user: User, edit db: State, edit tx: Tx, father: UserName,
   db.siblings.insert(user.id, Sibling { family_id, lives, joined: tx.now })
   db.newcomers.remove(user.id)
   rounds.renew(edit db, access.viewer_for(db, user))
+}
+
+export mutation rename_father(user: User, edit db: State, change: Edit<UserName>) -> UserName {
+  organizer = access.organizer_for(db, user)
+  family = access.family(db, organizer)
+  father = change.over(family.father)
+  db.families.put(organizer.family_id, Family { ..family, father })
+  father
 }
 
 // The steps that they've accepted stay theirs, wherever they live now.

@@ -1,7 +1,7 @@
 import test_tabs { css, open_tab }
 import server/scenarios { becomes_true, wait }
 import ./account { join_by_form }
-import ./helpers { asking, founder, invitation_code, three_siblings }
+import ./helpers { asking, founder, invitation_code, refusal, three_siblings }
 import ./main { play }
 
 with scenarios
@@ -55,5 +55,21 @@ test "someone who is turned away can start their own family" with test_tabs {
     tab = asking(maya, "Zed").0.open_tab("/family")
     maya.open_tab("/family").click("Turn away Zed")
     expect becomes_true(15s, () => tab.is_visible("Start the list"))
+  })
+}
+
+test "the organizer corrects the father's name, and each sibling their own" with test_tabs {
+  play(() => {
+    (maya, noor, _) = three_siblings()
+    expect refusal(noor, Server.families.rename_father(Edit.of("Dad", "Pa")))
+      .contains("Only the organizer")
+    (family, account) = (maya.open_tab("/family"), noor.open_tab("/account"))
+    family.type("What you call him", "Papa")
+    family.click("Save the name")
+    account.type("Your name", "Noor R.")
+    account.click("Save the name")
+    account.click("Family")
+    expect account.is_visible("Who's helping Papa")
+    expect account.texts(css(".siblings strong")) == ["Maya", "Noor R.", "Theo"]
   })
 }

@@ -2,8 +2,10 @@
 import ../../src/account
 import ../../src/nudges
 import ./layout { Field, Shell }
+import ./name_form { NameForm }
 
 view AccountScreen() at "/account" in Shell {
+  live name = await Server.account.my_name()
   live wants_mail = await Server.nudges.is_wanted()
 
   <title>"Your account"</title>
@@ -13,6 +15,7 @@ view AccountScreen() at "/account" in Shell {
       // This waits for unfinished saves itself, and holds even if the tab is closed meanwhile.
       <button class="end" on.click={Server.sign_out("/")}>"Sign out"</button>
     </div>
+    <div class="card"><NameForm whose={:mine} saved={@name}/></div>
     <MailSwitch is_saved_on={@wants_mail}/>
     <PasswordForm/>
   </div>

@@ -3,6 +3,7 @@ import avatar { Avatar }
 import ../../src/families { Lives, Relative }
 import ./inviting { InviteLink, WaitingList }
 import ./layout { InFamily }
+import ./name_form { NameForm }
 import ./sibling_menu { Leaving, SiblingMenu }
 
 view FamilyScreen() at "/family" in InFamily {
@@ -22,6 +23,9 @@ view FamilyScreen() at "/family" in InFamily {
     }
   </ul>
   if @roster.invitation is some(code) { <InviteLink code={code}/> }
+  if @roster.may_organize {
+    <section><h2>"Your father"</h2><NameForm whose={:fathers} saved={@roster.father}/></section>
+  }
   <Leaving roster={@roster}/>
 }
 
