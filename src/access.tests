@@ -1,9 +1,13 @@
+import calls { Edit }
 import server/access_test { Customer }
-import server/scenarios
+import server/request_search
+import server/scenarios { anonymous }
+import server/two_worlds
 import ./account { joined }
 import ./helpers {
   admitted, asking, calling_off, finish_step, founder, furnace, id_of, plan, seen, take_step,
 }
+import ./joining
 import ./leaving
 import ./main { play }
 import ./needs
@@ -21,6 +25,42 @@ test "each route keeps families apart" with scenarios {
   ])
 }
 
+// This plays a scene twice, changing only a secret, and fails if any route then sends an outsider
+// something different.
+test "a stranger, or someone who is waiting, can't tell what the father needs" with scenarios {
+  set_time_limit(5m)
+  two_worlds.run(play, worlds => {
+    maya = founder("Maya")
+    (id, outsiders) =
+      (maya.send(Server.needs.add(furnace())), [asking(maya, "Sam").0, founder("Zed"), anonymous()])
+
+    // These guesses are right in the first world, and wrong in the second.
+    unchanged = Server.needs.revise(id, Edit.of(furnace(), furnace()))
+    guesses =
+      StepAction.all.map(action => call_for(action, seen(maya, id, 0))) + [calling_off(maya, id)]
+    secret = plan("Oncologist", [("Drive him", 90, :in_person)])
+    _ = worlds.secretly_either(
+      owner: maya,
+      outsiders: outsiders,
+      () => maya.post_call(unchanged),
+      () => maya.post_call(Server.needs.revise(id, Edit.of(furnace(), secret))),
+    )
+
+    for outsider in outsiders {
+      expect outsider.send(unchanged) fails _
+      for guess in guesses { expect outsider.send(guess) fails _ }
+    }
+  })
+}
+
+// A search takes half a minute, so this tries four of the 128 seeds. To try them all, make `seed` a
+// parameter of the test, as a `request_search.Seed`.
+test "no request breaks a rule or panics" with scenarios {
+  set_time_limit(5m)
+  seed = u8(each(0..4))
+  request_search.run(play, seed, set_up_family)
+}
+
 // This is called for each of two families, on one server.
 fn set_up_family(name: Str) -> Customer {
   (organizer, signed_out) = (founder(name), joined("old-{name}"))
@@ -28,7 +68,13 @@ fn set_up_family(name: Str) -> Customer {
   sibling = admitted(organizer, "far-{name}", :far)
   spare = admitted(organizer, "left-{name}", :nearby)
   (newcomer, _) = asking(organizer, "new-{name}")
-  need_id = sibling.send(Server.needs.add(Plan { ..furnace(), title: "{name}'s furnace" }))
+  organizer.send(Server.joining.turn_away(asking(organizer, "nosy-{name}").1))
+  need_id = sibling.send(Server.needs.add(furnace()))
+  _ = sibling.send(Server.needs.revise(need_id, Edit.of(furnace(), Plan {
+    ..furnace(),
+    title: "{name}'s furnace",
+  })))
+
   for action in [StepAction.accept, :finish, :reopen, :release] {
     sibling.send(call_for(action, seen(sibling, need_id, 0)))
   }
