@@ -1,0 +1,111 @@
+#!/usr/bin/env python3
+"""Runs the built server on the largest list that the app allows.
+
+That's twelve siblings and fifty needs of twenty steps each, after years of finished ones. It fails
+if a call is refused, as it would be at the server's limit on CPU time, or if a total is wrong.
+"""
+import json
+import os
+import re
+import subprocess
+import time
+import urllib.request
+import uuid
+
+URL = os.environ["URL"]
+SIBLINGS, NEEDS, STEPS, FINISHED = 12, 50, 20, 500
+slowest = {}
+
+
+class Person:
+    def __init__(self, name):
+        self.browser = urllib.request.build_opener(urllib.request.HTTPCookieProcessor())
+        details = dict(name=name, email=f"{name}@example.com", password="a-long-password")
+        seen = len(mailed_codes())
+        self.call("account/join", **details)
+        wait_for(lambda: len(mailed_codes()) > seen)
+        self.call("account/join", **details, code=mailed_codes()[-1])
+
+    def call(self, route, **arguments):
+        headers = {"Content-Type": "application/json", "Idempotency-Key": str(uuid.uuid4())}
+        request = urllib.request.Request(f"{URL}/_calls/{route}", json.dumps(arguments).encode(), headers)
+        began = time.monotonic()
+        body = self.browser.open(request).read()
+        slowest[route] = max(slowest.get(route, 0), time.monotonic() - began)
+        return json.loads(body) if body else None
+
+
+def mailed_codes():
+    with open("server.log") as log:
+        return re.findall(r"mail: +(\w{4}-\w{4}-\w{4})\n", log.read())
+
+
+def wait_for(condition):
+    deadline = time.monotonic() + 30
+    while not condition():
+        assert time.monotonic() < deadline, open("server.log").read()[-2000:]
+        time.sleep(0.05)
+
+
+def is_up():
+    try:
+        return urllib.request.urlopen(f"{URL}/healthz").status == 200
+    except OSError:
+        return False
+
+
+def gather_family():
+    organizer = Person("sibling0")
+    organizer.call("families/start", father="Dad", lives="nearby")
+    code = organizer.call("families/roster")["invitation"]
+    for number in range(1, SIBLINGS):
+        Person(f"sibling{number}").call("joining/ask", code=code)
+        [waiting] = organizer.call("families/roster")["waiting"]
+        organizer.call("joining/let_in", id=waiting["id"], lives="far" if number % 3 else "nearby")
+    return organizer
+
+
+def add_need(sibling, step_count):
+    tasks = [
+        dict(id=i, title="x" * 100, minutes=10, place="anywhere" if i % 4 else "in_person")
+        for i in range(step_count)
+    ]
+    return sibling.call("needs/add", plan=dict(title="x" * 100, notes="x" * 2000, tasks=tasks)), tasks
+
+
+def add_finished_need(sibling):
+    need_id, [task] = add_need(sibling, 1)
+    seen = dict(need_id=need_id, task=task)
+    sibling.call("steps/volunteer", seen=seen)
+    [step] = sibling.call("needs/one", id=need_id)["steps"]
+    sibling.call("steps/finish", seen=step["terms"], minutes=10, note="x" * 2000)
+
+
+def exercise():
+    organizer = gather_family()
+    for _ in range(FINISHED):
+        add_finished_need(organizer)
+    for _ in range(NEEDS):
+        add_need(organizer, STEPS)
+
+    loads = organizer.call("balance/loads")
+    assert sum(load["done"] for load in loads) == FINISHED * 10
+    assert sum(load["suggested"] for load in loads) == NEEDS * STEPS * 10
+    assert len(organizer.call("balance/turns")) == NEEDS * STEPS
+    assert len(organizer.call("board/under_way")["under_way"]) == NEEDS
+    assert len(organizer.call("board/finished")) == FINISHED
+    assert organizer.call("my_share/share")["has_needs"]
+    organizer.call("leaving/remove", id=loads[-1]["id"])
+
+
+with open("server.log", "w") as log:
+    server = subprocess.Popen([os.environ["PROGRAM"]], env={**os.environ, "SMTP": "log"}, stdout=log, stderr=log)
+try:
+    wait_for(is_up)
+    exercise()
+finally:
+    server.terminate()
+    server.wait()
+
+for route, seconds in sorted(slowest.items()):
+    print(f"{route}: {seconds * 1000:.0f} ms at worst")
