@@ -67,9 +67,10 @@ h1, h2, h3, .note { overflow-wrap: anywhere }
 .plan { width: 100%; max-width: 52rem; margin-inline: auto }
 
 /* Lists of people */
-.list > li { align-items: center }
+.list > li { align-items: center; column-gap: .75rem }
 .list > li > div { overflow-wrap: anywhere }
 .answers { flex: 0 1 auto; flex-wrap: wrap; max-width: 100% }
 
-.name-form { align-items: end; max-width: 32rem }
+.name-form { max-width: 32rem }
+.name-form > button { align-self: end }
 .name-form > div { flex: 1 }

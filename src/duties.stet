@@ -24,7 +24,7 @@ fn who_passed(step: Step) -> List<Text> {
   passed_by
 }
 
-pub fn check_is_open(step: Step) {
+fn check_is_open(step: Step) {
   if step.progress is not :open(_) { fail already_accepted() }
 }
 

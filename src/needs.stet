@@ -7,7 +7,7 @@ import ./planning { Plan }
 import ./rounds
 import ./state { State }
 
-pub const max_unfinished = 50
+const max_unfinished = 50
 
 export query one(user: User, db: State, id: Text) -> NeedCard {
   viewer = access.viewer_for(db, user)

@@ -100,6 +100,22 @@ test "each template is ready to add as it is" with test_tabs {
   })
 }
 
+test "a template keeps the date, and asks before it replaces steps that were typed" with test_tabs {
+  play(() => {
+    tab = founder("Maya").open_tab("/new")
+    tab.type("Needed by (optional)", "2027-03-09")
+    tab.click("Groceries")
+    tab.click("A repair")
+    tab.type("Step 1: what to do", "Call Luis")
+    tab.click("Paperwork")
+    expect tab.is_visible("Replace the steps that you've written?")
+    tab.press("escape")
+    expect tab.value("Step 1: what to do") == "Call Luis"
+      and tab.value("Step 2: what to do") == "Book the visit"
+    expect tab.value("Needed by (optional)") == "2027-03-09"
+  })
+}
+
 test "a mistake is explained, and what was typed stays, even through a reload" with test_tabs {
   play(() => {
     tab = founder("Maya").open_tab("/new")

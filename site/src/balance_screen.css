@@ -1,4 +1,4 @@
-.step { display: grid; justify-items: start; min-width: min(22rem, 70vw); padding-block: .4rem }
+.step { display: grid; justify-items: start; padding-block: .4rem }
 .step a { color: inherit; font-weight: 600; text-decoration: none }
 .step a:hover { text-decoration: underline }
 .step small { --gap: 0 .75rem; font-weight: 400 }

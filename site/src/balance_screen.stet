@@ -64,7 +64,7 @@ Row is fields.Fields
 view TurnTable(turns: [Turn], names: [Text]) {
   live rows = List.filled_by(turns.size, at => Row { at })
   live columns =
-    [data_table.column("step", "Step", cell_class: "wrap", has_data: false)] + total_columns(names)
+    [data_table.column("step", "Step", width: 380, cell_class: "wrap", has_data: false)] + total_columns(names)
   live table = data_table.table(@rows, row => "{row.at}", @columns, is_paged: false)
 
   <data_table.Table
@@ -82,7 +82,7 @@ view TurnTable(turns: [Turn], names: [Text]) {
 fn total_columns(names: [Text]) -> List<data_table.Column> {
   List.filled_by(
     names.size,
-    i => data_table.column("{i}", names[i], numeric: true, has_data: false),
+    i => data_table.column("{i}", names[i], width: 176, numeric: true, has_data: false),
   )
 }
 

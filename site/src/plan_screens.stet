@@ -2,6 +2,7 @@
 import drafts
 import editing { Draft }
 import router
+import widgets/dialog
 import ../../src/needs
 import ../../src/planning { Plan }
 import ./layout { InFamily }
@@ -16,6 +17,17 @@ view NewNeedScreen() at "/new" in InFamily {
     first.minutes.set(15)
     first.place.set(:anywhere)
   })
+
+  fn start_from(template: Template) {
+    has_own_steps = @draft.tasks.any(row => not row.title.text().is_blank())
+      and not Template.all.any(other => @draft.tasks.value() == templates.tasks_of(other))
+    if has_own_steps and not await dialog.confirm("Replace the steps that you've written?", accept: "Replace") {
+      return
+    }
+
+    @draft.title.set(template.title)
+    @draft.tasks.set(templates.tasks_of(template))
+  }
 
   <title>"Add a need"</title>
   <form
@@ -32,7 +44,7 @@ view NewNeedScreen() at "/new" in InFamily {
     <div class="row" role="group" aria-label="Start from a common one">
       <span class="muted">"Start from"</span>
       for template in Template.all key template {
-        <button type="button" class="small" on.click={@draft.set(templates.plan_from(template))}>
+        <button type="button" class="small" on.click={await start_from(template)}>
           {template.label}
         </button>
       }

@@ -2,7 +2,7 @@
 // waiting on.
 import icons { Icon }
 import ../../src/balance
-import ../../src/families
+import ../../src/families { Roster }
 import ../../src/my_share { Share }
 import ./errands { ErrandList }
 import ./layout { InFamily }
@@ -18,17 +18,8 @@ view ShareScreen() at "/" in InFamily {
     <hgroup><h1>"Your share"</h1><p class="headline">{headline(@share)}</p></hgroup>
     <a class="button" href="/new"><Icon name={icons.plus}/>"Add a need"</a>
   </header>
-  if @roster.waiting.first() is some(applicant) {
-    <p class="alert primary">
-      <span>"{applicant.name} is asking to join. " <a href="/family">"Answer them"</a></span>
-    </p>
-  } else if @roster.siblings.size == 1 {
-    <p class="alert primary">
-      <span>"It's only you so far. " <a href="/family">"Invite your siblings"</a></span>
-    </p>
-  }
   <div class="share">
-    <div class="errands"><Errands share={@share} father={@roster.father}/></div>
+    <div class="errands"><OrganizerReminder roster={@roster}/><Errands share={@share} father={@roster.father}/></div>
     <aside class="card stack">
       <h2>"Who's carrying what"</h2>
       <LoadBars loads={@loads}/>
@@ -45,6 +36,18 @@ fn headline(share: Share) -> Text {
 
   if share.suggested.is_empty() { return ready }
   "{ready} {share.suggested.size.with_noun("suggestion is", "suggestions are")} waiting for your answer."
+}
+
+view OrganizerReminder(roster: Roster) {
+  if roster.waiting.first() is some(applicant) {
+    <div class="alert primary">
+      <span>"{applicant.name} is asking to join. " <a href="/family">"Answer them"</a></span>
+    </div>
+  } else if roster.siblings.size == 1 {
+    <div class="alert primary">
+      <span>"It's only you so far. " <a href="/family">"Invite your siblings"</a></span>
+    </div>
+  }
 }
 
 view Errands(share: Share, father: Str) {

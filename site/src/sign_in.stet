@@ -8,7 +8,7 @@ pub view SignInForm() {
 
   <div class="card stack sign-in">
     <h2>
-      if @is_joining { "Create your account" } else { "Welcome back" }
+      if @is_joining { "Create your account" } else { "Welcome" }
     </h2>
     if @is_joining {
       <JoinForm/>

@@ -1,6 +1,5 @@
 // Common needs, already split into arranging and showing up. They're only a start for the form.
 import ../../src/need { Task, Title }
-import ../../src/planning { Plan }
 import ../../src/sharing { Minutes }
 
 pub table Template | label: Str       | title: Str {
@@ -11,10 +10,9 @@ pub table Template | label: Str       | title: Str {
   paperwork        | "Paperwork"      | "Sort out an insurance claim"
 }
 
-pub fn plan_from(template: Template) -> Plan {
+pub fn tasks_of(template: Template) -> List<Task> {
   steps = steps_of(template)
-  tasks = List.filled_by(steps.size, id => Task { ..steps[id], id })
-  Plan { title: template.title, notes: "", due: none, tasks }
+  List.filled_by(steps.size, id => Task { ..steps[id], id })
 }
 
 fn steps_of(template: Template) -> List<Task> {
