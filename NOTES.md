@@ -28,6 +28,22 @@ The brief is silent on these. Each has the answer that the app gives today.
 - Nobody is held to something that they didn't accept: only the sibling who has a step can change its wording, its minutes or its place.
 - Only that sibling or the organizer can take a step off their hands.
 - A step can begin only when every step before it is done, and nobody can finish it sooner.
-- Only the sibling who has a step can finish it, and nobody else can take away the credit while the family lasts.
+- Only the sibling who has a step can finish it, and it stays in their name while the family lasts.
 
 ## Other rules
+- A tie between totals goes to a distant sibling, and then to whoever joined first.
+- Needs are shared out and listed by their dates, soonest first. Those with no date follow, oldest first. A date that has passed is only marked.
+- Accepting a suggestion, or finishing a step in the time estimated, leaves the other suggestions as they were. Any other change to the steps, the siblings or the tally shares out again whatever hasn't been accepted.
+- A step that nobody could take, because all have passed or nobody is nearby, is shown to everyone as needing a volunteer.
+- Anyone can volunteer for a step that hasn't been accepted, even one that they passed on.
+- Handing a step back, or having it released, counts as passing on it. Rewriting an open step forgets who had passed.
+- Someone who moves away keeps the in-person steps that they'd accepted, which are marked as taking a trip.
+- Whoever finishes a step can correct its minutes and leave a note for the others. They can reopen it until the next one is done, which removes the note.
+- Any sibling can reorder the unfinished steps, even accepted ones, and can change a need's title, notes and date.
+- Calling off a need drops its unfinished steps and keeps the rest. If someone else has accepted one, only the organizer can do that.
+- A fresh tally stops counting finished work, but not accepted work. The organizer can go back to counting everything.
+- When someone leaves or is removed, their unfinished steps are shared out again, and their finished ones stay in their name.
+- The organizer has to hand the role on before leaving. The last sibling left can delete the list.
+- Making a new link stops the old one, but whoever has already asked goes on waiting.
+- A sibling is emailed when someone else's change lets one of their steps begin, or gives them a suggestion when they had none. The organizer is emailed when someone asks to join. A mail says nothing about the father, and each person can turn them off.
+- A family has up to 12 siblings and 12 people waiting. A need can't be added while 50 are under way. A need has 1 to 20 steps, each of 1 to 1,440 minutes.
