@@ -12,10 +12,10 @@ Create an account with the code that's printed, start a list, and send your sibl
 
 | Rule | How we know |
 |-|-|
-| The in-person steps are shared out first. Each step goes to the lowest running total among those who could take it, and an in-person one never goes to a distant sibling | Proved of `share_out`, for any siblings and steps. Adding up the totals that it starts from, and showing its answer, are only tested, against a plain model on random histories |
-| No saved suggestion has a distant sibling do an in-person step, or is left behind when a step or a sibling changes | Checked on every save |
+| The in-person steps are shared out first. Each step goes to the lowest running total among those who could take it and haven't passed, and an in-person one never goes to a distant sibling | Proved of `share_out`, for any siblings and steps. Adding up the totals that it starts from, and showing its answer, are only tested, against a plain model on random histories |
+| No saved suggestion has a distant sibling do an in-person step, and the suggestions go by the open steps and the siblings as they are now | Checked on every save. That they're renewed when a total changes is only tested |
 | A step becomes someone's duty only by their own call, and nobody else can change what it asks or finish it | Proved for every mutation |
-| Only its holder or the organizer can take a step away, and nobody can erase another's finished step, short of the organizer deleting the whole list | Proved for every mutation. That the others have to have left first is only tested |
+| Only its holder or the organizer can take a step away, and nobody can erase another's finished step, short of the organizer deleting the whole list | Proved for every mutation. That the others have left first is checked on every save |
 | Only the organizer lets someone in, removes someone else or changes who lives nearby, and only a family's siblings change its needs | Proved for every mutation |
 | A step can begin exactly when it isn't done and every earlier one is | Proved of `can_begin`, and no need is saved with its steps done out of order. The lists on the screen are only tested |
 | Nobody outside a family can read its needs | The rows are private, and it's proved that a caller only gets the key to their own family's. Tests look for other leaks on each route |

@@ -19,8 +19,7 @@ pub check Viewer {
 pub fn viewer_for(db: State, user: User) -> Viewer {
   claim if succeeds { db.siblings.row(user.id)?.family_id == result.reader.owner }
 
-  sibling = db.siblings.get(user.id)
-    else fail calls.forbidden("You aren't in a family yet.")
+  sibling = db.siblings.get(user.id) else fail calls.forbidden("You aren't in a family yet.")
   is_organizer = saved_family(db, sibling.family_id).organizer_id == user.id
   reader = private_rows.read_as(sibling.family_id)
   Viewer { id: user.id, family_id: sibling.family_id, is_organizer, reader }

@@ -63,8 +63,9 @@ Row is fields.Fields
 // Each turn has a standing for each of `names`, in the same order.
 view TurnTable(turns: [Turn], names: [Text]) {
   live rows = List.filled_by(turns.size, at => Row { at })
-  live columns =
-    [data_table.column("step", "Step", width: 380, cell_class: "wrap", has_data: false)] + total_columns(names)
+  live columns = [
+    data_table.column("step", "Step", width: 380, cell_class: "wrap", has_data: false),
+  ] + total_columns(names)
   live table = data_table.table(@rows, row => "{row.at}", @columns, is_paged: false)
 
   <data_table.Table

@@ -21,7 +21,8 @@ view NewNeedScreen() at "/new" in InFamily {
   fn start_from(template: Template) {
     has_own_steps = @draft.tasks.any(row => not row.title.text().is_blank())
       and not Template.all.any(other => @draft.tasks.value() == templates.tasks_of(other))
-    if has_own_steps and not await dialog.confirm("Replace the steps that you've written?", accept: "Replace") {
+    if has_own_steps
+        and not await dialog.confirm("Replace the steps that you've written?", accept: "Replace") {
       return
     }
 

@@ -19,7 +19,9 @@ view ShareScreen() at "/" in InFamily {
     <a class="button" href="/new"><Icon name={icons.plus}/>"Add a need"</a>
   </header>
   <div class="share">
-    <div class="errands"><OrganizerReminder roster={@roster}/><Errands share={@share} father={@roster.father}/></div>
+    <div class="errands">
+      <OrganizerReminder roster={@roster}/><Errands share={@share} father={@roster.father}/>
+    </div>
     <aside class="card stack">
       <h2>"Who's carrying what"</h2>
       <LoadBars loads={@loads}/>
