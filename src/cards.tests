@@ -24,6 +24,7 @@ test "a need shows each step's place, minutes and holder, and which is next" {
     expect tab.texts(css(".holder"))
       == ["Done by Noor", "Accepted by Theo", "Suggested for you", "Suggested for Theo"]
     expect tab.texts(css("[aria-current=step] h2")) == ["Book the visit"]
+    expect tab.is_visible("Can begin now") and not tab.is_visible("Waiting for an earlier step")
     expect tab.is_visible("1 of 4 steps done · 3 h 10 min in all")
       and tab.is_visible("Use Baker & Sons.")
   })
@@ -44,6 +45,18 @@ test "a step is accepted, finished with its real minutes, and undone" {
       and who_has(maya, id).starts_with("Noor did")
     tab.click("Undo")
     expect who_has(maya, id).starts_with("Noor has") and not tab.is_visible("It's done")
+  })
+}
+
+test "reopening a step asks first if that would remove its note" {
+  with_furnace((maya, noor, _, id) => {
+    take_step(noor, id, 0)
+    finish_step(noor, id, 0, "Use Baker & Sons.")
+    tab = noor.open_tab("/needs/{id}")
+    tab.click("Reopen: Get quotes")
+    expect who_has(maya, id).starts_with("Noor did")
+    tab.click(css("dialog button", text: "Reopen"))
+    expect who_has(maya, id).starts_with("Noor has")
   })
 }
 

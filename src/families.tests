@@ -53,7 +53,10 @@ test "someone who is turned away can start their own family" with test_tabs {
   play(() => {
     maya = founder("Maya")
     tab = asking(maya, "Zed").0.open_tab("/family")
-    maya.open_tab("/family").click("Turn away Zed")
+    organizer = maya.open_tab("/")
+    expect organizer.screen().contains("Zed is asking to join.")
+    organizer.click("Answer them")
+    organizer.click("Turn away Zed")
     expect becomes_true(15s, () => tab.is_visible("Start the list"))
   })
 }

@@ -36,7 +36,7 @@ test "a suggestion isn't listed as something that can begin, even if it's first"
   })
 }
 
-test "the most urgent need comes first, whether its date is past or far off" {
+test "the most urgent need comes first, whether its date is past or far off" with test_tabs {
   with_furnace((maya, _, _, _) => {
     for day in ["2999-01-01", "2020-01-01", "2027-03-05"] {
       visit = plan("Visit", [("On {day}", 60, :in_person)])
@@ -45,6 +45,8 @@ test "the most urgent need comes first, whether its date is past or far off" {
 
     expect titles(maya.send(Server.my_share.share()).suggested)
       == ["On 2020-01-01", "On 2027-03-05", "On 2999-01-01", "Let them in"]
+    expect maya.open_tab("/").texts(css(".due"))
+      == ["Was needed by Jan 1, 2020", "Needed by Mar 5", "Needed by Jan 1, 2999"]
   })
 }
 

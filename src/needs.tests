@@ -1,6 +1,8 @@
 import test_tabs { css }
 import server/scenarios { anonymous, kill, start, wait }
-import ./helpers { asking, calling_off, founder, furnace, refusal, take_step, three_siblings }
+import ./helpers {
+  asking, calling_off, finish_step, founder, furnace, refusal, take_step, three_siblings,
+}
 import ./main { play }
 import ./steps { with_furnace }
 
@@ -62,8 +64,17 @@ test "a need is added once, even if it's sent again after the server is killed" 
 test "a family has up to fifty needs under way" {
   play(() => {
     maya = founder("Maya")
+    bill = helpers.plan("Bill", [("Pay it", 5, :anywhere)])
+    paid = maya.send(Server.needs.add(bill))
+    take_step(maya, paid, 0)
+    finish_step(maya, paid, 0)
     for _ in 0..50 { _ = maya.send(Server.needs.add(furnace())) }
     expect refusal(maya, Server.needs.add(furnace())).contains("already 50 needs")
+
+    var longer = copy bill
+    longer.tasks.push(copy furnace().tasks[1])
+    expect refusal(maya, Server.needs.revise(paid, Edit.of(bill, longer)))
+      .contains("already 50 needs")
   })
 }
 
@@ -73,6 +84,7 @@ test "a sibling writes out a need, and its steps are shared out" with test_tabs 
   play(() => {
     tab = three_siblings().1.open_tab("/new")
     tab.type("What does he need?", "Clear the gutters")
+    tab.type("Anything the others should know (optional)", "The ladder is in the shed.")
     tab.type("Step 1: what to do", "Hold the ladder")
     tab.type("Step 1: minutes", "90")
     tab.type("Step 1: where", "in_person")
@@ -87,6 +99,7 @@ test "a sibling writes out a need, and its steps are shared out" with test_tabs 
     tab.click("Add and share out")
     expect tab.texts(css(".timeline h2")) == ["Hire someone", "Hold the ladder"]
     expect tab.texts(css(".holder")) == ["Suggested for you", "Suggested for Maya"]
+    expect tab.is_visible("The ladder is in the shed.")
   })
 }
 
