@@ -1,4 +1,5 @@
 import calls { Edit }
+import time
 import server/access_test { Customer }
 import server/request_search
 import server/scenarios { anonymous }
@@ -73,6 +74,7 @@ fn set_up_family(name: Str) -> Customer {
   _ = sibling.send(Server.needs.revise(need_id, Edit.of(furnace(), Plan {
     ..furnace(),
     title: "{name}'s furnace",
+    due: time.Date.parse("2027-03-05"),
   })))
 
   for action in [StepAction.accept, :finish, :reopen, :release] {
