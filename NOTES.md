@@ -1,11 +1,7 @@
 # Notes
 
 ## Open questions
-The brief is silent on these. Each has the answer that the app gives today.
-
-- **May someone turn a suggestion down?** Yes. It then goes to the lowest total among those who haven't passed on it, since otherwise it would come straight back.
-- **Does finished work stay in a running total?** Yes, until the organizer starts a fresh tally. Otherwise whoever finishes quickly would be handed more.
-- **May a distant sibling volunteer for an in-person step?** Yes, as they might on a visit. It's never suggested for them.
+There are none.
 
 ## Rules that always hold
 
@@ -31,6 +27,9 @@ The brief is silent on these. Each has the answer that the app gives today.
 - Only the sibling who has a step can finish it, and it stays in their name while the family lasts.
 
 ## Other rules
+- A sibling may pass on a suggestion. It then goes to the lowest total among those who haven't passed on it.
+- Finished work stays in a running total until the organizer starts a fresh tally.
+- A distant sibling may volunteer for an in-person step, as they might on a visit.
 - A tie between totals goes to a distant sibling, and then to whoever joined first.
 - Needs are shared out and listed by their dates, soonest first. Those with no date follow, oldest first. A date that has passed is only marked.
 - Accepting a suggestion, or finishing a step in the time estimated, leaves the other suggestions as they were. Any other change to the steps, the siblings or the tally shares out again whatever hasn't been accepted.

@@ -6,7 +6,7 @@ A web app for siblings who are helping their father. They list what he needs, an
     stet test           # checks the code and runs its tests
     stet prove          # proves the claims
 
-Create an account with the code that's printed, start a list, and send your siblings the link on the Family screen. It needs Node 22.15 or later, and some tests need Chromium and Python 3. NOTES.md has the rules in full, and the questions that the brief left open.
+Create an account with the code that's printed, start a list, and send your siblings the link on the Family screen. It needs Node 22.15 or later, and some tests need Chromium and Python 3. NOTES.md has the rules in full.
 
 ## What's proved, and what's only tested
 
