@@ -1,0 +1,145 @@
+// A pass lasts until its step is edited. Each scene has one step, which is first suggested for
+// Noor.
+import calls { Edit }
+import time
+import server/scenarios { TestClient, kill, start }
+import ./families
+import ./helpers { id_of, plan, seen, take_step, three_siblings, who_has }
+import ./leaving
+import ./main { play }
+import ./my_share
+import ./needs
+import ./planning { Plan }
+import ./steps
+
+with scenarios
+
+fn with_insurance(scene: fn(TestClient, TestClient, TestClient, Text)) {
+  play(() => {
+    (maya, noor, theo) = three_siblings()
+    id = maya.send(Server.needs.add(plan("Insurance", [("Call the insurer", 30, :anywhere)])))
+    scene(maya, noor, theo, id)
+  })
+}
+
+fn pass(sibling: TestClient, id: Str) { sibling.send(Server.steps.pass(seen(sibling, id, 0))) }
+
+fn accept(sibling: TestClient, id: Str) { sibling.send(Server.steps.accept(seen(sibling, id, 0))) }
+
+fn release(sibling: TestClient, id: Str) {
+  sibling.send(Server.steps.release(seen(sibling, id, 0)))
+}
+
+fn revise(sibling: TestClient, id: Str, change: fn(edit Plan)) {
+  saved = sibling.send(Server.needs.plan(id))
+  var typed = copy saved
+  change(edit typed)
+  _ = sibling.send(Server.needs.revise(id, Edit.of(saved, typed)))
+}
+
+// Who has the step, and who is said to have passed on it.
+fn standing(sibling: TestClient, id: Str) -> (Text, Text) {
+  (who_has(sibling, id), sibling.send(Server.needs.one(id)).steps[0].passed_by.join(", "))
+}
+
+test "a pass outlasts someone else accepting the step and handing it back" {
+  with_insurance((maya, noor, theo, id) => {
+    pass(noor, id)
+    accept(theo, id)
+    expect standing(maya, id) == ("Theo has", "")
+    release(theo, id)
+    expect standing(maya, id) == ("Maya?", "Noor, Theo")
+  })
+}
+
+test "a step that everyone has passed on needs a volunteer, and does again if that's handed back" {
+  with_insurance((maya, noor, theo, id) => {
+    pass(noor, id)
+    accept(theo, id)
+    release(theo, id)
+    pass(maya, id)
+    for sibling in [copy maya, copy noor, copy theo] {
+      expect standing(sibling, id) == ("nobody", "Noor, Theo, Maya")
+      expect sibling.send(Server.my_share.share()).unclaimed.size == 1
+    }
+
+    take_step(noor, id, 0)
+    expect standing(maya, id) == ("Noor has", "")
+    release(noor, id)
+    expect standing(maya, id) == ("nobody", "Noor, Theo, Maya")
+  })
+}
+
+test "handing a step back and being released both count as passes that last" {
+  with_insurance((maya, noor, theo, id) => {
+    accept(noor, id)
+    release(noor, id)
+    accept(theo, id)
+    release(maya, id)
+    expect standing(maya, id) == ("Maya?", "Noor, Theo")
+  })
+}
+
+test "a pass outlasts the step's holder going, which isn't a pass itself" {
+  with_insurance((maya, noor, theo, id) => {
+    pass(noor, id)
+    accept(theo, id)
+    if each(true, false) {
+      theo.send(Server.leaving.leave())
+    } else {
+      maya.send(Server.leaving.remove(id_of(theo)))
+    }
+
+    expect standing(maya, id) == ("Maya?", "Noor")
+  })
+}
+
+test "a pass outlasts finishing in other minutes, a restart and reopening" {
+  with_insurance((maya, noor, theo, id) => {
+    pass(noor, id)
+    accept(theo, id)
+    theo.send(Server.steps.finish(seen(theo, id, 0), 45, ""))
+    expect standing(maya, id) == ("Theo did", "")
+    kill()
+    start([])
+    theo.send(Server.steps.reopen(seen(theo, id, 0)))
+    release(theo, id)
+    expect standing(maya, id) == ("Maya?", "Noor, Theo")
+  })
+}
+
+test "passes are forgotten when the step's holder edits it" {
+  with_insurance((maya, noor, theo, id) => {
+    pass(noor, id)
+    accept(theo, id)
+    revise(theo, id, typed => { typed.tasks[0].minutes = 40 })
+    release(theo, id)
+    expect standing(maya, id) == ("Noor?", "Theo")
+  })
+}
+
+test "a pass outlasts an edit to the rest of the need" {
+  with_insurance((maya, noor, theo, id) => {
+    pass(noor, id)
+    accept(theo, id)
+    revise(maya, id, typed => {
+      typed.title = "Home insurance"
+      typed.due = time.Date.parse("2027-03-05")
+    })
+
+    release(theo, id)
+    expect standing(maya, id) == ("Maya?", "Noor, Theo")
+  })
+}
+
+test "an in-person step that everyone nearby has passed on isn't suggested for anyone" {
+  play(() => {
+    (maya, noor, _) = three_siblings()
+    maya.send(Server.families.set_lives(id_of(noor), :nearby))
+    id = maya.send(Server.needs.add(plan("Insurance", [("Call the insurer", 30, :in_person)])))
+    pass(maya, id)
+    accept(noor, id)
+    release(noor, id)
+    expect standing(maya, id) == ("nobody", "Maya, Noor")
+  })
+}
