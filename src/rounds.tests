@@ -1,14 +1,17 @@
 // Plays random family histories against the real server, and after each move compares what it shows
 // with a plain model of the brief. The model shares no code with sharing.stet or rounds.stet.
 import calls { Edit, Seen }
-import server/scenarios { TestClient, kill, start }
+import server/scenarios { TestClient, kill, start, wait }
 import ./balance
 import ./cards { StepCard }
 import ./families
-import ./helpers { admitted, calling_off, furnace, id_of, plan, three_siblings }
+import ./helpers { admitted, calling_off, furnace, id_of, invitation_code, plan, three_siblings }
+import ./joining
+import ./leaving
 import ./main { play }
 import ./my_share
 import ./needs
+import ./planning { Plan }
 import ./sharing { Place }
 import ./state { Lives }
 import ./steps { call_for }
@@ -20,34 +23,62 @@ type Pick = Int where 0 <= it <= 11
 // A move's numbers choose among whatever there is at the time.
 type Move =
   | add(first: Place, second: Place, size: Pick)
-  | resize(need: Pick, step: Pick, size: Pick)
+  | revise(need: Pick, step: Pick, Revision)
   | call_off(need: Pick)
   | act(step: Pick, action: Pick)
+  | finish_in(step: Pick, size: Pick)
   | move_house(Lives)
+  | leave_and_return(is_removed: Bool)
   | restart
+
+type Revision = resize(Pick) | reword(Pick) | relocate(Place) | put_last | rename_need
 
 // Each turn has someone make a move, and then someone press a step's button.
 data Turn { mover: Pick, move: Move, presser: Pick, step: Pick, action: Pick }
 
+// What the model remembers. It works out the passes from the moves, and never asks the server.
+data History {
+  need_ids: List<Text>,
+  passed_by: Map<Text, List<Text>> = Map(),  // names, by the step's id
+}
+
+fn History.passes_on(self, step: StepCard) -> List<Text> { @passed_by.get(step.id) else [] }
+
 test "suggestions follow the brief, and nobody gets a duty unasked" (turns: [Turn; 16]) {
   set_time_limit(5m)
+  play_turns(furnace(), turns)
+}
+
+// With no other needs to spread over, the moves pile up on the same two steps.
+test "nobody is asked again after passing, until the step is edited" (turns: [Turn; 24]) {
+  set_time_limit(5m)
+  on_one_need = turns.map(turn => match turn.move {
+    :add(_, _, _) | :call_off(_) => Turn { ..turn, move: :act(turn.action, turn.step) }
+    else => turn
+  })
+
+  play_turns(plan("Insurance", [("Call", 30, :anywhere), ("Sign", 20, :in_person)]), on_one_need)
+}
+
+fn play_turns(first_need: Plan, turns: [Turn]) {
   play(() => {
     (maya, noor, theo) = three_siblings()
     family = [copy maya, noor, theo, admitted(maya, "Sam", :nearby)]
-    var need_ids: List<Text> = [maya.send(Server.needs.add(furnace()))]
+    var history = History { need_ids: [maya.send(Server.needs.add(first_need))] }
     for turn in turns {
-      check_move(turn.move, family[turn.mover % 4], maya, edit need_ids)
-      check_move(:act(turn.step, turn.action), family[turn.presser % 4], maya, edit need_ids)
+      check_move(turn.move, family[turn.mover % 4], maya, edit history)
+      check_move(:act(turn.step, turn.action), family[turn.presser % 4], maya, edit history)
     }
   })
 }
 
-fn check_move(move: Move, actor: TestClient, organizer: TestClient, edit need_ids: List<Text>) {
-  before = all_steps(organizer, need_ids)
-  outcome = make_move(move, actor, organizer, edit need_ids)
-  after = all_steps(organizer, need_ids)
+fn check_move(move: Move, actor: TestClient, organizer: TestClient, edit history: History) {
+  before = all_steps(organizer, history.need_ids)
+  outcome = make_move(move, actor, organizer, edit history)
+  after = all_steps(organizer, history.need_ids)
+  check_passes(after, history)
   match outcome {
-    :shared_out_again => expect suggestions(after) == model(organizer, after)
+    :shared_out_again => expect suggestions(after) == model(organizer, after, history)
     :suggestions_kept => check_kept(before, after)
   }
 
@@ -61,25 +92,43 @@ fn make_move(
   move: Move,
   actor: TestClient,
   organizer: TestClient,
-  edit need_ids: List<Text>,
+  edit history: History,
 ) -> Outcome {
+  need_ids = copy history.need_ids
   match move {
     :add(first, second, size) => {
       added = plan("Errand", [("One", 10 * (size + 1), first), ("Two", 20, second)])
-      need_ids.push(actor.send(Server.needs.add(added)))
+      history.need_ids.push(actor.send(Server.needs.add(added)))
     }
-    :resize(need, step, size) => {
+    :revise(need, step, revision) => {
       id = need_ids[need % need_ids.size]
       saved = actor.send(Server.needs.plan(id)) catch _ { return :suggestions_kept }
-      var resized = copy saved
-      resized.tasks[step % saved.tasks.size].minutes = 10 * (size + 1)
-      _ = actor.send(Server.needs.revise(id, Edit.of(saved, resized))) catch e { return refused(e) }
+      at = step % saved.tasks.size
+      (step_id, typed) = (all_steps(actor, [id])[at].id, revised(saved, at, revision))
+      _ = actor.send(Server.needs.revise(id, Edit.of(saved, typed))) catch e { return refused(e) }
+      if not typed.tasks.has(saved.tasks[at]) { history.passed_by[step_id] = [] }
     }
     :call_off(need) => {
       actor.send(calling_off(actor, need_ids[need % need_ids.size])) catch e { return refused(e) }
     }
-    :act(step, action) => return act(actor, need_ids, step, action)
+    :act(step, action) => return act(actor, edit history, step, action)
+    :finish_in(pick, size) => {
+      ready = all_steps(actor, need_ids).filter(step => step.actions.has(:finish))
+      if ready.is_empty() { return :suggestions_kept }
+      terms = ready[pick % ready.size].terms
+      actor.send(Server.steps.finish(Seen.of(terms), 10 * (size + 1), ""))
+      if terms.task.minutes == 10 * (size + 1) { return :suggestions_kept }
+    }
     :move_house(lives) => organizer.send(Server.families.set_lives(id_of(actor), lives))
+    :leave_and_return(is_removed) => {
+      id = id_of(actor)
+      remover = if is_removed { organizer } else { actor }
+      going = if is_removed { Server.leaving.remove(id) } else { Server.leaving.leave() }
+      remover.send(going) catch e { return refused(e) }
+      actor.send(Server.joining.ask(invitation_code(organizer)))
+      wait(1s)
+      organizer.send(Server.joining.let_in(id, :nearby))
+    }
     :restart => {
       kill()
       start([])
@@ -90,18 +139,39 @@ fn make_move(
   :shared_out_again
 }
 
+fn revised(saved: Plan, at: Size, revision: Revision) -> Plan {
+  var typed = copy saved
+  match revision {
+    :resize(size) => typed.tasks[at].minutes = 10 * (size + 1)
+    :reword(wording) => typed.tasks[at].title = "Wording {wording}"
+    :relocate(place) => typed.tasks[at].place = place
+    :put_last => {
+      moved = typed.tasks.remove(at)
+      typed.tasks.push(moved)
+    }
+    :rename_need => (typed.title, typed.notes) = ("Renamed", "It's become urgent.")
+  }
+
+  typed
+}
+
 fn refused(error: calls.CallError) -> Outcome {
   expect error.kind is :invalid | :forbidden | :not_found
   :suggestions_kept
 }
 
 // Presses one of the buttons that the actor is offered, which has to work.
-fn act(actor: TestClient, need_ids: [Text], step_pick: Pick, action_pick: Pick) -> Outcome {
-  offered = all_steps(actor, need_ids).filter(step => not step.actions.is_empty())
+fn act(actor: TestClient, edit history: History, step_pick: Pick, action_pick: Pick) -> Outcome {
+  offered = all_steps(actor, history.need_ids).filter(step => not step.actions.is_empty())
   if offered.is_empty() { return :suggestions_kept }
   step = offered[step_pick % offered.size]
   action = step.actions[action_pick % step.actions.size]
   actor.send(call_for(action, Seen.of(step.terms)))
+  if (action, step.status) is (:pass, :suggested(person)) | (:release, :accepted(person))
+      and not history.passes_on(step).has(person.name) {
+    history.passed_by.get_or_insert(step.id, []).push(person.name)
+  }
+
   if action is :accept | :finish { :suggestions_kept } else { :shared_out_again }
 }
 
@@ -127,14 +197,15 @@ fn suggestions(steps: [StepCard]) -> Map<Text, Text> {
   })
 }
 
-fn model(organizer: TestClient, steps: [StepCard]) -> Map<Text, Text> {
+fn model(organizer: TestClient, steps: [StepCard], history: History) -> Map<Text, Text> {
   siblings = organizer.send(Server.families.roster()).siblings
   var totals = Map.of(siblings, it => (it.id, minutes_held(steps, it.id)))
   var expected = Map<Text, Text>()
   for place in [Place.in_person, :anywhere] {
     for step in steps.filter(it => it.terms.holder_id is none and it.terms.task.place == place) {
       able = siblings.filter(
-        it => (place is :anywhere or it.lives is :nearby) and not step.passed_by.has(it.name)
+        it => (place is :anywhere or it.lives is :nearby)
+          and not history.passes_on(step).has(it.name)
       )
       lightest = able.sorted_by(it => (totals.get(it.id) else 0, it.lives is :nearby)).first()
       expected[step.id] = lightest?.name else ""
@@ -149,6 +220,14 @@ fn model(organizer: TestClient, steps: [StepCard]) -> Map<Text, Text> {
 
 fn minutes_held(steps: [StepCard], id: Str) -> Int {
   steps.filter(step => step.terms.holder_id == id).sum(step => Int(step.terms.task.minutes))
+}
+
+fn check_passes(steps: [StepCard], history: History) {
+  for step in steps {
+    passed_by = history.passes_on(step)
+    if step.status is :suggested(person) { expect not passed_by.has(person.name) }
+    expect step.passed_by == if step.terms.holder_id is none { passed_by } else { [] }
+  }
 }
 
 fn check_kept(before: [StepCard], after: [StepCard]) {
