@@ -66,3 +66,34 @@ fn is_someone_elses(step: Step, user: Str) -> Bool {
     :done(completion) => completion.by != user
   }
 }
+
+// ## Passes
+
+// Each step that was there before still has its passes, unless it has been edited.
+pub fn keeps_passes(was: [Step], now: [Step]) -> Bool {
+  all_kept_steps(was, now, (earlier, step) => {
+    // Correcting the minutes while finishing isn't an edit.
+    is_edited = step.task != earlier.task and not step.is_done()
+    is_edited or passes_on(earlier).all(id => passes_on(step).has(id))
+  })
+}
+
+// Whoever a step has just been taken from has passed on it, unless they've left the family.
+pub fn counts_handing_back(after: State, was: [Step], now: [Step]) -> Bool {
+  all_kept_steps(was, now, (earlier, step) => {
+    :accepted(by) = earlier.progress else return true
+    step.progress is not :open(_) or passes_on(step).has(by) or not after.siblings.has(by)
+  })
+}
+
+// Tests each step that isn't new, beside what it was before.
+fn all_kept_steps(was: [Step], now: [Step], holds: fn(Step, Step) -> Bool) -> Bool {
+  now.all(step => {
+    was.all(earlier => earlier.task.id != step.task.id)
+      or was.any(earlier => earlier.task.id == step.task.id and holds(earlier, step))
+  })
+}
+
+fn passes_on(step: Step) -> List<Text> {
+  if step.progress is :open(ids) { ids } else { [] }
+}

@@ -139,6 +139,20 @@ pub State is saved_state.Stored {
     kept_duties = tx.keeps_rule("only the organizer takes a step off someone's hands", left_alone)
     proved require kept_duties
 
+    passes_last = needs.all_changes(before.needs, (_, was, now) => {
+      rules.keeps_passes(rules.steps_in(was), rules.steps_in(now))
+    })
+
+    kept_passes = tx.keeps_rule("a pass lasts until its step is edited", passes_last)
+    proved require kept_passes
+
+    counts_as_pass = needs.all_changes(before.needs, (_, was, now) => {
+      rules.counts_handing_back(after, rules.steps_in(was), rules.steps_in(now))
+    })
+
+    kept_handing_back = tx.keeps_rule("handing a step back counts as passing", counts_as_pass)
+    proved require kept_handing_back
+
     changed = round_rules.changed_families(before, after)
     within_reach = changed.all(id => round_rules.asks_nobody_to_travel(after, id))
     tx.guard_rule("an in-person step is never suggested for a distant sibling", within_reach)
