@@ -16,6 +16,7 @@ There are none.
 
 ### Suggestions
 - An in-person step is never suggested for a distant sibling.
+- A step is never suggested for someone who has passed on it or handed it back, until that step is edited.
 - The in-person steps are shared out first, and then the remote ones.
 - Each suggestion goes to the lowest running total of minutes among those who could take it. A running total is what someone has done, what they've accepted, and what has been suggested for them so far.
 
@@ -35,7 +36,9 @@ There are none.
 - Accepting a suggestion, or finishing a step in the time estimated, leaves the other suggestions as they were. Any other change to the steps, the siblings or the tally shares out again whatever hasn't been accepted.
 - A step that nobody could take, because all have passed or nobody is nearby, is shown to everyone as needing a volunteer.
 - Anyone can volunteer for a step that hasn't been accepted, even one that they passed on.
-- Handing a step back, or having it released, counts as passing on it. Rewriting an open step forgets who had passed.
+- Handing a step back, or having it released, counts as passing on it. Leaving or being removed doesn't.
+- A pass lasts, whoever accepts, volunteers for, finishes, reopens, hands back or releases the step afterwards, and whoever leaves.
+- A step's passes are forgotten only when someone edits its wording, its minutes or its place, whether it's open or their own. Correcting the minutes while finishing isn't such an edit, and nor is reordering the steps or editing the rest of the need.
 - Someone who moves away keeps the in-person steps that they'd accepted, which are marked as taking a trip.
 - Whoever finishes a step can correct its minutes and leave a note for the others. They can reopen it until the next one is done, which removes the note.
 - Any sibling can reorder the unfinished steps, even accepted ones, and can change a need's title, notes and date.

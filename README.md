@@ -14,6 +14,7 @@ Create an account with the code that's printed, start a list, and send your sibl
 |-|-|
 | The in-person steps are shared out first. Each step goes to the lowest running total among those who could take it and haven't passed, and an in-person one never goes to a distant sibling | Proved of `share_out`, for any siblings and steps. Adding up the totals that it starts from, and showing its answer, are only tested, against a plain model on random histories |
 | No saved suggestion has a distant sibling do an in-person step, and the suggestions go by the open steps and the siblings as they are now | Checked on every save. That they're renewed when a total changes is only tested |
+| A step keeps its passes, in order, until its wording, minutes or place is edited. Whoever hands it back or is released from it is among them, unless they're leaving | Proved for every mutation. That the sharing-out is given those passes is checked on every save. That an edit does forget them, and that leaving adds none, are only tested |
 | A step becomes someone's duty only by their own call, and nobody else can change what it asks or finish it | Proved for every mutation |
 | Only its holder or the organizer can take a step away, and nobody can erase another's finished step, short of the organizer deleting the whole list | Proved for every mutation. That the others have left first is checked on every save |
 | Only the organizer lets someone in, removes someone else or changes who lives nearby, and only a family's siblings change its needs | Proved for every mutation |

@@ -131,7 +131,7 @@ pub fn step_actions(
   suggested_id: Text?,
 ) -> List<StepAction> {
   step = saved.steps[at]
-  is_open = step.progress is :open(_)
+  is_open = step.progress is :open
   StepAction.all.filter(action => match action {
     :accept | :pass => is_open and suggested_id == viewer.id
     :volunteer => is_open and suggested_id != viewer.id

@@ -89,8 +89,8 @@ fn step_card(
     terms: terms_of(need_id, step),
     status: status_of(db, viewer, step, suggested_id),
     can_begin: need.can_begin(at),
-    passed_by: if step.progress is :open(ids) {
-      ids.map(id => account.name_of(db, id))
+    passed_by: if step.progress is :open {
+      step.passed_by.map(id => account.name_of(db, id))
     } else {
       []
     },
@@ -107,11 +107,7 @@ fn is_too_far(db: State, viewer: Viewer, step: Step, sibling_id: Str) -> Bool {
 
 fn status_of(db: State, viewer: Viewer, step: Step, suggested_id: Text?) -> Status {
   match step.progress {
-    :open(_) => if suggested_id is some(id) {
-      :suggested(person(db, viewer, id))
-    } else {
-      :unclaimed
-    }
+    :open => if suggested_id is some(id) { :suggested(person(db, viewer, id)) } else { :unclaimed }
     :accepted(by) => :accepted(person(db, viewer, by))
     :done(it) => :done(person(db, viewer, it.by), it.at, it.note)
   }

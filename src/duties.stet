@@ -1,11 +1,12 @@
 // How a step becomes someone's duty, and stops being one. Each function takes the step's position.
 import calls
 import ./need { Completion, Need, Step, Task }
+import ./rules
 import ./sharing { Minutes }
 
 pub fn accept(edit need: Need, at: Size, sibling: Str) {
   require at < need.steps.size
-  claim succeeds == ((old need).steps[at].progress is :open(_))
+  claim succeeds == ((old need).steps[at].progress is :open)
   claim if succeeds { need.steps[at].progress == :accepted(sibling) }
 
   check_is_open(need.steps[at])
@@ -15,35 +16,38 @@ pub fn accept(edit need: Need, at: Size, sibling: Str) {
 pub fn pass(edit need: Need, at: Size, sibling: Str) {
   require at < need.steps.size
 
-  passed_by = who_passed(need.steps[at])
-  if not passed_by.has(sibling) { need.set_progress(at, :open(passed_by + [Text(sibling)])) }
+  check_is_open(need.steps[at])
+  need.set_step(at, passed_on(need.steps[at], sibling))
 }
 
-fn who_passed(step: Step) -> List<Text> {
-  :open(passed_by) = step.progress else fail already_accepted()
-  passed_by
+// The step, open for the others. A sibling who passes again keeps their place in the list.
+fn passed_on(step: Step, sibling: Str) -> Step {
+  claim result.task == step.task and result.progress is :open
+  claim result.passed_by.has(sibling) and result.passed_by.starts_with(step.passed_by)
+
+  var passed = Step { ..step, progress: :open }
+  if not passed.passed_by.has(sibling) { passed.passed_by.push(sibling) }
+  passed
 }
 
 fn check_is_open(step: Step) {
-  if step.progress is not :open(_) { fail already_accepted() }
+  if step.progress is not :open { fail calls.invalid("That step has already been accepted.") }
 }
-
-fn already_accepted() -> calls.CallError { calls.invalid("That step has already been accepted.") }
 
 // This counts as its holder passing on it, or it would often be suggested straight back to them.
 pub fn release(edit need: Need, at: Size) {
   require at < need.steps.size
 
   holder = accepted_by(need.steps[at])
-  need.set_progress(at, :open([holder]))
+  need.set_step(at, passed_on(need.steps[at], holder))
 }
 
-// The need with none of its unfinished steps held by this sibling.
+// The need with none of its unfinished steps held by this sibling. That isn't a pass.
 pub fn without(need: Need, sibling: Str) -> Need {
   claim only_releases(need.steps, result.steps, sibling)
 
   steps = need.steps.map(step => if step.progress == :accepted(sibling) {
-    Step { task: step.task }
+    Step { ..step, progress: :open }
   } else {
     step
   })
@@ -53,13 +57,15 @@ pub fn without(need: Need, sibling: Str) -> Need {
 
 // The only difference is that some steps which the sibling had accepted are now open.
 pub spec fn only_releases(was: [Step], now: [Step], sibling: Str) -> Bool {
-  (every step in now { step.progress is :open(_) or was.has(step) })
-    and every step in was { step.progress == :accepted(sibling) or now.has(step) }
+  (every step in now {
+    was.has(step)
+      or (step.progress is :open and was.has(Step { ..step, progress: :accepted(sibling) }))
+  }) and every step in was { step.progress == :accepted(sibling) or now.has(step) }
 }
 
 fn accepted_by(step: Step) -> Text {
   match step.progress {
-    :open(_) => fail calls.invalid("Nobody has accepted that step.")
+    :open => fail calls.invalid("Nobody has accepted that step.")
     :accepted(by) => by
     :done(_) => fail calls.invalid("That step is already done.")
   }
@@ -77,12 +83,13 @@ pub fn finish(edit need: Need, at: Size, completion: Completion, minutes: Minute
 
   if not need.can_begin(at) { fail calls.invalid("An earlier step has to be done first.") }
   task = Task { ..need.steps[at].task, minutes }
-  need.set_step(at, Step { task, progress: :done(completion) })
+  need.set_step(at, Step { ..need.steps[at], task, progress: :done(completion) })
 }
 
 // For a step that was marked as done too soon. It's that sibling's duty again.
 pub fn reopen(edit need: Need, at: Size, sibling: Str) {
   require at < need.steps.size
+  claim rules.has_passes_of(need.steps[at], (old need).steps[at])
 
   if reopening_refusal(need, at, sibling) is some(reason) { fail calls.invalid(reason) }
   need.set_progress(at, :accepted(sibling))

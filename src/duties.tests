@@ -12,12 +12,18 @@ pub fn need_with(progress: [Progress]) -> Need {
   Need { title: "Furnace", notes: "", due: none, steps }
 }
 
+pub fn with_passes(need: Need, at: Size, take passed_by: List<Text>) -> Need {
+  var passed = copy need
+  passed.set_step(at, Step { ..need.steps[at], passed_by })
+  passed
+}
+
 fn finish_as(edit need: Need, at: Size, by: Str) {
   finish(edit need, at, Completion { by, at: Moment.epoch(), note: "" }, 50)
 }
 
 test "a step is accepted once" {
-  var need = need_with([:open([])])
+  var need = need_with([:open])
   accept(edit need, 0, "noor")
   expect accept(edit need, 0, "theo") fails _
   expect pass(edit need, 0, "theo") fails _
@@ -25,14 +31,15 @@ test "a step is accepted once" {
 }
 
 test "passing twice counts once, and so does handing a step back" {
-  var need = need_with([:open([]), :accepted("theo")])
+  var need = need_with([:open, :accepted("theo")])
   for sibling in ["noor", "maya", "noor"] { pass(edit need, 0, sibling) }
   release(edit need, 1)
-  expect need == need_with([:open(["noor", "maya"]), :open(["theo"])])
+  expect need
+    == with_passes(with_passes(need_with([:open, :open]), 0, ["noor", "maya"]), 1, ["theo"])
 }
 
 test "steps are finished in order, each by its holder" {
-  var need = need_with([:accepted("noor"), :accepted("maya"), :open([])])
+  var need = need_with([:accepted("noor"), :accepted("maya"), :open])
   expect finish_as(edit need, 1, "maya") fails e and e.message.contains("earlier step")
   expect finish_as(edit need, 0, "maya") fails e and e.kind is :forbidden
   finish_as(edit need, 0, "noor")
@@ -52,6 +59,6 @@ test "only the latest finished step is reopened, and only by whoever did it" {
 }
 
 test "a need can't hold a finished step after an unfinished one" {
-  expect is_done_in_order(need_with([done_by("noor"), :open([])]).steps)
-  expect not is_done_in_order(need_with([done_by("noor"), :open([])]).steps.reversed())
+  expect is_done_in_order(need_with([done_by("noor"), :open]).steps)
+  expect not is_done_in_order(need_with([done_by("noor"), :open]).steps.reversed())
 }

@@ -1,6 +1,7 @@
 // Something that the father needs, as a list of steps that are done in order. Steps are accepted
 // and finished in duties.stet, and rewritten in planning.stet.
 import time
+import server/store
 import ./sharing { Minutes, Place }
 
 pub const max_steps = 20
@@ -17,9 +18,10 @@ pub data Task { key id: Int, title: Title, minutes: Minutes, place: Place }
 // The note is for whoever comes next.
 pub data Completion { by: Text, at: Moment, note: Note }
 
-pub type Progress = open(passed_by: List<Text>) | accepted(by: Text) | done(Completion)
+pub type Progress = open | accepted(by: Text) | done(Completion)
 
-pub data Step { task: Task, progress: Progress = :open([]) }
+// `passed_by` is in the order that they first passed, and lasts until the task is edited.
+pub data Step { task: Task, progress: Progress = :open, passed_by: List<Text> = [] }
 
 // A need that was called off keeps only the steps that had been done.
 pub data Need {
@@ -40,7 +42,7 @@ pub fn Step.is_done(self) -> Bool { @progress is :done(_) }
 // Whoever has accepted the step, whether or not they've finished it.
 pub fn Step.holder(self) -> Text? {
   match @progress {
-    :open(_) => none
+    :open => none
     :accepted(by) => by
     :done(completion) => completion.by
   }
@@ -68,5 +70,24 @@ pub fn Need.set_step(edit self, at: Size, take step: Step) {
 pub fn Need.set_progress(edit self, at: Size, take progress: Progress) {
   require at < @steps.size
 
-  @set_step(at, Step { task: @steps[at].task, progress })
+  @set_step(at, Step { ..@steps[at], progress })
 }
+
+// ## Steps that earlier releases saved
+
+pub Step is store.Row {
+  version = 2
+
+  fn upgrade(take old: StepV1) -> Step {
+    match old.progress {
+      :open(passed_by) => Step { task: old.task, passed_by }
+      :accepted(by) => Step { task: old.task, progress: :accepted(by) }
+      :done(completion) => Step { task: old.task, progress: :done(completion) }
+    }
+  }
+}
+
+data StepV1 { task: Task, progress: ProgressV1 = :open([]) }
+pub StepV1 is store.Row
+
+type ProgressV1 = open(passed_by: List<Text>) | accepted(by: Text) | done(Completion)

@@ -2,6 +2,7 @@
 import calls
 import time
 import ./need { Need, Note, Step, Task, Title, is_done_in_order, max_steps }
+import ./rules { keeps_passes }
 
 // The part of a need that its form edits.
 pub data Plan { title: Title, notes: Note, due: time.Date?, tasks: List<Task> }
@@ -13,7 +14,7 @@ pub fn plan_of(need: Need) -> Plan {
 
 pub fn new_need(plan: Plan) -> Need {
   claim if succeeds {
-    every step in result.steps { step.progress is :open(_) }
+    every step in result.steps { step.progress is :open }
   }
 
   check_tasks(plan.tasks)
@@ -34,6 +35,19 @@ pub fn revised(need: Need, plan: Plan, editor: Str) -> Need {
     }
   }
 
+  // An edit never hands a step back.
+  claim if succeeds {
+    every step in result.steps {
+      if step.progress is :open {
+        rules.is_new(step, need.steps) or any earlier in need.steps {
+          earlier.task.id == step.task.id and earlier.progress is not :accepted(_)
+        }
+      }
+    }
+  }
+
+  claim if succeeds { keeps_passes(need.steps, result.steps) }
+
   check_tasks(plan.tasks)
   steps = plan.tasks.map(task => carried_over(need, task, editor))
   if need.steps.first_where(step => is_locked(step, editor) and not steps.has(step)) is some(lost) {
@@ -51,7 +65,7 @@ pub fn revised(need: Need, plan: Plan, editor: Str) -> Need {
 // Whether the editor has to leave this step's task as it is.
 pub fn is_locked(step: Step, editor: Str) -> Bool {
   match step.progress {
-    :open(_) => false
+    :open => false
     :accepted(by) => by != editor
     :done(_) => true
   }
@@ -65,11 +79,8 @@ fn why_locked(step: Step) -> Text {
 // A step that asks for something new is offered afresh, even to those who had passed on it.
 fn carried_over(need: Need, task: Task, editor: Str) -> Step {
   saved = need.steps.first_where(step => step.task.id == task.id) else return Step { task }
-  if saved.task == task or saved.progress == :accepted(editor) {
-    Step { task, progress: saved.progress }
-  } else {
-    Step { task }
-  }
+  if saved.task == task { return saved }
+  Step { task, progress: if saved.progress == :accepted(editor) { saved.progress } else { :open } }
 }
 
 fn check_tasks(tasks: [Task]) {

@@ -1,7 +1,9 @@
-import ./duties { done_by, need_with }
+import ./duties { done_by, need_with, with_passes }
 
 fn furnace() -> Need {
-  need_with([done_by("noor"), :accepted("theo"), :accepted("maya"), :open(["noor"])])
+  with_passes(need_with([done_by("noor"), :accepted("theo"), :accepted("maya"), :open]), 3, [
+    "noor",
+  ])
 }
 
 fn edited_by(editor: Str, change: fn(edit List<Task>)) -> Need {
@@ -39,7 +41,26 @@ test "a step that's done stays as it is, and stays first" {
 }
 
 test "rewriting an open step forgets who had passed on it" {
-  expect edited_by("maya", tasks => { tasks[3].minutes = 5 }).steps[3].progress == :open([])
+  step = edited_by("maya", tasks => { tasks[3].minutes = 5 }).steps[3]
+  expect step.progress is :open and step.passed_by.is_empty()
+}
+
+test "a new wording, time or place forgets that step's passes alone, and moving it forgets none" {
+  saved = with_passes(furnace(), 2, ["theo"])
+  (at, way) = (each(2, 3), each(0..4))
+  var plan = plan_of(saved)
+  match way {
+    0 => plan.tasks[at].title = "Call twice"
+    1 => plan.tasks[at].minutes = 5
+    2 => plan.tasks[at].place = :in_person
+    else => plan.tasks.swap(at, 1)
+  }
+
+  steps = revised(saved, plan, "maya").steps.sorted_by(step => step.task.id)
+  for id, step in steps {
+    expect step.progress == saved.steps[id].progress
+    expect step.passed_by == if id == at and way < 3 { [] } else { saved.steps[id].passed_by }
+  }
 }
 
 test "a step can't be listed twice to double someone's minutes" {
@@ -49,7 +70,7 @@ test "a step can't be listed twice to double someone's minutes" {
 
 test "a need has from one to twenty steps" {
   count = each(0, 1, 20, 21)
-  plan = plan_of(need_with(List.filled(count, :open([]))))
+  plan = plan_of(need_with(List.filled(count, :open)))
   expect (new_need(plan) fails _) == (count is 0 | 21)
 }
 

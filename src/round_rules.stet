@@ -43,7 +43,7 @@ pub fn is_up_to_date(db: State, family_id: Str) -> Bool {
     opening = suggestion?.opening else return false
     opening.minutes == step.task.minutes
       and opening.place == step.task.place
-      and step.progress == :open(opening.passed_by)
+      and opening.passed_by == step.passed_by
   })
 
   has_everyone and sharers.size == siblings.size and has_each_step
@@ -56,7 +56,7 @@ pub fn open_steps(db: State, family_id: Str) -> List<(Step, Suggestion?)> {
   })
 
   db.needs.all().under(family_id).to_list().flat_map(((key, stored)) => {
-    open = rules.need_in(stored).steps.filter(step => step.progress is :open(_))
+    open = rules.need_in(stored).steps.filter(step => step.progress is :open)
     open.map(step => (step, suggestions.get((key.1, step.task.id))))
   })
 }

@@ -35,7 +35,7 @@ pub fn counted_steps(needs: [(Text, Need)], tally_began: Moment?) -> List<Step> 
 
 fn counts(step: Step, tally_began: Moment?) -> Bool {
   match step.progress {
-    :open(_) => false
+    :open => false
     :accepted(_) => true
     :done(completion) => tally_began is not some(began) or completion.at >= began
   }
@@ -48,8 +48,8 @@ pub fn openings(needs: [(Text, Need)]) -> List<Opening> {
 }
 
 fn opening(need_id: Str, step: Step) -> Opening? {
-  :open(passed_by) = step.progress else return none
-  task = step.task
+  if step.progress is not :open { return none }
+  (task, passed_by) = (step.task, step.passed_by)
   Opening { need_id, step_id: task.id, minutes: task.minutes, place: task.place, passed_by }
 }
 

@@ -61,7 +61,7 @@ pub fn spares_others(user: Str, is_organizer: Bool, was: [Step], now: [Step]) ->
 
 fn is_someone_elses(step: Step, user: Str) -> Bool {
   match step.progress {
-    :open(_) => false
+    :open => false
     :accepted(by) => by != user
     :done(completion) => completion.by != user
   }
@@ -69,31 +69,31 @@ fn is_someone_elses(step: Step, user: Str) -> Bool {
 
 // ## Passes
 
-// Each step that was there before still has its passes, unless it has been edited.
+// Each step that was there before still has its passes, in order, unless it has been edited.
 pub fn keeps_passes(was: [Step], now: [Step]) -> Bool {
-  all_kept_steps(was, now, (earlier, step) => {
-    // Correcting the minutes while finishing isn't an edit.
-    is_edited = step.task != earlier.task and not step.is_done()
-    is_edited or passes_on(earlier).all(id => passes_on(step).has(id))
+  now.all(step => {
+    was.has(step) or is_new(step, was) or was.any(earlier => has_passes_of(step, earlier))
   })
+}
+
+pub fn has_passes_of(step: Step, earlier: Step) -> Bool {
+  // Correcting the minutes while finishing isn't an edit.
+  is_edited = step.task != earlier.task and not step.is_done()
+  step.task.id == earlier.task.id and (is_edited or step.passed_by.starts_with(earlier.passed_by))
 }
 
 // Whoever a step has just been taken from has passed on it, unless they've left the family.
 pub fn counts_handing_back(after: State, was: [Step], now: [Step]) -> Bool {
-  all_kept_steps(was, now, (earlier, step) => {
-    :accepted(by) = earlier.progress else return true
-    step.progress is not :open(_) or passes_on(step).has(by) or not after.siblings.has(by)
-  })
-}
-
-// Tests each step that isn't new, beside what it was before.
-fn all_kept_steps(was: [Step], now: [Step], holds: fn(Step, Step) -> Bool) -> Bool {
   now.all(step => {
-    was.all(earlier => earlier.task.id != step.task.id)
-      or was.any(earlier => earlier.task.id == step.task.id and holds(earlier, step))
+    step.progress is not :open or is_new(step, was) or was.any(earlier => {
+      earlier.task.id == step.task.id
+        and (earlier.progress is not :accepted(by)
+          or step.passed_by.has(by)
+          or not after.siblings.has(by))
+    })
   })
 }
 
-fn passes_on(step: Step) -> List<Text> {
-  if step.progress is :open(ids) { ids } else { [] }
+pub fn is_new(step: Step, was: [Step]) -> Bool {
+  was.all(earlier => earlier.task.id != step.task.id)
 }

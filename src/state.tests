@@ -1,10 +1,11 @@
 // These tests break each rule in `State.rules` on purpose. The mutations never do, so nothing else
 // would notice if a rule were weakened or removed.
-import ./duties { done_by, need_with }
+import ./duties { done_by, need_with, with_passes }
 import ./helpers
-import ./need { Progress }
+import ./need { Progress, Step, Task }
 import ./planning
 import ./rounds
+import ./sharing { Minutes }
 
 // Maya organizes the Reyes family, which has Sam and Noor too. Theo is waiting to be let in, and
 // Zed is a stranger.
@@ -14,13 +15,15 @@ fn sample_state() -> State {
   for id in ["maya", "sam"] { sample.siblings.insert(id, reyes(:nearby)) }
   sample.siblings.insert("noor", reyes(:far))
   sample.newcomers.insert("theo", newcomer)
-  set_steps(edit sample, [done_by("sam"), :accepted("noor"), :open([])])
+  set_steps(edit sample, [done_by("sam"), :accepted("noor"), :open])
   suggest_all(edit sample, "sam")
   sample
 }
 
-fn set_steps(edit db: State, progress: [Progress]) {
-  db.needs.put(("reyes", "furnace"), Private("reyes", need_with(progress)))
+fn set_steps(edit db: State, progress: [Progress]) { set_furnace(edit db, need_with(progress)) }
+
+fn set_furnace(edit db: State, take furnace: Need) {
+  db.needs.put(("reyes", "furnace"), Private("reyes", furnace))
 }
 
 const newcomer = Newcomer { family_id: "reyes", email: "someone@example.com" }
@@ -51,7 +54,10 @@ fn is_allowed(user_id: Str, make_edit: fn(edit State)) -> Bool {
 }
 
 fn broken_rule(user_id: Str, make_edit: fn(edit State)) -> Text? {
-  before = sample_state()
+  broken_rule_from(sample_state(), user_id, make_edit)
+}
+
+fn broken_rule_from(before: State, user_id: Str, make_edit: fn(edit State)) -> Text? {
   var after = copy before, tx = saved_state.fake_tx(user_id, Moment.epoch())
   make_edit(edit after)
   saved_state.run_rules(before, after, edit tx)
@@ -103,7 +109,7 @@ test "a family's organizer is one of its siblings" {
 }
 
 test "only a family's siblings change its needs" {
-  gutters = need_with([:open([])])
+  gutters = need_with([:open])
   expect is_allowed("sam", db => db.needs.put(("reyes", "gutters"), Private("reyes", gutters)))
   expect not is_allowed("sam", db => db.needs.put(("reyes", "gutters"), Private("other", gutters)))
   expect not is_allowed(each("theo", "zed"), db => {
@@ -121,25 +127,62 @@ test "a step is someone's duty only if they accepted it" {
 }
 
 test "only its holder finishes a step, or changes what it asks" {
-  noor_finishes = [done_by("sam"), done_by("noor"), :open([])]
+  noor_finishes = [done_by("sam"), done_by("noor"), :open]
   expect may_set("noor", noor_finishes) and not may_set(each("maya", "sam"), noor_finishes)
 
-  var longer = need_with([done_by("sam"), :accepted("noor"), :open([])])
-  longer.set_step(1, need.Step {
+  var longer = need_with([done_by("sam"), :accepted("noor"), :open])
+  longer.set_step(1, Step {
     ..longer.steps[1],
-    task: need.Task { ..longer.steps[1].task, minutes: 600 },
+    task: Task { ..longer.steps[1].task, minutes: 600 },
   })
 
   user = each("maya", "noor")
-  expect is_allowed(user, db => db.needs.put(("reyes", "furnace"), Private("reyes", longer)))
-    == (user == "noor")
+  expect is_allowed(user, db => set_furnace(edit db, longer)) == (user == "noor")
 }
 
 test "only the organizer takes a step off someone's hands, and not even she takes their credit" {
-  released = [done_by("sam"), :open([]), :open([])]
-  expect may_set(each("noor", "maya"), released) and not may_set("sam", released)
-  expect not may_set("maya", [:open([]), :accepted("noor"), :open([])])
+  released = with_passes(need_with([done_by("sam"), :open, :open]), 1, ["noor"])
+  expect is_allowed(each("noor", "maya"), db => set_furnace(edit db, released))
+  expect not is_allowed("sam", db => set_furnace(edit db, released))
+  expect not may_set("maya", [:open, :accepted("noor"), :open])
   expect not is_allowed("maya", db => db.needs.remove(("reyes", "furnace")))
+}
+
+// Sam has passed on a step of 30 minutes, and Noor changes it.
+test "a pass lasts until its step is edited" {
+  cases: List<(Progress, Progress, Minutes, List<Text>, Bool)> = [
+    (:open, :accepted("noor"), 30, ["sam"], true),
+    (:open, :accepted("noor"), 30, [], false),
+    (:open, :open, 30, ["noor"], false),
+    (:open, :open, 40, [], true),
+    (:accepted("noor"), :open, 30, ["sam", "noor"], true),
+    (:accepted("noor"), :open, 30, ["noor"], false),
+    (:accepted("noor"), :accepted("noor"), 40, [], true),
+    (:accepted("noor"), done_by("noor"), 45, ["sam"], true),
+    (:accepted("noor"), done_by("noor"), 45, [], false),
+    (done_by("noor"), :accepted("noor"), 30, [], false),
+  ]
+
+  (was, progress, minutes, passed_by, is_fair) = cases[each(0..cases.size)]
+  var before = sample_state(), furnace = need_with([done_by("sam"), was, :open])
+  set_furnace(edit before, with_passes(furnace, 1, ["sam"]))
+  furnace.set_step(1, Step { task: Task { ..furnace.steps[1].task, minutes }, progress, passed_by })
+  broken = broken_rule_from(before, "noor", db => {
+    set_furnace(edit db, furnace)
+    suggest_all(edit db, none)
+  })
+
+  expect if is_fair { broken is none } else { broken?.contains("a pass lasts") == true }
+}
+
+test "handing a step back counts as passing, and leaving doesn't" {
+  released = [done_by("sam"), :open, :open]
+  user = each("noor", "maya")
+  expect not may_set(user, released)
+  expect is_allowed(user, db => {
+    set_steps(edit db, released)
+    db.siblings.remove("noor")
+  })
 }
 
 fn add_visit(edit db: State) {
@@ -167,7 +210,10 @@ test "a change that should share the steps out again can't forget to" {
     0 => add_visit(edit db)
     1 => db.siblings.put("sam", reyes(:far))
     2 => db.siblings.put("theo", reyes(:far))
-    else => set_steps(edit db, [done_by("sam"), :accepted("noor"), :open(["sam"])])
+    else => set_furnace(
+      edit db,
+      with_passes(need_with([done_by("sam"), :accepted("noor"), :open]), 2, ["sam"]),
+    )
   })
 
   expect broken?.contains("today's steps") == true
