@@ -1,6 +1,7 @@
 // A pass lasts until its step is edited. Each scene has one step, which is first suggested for
 // Noor.
 import calls { Edit }
+import test_tabs { css }
 import time
 import server/scenarios { TestClient, kill, start }
 import ./families
@@ -141,5 +142,37 @@ test "an in-person step that everyone nearby has passed on isn't suggested for a
     accept(noor, id)
     release(noor, id)
     expect standing(maya, id) == ("nobody", "Maya, Noor")
+  })
+}
+
+// ## Through the page
+
+// Each screen that lists the step's passes names these.
+fn check_shown(sibling: TestClient, id: Str, names: Str) {
+  tab = sibling.open_tab("/needs/{id}")
+  expect tab.texts(css(".holder")) == ["Needs a volunteer"]
+    and tab.is_visible("Passed on by {names}")
+  tab.visit("/")
+  expect tab.texts(css("#unclaimed .reason")) == ["Passed on by {names}."]
+  tab.close()
+}
+
+test "everyone is shown who has passed, in the order that they first did" with test_tabs {
+  with_insurance((maya, noor, theo, id) => {
+    for sibling in [copy noor, copy theo, copy maya] { pass(sibling, id) }
+    take_step(noor, id, 0)
+    expect not maya.open_tab("/needs/{id}").screen().contains("Passed on")
+    release(noor, id)
+    for sibling in [copy maya, copy noor, copy theo] {
+      check_shown(sibling, id, "Noor, Theo, Maya")
+    }
+  })
+}
+
+test "someone who passed and then left is still named" with test_tabs {
+  with_insurance((maya, noor, theo, id) => {
+    for sibling in [copy noor, copy theo, copy maya] { pass(sibling, id) }
+    noor.send(Server.leaving.leave())
+    check_shown(theo, id, "Noor, Theo, Maya")
   })
 }
