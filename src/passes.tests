@@ -176,3 +176,24 @@ test "someone who passed and then left is still named" with test_tabs {
     check_shown(theo, id, "Noor, Theo, Maya")
   })
 }
+
+type Pick = Int where 0 <= it <= 2
+
+// The last three picks make sure that nobody is left to ask.
+test "every screen has the same passes, whatever their order and whoever has left" (
+  picks: [Pick; 4],
+  leaver: Pick,
+) with test_tabs {
+  with_insurance((maya, noor, theo, id) => {
+    (siblings, names) = ([copy maya, noor, theo], ["Maya", "Noor", "Theo"])
+    var expected = Set<Text>()
+    for pick in picks.map(it => it) + [0, 1, 2] {
+      take_step(siblings[pick], id, 0)
+      release(siblings[pick], id)
+      expected.add(names[pick])
+    }
+
+    if leaver > 0 { siblings[leaver].send(Server.leaving.leave()) }
+    check_shown(maya, id, expected.into_list().join(", "))
+  })
+}
