@@ -39,6 +39,7 @@ There are none.
 - Handing a step back, or having it released, counts as passing on it. Leaving or being removed doesn't.
 - A pass lasts, whoever accepts, volunteers for, finishes, reopens, hands back or releases the step afterwards, and whoever leaves.
 - A step's passes are forgotten only when someone edits its wording, its minutes or its place, whether it's open or their own. Correcting the minutes while finishing isn't such an edit, and nor is reordering the steps or editing the rest of the need.
+- While a step is open, "Passed on by" names each of them once, in the order that they first passed, even the reader or someone who has left. An accepted or finished step doesn't show its passes.
 - Someone who moves away keeps the in-person steps that they'd accepted, which are marked as taking a trip.
 - Whoever finishes a step can correct its minutes and leave a note for the others. They can reopen it until the next one is done, which removes the note.
 - Any sibling can reorder the unfinished steps, even accepted ones, and can change a need's title, notes and date.

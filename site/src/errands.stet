@@ -2,7 +2,7 @@
 import ../../src/balance { Standing }
 import ../../src/my_share { Errand }
 import ./step_buttons { StepButtons }
-import ./wording { DueDate, PlaceIcon, Terms, name_or_you, span, status_text }
+import ./wording { DueDate, PlaceIcon, Terms, span, status_text }
 
 // This draws nothing if there are no errands.
 pub view ErrandList(title: Str, hint: Str, errands: [Errand], ...section) {
@@ -38,7 +38,7 @@ view ErrandCard(errand: Errand) {
         </p>
       }
       if @step.terms.holder_id is none {
-        <p class="muted reason">{reason(errand.standings)}</p>
+        <p class="muted reason">{reason(errand)}</p>
       } else {
         for i, handoff in errand.handoffs key i {
           <blockquote class="note"><strong>"{handoff.name}: "</strong>{handoff.note}</blockquote>
@@ -50,8 +50,10 @@ view ErrandCard(errand: Errand) {
 }
 
 // Says why a step was suggested for the reader, or for nobody.
-fn reason(standings: [Standing]) -> Text {
-  mine = standings.first_where(it => it.verdict is :chosen) else return why_nobody(standings)
+fn reason(errand: Errand) -> Text {
+  standings = errand.standings
+  mine =
+    standings.first_where(it => it.verdict is :chosen) else return why_nobody(errand.step.passed_by)
   next = standings.filter(it => it.verdict is :in_the_running).min_by(it => it.minutes)
     else return why_alone(standings)
   rivals = if standings.any(it => it.verdict is :too_far | :passed) {
@@ -76,7 +78,6 @@ fn why_alone(standings: [Standing]) -> Str {
   "Why you? You're the only one nearby."
 }
 
-fn why_nobody(standings: [Standing]) -> Text {
-  passed = standings.filter(it => it.verdict is :passed).map(it => name_or_you(it.person))
-  if passed.is_empty() { "Nobody lives nearby." } else { "Passed on by {passed.join(", ")}." }
+fn why_nobody(passed_by: [Text]) -> Text {
+  if passed_by.is_empty() { "Nobody lives nearby." } else { "Passed on by {passed_by.join(", ")}." }
 }

@@ -20,7 +20,7 @@ pub table place_name(place: Place) -> Str {
   :in_person => "In person"
 }
 
-pub fn name_or_you(person: Person) -> Text {
+fn name_or_you(person: Person) -> Text {
   if person.is_me { "you" } else { person.name }
 }
 
