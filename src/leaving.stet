@@ -46,7 +46,10 @@ fn release_steps_of(edit db: State, viewer: Viewer, id: Str) {
 
     need = access.need(db, viewer, need_id)
     if not need.is_finished() {
-      access.put_need(edit db, viewer, need_id, duties.without(need, id))
+      released = duties.without(need, id)
+      spec at_first = rules.steps_in((old db).needs.row((viewer.family_id, need_id)))
+      prove only_releases(at_first, released.steps, id)
+      access.put_need(edit db, viewer, need_id, released)
     }
   }
 }
