@@ -3,22 +3,30 @@
 import ./access { Viewer }
 import ./need { Need, Step }
 import ./sharing { Opening, Sharer }
-import ./state { Round, State }
+import ./state { Round, Sibling, State }
 
 // Shares out again every step that nobody has accepted. Call it after any change to the steps, the
 // siblings or their totals.
 pub fn renew(edit db: State, viewer: Viewer) {
   claim identical(db, State { ..old db, rounds: db.rounds })
+  claim db.rounds.differs_only_at(old db.rounds, viewer.family_id)
+  claim db.rounds.row(viewer.family_id)?.owner == viewer.family_id
 
-  needs = by_urgency(access.needs(db, viewer))
-  counted = counted_steps(needs, access.family(db, viewer).tally_began)
-  sharers = access.siblings(db, viewer).map(((id, sibling)) => {
+  tally_began = access.family(db, viewer).tally_began
+  latest = new_round(access.siblings(db, viewer), access.needs(db, viewer), tally_began)
+  access.put_round(edit db, viewer, latest)
+}
+
+// The siblings are in the order that they joined, and the needs are oldest first.
+pub fn new_round(siblings: [(Text, Sibling)], needs: [(Text, Need)], tally_began: Moment?) -> Round {
+  counted = counted_steps(needs, tally_began)
+  sharers = siblings.map(((id, sibling)) => {
     held = counted.filter(step => step.holder() == id)
     Sharer { id, is_nearby: sibling.lives is :nearby, minutes: minutes(held) }
   })
 
-  suggestions = sharing.share_out(sharers, openings(needs))
-  access.put_round(edit db, viewer, Round { sharers, suggestions })
+  suggestions = sharing.share_out(sharers, openings(by_urgency(needs)))
+  Round { sharers, suggestions }
 }
 
 // The soonest date comes first, and needs with no date come last. The rest stay as they were.

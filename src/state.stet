@@ -86,7 +86,7 @@ pub State is saved_state.Stored {
   // nothing is saved. A `proved require` has `stet prove` show that no mutation breaks that rule.
   fn rules(before: State, after: State, edit tx: saved_state.Tx) {
     // A new table won't compile until it's listed here.
-    State { names, muted, siblings, newcomers, families, needs, rounds: _ } = after
+    State { names, muted, siblings, newcomers, families, needs, rounds } = after
     user = tx.user_id
 
     only_own_name = names.all_changes(before.names, (id, _, _) => id == user)
@@ -121,6 +121,14 @@ pub State is saved_state.Stored {
 
     kept_needs = tx.keeps_rule("only a family's siblings change its needs", by_sibling)
     proved require kept_needs
+
+    by_own_family = rounds.all_changes(before.rounds, (id, _, now) => {
+      is_founder = not before.families.has(id) and rules.is_sibling(after, user, id)
+      (is_founder or rules.is_sibling(before, user, id)) and (now is none or now?.owner == id)
+    })
+
+    kept_rounds = tx.keeps_rule("only a family's siblings change its suggestions", by_own_family)
+    proved require kept_rounds
 
     by_consent = needs.all_changes(before.needs, (_, was, now) => {
       rules.binds_nobody_else(user, rules.steps_in(was), rules.steps_in(now))

@@ -16,7 +16,7 @@ fn sample_state() -> State {
   sample.siblings.insert("noor", reyes(:far))
   sample.newcomers.insert("theo", newcomer)
   set_steps(edit sample, [done_by("sam"), :accepted("noor"), :open])
-  suggest_all(edit sample, "sam")
+  share_again(edit sample)
   sample
 }
 
@@ -36,21 +36,39 @@ fn reyes(lives: Lives) -> Sibling {
   Sibling { family_id: "reyes", lives, joined: Moment.epoch() }
 }
 
-// Each sibling's total starts at 0, and every open step is suggested for the one that's given.
-fn suggest_all(edit db: State, sharer_id: Text?) {
+// The round that `rounds.renew` would make.
+fn right_round(db: State) -> Round {
   siblings = db.siblings.all_with_key(it => it.family, "reyes").to_list()
-  sharers = siblings.map(((id, it)) => Sharer { id, is_nearby: it.lives is :nearby, minutes: 0 })
   needs = db.needs.all().to_list().map(((key, stored)) => (key.1, rules.need_in(stored)))
-  suggestions = rounds.openings(needs).map(opening => Suggestion { opening, sharer_id })
-  db.rounds.put("reyes", Private("reyes", Round { sharers, suggestions }))
+  rounds.new_round(siblings, needs, db.families.get("reyes")?.tally_began)
 }
 
-// This brings the suggestions up to date, so that only the edit itself can break a rule.
+fn set_round(edit db: State, take round: Round) { db.rounds.put("reyes", Private("reyes", round)) }
+
+fn share_again(edit db: State) { set_round(edit db, right_round(db)) }
+
+fn suggest_all(edit db: State, sharer_id: Text?) {
+  round = right_round(db)
+  suggestions = round.suggestions.map(it => Suggestion { ..it, sharer_id })
+  set_round(edit db, Round { ..round, suggestions })
+}
+
+// These two bring the suggestions up to date, so that only the edit itself can break a rule.
 fn is_allowed(user_id: Str, make_edit: fn(edit State)) -> Bool {
   broken_rule(user_id, db => {
     make_edit(edit db)
-    suggest_all(edit db, none)
+    share_again(edit db)
   }) is none
+}
+
+// `rule` is some of the words in its name.
+fn breaks(rule: Str, user_id: Str, make_edit: fn(edit State)) -> Bool {
+  broken = broken_rule(user_id, db => {
+    make_edit(edit db)
+    share_again(edit db)
+  })
+
+  broken?.contains(rule) == true
 }
 
 fn broken_rule(user_id: Str, make_edit: fn(edit State)) -> Text? {
@@ -66,55 +84,77 @@ fn broken_rule_from(before: State, user_id: Str, make_edit: fn(edit State)) -> T
 
 test "nobody sets someone else's name" {
   expect is_allowed("sam", db => db.names.put("sam", "Sam"))
-  expect not is_allowed("maya", db => db.names.put("sam", "Sam"))
+  expect breaks("else's name", "maya", db => db.names.put("sam", "Sam"))
 }
 
 test "nobody turns off someone else's mail" {
   expect is_allowed("sam", db => db.muted.put("sam", true))
-  expect not is_allowed("maya", db => db.muted.put("sam", true))
+  expect breaks("else's mail", "maya", db => db.muted.put("sam", true))
 }
 
 test "only its organizer changes a family" {
   expect is_allowed("maya", db => db.families.put("reyes", family_of("sam")))
-  expect not is_allowed("sam", db => db.families.put("reyes", family_of("sam")))
-  expect not is_allowed("sam", db => db.families.remove("reyes"))
-  expect not is_allowed("zed", db => db.families.put("other", family_of("sam")))
+  expect breaks("changes a family", "sam", db => db.families.put("reyes", family_of("sam")))
+  expect breaks("changes a family", "sam", db => db.families.remove("reyes"))
+  expect breaks("changes a family", "zed", db => db.families.put("other", family_of("sam")))
 }
 
 test "nobody asks to join for someone else" {
   expect is_allowed("zed", db => db.newcomers.put("zed", newcomer))
-  expect not is_allowed("maya", db => db.newcomers.put("zed", newcomer))
+  expect breaks("asks to join", "maya", db => db.newcomers.put("zed", newcomer))
 }
 
 test "only the organizer lets someone in, and only if they've asked" {
   expect is_allowed("maya", db => db.siblings.put("theo", reyes(:far)))
-  expect not is_allowed(each("theo", "sam"), db => db.siblings.put("theo", reyes(:far)))
-  expect not is_allowed(each("maya", "zed"), db => db.siblings.put("zed", reyes(:far)))
+  expect breaks("who is in", each("theo", "sam"), db => db.siblings.put("theo", reyes(:far)))
+  expect breaks("who is in", each("maya", "zed"), db => db.siblings.put("zed", reyes(:far)))
 }
 
 test "only the organizer records who lives nearby" {
   expect is_allowed("maya", db => db.siblings.put("sam", reyes(:far)))
-  expect not is_allowed(each("sam", "noor", "zed"), db => db.siblings.put("sam", reyes(:far)))
+  expect breaks(
+    "who lives nearby",
+    each("sam", "noor", "zed"),
+    db => db.siblings.put("sam", reyes(:far)),
+  )
 }
 
 test "a sibling can leave, or be removed by the organizer" {
   expect is_allowed(each("maya", "sam"), db => db.siblings.remove("sam"))
-  expect not is_allowed(each("noor", "zed"), db => db.siblings.remove("sam"))
+  expect breaks("who is in", each("noor", "zed"), db => db.siblings.remove("sam"))
 }
 
 test "a family's organizer is one of its siblings" {
-  expect not is_allowed("maya", db => db.siblings.remove("maya"))
-  expect not is_allowed("maya", db => db.families.put("reyes", family_of("theo")))
-  expect not is_allowed("maya", db => db.families.remove("reyes"))
+  expect breaks("one of its siblings", "maya", db => db.siblings.remove("maya"))
+  expect breaks("one of its siblings", "maya", db => db.families.put("reyes", family_of("theo")))
+  expect breaks("one of its siblings", "maya", db => db.families.remove("reyes"))
 }
 
 test "only a family's siblings change its needs" {
   gutters = need_with([:open])
   expect is_allowed("sam", db => db.needs.put(("reyes", "gutters"), Private("reyes", gutters)))
-  expect not is_allowed("sam", db => db.needs.put(("reyes", "gutters"), Private("other", gutters)))
-  expect not is_allowed(each("theo", "zed"), db => {
+  expect breaks(
+    "its needs",
+    "sam",
+    db => db.needs.put(("reyes", "gutters"), Private("other", gutters)),
+  )
+  expect breaks("its needs", each("theo", "zed"), db => {
     db.needs.put(("reyes", "gutters"), Private("reyes", gutters))
   })
+}
+
+test "only a family's siblings change its suggestions" {
+  var before = sample_state()
+  before.rounds.remove("reyes")
+  user = each("sam", "theo", "zed")
+  broken = broken_rule_from(before, user, share_again)
+  expect if user == "sam" { broken is none } else { broken?.contains("its suggestions") == true }
+  expect broken_rule("zed", db => db.rounds.remove("reyes"))?.contains("its suggestions") == true
+}
+
+test "a family's suggestions can't be given to another family to read" {
+  broken = broken_rule("sam", db => db.rounds.put("reyes", Private("other", right_round(db))))
+  expect broken?.contains("its suggestions") == true
 }
 
 fn may_set(user_id: Str, progress: [Progress]) -> Bool {
@@ -143,9 +183,9 @@ test "only its holder finishes a step, or changes what it asks" {
 test "only the organizer takes a step off someone's hands, and not even she takes their credit" {
   released = with_passes(need_with([done_by("sam"), :open, :open]), 1, ["noor"])
   expect is_allowed(each("noor", "maya"), db => set_furnace(edit db, released))
-  expect not is_allowed("sam", db => set_furnace(edit db, released))
+  expect breaks("off someone's hands", "sam", db => set_furnace(edit db, released))
   expect not may_set("maya", [:open, :accepted("noor"), :open])
-  expect not is_allowed("maya", db => db.needs.remove(("reyes", "furnace")))
+  expect breaks("off someone's hands", "maya", db => db.needs.remove(("reyes", "furnace")))
 }
 
 // Sam has passed on a step of 30 minutes, and Noor changes it.
@@ -169,7 +209,7 @@ test "a pass lasts until its step is edited" {
   furnace.set_step(1, Step { task: Task { ..furnace.steps[1].task, minutes }, progress, passed_by })
   broken = broken_rule_from(before, "noor", db => {
     set_furnace(edit db, furnace)
-    suggest_all(edit db, none)
+    share_again(edit db)
   })
 
   expect if is_fair { broken is none } else { broken?.contains("a pass lasts") == true }
