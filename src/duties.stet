@@ -8,6 +8,9 @@ pub fn accept(edit need: Need, at: Size, sibling: Str) {
   require at < need.steps.size
   claim succeeds == ((old need).steps[at].progress is :open)
   claim if succeeds { need.steps[at].progress == :accepted(sibling) }
+  claim if succeeds {
+    rules.is_lawful(sibling, false, (old need).steps, need.steps)
+  }
 
   check_is_open(need.steps[at])
   need.set_progress(at, :accepted(sibling))
@@ -15,6 +18,11 @@ pub fn accept(edit need: Need, at: Size, sibling: Str) {
 
 pub fn pass(edit need: Need, at: Size, sibling: Str) {
   require at < need.steps.size
+  claim succeeds == ((old need).steps[at].progress is :open)
+  claim if succeeds { need.steps[at].passed_by.has(sibling) }
+  claim if succeeds {
+    rules.is_lawful(sibling, false, (old need).steps, need.steps)
+  }
 
   check_is_open(need.steps[at])
   need.set_step(at, passed_on(need.steps[at], sibling))
@@ -24,6 +32,8 @@ pub fn pass(edit need: Need, at: Size, sibling: Str) {
 fn passed_on(step: Step, sibling: Str) -> Step {
   claim result.task == step.task and result.progress is :open
   claim result.passed_by.has(sibling) and result.passed_by.starts_with(step.passed_by)
+  claim result.passed_by
+    == if step.passed_by.has(sibling) { step.passed_by } else { step.passed_by + [Text(sibling)] }
 
   var passed = Step { ..step, progress: :open }
   if not passed.passed_by.has(sibling) { passed.passed_by.push(sibling) }
@@ -37,6 +47,8 @@ fn check_is_open(step: Step) {
 // This counts as its holder passing on it, or it would often be suggested straight back to them.
 pub fn release(edit need: Need, at: Size) {
   require at < need.steps.size
+  claim succeeds == ((old need).steps[at].progress is :accepted(_))
+  claim if succeeds { need.steps[at].progress is :open }
 
   holder = accepted_by(need.steps[at])
   need.set_step(at, passed_on(need.steps[at], holder))
@@ -76,6 +88,9 @@ pub fn finish(edit need: Need, at: Size, completion: Completion, minutes: Minute
   require at < need.steps.size
   claim succeeds
     == ((old need).steps[at].progress == :accepted(completion.by) and (old need).can_begin(at))
+  claim if succeeds {
+    rules.is_lawful(completion.by, false, (old need).steps, need.steps)
+  }
 
   if accepted_by(need.steps[at]) != completion.by {
     fail calls.forbidden("Only the sibling who accepted a step can finish it.")
@@ -89,7 +104,10 @@ pub fn finish(edit need: Need, at: Size, completion: Completion, minutes: Minute
 // For a step that was marked as done too soon. It's that sibling's duty again.
 pub fn reopen(edit need: Need, at: Size, sibling: Str) {
   require at < need.steps.size
-  claim rules.has_passes_of(need.steps[at], (old need).steps[at])
+  claim if succeeds { need.steps[at].progress == :accepted(sibling) }
+  claim if succeeds {
+    rules.is_lawful(sibling, false, (old need).steps, need.steps)
+  }
 
   if reopening_refusal(need, at, sibling) is some(reason) { fail calls.invalid(reason) }
   need.set_progress(at, :accepted(sibling))

@@ -14,7 +14,7 @@ pub fn plan_of(need: Need) -> Plan {
 
 pub fn new_need(plan: Plan) -> Need {
   claim if succeeds {
-    every step in result.steps { step.progress is :open }
+    every step in result.steps { step.progress is :open and step.passed_by.is_empty() }
   }
 
   check_tasks(plan.tasks)
@@ -47,6 +47,13 @@ pub fn revised(need: Need, plan: Plan, editor: Str) -> Need {
   }
 
   claim if succeeds { keeps_passes(need.steps, result.steps) }
+
+  claim if succeeds { result.steps.map(step => step.task) == plan.tasks }
+
+  // A step that's new or has been edited is offered afresh.
+  claim if succeeds {
+    every step in result.steps { need.steps.has(step) or step.passed_by.is_empty() }
+  }
 
   check_tasks(plan.tasks)
   steps = plan.tasks.map(task => carried_over(need, task, editor))

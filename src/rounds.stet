@@ -18,7 +18,11 @@ pub fn renew(edit db: State, viewer: Viewer) {
 }
 
 // The siblings are in the order that they joined, and the needs are oldest first.
-pub fn new_round(siblings: [(Text, Sibling)], needs: [(Text, Need)], tally_began: Moment?) -> Round {
+pub fn new_round(
+  siblings: [(Text, Sibling)],
+  needs: [(Text, Need)],
+  tally_began: Moment?,
+) -> Round {
   counted = counted_steps(needs, tally_began)
   sharers = siblings.map(((id, sibling)) => {
     held = counted.filter(step => step.holder() == id)

@@ -77,23 +77,67 @@ pub fn keeps_passes(was: [Step], now: [Step]) -> Bool {
 }
 
 pub fn has_passes_of(step: Step, earlier: Step) -> Bool {
-  // Correcting the minutes while finishing isn't an edit.
-  is_edited = step.task != earlier.task and not step.is_done()
-  step.task.id == earlier.task.id and (is_edited or step.passed_by.starts_with(earlier.passed_by))
+  step.task.id == earlier.task.id
+    and (is_edited(step, earlier) or step.passed_by.starts_with(earlier.passed_by))
 }
 
-// Whoever a step has just been taken from has passed on it, unless they've left the family.
-pub fn counts_handing_back(after: State, was: [Step], now: [Step]) -> Bool {
+// A new or edited step has no passes, and any other has at most one more than it had.
+pub fn invents_no_pass(user: Str, was: [Step], now: [Step]) -> Bool {
+  now.all(step => {
+    was.has(step)
+      or step.passed_by.is_empty()
+      or was.any(earlier => has_only_real_passes(user, step, earlier))
+  })
+}
+
+// The one more is the user's own pass, or that of the holder who has just lost the step, and they
+// weren't listed already.
+fn has_only_real_passes(user: Str, step: Step, earlier: Step) -> Bool {
+  if step.task.id != earlier.task.id or is_edited(step, earlier) { return false }
+  if step.passed_by == earlier.passed_by { return true }
+  passer: Str = if earlier.progress is :accepted(by) { by } else { user }
+  step.progress is :open
+    and not earlier.is_done()
+    and not earlier.passed_by.has(passer)
+    and step.passed_by.size == earlier.passed_by.size + 1
+    and step.passed_by.starts_with(earlier.passed_by)
+    and step.passed_by[earlier.passed_by.size] == passer
+}
+
+// Correcting the minutes while finishing isn't an edit.
+fn is_edited(step: Step, earlier: Step) -> Bool { step.task != earlier.task and not step.is_done() }
+
+// Whoever a step has just been taken from has passed on it.
+pub fn counts_handing_back(was: [Step], now: [Step]) -> Bool {
   now.all(step => {
     step.progress is not :open or is_new(step, was) or was.any(earlier => {
       earlier.task.id == step.task.id
-        and (earlier.progress is not :accepted(by)
-          or step.passed_by.has(by)
-          or not after.siblings.has(by))
+        and (earlier.progress is not :accepted(by) or step.passed_by.has(by))
     })
   })
 }
 
+// A step only differs by being open again, with the same passes, because its holder has gone.
+pub fn frees_only_leavers(after: State, was: [Step], now: [Step]) -> Bool {
+  now.all(step => was.has(step) or was.any(earlier => {
+    earlier.progress is :accepted(by)
+      and not after.siblings.has(by)
+      and step == Step { ..earlier, progress: :open }
+  }))
+}
+
 pub fn is_new(step: Step, was: [Step]) -> Bool {
   was.all(earlier => earlier.task.id != step.task.id)
+}
+
+// ## For the proofs
+
+// What the rules above ask of one sibling's change to a need. The functions that make such changes
+// claim it, which keeps each mutation's proof short.
+pub spec fn is_lawful(user: Str, is_organizer: Bool, was: [Step], now: [Step]) -> Bool {
+  binds_nobody_else(user, was, now)
+    and spares_others(user, is_organizer, was, now)
+    and keeps_passes(was, now)
+    and invents_no_pass(user, was, now)
+    and counts_handing_back(was, now)
 }

@@ -154,12 +154,29 @@ pub State is saved_state.Stored {
     kept_passes = tx.keeps_rule("a pass lasts until its step is edited", passes_last)
     proved require kept_passes
 
-    counts_as_pass = needs.all_changes(before.needs, (_, was, now) => {
-      rules.counts_handing_back(after, rules.steps_in(was), rules.steps_in(now))
+    passes_are_real = needs.all_changes(before.needs, (_, was, now) => {
+      rules.invents_no_pass(user, rules.steps_in(was), rules.steps_in(now))
+    })
+
+    kept_real_passes =
+      tx.keeps_rule("a step lists only those who passed on it as it is now", passes_are_real)
+    proved require kept_real_passes
+
+    nobody_left = siblings.all_changes(before.siblings, (_, _, now) => now is not none)
+    counts_as_pass = not nobody_left or needs.all_changes(before.needs, (_, was, now) => {
+      rules.counts_handing_back(rules.steps_in(was), rules.steps_in(now))
     })
 
     kept_handing_back = tx.keeps_rule("handing a step back counts as passing", counts_as_pass)
     proved require kept_handing_back
+
+    leaves_quietly = nobody_left or needs.all_changes(before.needs, (_, was, now) => {
+      rules.frees_only_leavers(after, rules.steps_in(was), rules.steps_in(now))
+    })
+
+    kept_leaving =
+      tx.keeps_rule("leaving frees only the leaver's steps, with no pass", leaves_quietly)
+    proved require kept_leaving
 
     changed = round_rules.changed_families(before, after)
     within_reach = changed.all(id => round_rules.asks_nobody_to_travel(after, id))

@@ -188,6 +188,22 @@ test "only the organizer takes a step off someone's hands, and not even she take
   expect breaks("off someone's hands", "maya", db => db.needs.remove(("reyes", "furnace")))
 }
 
+fn broken_by_step(
+  user_id: Str,
+  was: Progress,
+  progress: Progress,
+  minutes: Minutes,
+  passed_by: List<Text>,
+) -> Text? {
+  var before = sample_state(), furnace = need_with([done_by("sam"), was, :open])
+  set_furnace(edit before, with_passes(furnace, 1, ["sam"]))
+  furnace.set_step(1, Step { task: Task { ..furnace.steps[1].task, minutes }, progress, passed_by })
+  broken_rule_from(before, user_id, db => {
+    set_furnace(edit db, furnace)
+    share_again(edit db)
+  })
+}
+
 // Sam has passed on a step of 30 minutes, and Noor changes it.
 test "a pass lasts until its step is edited" {
   cases: List<(Progress, Progress, Minutes, List<Text>, Bool)> = [
@@ -204,15 +220,38 @@ test "a pass lasts until its step is edited" {
   ]
 
   (was, progress, minutes, passed_by, is_fair) = cases[each(0..cases.size)]
-  var before = sample_state(), furnace = need_with([done_by("sam"), was, :open])
-  set_furnace(edit before, with_passes(furnace, 1, ["sam"]))
-  furnace.set_step(1, Step { task: Task { ..furnace.steps[1].task, minutes }, progress, passed_by })
-  broken = broken_rule_from(before, "noor", db => {
-    set_furnace(edit db, furnace)
-    share_again(edit db)
-  })
-
+  broken = broken_by_step("noor", was, progress, minutes, passed_by)
   expect if is_fair { broken is none } else { broken?.contains("a pass lasts") == true }
+}
+
+// Sam has passed on a step of 30 minutes, and Maya, who organizes, changes it.
+test "a step lists only those who passed on it as it is now, once each" {
+  cases: List<(Progress, Progress, Minutes, List<Text>, Bool)> = [
+    (:open, :open, 30, ["sam", "maya"], true),
+    (:open, :open, 30, ["sam", "noor"], false),
+    (:open, :open, 30, ["sam", "maya", "maya"], false),
+    (:open, :open, 40, ["sam"], false),
+    (:open, :open, 40, ["maya"], false),
+    (:open, :accepted("maya"), 30, ["sam", "maya"], false),
+    (:accepted("maya"), :accepted("maya"), 40, ["sam"], false),
+    (:accepted("noor"), :open, 30, ["sam", "noor"], true),
+    (:accepted("noor"), :open, 30, ["sam", "noor", "maya"], false),
+    (:accepted("sam"), :open, 30, ["sam"], true),
+    (:accepted("sam"), :open, 30, ["sam", "sam"], false),
+    (:accepted("sam"), :open, 30, ["sam", "maya"], false),
+    (done_by("maya"), :open, 30, ["sam", "maya"], false),
+  ]
+
+  (was, progress, minutes, passed_by, is_real) = cases[each(0..cases.size)]
+  broken = broken_by_step("maya", was, progress, minutes, passed_by)
+  expect if is_real { broken is none } else { broken?.contains("lists only those") == true }
+}
+
+test "a new step has no passes" {
+  gutters = with_passes(need_with([:open]), 0, [each("sam", "noor")])
+  expect breaks("lists only those", "sam", db => {
+    db.needs.put(("reyes", "gutters"), Private("reyes", gutters))
+  })
 }
 
 test "handing a step back counts as passing, and leaving doesn't" {
@@ -222,6 +261,16 @@ test "handing a step back counts as passing, and leaving doesn't" {
   expect is_allowed(user, db => {
     set_steps(edit db, released)
     db.siblings.remove("noor")
+  })
+
+  expect breaks("leaving frees only", user, db => {
+    set_furnace(edit db, with_passes(need_with(released), 1, ["noor"]))
+    db.siblings.remove("noor")
+  })
+
+  expect breaks("leaving frees only", "maya", db => {
+    set_steps(edit db, released)
+    db.siblings.remove("sam")
   })
 }
 
@@ -246,7 +295,7 @@ test "an in-person step is never suggested for a distant sibling" {
 
 test "a change that should share the steps out again can't forget to" {
   way = each(0..4)
-  broken = broken_rule("maya", db => match way {
+  broken = broken_rule(if way == 3 { "sam" } else { "maya" }, db => match way {
     0 => add_visit(edit db)
     1 => db.siblings.put("sam", reyes(:far))
     2 => db.siblings.put("theo", reyes(:far))

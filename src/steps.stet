@@ -7,6 +7,7 @@ import ./cards { StepTerms }
 import ./duties
 import ./need { Completion, Need, Note }
 import ./rounds
+import ./rules
 import ./sharing { Minutes }
 import ./state { State }
 
@@ -33,17 +34,23 @@ export mutation volunteer(user: User, edit db: State, seen: Seen<StepTerms>) {
 
 export mutation release(user: User, edit db: State, seen: Seen<StepTerms>) {
   viewer = access.viewer_for(db, user)
-  change_step(edit db, viewer, seen, (edit need, at) => {
-    if not access.may_release(viewer, need.steps[at]) {
-      fail calls.forbidden(
-        "Only the sibling who accepted a step, or the organizer, can hand it back."
-      )
-    }
-
-    duties.release(edit need, at)
-  })
-
+  change_step(edit db, viewer, seen, (edit need, at) => release_as(viewer, edit need, at))
   rounds.renew(edit db, viewer)
+}
+
+fn release_as(viewer: Viewer, edit need: Need, at: Size) {
+  require at < need.steps.size
+  claim if succeeds {
+    rules.is_lawful(viewer.id, viewer.is_organizer, (old need).steps, need.steps)
+  }
+
+  if not access.may_release(viewer, need.steps[at]) {
+    fail calls.forbidden(
+      "Only the sibling who accepted a step, or the organizer, can hand it back."
+    )
+  }
+
+  duties.release(edit need, at)
 }
 
 export mutation finish(
