@@ -4,6 +4,7 @@ import calls
 import server/backend { User }
 import server/private_rows { Private, Reader }
 import ./duties
+import ./fairness
 import ./need { Need, Step }
 import ./state { Family, Newcomer, Round, Sibling, State }
 
@@ -41,6 +42,8 @@ pub fn family(db: State, viewer: Viewer) -> Family { saved_family(db, viewer.fam
 
 // The viewer's family with their ids, in the order that they joined.
 pub fn siblings(db: State, viewer: Viewer) -> List<(Text, Sibling)> {
+  claim fairness.lists_the_siblings(db, viewer.family_id, result)
+
   in_family = db.siblings.all_with_key(it => it.family, viewer.family_id).to_list()
   in_family.sorted_by(((_, sibling)) => sibling.joined)
 }
@@ -84,7 +87,11 @@ pub fn need(db: State, viewer: Viewer, id: Str) -> Need {
 
 // The family's needs with their ids, oldest first.
 pub fn needs(db: State, viewer: Viewer) -> List<(Text, Need)> {
-  db.needs.all().under(viewer.family_id).map(row => (row.key().1, opened(viewer, row.value())))
+  claim fairness.lists_the_needs(db, viewer.family_id, result)
+  claim fairness.is_oldest_first(result)
+
+  rows = db.needs.all().under(viewer.family_id).to_list()
+  rows.map(((key, stored)) => (key.1, opened(viewer, stored)))
 }
 
 pub fn need_keys(db: State, viewer: Viewer) -> List<(Text, Text)> {

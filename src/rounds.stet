@@ -1,6 +1,7 @@
 // Keeps a family's suggestions up to date. They're saved, and not worked out for each screen, so
 // that accepting one, which changes nobody's running total, doesn't reshuffle the rest.
 import ./access { Viewer }
+import ./fairness
 import ./need { Need, Step }
 import ./sharing { Opening, Sharer }
 import ./state { Round, Sibling, State }
@@ -35,9 +36,17 @@ pub fn new_round(
 
 // The soonest date comes first, and needs with no date come last. The rest stay as they were.
 pub fn by_urgency(needs: [(Text, Need)]) -> List<(Text, Need)> {
-  dated = needs.filter(((_, need)) => need.due is not none)
-  dated.sorted_by(((_, need)) => need.due else never)
-    + needs.filter(((_, need)) => need.due is none)
+  claim is_permutation(result, needs)
+  claim if fairness.is_oldest_first(needs) { fairness.is_most_urgent_first(result) }
+
+  var dated = needs.filter(((_, need)) => need.due is not none)
+  undated = needs.filter(((_, need)) => need.due is none)
+  prove if fairness.is_oldest_first(needs) { fairness.is_oldest_first(dated) }
+  prove if fairness.is_oldest_first(needs) { fairness.is_oldest_first(undated) }
+  prove if fairness.is_oldest_first(needs) { fairness.is_most_urgent_first(undated) }
+  dated.sort_by(((_, need)) => need.due else never)
+  prove if fairness.is_oldest_first(needs) { fairness.is_most_urgent_first(dated) }
+  dated + undated
 }
 
 // The steps that count toward their holders' totals.

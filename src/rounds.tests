@@ -1,6 +1,7 @@
 // Plays random family histories against the real server, and after each move compares what it shows
 // with a plain model of the brief. The model shares no code with sharing.stet or rounds.stet.
 import calls { Edit, Seen }
+import time
 import server/scenarios { TestClient, kill, start, wait }
 import ./balance
 import ./cards { StepCard }
@@ -31,15 +32,33 @@ type Move =
   | leave_and_return(is_removed: Bool)
   | restart
 
-type Revision = resize(Pick) | reword(Pick) | relocate(Place) | put_last | rename_need
+type Revision =
+  | resize(Pick)
+  | reword(Pick)
+  | relocate(Place)
+  | put_last
+  | rename_need
+  | set_day(Day)
+
+// Few enough that needs often share one.
+table Day  | text: Str {
+  long_ago | "2020-01-01"
+  far_off  | "2999-01-01"
+  no_day   | ""
+}
 
 // Each turn has someone make a move, and then someone press a step's button.
 data Turn { mover: Pick, move: Move, presser: Pick, step: Pick, action: Pick }
 
 // What the model remembers. It works out the passes from the moves, and never asks the server.
 data History {
-  need_ids: List<Text>,
+  need_ids: List<Text>,  // oldest first
+  days: Map<Text, Day> = Map(),
   passed_by: Map<Text, List<Text>> = Map(),  // names, by the step's id
+}
+
+fn History.most_urgent_first(self) -> List<Text> {
+  Day.all.flat_map(day => @need_ids.filter(id => (@days.get(id) else :no_day) == day))
 }
 
 fn History.passes_on(self, step: StepCard) -> List<Text> { @passed_by.get(step.id) else [] }
@@ -60,6 +79,16 @@ test "nobody is asked again after passing, until the step is edited" (turns: [Tu
   play_turns(plan("Insurance", [("Call", 30, :anywhere), ("Sign", 20, :in_person)]), on_one_need)
 }
 
+test "needs are shared out by their dates, and the older of two wins a tie" (days: [Day; 4]) {
+  set_time_limit(5m)
+  adding = List.filled_by(3, size => Move.add(:anywhere, :in_person, Pick.of(size) else never))
+  dating = List.filled_by(4, at => Move.revise(Pick.of(at) else never, 0, :set_day(days[at])))
+  play_turns(
+    furnace(),
+    (adding + dating).map(move => { Turn { mover: 0, move, presser: 1, step: 0, action: 0 } }),
+  )
+}
+
 fn play_turns(first_need: Plan, turns: [Turn]) {
   play(() => {
     (maya, noor, theo) = three_siblings()
@@ -75,7 +104,7 @@ fn play_turns(first_need: Plan, turns: [Turn]) {
 fn check_move(move: Move, actor: TestClient, organizer: TestClient, edit history: History) {
   before = all_steps(organizer, history.need_ids)
   outcome = make_move(move, actor, organizer, edit history)
-  after = all_steps(organizer, history.need_ids)
+  after = all_steps(organizer, history.most_urgent_first())
   check_passes(after, history)
   match outcome {
     :shared_out_again => expect suggestions(after) == model(organizer, after, history)
@@ -107,6 +136,7 @@ fn make_move(
       (step_id, typed) = (all_steps(actor, [id])[at].id, revised(saved, at, revision))
       _ = actor.send(Server.needs.revise(id, Edit.of(saved, typed))) catch e { return refused(e) }
       if not typed.tasks.has(saved.tasks[at]) { history.passed_by[step_id] = [] }
+      if revision is :set_day(day) { history.days[id] = day }
     }
     :call_off(need) => {
       actor.send(calling_off(actor, need_ids[need % need_ids.size])) catch e { return refused(e) }
@@ -150,6 +180,7 @@ fn revised(saved: Plan, at: Size, revision: Revision) -> Plan {
       typed.tasks.push(moved)
     }
     :rename_need => (typed.title, typed.notes) = ("Renamed", "It's become urgent.")
+    :set_day(day) => typed.due = time.Date.parse(day.text)
   }
 
   typed

@@ -119,11 +119,13 @@ pub fn counts_handing_back(was: [Step], now: [Step]) -> Bool {
 
 // A step only differs by being open again, with the same passes, because its holder has gone.
 pub fn frees_only_leavers(after: State, was: [Step], now: [Step]) -> Bool {
-  now.all(step => was.has(step) or was.any(earlier => {
-    earlier.progress is :accepted(by)
-      and not after.siblings.has(by)
-      and step == Step { ..earlier, progress: :open }
-  }))
+  now.all(
+    step => was.has(step) or was.any(earlier => {
+      earlier.progress is :accepted(by)
+        and not after.siblings.has(by)
+        and step == Step { ..earlier, progress: :open }
+    })
+  )
 }
 
 pub fn is_new(step: Step, was: [Step]) -> Bool {

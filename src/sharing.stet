@@ -25,7 +25,7 @@ pub fn share_out(sharers: [Sharer], openings: [Opening]) -> List<Suggestion> {
   claim result.map(it => it.opening)
     == openings.filter(it => it.place is :in_person) + openings.filter(it => it.place is :anywhere)
 
-  // Each goes to the lowest running total.
+  // Each goes to the lowest running total, or to whoever wins the tie for it.
   claim every i, suggestion in result { is_fair(sharers, result[..i], suggestion) }
 
   // Nobody is asked to come from far away, or asked again after saying no.
@@ -71,7 +71,9 @@ fn lightest(sharers: [Sharer], totals: [Int], opening: Opening) -> Text? {
     none => every sharer in sharers { not could_take(sharer, opening) }
     some(id) => any i, chosen in sharers {
       chosen.id == id and could_take(chosen, opening) and every j, other in sharers {
-        if could_take(other, opening) { totals[i] <= totals[j] }
+        if could_take(other, opening) {
+          totals[i] < totals[j] or (totals[i] == totals[j] and wins_tie(sharers, i, j))
+        }
       }
     }
   }
@@ -80,7 +82,10 @@ fn lightest(sharers: [Sharer], totals: [Int], opening: Opening) -> Text? {
   for i, sharer in sharers {
     invariant if best is some(at) { at < i and could_take(sharers[at], opening) }
     invariant every j in 0..i {
-      if could_take(sharers[j], opening) { best is some(at) and totals[at] <= totals[j] }
+      if could_take(sharers[j], opening) {
+        best is some(at)
+          and (totals[at] < totals[j] or (totals[at] == totals[j] and wins_tie(sharers, at, j)))
+      }
     }
 
     if not may_be_asked(sharer, opening) { continue }
@@ -109,18 +114,26 @@ spec fn could_take(sharer: Sharer, opening: Opening) -> Bool {
   (if opening.place is :in_person { sharer.is_nearby }) and not opening.passed_by.has(sharer.id)
 }
 
-// A step goes to someone who could take it, and nobody else who could has a lower running total. It
-// goes to nobody only if nobody could.
+// A step goes to someone who could take it, and nobody else who could has a lower running total, or
+// an equal one and wins the tie. It goes to nobody only if nobody could.
 spec fn is_fair(sharers: [Sharer], earlier: [Suggestion], suggestion: Suggestion) -> Bool {
   opening = suggestion.opening
   match suggestion.sharer_id {
     none => every sharer in sharers { not could_take(sharer, opening) }
-    some(id) => any chosen in sharers {
-      chosen.id == id and could_take(chosen, opening) and every other in sharers {
+    some(id) => any i, chosen in sharers {
+      chosen.id == id and could_take(chosen, opening) and every j, other in sharers {
         if could_take(other, opening) {
-          running_total(chosen, earlier) <= running_total(other, earlier)
+          (own, others) = (running_total(chosen, earlier), running_total(other, earlier))
+          own < others or (own == others and wins_tie(sharers, i, j))
         }
       }
     }
   }
+}
+
+// A distant sibling wins against one nearby, and otherwise whoever is listed first.
+spec fn wins_tie(sharers: [Sharer], i: Int, j: Int) -> Bool {
+  require 0 <= i < sharers.size, 0 <= j < sharers.size
+
+  if sharers[i].is_nearby == sharers[j].is_nearby { i <= j } else { sharers[j].is_nearby }
 }
