@@ -6,6 +6,7 @@ import server/private_rows { Private, Reader }
 import ./duties
 import ./fairness
 import ./need { Need, Step }
+import ./rules
 import ./state { Family, Newcomer, Round, Sibling, State }
 
 // A caller who is one of a family's siblings. Only this module can make one, so an export can't
@@ -19,6 +20,11 @@ pub check Viewer {
 
 pub fn viewer_for(db: State, user: User) -> Viewer {
   claim if succeeds { db.siblings.row(user.id)?.family_id == result.reader.owner }
+  claim if succeeds {
+    result.id == user.id
+      and result.family_id == result.reader.owner
+      and result.is_organizer == rules.organizes(db, user.id, result.family_id)
+  }
 
   sibling = db.siblings.get(user.id) else fail calls.forbidden("You aren't in a family yet.")
   is_organizer = saved_family(db, sibling.family_id).organizer_id == user.id
@@ -80,6 +86,10 @@ pub fn awaited_family(db: State, user: User) -> Family? {
 // Every sibling may read and edit each of their family's needs.
 
 pub fn need(db: State, viewer: Viewer, id: Str) -> Need {
+  claim if succeeds {
+    db.needs.row((viewer.family_id, id)) is some(row) and identical(rules.need_in(row), result)
+  }
+
   stored = db.needs.get((viewer.family_id, id))
     else fail calls.not_found("That need is no longer on the list.")
   opened(viewer, stored)

@@ -1,11 +1,73 @@
 // What it means for a family's suggestions to be right, in terms of the saved rows. Only claims use
 // these. They repeat rounds.stet on purpose, so that one slip can't get into both.
-import ./need { Need }
+import ./need { Need, Step, Task }
 import ./rules
-import ./state { Sibling, State }
+import ./sharing { Opening, Sharer }
+import ./state { Round, Sibling, State }
+
+// The saved round is the one that the brief asks for, given the family's rows as they are now.
+pub spec fn is_fresh(db: State, family_id: Str) -> Bool {
+  opaque
+  stored = db.rounds.row(family_id) else return false
+  family = db.families.row(family_id) else return false
+  any siblings: List<(Text, Sibling)>, needs: List<(Text, Need)> {
+    lists_the_siblings(db, family_id, siblings)
+      and lists_the_needs(db, family_id, needs)
+      and is_most_urgent_first(needs)
+      and is_right(rules.round_in(stored), siblings, needs, family.tally_began)
+  }
+}
+
+// The round starts from the true totals, has every open step, and gives each to the lowest total.
+pub spec fn is_right(
+  round: Round,
+  siblings: [(Text, Sibling)],
+  needs: [(Text, Need)],
+  tally_began: Moment?,
+) -> Bool {
+  opaque
+  round.sharers.size == siblings.size
+    and (every i, sharer in round.sharers {
+      sharer.id == siblings[i].0
+        and sharer.is_nearby == (siblings[i].1.lives is :nearby)
+        and sharer.minutes == true_total(needs, sharer.id, tally_began)
+    })
+    and sharing.is_shared_fairly(round.sharers, open_steps(needs), round.suggestions)
+}
+
+// ## Totals
+
+pub spec fn true_total(needs: [(Text, Need)], sibling_id: Str, tally_began: Moment?) -> Int {
+  needs.sum(((_, need)) => need.steps.sum(step => credit(step, sibling_id, tally_began)))
+}
+
+// An accepted step always counts, and a finished one does unless it was done before the tally.
+pub spec fn credit(step: Step, sibling_id: Str, tally_began: Moment?) -> Int {
+  counts = match step.progress {
+    :open => false
+    :accepted(by) => by == sibling_id
+    :done(it) => it.by == sibling_id and not (tally_began is some(began) and it.at < began)
+  }
+
+  if counts { step.task.minutes } else { 0 }
+}
+
+// ## Steps, siblings and needs
+
+pub spec fn open_steps(needs: [(Text, Need)]) -> List<Opening> {
+  needs.flat_map(((need_id, need)) => {
+    need.steps.filter(step => step.progress is :open).map(step => opening_for(need_id, step))
+  })
+}
+
+pub spec fn opening_for(need_id: Text, step: Step) -> Opening {
+  Task { id, minutes, place, .. } = step.task
+  Opening { need_id, step_id: id, minutes, place, passed_by: step.passed_by }
+}
 
 // Each of the family's siblings once, and nobody else, in the order that they joined.
 pub spec fn lists_the_siblings(db: State, family_id: Str, siblings: [(Text, Sibling)]) -> Bool {
+  opaque
   (every (id, sibling) in siblings {
     sibling.family_id == family_id and db.siblings.row(id) == sibling
   })
@@ -23,6 +85,7 @@ pub spec fn lists_the_siblings(db: State, family_id: Str, siblings: [(Text, Sibl
 
 // Each of the family's needs, and no others.
 pub spec fn lists_the_needs(db: State, family_id: Str, needs: [(Text, Need)]) -> Bool {
+  opaque
   (every (id, need) in needs {
     db.needs.row((family_id, id)) is some(stored) and rules.need_in(stored) == need
   })
@@ -33,12 +96,14 @@ pub spec fn lists_the_needs(db: State, family_id: Str, needs: [(Text, Need)]) ->
 
 // An older need has a lower id.
 pub spec fn is_oldest_first(needs: [(Text, Need)]) -> Bool {
+  opaque
   every j in 0..needs.size {
     every i in 0..j { needs[i].0 < needs[j].0 }
   }
 }
 
 pub spec fn is_most_urgent_first(needs: [(Text, Need)]) -> Bool {
+  opaque
   every j in 0..needs.size {
     every i in 0..j { comes_before(needs[i], needs[j]) }
   }

@@ -5,6 +5,7 @@ import ./access { Viewer }
 import ./cards { NeedCard, StepTerms }
 import ./planning { Plan }
 import ./rounds
+import ./rules
 import ./state { State }
 
 const max_unfinished = 50
@@ -30,6 +31,8 @@ export query plan(user: User, db: State, id: Text) -> Plan {
 }
 
 export mutation revise(user: User, edit db: State, id: Text, change: Edit<Plan>) -> Plan {
+  claim if succeeds { rules.changes_lawfully(old db, db, user.id) }
+
   viewer = access.viewer_for(db, user)
   saved = access.need(db, viewer, id)
   typed = change.over(planning.plan_of(saved))

@@ -2,7 +2,7 @@
 import calls
 import time
 import ./need { Need, Note, Step, Task, Title, is_done_in_order, max_steps }
-import ./rules { keeps_passes }
+import ./rules
 
 // The part of a need that its form edits.
 pub data Plan { title: Title, notes: Note, due: time.Date?, tasks: List<Task> }
@@ -46,7 +46,7 @@ pub fn revised(need: Need, plan: Plan, editor: Str) -> Need {
     }
   }
 
-  claim if succeeds { keeps_passes(need.steps, result.steps) }
+  claim if succeeds { rules.is_lawful(editor, false, need.steps, result.steps) }
 
   claim if succeeds { result.steps.map(step => step.task) == plan.tasks }
 

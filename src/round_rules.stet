@@ -1,6 +1,5 @@
 // The tests behind the rules about saved suggestions. sharing.stet proves that a round is right
 // when it's made, and these stop a change from leaving it behind.
-import server/private_rows
 import ./need { Step }
 import ./rules
 import ./sharing { Suggestion }
@@ -63,5 +62,5 @@ pub fn open_steps(db: State, family_id: Str) -> List<(Step, Suggestion?)> {
 
 fn saved_round(db: State, family_id: Str) -> Round {
   stored = db.rounds.get(family_id) else return Round { sharers: [], suggestions: [] }
-  stored.read(private_rows.read_as(stored.owner)) else panic("an owner can read its own row")
+  rules.round_in(stored)
 }

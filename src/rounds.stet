@@ -12,27 +12,33 @@ pub fn renew(edit db: State, viewer: Viewer) {
   claim identical(db, State { ..old db, rounds: db.rounds })
   claim db.rounds.differs_only_at(old db.rounds, viewer.family_id)
   claim db.rounds.row(viewer.family_id)?.owner == viewer.family_id
+  claim fairness.is_fresh(db, viewer.family_id)
 
-  tally_began = access.family(db, viewer).tally_began
-  latest = new_round(access.siblings(db, viewer), access.needs(db, viewer), tally_began)
+  (siblings, needs) = (access.siblings(db, viewer), by_urgency(access.needs(db, viewer)))
+  latest = new_round(siblings, needs, access.family(db, viewer).tally_began)
   access.put_round(edit db, viewer, latest)
+  prove fairness.lists_the_siblings(db, viewer.family_id, siblings)
+  prove fairness.lists_the_needs(db, viewer.family_id, needs)
 }
 
-// The siblings are in the order that they joined, and the needs are oldest first.
+// The order of the siblings settles ties, and the needs are shared out in theirs.
 pub fn new_round(
   siblings: [(Text, Sibling)],
   needs: [(Text, Need)],
   tally_began: Moment?,
 ) -> Round {
+  claim fairness.is_right(result, siblings, needs, tally_began)
+
   counted = counted_steps(needs, tally_began)
   sharers = siblings.map(((id, sibling)) => {
-    held = counted.filter(step => step.holder() == id)
-    Sharer { id, is_nearby: sibling.lives is :nearby, minutes: minutes(held) }
+    Sharer { id, is_nearby: sibling.lives is :nearby, minutes: total_of(counted, id) }
   })
 
-  suggestions = sharing.share_out(sharers, openings(by_urgency(needs)))
+  suggestions = sharing.share_out(sharers, openings(needs))
   Round { sharers, suggestions }
 }
+
+fn total_of(steps: [Step], id: Str) -> Int { minutes(steps.filter(step => step.holder() == id)) }
 
 // The soonest date comes first, and needs with no date come last. The rest stay as they were.
 pub fn by_urgency(needs: [(Text, Need)]) -> List<(Text, Need)> {
@@ -51,6 +57,11 @@ pub fn by_urgency(needs: [(Text, Need)]) -> List<(Text, Need)> {
 
 // The steps that count toward their holders' totals.
 pub fn counted_steps(needs: [(Text, Need)], tally_began: Moment?) -> List<Step> {
+  claim every id: Text {
+    result.sum(step => if step.holder() == id { Int(step.task.minutes) } else { 0 })
+      == fairness.true_total(needs, id, tally_began)
+  }
+
   needs.flat_map(((_, need)) => need.steps.filter(step => counts(step, tally_began)))
 }
 
@@ -65,6 +76,8 @@ fn counts(step: Step, tally_began: Moment?) -> Bool {
 pub fn minutes(steps: [Step]) -> Int { steps.sum(step => Int(step.task.minutes)) }
 
 pub fn openings(needs: [(Text, Need)]) -> List<Opening> {
+  claim result == fairness.open_steps(needs)
+
   needs.flat_map(((need_id, need)) => need.steps.filter_map(step => opening(need_id, step)))
 }
 

@@ -2,7 +2,7 @@
 // both a mutation and the rule that would have stopped it.
 import server/private_rows { Private }
 import ./need { Need, Step }
-import ./state { Sibling, State }
+import ./state { Round, Sibling, State }
 
 pub fn is_sibling(db: State, user: Str, family_id: Str) -> Bool {
   db.siblings.get(user) is some(sibling) and sibling.family_id == family_id
@@ -42,6 +42,10 @@ pub fn steps_in(row: Private<Need>?) -> List<Step> {
 }
 
 pub fn need_in(stored: Private<Need>) -> Need {
+  stored.read(private_rows.read_as(stored.owner)) else panic("an owner can read its own row")
+}
+
+pub fn round_in(stored: Private<Round>) -> Round {
   stored.read(private_rows.read_as(stored.owner)) else panic("an owner can read its own row")
 }
 
@@ -142,4 +146,13 @@ pub spec fn is_lawful(user: Str, is_organizer: Bool, was: [Step], now: [Step]) -
     and keeps_passes(was, now)
     and invents_no_pass(user, was, now)
     and counts_handing_back(was, now)
+}
+
+// Every need that differs is one of the user's family's, and has had a lawful change.
+pub spec fn changes_lawfully(before: State, after: State, user: Str) -> Bool {
+  every key: (Text, Text) {
+    (was, now) = (before.needs.row(key), after.needs.row(key))
+    identical(was, now)
+      or is_lawful(user, organizes(before, user, key.0), steps_in(was), steps_in(now))
+  }
 }

@@ -21,12 +21,7 @@ pub data Suggestion { opening: Opening, sharer_id: Text? }
 
 // Returns a suggestion for each opening, in the order that they were made.
 pub fn share_out(sharers: [Sharer], openings: [Opening]) -> List<Suggestion> {
-  // Every step is shared out once, and the in-person ones go first.
-  claim result.map(it => it.opening)
-    == openings.filter(it => it.place is :in_person) + openings.filter(it => it.place is :anywhere)
-
-  // Each goes to the lowest running total, or to whoever wins the tie for it.
-  claim every i, suggestion in result { is_fair(sharers, result[..i], suggestion) }
+  claim is_shared_fairly(sharers, openings, result)
 
   // Nobody is asked to come from far away, or asked again after saying no.
   claim every suggestion in result {
@@ -105,6 +100,15 @@ pub fn may_be_asked(sharer: Sharer, opening: Opening) -> Bool {
 }
 
 // ## What the claims mean
+
+// Every step is shared out once, the in-person ones first, and each goes to the lowest running
+// total.
+pub spec fn is_shared_fairly(sharers: [Sharer], openings: [Opening], made: [Suggestion]) -> Bool {
+  made.map(it => it.opening)
+      == openings.filter(it => it.place is :in_person)
+        + openings.filter(it => it.place is :anywhere)
+    and every i, suggestion in made { is_fair(sharers, made[..i], suggestion) }
+}
 
 spec fn running_total(sharer: Sharer, earlier: [Suggestion]) -> Int {
   sharer.minutes + earlier.sum(it => if it.sharer_id == sharer.id { it.opening.minutes } else { 0 })

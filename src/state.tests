@@ -40,7 +40,7 @@ fn reyes(lives: Lives) -> Sibling {
 fn right_round(db: State) -> Round {
   siblings = db.siblings.all_with_key(it => it.family, "reyes").to_list()
   needs = db.needs.all().to_list().map(((key, stored)) => (key.1, rules.need_in(stored)))
-  rounds.new_round(siblings, needs, db.families.get("reyes")?.tally_began)
+  rounds.new_round(siblings, rounds.by_urgency(needs), db.families.get("reyes")?.tally_began)
 }
 
 fn set_round(edit db: State, take round: Round) { db.rounds.put("reyes", Private("reyes", round)) }

@@ -13,12 +13,16 @@ import ./state { State }
 
 // Takes up a suggestion. Its minutes were already in their running total, so the rest stay put.
 export mutation accept(user: User, edit db: State, seen: Seen<StepTerms>) {
+  claim if succeeds { rules.changes_lawfully(old db, db, user.id) }
+
   viewer = access.viewer_for(db, user)
   check_is_suggested(db, viewer, seen.value)
   change_step(edit db, viewer, seen, (edit need, at) => duties.accept(edit need, at, viewer.id))
 }
 
 export mutation pass(user: User, edit db: State, seen: Seen<StepTerms>) {
+  claim if succeeds { rules.changes_lawfully(old db, db, user.id) }
+
   viewer = access.viewer_for(db, user)
   check_is_suggested(db, viewer, seen.value)
   change_step(edit db, viewer, seen, (edit need, at) => duties.pass(edit need, at, viewer.id))
@@ -27,12 +31,16 @@ export mutation pass(user: User, edit db: State, seen: Seen<StepTerms>) {
 
 // Takes any step that nobody has accepted, whoever it was suggested for.
 export mutation volunteer(user: User, edit db: State, seen: Seen<StepTerms>) {
+  claim if succeeds { rules.changes_lawfully(old db, db, user.id) }
+
   viewer = access.viewer_for(db, user)
   change_step(edit db, viewer, seen, (edit need, at) => duties.accept(edit need, at, viewer.id))
   rounds.renew(edit db, viewer)
 }
 
 export mutation release(user: User, edit db: State, seen: Seen<StepTerms>) {
+  claim if succeeds { rules.changes_lawfully(old db, db, user.id) }
+
   viewer = access.viewer_for(db, user)
   change_step(edit db, viewer, seen, (edit need, at) => release_as(viewer, edit need, at))
   rounds.renew(edit db, viewer)
@@ -61,6 +69,8 @@ export mutation finish(
   minutes: Minutes,
   note: Note,
 ) {
+  claim if succeeds { rules.changes_lawfully(old db, db, user.id) }
+
   viewer = access.viewer_for(db, user)
   completion = Completion { by: viewer.id, at: tx.now, note }
   change_step(
@@ -73,6 +83,8 @@ export mutation finish(
 }
 
 export mutation reopen(user: User, edit db: State, seen: Seen<StepTerms>) {
+  claim if succeeds { rules.changes_lawfully(old db, db, user.id) }
+
   viewer = access.viewer_for(db, user)
   change_step(edit db, viewer, seen, (edit need, at) => duties.reopen(edit need, at, viewer.id))
   rounds.renew(edit db, viewer)  // If it was done before a fresh tally, it now counts again.
