@@ -45,6 +45,7 @@ There are none.
 - Any sibling can reorder the unfinished steps, even accepted ones, and can change a need's title, notes and date.
 - Calling off a need drops its unfinished steps and keeps the rest. If someone else has accepted one, only the organizer can do that.
 - A fresh tally stops counting finished work, but not accepted work. The organizer can go back to counting everything.
+- Work that's finished after a fresh tally counts, and work that was finished before it doesn't, even if the server's clock has been set back in between. The later of the two is then dated by the earlier, and not by the clock.
 - When someone leaves or is removed, their unfinished steps are shared out again, and their finished ones stay in their name.
 - The organizer has to hand the role on before leaving. The last sibling left can delete the list.
 - Making a new link stops the old one, but whoever has already asked goes on waiting.

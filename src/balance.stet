@@ -41,7 +41,20 @@ export query loads(user: User, db: State) -> List<Load> {
 // Stops counting the work that's been finished so far, as after a hard month or when someone joins
 // late. The steps themselves are kept, so `count_everything` undoes it.
 export mutation start_fresh_tally(user: User, edit db: State, edit tx: Tx) {
-  count_from(edit db, access.organizer_for(db, user), tx.now)
+  organizer = access.organizer_for(db, user)
+  count_from(edit db, organizer, after_all_finished(access.needs(db, organizer), tx.now))
+}
+
+// That's `now`, unless a step was finished in this millisecond, or the clock has been set back.
+fn after_all_finished(needs: [(Text, Need)], now: Moment) -> Moment {
+  var moment = now
+  for (_, need) in needs {
+    for step in need.steps {
+      if step.progress is :done(completion) { moment = max(moment, completion.at + 1ms) }
+    }
+  }
+
+  moment
 }
 
 export mutation count_everything(user: User, edit db: State) {

@@ -1,5 +1,5 @@
 import test_tabs { css }
-import server/scenarios { wait }
+import server/scenarios { TestClient, move_clock, wait }
 import ./helpers { finish_step, refusal, seen, take_step, who_has }
 import ./steps { with_furnace }
 
@@ -52,6 +52,30 @@ test "a fresh tally forgets finished work, until it's reopened or everything is 
     }
 
     expect who_has(maya, id).ends_with("Theo?, Maya?, Theo?")
+  })
+}
+
+fn minutes_done(sibling: TestClient) -> List<Int> {
+  sibling.send(Server.balance.loads()).map(it => it.done)
+}
+
+test "a step that's finished after a fresh tally counts, even if the clock has been set back" {
+  with_furnace((maya, noor, _, id) => {
+    take_step(noor, id, 0)
+    maya.send(Server.balance.start_fresh_tally())
+    move_clock(each(0s, -1h))
+    finish_step(noor, id, 0)
+    expect minutes_done(maya) == [0, 45, 0]
+  })
+}
+
+test "a fresh tally forgets a step that was finished just now, even if the clock has been set back" {
+  with_furnace((maya, noor, _, id) => {
+    take_step(noor, id, 0)
+    finish_step(noor, id, 0)
+    move_clock(each(0s, -1h))
+    maya.send(Server.balance.start_fresh_tally())
+    expect minutes_done(maya) == [0, 0, 0]
   })
 }
 

@@ -72,7 +72,10 @@ export mutation finish(
   claim if succeeds { rules.changes_lawfully(old db, db, user.id) }
 
   viewer = access.viewer_for(db, user)
-  completion = Completion { by: viewer.id, at: tx.now, note }
+
+  // It has to count toward the tally, even if the clock has been set back since that began.
+  done_at = max(tx.now, access.family(db, viewer).tally_began else tx.now)
+  completion = Completion { by: viewer.id, at: done_at, note }
   change_step(
     edit db,
     viewer,
