@@ -2,7 +2,7 @@
 // when it's made, and these stop a change from leaving it behind.
 import ./need { Step }
 import ./rules
-import ./sharing { Suggestion }
+import ./sharing { Opening, Sharer, Suggestion }
 import ./state { Round, State }
 
 // The families whose suggestions a change could have made wrong.
@@ -10,6 +10,10 @@ pub fn changed_families(before: State, after: State) -> List<Text> {
   var ids = List<Text>()
   _ = after.rounds.all_changes(before.rounds, (id, _, _) => note(edit ids, id))
   _ = after.needs.all_changes(before.needs, (key, _, _) => note(edit ids, key.0))
+  _ = after.families.all_changes(before.families, (id, was, now) => {
+    was?.tally_began == now?.tally_began or note(edit ids, id)
+  })
+
   _ = after.siblings.all_changes(before.siblings, (_, was, now) => {
     note(edit ids, was?.family_id else now?.family_id else "")
   })
@@ -48,15 +52,64 @@ pub fn is_up_to_date(db: State, family_id: Str) -> Bool {
   has_everyone and sharers.size == siblings.size and has_each_step
 }
 
+// Each total that the round started from is what that sibling holds now, leaving out the
+// suggestions that they've taken up since, which were already in their running total.
+pub fn has_true_totals(db: State, family_id: Str) -> Bool {
+  (round, steps) = (saved_round(db, family_id), all_steps(db, family_id))
+  tally_began = db.families.get(family_id)?.tally_began
+  var held = Map<Text, Int>()
+  for (step, suggestion) in steps {
+    holder_id = step.holder() else continue
+    is_forgotten = step.progress is :done(it) and tally_began is some(began) and it.at < began
+    minutes: Int = if is_forgotten { 0 } else { step.task.minutes }
+    if suggestion is some(taken_up) {
+      if taken_up.sharer_id != holder_id or taken_up.opening.minutes != minutes { return false }
+    } else {
+      held.get_or_insert(holder_id, 0) += minutes
+    }
+  }
+
+  // A suggestion for a step that has gone would swell someone's running total.
+  steps.count(((_, suggestion)) => suggestion is not none) == round.suggestions.size
+    and round.sharers.all(sharer => sharer.minutes == (held.get(sharer.id) else 0))
+}
+
+// Each suggestion names someone who could take the step, and whose running total was the lowest of
+// all who could. It names nobody only if nobody could.
+pub fn asks_the_lightest(db: State, family_id: Str) -> Bool {
+  round = saved_round(db, family_id)
+  var running = copy round.sharers
+  for Suggestion { opening, sharer_id } in round.suggestions {
+    lowest = running.filter_map(it => total_if_able(it, opening)).min()
+    if sharer_id is none {
+      if lowest is none { continue } else { return false }
+    }
+
+    at = running.find_where(it => it.id == sharer_id) else return false
+    if lowest is none or total_if_able(running[at], opening) != lowest { return false }
+    running[at].minutes += opening.minutes
+  }
+
+  true
+}
+
+fn total_if_able(sharer: Sharer, opening: Opening) -> Int? {
+  is_too_far = opening.place is :in_person and not sharer.is_nearby
+  if is_too_far or opening.passed_by.has(sharer.id) { none } else { sharer.minutes }
+}
+
 // Each step that nobody has accepted, with what the round says of it.
 pub fn open_steps(db: State, family_id: Str) -> List<(Step, Suggestion?)> {
+  all_steps(db, family_id).filter(((step, _)) => step.progress is :open)
+}
+
+fn all_steps(db: State, family_id: Str) -> List<(Step, Suggestion?)> {
   suggestions = Map.of(saved_round(db, family_id).suggestions, it => {
     ((it.opening.need_id, it.opening.step_id), it)
   })
 
   db.needs.all().under(family_id).to_list().flat_map(((key, stored)) => {
-    open = rules.need_in(stored).steps.filter(step => step.progress is :open)
-    open.map(step => (step, suggestions.get((key.1, step.task.id))))
+    rules.need_in(stored).steps.map(step => (step, suggestions.get((key.1, step.task.id))))
   })
 }
 

@@ -184,6 +184,12 @@ pub State is saved_state.Stored {
 
     is_current = changed.all(id => round_rules.is_up_to_date(after, id))
     tx.guard_rule("the suggestions go by today's steps and siblings", is_current)
+
+    has_true_totals = changed.all(id => round_rules.has_true_totals(after, id))
+    tx.guard_rule("the suggestions go by today's totals", has_true_totals)
+
+    is_fair = changed.all(id => round_rules.asks_the_lightest(after, id))
+    tx.guard_rule("a step is suggested for the lowest total that could take it", is_fair)
   }
 
   // These are true of all the rows, so a release also tests them on the ones that it starts with.

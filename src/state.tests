@@ -170,12 +170,7 @@ test "only its holder finishes a step, or changes what it asks" {
   noor_finishes = [done_by("sam"), done_by("noor"), :open]
   expect may_set("noor", noor_finishes) and not may_set(each("maya", "sam"), noor_finishes)
 
-  var longer = need_with([done_by("sam"), :accepted("noor"), :open])
-  longer.set_step(1, Step {
-    ..longer.steps[1],
-    task: Task { ..longer.steps[1].task, minutes: 600 },
-  })
-
+  longer = lasting(600, 1, [done_by("sam"), :accepted("noor"), :open])
   user = each("maya", "noor")
   expect is_allowed(user, db => set_furnace(edit db, longer)) == (user == "noor")
 }
@@ -280,17 +275,45 @@ fn add_visit(edit db: State) {
 }
 
 test "an in-person step is never suggested for a distant sibling" {
-  sharer_id = each("sam", "noor", "zed")
+  expect is_allowed("maya", db => add_visit(edit db))
+  sharer_id = each("noor", "zed")
   broken = broken_rule("maya", db => {
     add_visit(edit db)
     suggest_all(edit db, sharer_id)
   })
 
-  expect if sharer_id == "sam" {
-    broken is none
-  } else {
-    broken?.contains("never suggested") == true
-  }
+  expect broken?.contains("never suggested") == true
+}
+
+// Maya has no minutes, and Sam and Noor have 30 each.
+test "a step is suggested for the lowest total that could take it" {
+  cases: List<(List<Text>, Text?, Bool)> = [
+    ([], "maya", true),
+    ([], "noor", false),
+    ([], "zed", false),
+    ([], none, false),
+    (["maya"], "noor", true),
+    (["maya"], "maya", false),
+    (["maya", "noor", "sam"], none, true),
+    (["maya", "noor", "sam"], "maya", false),
+  ]
+
+  (passed_by, sharer_id, is_fair) = cases[each(0..cases.size)]
+  var before = sample_state()
+  furnace = need_with([done_by("sam"), :accepted("noor"), :open])
+  set_furnace(edit before, with_passes(furnace, 2, passed_by))
+  before.rounds.remove("reyes")
+  broken = broken_rule_from(before, "sam", db => suggest_all(edit db, sharer_id))
+  expect if is_fair { broken is none } else { broken?.contains("the lowest total") == true }
+}
+
+test "what has been suggested so far counts toward the next suggestion" {
+  broken = broken_rule("maya", db => {
+    add_visit(edit db)
+    suggest_all(edit db, "maya")
+  })
+
+  expect broken?.contains("the lowest total") == true
 }
 
 test "a change that should share the steps out again can't forget to" {
@@ -306,4 +329,39 @@ test "a change that should share the steps out again can't forget to" {
   })
 
   expect broken?.contains("today's steps") == true
+}
+
+// The open step is suggested for Maya.
+test "a change to someone's total can't forget to share the steps out again" {
+  way = each(0..6)
+  broken = broken_rule(["sam", "noor", "maya", "maya", "maya", "maya"][way], db => match way {
+    0 => set_steps(edit db, [done_by("sam"), :accepted("noor"), :accepted("sam")])
+    1 => set_furnace(edit db, lasting(45, 1, [done_by("sam"), done_by("noor"), :open]))
+    2 => set_furnace(edit db, lasting(45, 2, [
+      done_by("sam"), :accepted("noor"), :accepted("maya"),
+    ]))
+    3 => set_steps(edit db, [done_by("sam"), :accepted("noor")])
+    4 => db.families.put("reyes", Family { ..family_of("maya"), tally_began: Moment.epoch() + 1s })
+    else => {
+      var round = right_round(db)
+      round.sharers[1].minutes += 1
+      set_round(edit db, round)
+    }
+  })
+
+  expect broken?.contains("today's totals") == true
+}
+
+test "accepting a suggestion, or finishing in the time estimated, needs no new round" {
+  accepted = [done_by("sam"), :accepted("noor"), :accepted("maya")]
+  expect broken_rule("maya", db => set_steps(edit db, accepted)) is none
+  finished = [done_by("sam"), done_by("noor"), :open]
+  expect broken_rule("noor", db => set_steps(edit db, finished)) is none
+}
+
+// The step at this position takes these minutes.
+fn lasting(minutes: Minutes, at: Size, progress: [Progress]) -> Need {
+  var need = need_with(progress)
+  need.set_step(at, Step { ..need.steps[at], task: Task { ..need.steps[at].task, minutes } })
+  need
 }
