@@ -2,8 +2,18 @@
 // these. They repeat rounds.stet on purpose, so that one slip can't get into both.
 import ./need { Need, Step, Task }
 import ./rules
-import ./sharing { Opening, Sharer }
+import ./sharing { Opening, Suggestion }
 import ./state { Round, Sibling, State }
+
+// After a change, each family has a fresh round, unless the change left its round as right as it
+// was.
+pub spec fn keeps_rounds_right(before: State, after: State) -> Bool {
+  every family_id: Text {
+    after.families.row(family_id) is none
+      or is_fresh(after, family_id)
+      or needs_no_new_round(before, after, family_id)
+  }
+}
 
 // The saved round is the one that the brief asks for, given the family's rows as they are now.
 pub spec fn is_fresh(db: State, family_id: Str) -> Bool {
@@ -33,6 +43,53 @@ pub spec fn is_right(
         and sharer.minutes == true_total(needs, sharer.id, tally_began)
     })
     and sharing.is_shared_fairly(round.sharers, open_steps(needs), round.suggestions)
+}
+
+// ## Changes that need no new round
+
+// The family has the same round, tally, siblings and needs, but for steps that followed the round.
+pub spec fn needs_no_new_round(before: State, after: State, family_id: Str) -> Bool {
+  was_family = before.families.row(family_id) else return false
+  identical(before.rounds.row(family_id), after.rounds.row(family_id))
+    and after.families.row(family_id)?.tally_began == was_family.tally_began
+    and (every id: Text {
+      (was, now) = (before.siblings.row(id), after.siblings.row(id))
+      was == now or (was?.family_id != family_id and now?.family_id != family_id)
+    })
+    and every id: Text {
+      identical(before.needs.row((family_id, id)), after.needs.row((family_id, id)))
+        or follows_the_round(before, after, family_id, id)
+    }
+}
+
+pub spec fn follows_the_round(before: State, after: State, family_id: Str, need_id: Str) -> Bool {
+  was_row = before.needs.row((family_id, need_id)) else return false
+  now_row = after.needs.row((family_id, need_id)) else return false
+  (was, now) = (rules.need_in(was_row), rules.need_in(now_row))
+  was.due == now.due and was.steps.size == now.steps.size and every i, step in now.steps {
+    step == was.steps[i] or moves_no_total(before, family_id, need_id, was.steps[i], step)
+  }
+}
+
+// A step has been accepted by whoever it was suggested for, or finished in the time estimated.
+spec fn moves_no_total(db: State, family_id: Str, need_id: Str, was: Step, now: Step) -> Bool {
+  tally_began = db.families.row(family_id)?.tally_began
+  was.task == now.task and match (was.progress, now.progress) {
+    (:open, :accepted(by)) => any made in suggestions_of(db, family_id) {
+      is_about(made, need_id, now) and made.sharer_id == by
+    }
+    (:accepted(by), :done(_)) => credit(now, by, tally_began) == credit(was, by, tally_began)
+    else => false
+  }
+}
+
+pub spec fn suggestions_of(db: State, family_id: Str) -> List<Suggestion> {
+  stored = db.rounds.row(family_id) else return []
+  rules.round_in(stored).suggestions
+}
+
+pub spec fn is_about(made: Suggestion, need_id: Str, step: Step) -> Bool {
+  made.opening.need_id == need_id and made.opening.step_id == step.task.id
 }
 
 // ## Totals

@@ -72,9 +72,29 @@ export mutation close(user: User, edit db: State) {
     fail calls.invalid("The list can't be deleted while others are in the family.")
   }
 
-  for (_, id) in access.need_keys(db, organizer) { access.remove_need(edit db, organizer, id) }
+  remove_needs(edit db, organizer)
   for (id, _) in access.newcomers(db, organizer) { db.newcomers.remove(id) }
   db.rounds.remove(organizer.family_id)
   db.siblings.remove(organizer.id)
   db.families.remove(organizer.family_id)
+}
+
+fn remove_needs(edit db: State, viewer: Viewer) {
+  claim identical(db, State { ..old db, needs: db.needs })
+  claim every key: (Text, Text) {
+    identical(
+      db.needs.row(key),
+      if key.0 == viewer.family_id { none } else { (old db).needs.row(key) },
+    )
+  }
+
+  keys = access.need_keys(db, viewer)
+  for at, (_, id) in keys {
+    invariant identical(db, State { ..old db, needs: db.needs })
+    invariant every key: (Text, Text) {
+      identical(db.needs.row(key), if keys[..at].has(key) { none } else { (old db).needs.row(key) })
+    }
+
+    access.remove_need(edit db, viewer, id)
+  }
 }

@@ -4,6 +4,7 @@ import server/members
 import server/private_rows { Private }
 import server/saved_state
 import server/store
+import ./fairness
 import ./need { Need }
 import ./nudges
 import ./round_rules
@@ -190,6 +191,12 @@ pub State is saved_state.Stored {
 
     is_fair = changed.all(id => round_rules.asks_the_lightest(after, id))
     tx.guard_rule("a step is suggested for the lowest total that could take it", is_fair)
+
+    // Those four are checked as the server runs. This is proved of every mutation, and also covers
+    // ties and the order of the steps.
+    if not tx.skips_proof {
+      proved require fairness.keeps_rounds_right(before, after)
+    }
   }
 
   // These are true of all the rows, so a release also tests them on the ones that it starts with.

@@ -5,6 +5,7 @@ import ./access { Viewer }
 import ./account
 import ./cards { StepTerms }
 import ./duties
+import ./fairness
 import ./need { Completion, Need, Note }
 import ./rounds
 import ./rules
@@ -14,6 +15,7 @@ import ./state { State }
 // Takes up a suggestion. Its minutes were already in their running total, so the rest stay put.
 export mutation accept(user: User, edit db: State, seen: Seen<StepTerms>) {
   claim if succeeds { rules.changes_lawfully(old db, db, user.id) }
+  claim if succeeds { fairness.keeps_rounds_right(old db, db) }
 
   viewer = access.viewer_for(db, user)
   check_is_suggested(db, viewer, seen.value)
@@ -22,6 +24,7 @@ export mutation accept(user: User, edit db: State, seen: Seen<StepTerms>) {
 
 export mutation pass(user: User, edit db: State, seen: Seen<StepTerms>) {
   claim if succeeds { rules.changes_lawfully(old db, db, user.id) }
+  claim if succeeds { fairness.keeps_rounds_right(old db, db) }
 
   viewer = access.viewer_for(db, user)
   check_is_suggested(db, viewer, seen.value)
@@ -32,6 +35,7 @@ export mutation pass(user: User, edit db: State, seen: Seen<StepTerms>) {
 // Takes any step that nobody has accepted, whoever it was suggested for.
 export mutation volunteer(user: User, edit db: State, seen: Seen<StepTerms>) {
   claim if succeeds { rules.changes_lawfully(old db, db, user.id) }
+  claim if succeeds { fairness.keeps_rounds_right(old db, db) }
 
   viewer = access.viewer_for(db, user)
   change_step(edit db, viewer, seen, (edit need, at) => duties.accept(edit need, at, viewer.id))
@@ -40,6 +44,7 @@ export mutation volunteer(user: User, edit db: State, seen: Seen<StepTerms>) {
 
 export mutation release(user: User, edit db: State, seen: Seen<StepTerms>) {
   claim if succeeds { rules.changes_lawfully(old db, db, user.id) }
+  claim if succeeds { fairness.keeps_rounds_right(old db, db) }
 
   viewer = access.viewer_for(db, user)
   change_step(edit db, viewer, seen, (edit need, at) => release_as(viewer, edit need, at))
@@ -70,6 +75,7 @@ export mutation finish(
   note: Note,
 ) {
   claim if succeeds { rules.changes_lawfully(old db, db, user.id) }
+  claim if succeeds { fairness.keeps_rounds_right(old db, db) }
 
   viewer = access.viewer_for(db, user)
 
@@ -87,6 +93,7 @@ export mutation finish(
 
 export mutation reopen(user: User, edit db: State, seen: Seen<StepTerms>) {
   claim if succeeds { rules.changes_lawfully(old db, db, user.id) }
+  claim if succeeds { fairness.keeps_rounds_right(old db, db) }
 
   viewer = access.viewer_for(db, user)
   change_step(edit db, viewer, seen, (edit need, at) => duties.reopen(edit need, at, viewer.id))
