@@ -17,6 +17,8 @@ pub fn new_need(plan: Plan) -> Need {
     every step in result.steps { step.progress is :open and step.passed_by.is_empty() }
   }
 
+  claim if succeeds { rules.has_distinct_ids(result.steps) }
+
   check_tasks(plan.tasks)
   steps = plan.tasks.map(task => Step { task })
   Need { title: plan.title, notes: plan.notes, due: plan.due, steps }
@@ -91,6 +93,8 @@ fn carried_over(need: Need, task: Task, editor: Str) -> Step {
 }
 
 fn check_tasks(tasks: [Task]) {
+  claim succeeds == (1 <= tasks.size <= 20 and every j in 0..tasks.size { every i in 0..j { tasks[i].id != tasks[j].id } })
+
   if tasks.is_empty() { fail calls.invalid("Add at least one step.") }
   if tasks.size > max_steps {
     fail calls.invalid("A need can have up to {max_steps} steps.")
@@ -104,6 +108,7 @@ fn check_tasks(tasks: [Task]) {
 // Drops the steps that aren't done. The rest stay, so that nobody loses credit for their work.
 pub fn called_off(need: Need) -> Need {
   claim result.steps == need.steps.filter(step => step.is_done())
+  claim rules.keeps_ids_distinct(need.steps, result.steps)
 
   Need { ..need, steps: need.steps.filter(step => step.is_done()), is_called_off: true }
 }

@@ -71,6 +71,15 @@ fn is_someone_elses(step: Step, user: Str) -> Bool {
   }
 }
 
+// A suggestion or a button names its step by that id.
+pub fn has_distinct_ids(steps: [Step]) -> Bool {
+  every j in 0..steps.size { every i in 0..j { steps[i].task.id != steps[j].task.id } }
+}
+
+pub fn keeps_ids_distinct(was: [Step], now: [Step]) -> Bool {
+  has_distinct_ids(now) or not has_distinct_ids(was)
+}
+
 // ## Passes
 
 // Each step that was there before still has its passes, in order, unless it has been edited.
@@ -143,6 +152,7 @@ pub fn is_new(step: Step, was: [Step]) -> Bool {
 pub spec fn is_lawful(user: Str, is_organizer: Bool, was: [Step], now: [Step]) -> Bool {
   binds_nobody_else(user, was, now)
     and spares_others(user, is_organizer, was, now)
+    and keeps_ids_distinct(was, now)
     and keeps_passes(was, now)
     and invents_no_pass(user, was, now)
     and counts_handing_back(was, now)

@@ -148,6 +148,13 @@ pub State is saved_state.Stored {
     kept_duties = tx.keeps_rule("only the organizer takes a step off someone's hands", left_alone)
     proved require kept_duties
 
+    ids_differ = needs.all_changes(before.needs, (_, was, now) => {
+      rules.keeps_ids_distinct(rules.steps_in(was), rules.steps_in(now))
+    })
+
+    kept_ids = tx.keeps_rule("no two steps of a need have the same id", ids_differ)
+    proved require kept_ids
+
     passes_last = needs.all_changes(before.needs, (_, was, now) => {
       rules.keeps_passes(rules.steps_in(was), rules.steps_in(now))
     })

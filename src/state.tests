@@ -183,6 +183,14 @@ test "only the organizer takes a step off someone's hands, and not even she take
   expect breaks("off someone's hands", "maya", db => db.needs.remove(("reyes", "furnace")))
 }
 
+test "no two steps of a need have the same id" {
+  var gutters = need_with([:open, :open])
+  gutters.set_step(1, gutters.steps[0])
+  expect breaks("the same id", "sam", db => {
+    db.needs.put(("reyes", "gutters"), Private("reyes", gutters))
+  })
+}
+
 fn broken_by_step(
   user_id: Str,
   was: Progress,
