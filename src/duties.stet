@@ -69,10 +69,12 @@ pub fn without(need: Need, sibling: Str) -> Need {
 
 // The only difference is that some steps which the sibling had accepted are now open.
 pub spec fn only_releases(was: [Step], now: [Step], sibling: Str) -> Bool {
-  rules.keeps_ids_distinct(was, now) and (every step in now {
-    was.has(step)
-      or (step.progress is :open and was.has(Step { ..step, progress: :accepted(sibling) }))
-  }) and every step in was { step.progress == :accepted(sibling) or now.has(step) }
+  rules.keeps_ids_distinct(was, now)
+    and (every step in now {
+      was.has(step)
+        or (step.progress is :open and was.has(Step { ..step, progress: :accepted(sibling) }))
+    })
+    and every step in was { step.progress == :accepted(sibling) or now.has(step) }
 }
 
 fn accepted_by(step: Step) -> Text {

@@ -18,14 +18,23 @@ pub spec fn keeps_rounds_right(before: State, after: State) -> Bool {
 // The saved round is the one that the brief asks for, given the family's rows as they are now.
 pub spec fn is_fresh(db: State, family_id: Str) -> Bool {
   opaque
+  any siblings: List<(Text, Sibling)>, needs: List<(Text, Need)> {
+    is_made_from(db, family_id, siblings, needs)
+  }
+}
+
+pub spec fn is_made_from(
+  db: State,
+  family_id: Str,
+  siblings: [(Text, Sibling)],
+  needs: [(Text, Need)],
+) -> Bool {
   stored = db.rounds.row(family_id) else return false
   family = db.families.row(family_id) else return false
-  any siblings: List<(Text, Sibling)>, needs: List<(Text, Need)> {
-    lists_the_siblings(db, family_id, siblings)
-      and lists_the_needs(db, family_id, needs)
-      and is_most_urgent_first(needs)
-      and is_right(rules.round_in(stored), siblings, needs, family.tally_began)
-  }
+  lists_the_siblings(db, family_id, siblings)
+    and lists_the_needs(db, family_id, needs)
+    and is_most_urgent_first(needs)
+    and is_right(rules.round_in(stored), siblings, needs, family.tally_began)
 }
 
 // The round starts from the true totals, has every open step, and gives each to the lowest total.

@@ -93,7 +93,10 @@ fn carried_over(need: Need, task: Task, editor: Str) -> Step {
 }
 
 fn check_tasks(tasks: [Task]) {
-  claim succeeds == (1 <= tasks.size <= 20 and every j in 0..tasks.size { every i in 0..j { tasks[i].id != tasks[j].id } })
+  claim succeeds
+    == (1 <= tasks.size <= 20 and every j in 0..tasks.size {
+      every i in 0..j { tasks[i].id != tasks[j].id }
+    })
 
   if tasks.is_empty() { fail calls.invalid("Add at least one step.") }
   if tasks.size > max_steps {

@@ -19,6 +19,7 @@ pub fn renew(edit db: State, viewer: Viewer) {
   access.put_round(edit db, viewer, latest)
   prove fairness.lists_the_siblings(db, viewer.family_id, siblings)
   prove fairness.lists_the_needs(db, viewer.family_id, needs)
+  prove fairness.is_made_from(db, viewer.family_id, siblings, needs)
 }
 
 // The order of the siblings settles ties, and the needs are shared out in theirs.

@@ -73,7 +73,9 @@ fn is_someone_elses(step: Step, user: Str) -> Bool {
 
 // A suggestion or a button names its step by that id.
 pub fn has_distinct_ids(steps: [Step]) -> Bool {
-  every j in 0..steps.size { every i in 0..j { steps[i].task.id != steps[j].task.id } }
+  every j in 0..steps.size {
+    every i in 0..j { steps[i].task.id != steps[j].task.id }
+  }
 }
 
 pub fn keeps_ids_distinct(was: [Step], now: [Step]) -> Bool {

@@ -4,6 +4,7 @@ import server/members
 import server/private_rows { Private }
 import server/saved_state
 import server/store
+import ./asking
 import ./fairness
 import ./need { Need }
 import ./nudges
@@ -203,6 +204,8 @@ pub State is saved_state.Stored {
     // ties and the order of the steps.
     if not tx.skips_proof {
       proved require fairness.keeps_rounds_right(before, after)
+      proof asking.stays_valid(before, after)
+      proved require if asking.is_valid(before) { asking.is_valid(after) }
     }
   }
 
