@@ -14,13 +14,24 @@ pub spec fn is_valid(db: State) -> Bool {
 }
 
 pub spec fn asks_only_the_able(db: State, family_id: Str) -> Bool {
-  every need_id: Text {
+  is_within_reach(db, family_id) and every need_id: Text {
     every step in rules.steps_in(db.needs.row((family_id, need_id))) {
       every made in suggestions_of(db, family_id) {
         if step.progress is :open and is_about(made, need_id, step) and made.sharer_id is some(id) {
           could_take(db, family_id, id, step)
         }
       }
+    }
+  }
+}
+
+// This also covers the suggestions that have been accepted since the round was made.
+pub spec fn is_within_reach(db: State, family_id: Str) -> Bool {
+  every made in suggestions_of(db, family_id) {
+    if made.sharer_id is some(id) {
+      db.siblings.row(id) is some(sibling)
+        and sibling.family_id == family_id
+        and (made.opening.place is :anywhere or sibling.lives is :nearby)
     }
   }
 }

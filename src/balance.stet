@@ -1,6 +1,7 @@
 // Everyone's totals, and the reason for each suggestion.
 import server/backend { Tx, User }
 import ./access { Viewer }
+import ./asking
 import ./cards { Person }
 import ./need { Need, Step }
 import ./rounds
@@ -84,9 +85,30 @@ pub data Turn {
 }
 
 // The latest round, in the order that it was shared out.
-export query turns(user: User, db: State) -> List<Turn> { replay(db, access.viewer_for(db, user)) }
+export query turns(user: User, db: State) -> List<Turn> {
+  claim if succeeds and asking.is_valid(db) {
+    every shown in result { asks_nobody_to_travel(db, user.id, shown) }
+  }
+
+  replay(db, access.viewer_for(db, user))
+}
+
+// Whoever is shown as chosen for an in-person step lives nearby.
+spec fn asks_nobody_to_travel(db: State, user_id: Str, shown: Turn) -> Bool {
+  every standing in shown.standings {
+    if shown.place is :in_person and standing.verdict is :chosen {
+      any id: Text {
+        cards.names(db, user_id, standing.person, id) and db.siblings.row(id)?.lives == :nearby
+      }
+    }
+  }
+}
 
 pub fn replay(db: State, viewer: Viewer) -> List<Turn> {
+  claim if asking.is_within_reach(db, viewer.family_id) {
+    every shown in result { asks_nobody_to_travel(db, viewer.id, shown) }
+  }
+
   (needs, round) = (access.needs(db, viewer), access.round(db, viewer))
   var replayed = List<Turn>(), totals = round.sharers.map(sharer => sharer.minutes)
   for suggestion in round.suggestions {

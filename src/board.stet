@@ -3,6 +3,7 @@ import fields
 import server/backend { User }
 import ./access
 import ./account
+import ./asking
 import ./cards { NeedCard }
 import ./need { Need }
 import ./rounds
@@ -11,8 +12,19 @@ import ./state { State }
 pub data Board { father: Text, under_way: List<NeedCard> }
 
 export query under_way(user: User, db: State) -> Board {
+  claim if succeeds and asking.is_valid(db) {
+    every card in result.under_way { cards.asks_only_the_able(db, user.id, card) }
+  }
+
   viewer = access.viewer_for(db, user)
-  Board { father: access.family(db, viewer).father, under_way: cards.unfinished(db, viewer) }
+  listed = cards.unfinished(db, viewer)
+  prove every card in listed {
+    if asking.is_valid(db) { cards.asks_only_the_able(db, user.id, card) }
+  } by {
+    cards.shown_suggestions_are_sound(db, viewer, card)
+  }
+
+  Board { father: access.family(db, viewer).father, under_way: listed }
 }
 
 // `ended` is when its last step was done.

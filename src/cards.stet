@@ -2,9 +2,13 @@
 import time
 import ./access { StepAction, Viewer }
 import ./account
+import ./asking
+import ./fairness
 import ./need { Need, Step, Task }
 import ./planning
 import ./rounds
+import ./rules
+import ./sharing { Suggestion }
 import ./state { Round, State }
 
 // All that a decision about a step depends on. The page passes it back, and the call is refused if
@@ -56,12 +60,30 @@ pub fn step_id(need_id: Str, step: Step) -> Text { "{need_id}/{step.task.id}" }
 
 // The needs that are under way, most urgent first.
 pub fn unfinished(db: State, viewer: Viewer) -> List<NeedCard> {
+  claim if succeeds {
+    every card in result { shows_need(db, viewer, card) }
+  }
+
+  claim if succeeds {
+    every id: Text {
+      if (any step in rules.steps_in(db.needs.row((viewer.family_id, id))) {
+        step.progress is not :done(_)
+      }) {
+        any card in result { card.id == id }
+      }
+    }
+  }
+
   round = access.round(db, viewer)
   needs = access.needs(db, viewer).filter(((_, need)) => not need.is_finished())
   rounds.by_urgency(needs).map(((id, need)) => need_card(db, viewer, round, id, need))
 }
 
 pub fn need_card(db: State, viewer: Viewer, round: Round, id: Str, need: Need) -> NeedCard {
+  proved require round.suggestions == fairness.suggestions_of(db, viewer.family_id)
+  proved require need.steps == rules.steps_in(db.needs.row((viewer.family_id, id)))
+  claim if succeeds { result.id == id and shows_need(db, viewer, result) }
+
   NeedCard {
     id,
     title: need.title,
@@ -82,6 +104,10 @@ fn step_card(
   need: Need,
   at: Size,
 ) -> StepCard {
+  claim if succeeds {
+    shows_step(db, viewer, round.suggestions, need_id, need.steps, at, result)
+  }
+
   step = need.steps[at]
   suggested_id = rounds.suggested_for(round, need_id, step.task.id)
   StepCard {
@@ -115,4 +141,74 @@ fn status_of(db: State, viewer: Viewer, step: Step, suggested_id: Text?) -> Stat
 
 pub fn person(db: State, viewer: Viewer, id: Str) -> Person {
   Person { name: account.name_of(db, id), is_me: id == viewer.id }
+}
+
+// ## What the claims mean
+
+// Whoever the card says that a step is suggested for could take that step.
+pub spec fn asks_only_the_able(db: State, user_id: Str, card: NeedCard) -> Bool {
+  reader = db.siblings.row(user_id) else return false
+  steps = rules.steps_in(db.needs.row((reader.family_id, card.id)))
+  every at, shown in card.steps {
+    if shown.status is :suggested(person) {
+      steps.get(at) is some(step) and shown.terms.task == step.task and any id: Text {
+        names(db, user_id, person, id) and asking.could_take(db, reader.family_id, id, step)
+      }
+    }
+  }
+}
+
+pub proof fn shown_suggestions_are_sound(db: State, viewer: Viewer, card: NeedCard) {
+  require db.siblings.row(viewer.id)?.family_id == viewer.family_id,
+    db.families.row(viewer.family_id) is not none
+  require shows_need(db, viewer, card)
+  claim if asking.is_valid(db) { asks_only_the_able(db, viewer.id, card) }
+}
+
+// The card has each step of a saved need of this family's.
+pub spec fn shows_need(db: State, viewer: Viewer, card: NeedCard) -> Bool {
+  steps = rules.steps_in(db.needs.row((viewer.family_id, card.id)))
+  suggestions = fairness.suggestions_of(db, viewer.family_id)
+  card.steps.size == steps.size and every at, shown in card.steps {
+    shows_step(db, viewer, suggestions, card.id, steps, at, shown)
+  }
+}
+
+pub spec fn shows_step(
+  db: State,
+  viewer: Viewer,
+  suggestions: [Suggestion],
+  need_id: Str,
+  steps: [Step],
+  at: Int,
+  card: StepCard,
+) -> Bool {
+  step = steps.get(at) else return false
+  card.terms.need_id == need_id
+    and card.terms.task == step.task
+    and card.can_begin == is_next(steps, at)
+    and match card.status {
+      :unclaimed => step.progress is :open
+        and ((every made in suggestions { not fairness.is_about(made, need_id, step) })
+          or any made in suggestions {
+            fairness.is_about(made, need_id, step) and made.sharer_id is none
+          })
+      :suggested(person) => step.progress is :open and any made in suggestions {
+        fairness.is_about(made, need_id, step)
+          and made.sharer_id is some(id)
+          and names(db, viewer.id, person, id)
+      }
+      :accepted(person) => step.progress is :accepted(by) and names(db, viewer.id, person, by)
+      :done(person, _, _) => step.progress is :done(it) and names(db, viewer.id, person, it.by)
+    }
+}
+
+pub spec fn is_next(steps: [Step], at: Int) -> Bool {
+  0 <= at < steps.size
+    and steps[at].progress is not :done(_)
+    and every earlier in steps[..at] { earlier.progress is :done(_) }
+}
+
+pub spec fn names(db: State, user_id: Str, person: Person, id: Str) -> Bool {
+  db.names.row(id) == person.name and person.is_me == (id == user_id)
 }

@@ -8,12 +8,19 @@ pub fn accept(edit need: Need, at: Size, sibling: Str) {
   require at < need.steps.size
   claim succeeds == ((old need).steps[at].progress is :open)
   claim if succeeds { need.steps[at].progress == :accepted(sibling) }
+  claim if succeeds { changes_only_progress(old need, need, at) }
   claim if succeeds {
     rules.is_lawful(sibling, false, (old need).steps, need.steps)
   }
 
   check_is_open(need.steps[at])
   need.set_progress(at, :accepted(sibling))
+}
+
+spec fn changes_only_progress(was: Need, now: Need, at: Int) -> Bool {
+  was.due == now.due and was.steps.size == now.steps.size and every i, step in now.steps {
+    step.task == was.steps[i].task and (i == at or step == was.steps[i])
+  }
 }
 
 pub fn pass(edit need: Need, at: Size, sibling: Str) {

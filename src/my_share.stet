@@ -1,9 +1,12 @@
 // One sibling's part of the work, across all the needs.
 import time
 import server/backend { User }
-import ./access
+import ./access { Viewer }
+import ./asking
 import ./balance { Standing, Turn }
 import ./cards { NeedCard, StepCard }
+import ./fairness
+import ./rules
 import ./state { State }
 
 pub data Handoff { name: Text, note: Text }
@@ -35,10 +38,24 @@ pub data Share {
 }
 
 export query share(user: User, db: State) -> Share {
+  // Nobody is asked to come from far away, or asked again after saying no.
+  claim if succeeds and asking.is_valid(db) {
+    every errand in result.suggested { may_take(db, user.id, errand) }
+  }
+
   viewer = access.viewer_for(db, user)
   turns = Map.of(balance.replay(db, viewer), turn => (turn.id, turn))
   needs = cards.unfinished(db, viewer)
-  errands = needs.flat_map(need => need.steps.map(step => errand(need, step, turns)))
+  errands = errands_in(needs, turns)
+  prove every errand in errands { is_saved(db, viewer, errand.step) }
+  prove every errand in errands {
+    if asking.is_valid(db) and errand.step.status is :suggested(person) and person.is_me {
+      may_take(db, user.id, errand)
+    }
+  } by {
+    own_suggestion_is_sound(db, viewer, errand)
+  }
+
   accepted = errands.filter(it => it.step.status is :accepted(person) and person.is_me)
   Share {
     has_needs: not needs.is_empty(),
@@ -47,6 +64,20 @@ export query share(user: User, db: State) -> Share {
     suggested: errands.filter(it => it.step.status is :suggested(person) and person.is_me),
     unclaimed: errands.filter(it => it.step.status is :unclaimed),
   }
+}
+
+fn errands_in(needs: [NeedCard], turns: Map<Text, Turn>) -> List<Errand> {
+  claim every errand in result {
+    any need in needs { need.steps.has(errand.step) }
+  }
+
+  claim every need in needs {
+    every step in need.steps {
+      any errand in result { errand.step == step }
+    }
+  }
+
+  needs.flat_map(need => need.steps.map(step => errand(need, step, turns)))
 }
 
 fn errand(need: NeedCard, step: StepCard, turns: Map<Text, Turn>) -> Errand {
@@ -63,4 +94,29 @@ fn errand(need: NeedCard, step: StepCard, turns: Map<Text, Turn>) -> Errand {
 fn handoff(step: StepCard) -> Handoff? {
   :done(by, _, note) = step.status else return none
   if note.is_blank() { none } else { Handoff { name: by.name, note } }
+}
+
+// ## What the claims mean
+
+spec fn may_take(db: State, user_id: Str, errand: Errand) -> Bool {
+  sibling = db.siblings.row(user_id) else return false
+  any step in rules.steps_in(db.needs.row((sibling.family_id, errand.step.terms.need_id))) {
+    step.task == errand.step.terms.task and asking.could_take(db, sibling.family_id, user_id, step)
+  }
+}
+
+spec fn is_saved(db: State, viewer: Viewer, card: StepCard) -> Bool {
+  steps = rules.steps_in(db.needs.row((viewer.family_id, card.terms.need_id)))
+  suggestions = fairness.suggestions_of(db, viewer.family_id)
+  any at in 0..steps.size {
+    cards.shows_step(db, viewer, suggestions, card.terms.need_id, steps, at, card)
+  }
+}
+
+proof fn own_suggestion_is_sound(db: State, viewer: Viewer, errand: Errand) {
+  require db.siblings.row(viewer.id)?.family_id == viewer.family_id,
+    db.families.row(viewer.family_id) is not none
+  require asking.is_valid(db), is_saved(db, viewer, errand.step)
+  require errand.step.status is :suggested(person) and person.is_me
+  claim may_take(db, viewer.id, errand)
 }

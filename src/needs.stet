@@ -2,6 +2,7 @@
 import calls { Edit, Seen }
 import server/backend { Tx, User }
 import ./access { Viewer }
+import ./asking
 import ./cards { NeedCard, StepTerms }
 import ./planning { Plan }
 import ./rounds
@@ -11,8 +12,12 @@ import ./state { State }
 const max_unfinished = 50
 
 export query one(user: User, db: State, id: Text) -> NeedCard {
+  claim if succeeds and asking.is_valid(db) { cards.asks_only_the_able(db, user.id, result) }
+
   viewer = access.viewer_for(db, user)
-  cards.need_card(db, viewer, access.round(db, viewer), id, access.need(db, viewer, id))
+  card = cards.need_card(db, viewer, access.round(db, viewer), id, access.need(db, viewer, id))
+  proof cards.shown_suggestions_are_sound(db, viewer, card)
+  card
 }
 
 // Returns the new need's id.

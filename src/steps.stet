@@ -101,6 +101,14 @@ export mutation reopen(user: User, edit db: State, seen: Seen<StepTerms>) {
 }
 
 fn check_is_suggested(db: State, viewer: Viewer, terms: StepTerms) {
+  claim if succeeds {
+    any made in fairness.suggestions_of(db, viewer.family_id) {
+      made.opening.need_id == terms.need_id
+        and made.opening.step_id == terms.task.id
+        and made.sharer_id == viewer.id
+    }
+  }
+
   if rounds.suggested_for(access.round(db, viewer), terms.need_id, terms.task.id) != viewer.id {
     fail calls.invalid("The plan has changed, and that step is no longer suggested for you.")
   }
