@@ -38,6 +38,12 @@ pub data Share {
 }
 
 export query share(user: User, db: State) -> Share {
+  // Each step that they've accepted is in just one of these lists, and no other step is.
+  claim if succeeds { lists_own_steps(db, user.id, result.ready, can_begin: true) }
+  claim if succeeds {
+    lists_own_steps(db, user.id, result.waiting, can_begin: false)
+  }
+
   // Nobody is asked to come from far away, or asked again after saying no.
   claim if succeeds and asking.is_valid(db) {
     every errand in result.suggested { may_take(db, user.id, errand) }
@@ -56,14 +62,25 @@ export query share(user: User, db: State) -> Share {
     own_suggestion_is_sound(db, viewer, errand)
   }
 
-  accepted = errands.filter(it => it.step.status is :accepted(person) and person.is_me)
+  prove has_every_duty(db, viewer, errands)
+  (ready, waiting) = (accepted(errands, can_begin: true), accepted(errands, can_begin: false))
+  proof own_steps_are_listed(db, viewer, errands, ready, can_begin: true)
+  proof own_steps_are_listed(db, viewer, errands, waiting, can_begin: false)
   Share {
     has_needs: not needs.is_empty(),
-    ready: accepted.filter(it => it.step.can_begin),
-    waiting: accepted.filter(it => not it.step.can_begin),
+    ready,
+    waiting,
     suggested: errands.filter(it => it.step.status is :suggested(person) and person.is_me),
     unclaimed: errands.filter(it => it.step.status is :unclaimed),
   }
+}
+
+fn accepted(errands: [Errand], can_begin: Bool) -> List<Errand> {
+  errands.filter(it => is_own(it.step, can_begin))
+}
+
+fn is_own(step: StepCard, can_begin: Bool) -> Bool {
+  step.status is :accepted(person) and person.is_me and step.can_begin == can_begin
 }
 
 fn errands_in(needs: [NeedCard], turns: Map<Text, Turn>) -> List<Errand> {
@@ -98,6 +115,30 @@ fn handoff(step: StepCard) -> Handoff? {
 
 // ## What the claims mean
 
+// The errands are exactly the sibling's accepted steps that can begin, or exactly those that can't.
+spec fn lists_own_steps(db: State, user_id: Str, errands: [Errand], can_begin: Bool) -> Bool {
+  sibling = db.siblings.row(user_id) else return false
+  (every errand in errands {
+    terms = errand.step.terms
+    steps = rules.steps_in(db.needs.row((sibling.family_id, terms.need_id)))
+    any at, step in steps {
+      step.task == terms.task
+        and step.progress == :accepted(user_id)
+        and cards.is_next(steps, at) == can_begin
+    }
+  })
+    and every need_id: Text {
+      steps = rules.steps_in(db.needs.row((sibling.family_id, need_id)))
+      every at, step in steps {
+        if step.progress == :accepted(user_id) and cards.is_next(steps, at) == can_begin {
+          any errand in errands {
+            errand.step.terms.need_id == need_id and errand.step.terms.task == step.task
+          }
+        }
+      }
+    }
+}
+
 spec fn may_take(db: State, user_id: Str, errand: Errand) -> Bool {
   sibling = db.siblings.row(user_id) else return false
   any step in rules.steps_in(db.needs.row((sibling.family_id, errand.step.terms.need_id))) {
@@ -119,4 +160,32 @@ proof fn own_suggestion_is_sound(db: State, viewer: Viewer, errand: Errand) {
   require asking.is_valid(db), is_saved(db, viewer, errand.step)
   require errand.step.status is :suggested(person) and person.is_me
   claim may_take(db, viewer.id, errand)
+}
+
+spec fn has_every_duty(db: State, viewer: Viewer, errands: [Errand]) -> Bool {
+  suggestions = fairness.suggestions_of(db, viewer.family_id)
+  every need_id: Text {
+    steps = rules.steps_in(db.needs.row((viewer.family_id, need_id)))
+    every at, step in steps {
+      if step.progress is :accepted(_) {
+        any errand in errands {
+          cards.shows_step(db, viewer, suggestions, need_id, steps, at, errand.step)
+        }
+      }
+    }
+  }
+}
+
+proof fn own_steps_are_listed(
+  db: State,
+  viewer: Viewer,
+  errands: [Errand],
+  own: [Errand],
+  can_begin: Bool,
+) {
+  require db.siblings.row(viewer.id)?.family_id == viewer.family_id
+  require every errand in errands { is_saved(db, viewer, errand.step) }
+  require has_every_duty(db, viewer, errands)
+  require own == errands.filter(it => is_own(it.step, can_begin))
+  claim lists_own_steps(db, viewer.id, own, can_begin)
 }

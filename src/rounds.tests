@@ -288,6 +288,12 @@ fn check_screens(actor: TestClient, steps: [StepCard]) {
   expect share.suggested.map(it => it.step.id) == suggested.map(it => it.id)
   expect share.ready.map(it => it.step.id)
     == next_steps(steps).filter(it => it.terms.holder_id == load.id).map(it => it.id)
+
+  waiting = steps.filter(it => it.status is :accepted(_) and not next_steps(steps).has(it))
+  expect share.waiting.map(it => it.step.id)
+    == waiting.filter(it => it.terms.holder_id == load.id).map(it => it.id)
+  expect share.unclaimed.map(it => it.step.id)
+    == steps.filter(it => it.status is :unclaimed).map(it => it.id)
 }
 
 // The first unfinished step of each need.
