@@ -2,17 +2,20 @@ import calls { Edit }
 import time
 import server/access_test { Customer }
 import server/request_search
-import server/scenarios { anonymous }
+import server/scenarios { anonymous, checkpoint }
 import server/two_worlds
-import ./account { joined }
+import ./account { joined, mailed_code }
 import ./helpers {
-  admitted, asking, calling_off, finish_step, founder, furnace, id_of, plan, seen, take_step,
+  admitted, asking, calling_off, finish_step, founder, furnace, id_of, invitation_code, plan, seen,
+  take_step,
 }
+import ./families
 import ./joining
 import ./leaving
 import ./main { play }
 import ./needs
 import ./planning { Plan }
+import ./reset
 import ./steps { call_for }
 
 // This fails if one family can see or change what's another's. It finds each export by itself.
@@ -28,12 +31,15 @@ test "each route keeps families apart" with scenarios {
 
 // This plays a scene twice, changing only a secret, and fails if any route then sends an outsider
 // something different.
-test "a stranger, or someone who is waiting, can't tell what the father needs" with scenarios {
+test "no stranger, newcomer or former sibling can tell what the father needs" with scenarios {
   set_time_limit(5m)
   two_worlds.run(play, worlds => {
     maya = founder("Maya")
-    (id, outsiders) =
-      (maya.send(Server.needs.add(furnace())), [asking(maya, "Sam").0, founder("Zed"), anonymous()])
+    (zed, id) = (founder("Zed"), maya.send(Server.needs.add(furnace())))
+    (ivy, former) = (admitted(zed, "Ivy", :far), admitted(maya, "Noor", :far))
+    (sam, own_id) = (asking(maya, "Sam").0, zed.send(Server.needs.add(furnace())))
+    former.send(Server.leaving.leave())
+    outsiders = [sam, copy zed, copy ivy, former, anonymous()]
 
     // These guesses are right in the first world, and wrong in the second.
     unchanged = Server.needs.revise(id, Edit.of(furnace(), furnace()))
@@ -51,15 +57,62 @@ test "a stranger, or someone who is waiting, can't tell what the father needs" w
       expect outsider.send(unchanged) fails _
       for guess in guesses { expect outsider.send(guess) fails _ }
     }
+
+    // These only work on a suggestion of one's own, for a sibling who doesn't organize, or once.
+    ivy.send(call_for(:accept, seen(ivy, own_id, 0)))
+    ivy.send(call_for(:pass, seen(ivy, own_id, 1)))
+    ivy.send(Server.leaving.leave())
+    reset_password("Noor")
   })
 }
 
 // A search takes half a minute, so this tries four of the 128 seeds. To try them all, make `seed` a
-// parameter of the test, as a `request_search.Seed`.
+// parameter of the test, as a `request_search.Seed`. It can't replay a mailed code, so
+// reset/set_password is left to reset.tests.
 test "no request breaks a rule or panics" with scenarios {
   set_time_limit(5m)
   seed = u8(each(0..4))
-  request_search.run(play, seed, set_up_family)
+  request_search.run(play, seed, set_up_for_search)
+}
+
+// The search sends the set-up's requests again once it has ended. So this leaves things where those
+// that undo something will work a second time.
+fn set_up_for_search(name: Str) -> Customer {
+  family = set_up_family(name)
+  (organizer, sibling) = (copy family.people[0], copy family.people[1])
+  need_id = sibling.send(Server.needs.add(furnace()))
+  for action in [StepAction.volunteer, :finish, :reopen, :finish] {
+    sibling.send(call_for(action, seen(sibling, need_id, 0)))
+  }
+
+  for action in [StepAction.volunteer, :release, :volunteer] {
+    sibling.send(call_for(action, seen(sibling, need_id, 1)))
+  }
+
+  restless = admitted(organizer, "restless-{name}", :far)
+  restless_id = id_of(restless)
+  for is_removed in [true, false] {
+    if is_removed {
+      organizer.send(Server.leaving.remove(restless_id))
+    } else {
+      restless.send(Server.leaving.leave())
+    }
+
+    restless.send(Server.joining.ask(invitation_code(organizer)))
+    organizer.send(Server.joining.let_in(restless_id, :far))
+  }
+
+  only_child = founder("only-{name}")
+  only_child.send(Server.leaving.close())
+  only_child.send(Server.families.start("Dad", :nearby))
+  _ = only_child.send(Server.needs.add(furnace()))
+  Customer { ..family, people: family.people + [restless, only_child] }
+}
+
+fn reset_password(name: Str) {
+  since = checkpoint()
+  anonymous().send(Server.reset.send_link("{name.lower_ascii()}@example.com"))
+  anonymous().send(Server.reset.set_password(mailed_code(name, since), "another-password"))
 }
 
 // This is called for each of two families, on one server.
@@ -68,8 +121,11 @@ fn set_up_family(name: Str) -> Customer {
   expect signed_out.post("/_calls/sign_out", "").status() == 204
   sibling = admitted(organizer, "far-{name}", :far)
   spare = admitted(organizer, "left-{name}", :nearby)
-  (newcomer, _) = asking(organizer, "new-{name}")
-  organizer.send(Server.joining.turn_away(asking(organizer, "nosy-{name}").1))
+  (newcomer, newcomer_id) = asking(organizer, "new-{name}")
+  organizer.send(Server.joining.turn_away(newcomer_id))
+  newcomer.send(Server.joining.ask(invitation_code(organizer)))
+  newcomer.send(Server.joining.withdraw())
+  newcomer.send(Server.joining.ask(invitation_code(organizer)))
   need_id = sibling.send(Server.needs.add(furnace()))
   _ = sibling.send(Server.needs.revise(need_id, Edit.of(furnace(), Plan {
     ..furnace(),
