@@ -1,12 +1,16 @@
 // Plays random family histories against the real server, and after each move compares what it shows
 // with a plain model of the brief. The model shares no code with sharing.stet or rounds.stet.
 import calls { Edit, Seen }
+import tasks
 import time
 import server/scenarios { TestClient, kill, start, wait }
+import ./access { StepAction }
 import ./balance
 import ./cards { StepCard }
 import ./families
-import ./helpers { admitted, calling_off, furnace, id_of, invitation_code, plan, three_siblings }
+import ./helpers {
+  admitted, calling_off, furnace, id_of, invitation_code, plan, seen, three_siblings,
+}
 import ./joining
 import ./leaving
 import ./main { play }
@@ -15,7 +19,7 @@ import ./needs
 import ./planning { Plan }
 import ./sharing { Place }
 import ./state { Lives }
-import ./steps { call_for }
+import ./steps { call_for, with_furnace }
 
 with scenarios
 
@@ -28,6 +32,9 @@ type Move =
   | call_off(need: Pick)
   | act(step: Pick, action: Pick)
   | finish_in(step: Pick, size: Pick)
+  | press_unoffered(step: Pick, StepAction)
+  | start_fresh_tally
+  | count_everything
   | move_house(Lives)
   | leave_and_return(is_removed: Bool)
   | restart
@@ -55,6 +62,7 @@ data History {
   need_ids: List<Text>,  // oldest first
   days: Map<Text, Day> = Map(),
   passed_by: Map<Text, List<Text>> = Map(),  // names, by the step's id
+  forgotten: Set<Text> = Set(),  // the ids of the steps that were done before a fresh tally
 }
 
 fn History.most_urgent_first(self) -> List<Text> {
@@ -89,6 +97,24 @@ test "needs are shared out by their dates, and the older of two wins a tie" (day
   )
 }
 
+test "when several siblings change the totals at once, the suggestions end up going by all of it" {
+  set_time_limit(5m)
+  with_furnace((maya, noor, theo, id) => {
+    changes = [
+      (copy noor, Server.steps.volunteer(seen(noor, id, 0))),
+      (copy theo, Server.steps.volunteer(seen(theo, id, 3))),
+      (copy maya, Server.families.set_lives(id_of(theo), :nearby)),
+    ]
+
+    simulate(only: [], () => {
+      replies = tasks.map_index(changes.size, i => changes[i].0.post_call(changes[i].1))
+      expect replies.all(reply => reply.status() == 200)
+      steps = all_steps(maya, [id])
+      expect suggestions(steps) == model(maya, steps, History { need_ids: [id] })
+    })
+  })
+}
+
 fn play_turns(first_need: Plan, turns: [Turn]) {
   play(() => {
     (maya, noor, theo) = three_siblings()
@@ -112,7 +138,7 @@ fn check_move(move: Move, actor: TestClient, organizer: TestClient, edit history
   }
 
   check_duties(before, after, id_of(actor))
-  check_screens(actor, after)
+  check_screens(actor, after, history)
 }
 
 type Outcome = shared_out_again | suggestions_kept
@@ -149,6 +175,24 @@ fn make_move(
       actor.send(Server.steps.finish(Seen.of(terms), 10 * (size + 1), ""))
       if terms.task.minutes == 10 * (size + 1) { return :suggestions_kept }
     }
+    :press_unoffered(pick, action) => {
+      steps = all_steps(actor, need_ids).filter(step => not allows(step, action))
+      if not steps.is_empty() {
+        expect actor.send(call_for(action, Seen.of(steps[pick % steps.size].terms))) fails e
+          and e.kind is :invalid | :forbidden
+      }
+
+      return :suggestions_kept
+    }
+    :start_fresh_tally => {
+      organizer.send(Server.balance.start_fresh_tally())
+      done = all_steps(actor, need_ids).filter(step => step.status is :done(_, _, _))
+      history.forgotten = Set.of(done.map(step => step.id))
+    }
+    :count_everything => {
+      organizer.send(Server.balance.count_everything())
+      history.forgotten = Set()
+    }
     :move_house(lives) => organizer.send(Server.families.set_lives(id_of(actor), lives))
     :leave_and_return(is_removed) => {
       id = id_of(actor)
@@ -167,6 +211,11 @@ fn make_move(
   }
 
   :shared_out_again
+}
+
+// Accepting is offered in place of volunteering, and comes to the same thing.
+fn allows(step: StepCard, action: StepAction) -> Bool {
+  step.actions.has(action) or (action is :volunteer and step.actions.has(:accept))
 }
 
 fn revised(saved: Plan, at: Size, revision: Revision) -> Plan {
@@ -203,6 +252,7 @@ fn act(actor: TestClient, edit history: History, step_pick: Pick, action_pick: P
     history.passed_by.get_or_insert(step.id, []).push(person.name)
   }
 
+  if action is :reopen { _ = history.forgotten.swap_remove(step.id) }
   if action is :accept | :finish { :suggestions_kept } else { :shared_out_again }
 }
 
@@ -230,7 +280,7 @@ fn suggestions(steps: [StepCard]) -> Map<Text, Text> {
 
 fn model(organizer: TestClient, steps: [StepCard], history: History) -> Map<Text, Text> {
   siblings = organizer.send(Server.families.roster()).siblings
-  var totals = Map.of(siblings, it => (it.id, minutes_held(steps, it.id)))
+  var totals = Map.of(siblings, it => (it.id, minutes_held(steps, it.id, history)))
   var expected = Map<Text, Text>()
   for place in [Place.in_person, :anywhere] {
     for step in steps.filter(it => it.terms.holder_id is none and it.terms.task.place == place) {
@@ -249,8 +299,10 @@ fn model(organizer: TestClient, steps: [StepCard], history: History) -> Map<Text
   expected
 }
 
-fn minutes_held(steps: [StepCard], id: Str) -> Int {
-  steps.filter(step => step.terms.holder_id == id).sum(step => Int(step.terms.task.minutes))
+fn minutes_held(steps: [StepCard], id: Str, history: History) -> Int {
+  steps
+    .filter(step => step.terms.holder_id == id and not history.forgotten.has(step.id))
+    .sum(step => Int(step.terms.task.minutes))
 }
 
 fn check_passes(steps: [StepCard], history: History) {
@@ -274,9 +326,9 @@ fn check_duties(before: [StepCard], after: [StepCard], actor_id: Str) {
 }
 
 // The actor's own screens agree with the needs' screens.
-fn check_screens(actor: TestClient, steps: [StepCard]) {
+fn check_screens(actor: TestClient, steps: [StepCard], history: History) {
   load = actor.send(Server.balance.loads()).first_where(it => it.person.is_me) else never
-  expect load.done + load.accepted == minutes_held(steps, load.id)
+  expect load.done + load.accepted == minutes_held(steps, load.id, history)
 
   suggested = steps.filter(step => suggestions(steps).get(step.id) == load.person.name)
   expect load.suggested == suggested.sum(step => Int(step.terms.task.minutes))
