@@ -1,0 +1,130 @@
+// Proves that what a family's needs say makes no difference to an outsider. Each proof reads,
+// changes the secret, and reads again. Nothing calls them. src/access.tests tries the whole server
+// in the same way, with its mutations and any query that's missing here.
+import server/backend { User }
+import server/private_rows { Private }
+import ./access
+import ./balance
+import ./board
+import ./cards
+import ./fairness
+import ./families
+import ./joining
+import ./my_share
+import ./need { Need }
+import ./needs
+import ./planning
+import ./state { Round, State }
+
+// One of a family's needs, or its absence, and their suggestions.
+pub data Secret { family_id: Text, need_id: Text, need: Need?, round: Round }
+
+// Each query that's about a family.
+pub type Query =
+  | one(id: Text)
+  | plan(id: Text)
+  | under_way
+  | finished
+  | loads
+  | turns
+  | share
+  | roster
+  | my_standing
+  | invitation(code: Text)
+
+// That's a stranger, someone who has the link or is waiting, or a sibling who has left.
+pub fn hides_from_those_in_no_family(
+  edit db: State,
+  user: User,
+  query: Query,
+  secret: Secret,
+) -> ProofOnly<Bool> fails nothing {
+  claim result
+
+  if db.siblings.has(user.id) { return proof_only(true) }
+  match query {
+    :one(id) => is_unmoved(edit db, secret, rows => needs.one(user, rows, id))
+    :plan(id) => is_unmoved(edit db, secret, rows => needs.plan(user, rows, id))
+    :under_way => is_unmoved(edit db, secret, rows => board.under_way(user, rows))
+    :finished => is_unmoved(edit db, secret, rows => board.finished(user, rows))
+    :loads => is_unmoved(edit db, secret, rows => balance.loads(user, rows))
+    :turns => is_unmoved(edit db, secret, rows => balance.turns(user, rows))
+    :share => is_unmoved(edit db, secret, rows => my_share.share(user, rows))
+    :roster => is_unmoved(edit db, secret, rows => families.roster(user, rows))
+    :my_standing => is_unmoved(edit db, secret, rows => joining.my_standing(user, rows))
+    :invitation(code) => is_unmoved(edit db, secret, rows => joining.invitation(user, rows, code))
+  }
+}
+
+// A proof can't follow most queries through a changed table. So this covers the three functions
+// that they get their rows from.
+pub fn hides_from_other_families(
+  edit db: State,
+  user: User,
+  id: Text,
+  secret: Secret,
+) -> ProofOnly<Bool> fails nothing {
+  claim result
+
+  viewer = access.viewer_for(db, user) catch _ { return proof_only(true) }
+  if viewer.family_id == secret.family_id { return proof_only(true) }
+  (one, all, round) =
+    (outcome(() => access.need(db, viewer, id)), access.needs(db, viewer), access.round(db, viewer))
+  spec before = db
+  change(edit db, secret)
+  (one_after, all_after, round_after) =
+    (outcome(() => access.need(db, viewer, id)), access.needs(db, viewer), access.round(db, viewer))
+  proof lists_agree(before, db, viewer.family_id, all, all_after)
+  proof_only(
+    identical(one, one_after) and identical(all, all_after) and identical(round, round_after)
+  )
+}
+
+proof fn lists_agree(
+  before: State,
+  after: State,
+  family_id: Str,
+  a: [(Text, Need)],
+  b: [(Text, Need)],
+) {
+  require fairness.lists_the_needs(before, family_id, a), fairness.is_oldest_first(a)
+  require fairness.lists_the_needs(after, family_id, b), fairness.is_oldest_first(b)
+  require every id: Text {
+    identical(before.needs.row((family_id, id)), after.needs.row((family_id, id)))
+  }
+
+  claim identical(a, b)
+
+  prove every x in a { b.has(x) }
+  prove every x in b { a.has(x) }
+
+  same_members_sorted(a, b, (x, y) => x.0 < y.0)
+}
+
+fn is_unmoved<T: Owned, E: Owned>(
+  edit db: State,
+  secret: Secret,
+  ask: fn(State) -> T fails E,
+) -> ProofOnly<Bool> fails nothing {
+  before = outcome(() => ask(db))
+  change(edit db, secret)
+  after = outcome(() => ask(db))
+  proof_only(identical(before, after))
+}
+
+type Outcome<T, E> = replied(T) | refused(E)
+
+fn outcome<T, E>(f: fn() -> T fails E) -> Outcome<T, E> {
+  :replied(f() catch failure { return :refused(failure) })
+}
+
+fn change(edit db: State, secret: Secret) {
+  key = (secret.family_id, secret.need_id)
+  if secret.need is some(need) {
+    db.needs.put(key, Private(secret.family_id, need))
+  } else {
+    db.needs.remove(key)
+  }
+
+  db.rounds.put(secret.family_id, Private(secret.family_id, secret.round))
+}
