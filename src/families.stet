@@ -5,6 +5,7 @@ import ./access
 import ./account
 import ./joining
 import ./rounds
+import ./rules
 import ./state { Family, Sibling, State, UserName }
 
 pub type Lives = state.Lives
@@ -23,6 +24,10 @@ pub data Roster {
 }
 
 export query roster(user: User, db: State) -> Roster {
+  claim if succeeds and (result.invitation is not none or not result.waiting.is_empty()) {
+    db.siblings.row(user.id) is some(reader) and rules.organizes(db, user.id, reader.family_id)
+  }
+
   viewer = access.viewer_for(db, user)
   family = access.family(db, viewer)
   Roster {

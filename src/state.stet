@@ -92,10 +92,12 @@ pub State is saved_state.Stored {
     user = tx.user_id
 
     only_own_name = names.all_changes(before.names, (id, _, _) => id == user)
-    tx.guard_rule("nobody sets someone else's name", only_own_name)
+    kept_names = tx.keeps_rule("nobody sets someone else's name", only_own_name)
+    proved require kept_names
 
     only_own_mail = muted.all_changes(before.muted, (id, _, _) => id == user)
-    tx.guard_rule("nobody turns off someone else's mail", only_own_mail)
+    kept_mail = tx.keeps_rule("nobody turns off someone else's mail", only_own_mail)
+    proved require kept_mail
 
     by_organizer = families.all_changes(before.families, (_, was, now) => {
       (was?.organizer_id else now?.organizer_id else "") == user
