@@ -6,14 +6,12 @@ import server/private_rows { Private }
 import ./access
 import ./balance
 import ./board
-import ./cards
 import ./fairness
 import ./families
 import ./joining
 import ./my_share
 import ./need { Need }
 import ./needs
-import ./planning
 import ./state { Round, State }
 
 // One of a family's needs, or its absence, and their suggestions.

@@ -1,4 +1,5 @@
-// What a sibling does with one step. Each mutation takes the step as they saw it.
+// What a sibling does with one step. Each mutation takes the step as they saw it, and claims what
+// State.rules asks of it, since that's much quicker to prove here than there.
 import calls { Seen }
 import server/backend { Tx, User }
 import ./access { Viewer }
@@ -16,6 +17,7 @@ import ./state { State }
 export mutation accept(user: User, edit db: State, seen: Seen<StepTerms>) {
   claim if succeeds { rules.changes_lawfully(old db, db, user.id) }
   claim if succeeds { fairness.keeps_rounds_right(old db, db) }
+  claim identical(db.rounds, old db.rounds)
 
   viewer = access.viewer_for(db, user)
   check_is_suggested(db, viewer, seen.value)
