@@ -1,5 +1,5 @@
-// The tests behind the rules about saved suggestions. sharing.stet proves that a round is right
-// when it's made, and these stop a change from leaving it behind.
+// The tests behind the rules about saved suggestions. They run on every save, beside the proof in
+// fairness.stet's terms, and share no code with sharing.stet or rounds.stet.
 import ./need { Step }
 import ./rules
 import ./sharing { Opening, Sharer, Suggestion }
@@ -55,7 +55,7 @@ pub fn is_up_to_date(db: State, family_id: Str) -> Bool {
 // Each total that the round started from is what that sibling holds now, leaving out the
 // suggestions that they've taken up since, which were already in their running total.
 pub fn has_true_totals(db: State, family_id: Str) -> Bool {
-  (round, steps) = (saved_round(db, family_id), all_steps(db, family_id))
+  (round, steps) = (saved_round(db, family_id), steps_where(db, family_id, _ => true))
   tally_began = db.families.get(family_id)?.tally_began
   var held = Map<Text, Int>()
   for (step, suggestion) in steps {
@@ -100,16 +100,22 @@ fn total_if_able(sharer: Sharer, opening: Opening) -> Int? {
 
 // Each step that nobody has accepted, with what the round says of it.
 pub fn open_steps(db: State, family_id: Str) -> List<(Step, Suggestion?)> {
-  all_steps(db, family_id).filter(((step, _)) => step.progress is :open)
+  steps_where(db, family_id, step => step.progress is :open)
 }
 
-fn all_steps(db: State, family_id: Str) -> List<(Step, Suggestion?)> {
+fn steps_where(
+  db: State,
+  family_id: Str,
+  is_wanted: fn(Step) -> Bool,
+) -> List<(Step, Suggestion?)> {
   suggestions = Map.of(saved_round(db, family_id).suggestions, it => {
     ((it.opening.need_id, it.opening.step_id), it)
   })
 
   db.needs.all().under(family_id).to_list().flat_map(((key, stored)) => {
-    rules.need_in(stored).steps.map(step => (step, suggestions.get((key.1, step.task.id))))
+    rules.need_in(stored).steps
+      .filter(is_wanted)
+      .map(step => (step, suggestions.get((key.1, step.task.id))))
   })
 }
 
