@@ -9,7 +9,7 @@ There are none.
 - A visitor can only sign in, create an account or reset a password.
 - Anyone with an account can start a family, and is then its organizer, or can ask to join one by its link. A person is in one family at a time.
 - Someone who has the link, or is waiting to be let in, sees only the father's name and the organizer's.
-- Nobody outside a family sees or changes its needs, its steps or its totals.
+- Nobody outside a family sees or changes its needs, its steps, its suggestions or its totals.
 - Every sibling sees all of their family's needs, and can add and edit them.
 - Only the organizer lets someone in, records who lives nearby, removes someone, changes the family's details or hands the role on.
 - A family's organizer is always one of its siblings.
@@ -17,6 +17,7 @@ There are none.
 ### Suggestions
 - An in-person step is never suggested for a distant sibling.
 - A step is never suggested for someone who has passed on it or handed it back, until that step is edited.
+- Nobody is listed as having passed on a step unless they passed on it, handed it back or were released from it.
 - The in-person steps are shared out first, and then the remote ones.
 - Each suggestion goes to the lowest running total of minutes among those who could take it. A running total is what someone has done, what they've accepted, and what has been suggested for them so far.
 

@@ -10,18 +10,23 @@ Create an account with the code that's printed, start a list, and send your sibl
 
 ## What's proved, and what's only tested
 
-| Rule | How we know |
-|-|-|
-| The in-person steps are shared out first. Each step goes to the lowest running total among those who could take it and haven't passed, and an in-person one never goes to a distant sibling | Proved of `share_out`, for any siblings and steps. Adding up the totals that it starts from, and showing its answer, are only tested, against a plain model on random histories |
-| No saved suggestion has a distant sibling do an in-person step, and the suggestions go by the open steps and the siblings as they are now | Checked on every save. That they're renewed when a total changes is only tested |
-| A step keeps its passes, in order, until its wording, minutes or place is edited. Whoever hands it back or is released from it is among them, unless they're leaving | Proved for every mutation. That the sharing-out is given those passes is checked on every save. That an edit does forget them, and that leaving adds none, are only tested |
-| A step becomes someone's duty only by their own call, and nobody else can change what it asks or finish it | Proved for every mutation |
-| Only its holder or the organizer can take a step away, and nobody can erase another's finished step, short of the organizer deleting the whole list | Proved for every mutation. That the others have left first is checked on every save |
-| Only the organizer lets someone in, removes someone else or changes who lives nearby, and only a family's siblings change its needs | Proved for every mutation |
-| A step can begin exactly when it isn't done and every earlier one is | Proved of `can_begin`, and no need is saved with its steps done out of order. The lists on the screen are only tested |
-| Nobody outside a family can read its needs | The rows are private, and it's proved that a caller only gets the key to their own family's. Tests look for other leaks on each route |
+"Proved for every mutation" covers any that's added later. It's about the changes that this build makes, and says nothing of rows that an earlier one saved.
 
-Nothing about the page or the mail is proved. Their tests use several people at once, stale screens, lost replies and restarts.
+| Rule | Proved | Checked on every save, or only tested |
+|-|-|-|
+| Each step goes to the lowest running total among those who could take it. A tie goes to a distant sibling, and then to whoever joined first | For every mutation: it saves a round that starts from the family's true totals and follows this rule. Or else it leaves the round, the siblings and the tally alone, and a step changes only by being accepted as suggested, or finished in its estimate | The totals and who is named are also checked on every save. The totals that the screens show are only tested, and so is keeping the tally right when the clock is set back |
+| The in-person steps are shared out first, and each kind by its need's date, with the older need winning a tie | For every mutation, in the same way. "Older" means a lower id, which the store hands out in order | The order on the screens is only tested |
+| No step is suggested for a distant sibling if it's in person, for someone who has passed on it, or for an outsider | For every mutation, starting from an empty server. Given such rows, it's proved of what's sent for the board, a need and your own suggestions. The table of turns is proved never to show a distant sibling as chosen for an in-person step | The saved suggestions are also checked on every save. That your list of suggestions leaves none out is only tested |
+| You're shown which of your accepted steps can begin | You're sent as ready exactly those whose earlier steps are all done, and as waiting exactly the rest. A step can be finished exactly when it's yours and can begin | No need is saved with its steps done out of order. That each step is listed only once is tested |
+| A step keeps its passes, in order, until its wording, minutes or place is edited, and then has none. A pass is added only for the caller, or for the holder who hands the step back or is released, and never twice. Handing back always counts as one, and leaving never does | For every mutation | That pressing Pass saves one, that it takes a suggestion, and the names that are shown, are only tested |
+| A step becomes someone's duty only by their own call, and nobody else can change what it asks or finish it | For every mutation | |
+| Only its holder or the organizer can take a step away, and nobody can erase another's finished step, short of the organizer deleting the whole list | For every mutation | That the others have left first is checked on every save |
+| Only the organizer lets someone in, removes someone else or changes who lives nearby. Only a family's siblings change its needs or its suggestions. Nobody sets another's name or turns off their mail | For every mutation | That the organizer is one of the siblings is checked on every save, and of the rows that a new release starts with |
+| Nobody outside a family can tell what the father needs | For someone in no family, the needs and suggestions make no difference to the reply or the refusal of any query that src/privacy.stet lists, which today is each one about a family. For another family's sibling, they make none to the rows that src/access.stet opens for them, and no other code may open one for a reply. The Family screen is sent the link, and who is waiting, only for the organizer | Whole replies to another family's sibling, and the replies of mutations, are only tested, on each route. Timing isn't looked at |
+
+The proofs about mutations and replies would also hold of a server that refused every call. So src/rounds.tests plays random histories in which each button that's offered has to work, and compares the screens' data with a plain model. The limits on siblings, people waiting and needs are only tested. A search sends generated requests to each route but the one that sets a password from a mailed link, which has a scene of its own.
+
+The proofs stop at what the server returns, and trust Stet's store and sign-in. Nothing about the page or the mail is proved. Their tests use several people at once, stale screens, lost replies and restarts.
 
 Each call reads all of its family's needs, so it slows as their history grows. test/largest_family.py runs twelve siblings with 1,000 open steps and 500 finished needs, where no call took more than a tenth of a second on our machine.
 
@@ -29,6 +34,7 @@ Each call reads all of its family's needs, so it slows as their history grows. t
 - src/sharing.stet decides who is asked, and src/rounds.stet feeds it.
 - src/need.stet, duties.stet and planning.stet say what can happen to a step.
 - src/state.stet has the tables and the rules that every save has to pass, and src/access.stet says who may see and do what. The files that src/routes.stet lists export what the page calls.
+- src/fairness.stet says what a right round is, src/asking.stet proves that nobody is asked who couldn't take the step, and src/privacy.stet proves what outsiders can't tell. None of them runs.
 - site/src/ is the page, which starts in app.stet. It uses Stet's own look, tables, sortable list, tabs, menus, dialogs and toasts. The bars are drawn by hand, since Stet has no part for charts.
 - After changing a saved type, run `stet accept`.
 

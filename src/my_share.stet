@@ -38,7 +38,7 @@ pub data Share {
 }
 
 export query share(user: User, db: State) -> Share {
-  // Each step that they've accepted is in just one of these lists, and no other step is.
+  // These two have the steps that they've accepted, and no others.
   claim if succeeds { lists_own_steps(db, user.id, result.ready, can_begin: true) }
   claim if succeeds {
     lists_own_steps(db, user.id, result.waiting, can_begin: false)
