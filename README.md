@@ -17,7 +17,7 @@ Create an account with the code that's printed, start a list, and send your sibl
 | Each step goes to the lowest running total among those who could take it. A tie goes to a distant sibling, and then to whoever joined first | For every mutation: it saves a round that starts from the family's true totals and follows this rule. Or else it leaves the round, the siblings and the tally alone, and a step changes only by being accepted as suggested, or finished in its estimate | The totals and who is named are also checked on every save. The totals that the screens show are only tested, and so is keeping the tally right when the clock is set back |
 | The in-person steps are shared out first, and each kind by its need's date, with the older need winning a tie | For every mutation, in the same way. "Older" means a lower id, which the store hands out in order | The order on the screens is only tested |
 | No step is suggested for a distant sibling if it's in person, for someone who has passed on it, or for an outsider | For every mutation, starting from an empty server. Given such rows, it's proved of what's sent for the board, a need and your own suggestions. The table of turns is proved never to show a distant sibling as chosen for an in-person step | The saved suggestions are also checked on every save. That your list of suggestions leaves none out is only tested |
-| You're shown which of your accepted steps can begin | You're sent as ready exactly those whose earlier steps are all done, and as waiting exactly the rest. A step can be finished exactly when it's yours and can begin | No need is saved with its steps done out of order. That each step is listed only once is tested |
+| You're shown which of your accepted steps can begin | You're sent as ready exactly those whose earlier steps are all done, and as waiting exactly the rest. `duties.finish`, which finishes a step, works exactly when it's yours and can begin | No need is saved with its steps done out of order. That each step is listed only once is only tested |
 | A step keeps its passes, in order, until its wording, minutes or place is edited, and then has none. A pass is added only for the caller, or for the holder who hands the step back or is released, and never twice. Handing back always counts as one, and leaving never does | For every mutation | That pressing Pass saves one, that it takes a suggestion, and the names that are shown, are only tested |
 | A step becomes someone's duty only by their own call, and nobody else can change what it asks or finish it | For every mutation | |
 | Only its holder or the organizer can take a step away, and nobody can erase another's finished step, short of the organizer deleting the whole list | For every mutation | That the others have left first is checked on every save |
