@@ -109,6 +109,20 @@ test "only the organizer calls off a need that others are working on, and finish
   })
 }
 
+test "nobody is asked to do a step of a need that has been called off" {
+  with_furnace((maya, noor, theo, id) => {
+    take_step(noor, id, 0)
+    finish_step(noor, id, 0)
+    maya.send(calling_off(maya, id))
+    offered = noor.send(Server.needs.one(id)).steps[0].actions
+    reopening = refusal(noor, Server.steps.reopen(seen(noor, id, 0)))
+    handing_back = refusal(noor, Server.steps.release(seen(noor, id, 0)))
+    expect who_has(theo, id) == "Noor did"
+    expect offered.is_empty() and reopening == "That need has been called off."
+    expect handing_back == "That step is already done."
+  })
+}
+
 pub fn call_for(action: StepAction, step: Seen<StepTerms>) -> ExportCall<()> {
   match action {
     :accept => Server.steps.accept(step)
