@@ -23,14 +23,14 @@ pub type Progress = open | accepted(by: Text) | done(Completion)
 // `passed_by` is in the order that they first passed, and lasts until the task is edited.
 pub data Step { task: Task, progress: Progress = :open, passed_by: List<Text> = [] }
 
-// A need that was called off keeps only the steps that had been done.
+// A need that's called off has only steps that are done, so it asks nothing of anyone.
 pub data Need {
   title: Title,
   notes: Note,
   due: time.Date?,
   steps: List<Step>,
   is_called_off: Bool = false,
-} where is_done_in_order(steps)
+} where is_done_in_order(steps) and (not is_called_off or steps.all(step => step.is_done()))
 
 // No step is done while an earlier one isn't.
 pub fn is_done_in_order(steps: [Step]) -> Bool {
@@ -73,7 +73,27 @@ pub fn Need.set_progress(edit self, at: Size, take progress: Progress) {
   @set_step(at, Step { ..@steps[at], progress })
 }
 
-// ## Steps that earlier releases saved
+// ## What earlier releases saved
+
+pub Need is store.Row {
+  version = 2
+
+  // A need that has a step left to do has been shared out as one that's under way, so it stays so.
+  fn upgrade(take old: NeedV1) -> Need {
+    is_called_off = old.is_called_off and old.steps.all(step => step.is_done())
+    Need { title: old.title, notes: old.notes, due: old.due, steps: old.steps, is_called_off }
+  }
+}
+
+data NeedV1 {
+  title: Title,
+  notes: Note,
+  due: time.Date?,
+  steps: List<Step>,
+  is_called_off: Bool = false,
+} where is_done_in_order(steps)
+
+pub NeedV1 is store.Row
 
 pub Step is store.Row {
   version = 2
