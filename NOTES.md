@@ -42,9 +42,9 @@ There are none.
 - A step's passes are forgotten only when someone edits its wording, its minutes or its place, whether it's open or their own. Correcting the minutes while finishing isn't such an edit, and nor is reordering the steps or editing the rest of the need.
 - While a step is open, "Passed on by" names each of them once, in the order that they first passed, even the reader or someone who has left. An accepted or finished step doesn't show its passes.
 - Someone who moves away keeps the in-person steps that they'd accepted, which are marked as taking a trip.
-- Whoever finishes a step can correct its minutes and leave a note for the others. They can reopen it until the next one is done, which removes the note.
+- Whoever finishes a step can correct its minutes and leave a note for the others. They can reopen it, which removes the note, until the next one is done or the need is called off.
 - Any sibling can reorder the unfinished steps, even accepted ones, and can change a need's title, notes and date.
-- Calling off a need drops its unfinished steps and keeps the rest. If someone else has accepted one, only the organizer can do that.
+- Calling off a need drops its unfinished steps and keeps the rest. If someone else has accepted one, only the organizer can do that. It asks nothing more of anyone, unless a sibling adds a step, which puts it under way again.
 - A fresh tally stops counting finished work, but not accepted work. The organizer can go back to counting everything.
 - Work that's finished after a fresh tally counts, and work that was finished before it doesn't, even if the server's clock has been set back in between. The later of the two is then dated by the earlier, and not by the clock.
 - When someone leaves or is removed, their unfinished steps are shared out again, and their finished ones stay in their name.

@@ -127,6 +127,7 @@ pub fn reopening_refusal(need: Need, at: Size, sibling: Str) -> Str? {
 
   :done(completion) = need.steps[at].progress else return "That step isn't done yet."
   if completion.by != sibling { return "Only the sibling who did a step can reopen it." }
+  if need.is_called_off { return "That need has been called off." }
   if need.steps.get(at + 1)?.is_done() == true { return "The next step has been done since." }
   none
 }

@@ -67,7 +67,7 @@ pub fn revised(need: Need, plan: Plan, editor: Str) -> Need {
     fail calls.invalid("The steps that are done have to stay first.")
   }
 
-  is_called_off = need.is_called_off and steps.size == need.steps.size
+  is_called_off = need.is_called_off and steps.all(step => step.is_done())
   Need { title: plan.title, notes: plan.notes, due: plan.due, steps, is_called_off }
 }
 
