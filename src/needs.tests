@@ -1,7 +1,8 @@
 import test_tabs { css }
-import server/scenarios { anonymous, kill, start, wait }
+import server/scenarios { TestClient, anonymous, kill, start, wait }
+import ./board
 import ./helpers {
-  asking, calling_off, finish_step, founder, furnace, refusal, take_step, three_siblings,
+  asking, calling_off, finish_step, founder, furnace, refusal, seen, take_step, three_siblings,
 }
 import ./main { play }
 import ./steps { with_furnace }
@@ -61,20 +62,35 @@ test "a need is added once, even if it's sent again after the server is killed" 
   })
 }
 
-test "a family has up to fifty needs under way" {
+fn bill() -> Plan { helpers.plan("Bill", [("Pay it", 5, :anywhere)]) }
+
+// The scene is also given the id of a bill that has been paid.
+fn with_fifty_under_way(scene: fn(TestClient, Text)) {
   play(() => {
     maya = founder("Maya")
-    bill = helpers.plan("Bill", [("Pay it", 5, :anywhere)])
-    paid = maya.send(Server.needs.add(bill))
+    paid = maya.send(Server.needs.add(bill()))
     take_step(maya, paid, 0)
     finish_step(maya, paid, 0)
     for _ in 0..50 { _ = maya.send(Server.needs.add(furnace())) }
+    scene(maya, paid)
+  })
+}
+
+test "a family has up to fifty needs under way" {
+  with_fifty_under_way((maya, paid) => {
     expect refusal(maya, Server.needs.add(furnace())).contains("already 50 needs")
 
-    var longer = copy bill
+    var longer = bill()
     longer.tasks.push(copy furnace().tasks[1])
-    expect refusal(maya, Server.needs.revise(paid, Edit.of(bill, longer)))
+    expect refusal(maya, Server.needs.revise(paid, Edit.of(bill(), longer)))
       .contains("already 50 needs")
+  })
+}
+
+test "reopening a step doesn't get a fifty-first need under way" {
+  with_fifty_under_way((maya, paid) => {
+    expect refusal(maya, Server.steps.reopen(seen(maya, paid, 0))).contains("already 50 needs")
+    expect maya.send(Server.board.under_way()).under_way.size == 50
   })
 }
 
