@@ -33,6 +33,19 @@ pub fn has_its_organizer(db: State, family_id: Str) -> Bool {
   is_sibling(db, family.organizer_id, family_id)
 }
 
+// A family that an earlier build let past the limit can still work through its list.
+pub fn keeps_to_the_limit(
+  after: State,
+  family_id: Str,
+  was: Private<Need>?,
+  now: Private<Need>?,
+) -> Bool {
+  if is_under_way(was) or not is_under_way(now) { return true }
+  after.needs.all().under(family_id).values().count(row => is_under_way(row)) <= 50
+}
+
+fn is_under_way(row: Private<Need>?) -> Bool { steps_in(row).any(step => not step.is_done()) }
+
 // ## Duties
 
 // A need that hasn't been added yet, or has been removed, has no steps.

@@ -189,6 +189,12 @@ pub State is saved_state.Stored {
       tx.keeps_rule("leaving frees only the leaver's steps, with no pass", leaves_quietly)
     proved require kept_leaving
 
+    has_room = needs.all_changes(before.needs, (key, was, now) => {
+      rules.keeps_to_the_limit(after, key.0, was, now)
+    })
+
+    tx.guard_rule("no change puts a fifty-first need under way", has_room)
+
     changed = round_rules.changed_families(before, after)
     within_reach = changed.all(id => round_rules.asks_nobody_to_travel(after, id))
     tx.guard_rule("an in-person step is never suggested for a distant sibling", within_reach)

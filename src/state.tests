@@ -143,6 +143,38 @@ test "only a family's siblings change its needs" {
   })
 }
 
+test "no change puts a fifty-first need under way" {
+  under_way = each(49, 50, 51)
+  var before = sample_state()
+  for number in 1..under_way { set_need(edit before, "errand {number}", [:open]) }
+  set_need(edit before, "bill", [done_by("sam")])
+  share_again(edit before)
+
+  changes: List<(Text, List<Progress>, Bool)> = [
+    ("gutters", [:open], true),
+    ("bill", [done_by("sam"), :open], true),
+    ("bill", [:accepted("sam")], true),
+    ("errand 1", [:accepted("sam")], false),
+  ]
+
+  for (id, progress, comes_under_way) in changes {
+    broken = broken_rule_from(before, "sam", db => {
+      set_need(edit db, id, progress)
+      share_again(edit db)
+    })
+
+    if comes_under_way and under_way >= 50 {
+      expect broken?.contains("fifty-first") == true
+    } else {
+      expect broken is none
+    }
+  }
+}
+
+fn set_need(edit db: State, id: Str, progress: [Progress]) {
+  db.needs.put(("reyes", id), Private("reyes", need_with(progress)))
+}
+
 test "only a family's siblings change its suggestions" {
   var before = sample_state()
   before.rounds.remove("reyes")
