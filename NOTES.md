@@ -51,4 +51,4 @@ There are none.
 - The organizer has to hand the role on before leaving. The last sibling left can delete the list.
 - Making a new link stops the old one, but whoever has already asked goes on waiting.
 - A sibling is emailed when someone else's change lets one of their steps begin, or gives them a suggestion when they had none. The organizer is emailed when someone asks to join. A mail says nothing about the father, and each person can turn them off.
-- A family has up to 12 siblings and 12 people waiting. A need can't be added while 50 are under way. A need has 1 to 20 steps, each of 1 to 1,440 minutes.
+- A family has up to 12 siblings and 12 people waiting. While 50 needs are under way, no other can be added, and a finished one can't be reopened or given a new step. A need has 1 to 20 steps, each of 1 to 1,440 minutes.

@@ -41,8 +41,10 @@ export mutation revise(user: User, edit db: State, id: Text, change: Edit<Plan>)
   viewer = access.viewer_for(db, user)
   saved = access.need(db, viewer, id)
   typed = change.over(planning.plan_of(saved))
-  access.put_need(edit db, viewer, id, planning.revised(saved, typed, viewer.id))
-  if saved.is_finished() { check_list_fits(db, viewer) }
+  revised = planning.revised(saved, typed, viewer.id)
+  comes_under_way = saved.is_finished() and not revised.is_finished()
+  access.put_need(edit db, viewer, id, revised)
+  if comes_under_way { check_list_fits(db, viewer) }
   rounds.renew(edit db, viewer)
   typed
 }
@@ -70,7 +72,8 @@ export mutation call_off(user: User, edit db: State, id: Text, seen: Seen<List<S
   rounds.renew(edit db, viewer)
 }
 
-fn check_list_fits(db: State, viewer: Viewer) {
+// Call this after any change that puts a need under way.
+pub fn check_list_fits(db: State, viewer: Viewer) {
   if access.needs(db, viewer).count(((_, need)) => not need.is_finished()) > max_unfinished {
     fail calls.invalid(
       "There are already {max_unfinished} needs under way. Finish one or call one off first."

@@ -8,6 +8,7 @@ import ./cards { StepTerms }
 import ./duties
 import ./fairness
 import ./need { Completion, Need, Note }
+import ./needs
 import ./rounds
 import ./rules
 import ./sharing { Minutes }
@@ -98,7 +99,9 @@ export mutation reopen(user: User, edit db: State, seen: Seen<StepTerms>) {
   claim if succeeds { fairness.keeps_rounds_right(old db, db) }
 
   viewer = access.viewer_for(db, user)
+  comes_under_way = access.need(db, viewer, seen.value.need_id).is_finished()
   change_step(edit db, viewer, seen, (edit need, at) => duties.reopen(edit need, at, viewer.id))
+  if comes_under_way { needs.check_list_fits(db, viewer) }
   rounds.renew(edit db, viewer)  // If it was done before a fresh tally, it now counts again.
 }
 
