@@ -175,3 +175,17 @@ test "a step that's accepted during an edit is locked, and the rest of the edit 
     expect noor.send(Server.needs.plan(id)).tasks.map(task => task.minutes) == [45, 10, 120, 25]
   })
 }
+
+test "a step that's removed during an edit comes back if it's accepted, and the rest is saved"
+    with test_tabs {
+  with_furnace((maya, noor, _, id) => {
+    tab = maya.open_tab("/needs/{id}/edit")
+    tab.type("Anything the others should know (optional)", "The filter is 16 by 25.")
+    tab.click("Remove step 1")
+    take_step(noor, id, 0)
+    wait(2s)
+    tab.click("Save")
+    expect noor.send(Server.needs.plan(id))
+      == Plan { ..furnace(), notes: "The filter is 16 by 25." }
+  })
+}
