@@ -5,6 +5,8 @@ import ./helpers {
   asking, calling_off, finish_step, founder, furnace, refusal, seen, take_step, three_siblings,
 }
 import ./main { play }
+import ./need { Task }
+import ./sharing { Minutes }
 import ./steps { with_furnace }
 
 with scenarios
@@ -187,5 +189,71 @@ test "a step that's removed during an edit comes back if it's accepted, and the 
     tab.click("Save")
     expect noor.send(Server.needs.plan(id))
       == Plan { ..furnace(), notes: "The filter is 16 by 25." }
+  })
+}
+
+type Fate = kept | reworded | removed
+type Meanwhile = accepts_first | accepts_second | finishes_first | finishes_first_late
+
+test "an edit can be saved whatever is accepted or finished meanwhile, and leaves that as it is"
+    with test_tabs {
+  set_time_limit(5m)
+  fates = [each(Fate.kept, :reworded, :removed), each(Fate.kept, :reworded, :removed), :kept, :kept]
+  meanwhile = each(Meanwhile.accepts_first, :accepts_second, :finishes_first, :finishes_first_late)
+  with_furnace((maya, noor, _, id) => {
+    tab = maya.open_tab("/needs/{id}/edit")
+    tab.type("What does he need?", "Boiler")
+    for at, fate in reverse fates {
+      if fate is :reworded { tab.type("Step {at + 1}: what to do", "Reworded") }
+      if fate is :removed { tab.click("Remove step {at + 1}") }
+    }
+
+    taken = if meanwhile is :accepts_second { 1 } else { 0 }
+    minutes: Minutes = if meanwhile is :finishes_first_late { 70 } else { 45 }
+    take_step(noor, id, taken)
+    if meanwhile is :finishes_first | :finishes_first_late {
+      noor.send(Server.steps.finish(seen(noor, id, 0), minutes, ""))
+    }
+
+    wait(2s)
+    tab.click("Save")
+
+    // The form stops once, to show that the minutes have changed.
+    if meanwhile is :finishes_first_late { tab.click("Save") }
+
+    var expected = Plan { ..furnace(), title: "Boiler" }
+    expected.tasks[0].minutes = minutes
+    for at, fate in reverse fates {
+      if at == taken { continue }
+      if fate is :reworded { expected.tasks[at].title = "Reworded" }
+      if fate is :removed { _ = expected.tasks.remove(at) }
+    }
+
+    expect noor.send(Server.needs.plan(id)) == expected
+  })
+}
+
+test "a step that's added and accepted while an edit is offline is listed once, in its place"
+    with test_tabs {
+  with_furnace((maya, noor, _, id) => {
+    tab = maya.open_tab("/needs/{id}/edit")
+    fate = each(Fate.kept, :reworded, :removed)
+    if fate is :reworded { tab.type("Step 4: what to do", "Reworded") }
+    if fate is :removed { tab.click("Remove step 4") }
+    tab.set_network(:offline)
+    var longer = furnace()
+    longer.tasks.insert(1, Task { id: 9, title: "Ask Dad", minutes: 5, place: :anywhere })
+    _ = noor.send(Server.needs.revise(id, Edit.of(furnace(), longer)))
+    take_step(noor, id, 1)
+    tab.set_network(:ok)
+    wait(1m)
+    expect tab.value("Step 2: what to do") == "Ask Dad"
+    tab.click("Save")
+
+    // The form stops once, to show what has changed since the edit began.
+    if fate is not :kept { tab.click("Save") }
+    if fate is :reworded { longer.tasks[4].title = "Reworded" }
+    if fate is :removed { _ = longer.tasks.remove(4) }
+    expect tab.address() == "/needs/{id}" and noor.send(Server.needs.plan(id)) == longer
   })
 }
