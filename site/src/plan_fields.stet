@@ -8,8 +8,8 @@ import ../../src/sharing { Place }
 import ./layout { Field }
 import ./wording { PlaceIcon, place_name, span }
 
-// `locks` says why a step can't be changed, by its id.
-pub view PlanFields(edit plan: Draft<Plan>, locks: Map<Int, Text> = Map()) {
+// `locks` says why a step can't be changed, by its id. `on.remove` is given a removed step's id.
+pub view PlanFields(edit plan: Draft<Plan>, locks: Map<Int, Text> = Map(), on.remove: Int) {
   live ids = @plan.tasks.map(row => row.id.value() else 0)
 
   fn add_step() {
@@ -19,6 +19,11 @@ pub view PlanFields(edit plan: Draft<Plan>, locks: Map<Int, Text> = Map()) {
     row.minutes.set(15)
     row.place.set(:anywhere)
     Window.focus("step-{id}")
+  }
+
+  fn remove_step(id: Int) {
+    on.remove(id)
+    @plan.tasks.retain(row => row.id.value() != id)
   }
 
   fn position(id: Int) -> Size? { @ids.find(id) }
@@ -63,7 +68,7 @@ pub view PlanFields(edit plan: Draft<Plan>, locks: Map<Int, Text> = Map()) {
         row={edit @plan.tasks[at]}
         number={at + 1}
         lock={locks.get(id)}
-        on.remove={@plan.tasks.retain(row => row.id.value() != id)}
+        on.remove={remove_step(id)}
       />
     }
   </Sortable>

@@ -73,15 +73,23 @@ view EditNeedScreen(id: Text) at "/needs/{id}/edit" in InFamily {
   live locked = @need.steps.filter(step => step.is_locked)
   var draft = Draft.of(@plan)
 
-  // If someone accepts a step meanwhile, its fields lock, so they go back to what was accepted.
+  // The draft also lacks, for a moment, a step that someone else has just added.
+  var removed_ids = List<Int>()
+
+  // If someone accepts a step meanwhile, it has to be saved as it is. So its fields go back to what
+  // was accepted, and if it has been removed, it goes back after the steps that came before it.
   task restore_locked_steps {
     restart on @locked
 
-    for step in @locked {
+    var next = 0
+    for step in @need.steps {
       saved = step.terms.task
-      if @draft.tasks.find_where(row => row.id.value() == saved.id) is some(at)
-          and @draft.tasks[at].value() != saved {
-        @draft.tasks[at].set(saved)
+      if @draft.tasks.find_where(row => row.id.value() == saved.id) is some(at) {
+        if step.is_locked and @draft.tasks[at].value() != saved { @draft.tasks[at].set(saved) }
+        next = at + 1
+      } else if step.is_locked and @removed_ids.has(saved.id) {
+        @draft.tasks.insert(next, Draft.of(saved))
+        next += 1
       }
     }
   }
@@ -100,6 +108,7 @@ view EditNeedScreen(id: Text) at "/needs/{id}/edit" in InFamily {
     <PlanFields
       plan={edit @draft}
       locks={Map.of(@locked, step => (step.terms.task.id, status_text(step.status)))}
+      on.remove={@removed_ids.push(value)}
     />
     <footer>
       <button
