@@ -1,8 +1,11 @@
-import server/scenarios
+import server/scenarios { move_clock }
 import ./account { joined }
-import ./helpers { admitted, asking, founder, invitation_code, refusal, three_siblings }
+import ./helpers {
+  admitted, asking, founder, furnace, invitation_code, refusal, three_siblings, who_has,
+}
 import ./main { play }
 import ./families
+import ./needs
 
 with scenarios
 
@@ -82,5 +85,17 @@ test "a family has up to twelve siblings, and twelve people waiting" {
     ids = List.filled_by(12, number => asking(maya, "Cousin{number}").1)
     expect refusal(maya, Server.joining.let_in(ids[0], :far)).contains("up to 12 siblings")
     expect refusal(joined("Zed"), Server.joining.ask(invitation_code(maya))).contains("Too many")
+  })
+}
+
+test "a tie goes to whoever joined first, even if the clock has been set back since" {
+  play(() => {
+    maya = founder("Maya")
+    _ = admitted(maya, "Noor", :far)
+    move_clock(-1h)
+    _ = admitted(maya, "Theo", :far)
+    expect who_has(maya, maya.send(Server.needs.add(furnace()))) == "Noor?, Theo?, Maya?, Theo?"
+    expect maya.send(Server.families.roster()).siblings.map(it => it.name)
+      == ["Maya", "Noor", "Theo"]
   })
 }
