@@ -26,6 +26,14 @@ pub fn may_change_sibling(before: State, user: Str, id: Str, was: Sibling?, now:
   }
 }
 
+// That order settles ties. A new sibling comes after all the others, and nobody's place changes.
+pub fn keeps_order_of_joining(before: State, was: Sibling?, now: Sibling?) -> Bool {
+  sibling = now else return true
+  if was is some(saved) { return sibling.joined == saved.joined }
+  others = before.siblings.all_with_key(it => it.family, sibling.family_id).values()
+  others.all(other => other.joined < sibling.joined)
+}
+
 // A family that has been closed has to have no siblings left.
 pub fn has_its_organizer(db: State, family_id: Str) -> Bool {
   family =

@@ -119,6 +119,12 @@ pub State is saved_state.Stored {
       tx.keeps_rule("only the organizer says who is in, and who lives nearby", places_recorded)
     proved require kept_siblings
 
+    in_order = siblings.all_changes(before.siblings, (_, was, now) => {
+      rules.keeps_order_of_joining(before, was, now)
+    })
+
+    tx.guard_rule("the siblings stay in the order that they joined", in_order)
+
     by_sibling = needs.all_changes(before.needs, (key, _, now) => {
       rules.is_sibling(before, user, key.0) and (now is none or now?.owner == key.0)
     })

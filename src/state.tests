@@ -105,9 +105,21 @@ test "nobody asks to join for someone else" {
 }
 
 test "only the organizer lets someone in, and only if they've asked" {
-  expect is_allowed("maya", db => db.siblings.put("theo", reyes(:far)))
-  expect breaks("who is in", each("theo", "sam"), db => db.siblings.put("theo", reyes(:far)))
-  expect breaks("who is in", each("maya", "zed"), db => db.siblings.put("zed", reyes(:far)))
+  latest = joining_after(1s)
+  expect is_allowed("maya", db => db.siblings.put("theo", latest))
+  expect breaks("who is in", each("theo", "sam"), db => db.siblings.put("theo", latest))
+  expect breaks("who is in", each("maya", "zed"), db => db.siblings.put("zed", latest))
+}
+
+fn joining_after(gap: Duration) -> Sibling {
+  Sibling { ..reyes(:far), joined: Moment.epoch() + gap }
+}
+
+test "the siblings stay in the order that they joined" {
+  rule = "order that they joined"
+  expect is_allowed("maya", db => db.siblings.put("theo", joining_after(1ms)))
+  expect breaks(rule, "maya", db => db.siblings.put("theo", joining_after(each(0s, -1h))))
+  expect breaks(rule, "maya", db => db.siblings.put("noor", joining_after(each(1h, -1h))))
 }
 
 test "only the organizer records who lives nearby" {
@@ -361,7 +373,7 @@ test "a change that should share the steps out again can't forget to" {
   broken = broken_rule(if way == 3 { "sam" } else { "maya" }, db => match way {
     0 => add_visit(edit db)
     1 => db.siblings.put("sam", reyes(:far))
-    2 => db.siblings.put("theo", reyes(:far))
+    2 => db.siblings.put("theo", joining_after(1s))
     else => set_furnace(
       edit db,
       with_passes(need_with([done_by("sam"), :accepted("noor"), :open]), 2, ["sam"]),
