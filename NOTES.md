@@ -32,7 +32,7 @@ There are none.
 - A sibling may pass on a suggestion. It then goes to the lowest total among those who haven't passed on it.
 - Finished work stays in a running total until the organizer starts a fresh tally.
 - A distant sibling may volunteer for an in-person step, as they might on a visit.
-- A tie between totals goes to a distant sibling, and then to whoever joined first.
+- A tie between totals goes to a distant sibling, and then to whoever joined first, whatever the clock said. Someone who leaves and comes back is then the last to have joined.
 - Needs are shared out and listed by their dates, soonest first. Those with no date follow, oldest first. A date that has passed is only marked.
 - Accepting a suggestion, or finishing a step in the time estimated, leaves the other suggestions as they were. Any other change to the steps, the siblings or the tally shares out again whatever hasn't been accepted.
 - A step that nobody could take, because all have passed or nobody is nearby, is shown to everyone as needing a volunteer.

@@ -1,6 +1,6 @@
 // What the scenes share.
 import calls { ExportCall, Seen }
-import server/scenarios { TestClient, wait }
+import server/scenarios { TestClient }
 import ./account { joined }
 import ./cards { StepTerms }
 import ./families
@@ -38,7 +38,6 @@ pub fn asking(organizer: TestClient, name: Str) -> (TestClient, Text) {
 
 pub fn admitted(organizer: TestClient, name: Str, lives: Lives) -> TestClient {
   (newcomer, id) = asking(organizer, name)
-  wait(1s)  // So that the order of joining is never a tie.
   organizer.send(Server.joining.let_in(id, lives))
   newcomer
 }

@@ -51,12 +51,16 @@ export mutation withdraw(user: User, edit db: State) { db.newcomers.remove(user.
 export mutation let_in(user: User, edit db: State, edit tx: Tx, id: Text, lives: Lives) {
   organizer = access.organizer_for(db, user)
   access.check_is_waiting(db, organizer, id)
-  if access.siblings(db, organizer).size >= max_siblings {
+  siblings = access.siblings(db, organizer)
+  if siblings.size >= max_siblings {
     fail calls.invalid("A family can have up to {max_siblings} siblings here.")
   }
 
+  // They come after the others, even if the clock has been set back since one of those joined.
+  (_, latest) = siblings.last() else panic("the organizer is one of the siblings")
+  joined = max(tx.now, latest.joined + 1ms)
   db.newcomers.remove(id)
-  db.siblings.insert(id, Sibling { family_id: organizer.family_id, lives, joined: tx.now })
+  db.siblings.insert(id, Sibling { family_id: organizer.family_id, lives, joined })
   rounds.renew(edit db, organizer)
 }
 

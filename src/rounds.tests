@@ -3,7 +3,7 @@
 import calls { Edit, Seen }
 import tasks
 import time
-import server/scenarios { TestClient, kill, start, wait }
+import server/scenarios { TestClient, kill, start }
 import ./access { StepAction }
 import ./balance
 import ./cards { StepCard }
@@ -200,7 +200,6 @@ fn make_move(
       going = if is_removed { Server.leaving.remove(id) } else { Server.leaving.leave() }
       remover.send(going) catch e { return refused(e) }
       actor.send(Server.joining.ask(invitation_code(organizer)))
-      wait(1s)
       organizer.send(Server.joining.let_in(id, :nearby))
     }
     :restart => {
