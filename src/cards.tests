@@ -125,3 +125,17 @@ test "calling off a need that nobody has started removes it" {
     expect tab.is_visible("That need is no longer on the list.")
   })
 }
+
+test "on a phone, a long name doesn't push a step off the screen, and its minutes can be read" {
+  with_furnace((maya, noor, _, id) => {
+    _ = noor.send(Server.account.rename(Edit.of("Noor", "Noor Alexandria Papadopoulos-Reyes")))
+    var all_day = furnace()
+    all_day.tasks[2].minutes = 1_440
+    _ = maya.send(Server.needs.revise(id, Edit.of(furnace(), all_day)))
+    tab = maya.open_tab("/needs/{id}")
+    tab.resize(390, 800)
+    is_too_wide = tab.overflows_horizontally(css(".timeline"))
+    tab.click("Edit")
+    expect (is_too_wide, tab.overflows_horizontally("Step 3: minutes")) == (false, false)
+  })
+}
