@@ -2,10 +2,14 @@
 import calls { Edit }
 import test_tabs { css, open_blank_tab }
 import server/scenarios { becomes_true, wait }
-import ./helpers { finish_step, furnace, seen, take_step, who_has }
+import ./helpers { finish_step, furnace, plan, seen, take_step, who_has }
+import ./need { Title }
 import ./needs
 import ./planning { Plan }
+import ./sharing { Minutes, Place }
+import ./state { UserName }
 import ./steps { with_furnace }
+import ./families
 
 with scenarios, test_tabs
 
@@ -137,5 +141,33 @@ test "on a phone, a long name doesn't push a step off the screen, and its minute
     is_too_wide = tab.overflows_horizontally(css(".timeline"))
     tab.click("Edit")
     expect (is_too_wide, tab.overflows_horizontally("Step 3: minutes")) == (false, false)
+  })
+}
+
+test "with the longest names and words that are allowed, every screen fits a phone" {
+  set_time_limit(5m)
+  with_furnace((maya, noor, theo, _) => {
+    name = UserName.of("W".repeat(40)) else never
+    title = Title.of("W".repeat(100)) else never
+    for (sibling, was) in [(copy maya, "Maya"), (copy noor, "Noor"), (copy theo, "Theo")] {
+      _ = sibling.send(Server.account.rename(Edit.of(UserName.of(was) else never, name)))
+    }
+
+    _ = maya.send(Server.families.rename_father(Edit.of("Dad", name)))
+    steps = List.filled(4, (title, Minutes.of(1_440) else never, Place.anywhere))
+    id = maya.send(Server.needs.add(Plan { ..plan(title, steps), notes: title }))
+    for at, sibling in [copy noor, copy theo, copy maya] { take_step(sibling, id, at) }
+    finish_step(noor, id, 0, title)
+    theo.send(Server.steps.release(seen(theo, id, 1)))
+
+    tab = maya.open_tab("/")
+    tab.resize(360, 800)
+    var too_wide = List<Text>()
+    for path in ["/", "/needs", "/needs/{id}", "/needs/{id}/edit", "/balance", "/family"].list() {
+      tab.visit(path)
+      if tab.overflows_horizontally(css("html, main, .minutes input")) { too_wide.push(path) }
+    }
+
+    expect too_wide == []
   })
 }
