@@ -1,6 +1,7 @@
 .loads { display: grid; gap: 1.1rem; margin: 0; padding: 0 }
 li { display: grid; gap: .3rem; margin: 0 }
 li .row { --gap: .4rem; align-items: baseline; margin: 0 }
+strong { overflow-wrap: anywhere }
 .parts { font-size: .85rem }
 .bar { display: flex; height: .8rem; overflow: hidden; border-radius: 1rem; background: var(--muted) }
 i { background: var(--place); print-color-adjust: exact }

@@ -21,10 +21,11 @@
   border-inline-start: 2px solid var(--border);
 }
 
-.about { display: grid; gap: .3rem }
+.about { display: grid; gap: .3rem; overflow-wrap: anywhere }
 .about > * { margin: 0 }
 h2 { font: 600 1.05rem/1.4 var(--font-sans) }
 .facts { --gap: .3rem .75rem; font-size: .9rem }
+.holder { max-width: 100%; white-space: normal }
 .about .note { justify-self: start; margin-top: .25rem }
 
 @media (max-width: 40rem) {

@@ -12,6 +12,9 @@
 }
 
 .step input, .step select, .step .input { width: 100% }
+.what { overflow-wrap: anywhere }
+.step .input { gap: 0 }
+.step .input input { padding-inline-end: 0 }
 .step .disc { width: 2rem; height: 2rem }
 
 @media (max-width: 44rem) {
