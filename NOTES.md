@@ -1,7 +1,12 @@
 # Notes
 
 ## Open questions
-There are none.
+The brief is silent on these. Each has the answer that the app gives today.
+
+- **Should one account's use be limited?** It isn't. Anyone with a family's link can ask and withdraw over and over, and the organizer is mailed each time, until they make a new link. Finished needs are kept without limit, and each one slows that family's saves, which other families wait behind. The alternative is a quota on mail and on history.
+- **Should a sibling be told when a need changes around a step that they've accepted?** They aren't. Anyone can change its title, its notes or its date, and the step stays theirs. The alternative is a mail, or asking them to accept again.
+- **Should someone who has left keep the name that they had then?** They don't. The family sees their current name beside their finished steps and passes, so they can put any 40 characters there, even after being removed. The alternative is to save the name when they go.
+- **May a finished step be reopened once its need is called off?** No, since the others would then be asked to do it. The alternative is for reopening to put the need under way again, which would list it as finished once that one step was done.
 
 ## Rules that always hold
 
@@ -25,6 +30,7 @@ There are none.
 - A step becomes someone's duty only when they accept it themselves. Not even the organizer can do that for them.
 - Nobody is held to something that they didn't accept: only the sibling who has a step can change its wording, its minutes or its place.
 - Only that sibling or the organizer can take a step off their hands.
+- A need that's called off asks nothing of anyone.
 - A step can begin only when every step before it is done, and nobody can finish it sooner.
 - Only the sibling who has a step can finish it, and it stays in their name while the family lasts.
 
@@ -44,7 +50,8 @@ There are none.
 - Someone who moves away keeps the in-person steps that they'd accepted, which are marked as taking a trip.
 - Whoever finishes a step can correct its minutes and leave a note for the others. They can reopen it, which removes the note, until the next one is done or the need is called off.
 - Any sibling can reorder the unfinished steps, even accepted ones, and can change a need's title, notes and date.
-- Calling off a need drops its unfinished steps and keeps the rest. If someone else has accepted one, only the organizer can do that. It asks nothing more of anyone, unless a sibling adds a step, which puts it under way again.
+- If a step is accepted or finished while someone is editing its need, their form puts that step back as it was, even if they had removed it.
+- Calling off a need drops its unfinished steps and keeps the rest. If someone else has accepted one, only the organizer can do that. Adding a step puts it under way again.
 - A fresh tally stops counting finished work, but not accepted work. The organizer can go back to counting everything.
 - Work that's finished after a fresh tally counts, and work that was finished before it doesn't, even if the server's clock has been set back in between. The later of the two is then dated by the earlier, and not by the clock.
 - When someone leaves or is removed, their unfinished steps are shared out again, and their finished ones stay in their name.

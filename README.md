@@ -14,19 +14,19 @@ Create an account with the code that's printed, start a list, and send your sibl
 
 | Rule | Proved | Checked on every save, or only tested |
 |-|-|-|
-| Each step goes to the lowest running total among those who could take it. A tie goes to a distant sibling, and then to whoever joined first | For every mutation: it saves a round that starts from the family's true totals and follows this rule. Or else it leaves the round, the siblings and the tally alone, and a step changes only by being accepted as suggested, or finished in its estimate | The totals and who is named are also checked on every save. The totals that the screens show are only tested, and so is keeping the tally right when the clock is set back |
+| Each step goes to the lowest running total among those who could take it. A tie goes to a distant sibling, and then to whoever joined first | For every mutation: it saves a round that starts from the family's true totals and follows this rule. Or else it leaves the round, the siblings and the tally alone, and a step changes only by being accepted as suggested, or finished in its estimate | The totals and who is named are also checked on every save. The order of joining is only checked there. The totals that the screens show are only tested, and so is keeping the tally right when the clock is set back |
 | The in-person steps are shared out first, and each kind by its need's date, with the older need winning a tie | For every mutation, in the same way. "Older" means a lower id, which the store hands out in order | The order on the screens is only tested |
-| No step is suggested for a distant sibling if it's in person, for someone who has passed on it, or for an outsider | For every mutation, starting from an empty server. Given such rows, it's proved of what's sent for the board, a need and your own suggestions. The table of turns is proved never to show a distant sibling as chosen for an in-person step | The saved suggestions are also checked on every save. That your list of suggestions leaves none out is only tested |
-| You're shown which of your accepted steps can begin | You're sent as ready exactly those whose earlier steps are all done, and as waiting exactly the rest. `duties.finish`, which finishes a step, works exactly when it's yours and can begin | No need is saved with its steps done out of order. That each step is listed only once is only tested |
+| No step is suggested for a distant sibling if it's in person, for someone who has passed on it, or for an outsider | For every mutation, starting from an empty server. Given such rows, it's proved of what's sent for the board, a need and your own suggestions. The table of turns is proved never to show a distant sibling as chosen for an in-person step | The saved suggestions are also checked on every save. That those screens leave nothing out is only tested |
+| You're shown which of your accepted steps can begin | You're sent as ready exactly those whose earlier steps are all done, and as waiting exactly the rest. `duties.finish`, which finishes a step, is allowed exactly when it's yours and can begin | No need is saved with its steps done out of order, or called off with a step left to do. That each step is listed only once is only tested |
 | A step keeps its passes, in order, until its wording, minutes or place is edited, and then has none. A pass is added only for the caller, or for the holder who hands the step back or is released, and never twice. Handing back always counts as one, and leaving never does | For every mutation | That pressing Pass saves one, that it takes a suggestion, and the names that are shown, are only tested |
 | A step becomes someone's duty only by their own call, and nobody else can change what it asks or finish it | For every mutation | |
-| Only its holder or the organizer can take a step away, and nobody can erase another's finished step, short of the organizer deleting the whole list | For every mutation | That the others have left first is checked on every save |
+| Only its holder or the organizer can take a step away, and nobody can erase another's finished step, short of the organizer deleting the whole list | For every mutation | That the others have left first is checked on every save. That a leaver's unfinished steps are all freed is only tested |
 | Only the organizer lets someone in, removes someone else or changes who lives nearby. Only a family's siblings change its needs or its suggestions. Nobody sets another's name or turns off their mail | For every mutation | That the organizer is one of the siblings is checked on every save, and of the rows that a new release starts with |
 | Nobody outside a family can tell what the father needs | For someone in no family, the needs and suggestions make no difference to the reply or the refusal of any query that src/privacy.stet lists, which today is each one about a family. For another family's sibling, they make none to the rows that src/access.stet opens for them, and no other code may open one for a reply. The Family screen is sent the link, and who is waiting, only for the organizer | Whole replies to another family's sibling, and the replies of mutations, are only tested, on each route. Timing isn't looked at |
 
-The proofs about mutations and replies would also hold of a server that refused every call. So src/rounds.tests plays random histories in which each button that's offered has to work, and compares the screens' data with a plain model. The limits on siblings, people waiting and needs are only tested. A search sends generated requests to each route but the one that sets a password from a mailed link, which has a scene of its own.
+The proofs about mutations and replies would also hold of a server that refused every call, or saved nothing. So src/rounds.tests plays random histories in which each button that's offered has to work, and compares the screens' data with a plain model. The limit on needs is checked on every save, and those on siblings and people waiting are only tested. A search sends generated requests to each route but the one that sets a password from a mailed link, which has a scene of its own.
 
-The proofs stop at what the server returns, and trust Stet's store and sign-in. Nothing about the page or the mail is proved. Their tests use several people at once, stale screens, lost replies and restarts.
+The proofs stop at what the server returns, and trust Stet's store and sign-in. Nothing about the page or the mail is proved. Their tests use several people at once, stale screens, lost replies, restarts and a phone's width.
 
 Each call reads all of its family's needs, so it slows as their history grows. test/largest_family.py runs twelve siblings with 1,000 open steps and 500 finished needs, where no call took more than a tenth of a second on our machine.
 
