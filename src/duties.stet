@@ -97,6 +97,11 @@ pub fn finish(edit need: Need, at: Size, completion: Completion, minutes: Minute
   require at < need.steps.size
   claim succeeds
     == ((old need).steps[at].progress == :accepted(completion.by) and (old need).can_begin(at))
+  claim if succeeds { need.steps[at].progress == :done(completion) }
+  claim if succeeds and minutes == (old need).steps[at].task.minutes {
+    changes_only_progress(old need, need, at)
+  }
+
   claim if succeeds {
     rules.is_lawful(completion.by, false, (old need).steps, need.steps)
   }
