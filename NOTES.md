@@ -1,12 +1,7 @@
 # Notes
 
 ## Open questions
-The brief is silent on these. Each has the answer that the app gives today.
-
-- **Should one account's use be limited?** It isn't. Anyone with a family's link can ask and withdraw over and over, and the organizer is mailed each time, until they make a new link. Finished needs are kept without limit, and each one slows that family's saves, which other families wait behind. The alternative is a quota on mail and on history.
-- **Should a sibling be told when a need changes around a step that they've accepted?** They aren't. Anyone can change its title, its notes or its date, and the step stays theirs. The alternative is a mail, or asking them to accept again.
-- **Should someone who has left keep the name that they had then?** They don't. The family sees their current name beside their finished steps and passes, so they can put any 40 characters there, even after being removed. The alternative is to save the name when they go.
-- **May a finished step be reopened once its need is called off?** No, since the others would then be asked to do it. The alternative is for reopening to put the need under way again, which would list it as finished once that one step was done.
+None.
 
 ## Rules that always hold
 
@@ -58,4 +53,5 @@ The brief is silent on these. Each has the answer that the app gives today.
 - The organizer has to hand the role on before leaving. The last sibling left can delete the list.
 - Making a new link stops the old one, but whoever has already asked goes on waiting.
 - A sibling is emailed when someone else's change lets one of their steps begin, or gives them a suggestion when they had none. The organizer is emailed when someone asks to join. A mail says nothing about the father, and each person can turn them off.
-- A family has up to 12 siblings and 12 people waiting. While 50 needs are under way, no other can be added, and a finished one can't be reopened or given a new step. A need has 1 to 20 steps, each of 1 to 1,440 minutes.
+- A family has up to 12 siblings and 12 people waiting. While 50 needs are under way, no other can be added, and a finished one can't be reopened or given a new step. A need has 1 to 20 steps, each of 1 to 1,440 minutes. Finished needs are kept without limit, and there are no other quotas.
+- Reloading the edit form quotes what was typed, and doesn't put it back in the fields.

@@ -46,3 +46,6 @@ For a hosting service, run `stet release --verify --target x86_64-linux-gnu` and
 - STET_BEHIND_PROXY=https says that a proxy in front of it handles TLS. With no proxy, as on a local network, set it to `none`. Passwords and cookies then travel unencrypted.
 - DATA is the folder that it saves in, which has to be on a disk that lasts. After the first start, set DATA_THERE=1, so that it won't start empty if that disk is missing. Back it up with `out/backup --from FOLDER --to NEW_FOLDER`, and never with cp.
 - SMTP is the mail relay's HOST:PORT, and SMTP_LOGIN is user:password@HOST if it needs a login. MAIL_FROM is the sender's address, and SITE_URL is where a mail's links lead.
+
+### If Accept says "Something went wrong"
+An early build could save a list's totals wrongly if the server's clock was set back around a fresh tally. On such a list, Accept says "Something went wrong" until the steps are shared out again, and nothing repairs it at start-up. The organizer can clear it on the Family screen, by pressing whichever of their own Nearby and Far away buttons is already chosen.
