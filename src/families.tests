@@ -76,3 +76,20 @@ test "the organizer corrects the father's name, and each sibling their own" with
     expect account.texts(css(".siblings strong")) == ["Maya", "Noor R.", "Theo"]
   })
 }
+
+test "on a phone, the organizer can read each name and the label, and reach every button"
+    with test_tabs {
+  play(() => {
+    (maya, noor, _) = three_siblings()
+    _ = noor.send(Server.account.rename(Edit.of("Noor", "Alexandria Papadopoulos")))
+    tab = maya.open_tab("/family")
+    line = tab.bounding_box(css(".siblings strong", text: "Theo")).height
+    width = each(360, 390)
+    tab.resize(width, 800)
+    lines = tab.bounding_boxes(css(".siblings strong")).map(box => (box.height / line).round())
+    expect lines[0] == 1.0 and lines[1] <= 2.0 and lines[2] == 1.0
+    expect tab.is_visible("Organizer") and not tab.overflows_horizontally(css(".siblings small"))
+    expect tab.bounding_boxes(css("main button"))
+      .all(box => { box.x >= 0.0 and box.x + box.width <= F64(width) })
+  })
+}
