@@ -1,7 +1,7 @@
 import test_tabs { css, open_tab }
 import server/scenarios { becomes_true, wait }
 import ./account { join_by_form }
-import ./helpers { asking, founder, invitation_code, refusal, three_siblings }
+import ./helpers { admitted, asking, founder, invitation_code, refusal, three_siblings }
 import ./main { play }
 
 with scenarios
@@ -91,5 +91,29 @@ test "on a phone, the organizer can read each name and the label, and reach ever
     expect tab.is_visible("Organizer") and not tab.overflows_horizontally(css(".siblings small"))
     expect tab.bounding_boxes(css("main button"))
       .all(box => { box.x >= 0.0 and box.x + box.width <= F64(width) })
+  })
+}
+
+// Each name here is one word, so it has been broken if it takes a second line.
+test "from 360 wide up, no list of people breaks a word of a name, or cuts a label short"
+    with test_tabs {
+  set_time_limit(5m)
+  play(() => {
+    maya = founder("Alexandria")
+    (_, _) = (admitted(maya, "Theo", :far), admitted(maya, "Wolfeschlegelstein", :nearby))
+    _ = asking(maya, "Papadopoulos")
+    (path, names) = each(("/family", ".list strong"), ("/", ".loads strong"))
+    tab = maya.open_tab(path)
+    line = tab.bounding_box(css(names, text: "Theo")).height
+    var unreadable = List<Int>()
+    for width in 360..=1_100 by 20 {
+      tab.resize(width, 800)
+      if tab.bounding_boxes(css(names)).any(box => box.height > 1.5 * line)
+          or tab.overflows_horizontally(css("html, main, main li, main li small")) {
+        unreadable.push(width)
+      }
+    }
+
+    expect unreadable == []
   })
 }
