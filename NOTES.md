@@ -55,3 +55,4 @@ None.
 - A sibling is emailed when someone else's change lets one of their steps begin, or gives them a suggestion when they had none. The organizer is emailed when someone asks to join. A mail says nothing about the father, and each person can turn them off.
 - A family has up to 12 siblings and 12 people waiting. While 50 needs are under way, no other can be added, and a finished one can't be reopened or given a new step. A need has 1 to 20 steps, each of 1 to 1,440 minutes. Finished needs are kept without limit, and there are no other quotas.
 - Reloading the edit form quotes what was typed, and doesn't put it back in the fields.
+- From 360 pixels wide up, an ordinary name breaks only between words, and "Organizer" is shown whole.

@@ -66,9 +66,11 @@ h1, h2, h3, .note { overflow-wrap: anywhere }
 
 .plan { width: 100%; max-width: 52rem; margin-inline: auto }
 
-/* Lists of people */
+/* Lists of people. The buttons take a line of their own sooner than squeeze a name. */
 .list > li { align-items: center; column-gap: .75rem }
 .list > li > div { overflow-wrap: anywhere }
+.list > li:has(button) > div { flex-basis: 14rem }
+.siblings .controls { flex: none; margin-inline-start: auto }
 .answers { flex: 0 1 auto; flex-wrap: wrap; max-width: 100% }
 
 .name-form { max-width: 32rem }

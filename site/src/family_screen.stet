@@ -43,8 +43,10 @@ view SiblingRow(sibling: Relative, may_organize: Bool) {
       if sibling.is_organizer { <small>"Organizer"</small> }
     </div>
     if may_organize {
-      if not sibling.is_me { <SiblingMenu sibling={sibling}/> }
-      <LivesSwitch sibling={sibling}/>
+      <span class="row controls">
+        if not sibling.is_me { <SiblingMenu sibling={sibling}/> }
+        <LivesSwitch sibling={sibling}/>
+      </span>
     } else {
       <span class="badge">{describe(sibling.lives)}</span>
     }
