@@ -1,7 +1,12 @@
 import calls { Edit }
 import test_tabs
 import server/scenarios { Checkpoint, checkpoint, kill, start, wait }
-import ./helpers { asking, finish_step, furnace, take_step, three_siblings }
+import ./account { joined }
+import ./families
+import ./helpers {
+  asking, finish_step, founder, furnace, invitation_code, take_step, three_siblings,
+}
+import ./joining
 import ./main { play }
 import ./needs
 import ./steps { with_furnace }
@@ -72,6 +77,40 @@ test "the organizer is told when someone asks to join" {
     _ = asking(maya, "Sam")
     expect mail_to("maya", since) == ["Someone is asking to join your family. Have a look:"]
     expect mail_to("noor", since).is_empty()
+  })
+}
+
+test "asking to join over and over mails the organizer once a day, and still shows each time" {
+  play(() => {
+    (maya, _, _) = three_siblings()
+    (ivy, zed) = (founder("Ivy"), joined("Zed"))
+    ask = Server.joining.ask(invitation_code(maya))
+    since = quiet_moment()
+    for _ in 0..20 {
+      zed.send(ask)
+      wait(1s)
+      zed.send(Server.joining.withdraw())
+    }
+
+    zed.send(Server.joining.ask(invitation_code(ivy)))
+    wait(1s)
+    kill()
+    start([])
+    zed.send(ask)
+    expect mail_to("maya", since).size == 1 and mail_to("ivy", since).size == 1
+    waiting = maya.send(Server.families.roster()).waiting
+    expect waiting.map(it => it.name) == ["Zed"]
+
+    maya.send(Server.joining.turn_away(waiting[0].id))
+    zed.send(ask)
+    expect mail_to("maya", since).size == 1
+    _ = asking(maya, "Sam")
+    expect mail_to("maya", since).size == 2
+
+    wait(25h)
+    zed.send(Server.joining.withdraw())
+    zed.send(ask)
+    expect mail_to("maya", since).size == 3
   })
 }
 
