@@ -1,12 +1,14 @@
 import calls { Edit }
 import test_tabs
-import server/scenarios { Checkpoint, checkpoint, kill, start, wait }
+import server/scenarios { Checkpoint, checkpoint, kill, set_peer, start, wait }
 import ./account { joined }
 import ./families
 import ./helpers {
-  asking, finish_step, founder, furnace, invitation_code, take_step, three_siblings,
+  admitted, asking, finish_step, founder, furnace, id_of, invitation_code, take_step,
+  three_siblings,
 }
 import ./joining
+import ./leaving
 import ./main { play }
 import ./needs
 import ./steps { with_furnace }
@@ -111,6 +113,79 @@ test "asking to join over and over mails the organizer once a day, and still sho
     zed.send(Server.joining.withdraw())
     zed.send(ask)
     expect mail_to("maya", since).size == 3
+  })
+}
+
+// What can happen between two of Zed's requests.
+type Interlude =
+  | nothing_else
+  | withdraws
+  | is_turned_away
+  | joins_and_leaves
+  | asks_elsewhere
+  | starts_own_list
+  | new_link
+  | new_organizer
+  | restart
+  | relay_goes_down
+  | relay_comes_back
+
+table Gap    | length: Duration {
+  a_minute   | 1m
+  half_a_day | 12h
+  just_under | 1_435m
+  just_over  | 1_445m
+}
+
+test "whatever happens between one account's requests, the family's mails are a day apart" (
+  history: [(Interlude, Gap); 6],
+) {
+  set_time_limit(5m)
+  play(() => {
+    (maya, ivy) = (founder("Maya"), founder("Ivy"))
+    var organizer = copy maya, other = admitted(maya, "Noor", :far)
+    since = quiet_moment()
+    (zed, zed_id) = asking(maya, "Zed")
+    for (interlude, gap) in history {
+      wait(1s)
+      match interlude {
+        :nothing_else => {}
+        :withdraws => zed.send(Server.joining.withdraw())
+        :is_turned_away => organizer.send(Server.joining.turn_away(zed_id))
+        :joins_and_leaves => {
+          organizer.send(Server.joining.let_in(zed_id, :far))
+          zed.send(Server.leaving.leave())
+        }
+        :asks_elsewhere => zed.send(Server.joining.ask(invitation_code(ivy)))
+        :starts_own_list => {
+          zed.send(Server.families.start("Pa", :far))
+          zed.send(Server.leaving.close())
+        }
+        :new_link => organizer.send(Server.joining.replace_link())
+        :new_organizer => {
+          organizer.send(Server.leaving.hand_over(id_of(other)))
+          (organizer, other) = (other, organizer)
+        }
+        :restart => {
+          kill()
+          start([])
+        }
+        :relay_goes_down => set_peer("smtp", :down, optional: true)
+        :relay_comes_back => set_peer("smtp", :ok)
+      }
+
+      zed.send(Server.joining.withdraw())
+      wait(gap.length)
+      zed.send(Server.joining.ask(invitation_code(organizer)))
+      expect organizer.send(Server.families.roster()).waiting.map(it => it.id) == [zed_id]
+    }
+
+    set_peer("smtp", :ok)
+    wait(1h)
+    mails = since.outgoing_calls("MAIL maya@") + since.outgoing_calls("MAIL noor@")
+    sent = mails.map(it => Duration.from_ms(it.at)).sorted()
+    expect not sent.is_empty()
+    for i in 1..sent.size { expect sent[i] - sent[i - 1] >= 24h }
   })
 }
 
