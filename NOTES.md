@@ -13,6 +13,7 @@ None.
 - Every sibling sees all of their family's needs, and can add and edit them.
 - Only the organizer lets someone in, records who lives nearby, removes someone, changes the family's details or hands the role on.
 - A family's organizer is always one of its siblings.
+- One account's requests to join cause at most one mail to a family in any 24 hours.
 
 ### Suggestions
 - An in-person step is never suggested for a distant sibling.
@@ -53,6 +54,8 @@ None.
 - The organizer has to hand the role on before leaving. The last sibling left can delete the list.
 - Making a new link stops the old one, but whoever has already asked goes on waiting.
 - A sibling is emailed when someone else's change lets one of their steps begin, or gives them a suggestion when they had none. The organizer is emailed when someone asks to join. A mail says nothing about the father, and each person can turn them off.
+- Every request to join shows on the Family screen, mailed or not. The 24 hours count from when the last mail about that account went, whoever organizes by then.
+- Mails of one kind that are still waiting to be sent to someone go as one.
 - A family has up to 12 siblings and 12 people waiting. While 50 needs are under way, no other can be added, and a finished one can't be reopened or given a new step. A need has 1 to 20 steps, each of 1 to 1,440 minutes. Finished needs are kept without limit, and there are no other quotas.
 - Reloading the edit form quotes what was typed, and doesn't put it back in the fields.
 - From 360 pixels wide up, an ordinary name breaks only between words, and "Organizer" is shown whole.

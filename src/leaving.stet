@@ -74,6 +74,7 @@ export mutation close(user: User, edit db: State) {
 
   remove_needs(edit db, organizer)
   for (id, _) in access.newcomers(db, organizer) { db.newcomers.remove(id) }
+  _ = db.announced.remove_range(:under(organizer.family_id))
   db.rounds.remove(organizer.family_id)
   db.siblings.remove(organizer.id)
   db.families.remove(organizer.family_id)

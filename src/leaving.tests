@@ -82,7 +82,7 @@ test "the last sibling deletes the list, with the others' old steps and anyone w
     tab.click("Delete this list")
     tab.click("Delete")
     expect tab.is_visible("Start the list") and sam.send(Server.joining.my_standing()) is :alone
-    for name in ["needs", "rounds", "families", "siblings", "newcomers"] {
+    for name in ["needs", "rounds", "families", "siblings", "newcomers", "announced"] {
       expect stored_rows(name).is_empty()
     }
 

@@ -30,6 +30,17 @@ Nudges is jobs.Queue {
   Value = Nudge
 }
 
+// A request to join, which the family's organizer has yet to be mailed about.
+data Request { family_id: Text, user_id: Text }
+Request is Json { is_saved = true }
+
+data Requests {}
+
+Requests is jobs.Queue {
+  name = "requests"
+  Value = Request
+}
+
 export query is_wanted(user: User, db: State) -> Bool { not db.muted.has(user.id) }
 
 export mutation set_wanted(user: User, edit db: State, is_on: Bool) {
@@ -52,13 +63,19 @@ pub fn queue_for_change(before: State, after: State, edit tx: Tx) {
     }
   }
 
-  _ = after.newcomers.all_changes(before.newcomers, (_, _, now) => {
-    if now is some(newcomer) and after.families.get(newcomer.family_id) is some(family) {
-      queue(edit tx, family.organizer_id, :asking)
-    }
-
+  _ = after.newcomers.all_changes(before.newcomers, (user_id, _, now) => {
+    if now is some(newcomer) { queue_request(after, edit tx, newcomer.family_id, user_id) }
     true
   })
+}
+
+// The day counts from when the last mail went, and a family has only one waiting at a time. So
+// mails that the relay has held up can't arrive together.
+fn queue_request(db: State, edit tx: Tx, family_id: Str, user_id: Str) {
+  is_too_soon = db.announced.get((family_id, user_id)) is some(sent) and tx.now < sent + 24h
+  if not is_too_soon and Requests {}.count_for(tx, family_id) == 0 {
+    Requests {}.add(edit tx, family_id, Request { family_id, user_id })
+  }
 }
 
 // Nobody is told of their own doing, and nobody has two of a kind waiting to be sent.
@@ -88,20 +105,40 @@ fn asked(db: State, family_id: Str) -> Set<Text> {
 
 // ## Sending
 
-// Runs until the server stops. `account_mail.send_links` logs what's wrong with the settings.
+// These two run until the server stops. `account_mail.send_links` logs what's wrong with the
+// settings.
 pub fn send_all() {
   (mailer, site_url) = account_mail.read_settings() catch _ { return }
   Nudges {}.run_calls(
     database,
     :one_peer,
-    job => send(mailer, site_url, job.value, job.idempotency_key),
+    job => _ = send(mailer, site_url, job.value, job.idempotency_key),
   )
 }
 
-fn send(mailer: Mailer, site_url: Href, nudge: Nudge, key: Str) {
+pub fn send_requests() {
+  (mailer, site_url) = account_mail.read_settings() catch _ { return }
+  Requests {}.run(
+    database,
+    :one_peer,
+    job => {
+      family = database.state().families.get(job.value.family_id) else return false
+      nudge = Nudge { user_id: family.organizer_id, kind: :asking }
+      send(mailer, site_url, nudge, job.idempotency_key)
+    },
+    (edit db, edit tx, request, was_sent) => {
+      if was_sent and db.families.has(request.family_id) {
+        db.announced.put((request.family_id, request.user_id), tx.now)
+      }
+    },
+  )
+}
+
+// Returns false if they want no mail, or have left.
+fn send(mailer: Mailer, site_url: Href, nudge: Nudge, key: Str) -> Bool {
   db = database.state()
-  if db.muted.has(nudge.user_id) or not db.siblings.has(nudge.user_id) { return }
-  member = database.members().get(nudge.user_id) else return
+  if db.muted.has(nudge.user_id) or not db.siblings.has(nudge.user_id) { return false }
+  member = database.members().get(nudge.user_id) else return false
   address =
     smtp.Address.parse_international(member.name) else fail jobs.give_up(error.other("bad address"))
   (home, account): (Href, Href) = ("{site_url}/", "{site_url}/account")
@@ -113,4 +150,5 @@ fn send(mailer: Mailer, site_url: Href, nudge: Nudge, key: Str) {
   }
 
   with mail.Transport = mailer.relay { jobs.require_sent(mail.try_send(key, message)) }
+  true
 }

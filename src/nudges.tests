@@ -116,6 +116,20 @@ test "asking to join over and over mails the organizer once a day, and still sho
   })
 }
 
+test "a request that the organizer wasn't mailed about doesn't use up the day's mail" {
+  play(() => {
+    maya = founder("Maya")
+    maya.send(Server.nudges.set_wanted(false))
+    since = quiet_moment()
+    (zed, _) = asking(maya, "Zed")
+    expect mail_to("maya", since).is_empty()
+    maya.send(Server.nudges.set_wanted(true))
+    zed.send(Server.joining.withdraw())
+    zed.send(Server.joining.ask(invitation_code(maya)))
+    expect mail_to("maya", since).size == 1
+  })
+}
+
 // What can happen between two of Zed's requests.
 type Interlude =
   | nothing_else

@@ -61,6 +61,9 @@ pub type State {
 
   pub families: store.Table<Text, Family, store.InMemory, FamilyIndexes> = store.Table(),
 
+  // By family and user id: when the family was last mailed about that user's asking to join.
+  pub announced: store.Table<(Text, Text), Moment> = store.Table(),
+
   // By family and id. These tell of the father's health and money, so only his family can read
   // them.
   pub needs: store.Table<(Text, Text), Private<Need>> = store.Table(),
@@ -88,7 +91,7 @@ pub State is saved_state.Stored {
   // nothing is saved. A `proved require` has `stet prove` show that no mutation breaks that rule.
   fn rules(before: State, after: State, edit tx: saved_state.Tx) {
     // A new table won't compile until it's listed here.
-    State { names, muted, siblings, newcomers, families, needs, rounds } = after
+    State { names, muted, siblings, newcomers, families, announced: _, needs, rounds } = after
     user = tx.user_id
 
     only_own_name = names.all_changes(before.names, (id, _, _) => id == user)
