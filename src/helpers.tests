@@ -1,5 +1,6 @@
 // What the scenes share.
 import calls { ExportCall, Seen }
+import time
 import server/scenarios { TestClient }
 import ./account { joined }
 import ./cards { StepTerms }
@@ -64,6 +65,17 @@ pub fn furnace() -> Plan {
     ("Let them in", 120, :in_person),
     ("Pay the bill", 15, :anywhere),
   ])
+}
+
+// Its steps are suggested for Noor, Maya and Theo, in that order.
+pub fn cardiology() -> Plan {
+  visit = plan("Cardiology visit", [
+    ("Book it", 15, :anywhere),
+    ("Drive Dad there", 150, :in_person),
+    ("File the claim", 30, :anywhere),
+  ])
+
+  Plan { ..visit, notes: "At 2 pm", due: time.Date.parse("2027-02-10") }
 }
 
 // The step at this position, as the sibling sees it now.

@@ -1,10 +1,15 @@
+import calls { Edit }
 import test_tabs { css }
-import server/scenarios { becomes_true, stored_rows }
+import server/scenarios { TestClient, becomes_true, kill, start, stored_rows }
+import ./account
 import ./families
-import ./helpers { asking, finish_step, founder, id_of, refusal, take_step, who_has }
+import ./helpers {
+  asking, cardiology, finish_step, founder, id_of, invitation_code, refusal, seen, take_step,
+  who_has,
+}
 import ./joining
 import ./needs
-import ./steps { with_furnace }
+import ./steps { with_furnace, with_need }
 
 with scenarios
 
@@ -88,4 +93,32 @@ test "the last sibling deletes the list, with the others' old steps and anyone w
 
     expect stored_rows("names").size == 4
   })
+}
+
+test "a family goes on seeing the name that someone had when they were removed" with test_tabs {
+  with_need(cardiology(), (maya, noor, theo, id) => {
+    theo_id = id_of(theo)
+    theo.send(Server.steps.pass(seen(theo, id, 2)))
+    take_step(theo, id, 0)
+    finish_step(theo, id, 0, "Ask for Dr. Rao.")
+    take_step(maya, id, 1)
+    maya.send(Server.leaving.remove(theo_id))
+    _ = theo.send(Server.account.rename(Edit.of("Theo", "Ted")))
+    expect theo.open_tab("/account").value("Your name") == "Ted"
+    check_is_shown_as("Theo", maya, noor, id)
+
+    kill()
+    start([])
+    theo.send(Server.joining.ask(invitation_code(maya)))
+    check_is_shown_as("Theo", maya, noor, id)
+    maya.send(Server.joining.let_in(theo_id, :far))
+    check_is_shown_as("Ted", maya, noor, id)
+  })
+}
+
+fn check_is_shown_as(name: Str, maya: TestClient, noor: TestClient, id: Str) {
+  (need, share) = (noor.open_tab("/needs/{id}"), maya.open_tab("/"))
+  expect need.is_visible("Done by {name}") and need.is_visible("Passed on by {name}")
+  expect share.texts(css(".note strong")) == ["{name}:"]
+  for tab in [need, share] { tab.close() }
 }

@@ -8,13 +8,18 @@ import ./helpers {
 import ./main { play }
 import ./needs
 import ./families
+import ./planning { Plan }
 
 with scenarios
 
 pub fn with_furnace(scene: fn(TestClient, TestClient, TestClient, Text)) {
+  with_need(furnace(), scene)
+}
+
+pub fn with_need(first: Plan, scene: fn(TestClient, TestClient, TestClient, Text)) {
   play(() => {
     (maya, noor, theo) = three_siblings()
-    scene(maya, noor, theo, maya.send(Server.needs.add(furnace())))
+    scene(maya, noor, theo, maya.send(Server.needs.add(first)))
   })
 }
 
