@@ -7,7 +7,7 @@ import server/two_worlds
 import ./account { joined, mailed_code }
 import ./helpers {
   admitted, asking, calling_off, finish_step, founder, furnace, id_of, invitation_code, plan, seen,
-  take_step,
+  take_step, three_siblings,
 }
 import ./families
 import ./joining
@@ -64,6 +64,39 @@ test "no stranger, newcomer or former sibling can tell what the father needs" wi
     ivy.send(Server.leaving.leave())
     reset_password("Noor")
   })
+}
+
+// Here the secret is his new name, and it's the family who mustn't be sent anything different.
+test "a family can't tell what someone who has left now calls himself" with scenarios {
+  set_time_limit(5m)
+  two_worlds.run(
+    play,
+    worlds => {
+      (maya, noor, theo) = three_siblings()
+      bill = maya.send(Server.needs.add(plan("Bill", [("Pay it", 5, :anywhere)])))
+      id = maya.send(Server.needs.add(furnace()))
+      still_open = seen(noor, id, 0)
+      for need_id in [copy bill, copy id] {
+        take_step(theo, need_id, 0)
+        finish_step(theo, need_id, 0, "Done.")
+      }
+
+      take_step(noor, id, 1)
+      take_step(theo, id, 3)
+      theo.send(Server.steps.release(seen(theo, id, 3)))
+      maya.send(Server.leaving.remove(id_of(theo)))
+      _ = worlds.secretly(
+        owner: theo,
+        outsiders: [copy maya, copy noor],
+        () => theo.post_call(Server.account.rename(Edit.of("Theo", "Maya took the money"))),
+      )
+
+      theo.send(Server.joining.ask(invitation_code(maya)))
+      expect noor.send(Server.steps.pass(still_open)) fails _
+      expect noor.send(Server.steps.release(still_open)) fails _
+    },
+    except: ["POST /_calls/joining/let_in"],
+  )
 }
 
 // A search takes half a minute, so this tries four of the 128 seeds. To try them all, make `seed` a
