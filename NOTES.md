@@ -14,6 +14,7 @@ None.
 - Only the organizer lets someone in, records who lives nearby, removes someone, changes the family's details or hands the role on.
 - A family's organizer is always one of its siblings.
 - One account's requests to join cause at most one mail to a family in any 24 hours.
+- A family goes on seeing the name that someone had when they left or were removed, whatever they do afterwards. If they're let in again, it sees their current name throughout.
 
 ### Suggestions
 - An in-person step is never suggested for a distant sibling.
@@ -51,6 +52,8 @@ None.
 - A fresh tally stops counting finished work, but not accepted work. The organizer can go back to counting everything.
 - Work that's finished after a fresh tally counts, and work that was finished before it doesn't, even if the server's clock has been set back in between. The later of the two is then dated by the earlier, and not by the clock.
 - When someone leaves or is removed, their unfinished steps are shared out again, and their finished ones stay in their name.
+- Someone who had gone before names were kept has the name that they had when that began.
+- A former sibling who asks to join again is listed under the name that the family last knew, until they're let in.
 - The organizer has to hand the role on before leaving. The last sibling left can delete the list.
 - Making a new link stops the old one, but whoever has already asked goes on waiting.
 - A sibling is emailed when someone else's change lets one of their steps begin, or gives them a suggestion when they had none. The organizer is emailed when someone asks to join. A mail says nothing about the father, and each person can turn them off.

@@ -10,10 +10,20 @@ pub fn name_of(db: State, user_id: Str) -> UserName {
   db.names.get(user_id) else panic("joining saves a name")
 }
 
+// The name that a family sees for someone who is in it, or once was. Earlier releases saved no
+// parting name, so in its place comes the name that their first rename since then replaced.
+pub fn name_in(db: State, family_id: Str, user_id: Str) -> UserName {
+  if db.siblings.get(user_id)?.family_id == family_id { return name_of(db, user_id) }
+  db.parting_names.get((family_id, user_id))
+    else db.earlier_names.get(user_id) else name_of(db, user_id)
+}
+
 export query my_name(user: User, db: State) -> UserName { name_of(db, user.id) }
 
 export mutation rename(user: User, edit db: State, change: Edit<UserName>) -> UserName {
-  name = change.over(name_of(db, user.id))
+  saved = name_of(db, user.id)
+  name = change.over(saved)
+  if not db.earlier_names.has(user.id) { db.earlier_names.insert(user.id, saved) }
   db.names.put(user.id, name)
   name
 }

@@ -1,7 +1,7 @@
 // The whole list of needs.
 import fields
 import server/backend { User }
-import ./access
+import ./access { Viewer }
 import ./account
 import ./asking
 import ./cards { NeedCard }
@@ -40,15 +40,16 @@ pub data FinishedNeed {
 pub FinishedNeed is fields.Fields
 
 export query finished(user: User, db: State) -> List<FinishedNeed> {
-  access.needs(db, access.viewer_for(db, user)).filter_map(((id, need)) => summary(db, id, need))
+  viewer = access.viewer_for(db, user)
+  access.needs(db, viewer).filter_map(((id, need)) => summary(db, viewer, id, need))
 }
 
 // Returns none for a need that's under way.
-fn summary(db: State, id: Str, need: Need) -> FinishedNeed? {
+fn summary(db: State, viewer: Viewer, id: Str, need: Need) -> FinishedNeed? {
   :done(last) = (try need.steps.last()).progress else return none
   var names = List<Text>()
   for helper_id in Set.of(need.steps.filter_map(step => step.holder())) {
-    names.push(account.name_of(db, helper_id))
+    names.push(account.name_in(db, viewer.family_id, helper_id))
   }
 
   FinishedNeed {

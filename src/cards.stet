@@ -116,7 +116,7 @@ fn step_card(
     status: status_of(db, viewer, step, suggested_id),
     can_begin: need.can_begin(at),
     passed_by: if step.progress is :open {
-      step.passed_by.map(id => account.name_of(db, id))
+      step.passed_by.map(id => account.name_in(db, viewer.family_id, id))
     } else {
       []
     },
@@ -140,7 +140,7 @@ fn status_of(db: State, viewer: Viewer, step: Step, suggested_id: Text?) -> Stat
 }
 
 pub fn person(db: State, viewer: Viewer, id: Str) -> Person {
-  Person { name: account.name_of(db, id), is_me: id == viewer.id }
+  Person { name: account.name_in(db, viewer.family_id, id), is_me: id == viewer.id }
 }
 
 // ## What the claims mean

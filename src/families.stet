@@ -1,7 +1,7 @@
 // Starting a family, and who is in it.
 import calls { Edit }
 import server/backend { Tx, User }
-import ./access
+import ./access { Viewer }
 import ./account
 import ./joining
 import ./rounds
@@ -42,10 +42,21 @@ export query roster(user: User, db: State) -> Roster {
       is_me: id == viewer.id,
     }),
     waiting: access.newcomers(db, viewer).map(((id, newcomer)) => {
-      Applicant { id, name: account.name_of(db, id), email: newcomer.email }
+      Applicant { id, name: applicant_name(db, viewer, id), email: newcomer.email }
     }),
     invitation: if viewer.is_organizer { family.invitation } else { none },
   }
+}
+
+// Someone who was in the family before asks under the name that it knew them by. If they left under
+// an earlier release, only their steps and passes show that they were.
+fn applicant_name(db: State, viewer: Viewer, id: Str) -> UserName {
+  was_in = db.parting_names.has((viewer.family_id, id))
+    or (db.earlier_names.has(id) and access.needs(db, viewer).any(((_, need)) => {
+      need.steps.any(step => step.holder() == id or step.passed_by.has(id))
+    }))
+
+  if was_in { account.name_in(db, viewer.family_id, id) } else { account.name_of(db, id) }
 }
 
 export mutation start(user: User, edit db: State, edit tx: Tx, father: UserName, lives: Lives) {

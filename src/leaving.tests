@@ -1,7 +1,7 @@
 import calls { Edit }
 import test_tabs { css }
 import server/scenarios { TestClient, becomes_true, kill, start, stored_rows }
-import ./account
+import ./account { UserName }
 import ./families
 import ./helpers {
   asking, cardiology, finish_step, founder, id_of, invitation_code, refusal, seen, take_step,
@@ -87,7 +87,9 @@ test "the last sibling deletes the list, with the others' old steps and anyone w
     tab.click("Delete this list")
     tab.click("Delete")
     expect tab.is_visible("Start the list") and sam.send(Server.joining.my_standing()) is :alone
-    for name in ["needs", "rounds", "families", "siblings", "newcomers", "announced"] {
+    for name in [
+      "needs", "rounds", "families", "siblings", "newcomers", "parting_names", "announced",
+    ] {
       expect stored_rows(name).is_empty()
     }
 
@@ -121,4 +123,36 @@ fn check_is_shown_as(name: Str, maya: TestClient, noor: TestClient, id: Str) {
   expect need.is_visible("Done by {name}") and need.is_visible("Passed on by {name}")
   expect share.texts(css(".note strong")) == ["{name}:"]
   for tab in [need, share] { tab.close() }
+}
+
+test "each family keeps the name that someone had when they last left it" {
+  with_furnace((maya, _, theo, id) => {
+    (theo_id, ivy) = (id_of(theo), founder("Ivy"))
+    take_step(theo, id, 0)
+    finish_step(theo, id, 0)
+    rename(theo, "Teddy")
+    theo.send(Server.leaving.leave())
+    rename(theo, "Ted")
+    expect rejoin(theo, ivy) == "Ted"
+    rename(theo, "Ed")
+    expect who_has(maya, id).starts_with("Teddy did")
+
+    ivy.send(Server.leaving.remove(theo_id))
+    expect rejoin(theo, maya) == "Teddy"
+    theo.send(Server.leaving.leave())
+    rename(theo, "Edward")
+    expect who_has(maya, id).starts_with("Ed did")
+  })
+}
+
+fn rename(person: TestClient, name: UserName) {
+  _ = person.send(Server.account.rename(Edit.of(person.send(Server.account.my_name()), name)))
+}
+
+// Returns the name that they were shown by while they waited.
+fn rejoin(person: TestClient, organizer: TestClient) -> Text {
+  person.send(Server.joining.ask(invitation_code(organizer)))
+  waiting = organizer.send(Server.families.roster()).waiting
+  organizer.send(Server.joining.let_in(waiting[0].id, :far))
+  waiting[0].name
 }

@@ -53,13 +53,17 @@ pub NewcomerIndexes is store.Indexes<Text, Newcomer> {
 pub data Round { sharers: List<Sharer>, suggestions: List<Suggestion> }
 
 pub type State {
-  // These four are by user id.
+  // These five are by user id.
   pub names: store.Table<Text, UserName> = store.Table(),
+  pub earlier_names: store.Table<Text, UserName> = store.Table(),  // See account.name_in.
   pub muted: store.Table<Text, Bool> = store.Table(),  // Those who want no mail have a row.
   pub siblings: store.Table<Text, Sibling, store.InMemory, SiblingIndexes> = store.Table(),
   pub newcomers: store.Table<Text, Newcomer, store.InMemory, NewcomerIndexes> = store.Table(),
 
   pub families: store.Table<Text, Family, store.InMemory, FamilyIndexes> = store.Table(),
+
+  // By family and user id: the name that they had when they last left that family.
+  pub parting_names: store.Table<(Text, Text), UserName> = store.Table(),
 
   // By family and user id: when the family was last mailed about that user's asking to join.
   pub announced: store.Table<(Text, Text), Moment> = store.Table(),
@@ -91,7 +95,10 @@ pub State is saved_state.Stored {
   // nothing is saved. A `proved require` has `stet prove` show that no mutation breaks that rule.
   fn rules(before: State, after: State, edit tx: saved_state.Tx) {
     // A new table won't compile until it's listed here.
-    State { names, muted, siblings, newcomers, families, announced: _, needs, rounds } = after
+    State {
+      names, earlier_names: _, muted, siblings, newcomers, families, parting_names: _, announced: _,
+      needs, rounds,
+    } = after
     user = tx.user_id
 
     only_own_name = names.all_changes(before.names, (id, _, _) => id == user)

@@ -131,13 +131,13 @@ fn change_step(
   at = need.steps.find_where(step => step.task.id == seen.value.task.id)
     else fail calls.not_found("That step has been removed.")
   current = cards.terms_of(need_id, need.steps[at])
-  seen.check_unchanged(current, message: what_changed(db, seen.value, current))
+  seen.check_unchanged(current, message: what_changed(db, viewer, seen.value, current))
   change(edit need, at)
   access.put_need(edit db, viewer, need_id, need)
 }
 
-fn what_changed(db: State, seen: StepTerms, current: StepTerms) -> Text {
+fn what_changed(db: State, viewer: Viewer, seen: StepTerms, current: StepTerms) -> Text {
   if current.holder_id == seen.holder_id { return "That step has been edited. Have another look." }
   holder_id = current.holder_id else return "That step has been handed back."
-  "{account.name_of(db, holder_id)} has already accepted that step."
+  "{account.name_in(db, viewer.family_id, holder_id)} has already accepted that step."
 }
