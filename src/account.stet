@@ -2,6 +2,7 @@
 import calls { Edit }
 import server/backend { Password, Session, User }
 import ./account_mail
+import ./rules
 import ./state { database, State }
 
 pub type UserName = state.UserName
@@ -13,9 +14,12 @@ pub fn name_of(db: State, user_id: Str) -> UserName {
 // The name that a family sees for someone who is in it, or once was. Earlier releases saved no
 // parting name, so in its place comes the name that their first rename since then replaced.
 pub fn name_in(db: State, family_id: Str, user_id: Str) -> UserName {
+  claim rules.name_seen(db, family_id, user_id) == result
+
   if db.siblings.get(user_id)?.family_id == family_id { return name_of(db, user_id) }
   db.parting_names.get((family_id, user_id))
-    else db.earlier_names.get(user_id) else name_of(db, user_id)
+    else db.earlier_names.get(user_id)
+    else name_of(db, user_id)
 }
 
 export query my_name(user: User, db: State) -> UserName { name_of(db, user.id) }

@@ -87,18 +87,20 @@ pub data Turn {
 // The latest round, in the order that it was shared out.
 export query turns(user: User, db: State) -> List<Turn> {
   claim if succeeds and asking.is_valid(db) {
-    every shown in result { asks_nobody_to_travel(db, user.id, shown) }
+    db.siblings.row(user.id) is some(reader)
+      and every shown in result { asks_nobody_to_travel(db, reader.family_id, user.id, shown) }
   }
 
   replay(db, access.viewer_for(db, user))
 }
 
 // Whoever is shown as chosen for an in-person step lives nearby.
-spec fn asks_nobody_to_travel(db: State, user_id: Str, shown: Turn) -> Bool {
+spec fn asks_nobody_to_travel(db: State, family_id: Str, user_id: Str, shown: Turn) -> Bool {
   every standing in shown.standings {
     if shown.place is :in_person and standing.verdict is :chosen {
       any id: Text {
-        cards.names(db, user_id, standing.person, id) and db.siblings.row(id)?.lives == :nearby
+        cards.names(db, family_id, user_id, standing.person, id)
+          and db.siblings.row(id)?.lives == :nearby
       }
     }
   }
@@ -106,7 +108,9 @@ spec fn asks_nobody_to_travel(db: State, user_id: Str, shown: Turn) -> Bool {
 
 pub fn replay(db: State, viewer: Viewer) -> List<Turn> {
   claim if asking.is_within_reach(db, viewer.family_id) {
-    every shown in result { asks_nobody_to_travel(db, viewer.id, shown) }
+    every shown in result {
+      asks_nobody_to_travel(db, viewer.family_id, viewer.id, shown)
+    }
   }
 
   (needs, round) = (access.needs(db, viewer), access.round(db, viewer))

@@ -152,7 +152,8 @@ pub spec fn asks_only_the_able(db: State, user_id: Str, card: NeedCard) -> Bool 
   every at, shown in card.steps {
     if shown.status is :suggested(person) {
       steps.get(at) is some(step) and shown.terms.task == step.task and any id: Text {
-        names(db, user_id, person, id) and asking.could_take(db, reader.family_id, id, step)
+        names(db, reader.family_id, user_id, person, id)
+          and asking.could_take(db, reader.family_id, id, step)
       }
     }
   }
@@ -185,6 +186,9 @@ pub spec fn shows_step(
 ) -> Bool {
   step = steps.get(at) else return false
   card.terms.need_id == need_id
+    and (every i, name in card.passed_by {
+      step.passed_by.get(i) is some(id) and rules.name_seen(db, viewer.family_id, id) == name
+    })
     and card.terms.task == step.task
     and card.can_begin == is_next(steps, at)
     and match card.status {
@@ -196,10 +200,12 @@ pub spec fn shows_step(
       :suggested(person) => step.progress is :open and any made in suggestions {
         fairness.is_about(made, need_id, step)
           and made.sharer_id is some(id)
-          and names(db, viewer.id, person, id)
+          and names(db, viewer.family_id, viewer.id, person, id)
       }
-      :accepted(person) => step.progress is :accepted(by) and names(db, viewer.id, person, by)
-      :done(person, _, _) => step.progress is :done(it) and names(db, viewer.id, person, it.by)
+      :accepted(person) =>
+        step.progress is :accepted(by) and names(db, viewer.family_id, viewer.id, person, by)
+      :done(person, _, _) =>
+        step.progress is :done(it) and names(db, viewer.family_id, viewer.id, person, it.by)
     }
 }
 
@@ -209,6 +215,6 @@ pub spec fn is_next(steps: [Step], at: Int) -> Bool {
     and every earlier in steps[..at] { earlier.progress is :done(_) }
 }
 
-pub spec fn names(db: State, user_id: Str, person: Person, id: Str) -> Bool {
-  db.names.row(id) == person.name and person.is_me == (id == user_id)
+pub spec fn names(db: State, family_id: Str, user_id: Str, person: Person, id: Str) -> Bool {
+  rules.name_seen(db, family_id, id) == person.name and person.is_me == (id == user_id)
 }

@@ -2,7 +2,7 @@
 // both a mutation and the rule that would have stopped it.
 import server/private_rows { Private }
 import ./need { Need, Step }
-import ./state { Round, Sibling, State }
+import ./state { Round, Sibling, State, UserName }
 
 pub fn is_sibling(db: State, user: Str, family_id: Str) -> Bool {
   db.siblings.get(user) is some(sibling) and sibling.family_id == family_id
@@ -169,6 +169,23 @@ pub fn is_new(step: Step, was: [Step]) -> Bool {
 }
 
 // ## For the proofs
+
+// The name that a family sees for someone who is in it, or once was.
+pub spec fn name_seen(db: State, family_id: Str, id: Str) -> UserName? {
+  if is_sibling(db, id, family_id) { return db.names.row(id) }
+  if db.parting_names.row((family_id, id)) is some(name) { return name }
+  if db.earlier_names.row(id) is some(name) { name } else { db.names.row(id) }
+}
+
+// Whoever is outside a family after a change, even by that change, has the name that they had.
+pub spec fn keeps_names_of_the_gone(before: State, after: State) -> Bool {
+  every family_id: Text, id: Text {
+    after.families.row(family_id) is none
+      or is_sibling(after, id, family_id)
+      or name_seen(before, family_id, id) is none
+      or name_seen(after, family_id, id) == name_seen(before, family_id, id)
+  }
+}
 
 // What the rules above ask of one sibling's change to a need. The functions that make such changes
 // claim it, which keeps each mutation's proof short.

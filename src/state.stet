@@ -96,9 +96,18 @@ pub State is saved_state.Stored {
   fn rules(before: State, after: State, edit tx: saved_state.Tx) {
     // A new table won't compile until it's listed here.
     State {
-      names, earlier_names: _, muted, siblings, newcomers, families, parting_names: _, announced: _,
-      needs, rounds,
+      names,
+      earlier_names: _,
+      muted,
+      siblings,
+      newcomers,
+      families,
+      parting_names: _,
+      announced: _,
+      needs,
+      rounds,
     } = after
+
     user = tx.user_id
 
     only_own_name = names.all_changes(before.names, (id, _, _) => id == user)
@@ -230,6 +239,9 @@ pub State is saved_state.Stored {
       proved require fairness.keeps_rounds_right(before, after)
       proof asking.stays_valid(before, after)
       proved require if asking.is_valid(before) { asking.is_valid(after) }
+
+      // This is only proved, since a check on every save would have to visit each family.
+      proved require rules.keeps_names_of_the_gone(before, after)
     }
   }
 

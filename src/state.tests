@@ -1,8 +1,13 @@
 // These tests break each rule in `State.rules` on purpose. The mutations never do, so nothing else
 // would notice if a rule were weakened or removed.
+import calls { Edit }
+import server/backend { fake_user }
+import ./account
 import ./duties { done_by, need_with, with_passes }
+import ./families
 import ./helpers
 import ./need { Progress, Step, Task }
+import ./needs
 import ./planning
 import ./rounds
 import ./sharing { Minutes }
@@ -416,4 +421,22 @@ fn lasting(minutes: Minutes, at: Size, progress: [Progress]) -> Need {
   var need = need_with(progress)
   need.set_step(at, Step { ..need.steps[at], task: Task { ..need.steps[at].task, minutes } })
   need
+}
+
+// Theo is waiting to be let in. Only a step or a pass can show that he was in the family before.
+test "someone who left under an earlier release keeps the name that they had at the upgrade" {
+  trace_left = each("step", "pass", "nothing")
+  var db = sample_state()
+  for id in ["maya", "sam", "noor", "theo"] { db.names.put(id, "Old name") }
+  furnace = need_with([done_by(if trace_left == "step" { "theo" } else { "sam" }), :open])
+  set_furnace(edit db, with_passes(furnace, 1, if trace_left == "pass" { ["theo"] } else { [] }))
+  share_again(edit db)
+  _ = account.rename(fake_user("theo"), edit db, Edit.of("Old name", "Ted"))
+  _ = account.rename(fake_user("theo"), edit db, Edit.of("Ted", "Ed"))
+
+  steps = needs.one(fake_user("maya"), db, "furnace").steps
+  expect steps[0].status is :done(by, _, _) and by.name == "Old name"
+  expect steps[1].passed_by == if trace_left == "pass" { ["Old name"] } else { [] }
+  expect families.roster(fake_user("maya"), db).waiting.map(it => it.name)
+    == [if trace_left == "nothing" { "Ed" } else { "Old name" }]
 }
