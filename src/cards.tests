@@ -2,13 +2,13 @@
 import calls { Edit }
 import test_tabs { css, open_blank_tab }
 import server/scenarios { becomes_true, wait }
-import ./helpers { finish_step, furnace, plan, seen, take_step, who_has }
+import ./helpers { cardiology, finish_step, furnace, plan, seen, set_date, take_step, who_has }
 import ./need { Title }
 import ./needs
 import ./planning { Plan }
 import ./sharing { Minutes, Place }
 import ./state { UserName }
-import ./steps { with_furnace }
+import ./steps { with_furnace, with_need }
 import ./families
 
 with scenarios, test_tabs
@@ -95,6 +95,25 @@ test "a step is accepted once, whatever the network does" {
     wait(45s)
     expect who_has(maya, id) == "Noor has, Theo?, Maya?, Theo?"
     expect tab.is_visible("Accepted by you") and not tab.screen().contains("already accepted")
+  })
+}
+
+test "nobody accepts or volunteers from a screen that shows an earlier date" {
+  with_need(cardiology(), (maya, noor, theo, id) => {
+    (mayas, theos) = (maya.open_tab("/"), theo.open_tab("/needs/{id}"))
+    for tab in [copy mayas, copy theos] { tab.set_network(:offline) }
+    set_date(noor, id, "2027-02-05")
+    mayas.click("Accept: Drive Dad there")
+    theos.click("Volunteer: Book it")
+    for tab in [copy mayas, copy theos] { tab.set_network(:ok) }
+    wait(20s)
+    expect who_has(noor, id) == "Noor?, Maya?, Theo?"
+    for tab in [copy mayas, copy theos] { expect tab.screen().contains("Have another look.") }
+
+    mayas.reload()
+    expect mayas.texts(css(".due")) == ["Was needed by Feb 5"]
+    mayas.click("Accept: Drive Dad there")
+    expect who_has(noor, id) == "Noor?, Maya has, Theo?"
   })
 }
 

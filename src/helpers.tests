@@ -1,5 +1,5 @@
 // What the scenes share.
-import calls { ExportCall, Seen }
+import calls { Edit, ExportCall, Seen }
 import time
 import server/scenarios { TestClient }
 import ./account { joined }
@@ -76,6 +76,17 @@ pub fn cardiology() -> Plan {
   ])
 
   Plan { ..visit, notes: "At 2 pm", due: time.Date.parse("2027-02-10") }
+}
+
+pub fn edit_need(sibling: TestClient, need_id: Str, change: fn(edit Plan)) {
+  saved = sibling.send(Server.needs.plan(need_id))
+  var typed = copy saved
+  change(edit typed)
+  _ = sibling.send(Server.needs.revise(need_id, Edit.of(saved, typed)))
+}
+
+pub fn set_date(sibling: TestClient, need_id: Str, day: Str) {
+  edit_need(sibling, need_id, (edit typed) => { typed.due = time.Date.parse(day) })
 }
 
 // The step at this position, as the sibling sees it now.
