@@ -1,8 +1,10 @@
 // The screen for one need.
 import calls { Edit }
 import test_tabs { css, open_blank_tab }
-import server/scenarios { becomes_true, wait }
-import ./helpers { cardiology, finish_step, furnace, plan, seen, set_date, take_step, who_has }
+import server/scenarios { TestClient, becomes_true, wait }
+import ./helpers {
+  cardiology, edit_need, finish_step, furnace, plan, seen, set_date, take_step, who_has,
+}
 import ./need { Title }
 import ./needs
 import ./planning { Plan }
@@ -115,6 +117,46 @@ test "nobody accepts or volunteers from a screen that shows an earlier date" {
     mayas.click("Accept: Drive Dad there")
     expect who_has(noor, id) == "Noor?, Maya has, Theo?"
   })
+}
+
+// Noor presses the button on a screen that either hasn't heard of Maya's edit, or has just changed
+// under her finger.
+test "a change to the title, notes or date stops Accept and Volunteer, and no other button" {
+  set_time_limit(5m)
+  with_furnace((maya, noor, theo, id) => {
+    (path, button, takes_it_on) = each(
+      (Text("/"), "Accept: Get quotes", true),
+      ("/needs/{id}", "Accept: Get quotes", true),
+      (Text("/"), "Volunteer: Pay the bill", true),
+      ("/needs/{id}", "Volunteer: Pay the bill", true),
+      (Text("/"), "Pass: Get quotes", false),
+    )
+
+    if button == "Volunteer: Pay the bill" { all_pass_on(3, id, [maya, noor, theo]) }
+    tab = noor.open_tab(path)
+    tab.set_network(each(:offline, :ok))
+    part = each("title", "notes", "date", "another step")
+    edit_need(maya, id, (edit typed) => match part {
+      "title" => typed.title = "Boiler"
+      "notes" => typed.notes = "It's leaking."
+      "date" => typed.due = time.Date.parse("2027-03-05")
+      else => typed.tasks[2].minutes = 90
+    })
+
+    wait(5s)
+    before = who_has(maya, id)
+    tab.click(button)
+    tab.set_network(:ok)
+    wait(20s)
+    expect (who_has(maya, id) == before) == (takes_it_on and part != "another step")
+  })
+}
+
+fn all_pass_on(at: Size, need_id: Str, siblings: [TestClient]) {
+  for sibling in siblings {
+    take_step(sibling, need_id, at)
+    sibling.send(Server.steps.release(seen(sibling, need_id, at)))
+  }
 }
 
 // A scene starts at 09:00 UTC on March 1, which is an hour before midnight in Honolulu.
