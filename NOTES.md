@@ -26,6 +26,7 @@ None.
 ### Duties
 - A step becomes someone's duty only when they accept it themselves. Not even the organizer can do that for them.
 - Nobody is held to something that they didn't accept: only the sibling who has a step can change its wording, its minutes or its place.
+- Accept and Volunteer are refused, with a request for another look, if the need's title, notes or date differ from what they were when the screen was drawn. The other buttons go by the step alone.
 - Only that sibling or the organizer can take a step off their hands.
 - A need that's called off asks nothing of anyone.
 - A step can begin only when every step before it is done, and nobody can finish it sooner.

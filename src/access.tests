@@ -43,8 +43,8 @@ test "no stranger, newcomer or former sibling can tell what the father needs" wi
 
     // These guesses are right in the first world, and wrong in the second.
     unchanged = Server.needs.revise(id, Edit.of(furnace(), furnace()))
-    guesses =
-      StepAction.all.map(action => call_for(action, seen(maya, id, 0))) + [calling_off(maya, id)]
+    guesses = StepAction.all.map(action => call_for(action, maya, seen(maya, id, 0)))
+      + [calling_off(maya, id)]
     secret = plan("Oncologist", [("Drive him", 90, :in_person)])
     _ = worlds.secretly_either(
       owner: maya,
@@ -59,8 +59,8 @@ test "no stranger, newcomer or former sibling can tell what the father needs" wi
     }
 
     // These only work on a suggestion of one's own, for a sibling who doesn't organize, or once.
-    ivy.send(call_for(:accept, seen(ivy, own_id, 0)))
-    ivy.send(call_for(:pass, seen(ivy, own_id, 1)))
+    ivy.send(call_for(:accept, ivy, seen(ivy, own_id, 0)))
+    ivy.send(call_for(:pass, ivy, seen(ivy, own_id, 1)))
     ivy.send(Server.leaving.leave())
     reset_password("Noor")
   })
@@ -115,11 +115,11 @@ fn set_up_for_search(name: Str) -> Customer {
   (organizer, sibling) = (copy family.people[0], copy family.people[1])
   need_id = sibling.send(Server.needs.add(furnace()))
   for action in [StepAction.volunteer, :finish, :reopen, :finish] {
-    sibling.send(call_for(action, seen(sibling, need_id, 0)))
+    sibling.send(call_for(action, sibling, seen(sibling, need_id, 0)))
   }
 
   for action in [StepAction.volunteer, :release, :volunteer] {
-    sibling.send(call_for(action, seen(sibling, need_id, 1)))
+    sibling.send(call_for(action, sibling, seen(sibling, need_id, 1)))
   }
 
   restless = admitted(organizer, "restless-{name}", :far)
@@ -167,10 +167,10 @@ fn set_up_family(name: Str) -> Customer {
   })))
 
   for action in [StepAction.accept, :finish, :reopen, :release] {
-    sibling.send(call_for(action, seen(sibling, need_id, 0)))
+    sibling.send(call_for(action, sibling, seen(sibling, need_id, 0)))
   }
 
-  sibling.send(call_for(:pass, seen(sibling, need_id, 1)))
+  sibling.send(call_for(:pass, sibling, seen(sibling, need_id, 1)))
   sibling.send(calling_off(sibling, sibling.send(Server.needs.add(furnace()))))
   errand = sibling.send(Server.needs.add(plan("{name}'s bill", [("Pay it", 5, :anywhere)])))
   take_step(sibling, errand, 0)

@@ -1,6 +1,6 @@
 import test_tabs { css }
 import server/scenarios { TestClient, move_clock, wait }
-import ./helpers { finish_step, refusal, seen, take_step, who_has }
+import ./helpers { accepting, finish_step, refusal, seen, take_step, who_has }
 import ./steps { with_furnace }
 
 with scenarios
@@ -8,7 +8,7 @@ with scenarios
 test "a sibling's minutes are split into done, accepted and suggested" {
   with_furnace((maya, noor, theo, id) => {
     for (sibling, at) in [(copy noor, 0), (copy theo, 1), (copy maya, 2)] {
-      sibling.send(Server.steps.accept(seen(sibling, id, at)))
+      sibling.send(accepting(sibling, id, at))
     }
 
     finish_step(noor, id, 0)
@@ -102,7 +102,7 @@ test "each bar shows a sibling's minutes, on the scale of the heaviest" with tes
 test "the table shows each turn in order, with everyone's running total" with test_tabs {
   with_furnace((maya, noor, theo, id) => {
     noor.send(Server.steps.pass(seen(noor, id, 0)))
-    theo.send(Server.steps.accept(seen(theo, id, 0)))
+    theo.send(accepting(theo, id, 0))
     tab = maya.open_tab("/balance")
     expect tab.texts(css("th")) == ["Step", "Maya", "Noor", "Theo"]
     expect tab.texts(css(".step > a"))

@@ -1,10 +1,9 @@
 // Needs and steps as the page is sent them.
-import time
 import ./access { StepAction, Viewer }
 import ./account
 import ./asking
 import ./fairness
-import ./need { Need, Step, Task }
+import ./need { Details, Need, Step, Task }
 import ./planning
 import ./rounds
 import ./rules
@@ -43,9 +42,7 @@ pub data StepCard {
 
 pub data NeedCard {
   key id: Text,
-  title: Text,
-  notes: Text,
-  due: time.Date?,
+  details: Details,
   steps: List<StepCard>,
   is_finished: Bool,
   is_called_off: Bool,
@@ -86,9 +83,7 @@ pub fn need_card(db: State, viewer: Viewer, round: Round, id: Str, need: Need) -
 
   NeedCard {
     id,
-    title: need.title,
-    notes: need.notes,
-    due: need.due,
+    details: need.details(),
     steps: List.filled_by(need.steps.size, at => step_card(db, viewer, round, id, need, at)),
     is_finished: need.is_finished(),
     is_called_off: need.is_called_off,

@@ -1,6 +1,7 @@
 // The screen for one need.
 import calls { Edit }
 import test_tabs { css, open_blank_tab }
+import time
 import server/scenarios { TestClient, becomes_true, wait }
 import ./helpers {
   cardiology, edit_need, finish_step, furnace, plan, seen, set_date, take_step, who_has,

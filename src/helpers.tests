@@ -6,7 +6,7 @@ import ./account { joined }
 import ./cards { StepTerms }
 import ./families
 import ./joining
-import ./need { Task, Title }
+import ./need { Details, Task, Title }
 import ./needs
 import ./planning { Plan }
 import ./sharing { Minutes, Place }
@@ -94,8 +94,20 @@ pub fn seen(sibling: TestClient, need_id: Str, at: Size) -> Seen<StepTerms> {
   Seen.of(sibling.send(Server.needs.one(need_id)).steps[at].terms)
 }
 
+pub fn details_seen(sibling: TestClient, need_id: Str) -> Seen<Details> {
+  Seen.of(sibling.send(Server.needs.one(need_id)).details)
+}
+
+pub fn accepting(sibling: TestClient, need_id: Str, at: Size) -> ExportCall<()> {
+  Server.steps.accept(seen(sibling, need_id, at), details_seen(sibling, need_id))
+}
+
+pub fn volunteering(sibling: TestClient, need_id: Str, at: Size) -> ExportCall<()> {
+  Server.steps.volunteer(seen(sibling, need_id, at), details_seen(sibling, need_id))
+}
+
 pub fn take_step(sibling: TestClient, need_id: Str, at: Size) {
-  sibling.send(Server.steps.volunteer(seen(sibling, need_id, at)))
+  sibling.send(volunteering(sibling, need_id, at))
 }
 
 pub fn finish_step(sibling: TestClient, need_id: Str, at: Size, note: Str = "") {

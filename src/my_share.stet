@@ -1,11 +1,11 @@
 // One sibling's part of the work, across all the needs.
-import time
 import server/backend { User }
 import ./access { Viewer }
 import ./asking
 import ./balance { Standing, Turn }
 import ./cards { NeedCard, StepCard }
 import ./fairness
+import ./need { Details }
 import ./rules
 import ./state { State }
 
@@ -14,8 +14,6 @@ pub data Handoff { name: Text, note: Text }
 // A step, with what its need says about it.
 pub data Errand {
   step: StepCard,
-  need_title: Text,
-  due: time.Date?,
 
   // The step that has to be done next, unless it's this one.
   waits_for: StepCard?,
@@ -31,6 +29,7 @@ pub data Errand {
 // `unclaimed`, so everyone is shown them.
 pub data Share {
   has_needs: Bool,
+  details: Map<Text, Details>,  // of each need that's under way, by its id
   ready: List<Errand>,
   waiting: List<Errand>,
   suggested: List<Errand>,
@@ -68,6 +67,7 @@ export query share(user: User, db: State) -> Share {
   proof own_steps_are_listed(db, viewer, errands, waiting, can_begin: false)
   Share {
     has_needs: not needs.is_empty(),
+    details: Map.of(needs, need => (need.id, need.details)),
     ready,
     waiting,
     suggested: errands.filter(it => it.step.status is :suggested(person) and person.is_me),
@@ -100,8 +100,6 @@ fn errands_in(needs: [NeedCard], turns: Map<Text, Turn>) -> List<Errand> {
 fn errand(need: NeedCard, step: StepCard, turns: Map<Text, Turn>) -> Errand {
   Errand {
     step,
-    need_title: need.title,
-    due: need.due,
     waits_for: if step.can_begin { none } else { need.steps.first_where(it => it.can_begin) },
     handoffs: if step.can_begin { need.steps.filter_map(handoff) } else { [] },
     standings: turns.get(step.id)?.standings else [],

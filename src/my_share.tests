@@ -1,4 +1,5 @@
 import test_tabs { css }
+import time
 import server/scenarios { becomes_true, wait }
 import ./helpers { finish_step, founder, furnace, plan, take_step }
 import ./main { play }

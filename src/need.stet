@@ -15,6 +15,9 @@ pub type Note = Text where it.char_count() <= 2_000, "Keep it to 2,000 character
 // What a step asks of someone, and so what they agree to by accepting it. The page makes up `id`.
 pub data Task { key id: Int, title: Title, minutes: Minutes, place: Place }
 
+// What a need says around its steps, which someone who takes one on also relies on.
+pub data Details { title: Title, notes: Note, due: time.Date? }
+
 // The note is for whoever comes next.
 pub data Completion { by: Text, at: Moment, note: Note }
 
@@ -47,6 +50,8 @@ pub fn Step.holder(self) -> Text? {
     :done(completion) => completion.by
   }
 }
+
+pub fn Need.details(self) -> Details { Details { title: @title, notes: @notes, due: @due } }
 
 pub fn Need.is_finished(self) -> Bool { @steps.all(step => step.is_done()) }
 

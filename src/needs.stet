@@ -4,6 +4,7 @@ import server/backend { Tx, User }
 import ./access { Viewer }
 import ./asking
 import ./cards { NeedCard, StepTerms }
+import ./need { Details, Need }
 import ./planning { Plan }
 import ./rounds
 import ./rules
@@ -70,6 +71,11 @@ export mutation call_off(user: User, edit db: State, id: Text, seen: Seen<List<S
   }
 
   rounds.renew(edit db, viewer)
+}
+
+pub fn check_details(saved: Need, seen: Seen<Details>) {
+  message = "That need's title, notes or date have changed. Have another look."
+  seen.check_unchanged(saved.details(), message: message)
 }
 
 // Call this after any change that puts a need under way.

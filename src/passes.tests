@@ -5,7 +5,7 @@ import test_tabs { css }
 import time
 import server/scenarios { TestClient, kill, start }
 import ./families
-import ./helpers { id_of, plan, seen, take_step, three_siblings, who_has }
+import ./helpers { accepting, id_of, plan, seen, take_step, three_siblings, who_has }
 import ./leaving
 import ./main { play }
 import ./my_share
@@ -25,7 +25,7 @@ fn with_insurance(scene: fn(TestClient, TestClient, TestClient, Text)) {
 
 fn pass(sibling: TestClient, id: Str) { sibling.send(Server.steps.pass(seen(sibling, id, 0))) }
 
-fn accept(sibling: TestClient, id: Str) { sibling.send(Server.steps.accept(seen(sibling, id, 0))) }
+fn accept(sibling: TestClient, id: Str) { sibling.send(accepting(sibling, id, 0)) }
 
 fn release(sibling: TestClient, id: Str) {
   sibling.send(Server.steps.release(seen(sibling, id, 0)))

@@ -9,7 +9,7 @@ import ./balance
 import ./cards { StepCard }
 import ./families
 import ./helpers {
-  admitted, calling_off, furnace, id_of, invitation_code, plan, seen, three_siblings,
+  volunteering, admitted, calling_off, furnace, id_of, invitation_code, plan, seen, three_siblings,
 }
 import ./joining
 import ./leaving
@@ -101,8 +101,8 @@ test "when several siblings change the totals at once, the suggestions end up go
   set_time_limit(5m)
   with_furnace((maya, noor, theo, id) => {
     changes = [
-      (copy noor, Server.steps.volunteer(seen(noor, id, 0))),
-      (copy theo, Server.steps.volunteer(seen(theo, id, 3))),
+      (copy noor, volunteering(noor, id, 0)),
+      (copy theo, volunteering(theo, id, 3)),
       (copy maya, Server.families.set_lives(id_of(theo), :nearby)),
     ]
 
@@ -178,7 +178,7 @@ fn make_move(
     :press_unoffered(pick, action) => {
       steps = all_steps(actor, need_ids).filter(step => not allows(step, action))
       if not steps.is_empty() {
-        expect actor.send(call_for(action, Seen.of(steps[pick % steps.size].terms))) fails e
+        expect actor.send(call_for(action, actor, Seen.of(steps[pick % steps.size].terms))) fails e
           and e.kind is :invalid | :forbidden
       }
 
@@ -245,7 +245,7 @@ fn act(actor: TestClient, edit history: History, step_pick: Pick, action_pick: P
   if offered.is_empty() { return :suggestions_kept }
   step = offered[step_pick % offered.size]
   action = step.actions[action_pick % step.actions.size]
-  actor.send(call_for(action, Seen.of(step.terms)))
+  actor.send(call_for(action, actor, Seen.of(step.terms)))
   if (action, step.status) is (:pass, :suggested(person)) | (:release, :accepted(person))
       and not history.passes_on(step).has(person.name) {
     history.passed_by.get_or_insert(step.id, []).push(person.name)

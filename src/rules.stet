@@ -1,7 +1,7 @@
 // The tests behind `State.rules`. The mutations don't use them, so that one slip can't get into
 // both a mutation and the rule that would have stopped it.
 import server/private_rows { Private }
-import ./need { Need, Step }
+import ./need { Details, Need, Step }
 import ./state { Round, Sibling, State, UserName }
 
 pub fn is_sibling(db: State, user: Str, family_id: Str) -> Bool {
@@ -169,6 +169,13 @@ pub fn is_new(step: Step, was: [Step]) -> Bool {
 }
 
 // ## For the proofs
+
+// The title, notes and date of a need of the user's family.
+pub spec fn details_of(db: State, user: Str, need_id: Str) -> Details? {
+  sibling = try db.siblings.row(user)
+  Need { title, notes, due, .. } = need_in(try db.needs.row((sibling.family_id, need_id)))
+  Details { title, notes, due }
+}
 
 // The name that a family sees for someone who is in it, or once was.
 pub spec fn name_seen(db: State, family_id: Str, id: Str) -> UserName? {

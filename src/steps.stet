@@ -7,7 +7,7 @@ import ./account
 import ./cards { StepTerms }
 import ./duties
 import ./fairness
-import ./need { Completion, Need, Note }
+import ./need { Completion, Details, Need, Note }
 import ./needs
 import ./rounds
 import ./rules
@@ -15,12 +15,17 @@ import ./sharing { Minutes }
 import ./state { State }
 
 // Takes up a suggestion. Its minutes were already in their running total, so the rest stay put.
-export mutation accept(user: User, edit db: State, seen: Seen<StepTerms>) {
+export mutation accept(user: User, edit db: State, seen: Seen<StepTerms>, details: Seen<Details>) {
+  claim if succeeds {
+    rules.details_of(old db, user.id, seen.value.need_id) == details.value
+  }
+
   claim if succeeds { rules.changes_lawfully(old db, db, user.id) }
   claim if succeeds { fairness.keeps_rounds_right(old db, db) }
   claim identical(db.rounds, old db.rounds)
 
   viewer = access.viewer_for(db, user)
+  needs.check_details(access.need(db, viewer, seen.value.need_id), details)
   check_is_suggested(db, viewer, seen.value)
   change_step(edit db, viewer, seen, (edit need, at) => duties.accept(edit need, at, viewer.id))
 }
@@ -36,11 +41,21 @@ export mutation pass(user: User, edit db: State, seen: Seen<StepTerms>) {
 }
 
 // Takes any step that nobody has accepted, whoever it was suggested for.
-export mutation volunteer(user: User, edit db: State, seen: Seen<StepTerms>) {
+export mutation volunteer(
+  user: User,
+  edit db: State,
+  seen: Seen<StepTerms>,
+  details: Seen<Details>,
+) {
+  claim if succeeds {
+    rules.details_of(old db, user.id, seen.value.need_id) == details.value
+  }
+
   claim if succeeds { rules.changes_lawfully(old db, db, user.id) }
   claim if succeeds { fairness.keeps_rounds_right(old db, db) }
 
   viewer = access.viewer_for(db, user)
+  needs.check_details(access.need(db, viewer, seen.value.need_id), details)
   change_step(edit db, viewer, seen, (edit need, at) => duties.accept(edit need, at, viewer.id))
   rounds.renew(edit db, viewer)
 }

@@ -3,7 +3,8 @@ import tasks
 import server/scenarios { TestClient }
 import ./access { StepAction }
 import ./helpers {
-  calling_off, finish_step, furnace, id_of, plan, refusal, seen, take_step, three_siblings, who_has,
+  volunteering, accepting, calling_off, details_seen, finish_step, furnace, id_of, plan, refusal,
+  seen, take_step, three_siblings, who_has,
 }
 import ./main { play }
 import ./needs
@@ -28,9 +29,9 @@ test "a suggestion is only a suggestion until it's accepted, which moves none of
     expect who_has(maya, id) == "Noor?, Theo?, Maya?, Theo?"
     expect refusal(noor, Server.steps.finish(seen(noor, id, 0), 45, ""))
       == "Nobody has accepted that step."
-    expect refusal(maya, Server.steps.accept(seen(maya, id, 0))).contains("no longer suggested")
-    theo.send(Server.steps.accept(seen(theo, id, 3)))
-    noor.send(Server.steps.accept(seen(noor, id, 0)))
+    expect refusal(maya, accepting(maya, id, 0)).contains("no longer suggested")
+    theo.send(accepting(theo, id, 3))
+    noor.send(accepting(noor, id, 0))
     finish_step(noor, id, 0)
     expect who_has(maya, id) == "Noor did, Theo?, Maya?, Theo has"
   })
@@ -58,23 +59,24 @@ test "when a sibling moves away, in-person suggestions leave them, but their dut
   with_furnace((maya, noor, _, id) => {
     expect refusal(noor, Server.families.set_lives(id_of(noor), :nearby))
       .contains("Only the organizer")
-    (visit, stale) =
-      (maya.send(Server.needs.add(plan("Visit", [("Drive", 60, :in_person)]))), seen(maya, id, 2))
-    maya.send(Server.steps.accept(seen(maya, visit, 0)))
+    (visit, stale) = (
+      maya.send(Server.needs.add(plan("Visit", [("Drive", 60, :in_person)]))),
+      accepting(maya, id, 2),
+    )
+    maya.send(accepting(maya, visit, 0))
     maya.send(Server.families.set_lives(id_of(maya), :far))
     expect who_has(maya, id) == "Noor?, Theo?, nobody, Theo?" and who_has(maya, visit) == "Maya has"
-    expect refusal(maya, Server.steps.accept(stale)).contains("no longer suggested")
+    expect refusal(maya, stale).contains("no longer suggested")
     expect maya.send(Server.needs.one(visit)).steps[0].needs_a_trip
   })
 }
 
 test "nobody accepts a step that has grown since they saw it" {
   with_furnace((maya, noor, _, id) => {
-    stale = seen(noor, id, 0)
+    call = each(accepting(noor, id, 0), volunteering(noor, id, 0))
     var longer = furnace()
     longer.tasks[0].minutes = 600
     _ = maya.send(Server.needs.revise(id, Edit.of(furnace(), longer)))
-    call = each(Server.steps.accept(stale), Server.steps.volunteer(stale))
     expect refusal(noor, call) == "That step has been edited. Have another look."
   })
 }
@@ -92,8 +94,7 @@ test "the organizer's stale screen can't release a step that has changed hands" 
 
 test "when three siblings reach for one step at once, exactly one gets it" {
   with_furnace((maya, noor, theo, id) => {
-    (siblings, call) =
-      ([copy maya, copy noor, copy theo], Server.steps.volunteer(seen(maya, id, 0)))
+    (siblings, call) = ([copy maya, copy noor, copy theo], volunteering(maya, id, 0))
     simulate(only: [], () => {
       replies = tasks.map_index(3, i => siblings[i].post_call(call))
       expect replies.count(reply => reply.status() < 300) == 1
@@ -128,11 +129,12 @@ test "nobody is asked to do a step of a need that has been called off" {
   })
 }
 
-pub fn call_for(action: StepAction, step: Seen<StepTerms>) -> ExportCall<()> {
+// The need's details are those that this sibling sees now.
+pub fn call_for(action: StepAction, sibling: TestClient, step: Seen<StepTerms>) -> ExportCall<()> {
   match action {
-    :accept => Server.steps.accept(step)
+    :accept => Server.steps.accept(step, details_seen(sibling, step.value.need_id))
     :pass => Server.steps.pass(step)
-    :volunteer => Server.steps.volunteer(step)
+    :volunteer => Server.steps.volunteer(step, details_seen(sibling, step.value.need_id))
     :finish => Server.steps.finish(step, step.value.task.minutes, "")
     :release => Server.steps.release(step)
     :reopen => Server.steps.reopen(step)
@@ -150,7 +152,7 @@ test "the server refuses each action that the page doesn't offer" {
         // Accepting is offered in place of volunteering, and comes to the same thing.
         allowed = step.actions + if step.actions.has(:accept) { [StepAction.volunteer] } else { [] }
         for action in StepAction.all.filter(it => not allowed.has(it)) {
-          expect sibling.send(call_for(action, Seen.of(step.terms))) fails e
+          expect sibling.send(call_for(action, sibling, Seen.of(step.terms))) fails e
             and e.kind is :invalid | :forbidden
         }
       }

@@ -14,6 +14,7 @@ import uuid
 
 URL = os.environ["URL"]
 SIBLINGS, NEEDS, STEPS, FINISHED = 12, 50, 20, 500
+DETAILS = dict(title="x" * 100, notes="x" * 2000)
 slowest = {}
 
 
@@ -70,13 +71,13 @@ def add_need(sibling, step_count):
         dict(id=i, title="x" * 100, minutes=10, place="anywhere" if i % 4 else "in_person")
         for i in range(step_count)
     ]
-    return sibling.call("needs/add", plan=dict(title="x" * 100, notes="x" * 2000, tasks=tasks)), tasks
+    return sibling.call("needs/add", plan=dict(DETAILS, tasks=tasks)), tasks
 
 
 def add_finished_need(sibling):
     need_id, [task] = add_need(sibling, 1)
     seen = dict(need_id=need_id, task=task)
-    sibling.call("steps/volunteer", seen=seen)
+    sibling.call("steps/volunteer", seen=seen, details=DETAILS)
     [step] = sibling.call("needs/one", id=need_id)["steps"]
     sibling.call("steps/finish", seen=step["terms"], minutes=10, note="x" * 2000)
 

@@ -55,7 +55,7 @@ view UnderWay(needs: [NeedCard]) {
 view NeedTile(need: NeedCard) {
   <li class="card stack">
     <div>
-      <h2><a href="/needs/{need.id}">{need.title}</a></h2>
+      <h2><a href="/needs/{need.id}">{need.details.title}</a></h2>
       <p class="row muted"><Progress need={need}/></p>
     </div>
     <ol>

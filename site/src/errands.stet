@@ -1,21 +1,32 @@
 // The cards on the first screen, each of which is one step.
 import ../../src/balance { Standing }
 import ../../src/my_share { Errand }
+import ../../src/need { Details }
 import ./step_buttons { StepButtons }
 import ./wording { DueDate, PlaceIcon, Terms, span, status_text }
 
 // This draws nothing if there are no errands.
-pub view ErrandList(title: Str, hint: Str, errands: [Errand], ...section) {
+pub view ErrandList(
+  title: Str,
+  hint: Str,
+  errands: [Errand],
+  details: Map<Text, Details>,
+  ...section,
+) {
   if errands.is_empty() { return }
   <section aria-label={title} ...>
     <hgroup><h2>{title}</h2><p>{hint}</p></hgroup>
     <ul>
-      for errand in errands key errand.step.id { <ErrandCard errand={errand}/> }
+      for errand in errands key errand.step.id {
+        of_need =
+          details.get(errand.step.terms.need_id) else panic("a share has its needs' details")
+        <ErrandCard errand={errand} details={of_need}/>
+      }
     </ul>
   </section>
 }
 
-view ErrandCard(errand: Errand) {
+view ErrandCard(errand: Errand, details: Details) {
   live step = errand.step
   live asked = @step.terms.task
 
@@ -29,8 +40,8 @@ view ErrandCard(errand: Errand) {
       <h3>{@asked.title}</h3>
       <p class="row muted">
         <Terms place={@asked.place} minutes={@asked.minutes}/>
-        <a class="need" href="/needs/{@step.terms.need_id}">{errand.need_title}</a>
-        <DueDate due={errand.due}/>
+        <a class="need" href="/needs/{@step.terms.need_id}">{details.title}</a>
+        <DueDate due={details.due}/>
       </p>
       if errand.waits_for is some(next) {
         <p class="muted waits-for">
@@ -45,7 +56,7 @@ view ErrandCard(errand: Errand) {
         }
       }
     </div>
-    <StepButtons step={@step}/>
+    <StepButtons step={@step} details={details}/>
   </li>
 }
 

@@ -5,6 +5,7 @@ import router
 import widgets/dialog
 import widgets/relative_time { RelativeTime }
 import ../../src/cards { NeedCard, StepCard }
+import ../../src/need { Details }
 import ../../src/needs
 import ./layout { InFamily }
 import ./step_buttons { StepButtons }
@@ -13,10 +14,10 @@ import ./wording { DueDate, PlaceIcon, Terms, span, status_text }
 view NeedScreen(id: Text) at "/needs/{id}" in InFamily {
   live need = await Server.needs.one(id)
 
-  <title>{@need.title}</title>
+  <title>{@need.details.title}</title>
   <header>
     <hgroup>
-      <h1>{@need.title}</h1>
+      <h1>{@need.details.title}</h1>
       <p class="row"><Progress need={@need}/></p>
     </hgroup>
     <div class="row">
@@ -24,9 +25,9 @@ view NeedScreen(id: Text) at "/needs/{id}" in InFamily {
       <a class="button" href="/needs/{id}/edit"><Icon name={icons.pencil}/>"Edit"</a>
     </div>
   </header>
-  if not @need.notes.is_blank() { <p class="notes">{@need.notes}</p> }
+  if not @need.details.notes.is_blank() { <p class="notes">{@need.details.notes}</p> }
   <ol class="card timeline">
-    for step in @need.steps { <StepRow step={step}/> }
+    for step in @need.steps { <StepRow step={step} details={@need.details}/> }
   </ol>
 }
 
@@ -42,7 +43,7 @@ pub view Progress(need: NeedCard) {
   } else if need.is_finished {
     <span class="badge success">"Finished"</span>
   } else {
-    <DueDate due={need.due}/>
+    <DueDate due={need.details.due}/>
   }
 }
 
@@ -56,7 +57,7 @@ pub view StepDisc(step: StepCard) {
   </span>
 }
 
-view StepRow(step: StepCard) {
+view StepRow(step: StepCard, details: Details) {
   live asked = step.terms.task
 
   <li aria-current={if step.can_begin { "step" }}>
@@ -70,7 +71,7 @@ view StepRow(step: StepCard) {
         <blockquote class="note">{note}</blockquote>
       }
     </div>
-    <StepButtons step={step}/>
+    <StepButtons step={step} details={details}/>
   </li>
 }
 
@@ -101,7 +102,7 @@ view CallOffButton(id: Str, need: NeedCard) {
   fn call_off() {
     detail = "Its unfinished steps will be dropped, even those that someone has accepted."
     if await dialog.confirm(
-      "Call off “{need.title}”?",
+      "Call off “{need.details.title}”?",
       detail: detail,
       accept: "Call it off",
       is_destructive: true,

@@ -58,24 +58,28 @@ view Errands(share: Share, father: Str) {
     title="You can begin"
     hint="Every step before these is done."
     errands={share.ready}
+    details={share.details}
   />
   <ErrandList
     id="suggested"
     title="Suggested for you"
     hint="None of these is yours unless you accept it."
     errands={share.suggested}
+    details={share.details}
   />
   <ErrandList
     id="unclaimed"
     title="Needs a volunteer"
     hint="There's nobody left to ask, so these will wait until someone offers."
     errands={share.unclaimed}
+    details={share.details}
   />
   <ErrandList
     id="waiting"
     title="Yours, but not yet"
     hint="These move up when the steps before them are done."
     errands={share.waiting}
+    details={share.details}
   />
   if not share.has_needs {
     <div class="card empty">

@@ -1,14 +1,17 @@
 // The buttons for one step. The server says which to offer, and each sends the step as it was seen.
+// Those that take a step on also send its need's details.
 import calls
 import widgets/dialog
 import widgets/toasts
 import ../../src/access { StepAction }
 import ../../src/cards { StepCard }
+import ../../src/need { Details }
 import ../../src/steps
 import ./finish_dialog { FinishDialog }
 
-pub view StepButtons(step: StepCard) {
+pub view StepButtons(step: StepCard, details: Details) {
   live decision = calls.deciding_on(step.terms)
+  live commitment = calls.deciding_on(details)
   live title = step.terms.task.title
   var is_finishing = false
 
@@ -19,7 +22,7 @@ pub view StepButtons(step: StepCard) {
 
   fn volunteer() {
     if step.is_out_of_reach and not await confirm_trip(@title) { return }
-    await Server.steps.volunteer(@decision.seen)
+    await Server.steps.volunteer(@decision.seen, @commitment.seen)
   }
 
   fn release() {
@@ -34,7 +37,7 @@ pub view StepButtons(step: StepCard) {
 
   fn perform(chosen: StepAction) {
     match chosen {
-      :accept => await Server.steps.accept(@decision.seen)
+      :accept => await Server.steps.accept(@decision.seen, @commitment.seen)
       :pass => await pass()
       :volunteer => await volunteer()
       :finish => @is_finishing = true
