@@ -26,6 +26,10 @@ pub type Progress = open | accepted(by: Text) | done(Completion)
 // `passed_by` is in the order that they first passed, and lasts until the task is edited.
 pub data Step { task: Task, progress: Progress = :open, passed_by: List<Text> = [] }
 
+// What a sibling hasn't yet acknowledged. `earlier` is from before the first change by someone else.
+// `known` is the same, but for what they've since written themselves.
+pub data Notice { sibling_id: Text, earlier: Details, known: Details }
+
 // A need that's called off has only steps that are done, so it asks nothing of anyone.
 pub data Need {
   title: Title,
@@ -33,6 +37,7 @@ pub data Need {
   due: time.Date?,
   steps: List<Step>,
   is_called_off: Bool = false,
+  notices: List<Notice> = [],
 } where is_done_in_order(steps) and (not is_called_off or steps.all(step => step.is_done()))
 
 // No step is done while an earlier one isn't.

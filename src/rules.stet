@@ -1,7 +1,7 @@
 // The tests behind `State.rules`. The mutations don't use them, so that one slip can't get into
 // both a mutation and the rule that would have stopped it.
 import server/private_rows { Private }
-import ./need { Details, Need, Step }
+import ./need { Details, Need, Notice, Step }
 import ./state { Round, Sibling, State, UserName }
 
 pub fn is_sibling(db: State, user: Str, family_id: Str) -> Bool {
@@ -168,13 +168,46 @@ pub fn is_new(step: Step, was: [Step]) -> Bool {
   was.all(earlier => earlier.task.id != step.task.id)
 }
 
+// ## Notices
+
+// Whoever has a step to do keeps their notice as it is, or gets one if the details change. Only
+// their own call is let off, if it edits the details or touches no step, as "Got it" does.
+pub fn keeps_holders_told(user: Str, was: Need, now: Need) -> Bool {
+  is_edit_or_answer = details_in(was) != details_in(now) or was.steps == now.steps
+  now.steps.all(step => {
+    step.progress is not :accepted(by) or (by == user and is_edit_or_answer) or is_told(by, was, now)
+  })
+}
+
+pub fn is_told(id: Text, was: Need, now: Need) -> Bool {
+  first = Notice { sibling_id: id, earlier: details_in(was), known: details_in(was) }
+  (was.notices.any(it => it.sibling_id == id) or now.notices.has(first) or says_nothing(first, now))
+    and was.notices.all(it => it.sibling_id != id or now.notices.has(it) or says_nothing(it, now))
+}
+
+fn says_nothing(notice: Notice, need: Need) -> Bool {
+  notice.earlier == details_in(need) and notice.known == details_in(need)
+}
+
+pub fn details_in(need: Need) -> Details {
+  Details { title: need.title, notes: need.notes, due: need.due }
+}
+
+// Each notice has something to say, to someone who has a step to do and no other notice.
+pub fn has_only_live_notices(need: Need) -> Bool {
+  need.notices.all(notice => {
+    not says_nothing(notice, need)
+      and need.steps.any(step => step.progress == :accepted(notice.sibling_id))
+      and need.notices.count(other => other.sibling_id == notice.sibling_id) == 1
+  })
+}
+
 // ## For the proofs
 
 // The title, notes and date of a need of the user's family.
 pub spec fn details_of(db: State, user: Str, need_id: Str) -> Details? {
   sibling = try db.siblings.row(user)
-  Need { title, notes, due, .. } = need_in(try db.needs.row((sibling.family_id, need_id)))
-  Details { title, notes, due }
+  details_in(need_in(try db.needs.row((sibling.family_id, need_id))))
 }
 
 // The name that a family sees for someone who is in it, or once was.

@@ -214,6 +214,21 @@ pub State is saved_state.Stored {
       tx.keeps_rule("leaving frees only the leaver's steps, with no pass", leaves_quietly)
     proved require kept_leaving
 
+    holders_told = needs.all_changes(before.needs, (_, was, now) => {
+      (some(saved), some(edited)) = (was, now) else return true
+      rules.keeps_holders_told(user, rules.need_in(saved), rules.need_in(edited))
+    })
+
+    kept_telling =
+      tx.keeps_rule("a change around someone's step leaves them a notice", holders_told)
+    proved require kept_telling
+
+    notices_live = needs.all_changes(before.needs, (_, _, now) => {
+      now is not some(row) or rules.has_only_live_notices(rules.need_in(row))
+    })
+
+    tx.guard_rule("a notice goes with the last step, or the last difference", notices_live)
+
     has_room = needs.all_changes(before.needs, (key, was, now) => {
       rules.keeps_to_the_limit(after, key.0, was, now)
     })

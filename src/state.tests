@@ -1,12 +1,13 @@
 // These tests break each rule in `State.rules` on purpose. The mutations never do, so nothing else
 // would notice if a rule were weakened or removed.
 import calls { Edit }
+import time
 import server/backend { fake_user }
 import ./account
 import ./duties { done_by, need_with, with_passes }
 import ./families
 import ./helpers
-import ./need { Progress, Step, Task }
+import ./need { Details, Notice, Progress, Step, Task, Title }
 import ./needs
 import ./planning
 import ./rounds
@@ -324,6 +325,58 @@ test "handing a step back counts as passing, and leaving doesn't" {
     set_steps(edit db, released)
     db.siblings.remove("sam")
   })
+}
+
+fn noors_notice(title: Title) -> Notice {
+  details = Details { title, notes: "", due: none }
+  Notice { sibling_id: "noor", earlier: details, known: details }
+}
+
+fn noticed(title: Title, progress: [Progress], take notices: List<Notice>) -> Need {
+  Need { ..need_with(progress), title, notices }
+}
+
+test "a change around someone's step leaves them a notice" {
+  steps = [done_by("sam"), :accepted("noor"), :open]
+  untold = each(
+    Need { ..need_with(steps), title: "Boiler" },
+    Need { ..need_with(steps), notes: "It's leaking." },
+    Need { ..need_with(steps), due: time.Date.parse("2027-03-05") },
+  )
+
+  told = Need { ..untold, notices: [noors_notice("Furnace")] }
+  expect breaks("leaves them a notice", "maya", db => set_furnace(edit db, untold))
+  expect is_allowed("maya", db => set_furnace(edit db, told))
+  expect is_allowed("noor", db => set_furnace(edit db, untold))
+}
+
+// Noor has a notice that the furnace is now called the boiler.
+test "a notice lasts until it's answered, or has nothing left to say" {
+  (held, done) =
+    ([done_by("sam"), :accepted("noor"), :open], [done_by("sam"), done_by("noor"), :open])
+  (hers, restarted) = ([noors_notice("Furnace")], [noors_notice("Boiler")])
+  cases: List<(Text, Need, Text?)> = [
+    ("noor", noticed("Boiler", held, []), none),
+    ("maya", noticed("Boiler", held, []), "leaves them a notice"),
+    ("noor", noticed("Boiler", [done_by("sam"), :accepted("noor")], []), "leaves them a notice"),
+    ("maya", noticed("Heating", held, hers), none),
+    ("maya", noticed("Heating", held, restarted), "leaves them a notice"),
+    ("maya", noticed("Heating", held, hers[..] + restarted), "a notice goes"),
+    ("maya", noticed("Furnace", held, []), none),
+    ("maya", noticed("Furnace", held, hers), "a notice goes"),
+    ("noor", noticed("Boiler", done, []), none),
+    ("noor", noticed("Boiler", done, hers), "a notice goes"),
+  ]
+
+  (user, changed, rule) = cases[each(0..cases.size)]
+  var before = sample_state()
+  set_furnace(edit before, noticed("Boiler", held, hers))
+  broken = broken_rule_from(before, user, db => {
+    set_furnace(edit db, changed)
+    share_again(edit db)
+  })
+
+  expect if rule is some(words) { broken?.contains(words) == true } else { broken is none }
 }
 
 fn add_visit(edit db: State) {
