@@ -32,7 +32,14 @@ None.
 - A step can begin only when every step before it is done, and nobody can finish it sooner.
 - Only the sibling who has a step can finish it, and it stays in their name while the family lasts.
 
+### Notices
+- While someone has an accepted, unfinished step in a need, nobody else can change its title, notes or date without their being shown what differs. They get a notice, on Your share and on the need's screen, and only they see it.
+- A notice blocks nothing and changes no suggestion.
+
 ## Other rules
+- A notice gives the earlier and the present value of each of the three that differs. "Earlier" is from before the first edit, however many follow and whoever makes them.
+- A notice goes when its sibling presses "Got it", when they have no unfinished step left in that need, or when all three values are back as they were. Reopening a step doesn't bring it back. "Got it" is refused if any of the three differs from what their screen showed.
+- One's own edit raises no notice, and leaves a standing one in place. If someone else then undoes that edit, the value isn't taken to be back as it was: the notice stays, and gives what the sibling wrote as the earlier value.
 - A sibling may pass on a suggestion. It then goes to the lowest total among those who haven't passed on it.
 - Finished work stays in a running total until the organizer starts a fresh tally.
 - A distant sibling may volunteer for an in-person step, as they might on a visit.
@@ -57,7 +64,7 @@ None.
 - A former sibling who asks to join again is listed under the name that the family last knew, until they're let in.
 - The organizer has to hand the role on before leaving. The last sibling left can delete the list.
 - Making a new link stops the old one, but whoever has already asked goes on waiting.
-- A sibling is emailed when someone else's change lets one of their steps begin, or gives them a suggestion when they had none. The organizer is emailed when someone asks to join. A mail says nothing about the father, and each person can turn them off.
+- A sibling is emailed when someone else's change lets one of their steps begin, or gives them a suggestion when they had none. They're also emailed when a notice appears, and not again while it stands. The organizer is emailed when someone asks to join. A mail says nothing about the father, and each person can turn them off.
 - Every request to join shows on the Family screen, mailed or not. The 24 hours count from when the last mail about that account went, whoever organizes by then.
 - Mails of one kind that are still waiting to be sent to someone go as one.
 - A family has up to 12 siblings and 12 people waiting. While 50 needs are under way, no other can be added, and a finished one can't be reopened or given a new step. A need has 1 to 20 steps, each of 1 to 1,440 minutes. Finished needs are kept without limit, and there are no other quotas.

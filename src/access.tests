@@ -6,14 +6,15 @@ import server/scenarios { anonymous, checkpoint }
 import server/two_worlds
 import ./account { joined, mailed_code }
 import ./helpers {
-  admitted, asking, calling_off, finish_step, founder, furnace, id_of, invitation_code, plan, seen,
-  take_step, three_siblings,
+  admitted, asking, calling_off, details_seen, finish_step, founder, furnace, id_of, invitation_code, plan, seen,
+  set_date, take_step, three_siblings,
 }
 import ./families
 import ./joining
 import ./leaving
 import ./main { play }
 import ./needs
+import ./notices
 import ./planning { Plan }
 import ./reset
 import ./steps { call_for }
@@ -44,7 +45,7 @@ test "no stranger, newcomer or former sibling can tell what the father needs" wi
     // These guesses are right in the first world, and wrong in the second.
     unchanged = Server.needs.revise(id, Edit.of(furnace(), furnace()))
     guesses = StepAction.all.map(action => call_for(action, maya, seen(maya, id, 0)))
-      + [calling_off(maya, id)]
+      + [calling_off(maya, id), Server.notices.acknowledge(id, details_seen(maya, id))]
     secret = plan("Oncologist", [("Drive him", 90, :in_person)])
     _ = worlds.secretly_either(
       owner: maya,
@@ -171,6 +172,9 @@ fn set_up_family(name: Str) -> Customer {
   }
 
   sibling.send(call_for(:pass, sibling, seen(sibling, need_id, 1)))
+  take_step(organizer, need_id, 2)
+  set_date(sibling, need_id, "2027-03-04")
+  organizer.send(Server.notices.acknowledge(need_id, details_seen(organizer, need_id)))
   sibling.send(calling_off(sibling, sibling.send(Server.needs.add(furnace()))))
   errand = sibling.send(Server.needs.add(plan("{name}'s bill", [("Pay it", 5, :anywhere)])))
   take_step(sibling, errand, 0)

@@ -4,6 +4,7 @@ import ./account
 import ./asking
 import ./fairness
 import ./need { Details, Need, Step, Task }
+import ./notices { NoticeCard }
 import ./planning
 import ./rounds
 import ./rules
@@ -43,6 +44,7 @@ pub data StepCard {
 pub data NeedCard {
   key id: Text,
   details: Details,
+  notice: NoticeCard?,  // the viewer's own
   steps: List<StepCard>,
   is_finished: Bool,
   is_called_off: Bool,
@@ -84,6 +86,7 @@ pub fn need_card(db: State, viewer: Viewer, round: Round, id: Str, need: Need) -
   NeedCard {
     id,
     details: need.details(),
+    notice: notices.card_for(viewer.id, id, need),
     steps: List.filled_by(need.steps.size, at => step_card(db, viewer, round, id, need, at)),
     is_finished: need.is_finished(),
     is_called_off: need.is_called_off,

@@ -71,7 +71,7 @@ pub fn without(need: Need, sibling: Str) -> Need {
     step
   })
 
-  Need { ..need, steps }
+  Need { ..need, steps, notices: need.notices.filter(notice => notice.sibling_id != sibling) }
 }
 
 // The only difference is that some steps which the sibling had accepted are now open.

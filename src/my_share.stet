@@ -6,6 +6,7 @@ import ./balance { Standing, Turn }
 import ./cards { NeedCard, StepCard }
 import ./fairness
 import ./need { Details }
+import ./notices { NoticeCard }
 import ./rules
 import ./state { State }
 
@@ -30,6 +31,7 @@ pub data Errand {
 pub data Share {
   has_needs: Bool,
   details: Map<Text, Details>,  // of each need that's under way, by its id
+  notices: List<NoticeCard>,
   ready: List<Errand>,
   waiting: List<Errand>,
   suggested: List<Errand>,
@@ -68,6 +70,7 @@ export query share(user: User, db: State) -> Share {
   Share {
     has_needs: not needs.is_empty(),
     details: Map.of(needs, need => (need.id, need.details)),
+    notices: needs.filter_map(need => need.notice),
     ready,
     waiting,
     suggested: errands.filter(it => it.step.status is :suggested(person) and person.is_me),

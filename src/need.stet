@@ -60,6 +60,11 @@ pub fn Need.details(self) -> Details { Details { title: @title, notes: @notes, d
 
 pub fn Need.is_finished(self) -> Bool { @steps.all(step => step.is_done()) }
 
+// Whether the sibling has accepted a step that isn't done yet.
+pub fn Need.has_duty(self, sibling: Str) -> Bool {
+  @steps.any(step => step.progress == :accepted(sibling))
+}
+
 // Whether the step at this position is the one that the rest are waiting for.
 pub fn Need.can_begin(self, at: Size) -> Bool {
   claim result
@@ -75,6 +80,7 @@ pub fn Need.set_step(edit self, at: Size, take step: Step) {
   require at < @steps.size
 
   @steps[at] = step
+  @notices = @notices.filter(notice => @has_duty(notice.sibling_id))
 }
 
 pub fn Need.set_progress(edit self, at: Size, take progress: Progress) {

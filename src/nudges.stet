@@ -6,8 +6,10 @@ import smtp
 import server/backend { Tx, User }
 import server/jobs
 import server/mail
+import server/private_rows { Private }
 import ./account_mail
 import ./mail_settings { Mailer }
+import ./need { Need }
 import ./round_rules
 import ./rules
 import ./state { database, State }
@@ -15,6 +17,7 @@ import ./state { database, State }
 table Kind  | subject: Str {
   can_begin | "One of your steps can begin"
   suggested | "A step has been suggested for you"
+  changed   | "A need has changed around one of your steps"
   asking    | "Someone is asking to join your family"
 }
 
@@ -63,6 +66,16 @@ pub fn queue_for_change(before: State, after: State, edit tx: Tx) {
     }
   }
 
+  // Nobody is told again while their notice stands.
+  _ = after.needs.all_changes(before.needs, (_, was, now) => {
+    had_notice = noticed(was)
+    for id in noticed(now) {
+      if not had_notice.has(id) { queue(edit tx, id, :changed) }
+    }
+
+    true
+  })
+
   _ = after.newcomers.all_changes(before.newcomers, (user_id, _, now) => {
     if now is some(newcomer) { queue_request(after, edit tx, newcomer.family_id, user_id) }
     true
@@ -101,6 +114,12 @@ fn asked(db: State, family_id: Str) -> Set<Text> {
   Set.of(
     round_rules.open_steps(db, family_id).filter_map(((_, suggestion)) => suggestion?.sharer_id)
   )
+}
+
+// The siblings who have a notice in this need.
+fn noticed(row: Private<Need>?) -> List<Text> {
+  stored = row else return []
+  rules.need_in(stored).notices.map(notice => notice.sibling_id)
 }
 
 // ## Sending

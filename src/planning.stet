@@ -2,6 +2,7 @@
 import calls
 import time
 import ./need { Need, Note, Step, Task, Title, is_done_in_order, max_steps }
+import ./notices
 import ./rules
 
 // The part of a need that its form edits.
@@ -68,7 +69,8 @@ pub fn revised(need: Need, plan: Plan, editor: Str) -> Need {
   }
 
   is_called_off = need.is_called_off and steps.all(step => step.is_done())
-  Need { title: plan.title, notes: plan.notes, due: plan.due, steps, is_called_off }
+  edited = Need { title: plan.title, notes: plan.notes, due: plan.due, steps, is_called_off }
+  Need { ..edited, notices: notices.after_edit(need, edited, editor) }
 }
 
 // Whether the editor has to leave this step's task as it is.
@@ -113,5 +115,10 @@ pub fn called_off(need: Need) -> Need {
   claim result.steps == need.steps.filter(step => step.is_done())
   claim rules.keeps_ids_distinct(need.steps, result.steps)
 
-  Need { ..need, steps: need.steps.filter(step => step.is_done()), is_called_off: true }
+  Need {
+    ..need,
+    steps: need.steps.filter(step => step.is_done()),
+    is_called_off: true,
+    notices: [],
+  }
 }

@@ -10,6 +10,7 @@ import ./joining
 import ./leaving
 import ./my_share
 import ./needs
+import ./notices
 import ./nudges
 import ./reset
 import ./state { database }
@@ -32,6 +33,7 @@ pub fn add(edit router: backend.Router) {
   leaving.add_routes(edit router)
   my_share.add_routes(edit router)
   needs.add_routes(edit router)
+  notices.add_routes(edit router)
   nudges.add_routes(edit router)
   reset.add_routes(edit router)
   steps.add_routes(edit router)

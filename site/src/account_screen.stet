@@ -35,7 +35,7 @@ view MailSwitch(is_saved_on: Bool) {
       "Email me when there's something for me"
     </label>
     <small class="muted">
-      "That's a suggestion to answer, or a step that can begin. The email is only a link."
+      "That's a suggestion to answer, a step that can begin, or a change around one of yours. The email is only a link."
     </small>
   </div>
 }

@@ -8,6 +8,7 @@ import ../../src/cards { NeedCard, StepCard }
 import ../../src/need { Details }
 import ../../src/needs
 import ./layout { InFamily }
+import ./notice { Notice }
 import ./step_buttons { StepButtons }
 import ./wording { DueDate, PlaceIcon, Terms, span, status_text }
 
@@ -25,6 +26,7 @@ view NeedScreen(id: Text) at "/needs/{id}" in InFamily {
       <a class="button" href="/needs/{id}/edit"><Icon name={icons.pencil}/>"Edit"</a>
     </div>
   </header>
+  if @need.notice is some(notice) { <Notice notice={notice}/> }
   if not @need.details.notes.is_blank() { <p class="notes">{@need.details.notes}</p> }
   <ol class="card timeline">
     for step in @need.steps { <StepRow step={step} details={@need.details}/> }

@@ -7,6 +7,7 @@ import ../../src/my_share { Share }
 import ./errands { ErrandList }
 import ./layout { InFamily }
 import ./loads { LoadBars }
+import ./notice { Notice }
 
 view ShareScreen() at "/" in InFamily {
   live share = await Server.my_share.share()
@@ -20,6 +21,7 @@ view ShareScreen() at "/" in InFamily {
   </header>
   <div class="share">
     <div class="errands">
+      for notice in @share.notices { <Notice notice={notice}/> }
       <OrganizerReminder roster={@roster}/><Errands share={@share} father={@roster.father}/>
     </div>
     <aside class="card stack">
