@@ -117,6 +117,9 @@ test "nobody accepts or volunteers from a screen that shows an earlier date" {
     expect mayas.texts(css(".due")) == ["Was needed by Feb 5"]
     mayas.click("Accept: Drive Dad there")
     expect who_has(noor, id) == "Noor?, Maya has, Theo?"
+    expect maya.send(Server.needs.one(id)).notice is none
+    edit_need(noor, id, (edit typed) => { typed.tasks[2].minutes = 45 })
+    expect maya.send(Server.needs.one(id)).notice is none
   })
 }
 
@@ -221,6 +224,8 @@ test "with the longest names and words that are allowed, every screen fits a pho
     for at, sibling in [copy noor, copy theo, copy maya] { take_step(sibling, id, at) }
     finish_step(noor, id, 0, title)
     theo.send(Server.steps.release(seen(theo, id, 1)))
+    other_title = Title.of("M".repeat(100)) else never
+    edit_need(noor, id, (edit typed) => { (typed.title, typed.notes) = (other_title, other_title) })
 
     tab = maya.open_tab("/")
     tab.resize(360, 800)

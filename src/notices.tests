@@ -1,7 +1,14 @@
+import calls { Edit }
+import tasks
 import test_tabs { BrowserTab, css }
 import time
 import server/scenarios { Checkpoint, TestClient, checkpoint, kill, start, wait }
-import ./helpers { accepting, cardiology, edit_need, finish_step, who_has }
+import ./helpers {
+  accepting, cardiology, details_seen, edit_need, finish_step, refusal, seen, set_date, take_step,
+  who_has,
+}
+import ./nudges
+import ./planning { Plan }
 import ./steps { with_need }
 
 with scenarios, test_tabs
@@ -51,5 +58,91 @@ test "a sibling is told when the date and the notes change around their step" {
     tab.click("Got it: Cardiology visit")
     expect changes_in(tab).is_empty() and changes_for(maya, id).is_empty()
     expect who_has(noor, id) == "Noor did, Maya has, Theo?"
+  })
+}
+
+test "a notice follows further edits with no more mail, and goes when they're undone" {
+  with_need(cardiology(), (maya, noor, _, id) => {
+    maya.send(accepting(maya, id, 1))
+    since = checkpoint()
+    set_date(noor, id, "2027-02-05")
+    tab = maya.open_tab(each(Text("/"), "/needs/{id}"))
+    expect mails("maya", since).size == 1
+
+    // Her screen either doesn't hear of the next edit, or changes under her finger.
+    tab.set_network(each(:offline, :ok))
+    set_date(noor, id, "2027-02-03")
+    wait(5s)
+    tab.click("Got it: Cardiology visit")
+    tab.set_network(:ok)
+    wait(20s)
+    expect changes_in(tab) == ["February 10, 2027", "February 3, 2027"]
+
+    set_date(noor, id, "2027-02-10")
+    expect mails("maya", since).size == 1 and changes_in(tab).is_empty()
+  })
+}
+
+test "each sibling has a notice of their own, whether or not they want the mail" {
+  with_need(cardiology(), (maya, noor, theo, id) => {
+    for at, sibling in [copy noor, copy maya, copy theo] {
+      sibling.send(accepting(sibling, id, at))
+    }
+
+    theo.send(Server.nudges.set_wanted(false))
+    since = checkpoint()
+    edit_need(noor, id, (edit typed) => { typed.title = "Heart scan" })
+    titles: List<Text> = ["Cardiology visit", "Heart scan"]
+    expect changes_for(maya, id) == titles and mails("maya", since).size == 1
+    expect changes_for(theo, id) == titles and mails("theo", since).is_empty()
+    expect changes_for(noor, id).is_empty() and mails("noor", since).is_empty()
+
+    maya.open_tab("/").click("Got it: Heart scan")
+    expect changes_for(maya, id).is_empty() and changes_for(theo, id) == titles
+    theo.send(Server.steps.release(seen(theo, id, 2)))
+    take_step(theo, id, 2)
+    expect changes_for(theo, id).is_empty()
+  })
+}
+
+test "a notice says so when a date or the notes have been taken away" {
+  with_need(cardiology(), (maya, noor, _, id) => {
+    maya.send(accepting(maya, id, 1))
+    edit_need(noor, id, (edit typed) => { (typed.due, typed.notes) = (none, "") })
+    expect changes_for(maya, id) == ["February 10, 2027", "No date", "At 2 pm", "No notes"]
+  })
+}
+
+test "someone who edits a need while their notice stands is shown it if their edit is undone" {
+  with_need(cardiology(), (maya, noor, _, id) => {
+    maya.send(accepting(maya, id, 1))
+    set_date(noor, id, "2027-02-05")
+    set_date(maya, id, "2027-02-07")
+    expect changes_for(maya, id) == ["February 10, 2027", "February 7, 2027"]
+    set_date(noor, id, "2027-02-10")
+    expect changes_for(maya, id) == ["February 7, 2027", "February 10, 2027"]
+  })
+}
+
+test "whichever comes first, an edit and an Accept or a Got it leave nobody uninformed" {
+  set_time_limit(5m)
+  with_need(cardiology(), (maya, noor, theo, id) => {
+    maya.send(accepting(maya, id, 1))
+    set_date(noor, id, "2027-02-05")
+    saved = noor.send(Server.needs.plan(id))
+    requests = [
+      maya.new_call(Server.notices.acknowledge(id, details_seen(maya, id))),
+      theo.new_call(accepting(theo, id, 2)),
+      noor.new_call(Server.needs.revise(id, Edit.of(saved, Plan { ..saved, notes: "At 9 am" }))),
+    ]
+
+    simulate(only: [], () => {
+      worked = tasks.map_index(3, i => requests[i].send().status() == 200)
+      (mayas, theos) = (maya.send(Server.needs.one(id)), theo.send(Server.needs.one(id)))
+      expect worked[2] and mayas.notice?.earlier.notes == "At 2 pm"
+      expect (mayas.notice?.earlier.due == saved.due) == worked[0]
+      expect (theos.steps[2].status is :accepted(_)) == worked[1]
+      expect (theos.notice?.earlier.notes == "At 2 pm") == worked[1]
+    })
   })
 }
