@@ -120,6 +120,10 @@ test "nobody accepts or volunteers from a screen that shows an earlier date" {
     expect maya.send(Server.needs.one(id)).notice is none
     edit_need(noor, id, (edit typed) => { typed.tasks[2].minutes = 45 })
     expect maya.send(Server.needs.one(id)).notice is none
+
+    // The refusal has refreshed Theo's screen, so his next press works.
+    theos.click("Volunteer: Book it")
+    expect who_has(noor, id).starts_with("Theo has")
   })
 }
 

@@ -4,12 +4,15 @@ import test_tabs { BrowserTab, css }
 import time
 import server/scenarios { Checkpoint, TestClient, checkpoint, kill, start, wait }
 import ./helpers {
-  accepting, cardiology, details_seen, edit_need, finish_step, refusal, seen, set_date, take_step,
-  who_has,
+  accepting, calling_off, cardiology, id_of, invitation_code, details_seen, edit_need, finish_step,
+  refusal, seen, set_date, take_step, who_has,
 }
+import ./joining
+import ./leaving
+import ./my_share
 import ./nudges
 import ./planning { Plan }
-import ./steps { with_need }
+import ./steps { call_for, with_need }
 
 with scenarios, test_tabs
 
@@ -145,4 +148,87 @@ test "whichever comes first, an edit and an Accept or a Got it leave nobody unin
       expect (theos.notice?.earlier.notes == "At 2 pm") == worked[1]
     })
   })
+}
+
+// ## Random histories, against a plain model
+
+type Pick = Int where 0 <= it <= 2
+
+// Each of the three values has three choices, so they often go back as they were.
+type Move = set(part: Pick, value: Pick) | press(step: Pick, button: Pick) | got_it | go | call_off
+
+// The title, the notes and the date, as a sibling last took them in or wrote them. While they have
+// a notice, `at_first` is how those were just before it appeared.
+data Memory { believed: List<Text>, at_first: List<Text>? = none, mail_count: Int = 0 }
+
+fn parts_of(details: Details) -> List<Text> {
+  [details.title, details.notes, if details.due is some(day) { "{day}" } else { "" }]
+}
+
+test "whoever has a step to do is shown each value that isn't what they believe" (
+  moves: [(Pick, Move); 30],
+) {
+  set_time_limit(5m)
+  with_need(cardiology(), (maya, noor, theo, id) => {
+    (family, names) = ([copy noor, copy maya, copy theo], ["noor", "maya", "theo"])
+    for at, sibling in family { take_step(sibling, id, at) }
+    var present = parts_of(details_seen(maya, id).value)
+    var memories = List.filled(3, Memory { believed: present })
+    since = checkpoint()
+    for (mover, move) in moves {
+      make_move(move, family[mover], maya, id)
+      was = replace(edit present, parts_of(details_seen(maya, id).value))
+      for at, sibling in family {
+        need = sibling.send(Server.needs.one(id))
+        has_duty = need.steps.any(step => step.status is :accepted(holder) and holder.is_me)
+        edit memory = memories[at]
+        if not has_duty or (at == mover and move is :got_it) {
+          (memory.believed, memory.at_first) = (present, none)
+        } else if at == mover and move is :set(part, _) and present != was {
+          memory.believed[part] = present[part]
+        } else if present != was and memory.at_first is none {
+          (memory.at_first, memory.mail_count) = (was, memory.mail_count + 1)
+        }
+
+        if memory.at_first == present and memory.believed == present { memory.at_first = none }
+        check_notice(need.notice, memory, present)
+        expect sibling.send(Server.my_share.share()).notices.first() == need.notice
+        expect mails(names[at], since).size == memory.mail_count
+      }
+    }
+  })
+}
+
+fn check_notice(notice: NoticeCard?, memory: Memory, present: [Text]) {
+  expect (notice is none) == (memory.at_first is none)
+  if notice is some(card) { expect parts_of(card.present) == present }
+  shown = if notice is some(card) { parts_of(card.earlier) } else { present.list() }
+  for part, at_first in memory.at_first else present.list() {
+    if memory.believed[part] != present[part] { expect shown[part] != present[part] }
+    expect shown[part] == if at_first != present[part] { at_first } else { memory.believed[part] }
+  }
+}
+
+fn make_move(move: Move, mover: TestClient, organizer: TestClient, id: Str) {
+  steps = mover.send(Server.needs.one(id)).steps
+  match move {
+    :set(0, value) => edit_need(mover, id, (edit typed) => { typed.title = "Visit {value}" })
+    :set(1, value) => edit_need(mover, id, (edit typed) => { typed.notes = "At {value + 1} pm" })
+    :set(_, value) => set_date(mover, id, ["2027-02-10", "2027-02-05", ""][value])
+    :press(at, button) => if steps.get(at) is some(step) and not step.actions.is_empty() {
+      mover.send(call_for(step.actions[button % step.actions.size], mover, Seen.of(step.terms)))
+    }
+    :got_it => mover.send(Server.notices.acknowledge(id, details_seen(mover, id)))
+    :go => if id_of(mover) != id_of(organizer) {
+      mover_id = id_of(mover)
+      mover.send(Server.leaving.leave())
+      mover.send(Server.joining.ask(invitation_code(organizer)))
+      organizer.send(Server.joining.let_in(mover_id, :far))
+    }
+
+    // Any sooner would remove the need, or end the history too often.
+    :call_off => if steps.map(step => step.status is :done(_, _, _)) == [true, true, false] {
+      organizer.send(calling_off(organizer, id))
+    }
+  }
 }

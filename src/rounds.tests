@@ -16,6 +16,7 @@ import ./leaving
 import ./main { play }
 import ./my_share
 import ./needs
+import ./notices
 import ./planning { Plan }
 import ./sharing { Place }
 import ./state { Lives }
@@ -33,6 +34,7 @@ type Move =
   | act(step: Pick, action: Pick)
   | finish_in(step: Pick, size: Pick)
   | press_unoffered(step: Pick, StepAction)
+  | acknowledge(need: Pick)
   | start_fresh_tally
   | count_everything
   | move_house(Lives)
@@ -182,6 +184,14 @@ fn make_move(
           and e.kind is :invalid | :forbidden
       }
 
+      return :suggestions_kept
+    }
+    :acknowledge(need) => {
+      card = actor.send(Server.needs.one(need_ids[need % need_ids.size])) catch e {
+        return refused(e)
+      }
+
+      actor.send(Server.notices.acknowledge(card.id, Seen.of(card.details)))
       return :suggestions_kept
     }
     :start_fresh_tally => {
