@@ -6,8 +6,8 @@ import server/scenarios { anonymous, checkpoint }
 import server/two_worlds
 import ./account { joined, mailed_code }
 import ./helpers {
-  admitted, asking, calling_off, details_seen, finish_step, founder, furnace, id_of, invitation_code, plan, seen,
-  set_date, take_step, three_siblings,
+  admitted, asking, calling_off, details_seen, finish_step, founder, furnace, id_of,
+  invitation_code, plan, seen, set_date, take_step, three_siblings,
 }
 import ./families
 import ./joining

@@ -60,7 +60,9 @@ pub fn step_id(need_id: Str, step: Step) -> Text { "{need_id}/{step.task.id}" }
 // The needs that are under way, most urgent first.
 pub fn unfinished(db: State, viewer: Viewer) -> List<NeedCard> {
   claim if succeeds {
-    every card in result { shows_need(db, viewer, card) }
+    every card in result {
+      shows_need(db, viewer, card) and has_own_notice(db, viewer.family_id, viewer.id, card)
+    }
   }
 
   claim if succeeds {
@@ -82,6 +84,7 @@ pub fn need_card(db: State, viewer: Viewer, round: Round, id: Str, need: Need) -
   proved require round.suggestions == fairness.suggestions_of(db, viewer.family_id)
   proved require need.steps == rules.steps_in(db.needs.row((viewer.family_id, id)))
   claim if succeeds { result.id == id and shows_need(db, viewer, result) }
+  claim if succeeds { notices.is_shown(viewer.id, id, need, result.notice) }
 
   NeedCard {
     id,
@@ -162,6 +165,11 @@ pub proof fn shown_suggestions_are_sound(db: State, viewer: Viewer, card: NeedCa
     db.families.row(viewer.family_id) is not none
   require shows_need(db, viewer, card)
   claim if asking.is_valid(db) { asks_only_the_able(db, viewer.id, card) }
+}
+
+pub spec fn has_own_notice(db: State, family_id: Str, user_id: Str, card: NeedCard) -> Bool {
+  stored = db.needs.row((family_id, card.id)) else return false
+  notices.is_shown(user_id, card.id, rules.need_in(stored), card.notice)
 }
 
 // The card has each step of a saved need of this family's.

@@ -6,6 +6,7 @@ import ./sharing { Minutes }
 
 pub fn accept(edit need: Need, at: Size, sibling: Str) {
   require at < need.steps.size
+  claim if succeeds { rules.keeps_notices(old need, need) }
   claim succeeds == ((old need).steps[at].progress is :open)
   claim if succeeds { need.steps[at].progress == :accepted(sibling) }
   claim if succeeds { changes_only_progress(old need, need, at) }
@@ -25,6 +26,7 @@ spec fn changes_only_progress(was: Need, now: Need, at: Int) -> Bool {
 
 pub fn pass(edit need: Need, at: Size, sibling: Str) {
   require at < need.steps.size
+  claim if succeeds { rules.keeps_notices(old need, need) }
   claim succeeds == ((old need).steps[at].progress is :open)
   claim if succeeds { need.steps[at].passed_by.has(sibling) }
   claim if succeeds {
@@ -54,6 +56,7 @@ fn check_is_open(step: Step) {
 // This counts as its holder passing on it, or it would often be suggested straight back to them.
 pub fn release(edit need: Need, at: Size) {
   require at < need.steps.size
+  claim if succeeds { rules.keeps_notices(old need, need) }
   claim succeeds == ((old need).steps[at].progress is :accepted(_))
   claim if succeeds { need.steps[at].progress is :open }
 
@@ -64,6 +67,7 @@ pub fn release(edit need: Need, at: Size) {
 // The need with none of its unfinished steps held by this sibling. That isn't a pass.
 pub fn without(need: Need, sibling: Str) -> Need {
   claim only_releases(need.steps, result.steps, sibling)
+  claim rules.keeps_notices(need, result)
 
   steps = need.steps.map(step => if step.progress == :accepted(sibling) {
     Step { ..step, progress: :open }
@@ -95,6 +99,7 @@ fn accepted_by(step: Step) -> Text {
 // `minutes` is how long it really took, which replaces the estimate.
 pub fn finish(edit need: Need, at: Size, completion: Completion, minutes: Minutes) {
   require at < need.steps.size
+  claim if succeeds { rules.keeps_notices(old need, need) }
   claim succeeds
     == ((old need).steps[at].progress == :accepted(completion.by) and (old need).can_begin(at))
   claim if succeeds { need.steps[at].progress == :done(completion) }
@@ -118,6 +123,7 @@ pub fn finish(edit need: Need, at: Size, completion: Completion, minutes: Minute
 // For a step that was marked as done too soon. It's that sibling's duty again.
 pub fn reopen(edit need: Need, at: Size, sibling: Str) {
   require at < need.steps.size
+  claim if succeeds { rules.keeps_notices(old need, need) }
   claim if succeeds { need.steps[at].progress == :accepted(sibling) }
   claim if succeeds {
     rules.is_lawful(sibling, false, (old need).steps, need.steps)

@@ -41,10 +41,12 @@ fn take_out(edit db: State, edit tx: Tx, viewer: Viewer, id: Str) {
 fn release_steps_of(edit db: State, viewer: Viewer, id: Str) {
   claim identical(db, State { ..old db, needs: db.needs })
   claim only_released(old db, db, viewer.family_id, id)
+  claim rules.keeps_all_notices(old db, db)
 
   for (_, need_id) in access.need_keys(db, viewer) {
     invariant identical(db, State { ..old db, needs: db.needs })
     invariant only_released(old db, db, viewer.family_id, id)
+    invariant rules.keeps_all_notices(old db, db)
 
     need = access.need(db, viewer, need_id)
     if not need.is_finished() {

@@ -45,6 +45,8 @@ export query share(user: User, db: State) -> Share {
     lists_own_steps(db, user.id, result.waiting, can_begin: false)
   }
 
+  claim if succeeds { lists_own_notices(db, user.id, result.notices) }
+
   // Nobody is asked to come from far away, or asked again after saying no.
   claim if succeeds and asking.is_valid(db) {
     every errand in result.suggested { may_take(db, user.id, errand) }
@@ -136,6 +138,22 @@ spec fn lists_own_steps(db: State, user_id: Str, errands: [Errand], can_begin: B
             errand.step.terms.need_id == need_id and errand.step.terms.task == step.task
           }
         }
+      }
+    }
+}
+
+// Each card is one of the sibling's notices, and none is missing from a need that's under way.
+spec fn lists_own_notices(db: State, user_id: Str, shown: [NoticeCard]) -> Bool {
+  sibling = db.siblings.row(user_id) else return false
+  (every card in shown {
+    db.needs.row((sibling.family_id, card.need_id)) is some(stored)
+      and notices.is_shown(user_id, card.need_id, rules.need_in(stored), card)
+  })
+    and every need_id: Text {
+      if db.needs.row((sibling.family_id, need_id)) is some(stored)
+          and (any step in rules.need_in(stored).steps { step.progress is not :done(_) })
+          and (any saved in rules.need_in(stored).notices { saved.sibling_id == user_id }) {
+        any card in shown { card.need_id == need_id }
       }
     }
 }

@@ -26,8 +26,8 @@ pub type Progress = open | accepted(by: Text) | done(Completion)
 // `passed_by` is in the order that they first passed, and lasts until the task is edited.
 pub data Step { task: Task, progress: Progress = :open, passed_by: List<Text> = [] }
 
-// What a sibling hasn't yet acknowledged. `earlier` is from before the first change by someone else.
-// `known` is the same, but for what they've since written themselves.
+// What a sibling hasn't yet acknowledged. `earlier` is from before the first change by someone
+// else. `known` is the same, but for what they've since written themselves.
 pub data Notice { sibling_id: Text, earlier: Details, known: Details }
 
 // A need that's called off has only steps that are done, so it asks nothing of anyone.

@@ -14,6 +14,11 @@ const max_unfinished = 50
 
 export query one(user: User, db: State, id: Text) -> NeedCard {
   claim if succeeds and asking.is_valid(db) { cards.asks_only_the_able(db, user.id, result) }
+  claim if succeeds {
+    db.siblings.row(user.id) is some(reader)
+      and result.id == id
+      and cards.has_own_notice(db, reader.family_id, user.id, result)
+  }
 
   viewer = access.viewer_for(db, user)
   card = cards.need_card(db, viewer, access.round(db, viewer), id, access.need(db, viewer, id))
@@ -38,6 +43,11 @@ export query plan(user: User, db: State, id: Text) -> Plan {
 
 export mutation revise(user: User, edit db: State, id: Text, change: Edit<Plan>) -> Plan {
   claim if succeeds { rules.changes_lawfully(old db, db, user.id) }
+  claim if succeeds {
+    every key: (Text, Text) {
+      rules.tells_holders(user.id, (old db).needs.row(key), db.needs.row(key))
+    }
+  }
 
   viewer = access.viewer_for(db, user)
   saved = access.need(db, viewer, id)

@@ -5,26 +5,37 @@ import server/backend { User }
 import ./access
 import ./need { Details, Need, Notice }
 import ./needs
+import ./rules
 import ./state { State }
 
 // The notices that stand once `editor` has turned `was` into `now`.
 pub fn after_edit(was: Need, now: Need, editor: Str) -> List<Notice> {
+  claim every step in now.steps {
+    if step.progress is :accepted(by) and (by != editor or was.details() == now.details()) {
+      rules.is_told(by, was, Need { ..now, notices: result })
+    }
+  }
+
   (before, after) = (was.details(), now.details())
-  var notices = was.notices.map(notice => if notice.sibling_id == editor {
+  standing = was.notices.map(notice => if notice.sibling_id == editor {
     Notice { ..notice, known: with_own_edit(notice.known, before, after) }
   } else {
     notice
   })
 
-  for step in now.steps {
-    if step.progress is :accepted(by)
-        and by != editor
-        and not notices.any(it => it.sibling_id == by) {
-      notices.push(Notice { sibling_id: by, earlier: before, known: before })
-    }
-  }
+  fresh = holders(now)
+    .filter(id => id != editor and not was.notices.any(it => it.sibling_id == id))
+    .map(id => Notice { sibling_id: id, earlier: before, known: before })
+  (standing + fresh).filter(
+    it => now.has_duty(it.sibling_id) and (it.earlier != after or it.known != after)
+  )
+}
 
-  notices.filter(it => now.has_duty(it.sibling_id) and (it.earlier != after or it.known != after))
+// Everyone who has accepted a step, once each.
+fn holders(need: Need) -> List<Text> {
+  claim every step in need.steps { step.progress is not :accepted(by) or result.has(by) }
+
+  Set.of(need.steps.filter_map(step => step.holder())).keys()
 }
 
 fn with_own_edit(known: Details, before: Details, after: Details) -> Details {
@@ -40,6 +51,8 @@ pub data NoticeCard { key need_id: Text, earlier: Details, present: Details }
 
 // A value that's back as it was is still news to someone who had changed it themselves meanwhile.
 pub fn card_for(sibling_id: Str, need_id: Str, need: Need) -> NoticeCard? {
+  claim is_shown(sibling_id, need_id, need, result)
+
   Notice { earlier, known, .. } = try need.notices.first_where(it => it.sibling_id == sibling_id)
   present = need.details()
   shown = Details {
@@ -53,9 +66,32 @@ pub fn card_for(sibling_id: Str, need_id: Str, need: Need) -> NoticeCard? {
 
 // This is "Got it". It moves no total, so the suggestions stay as they are.
 export mutation acknowledge(user: User, edit db: State, need_id: Text, seen: Seen<Details>) {
+  claim if succeeds { rules.details_of(old db, user.id, need_id) == seen.value }
+
   viewer = access.viewer_for(db, user)
   saved = access.need(db, viewer, need_id)
   needs.check_details(saved, seen)
   notices = saved.notices.filter(it => it.sibling_id != viewer.id)
   access.put_need(edit db, viewer, need_id, Need { ..saved, notices })
+}
+
+// ## What the claims mean
+
+// There's a card exactly if this sibling has a notice, and it's made from theirs.
+pub spec fn is_shown(sibling_id: Str, need_id: Str, need: Need, card: NoticeCard?) -> Bool {
+  shown = card else return every saved in need.notices { saved.sibling_id != sibling_id }
+  shown.need_id == need_id
+    and shown.present == rules.details_in(need)
+    and any saved in need.notices {
+      saved.sibling_id == sibling_id
+        and gives(shown.earlier.title, saved.earlier.title, saved.known.title, need.title)
+        and gives(shown.earlier.notes, saved.earlier.notes, saved.known.notes, need.notes)
+        and gives(shown.earlier.due, saved.earlier.due, saved.known.due, need.due)
+    }
+}
+
+// A value that differs is given as it first was, and none that's news passes for unchanged.
+spec fn gives<T: Equal>(shown: T, earlier: T, known: T, present: T) -> Bool {
+  (shown == earlier or (earlier == present and shown == known))
+    and (known == present or shown != present)
 }

@@ -51,6 +51,7 @@ pub fn revised(need: Need, plan: Plan, editor: Str) -> Need {
 
   claim if succeeds { rules.is_lawful(editor, false, need.steps, result.steps) }
 
+  claim if succeeds { rules.keeps_holders_told(editor, need, result) }
   claim if succeeds { result.steps.map(step => step.task) == plan.tasks }
 
   // A step that's new or has been edited is offered afresh.

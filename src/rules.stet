@@ -175,8 +175,16 @@ pub fn is_new(step: Step, was: [Step]) -> Bool {
 pub fn keeps_holders_told(user: Str, was: Need, now: Need) -> Bool {
   is_edit_or_answer = details_in(was) != details_in(now) or was.steps == now.steps
   now.steps.all(step => {
-    step.progress is not :accepted(by) or (by == user and is_edit_or_answer) or is_told(by, was, now)
+    step.progress is not :accepted(by)
+      or (by == user and is_edit_or_answer)
+      or is_told(by, was, now)
   })
+}
+
+// A need that's new has no holder but its author, and one that has gone has none.
+pub fn tells_holders(user: Str, was: Private<Need>?, now: Private<Need>?) -> Bool {
+  (some(saved), some(edited)) = (was, now) else return true
+  keeps_holders_told(user, need_in(saved), need_in(edited))
 }
 
 pub fn is_told(id: Text, was: Need, now: Need) -> Bool {
@@ -244,5 +252,23 @@ pub spec fn changes_lawfully(before: State, after: State, user: Str) -> Bool {
     (was, now) = (before.needs.row(key), after.needs.row(key))
     identical(was, now)
       or is_lawful(user, organizes(before, user, key.0), steps_in(was), steps_in(now))
+  }
+}
+
+// What's asked of a change to the steps alone: whoever still has one to do still has their notice.
+pub spec fn keeps_notices(was: Need, now: Need) -> Bool {
+  details_in(was) == details_in(now) and every notice in was.notices {
+    now.notices.has(notice)
+      or every step in now.steps { step.progress != :accepted(notice.sibling_id) }
+  }
+}
+
+pub spec fn keeps_all_notices(before: State, after: State) -> Bool {
+  every key: (Text, Text) {
+    (was, now) = (before.needs.row(key), after.needs.row(key))
+    identical(was, now)
+      or (was is some(saved)
+        and now is some(edited)
+        and keeps_notices(need_in(saved), need_in(edited)))
   }
 }

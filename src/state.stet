@@ -214,10 +214,8 @@ pub State is saved_state.Stored {
       tx.keeps_rule("leaving frees only the leaver's steps, with no pass", leaves_quietly)
     proved require kept_leaving
 
-    holders_told = needs.all_changes(before.needs, (_, was, now) => {
-      (some(saved), some(edited)) = (was, now) else return true
-      rules.keeps_holders_told(user, rules.need_in(saved), rules.need_in(edited))
-    })
+    holders_told =
+      needs.all_changes(before.needs, (_, was, now) => { rules.tells_holders(user, was, now) })
 
     kept_telling =
       tx.keeps_rule("a change around someone's step leaves them a notice", holders_told)

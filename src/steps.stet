@@ -21,6 +21,7 @@ export mutation accept(user: User, edit db: State, seen: Seen<StepTerms>, detail
   }
 
   claim if succeeds { rules.changes_lawfully(old db, db, user.id) }
+  claim if succeeds { rules.keeps_all_notices(old db, db) }
   claim if succeeds { fairness.keeps_rounds_right(old db, db) }
   claim identical(db.rounds, old db.rounds)
 
@@ -32,6 +33,7 @@ export mutation accept(user: User, edit db: State, seen: Seen<StepTerms>, detail
 
 export mutation pass(user: User, edit db: State, seen: Seen<StepTerms>) {
   claim if succeeds { rules.changes_lawfully(old db, db, user.id) }
+  claim if succeeds { rules.keeps_all_notices(old db, db) }
   claim if succeeds { fairness.keeps_rounds_right(old db, db) }
 
   viewer = access.viewer_for(db, user)
@@ -52,6 +54,7 @@ export mutation volunteer(
   }
 
   claim if succeeds { rules.changes_lawfully(old db, db, user.id) }
+  claim if succeeds { rules.keeps_all_notices(old db, db) }
   claim if succeeds { fairness.keeps_rounds_right(old db, db) }
 
   viewer = access.viewer_for(db, user)
@@ -62,6 +65,7 @@ export mutation volunteer(
 
 export mutation release(user: User, edit db: State, seen: Seen<StepTerms>) {
   claim if succeeds { rules.changes_lawfully(old db, db, user.id) }
+  claim if succeeds { rules.keeps_all_notices(old db, db) }
   claim if succeeds { fairness.keeps_rounds_right(old db, db) }
 
   viewer = access.viewer_for(db, user)
@@ -71,6 +75,7 @@ export mutation release(user: User, edit db: State, seen: Seen<StepTerms>) {
 
 fn release_as(viewer: Viewer, edit need: Need, at: Size) {
   require at < need.steps.size
+  claim if succeeds { rules.keeps_notices(old need, need) }
   claim if succeeds {
     rules.is_lawful(viewer.id, viewer.is_organizer, (old need).steps, need.steps)
   }
@@ -93,6 +98,7 @@ export mutation finish(
   note: Note,
 ) {
   claim if succeeds { rules.changes_lawfully(old db, db, user.id) }
+  claim if succeeds { rules.keeps_all_notices(old db, db) }
   claim if succeeds { fairness.keeps_rounds_right(old db, db) }
 
   viewer = access.viewer_for(db, user)
@@ -111,6 +117,7 @@ export mutation finish(
 
 export mutation reopen(user: User, edit db: State, seen: Seen<StepTerms>) {
   claim if succeeds { rules.changes_lawfully(old db, db, user.id) }
+  claim if succeeds { rules.keeps_all_notices(old db, db) }
   claim if succeeds { fairness.keeps_rounds_right(old db, db) }
 
   viewer = access.viewer_for(db, user)

@@ -19,7 +19,11 @@ pub view Notice(notice: NoticeCard) {
         <Change label="Needed by" earlier={day_text(earlier.due)} present={day_text(present.due)}/>
       }
       if earlier.notes != present.notes {
-        <Change label="Notes" earlier={notes_text(earlier.notes)} present={notes_text(present.notes)}/>
+        <Change
+          label="Notes"
+          earlier={notes_text(earlier.notes)}
+          present={notes_text(present.notes)}
+        />
       }
     </dl>
     <div>
