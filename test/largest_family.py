@@ -1,8 +1,9 @@
 #!/usr/bin/env python3
 """Runs the built server on the largest list that the app allows.
 
-That's twelve siblings and fifty needs of twenty steps each, after years of finished ones. It fails
-if a call is refused, as it would be at the server's limit on CPU time, or if a total is wrong.
+That's twelve siblings and fifty needs of twenty steps each, after years of finished ones, and then
+a notice for everyone in each. It fails if a call is refused, as it would be at the server's limit on
+CPU time, or if a total is wrong.
 """
 import json
 import os
@@ -59,11 +60,12 @@ def gather_family():
     organizer = Person("sibling0")
     organizer.call("families/start", father="Dad", lives="nearby")
     code = organizer.call("families/roster")["invitation"]
-    for number in range(1, SIBLINGS):
-        Person(f"sibling{number}").call("joining/ask", code=code)
+    others = [Person(f"sibling{number}") for number in range(1, SIBLINGS)]
+    for number, sibling in enumerate(others, 1):
+        sibling.call("joining/ask", code=code)
         [waiting] = organizer.call("families/roster")["waiting"]
         organizer.call("joining/let_in", id=waiting["id"], lives="far" if number % 3 else "nearby")
-    return organizer
+    return organizer, others
 
 
 def add_need(sibling, step_count):
@@ -82,12 +84,19 @@ def add_finished_need(sibling):
     sibling.call("steps/finish", seen=step["terms"], minutes=10, note="x" * 2000)
 
 
+def give_everyone_a_notice(editor, others, need_id, tasks):
+    for sibling, task in zip(others, tasks):
+        sibling.call("steps/volunteer", seen=dict(need_id=need_id, task=task), details=DETAILS)
+    saved = dict(DETAILS, tasks=tasks)
+    typed = dict(saved, title="y" * 100, notes="y" * 2000)
+    editor.call("needs/revise", id=need_id, change=dict(was=saved, now=typed))
+
+
 def exercise():
-    organizer = gather_family()
+    organizer, others = gather_family()
     for _ in range(FINISHED):
         add_finished_need(organizer)
-    for _ in range(NEEDS):
-        add_need(organizer, STEPS)
+    needs = [add_need(organizer, STEPS) for _ in range(NEEDS)]
 
     loads = organizer.call("balance/loads")
     assert sum(load["done"] for load in loads) == FINISHED * 10
@@ -96,6 +105,14 @@ def exercise():
     assert len(organizer.call("board/under_way")["under_way"]) == NEEDS
     assert len(organizer.call("board/finished")) == FINISHED
     assert organizer.call("my_share/share")["has_needs"]
+
+    for need_id, tasks in needs:
+        give_everyone_a_notice(organizer, others, need_id, tasks)
+    notices = others[0].call("my_share/share")["notices"]
+    assert len(notices) == NEEDS
+    others[0].call("notices/acknowledge", need_id=notices[0]["need_id"], seen=notices[0]["present"])
+    assert len(others[0].call("my_share/share")["notices"]) == NEEDS - 1
+    assert len(others[1].call("board/under_way")["under_way"]) == NEEDS
     organizer.call("leaving/remove", id=loads[-1]["id"])
 
 
