@@ -93,8 +93,14 @@ test "a family can't tell what someone who has left now calls himself" with scen
       )
 
       theo.send(Server.joining.ask(invitation_code(maya)))
-      expect noor.send(Server.steps.pass(still_open)) fails _
       expect noor.send(Server.steps.release(still_open)) fails _
+
+      // These only work on a step of one's own, or for a sibling who doesn't organize.
+      finish_step(noor, id, 1)
+      noor.send(Server.steps.reopen(seen(noor, id, 1)))
+      noor.send(Server.steps.pass(seen(noor, id, 3)))
+      noor.send(Server.leaving.leave())
+      reset_password("Noor")
     },
     except: ["POST /_calls/joining/let_in"],
   )
