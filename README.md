@@ -18,21 +18,24 @@ Create an account with the code that's printed, start a list, and send your sibl
 | The in-person steps are shared out first, and each kind by its need's date, with the older need winning a tie | For every mutation, in the same way. "Older" means a lower id, which the store hands out in order | The order on the screens is only tested |
 | No step is suggested for a distant sibling if it's in person, for someone who has passed on it, or for an outsider | For every mutation, starting from an empty server. Given such rows, it's proved of what's sent for the board, a need and your own suggestions. The table of turns is proved never to show a distant sibling as chosen for an in-person step | The saved suggestions are also checked on every save. That those screens leave nothing out is only tested |
 | You're shown which of your accepted steps can begin | You're sent as ready exactly those whose earlier steps are all done, and as waiting exactly the rest. `duties.finish`, which finishes a step, is allowed exactly when it's yours and can begin | No need is saved with its steps done out of order, or called off with a step left to do. That each step is listed only once is only tested |
-| A step keeps its passes, in order, until its wording, minutes or place is edited, and then has none. A pass is added only for the caller, or for the holder who hands the step back or is released, and never twice. Handing back always counts as one, and leaving never does | For every mutation | That pressing Pass saves one, that it takes a suggestion, and the names that are shown, are only tested |
+| A step keeps its passes, in order, until its wording, minutes or place is edited, and then has none. A pass is added only for the caller, or for the holder who hands the step back or is released, and never twice. Handing back always counts as one, and leaving never does | For every mutation | That pressing Pass saves one, that it takes a suggestion, and that no name is left off the screen, are only tested |
 | A step becomes someone's duty only by their own call, and nobody else can change what it asks or finish it | For every mutation | |
+| Nobody else changes a need's title, notes or date around your unfinished step without your being shown what differs | For every mutation: someone else's change gives you a notice of the values before it, or leaves yours as it is, unless it has nothing left to say. Your own calls leave it too, unless they edit those values or touch no step, as "Got it" does. A need's screen is sent your notice and nobody else's, and Your share is sent each of yours in a need that's under way. Accept, Volunteer and "Got it" only work with the need's present values | That a notice goes with your last step or the last difference, and that you have at most one in a need, is checked on every save. What your own edit does to it, that "Got it" removes it, its mail, and that the page sends back the values that it drew, are only tested |
+| Nothing that someone does after leaving changes the name beside their old steps and passes, unless they're let in again | For every mutation: the name that a family has for someone outside it stays as it was, even in the change that takes them out. That's the name on a step and its passes, for the board and a need | The names beside notes, in the table of finished needs, in refusals and among those asking to join are only tested |
+| One account's requests to join cause at most one mail to a family in 24 hours | Not proved | Tested on random histories, with restarts, new organizers and a relay that's down. As with any mail, the same one can arrive twice if the server dies just as the relay takes it |
 | Only its holder or the organizer can take a step away, and nobody can erase another's finished step, short of the organizer deleting the whole list | For every mutation | That the others have left first is checked on every save. That a leaver's unfinished steps are all freed is only tested |
 | Only the organizer lets someone in, removes someone else or changes who lives nearby. Only a family's siblings change its needs or its suggestions. Nobody sets another's name or turns off their mail | For every mutation | That the organizer is one of the siblings is checked on every save, and of the rows that a new release starts with |
 | Nobody outside a family can tell what the father needs | For someone in no family, the needs and suggestions make no difference to the reply or the refusal of any query that src/privacy.stet lists, which today is each one about a family. For another family's sibling, they make none to the rows that src/access.stet opens for them, and no other code may open one for a reply. The Family screen is sent the link, and who is waiting, only for the organizer | Whole replies to another family's sibling, and the replies of mutations, are only tested, on each route. Timing isn't looked at |
 
-The proofs about mutations and replies would also hold of a server that refused every call, or saved nothing. So src/rounds.tests plays random histories in which each button that's offered has to work, and compares the screens' data with a plain model. The limit on needs is checked on every save, and those on siblings and people waiting are only tested. A search sends generated requests to each route but the one that sets a password from a mailed link, which has a scene of its own.
+The proofs about mutations and replies would also hold of a server that refused every call, or saved nothing. So src/rounds.tests and src/notices.tests play random histories in which each button that's offered has to work, and compare the screens' data with plain models. The limit on needs is checked on every save, and those on siblings and people waiting are only tested. A search sends generated requests to each route but the one that sets a password from a mailed link, which has a scene of its own.
 
 The proofs stop at what the server returns, and trust Stet's store and sign-in. Nothing about the page or the mail is proved. Their tests use several people at once, stale screens, lost replies, restarts and a phone's width.
 
-Each call reads all of its family's needs, so it slows as their history grows. test/largest_family.py runs twelve siblings with 1,000 open steps and 500 finished needs, where no call took more than a tenth of a second on our machine.
+Each call reads all of its family's needs, so it slows as their history grows. test/largest_family.py runs twelve siblings with 1,000 steps to do, 550 notices and 500 finished needs, where no call took more than a tenth of a second on our machine.
 
 ## Reading the code
 - src/sharing.stet decides who is asked, and src/rounds.stet feeds it.
-- src/need.stet, duties.stet and planning.stet say what can happen to a step.
+- src/need.stet, duties.stet and planning.stet say what can happen to a step, and notices.stet who is told when a need changes.
 - src/state.stet has the tables and the rules that every save has to pass, and src/access.stet says who may see and do what. The files that src/routes.stet lists export what the page calls.
 - src/fairness.stet says what a right round is, src/asking.stet proves that nobody is asked who couldn't take the step, and src/privacy.stet proves what outsiders can't tell. None of them runs.
 - site/src/ is the page, which starts in app.stet. It uses Stet's own look, tables, sortable list, tabs, menus, dialogs and toasts. The bars are drawn by hand, since Stet has no part for charts.

@@ -31,7 +31,7 @@ pub fn after_edit(was: Need, now: Need, editor: Str) -> List<Notice> {
   )
 }
 
-// Everyone who has accepted a step, once each.
+// Everyone who has accepted or finished a step, once each.
 fn holders(need: Need) -> List<Text> {
   claim every step in need.steps { step.progress is not :accepted(by) or result.has(by) }
 
