@@ -9,8 +9,9 @@ None.
 - A visitor can only sign in, create an account or reset a password.
 - Anyone with an account can start a family, and is then its organizer, or can ask to join one by its link. A person is in one family at a time.
 - Someone who has the link, or is waiting to be let in, sees only the father's name and the organizer's.
-- Nobody outside a family sees or changes its needs, its steps, its suggestions or its totals.
-- Every sibling sees all of their family's needs, and can add and edit them.
+- Nobody outside a family sees or changes its needs, its routines, its steps, its suggestions or its totals.
+- Only a family's siblings change its needs and suggestions, except that a routine adds a need when its date is due, which is then shared out.
+- Every sibling sees all of their family's needs and routines, and can add and edit them.
 - Only the organizer lets someone in, records who lives nearby, removes someone, changes the family's details or hands the role on.
 - A family's organizer is always one of its siblings.
 - One account's requests to join cause at most one mail to a family in any 24 hours.
@@ -35,6 +36,12 @@ None.
 ### Notices
 - While someone has an accepted, unfinished step in a need, nobody else can change its title, notes or date without their being shown what differs. They get a notice, on Your share and on the need's screen, and only they see it.
 - A notice blocks nothing and changes no suggestion.
+
+### Routines
+- Each of a routine's dates goes on the list at most once, whatever happens to that need, the server or its clock.
+- A routine makes nothing anyone's duty, and never edits or removes a need that's already on the list.
+- While the server runs, no due date is forgotten: within an hour it has appeared, been skipped or dropped, or is shown as held up.
+- An edit from a stale form never silently undoes someone's change to a routine, or brings back a date.
 
 ## Other rules
 - A notice gives the earlier and the present value of each of the three that differs. "Earlier" is from before the first edit, however many follow and whoever makes them.
@@ -70,3 +77,18 @@ None.
 - A family has up to 12 siblings and 12 people waiting. While 50 needs are under way, no other can be added, and a finished one can't be reopened or given a new step. A need has 1 to 20 steps, each of 1 to 1,440 minutes. Finished needs are kept without limit, and there are no other quotas.
 - Reloading the edit form quotes what was typed, and doesn't put it back in the fields.
 - From 360 pixels wide up, an ordinary name breaks only between words, and "Organizer" is shown whole.
+
+### Routines
+- A routine has a title, notes and steps as a need does, a first date, an interval of 1 to 52 weeks or 1 to 12 months, and a lead of 0 to 14 days, which is 7 at first. A family has up to 20. Any sibling can skip or stop one. It outlasts its author's leaving, and is deleted with the list.
+- "Repeat this", on any need, fills in the form with its title, notes and steps, and leaves the need alone. The first date is left to be chosen.
+- The Needs screen lists the routines by next date, the older first on a tie, with each one's interval and when it next appears.
+- Dates count from the first date. A month that's too short uses its last day, and later months go back to the original day.
+- A date is due from its lead's number of days before it. Within an hour a need with that date goes on the list, even if the last is unfinished. Dates that are due when their routine is added or edited appear at once, if there's room.
+- That need is an ordinary one, with open steps and no passes or finishing notes. It stays marked as coming from a routine, even once that has been stopped. Editing, finishing or calling it off doesn't affect the routine.
+- It's shared out and mailed about like a need added by hand. If it appeared by itself, anyone can be mailed. If it appeared at once, whoever saved the routine isn't.
+- A due date is held up while 50 needs are under way, or three or more of that routine's are, counting any that have been reopened. The routine and everyone's Your share say so, and give each reason that applies. It appears within an hour of there being room: the earliest date first, and the older routine on a tie.
+- A date that hasn't appeared is dropped once it has passed and the routine's following date is due, whether it was held up or the server was down.
+- Editing or stopping a routine affects only dates that haven't appeared. Skip drops its next date, and is refused if the calendar, which ends with 9999, has no later one.
+- A first date, or a changed next date, must be today or later, and after the last date that the routine put on the list. So a date that was skipped can be chosen again.
+- Changing the next date or the interval restarts the counting from the next date, and other edits don't.
+- Skip and Stop are refused, with a request for another look, if the routine or its next date has changed since the screen was drawn, even if it has been changed back.
