@@ -1,6 +1,6 @@
 import test_tabs { css }
 import server/scenarios { TestClient, move_clock, wait }
-import ./helpers { accepting, finish_step, refusal, seen, take_step, who_has }
+import ./helpers { accepting, admitted, finish_step, refusal, seen, take_step, who_has }
 import ./steps { with_furnace }
 
 with scenarios
@@ -114,6 +114,23 @@ test "the table shows each turn in order, with everyone's running total" with te
       "2 h, 0 min +10 min suggested, 45 min",
       "2 h, 10 min +15 min suggested, 45 min",
     ]
+  })
+}
+
+test "the siblings' columns are equally wide and evenly spaced, and leave room for the step"
+    with test_tabs {
+  set_time_limit(5m)
+  with_furnace((maya, _, _, _) => {
+    for number in 0..each(0, 1, 9) { _ = admitted(maya, "Sam{number}", :far) }
+    tab = maya.open_tab("/balance")
+    for width in [1_280, 1_024, 1_920] {
+      tab.resize(width, 900)
+      widths = tab.bounding_boxes(css("th")).map(box => box.width)
+      ends = tab.bounding_boxes(css(".standing"))[..widths.size - 1].map(box => box.x + box.width)
+      gaps = List.filled_by(ends.size - 1, i => ends[i + 1] - ends[i])
+      expect widths[0] >= 300.0
+      expect (widths[1..] + gaps).all(it => (it - widths[1]).abs() <= 1.0)
+    }
   })
 }
 

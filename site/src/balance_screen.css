@@ -10,3 +10,7 @@
   background: color-mix(in srgb, var(--primary) 14%, transparent);
   color: var(--primary-text);
 }
+
+/* Left to itself, the table gives all its spare room to the last column, and less padding. */
+:global(.turns th:not(:first-child)) { width: auto }
+:global(.turns :is(th, td):not(:first-child)) { padding-inline-end: 0 }

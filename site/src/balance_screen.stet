@@ -69,6 +69,7 @@ view TurnTable(turns: [Turn], names: [Text]) {
   live table = data_table.table(@rows, row => "{row.at}", @columns, is_paged: false)
 
   <data_table.Table
+    class="turns"
     table={@table}
     label="Suggestions, in order"
     empty="No steps are waiting to be accepted."
