@@ -9,6 +9,7 @@ import ./joining
 import ./need { Details, Task, Title }
 import ./needs
 import ./planning { Plan }
+import ./routine { Interval, RoutinePlan }
 import ./sharing { Minutes, Place }
 import ./state { Lives }
 import ./steps
@@ -135,4 +136,20 @@ pub fn id_of(sibling: TestClient) -> Text {
 pub fn calling_off(sibling: TestClient, need_id: Str) -> ExportCall<()> {
   terms = sibling.send(Server.needs.one(need_id)).steps.map(step => step.terms)
   Server.needs.call_off(need_id, Seen.of(terms))
+}
+
+// ## Routines
+
+pub fn day(text: Str) -> time.Date { time.Date.parse(text) else panic("not a date") }
+
+pub fn groceries() -> RoutinePlan {
+  shop = plan("Groceries", [("Order the delivery", 20, :anywhere), ("Put it away", 40, :in_person)])
+  RoutinePlan {
+    title: shop.title,
+    notes: "",
+    tasks: shop.tasks,
+    next: day("2027-03-12"),
+    interval: Interval { count: 1, unit: :weeks },
+    lead: 3,
+  }
 }

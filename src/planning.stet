@@ -95,7 +95,7 @@ fn carried_over(need: Need, task: Task, editor: Str) -> Step {
   Step { task, progress: if saved.progress == :accepted(editor) { saved.progress } else { :open } }
 }
 
-fn check_tasks(tasks: [Task]) {
+pub fn check_tasks(tasks: [Task]) {
   claim succeeds
     == (1 <= tasks.size <= 20 and every j in 0..tasks.size {
       every i in 0..j { tasks[i].id != tasks[j].id }
