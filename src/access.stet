@@ -6,6 +6,7 @@ import server/private_rows { Private, Reader }
 import ./duties
 import ./fairness
 import ./need { Need, Step }
+import ./routine { Routine }
 import ./rules
 import ./state { Family, Newcomer, Round, Sibling, State }
 
@@ -124,6 +125,29 @@ pub fn remove_need(edit db: State, viewer: Viewer, id: Str) {
 pub fn may_call_off(viewer: Viewer, saved: Need) -> Bool {
   viewer.is_organizer
     or saved.steps.all(step => step.progress is not :accepted(by) or by == viewer.id)
+}
+
+// ## Routines
+// Every sibling may read and change each of their family's routines.
+
+pub fn routine(db: State, viewer: Viewer, id: Str) -> Routine {
+  stored = db.routines.get((viewer.family_id, id))
+    else fail calls.not_found("That routine has been stopped. Have another look.")
+  opened(viewer, stored)
+}
+
+// The family's routines with their ids, oldest first.
+pub fn routines(db: State, viewer: Viewer) -> List<(Text, Routine)> {
+  rows = db.routines.all().under(viewer.family_id).to_list()
+  rows.map(((key, stored)) => (key.1, opened(viewer, stored)))
+}
+
+pub fn put_routine(edit db: State, viewer: Viewer, id: Str, take saved: Routine) {
+  db.routines.put((viewer.family_id, id), Private(viewer.family_id, saved))
+}
+
+pub fn remove_routine(edit db: State, viewer: Viewer, id: Str) {
+  db.routines.remove((viewer.family_id, id))
 }
 
 // ## Suggestions

@@ -2,12 +2,12 @@ import calls { Edit }
 import time
 import server/access_test { Customer }
 import server/request_search
-import server/scenarios { anonymous, checkpoint }
+import server/scenarios { TestClient, anonymous, checkpoint }
 import server/two_worlds
 import ./account { joined, mailed_code }
 import ./helpers {
-  admitted, asking, calling_off, details_seen, finish_step, founder, furnace, id_of,
-  invitation_code, plan, seen, set_date, take_step, three_siblings,
+  admitted, asking, calling_off, day, details_seen, edit_routine, finish_step, founder, furnace,
+  groceries, id_of, invitation_code, plan, routine_seen, seen, set_date, take_step, three_siblings,
 }
 import ./families
 import ./joining
@@ -17,6 +17,8 @@ import ./needs
 import ./notices
 import ./planning { Plan }
 import ./reset
+import ./routine { RoutinePlan }
+import ./routines
 import ./steps { call_for }
 
 // This fails if one family can see or change what's another's. It finds each export by itself.
@@ -60,9 +62,42 @@ test "no stranger, newcomer or former sibling can tell what the father needs" wi
     }
 
     // These only work on a suggestion of one's own, for a sibling who doesn't organize, or once.
+    use_routines(ivy, "Ivy")
     ivy.send(call_for(:accept, ivy, seen(ivy, own_id, 0)))
     ivy.send(call_for(:pass, ivy, seen(ivy, own_id, 1)))
     ivy.send(Server.leaving.leave())
+    reset_password("Noor")
+  })
+}
+
+test "no stranger, newcomer or former sibling can tell what a routine is, or when it's due"
+    with scenarios {
+  set_time_limit(5m)
+  two_worlds.run(play, worlds => {
+    (maya, zed) = (founder("Maya"), founder("Zed"))
+    (author, sam) = (admitted(maya, "Noor", :far), asking(maya, "Sam").0)
+    id = author.send(Server.routines.add(groceries()))
+    author.send(Server.leaving.leave())
+    outsiders = [author, sam, copy zed, anonymous()]
+
+    // These guesses are right in the first world, and wrong in the second.
+    unchanged = Server.routines.revise(id, Edit.of(groceries(), groceries()))
+    terms = routine_seen(maya, id)
+    secret = RoutinePlan { ..groceries(), title: "Dialysis", next: day("2027-03-02") }
+    _ = worlds.secretly_either(
+      owner: maya,
+      outsiders: outsiders,
+      () => maya.post_call(unchanged),
+      () => maya.post_call(Server.routines.revise(id, Edit.of(groceries(), secret))),
+    )
+
+    for outsider in outsiders {
+      expect outsider.send(unchanged) fails _
+      expect outsider.send(Server.routines.skip(terms)) fails _
+      expect outsider.send(Server.routines.stop(terms)) fails _
+    }
+
+    use_routines(zed, "Zed")
     reset_password("Noor")
   })
 }
@@ -99,6 +134,7 @@ test "a family can't tell what someone who has left now calls himself" with scen
       finish_step(noor, id, 1)
       noor.send(Server.steps.reopen(seen(noor, id, 1)))
       noor.send(Server.steps.pass(seen(noor, id, 3)))
+      use_routines(noor, "Noor")
       noor.send(Server.leaving.leave())
       reset_password("Noor")
     },
@@ -155,6 +191,16 @@ fn reset_password(name: Str) {
   anonymous().send(Server.reset.set_password(mailed_code(name, since), "another-password"))
 }
 
+// Adds two routines, edits and skips the first, and stops the second.
+fn use_routines(sibling: TestClient, name: Str) {
+  (kept, stopped) =
+    (sibling.send(Server.routines.add(groceries())), sibling.send(Server.routines.add(groceries())))
+  edit_routine(sibling, kept, (edit typed) => { typed.notes = "{name}'s list" })
+  edit_routine(sibling, kept, (edit typed) => { typed.interval.unit = :months })
+  sibling.send(Server.routines.skip(routine_seen(sibling, kept)))
+  sibling.send(Server.routines.stop(routine_seen(sibling, stopped)))
+}
+
 // This is called for each of two families, on one server.
 fn set_up_family(name: Str) -> Customer {
   (organizer, signed_out) = (founder(name), joined("old-{name}"))
@@ -185,8 +231,11 @@ fn set_up_family(name: Str) -> Customer {
   errand = sibling.send(Server.needs.add(plan("{name}'s bill", [("Pay it", 5, :anywhere)])))
   take_step(sibling, errand, 0)
   finish_step(sibling, errand, 0, "Paid by {name}.")
+  use_routines(sibling, name)
   admitted(organizer, "gone-{name}", :far).send(Server.leaving.leave())
-  founder("alone-{name}").send(Server.leaving.close())
+  alone = founder("alone-{name}")
+  _ = alone.send(Server.routines.add(groceries()))
+  alone.send(Server.leaving.close())
   Customer {
     people: [copy organizer, sibling, newcomer],
     refused: [(signed_out, "/_calls/account/my_name")],

@@ -10,6 +10,7 @@ import ./need { Details, Task, Title }
 import ./needs
 import ./planning { Plan }
 import ./routine { Interval, RoutinePlan }
+import ./routines { RoutineTerms }
 import ./sharing { Minutes, Place }
 import ./state { Lives }
 import ./steps
@@ -152,4 +153,16 @@ pub fn groceries() -> RoutinePlan {
     interval: Interval { count: 1, unit: :weeks },
     lead: 3,
   }
+}
+
+pub fn edit_routine(sibling: TestClient, id: Str, change: fn(edit RoutinePlan)) {
+  saved = sibling.send(Server.routines.plan(id))
+  var typed = copy saved
+  change(edit typed)
+  _ = sibling.send(Server.routines.revise(id, Edit.of(saved, typed)))
+}
+
+pub fn routine_seen(sibling: TestClient, id: Str) -> Seen<RoutineTerms> {
+  listed = sibling.send(Server.routines.all())
+  Seen.of((listed.first_where(it => it.id == id) else panic("not listed")).terms)
 }

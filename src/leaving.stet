@@ -78,6 +78,7 @@ export mutation close(user: User, edit db: State) {
 
   remove_needs(edit db, organizer)
   for (id, _) in access.newcomers(db, organizer) { db.newcomers.remove(id) }
+  _ = db.routines.remove_range(:under(organizer.family_id))
   _ = db.parting_names.remove_range(:under(organizer.family_id))
   _ = db.announced.remove_range(:under(organizer.family_id))
   db.rounds.remove(organizer.family_id)

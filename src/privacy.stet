@@ -1,6 +1,6 @@
-// Proves that what a family's needs say makes no difference to an outsider. Each proof reads,
-// changes the secret, and reads again. Nothing calls them. src/access.tests tries the whole server
-// in the same way, with its mutations and any query that's missing here.
+// Proves that what a family's needs and routines say makes no difference to an outsider. Each proof
+// reads, changes the secret, and reads again. Nothing calls them. src/access.tests tries the whole
+// server in the same way, with its mutations and any query that's missing here.
 import server/backend { User }
 import server/private_rows { Private }
 import ./access
@@ -12,10 +12,19 @@ import ./joining
 import ./my_share
 import ./need { Need }
 import ./needs
+import ./routine { Routine }
+import ./routines
 import ./state { Round, State }
 
-// One of a family's needs, or its absence, and their suggestions.
-pub data Secret { family_id: Text, need_id: Text, need: Need?, round: Round }
+// One of a family's needs and one of its routines, or their absence, and its suggestions.
+pub data Secret {
+  family_id: Text,
+  need_id: Text,
+  need: Need?,
+  routine_id: Text,
+  routine: Routine?,
+  round: Round,
+}
 
 // Each query that's about a family.
 pub type Query =
@@ -23,6 +32,8 @@ pub type Query =
   | plan(id: Text)
   | under_way
   | finished
+  | all_routines
+  | routine_plan(id: Text)
   | loads
   | turns
   | share
@@ -45,6 +56,8 @@ pub fn hides_from_those_in_no_family(
     :plan(id) => is_unmoved(edit db, secret, rows => needs.plan(user, rows, id))
     :under_way => is_unmoved(edit db, secret, rows => board.under_way(user, rows))
     :finished => is_unmoved(edit db, secret, rows => board.finished(user, rows))
+    :all_routines => is_unmoved(edit db, secret, rows => routines.all(user, rows))
+    :routine_plan(id) => is_unmoved(edit db, secret, rows => routines.plan(user, rows, id))
     :loads => is_unmoved(edit db, secret, rows => balance.loads(user, rows))
     :turns => is_unmoved(edit db, secret, rows => balance.turns(user, rows))
     :share => is_unmoved(edit db, secret, rows => my_share.share(user, rows))
@@ -122,6 +135,13 @@ fn change(edit db: State, secret: Secret) {
     db.needs.put(key, Private(secret.family_id, need))
   } else {
     db.needs.remove(key)
+  }
+
+  routine_key = (secret.family_id, secret.routine_id)
+  if secret.routine is some(routine) {
+    db.routines.put(routine_key, Private(secret.family_id, routine))
+  } else {
+    db.routines.remove(routine_key)
   }
 
   db.rounds.put(secret.family_id, Private(secret.family_id, secret.round))

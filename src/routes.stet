@@ -13,6 +13,7 @@ import ./needs
 import ./notices
 import ./nudges
 import ./reset
+import ./routines
 import ./state { database }
 import ./steps
 
@@ -36,6 +37,7 @@ pub fn add(edit router: backend.Router) {
   notices.add_routes(edit router)
   nudges.add_routes(edit router)
   reset.add_routes(edit router)
+  routines.add_routes(edit router)
   steps.add_routes(edit router)
   backend.add_sign_out(edit router, database)
   router.background(() => account_mail.send_codes(database))

@@ -9,6 +9,8 @@ import ./fairness
 import ./need { Need }
 import ./nudges
 import ./round_rules
+import ./routine { Routine }
+import ./routine_rules
 import ./rules
 import ./sharing { Sharer, Suggestion }
 
@@ -71,6 +73,7 @@ pub type State {
   // By family and id. These tell of the father's health and money, so only his family can read
   // them.
   pub needs: store.Table<(Text, Text), Private<Need>> = store.Table(),
+  pub routines: store.Table<(Text, Text), Private<Routine>> = store.Table(),
   pub rounds: store.Table<Text, Private<Round>> = store.Table(),  // by family
 }
 
@@ -105,6 +108,7 @@ pub State is saved_state.Stored {
       parting_names: _,
       announced: _,
       needs,
+      routines,
       rounds,
     } = after
 
@@ -158,6 +162,26 @@ pub State is saved_state.Stored {
 
     kept_rounds = tx.keeps_rule("only a family's siblings change its suggestions", by_own_family)
     proved require kept_rounds
+
+    routines_by_sibling = routines.all_changes(before.routines, (key, _, now) => {
+      rules.is_sibling(before, user, key.0) and (now is none or now?.owner == key.0)
+    })
+
+    kept_routines =
+      tx.keeps_rule("only a family's siblings change its routines", routines_by_sibling)
+    proved require kept_routines
+
+    few_routines = routines.all_changes(before.routines, (key, _, _) => {
+      routine_rules.keeps_to_the_limit(after, key.0)
+    })
+
+    tx.guard_rule("no family has a twenty-first routine", few_routines)
+
+    routines_go = families.all_changes(before.families, (id, _, _) => {
+      routine_rules.is_gone_with_its_family(after, id)
+    })
+
+    tx.guard_rule("routines are deleted with their list", routines_go)
 
     by_consent = needs.all_changes(before.needs, (_, was, now) => {
       rules.binds_nobody_else(user, rules.steps_in(was), rules.steps_in(now))

@@ -11,6 +11,7 @@ import ./need { Details, Notice, Progress, Step, Task, Title }
 import ./needs
 import ./planning
 import ./rounds
+import ./routine { RoutinePlan }
 import ./sharing { Minutes }
 
 // Maya organizes the Reyes family, which has Sam and Noor too. Theo is waiting to be let in, and
@@ -205,6 +206,48 @@ test "only a family's siblings change its suggestions" {
 test "a family's suggestions can't be given to another family to read" {
   broken = broken_rule("sam", db => db.rounds.put("reyes", Private("other", right_round(db))))
   expect broken?.contains("its suggestions") == true
+}
+
+fn set_routine(edit db: State, id: Str, take routine: Routine) {
+  db.routines.put(("reyes", id), Private("reyes", routine))
+}
+
+const groceries = Routine { plan: helpers.groceries(), counted_from: helpers.groceries().next }
+
+test "only a family's siblings change its routines" {
+  expect is_allowed("sam", db => set_routine(edit db, "shop", groceries))
+  expect breaks(
+    "its routines",
+    each("theo", "zed", ""),
+    db => set_routine(edit db, "shop", groceries),
+  )
+  expect breaks("its routines", "sam", db => {
+    db.routines.put(("reyes", "shop"), Private("other", groceries))
+  })
+}
+
+test "no family has a twenty-first routine" {
+  count = each(20, 21)
+  broken = broken_rule("sam", db => {
+    for number in 0..count { set_routine(edit db, "shop {number}", groceries) }
+  })
+
+  expect if count == 20 { broken is none } else { broken?.contains("twenty-first") == true }
+}
+
+test "routines are deleted with their list" {
+  var before = State {}
+  before.families.insert("reyes", family_of("maya"))
+  before.siblings.insert("maya", reyes(:nearby))
+  set_routine(edit before, "shop", groceries)
+  is_kept = each(true, false)
+  broken = broken_rule_from(before, "maya", db => {
+    db.families.remove("reyes")
+    db.siblings.remove("maya")
+    if not is_kept { db.routines.remove(("reyes", "shop")) }
+  })
+
+  expect if is_kept { broken?.contains("with their list") == true } else { broken is none }
 }
 
 fn may_set(user_id: Str, progress: [Progress]) -> Bool {

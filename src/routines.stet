@@ -1,0 +1,89 @@
+// Listing a family's routines, and adding, editing, skipping and stopping one.
+import calls { Edit, Seen }
+import time { Date }
+import server/backend { Tx, User }
+import ./access { Viewer }
+import ./routine { Interval, Routine, RoutinePlan, new_routine }
+import ./state { State }
+
+const max_routines = 20
+
+// The page passes this back with Skip or Stop, and the call is refused if any of it has changed.
+pub data RoutineTerms { id: Text, next: Date, edits: Int }
+
+pub data RoutineCard {
+  key id: Text,
+  terms: RoutineTerms,
+  title: Text,
+  interval: Interval,
+  appears: Date,
+}
+
+// They're listed by their next dates.
+export query all(user: User, db: State) -> List<RoutineCard> {
+  cards = access.routines(db, access.viewer_for(db, user)).map(((id, saved)) => RoutineCard {
+    id,
+    terms: terms_of(id, saved),
+    title: saved.plan.title,
+    interval: saved.plan.interval,
+    appears: time.date(saved.due_at()),
+  })
+
+  cards.sorted_by(card => card.terms.next)
+}
+
+export query plan(user: User, db: State, id: Text) -> RoutinePlan {
+  access.routine(db, access.viewer_for(db, user), id).plan
+}
+
+// Returns the new routine's id.
+export mutation add(user: User, edit db: State, edit tx: Tx, plan: RoutinePlan) -> Text {
+  viewer = access.viewer_for(db, user)
+  if access.routines(db, viewer).size >= max_routines {
+    fail calls.invalid("There are already {max_routines} routines. Stop one first.")
+  }
+
+  id = tx.new_id()
+  if db.routines.has((viewer.family_id, id)) { panic("a new id is never in use") }
+  access.put_routine(edit db, viewer, id, new_routine(plan, time.date(tx.now)))
+  id
+}
+
+// The form has the next date, so it's also stale once a date has appeared, or been skipped.
+export mutation revise(
+  user: User,
+  edit db: State,
+  edit tx: Tx,
+  id: Text,
+  change: Edit<RoutinePlan>,
+) -> RoutinePlan {
+  viewer = access.viewer_for(db, user)
+  saved = access.routine(db, viewer, id)
+  typed = change.over(saved.plan)
+  access.put_routine(edit db, viewer, id, saved.revised(typed, time.date(tx.now)))
+  typed
+}
+
+export mutation skip(user: User, edit db: State, seen: Seen<RoutineTerms>) {
+  viewer = access.viewer_for(db, user)
+  skipped = as_seen(db, viewer, seen).moved_on()
+    else fail calls.invalid("The calendar has no later date. Stop the routine instead.")
+  access.put_routine(edit db, viewer, seen.value.id, skipped)
+}
+
+export mutation stop(user: User, edit db: State, seen: Seen<RoutineTerms>) {
+  viewer = access.viewer_for(db, user)
+  _ = as_seen(db, viewer, seen)
+  access.remove_routine(edit db, viewer, seen.value.id)
+}
+
+fn as_seen(db: State, viewer: Viewer, seen: Seen<RoutineTerms>) -> Routine {
+  saved = access.routine(db, viewer, seen.value.id)
+  message = "That routine or its next date has changed. Have another look."
+  seen.check_unchanged(terms_of(seen.value.id, saved), message: message)
+  saved
+}
+
+fn terms_of(id: Str, saved: Routine) -> RoutineTerms {
+  RoutineTerms { id, next: saved.plan.next, edits: saved.edits }
+}
