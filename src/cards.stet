@@ -48,6 +48,7 @@ pub data NeedCard {
   steps: List<StepCard>,
   is_finished: Bool,
   is_called_off: Bool,
+  is_from_routine: Bool,
   may_call_off: Bool,
 }
 
@@ -93,6 +94,7 @@ pub fn need_card(db: State, viewer: Viewer, round: Round, id: Str, need: Need) -
     steps: List.filled_by(need.steps.size, at => step_card(db, viewer, round, id, need, at)),
     is_finished: need.is_finished(),
     is_called_off: need.is_called_off,
+    is_from_routine: need.routine_id is not none,
     may_call_off: not need.is_finished() and access.may_call_off(viewer, need),
   }
 }

@@ -38,6 +38,8 @@ pub data Need {
   steps: List<Step>,
   is_called_off: Bool = false,
   notices: List<Notice> = [],
+  // of the one that put it on the list, which may since have been stopped
+  routine_id: Text? = none,
 } where is_done_in_order(steps) and (not is_called_off or steps.all(step => step.is_done()))
 
 // No step is done while an earlier one isn't.

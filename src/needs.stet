@@ -10,7 +10,7 @@ import ./rounds
 import ./rules
 import ./state { State }
 
-const max_unfinished = 50
+pub const max_unfinished = 50
 
 export query one(user: User, db: State, id: Text) -> NeedCard {
   claim if succeeds and asking.is_valid(db) { cards.asks_only_the_able(db, user.id, result) }

@@ -70,7 +70,15 @@ pub fn revised(need: Need, plan: Plan, editor: Str) -> Need {
   }
 
   is_called_off = need.is_called_off and steps.all(step => step.is_done())
-  edited = Need { title: plan.title, notes: plan.notes, due: plan.due, steps, is_called_off }
+  edited = Need {
+    ..need,
+    title: plan.title,
+    notes: plan.notes,
+    due: plan.due,
+    steps,
+    is_called_off,
+  }
+
   Need { ..edited, notices: notices.after_edit(need, edited, editor) }
 }
 

@@ -3,6 +3,7 @@ import calls { Edit, Seen }
 import time { Date }
 import server/backend { Tx, User }
 import ./access { Viewer }
+import ./appearing
 import ./routine { Interval, Routine, RoutinePlan, new_routine }
 import ./state { State }
 
@@ -46,6 +47,7 @@ export mutation add(user: User, edit db: State, edit tx: Tx, plan: RoutinePlan) 
   id = tx.new_id()
   if db.routines.has((viewer.family_id, id)) { panic("a new id is never in use") }
   access.put_routine(edit db, viewer, id, new_routine(plan, time.date(tx.now)))
+  appearing.catch_up(edit db, edit tx, viewer)
   id
 }
 
@@ -61,7 +63,8 @@ export mutation revise(
   saved = access.routine(db, viewer, id)
   typed = change.over(saved.plan)
   access.put_routine(edit db, viewer, id, saved.revised(typed, time.date(tx.now)))
-  typed
+  appearing.catch_up(edit db, edit tx, viewer)
+  access.routine(db, viewer, id).plan
 }
 
 export mutation skip(user: User, edit db: State, seen: Seen<RoutineTerms>) {

@@ -52,7 +52,7 @@ pub fn keeps_to_the_limit(
   after.needs.all().under(family_id).values().count(row => is_under_way(row)) <= 50
 }
 
-fn is_under_way(row: Private<Need>?) -> Bool { steps_in(row).any(step => not step.is_done()) }
+pub fn is_under_way(row: Private<Need>?) -> Bool { steps_in(row).any(step => not step.is_done()) }
 
 // ## Duties
 

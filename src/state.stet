@@ -171,6 +171,35 @@ pub State is saved_state.Stored {
       tx.keeps_rule("only a family's siblings change its routines", routines_by_sibling)
     proved require kept_routines
 
+    dates_remembered = routines.all_changes(before.routines, (_, was, now) => {
+      routine_rules.remembers_its_dates(was, now)
+    })
+
+    dates_are_new = needs.all_changes(before.needs, (key, was, now) => {
+      routine_rules.is_truly_marked(before, after, key.0, was, now)
+    })
+
+    kept_dates =
+      tx.keeps_rule("a routine's date goes on the list once", dates_remembered and dates_are_new)
+    proved require kept_dates
+
+    no_routine_changed = routines.all_changes(before.routines, (_, _, _) => false)
+    only_adds = no_routine_changed or needs.all_changes(before.needs, (key, was, now) => {
+      not families.has(key.0)
+        or (was is none and routine_rules.is_new_date(before, after, key.0, now))
+    })
+
+    kept_list = tx.keeps_rule("a routine only adds needs, whose steps are open", only_adds)
+    proved require kept_list
+
+    timely = needs.all_changes(before.needs, (key, was, now) => {
+      was is not none
+        or now is not some(added)
+        or routine_rules.is_timely(after, key.0, added, tx.now)
+    })
+
+    tx.guard_rule("a date appears only when it's due, and isn't held up", timely)
+
     few_routines = routines.all_changes(before.routines, (key, _, _) => {
       routine_rules.keeps_to_the_limit(after, key.0)
     })

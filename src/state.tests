@@ -191,7 +191,7 @@ test "no change puts a fifty-first need under way" {
 }
 
 fn set_need(edit db: State, id: Str, progress: [Progress]) {
-  db.needs.put(("reyes", id), Private("reyes", need_with(progress)))
+  add_need(edit db, id, need_with(progress))
 }
 
 test "only a family's siblings change its suggestions" {
@@ -224,6 +224,88 @@ test "only a family's siblings change its routines" {
   expect breaks("its routines", "sam", db => {
     db.routines.put(("reyes", "shop"), Private("other", groceries))
   })
+}
+
+// What Groceries puts on the list for this date.
+fn shopping(date: Str) -> Need {
+  steps = groceries.plan.tasks.map(task => Step { task })
+  Need { title: "Groceries", notes: "", due: helpers.day(date), steps, routine_id: "shop" }
+}
+
+// The tests' clock says 1 January 1970, so with a lead of 3, dates up to the 4th are due.
+fn having_listed(date: Str) -> Routine {
+  next = helpers.day(date).plus_days(7) else never
+  Routine {
+    ..groceries,
+    plan: RoutinePlan { ..groceries.plan, next },
+    last_listed: helpers.day(date),
+  }
+}
+
+fn add_need(edit db: State, id: Str, take need: Need) {
+  db.needs.put(("reyes", id), Private("reyes", need))
+}
+
+// Makes an edit once Groceries has put 2 January on the list. Returns "" if no rule is broken.
+fn broken_with_groceries(user_id: Str, make_edit: fn(edit State)) -> Text {
+  var before = sample_state()
+  set_routine(edit before, "shop", having_listed("1970-01-02"))
+  add_need(edit before, "first", shopping("1970-01-02"))
+  share_again(edit before)
+  broken = broken_rule_from(before, user_id, db => {
+    make_edit(edit db)
+    share_again(edit db)
+  })
+
+  broken else ""
+}
+
+fn list_date(edit db: State, date: Str) {
+  set_routine(edit db, "shop", having_listed(date))
+  add_need(edit db, date, shopping(date))
+}
+
+test "a routine's date goes on the list once" {
+  expect broken_with_groceries("sam", db => list_date(edit db, "1970-01-04")) == ""
+  way = each(0..5)
+  broken = broken_with_groceries("sam", db => match way {
+    0 => list_date(edit db, "1970-01-02")
+    1 => add_need(edit db, "second", shopping("1970-01-04"))
+    2 => set_routine(edit db, "shop", having_listed("1970-01-01"))
+    3 => set_routine(edit db, "shop", groceries)
+    else => add_need(edit db, "first", Need { ..shopping("1970-01-02"), routine_id: none })
+  })
+
+  expect broken.contains("on the list once")
+}
+
+test "a routine only adds needs, whose steps are open" {
+  way = each(0..3)
+  broken = broken_with_groceries("sam", db => {
+    list_date(edit db, "1970-01-04")
+    match way {
+      0 => add_need(edit db, "first", Need { ..shopping("1970-01-02"), title: "Food shop" })
+      1 => db.needs.remove(("reyes", "first"))
+      else => set_need(edit db, "gutters", [:accepted("sam")])
+    }
+  })
+
+  expect broken.contains("only adds needs")
+}
+
+test "a date appears only when it's due, and isn't held up" {
+  expect broken_with_groceries("sam", db => list_date(edit db, "1970-01-05"))
+    .contains("when it's due")
+
+  var before = sample_state()
+  under_way = each(2, 3)
+  for number in 0..under_way { add_need(edit before, "{number}", shopping("1969-12-01")) }
+  broken = broken_rule_from(before, "sam", db => {
+    list_date(edit db, "1970-01-04")
+    share_again(edit db)
+  })
+
+  expect if under_way == 2 { broken is none } else { broken?.contains("isn't held up") == true }
 }
 
 test "no family has a twenty-first routine" {

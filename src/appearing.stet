@@ -1,0 +1,66 @@
+// Putting a routine's dates on the list when they're due, and when there's room.
+import server/backend { Tx }
+import ./access { Viewer }
+import ./need { Need }
+import ./needs { max_unfinished }
+import ./planning { Plan }
+import ./rounds
+import ./routine { Routine }
+import ./state { State }
+
+const max_unfinished_each = 3
+
+// Why a due date has to wait.
+pub type Hold = full_list | own_unfinished(count: Int)
+
+// The routine that each need under way came from, if any.
+pub fn origins(needs: [(Text, Need)]) -> List<Text?> {
+  needs.filter(((_, need)) => not need.is_finished()).map(((_, need)) => need.routine_id)
+}
+
+// There's room for the routine's next need if this is empty.
+pub fn holds(origins: [Text?], id: Str) -> List<Hold> {
+  var found = List<Hold>()
+  if origins.size >= max_unfinished { found.push(:full_list) }
+  own = origins.count(origin => origin == id)
+  if own >= max_unfinished_each { found.push(:own_unfinished(own)) }
+  found
+}
+
+// Adds a need for each of the family's due dates, for as long as there's room.
+pub fn catch_up(edit db: State, edit tx: Tx, viewer: Viewer) {
+  var under_way = origins(access.needs(db, viewer))
+  at_first = under_way.size
+  while first_in_line(access.routines(db, viewer), under_way, tx.now) is some((id, due)) {
+    list_next_date(edit db, edit tx, viewer, id, due)
+    under_way.push(id)
+  }
+
+  if under_way.size > at_first { rounds.renew(edit db, viewer) }
+}
+
+// The earliest date goes first, and the older routine wins a tie.
+fn first_in_line(routines: [(Text, Routine)], origins: [Text?], now: Moment) -> (Text, Routine)? {
+  routines
+    .filter(((id, routine)) => routine.due_at() <= now and holds(origins, id).is_empty())
+    .min_by(((id, routine)) => (routine.plan.next, id))
+}
+
+fn list_next_date(edit db: State, edit tx: Tx, viewer: Viewer, id: Str, due: Routine) {
+  plan = Plan {
+    title: due.plan.title,
+    notes: due.plan.notes,
+    due: due.plan.next,
+    tasks: due.plan.tasks,
+  }
+
+  need = planning.new_need(plan) catch _ {
+    panic("a routine's steps were checked when it was saved")
+  }
+
+  later = due.moved_on() else panic("the clock is years short of the calendar's end")
+  need_id = tx.new_id()
+  if db.needs.has((viewer.family_id, need_id)) { panic("a new id is never in use") }
+  access.put_need(edit db, viewer, need_id, Need { ..need, routine_id: id })
+  access.put_routine(edit db, viewer, id, Routine { ..later, last_listed: due.plan.next })
+}
