@@ -10,8 +10,8 @@ import ./routine { Routine }
 import ./rules
 import ./state { Family, Newcomer, Round, Sibling, State }
 
-// A caller who is one of a family's siblings. Only this module can make one, so an export can't
-// skip the check, or ask as someone else.
+// A caller who is one of a family's siblings, or else its routines. Only this module can make one,
+// so an export can't skip the check, or ask as someone else.
 pub check Viewer {
   pub readonly id: Text,
   pub readonly family_id: Text,
@@ -31,6 +31,13 @@ pub fn viewer_for(db: State, user: User) -> Viewer {
   is_organizer = saved_family(db, sibling.family_id).organizer_id == user.id
   reader = private_rows.read_as(sibling.family_id)
   Viewer { id: user.id, family_id: sibling.family_id, is_organizer, reader }
+}
+
+// For putting the family's routines on its list, with nobody signed in. A claim in main.stet keeps
+// any other code from calling this.
+pub fn viewer_for_routines(db: State, family_id: Str) -> Viewer {
+  if not db.families.has(family_id) { panic("routines are deleted with their list") }
+  Viewer { id: "", family_id, is_organizer: false, reader: private_rows.read_as(family_id) }
 }
 
 pub fn organizer_for(db: State, user: User) -> Viewer {

@@ -13,6 +13,12 @@ pub fn joined(name: Str) -> TestClient {
   as_user(name).with_login(post_join(name, mailed_code(name, since)))
 }
 
+// A session lasts for thirty days.
+pub fn signed_in(name: Str) -> TestClient {
+  call = Server.account.sign_in("{name.lower_ascii()}@example.com", "a-password")
+  as_user(name).with_login(anonymous().post_call(call))
+}
+
 fn post_join(name: Str, code: Text?) -> Reply {
   anonymous()
     .post_call(Server.account.join(name, "{name.lower_ascii()}@example.com", "a-password", code))

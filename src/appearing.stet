@@ -1,12 +1,16 @@
 // Putting a routine's dates on the list when they're due, and when there's room.
 import server/backend { Tx }
+import server/jobs
 import ./access { Viewer }
 import ./need { Need }
 import ./needs { max_unfinished }
 import ./planning { Plan }
+import ./round_rules
 import ./rounds
 import ./routine { Routine }
-import ./state { State }
+import ./routine_rules
+import ./rules
+import ./state { database, State }
 
 const max_unfinished_each = 3
 
@@ -27,8 +31,14 @@ pub fn holds(origins: [Text?], id: Str) -> List<Hold> {
   found
 }
 
-// Adds a need for each of the family's due dates, for as long as there's room.
+// Drops the family's dates that have lapsed, and adds a need for each of the others that's due, for
+// as long as there's room.
 pub fn catch_up(edit db: State, edit tx: Tx, viewer: Viewer) {
+  for (id, saved) in access.routines(db, viewer) {
+    current = saved.without_lapsed(tx.now)
+    if current != saved { access.put_routine(edit db, viewer, id, current) }
+  }
+
   var under_way = origins(access.needs(db, viewer))
   at_first = under_way.size
   while first_in_line(access.routines(db, viewer), under_way, tx.now) is some((id, due)) {
@@ -63,4 +73,45 @@ fn list_next_date(edit db: State, edit tx: Tx, viewer: Viewer, id: Str, due: Rou
   if db.needs.has((viewer.family_id, need_id)) { panic("a new id is never in use") }
   access.put_need(edit db, viewer, need_id, Need { ..need, routine_id: id })
   access.put_routine(edit db, viewer, id, Routine { ..later, last_listed: due.plan.next })
+}
+
+// ## With nobody signed in
+
+// This runs until the server stops.
+pub fn answer_alarms() {
+  jobs.when_due(database, db => db.alarms.times(it => it.rings), wake)
+}
+
+fn wake(edit db: State, edit tx: Tx, family_id: Str) {
+  catch_up(edit db, edit tx, access.viewer_for_routines(db, family_id))
+}
+
+// This runs with every change, so a mutation that makes room doesn't have to remember it.
+pub fn set_alarms(before: State, edit after: State) {
+  var family_ids = Set.of(round_rules.changed_families(before, after))
+  _ = after.routines.all_changes(before.routines, (key, _, _) => {
+    family_ids.add(key.0)
+    true
+  })
+
+  for family_id in family_ids {
+    alarm = alarm_for(after, family_id)
+    if alarm == after.alarms.get(family_id) { continue }
+    if alarm is some(at) { after.alarms.put(family_id, at) } else { after.alarms.remove(family_id) }
+  }
+}
+
+// When `catch_up` next has something to do. It goes by the rows alone, so it stays right if the
+// clock is changed.
+fn alarm_for(db: State, family_id: Str) -> Moment? {
+  routines = db.routines.all().under(family_id).to_list()
+  if routines.is_empty() { return none }
+  needs = db.needs.all().under(family_id).to_list()
+  under_way = origins(needs.map(((key, stored)) => (key.1, rules.need_in(stored))))
+  routines
+    .filter_map(((key, stored)) => {
+      routine = routine_rules.routine_in(stored)
+      if holds(under_way, key.1).is_empty() { routine.due_at() } else { routine.lapses_at() }
+    })
+    .min()
 }

@@ -1,9 +1,19 @@
-import server/scenarios { TestClient }
+import calls { Edit }
+import server/scenarios { TestClient, kill, move_clock, start, wait }
+import ./account { signed_in }
+import ./balance
 import ./board
-import ./helpers { day, edit_routine, founder, groceries, who_has }
+import ./helpers {
+  accepting, calling_off, day, edit_routine, finish_step, founder, groceries, refusal, routine_seen,
+  seen, set_date, wait_until, who_has,
+}
+import ./leaving
 import ./main { play }
-import ./routine { RoutinePlan }
+import ./nudges { mail_to, quiet_moment }
+import ./steps
+import ./routine { Interval, RoutinePlan }
 import ./routines { coming, with_groceries }
+import ./families
 
 with scenarios
 
@@ -52,5 +62,161 @@ test "a long lead can put three dates on the list at once" {
     }))
 
     expect listed(maya) == ["Groceries 2027-03-01", "Groceries 2027-03-08", "Groceries 2027-03-15"]
+  })
+}
+
+// ## With nobody signed in
+
+test "a date appears when it's due, is shared out and mailed about, and never comes back" {
+  with_groceries((maya, _, _, _) => {
+    wait_until("2027-03-08", hour: 23)
+    expect listed(maya) == []
+    expect maya.send(Server.balance.loads()).all(it => it.done + it.accepted + it.suggested == 0)
+    since = quiet_moment()
+    wait_until("2027-03-09")
+    mail = [Text("A step has been suggested for you. Have a look:")]
+    expect ["maya", "noor", "theo"].list().map(name => mail_to(name, since))
+      == [mail.list(), mail.list(), []]
+    expect not since.outgoing_calls("MAIL").any(it => it.body.contains("Groceries"))
+    expect listed(maya) == ["Groceries 2027-03-12"]
+    need_id = need_for(maya, "2027-03-12")
+    expect who_has(maya, need_id) == "Noor?, Maya?"
+
+    maya.send(calling_off(maya, need_id))
+    kill()
+    start([])
+    wait(1h)
+    expect listed(maya) == []
+    move_clock(-24h)
+    wait(48h)
+    expect listed(maya) == [] and coming(maya) == ["Groceries 2027-03-19, appearing 2027-03-16"]
+  })
+}
+
+test "each need starts afresh, even if the last is unfinished" {
+  with_groceries((maya, noor, theo, _) => {
+    wait_until("2027-03-09")
+    first = need_for(maya, "2027-03-12")
+    noor.send(Server.steps.pass(seen(noor, first, 0)))
+    theo.send(accepting(theo, first, 0))
+    finish_step(theo, first, 0, "It comes at noon.")
+    maya.send(accepting(maya, first, 1))
+    wait_until("2027-03-16")
+    second = need_for(maya, "2027-03-19")
+    expect who_has(maya, second) == "Noor?, Maya?" and who_has(maya, first) == "Theo did, Maya has"
+    expect maya.send(Server.needs.one(second)).steps.all(step => step.passed_by.is_empty())
+  })
+}
+
+test "editing or stopping a routine leaves its needs alone, and editing a need leaves the routine" {
+  with_groceries((maya, noor, theo, id) => {
+    wait_until("2027-03-09")
+    first = need_for(maya, "2027-03-12")
+    maya.send(accepting(maya, first, 1))
+    as_it_was = maya.send(Server.needs.one(first))
+    edit_routine(theo, id, (edit typed) => {
+      (typed.title, typed.tasks[1].minutes) = ("Food shop", 60)
+    })
+
+    expect maya.send(Server.needs.one(first)) == as_it_was and as_it_was.notice is none
+    set_date(noor, first, "2027-03-13")
+    moved = maya.send(Server.needs.one(first))
+    expect moved.notice is not none and moved.is_from_routine
+
+    wait_until("2027-03-16")
+    expect maya.send(Server.needs.plan(need_for(maya, "2027-03-19"))).tasks[1].minutes == 60
+    theo.send(Server.routines.stop(routine_seen(theo, id)))
+    wait_until("2027-03-24")
+    expect listed(maya) == ["Groceries 2027-03-13", "Food shop 2027-03-19"]
+  })
+}
+
+test "a monthly routine appears on each month's last day, through an edit of its notes" {
+  with_groceries((maya, _, _, shop) => {
+    maya.send(Server.routines.stop(routine_seen(maya, shop)))
+    id = maya.send(Server.routines.add(RoutinePlan {
+      ..groceries(),
+      title: "Pay the bills",
+      next: day("2027-03-31"),
+      interval: Interval { count: 1, unit: :months },
+      lead: 0,
+    }))
+
+    var expected = List<Text>()
+    for date in ["2027-03-31", "2027-04-30", "2027-05-31"].list() {
+      wait_until(date, hour: -1)
+      sibling = signed_in("Maya")
+      expect listed(sibling) == expected
+      wait_until(date)
+      expected.push("Pay the bills {date}")
+      expect listed(sibling) == expected
+      if expected.size == 1 {
+        wait_until("2027-04-10")
+        edit_routine(sibling, id, (edit typed) => { typed.notes = "Gas too" })
+      }
+    }
+  })
+}
+
+test "a skipped date doesn't appear, and a next date can only be moved past those that have" {
+  with_groceries((maya, _, theo, id) => {
+    stale = routine_seen(theo, id)
+    maya.send(Server.routines.skip(routine_seen(maya, id)))
+    expect refusal(theo, Server.routines.skip(stale)).ends_with("Have another look.")
+    wait_until("2027-03-15")
+    (before_it_appeared, form) = (routine_seen(theo, id), theo.send(Server.routines.plan(id)))
+    expect listed(maya) == [] and form.next == day("2027-03-19")
+
+    wait_until("2027-03-16")
+    expect listed(maya) == ["Groceries 2027-03-19"]
+    expect refusal(theo, Server.routines.skip(before_it_appeared)).ends_with("Have another look.")
+    expect theo.send(Server.routines.revise(id, Edit.of(form, form))) fails _
+    for date in ["2027-03-18", "2027-03-19"].list() {
+      expect edit_routine(maya, id, (edit typed) => { typed.next = day(date) }) fails e
+        and e.message.contains("already been put on the list")
+    }
+
+    edit_routine(maya, id, (edit typed) => { typed.next = day("2027-03-20") })
+    expect listed(maya).size == 1
+    wait_until("2027-03-17")
+    expect listed(maya) == ["Groceries 2027-03-19", "Groceries 2027-03-20"]
+    expect coming(maya) == ["Groceries 2027-03-27, appearing 2027-03-24"]
+  })
+}
+
+test "a date that was missed while the server was down appears, until the following one is due" {
+  with_groceries((_, _, _, _) => {
+    (back_on, expected) = each(
+      ("2027-03-13", "Groceries 2027-03-12"),
+      ("2027-03-15", "Groceries 2027-03-12"),
+      ("2027-03-16", "Groceries 2027-03-19"),
+      ("2027-03-31", "Groceries 2027-04-02"),
+    )
+
+    wait_until("2027-03-02")
+    kill()
+    wait_until(back_on, hour: 12)
+    start([])
+    wait(1h)
+    expect listed(signed_in("Maya")) == [expected]
+  })
+}
+
+test "a routine still appears once its author has left" {
+  with_groceries((maya, noor, _, _) => {
+    noor.send(Server.leaving.leave())
+    wait_until("2027-03-09")
+    expect who_has(maya, need_for(maya, "2027-03-12")) == "Theo?, Maya?"
+  })
+}
+
+test "a list that's deleted takes its routines with it" {
+  play(() => {
+    maya = founder("Maya")
+    _ = maya.send(Server.routines.add(groceries()))
+    maya.send(Server.leaving.close())
+    maya.send(Server.families.start("Dad", :nearby))
+    wait_until("2027-03-09")
+    expect listed(maya) == [] and coming(maya) == []
   })
 }

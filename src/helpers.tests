@@ -1,7 +1,7 @@
 // What the scenes share.
 import calls { Edit, ExportCall, Seen }
 import time
-import server/scenarios { TestClient }
+import server/scenarios { TestClient, wait }
 import ./account { joined }
 import ./cards { StepTerms }
 import ./families
@@ -142,6 +142,11 @@ pub fn calling_off(sibling: TestClient, need_id: Str) -> ExportCall<()> {
 // ## Routines
 
 pub fn day(text: Str) -> time.Date { time.Date.parse(text) else panic("not a date") }
+
+// Lets time pass until this hour, in UTC.
+pub fn wait_until(date: Str, hour: Int = 1) {
+  wait(day(date).start_of_day() + 1h * hour - Clock.now())
+}
 
 pub fn groceries() -> RoutinePlan {
   shop = plan("Groceries", [("Order the delivery", 20, :anywhere), ("Put it away", 40, :in_person)])

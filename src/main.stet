@@ -13,17 +13,22 @@ import server/http
 import server/private_rows
 import server/saved_state
 import ./access
+import ./appearing
 import ./privacy
 import ./routes
 import ./state { database }
 
 // A saved need or routine can only be read by a Viewer, which is one of its family, or by the
-// store's own rules and mail queue, which send nothing of it anywhere.
+// store's own rules, alarms and mail queue, which send nothing of it anywhere.
 claim never uses private_rows.read_as except [
   access.viewer_for,
+  access.viewer_for_routines,
   state.State.rules,
   state.State.add_to_change,
 ]
+
+// The one Viewer that isn't a sibling is for the job that makes dates appear, which has no reply.
+claim never uses access.viewer_for_routines except [appearing.answer_alarms]
 
 fn main() {
   system.private_file_modes()  // so that this machine's other users can't read what it saves

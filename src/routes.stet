@@ -3,6 +3,7 @@ import server/backend
 import server/http
 import ./account
 import ./account_mail
+import ./appearing
 import ./balance
 import ./board
 import ./families
@@ -42,6 +43,7 @@ pub fn add(edit router: backend.Router) {
   backend.add_sign_out(edit router, database)
   router.background(() => account_mail.send_codes(database))
   router.background(() => account_mail.send_links(database))
+  router.background(() => appearing.answer_alarms())
   router.background(() => nudges.send_all())
   router.background(() => nudges.send_requests())
 }

@@ -73,8 +73,23 @@ pub fn Routine.moved_on(self) -> Routine? {
     :months => (try @plan.next.plus_months(count)).with_day(@counted_from.day)
   }
 
-  Routine { ..self, plan: RoutinePlan { ..@plan, next } }
+  Routine { ..self, plan: RoutinePlan { ..copy @plan, next } }
 }
 
 // When its next date is due.
 pub fn Routine.due_at(self) -> Moment { @plan.next.start_of_day() - 24h * @plan.lead }
+
+// When its next date is dropped, if it hasn't appeared: once it has passed, and the following one
+// is due.
+pub fn Routine.lapses_at(self) -> Moment? {
+  max(@plan.next.start_of_day() + 24h, (try @moved_on()).due_at())
+}
+
+pub fn Routine.without_lapsed(self, now: Moment) -> Routine {
+  var current = copy self
+  while current.lapses_at() is some(lapse) and lapse <= now {
+    current = current.moved_on() else never
+  }
+
+  current
+}

@@ -3,7 +3,7 @@
 import time { Date }
 import server/private_rows { Private }
 import ./need { Need, Step }
-import ./routine { Routine }
+import ./routine { Routine, RoutinePlan }
 import ./rules
 import ./state { State }
 
@@ -56,6 +56,23 @@ pub fn is_truly_marked(
   routine_id = rules.need_in(now else return true).routine_id
   if was is some(saved) { return routine_id == rules.need_in(saved).routine_id }
   routine_id is none or is_new_date(before, after, family_id, now)
+}
+
+// The routine is as it was, but for how far it has got through its dates.
+pub fn only_moves_on(was: Private<Routine>?, now: Private<Routine>?) -> Bool {
+  (some(saved), some(stored)) = (was, now) else return false
+  (earlier, later) = (routine_in(saved), routine_in(stored))
+  earlier.plan.next <= later.plan.next
+    and later.plan == RoutinePlan { ..earlier.plan, next: later.plan.next }
+    and later.counted_from == earlier.counted_from
+    and later.edits == earlier.edits
+}
+
+// The date that was next is still next, or has passed, or the routine's list has reached it.
+pub fn drops_only_the_past(was: Private<Routine>?, now: Private<Routine>?, at: Moment) -> Bool {
+  (some(saved), some(stored)) = (was, now) else return false
+  date = routine_in(saved).plan.next
+  date == routine_in(stored).plan.next or date < time.date(at) or has_reached(now, date)
 }
 
 // A routine's new need is due, and isn't the fourth of that routine's to be under way.

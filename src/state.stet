@@ -4,6 +4,7 @@ import server/members
 import server/private_rows { Private }
 import server/saved_state
 import server/store
+import ./appearing
 import ./asking
 import ./fairness
 import ./need { Need }
@@ -54,6 +55,12 @@ pub NewcomerIndexes is store.Indexes<Text, Newcomer> {
 // The latest sharing-out: where everyone's total stood, and the suggestions in the order made.
 pub data Round { sharers: List<Sharer>, suggestions: List<Suggestion> }
 
+pub data AlarmIndexes { rings: store.Due }
+
+pub AlarmIndexes is store.Indexes<Text, Moment> {
+  fn add_keys(edit self, _family_id: Text, at: Moment) { @rings.add(at) }
+}
+
 pub type State {
   // These five are by user id.
   pub names: store.Table<Text, UserName> = store.Table(),
@@ -75,6 +82,9 @@ pub type State {
   pub needs: store.Table<(Text, Text), Private<Need>> = store.Table(),
   pub routines: store.Table<(Text, Text), Private<Routine>> = store.Table(),
   pub rounds: store.Table<Text, Private<Round>> = store.Table(),  // by family
+
+  // By family: when one of its routines' dates next has to appear or be dropped.
+  pub alarms: store.Table<Text, Moment, store.InMemory, AlarmIndexes> = store.Table(),
 }
 
 pub State is store.Tables
@@ -92,6 +102,7 @@ pub State is saved_state.Stored {
 
   fn add_to_change(before: State, edit after: State, edit tx: saved_state.Tx) {
     nudges.queue_for_change(before, after, edit tx)
+    appearing.set_alarms(before, edit after)
   }
 
   // This runs after every change, whichever mutation, job or sign-up made it. If a rule is broken,
@@ -110,6 +121,7 @@ pub State is saved_state.Stored {
       needs,
       routines,
       rounds,
+      alarms: _,
     } = after
 
     user = tx.user_id
@@ -148,27 +160,37 @@ pub State is saved_state.Stored {
 
     tx.guard_rule("the siblings stay in the order that they joined", in_order)
 
-    by_sibling = needs.all_changes(before.needs, (key, _, now) => {
-      rules.is_sibling(before, user, key.0) and (now is none or now?.owner == key.0)
+    by_sibling = needs.all_changes(before.needs, (key, was, now) => {
+      appears = was is none and routine_rules.is_new_date(before, after, key.0, now)
+      (appears or rules.is_sibling(before, user, key.0)) and (now is none or now?.owner == key.0)
     })
 
-    kept_needs = tx.keeps_rule("only a family's siblings change its needs", by_sibling)
+    kept_needs =
+      tx.keeps_rule("only a family's siblings change its needs, unless a date appears", by_sibling)
     proved require kept_needs
 
     by_own_family = rounds.all_changes(before.rounds, (id, _, now) => {
       is_founder = not before.families.has(id) and rules.is_sibling(after, user, id)
-      (is_founder or rules.is_sibling(before, user, id)) and (now is none or now?.owner == id)
+      has_new_need = needs.count_under(id) > before.needs.count_under(id)
+      (is_founder or has_new_need or rules.is_sibling(before, user, id))
+        and (now is none or now?.owner == id)
     })
 
-    kept_rounds = tx.keeps_rule("only a family's siblings change its suggestions", by_own_family)
+    kept_rounds = tx.keeps_rule(
+      "only a family's siblings change its suggestions, unless a date appears",
+      by_own_family,
+    )
     proved require kept_rounds
 
-    routines_by_sibling = routines.all_changes(before.routines, (key, _, now) => {
-      rules.is_sibling(before, user, key.0) and (now is none or now?.owner == key.0)
+    routines_by_sibling = routines.all_changes(before.routines, (key, was, now) => {
+      (rules.is_sibling(before, user, key.0) or routine_rules.only_moves_on(was, now))
+        and (now is none or now?.owner == key.0)
     })
 
-    kept_routines =
-      tx.keeps_rule("only a family's siblings change its routines", routines_by_sibling)
+    kept_routines = tx.keeps_rule(
+      "only a family's siblings change its routines, apart from moving on",
+      routines_by_sibling,
+    )
     proved require kept_routines
 
     dates_remembered = routines.all_changes(before.routines, (_, was, now) => {
@@ -199,6 +221,12 @@ pub State is saved_state.Stored {
     })
 
     tx.guard_rule("a date appears only when it's due, and isn't held up", timely)
+
+    drops_late = routines.all_changes(before.routines, (key, was, now) => {
+      rules.is_sibling(before, user, key.0) or routine_rules.drops_only_the_past(was, now, tx.now)
+    })
+
+    tx.guard_rule("only a sibling drops a date that hasn't passed", drops_late)
 
     few_routines = routines.all_changes(before.routines, (key, _, _) => {
       routine_rules.keeps_to_the_limit(after, key.0)

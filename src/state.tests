@@ -279,6 +279,32 @@ test "a routine's date goes on the list once" {
   expect broken.contains("on the list once")
 }
 
+// Groceries is next due on 4 January. A change that nobody asked for has "" for its user.
+test "with nobody signed in, a routine can add its own need and move on, and nothing else" {
+  var before = sample_state()
+  set_routine(edit before, "shop", having_listed("1969-12-28"))
+  (listed, need) = (having_listed("1970-01-04"), shopping("1970-01-04"))
+  var accepted = copy need
+  accepted.set_progress(0, :accepted(""))
+  cases: List<(Routine, Need?, Text?)> = [
+    (listed, need, none),
+    (listed, Need { ..need, title: "Pills" }, "its needs"),
+    (listed, Need { ..need, routine_id: none }, "its needs"),
+    (listed, accepted, "its needs"),
+    (Routine { ..listed, plan: RoutinePlan { ..listed.plan, lead: 9 } }, need, "its routines"),
+    (Routine { ..listed, last_listed: helpers.day("1969-12-28") }, none, "hasn't passed"),
+  ]
+
+  (routine, added, rule) = cases[each(0..cases.size)]
+  broken = broken_rule_from(before, "", db => {
+    set_routine(edit db, "shop", routine)
+    if added is some(new) { add_need(edit db, "second", new) }
+    share_again(edit db)
+  })
+
+  expect if rule is some(words) { broken?.contains(words) == true } else { broken is none }
+}
+
 test "a routine only adds needs, whose steps are open" {
   way = each(0..3)
   broken = broken_with_groceries("sam", db => {
