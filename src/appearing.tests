@@ -1,11 +1,12 @@
 import calls { Edit }
+import tasks
 import server/scenarios { TestClient, kill, move_clock, start, wait }
 import ./account { signed_in }
 import ./balance
 import ./board
 import ./helpers {
-  accepting, calling_off, day, edit_routine, finish_step, founder, groceries, refusal, routine_seen,
-  seen, set_date, wait_until, who_has,
+  accepting, calling_off, day, edit_routine, finish_step, founder, furnace, groceries, refusal,
+  routine_seen, seen, set_date, wait_until, who_has,
 }
 import ./leaving
 import ./main { play }
@@ -218,5 +219,115 @@ test "a list that's deleted takes its routines with it" {
     maya.send(Server.families.start("Dad", :nearby))
     wait_until("2027-03-09")
     expect listed(maya) == [] and coming(maya) == []
+  })
+}
+
+// ## Held up
+
+fn held_up(sibling: TestClient) -> List<(Text, List<Hold>)> {
+  sibling.send(Server.routines.all())
+    .filter(it => not it.holds.is_empty())
+    .map(it => (it.title, it.holds))
+}
+
+test "a date waits behind three unfinished needs, and is dropped once the following one is due" {
+  with_groceries((_, _, _, _) => {
+    wait_until("2027-03-02")
+    kill()
+    wait_until("2027-03-31", hour: 12)
+    start([])
+    wait_until("2027-04-19")
+    maya = signed_in("Maya")
+    three: List<Text> = ["Groceries 2027-04-02", "Groceries 2027-04-09", "Groceries 2027-04-16"]
+    expect listed(maya) == three and held_up(maya) == []
+    wait_until("2027-04-20")
+    expect listed(maya) == three
+    for name in ["Maya", "Noor", "Theo"].list() {
+      expect held_up(signed_in(name)) == [("Groceries", [:own_unfinished(3)])]
+    }
+
+    wait_until("2027-04-28")
+    maya.send(calling_off(maya, need_for(maya, "2027-04-02")))
+    wait(1h)
+    expect listed(maya) == ["Groceries 2027-04-09", "Groceries 2027-04-16", "Groceries 2027-04-30"]
+    expect coming(maya) == ["Groceries 2027-05-07, appearing 2027-05-04"] and held_up(maya) == []
+  })
+}
+
+// Groceries and then Pills were saved before the list filled up. The scene is given two of its
+// needs.
+pub fn with_full_list(pills_date: Str, scene: fn(TestClient, TestClient, Text, Text)) {
+  with_groceries((maya, _, theo, _) => {
+    pills = RoutinePlan { ..groceries(), title: "Pills", next: day(pills_date), lead: 2 }
+    _ = theo.send(Server.routines.add(pills))
+    ids = List.filled_by(50, _ => maya.send(Server.needs.add(furnace())))
+    scene(maya, theo, copy ids[0], copy ids[1])
+  })
+}
+
+test "dates wait for room on a full list: the earliest first, and the older routine on a tie" {
+  (pills_date, today, first, second) = each(
+    ("2027-03-11", "2027-03-09", "Pills 2027-03-11", "Groceries"),
+    ("2027-03-12", "2027-03-10", "Groceries 2027-03-12", "Pills"),
+  )
+
+  with_full_list(pills_date, (maya, _, one, another) => {
+    wait_until(today)
+    expect listed(maya).size == 50 and held_up(maya).map(it => it.1) == [[:full_list], [:full_list]]
+    maya.send(calling_off(maya, one))
+    wait(1h)
+    expect listed(maya)[0] == first and held_up(maya) == [(second, [:full_list])]
+    maya.send(calling_off(maya, another))
+    wait(1h)
+    expect listed(maya)[..2].has("{second} 2027-03-12") and held_up(maya) == []
+  })
+}
+
+test "a held-up date appears when there's room, even if the clock has been set back meanwhile" {
+  with_full_list("2027-06-01", (maya, _, one, _) => {
+    wait_until("2027-03-12")
+    move_clock(-48h)
+    maya.send(calling_off(maya, one))
+    wait(1h)
+    expect listed(maya)[0] == "Groceries 2027-03-12"
+  })
+}
+
+// ## At the same moment
+
+test "a date that's skipped or edited just as it falls due either appears once or is skipped" {
+  set_time_limit(5m)
+  with_groceries((maya, noor, theo, id) => {
+    renamed = Edit.of(groceries(), RoutinePlan { ..groceries(), title: "Food shop" })
+    skip = Server.routines.skip(routine_seen(maya, id))
+    wait_until("2027-03-09", hour: -1)
+    simulate(only: [], () => {
+      move_clock(1h)
+      statuses = tasks.map_index(3, i => match i {
+        0 => maya.post_call(skip).status()
+        1 => noor.post_call(skip).status()
+        else => theo.post_call(Server.routines.revise(id, renamed)).status()
+      })
+
+      wait(1m)
+      title: Str = if statuses[2] == 200 { "Food shop" } else { "Groceries" }
+      expect statuses.count(it => it == 200) <= 1
+      expect listed(maya) == if statuses[..2].has(200) { [] } else { ["{title} 2027-03-12"] }
+      expect coming(maya) == ["{title} 2027-03-19, appearing 2027-03-16"]
+    })
+  })
+}
+
+test "a date appears exactly once, whatever fails as it falls due" {
+  set_time_limit(5m)
+  with_groceries((maya, _, _, _) => {
+    wait_until("2027-03-09", hour: -1)
+    simulate(() => {
+      move_clock(1h)
+      wait(5s)
+    })
+
+    wait(1h)
+    expect listed(maya) == ["Groceries 2027-03-12"]
   })
 }

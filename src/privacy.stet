@@ -1,7 +1,7 @@
 // Proves that what a family's needs and routines say makes no difference to an outsider. Each proof
 // reads, changes the secret, and reads again. Nothing calls them. src/access.tests tries the whole
 // server in the same way, with its mutations and any query that's missing here.
-import server/backend { User }
+import server/backend { Now, User }
 import server/private_rows { Private }
 import ./access
 import ./balance
@@ -32,7 +32,7 @@ pub type Query =
   | plan(id: Text)
   | under_way
   | finished
-  | all_routines
+  | all_routines(now: Now)
   | routine_plan(id: Text)
   | loads
   | turns
@@ -56,7 +56,7 @@ pub fn hides_from_those_in_no_family(
     :plan(id) => is_unmoved(edit db, secret, rows => needs.plan(user, rows, id))
     :under_way => is_unmoved(edit db, secret, rows => board.under_way(user, rows))
     :finished => is_unmoved(edit db, secret, rows => board.finished(user, rows))
-    :all_routines => is_unmoved(edit db, secret, rows => routines.all(user, rows))
+    :all_routines(now) => is_unmoved(edit db, secret, rows => routines.all(user, rows, now))
     :routine_plan(id) => is_unmoved(edit db, secret, rows => routines.plan(user, rows, id))
     :loads => is_unmoved(edit db, secret, rows => balance.loads(user, rows))
     :turns => is_unmoved(edit db, secret, rows => balance.turns(user, rows))

@@ -1,9 +1,9 @@
 // Listing a family's routines, and adding, editing, skipping and stopping one.
 import calls { Edit, Seen }
 import time { Date }
-import server/backend { Tx, User }
+import server/backend { Now, Tx, User }
 import ./access { Viewer }
-import ./appearing
+import ./appearing { Hold }
 import ./routine { Interval, Routine, RoutinePlan, new_routine }
 import ./state { State }
 
@@ -18,16 +18,24 @@ pub data RoutineCard {
   title: Text,
   interval: Interval,
   appears: Date,
+  holds: List<Hold>,  // why it's held up, if it is
 }
 
 // They're listed by their next dates.
-export query all(user: User, db: State) -> List<RoutineCard> {
-  cards = access.routines(db, access.viewer_for(db, user)).map(((id, saved)) => RoutineCard {
+export query all(user: User, db: State, now: Now) -> List<RoutineCard> {
+  viewer = access.viewer_for(db, user)
+  routines = access.routines(db, viewer)
+
+  // An open screen asks every few seconds, so the needs are only read if they could matter.
+  is_any_due = routines.any(((_, saved)) => saved.due_at() <= now)
+  under_way = if is_any_due { appearing.origins(access.needs(db, viewer)) } else { [] }
+  cards = routines.map(((id, saved)) => RoutineCard {
     id,
     terms: terms_of(id, saved),
     title: saved.plan.title,
     interval: saved.plan.interval,
     appears: time.date(saved.due_at()),
+    holds: if saved.due_at() <= now { appearing.holds(under_way, id) } else { [] },
   })
 
   cards.sorted_by(card => card.terms.next)
