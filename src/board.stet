@@ -35,6 +35,7 @@ pub data FinishedNeed {
   minutes: Int,
   ended: Moment,
   is_called_off: Bool,
+  is_from_routine: Bool,
 }
 
 pub FinishedNeed is fields.Fields
@@ -59,5 +60,6 @@ fn summary(db: State, viewer: Viewer, id: Str, need: Need) -> FinishedNeed? {
     minutes: rounds.minutes(need.steps),
     ended: last.at,
     is_called_off: need.is_called_off,
+    is_from_routine: need.routine_id is not none,
   }
 }

@@ -1,4 +1,4 @@
-// Everything that the father needs, and what has been finished.
+// Everything that the father needs, what comes round again, and what has been finished.
 import icons { Icon }
 import locale
 import extra/data_table { DataTable }
@@ -7,10 +7,12 @@ import ../../src/board { FinishedNeed }
 import ../../src/cards { NeedCard }
 import ./layout { InFamily }
 import ./need_screen { Progress, StepDisc }
-import ./wording { span, status_text }
+import ./routine_list { RoutineList }
+import ./wording { FromRoutine, span, status_text }
 
 table Shelf | label: Str {
   under_way | "Under way"
+  routines  | "Routines"
   finished  | "Finished"
 }
 
@@ -34,6 +36,7 @@ view BoardScreen(edit show: Shelf = :under_way) at "/needs" in InFamily {
   <tabs.Panel id="shelves">
     match @show {
       :under_way => <UnderWay needs={@list.under_way}/>
+      :routines => <RoutineList/>
       :finished => <Finished/>
     }
   </tabs.Panel>
@@ -103,6 +106,7 @@ view FinishedCell(row: FinishedNeed, field: Str) {
     "title" => {
       <a class="row-link" href="/needs/{row.id}">{row.title}</a>
       if row.is_called_off { " " <span class="badge">"Called off"</span> }
+      if row.is_from_routine { " " <FromRoutine/> }
     }
     "helpers" => "{row.helpers}"
     "minutes" => "{span(row.minutes)}"

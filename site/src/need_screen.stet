@@ -10,7 +10,7 @@ import ../../src/needs
 import ./layout { InFamily }
 import ./notice { Notice }
 import ./step_buttons { StepButtons }
-import ./wording { DueDate, PlaceIcon, Terms, span, status_text }
+import ./wording { DueDate, FromRoutine, PlaceIcon, Terms, span, status_text }
 
 view NeedScreen(id: Text) at "/needs/{id}" in InFamily {
   live need = await Server.needs.one(id)
@@ -47,6 +47,7 @@ pub view Progress(need: NeedCard) {
   } else {
     <DueDate due={need.details.due}/>
   }
+  if need.is_from_routine { <FromRoutine/> }
 }
 
 // A step's place, or a tick once it's done. It's filled in if the step can begin.

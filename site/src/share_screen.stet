@@ -4,15 +4,18 @@ import icons { Icon }
 import ../../src/balance
 import ../../src/families { Roster }
 import ../../src/my_share { Share }
+import ../../src/routines
 import ./errands { ErrandList }
 import ./layout { InFamily }
 import ./loads { LoadBars }
 import ./notice { Notice }
+import ./routine_list { HeldUp }
 
 view ShareScreen() at "/" in InFamily {
   live share = await Server.my_share.share()
   live loads = await Server.balance.loads()
   live roster = await Server.families.roster()
+  live routines = await Server.routines.all()
 
   <title>"Your share"</title>
   <header>
@@ -22,6 +25,7 @@ view ShareScreen() at "/" in InFamily {
   <div class="share">
     <div class="errands">
       for notice in @share.notices { <Notice notice={notice}/> }
+      for routine in @routines { <HeldUp routine={routine}/> }
       <OrganizerReminder roster={@roster}/><Errands share={@share} father={@roster.father}/>
     </div>
     <aside class="card stack">

@@ -64,3 +64,5 @@ pub view DueDate(due: time.Date?) {
     <span class="badge due">"Needed by {written}"</span>
   }
 }
+
+pub view FromRoutine() { <span class="badge from-routine">"From a routine"</span> }
