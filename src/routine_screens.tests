@@ -1,11 +1,14 @@
 import test_tabs { BrowserTab, css }
 import server/scenarios { kill, move_clock, start, wait }
-import ./appearing { need_for, with_full_list }
+import ./appearing { listed, need_for, with_full_list }
 import ./helpers {
-  calling_off, day, edit_routine, finish_step, furnace, groceries, routine_seen, take_step,
+  calling_off, day, edit_routine, finish_step, founder, furnace, groceries, routine_seen, take_step,
   wait_until,
 }
+import ./main { play }
+import ./need { Task, Title }
 import ./needs
+import ./planning { Plan }
 import ./routine { Interval, RoutinePlan }
 import ./routines { coming, with_groceries }
 
@@ -15,7 +18,7 @@ fn rows(tab: BrowserTab) -> List<Text> {
   tab.texts(css(".routines .about > *")).chunks(3).map(row => row.join(" | "))
 }
 
-const makes_room = "Finishing a need or calling one off makes room."
+const makes_room = "Finishing one or calling one off makes room."
 
 test "the routines are listed by next date, with their intervals and when they appear" {
   with_groceries((maya, _, _, _) => {
@@ -102,8 +105,9 @@ test "a screen that's open says that a date is held up once it's due, and until 
     move_clock(1h)
     wait(5s)
     expect share.texts(css(".held-up"))
-      == ["Groceries for Mar 12, 2027 is held up: the list is full. {makes_room}"]
-    expect rows(list)[0].ends_with("Mar 12, 2027 | Held up: the list is full. {makes_room}")
+      == ["Groceries for Mar 12, 2027 is held up: the list of needs is full. {makes_room}"]
+    expect rows(list)[0]
+      .ends_with("Mar 12, 2027 | Held up: the list of needs is full. {makes_room}")
 
     maya.send(calling_off(maya, one))
     wait(5s)
@@ -121,5 +125,122 @@ test "everyone is shown that a routine is held up by its unfinished needs" {
 
       tab.close()
     }
+  })
+}
+
+// ## The forms
+
+test "a sibling writes out a routine, and each mistake is explained" {
+  play(() => {
+    maya = founder("Maya")
+    tab = maya.open_tab("/needs")
+    tab.click("Add a routine")
+    expect tab.value("Days ahead to list it") == "7"
+    tab.type("What does he need?", "Pills")
+    tab.type("First date", "2027-03-03")
+    tab.type("Days ahead to list it", "3")
+    tab.type("Step 1: what to do", "Ask for the refill")
+    interval = "Enter 1 to 52 weeks, or 1 to 12 months."
+    for (unit, field, wrong, right, why) in [
+      ("weeks", "First date", "2027-02-28", "2027-03-03", "Choose today or a later date."),
+      ("weeks", "Repeat every", "0", "1", interval),
+      ("weeks", "Repeat every", "53", "1", interval),
+      ("weeks", "Days ahead to list it", "15", "3", "Enter from 0 to 14 days."),
+      ("months", "Repeat every", "13", "2", interval),
+    ].list() {
+      tab.type("Weeks or months", unit)
+      tab.type(field, wrong)
+      tab.click("Save the routine")
+      expect tab.is_visible(why) and coming(maya) == []
+      tab.type(field, right)
+    }
+
+    tab.click("Save the routine")
+    expect rows(tab)
+      == ["Pills | Every 2 months · Next needed by May 3, 2027 | Appears on Apr 30, 2027"]
+    expect listed(maya) == ["Pills 2027-03-03"]
+  })
+}
+
+test "Repeat this fills in the form from a finished need, and leaves that alone" {
+  play(() => {
+    (maya, source) = (founder("Maya"), Plan { ..furnace(), notes: "Ask for Luis." })
+    id = maya.send(Server.needs.add(source))
+    for at in 0..4 {
+      take_step(maya, id, at)
+      finish_step(maya, id, at, "Done.")
+    }
+
+    finished = maya.send(Server.needs.one(id))
+    tab = maya.open_tab("/needs/{id}")
+    tab.click("Repeat this")
+    expect tab.value("What does he need?") == "Furnace" and tab.value("Step 3: minutes") == "120"
+    tab.type("First date", "2027-10-01")
+    tab.click("Save the routine")
+    saved = maya.send(Server.routines.plan(maya.send(Server.routines.all())[0].id))
+    expect (saved.title, saved.notes, saved.tasks) == (source.title, source.notes, source.tasks)
+    expect maya.send(Server.needs.one(id)) == finished
+  })
+}
+
+test "a form that was open while the routine changed undoes nothing, and brings back no date" {
+  with_groceries((maya, _, theo, id) => {
+    (has_appeared, has_heard) = (each(true, false), each(true, false))
+    wait_until("2027-03-09", hour: -1)
+    tab = theo.open_tab("/needs?show=routines")
+    tab.click("Edit Groceries")
+    tab.type("Step 2: minutes", "60")
+    if not has_heard { tab.set_network(:offline) }
+    edit_routine(maya, id, (edit typed) => { typed.title = "Food shop" })
+    if has_appeared {
+      move_clock(1h)
+    } else {
+      maya.send(Server.routines.skip(routine_seen(maya, id)))
+    }
+
+    wait(3s)
+    tab.click("Save")
+    tab.set_network(:ok)
+    wait(5s)
+
+    // The form stops once, to show what has changed.
+    expect maya.send(Server.routines.plan(id)).tasks[1].minutes == 40
+    tab.click("Save")
+    expect coming(maya) == ["Food shop 2027-03-19, appearing 2027-03-16"]
+    expect maya.send(Server.routines.plan(id)).tasks[1].minutes == 60
+    expect listed(maya).size == if has_appeared { 1 } else { 0 }
+  })
+}
+
+test "with the longest words that are allowed, the routines and their forms fit a phone" {
+  set_time_limit(5m)
+  play(() => {
+    (maya, title) = (founder("Maya"), Title.of("W".repeat(100)) else never)
+    tasks = [Task { id: 0, title, minutes: 1_440, place: :in_person }]
+    plan = RoutinePlan {
+      ..groceries(),
+      title,
+      notes: title,
+      tasks,
+      next: day("2027-03-01"),
+      lead: 14,
+    }
+
+    id = maya.send(Server.routines.add(plan))
+    edit_routine(maya, id, (edit typed) => { typed.next = day("2027-03-16") })
+    wait(24h)
+    (tab, need_id) = (maya.open_tab("/"), need_for(maya, "2027-03-01"))
+    tab.resize(360, 800)
+    expect tab.count(css(".held-up")) == 1
+    var too_wide = List<Text>()
+    for path in [
+      "/", "/needs", "/needs?show=routines", "/needs/{need_id}", "/needs/{need_id}/repeat",
+      "/routines/new", "/routines/{id}/edit",
+    ].list() {
+      tab.visit(path)
+      if tab.overflows_horizontally(css("html, main, [role=tablist]")) { too_wide.push(path) }
+    }
+
+    expect too_wide == []
   })
 }

@@ -11,6 +11,7 @@ import ./layout { Layout }
 import ./need_screen
 import ./plan_screens
 import ./reset_screens
+import ./routine_forms
 import ./share_screen
 
 const config = site.Config {}

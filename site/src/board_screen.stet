@@ -22,7 +22,10 @@ view BoardScreen(edit show: Shelf = :under_way) at "/needs" in InFamily {
   <title>"Needs"</title>
   <header>
     <h1>"What {@list.father} needs"</h1>
-    <a class="button primary" href="/new"><Icon name={icons.plus}/>"Add a need"</a>
+    <div class="row">
+      <a class="button" href="/routines/new"><Icon name={icons.repeat}/>"Add a routine"</a>
+      <a class="button primary" href="/new"><Icon name={icons.plus}/>"Add a need"</a>
+    </div>
   </header>
   <tabs.Tabs
     id="shelves"

@@ -54,7 +54,7 @@ view Sections() {
     <a href="/" aria-current={if @section == "" { "page" }}>
       <Icon name={icons.hand_heart}/>"Your share"
     </a>
-    <a href="/needs" aria-current={if @section is "needs" | "new" { "page" }}>
+    <a href="/needs" aria-current={if @section is "needs" | "new" | "routines" { "page" }}>
       <Icon name={icons.list_checks}/>"Needs"
     </a>
     <a href="/balance" aria-current={if @section == "balance" { "page" }}>

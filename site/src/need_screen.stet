@@ -23,6 +23,7 @@ view NeedScreen(id: Text) at "/needs/{id}" in InFamily {
     </hgroup>
     <div class="row">
       if @need.may_call_off { <CallOffButton id={id} need={@need}/> }
+      <a class="button ghost" href="/needs/{id}/repeat">"Repeat this"</a>
       <a class="button" href="/needs/{id}/edit"><Icon name={icons.pencil}/>"Edit"</a>
     </div>
   </header>

@@ -1,8 +1,8 @@
-// The fields for a need and its steps, which the forms for adding and editing share.
+// The fields for a need and its steps, which the forms for needs and for routines share.
 import editing { Draft }
 import icons { Icon }
 import extra/sortable { Sortable }
-import ../../src/need { Task }
+import ../../src/need { Note, Task }
 import ../../src/planning { Plan }
 import ../../src/sharing { Place }
 import ./layout { Field }
@@ -10,24 +10,6 @@ import ./wording { PlaceIcon, place_name, span }
 
 // `locks` says why a step can't be changed, by its id. `on.remove` is given a removed step's id.
 pub view PlanFields(edit plan: Draft<Plan>, locks: Map<Int, Text> = Map(), on.remove: Int) {
-  live ids = @plan.tasks.map(row => row.id.value() else 0)
-
-  fn add_step() {
-    id = Random.below(1 << 50)
-    edit row = @plan.tasks.add()
-    row.id.set(id)
-    row.minutes.set(15)
-    row.place.set(:anywhere)
-    Window.focus("step-{id}")
-  }
-
-  fn remove_step(id: Int) {
-    on.remove(id)
-    @plan.tasks.retain(row => row.id.value() != id)
-  }
-
-  fn position(id: Int) -> Size? { @ids.find(id) }
-
   <div class="card stack">
     <div class="heading-fields">
       <Field
@@ -38,12 +20,46 @@ pub view PlanFields(edit plan: Draft<Plan>, locks: Map<Int, Text> = Map(), on.re
       />
       <Field label="Needed by (optional)" type="date" value={edit @plan.due}/>
     </div>
-    <div>
-      <label>
-        "Anything the others should know (optional)" <textarea value={edit @plan.notes}></textarea>
-      </label>
-    </div>
+    <NotesField notes={edit @plan.notes}/>
   </div>
+  <StepList tasks={edit @plan.tasks} locks={locks} on.remove={on.remove(value)}/>
+}
+
+pub view NotesField(edit notes: Draft<Note>) {
+  <div>
+    <label>
+      "Anything the others should know (optional)" <textarea value={edit @notes}></textarea>
+    </label>
+  </div>
+}
+
+// What a blank form starts with.
+pub fn add_first_step(edit tasks: Draft<List<Task>>) {
+  edit first = tasks.add()
+  first.id.set(0)
+  first.minutes.set(15)
+  first.place.set(:anywhere)
+}
+
+pub view StepList(edit tasks: Draft<List<Task>>, locks: Map<Int, Text> = Map(), on.remove: Int) {
+  live ids = @tasks.map(row => row.id.value() else 0)
+
+  fn add_step() {
+    id = Random.below(1 << 50)
+    edit row = @tasks.add()
+    row.id.set(id)
+    row.minutes.set(15)
+    row.place.set(:anywhere)
+    Window.focus("step-{id}")
+  }
+
+  fn remove_step(id: Int) {
+    on.remove(id)
+    @tasks.retain(row => row.id.value() != id)
+  }
+
+  fn position(id: Int) -> Size? { @ids.find(id) }
+
   <hgroup>
     <h2>"Steps, in order"</h2>
     <p>
@@ -58,14 +74,14 @@ pub view PlanFields(edit plan: Draft<Plan>, locks: Map<Int, Text> = Map(), on.re
     label="Steps"
     by_handle_only={true}
     on.move={
-      moved = @plan.tasks.remove(value.from.index)
-      @plan.tasks.insert(value.to.index, moved)
+      moved = @tasks.remove(value.from.index)
+      @tasks.insert(value.to.index, moved)
     }
   >
     view row(id) {
       at = position(id) else return
       <StepFields
-        row={edit @plan.tasks[at]}
+        row={edit @tasks[at]}
         number={at + 1}
         lock={locks.get(id)}
         on.remove={remove_step(id)}
@@ -74,7 +90,7 @@ pub view PlanFields(edit plan: Draft<Plan>, locks: Map<Int, Text> = Map(), on.re
   </Sortable>
   <div class="row">
     <button type="button" on.click={add_step()}><Icon name={icons.plus}/>"Add a step"</button>
-    <output class="end muted">{split(@plan.tasks)}</output>
+    <output class="end muted">{split(@tasks)}</output>
   </div>
 }
 

@@ -6,17 +6,12 @@ import widgets/dialog
 import ../../src/needs
 import ../../src/planning { Plan }
 import ./layout { InFamily }
-import ./plan_fields { PlanFields }
+import ./plan_fields { PlanFields, add_first_step }
 import ./templates { Template }
 import ./wording { status_text }
 
 view NewNeedScreen() at "/new" in InFamily {
-  var draft = Draft<Plan>.blank().preset((edit plan) => {
-    edit first = plan.tasks.add()
-    first.id.set(0)
-    first.minutes.set(15)
-    first.place.set(:anywhere)
-  })
+  var draft = Draft<Plan>.blank().preset((edit plan) => add_first_step(edit plan.tasks))
 
   fn start_from(template: Template) {
     has_own_steps = @draft.tasks.any(row => not row.title.text().is_blank())

@@ -68,6 +68,9 @@ view RoutineRow(routine: RoutineCard) {
       }
     </div>
     <span class="row buttons">
+      <a class="button" href="/routines/{routine.id}/edit" aria-label="Edit {routine.title}">
+        "Edit"
+      </a>
       <button aria-label="Skip {routine.title}" on.click={await skip()}>"Skip"</button>
       <button class="ghost" aria-label="Stop {routine.title}" on.click={await stop()}>
         "Stop"
@@ -94,9 +97,9 @@ fn how_often(interval: Interval) -> Text {
 
 fn why_held(holds: [Hold]) -> Text {
   reasons = holds.map(hold => match hold {
-    :full_list => Text("the list is full")
+    :full_list => Text("the list of needs is full")
     :own_unfinished(count) => "{count} of its needs are unfinished"
   })
 
-  "{reasons.join(", and ")}. Finishing a need or calling one off makes room."
+  "{reasons.join(", and ")}. Finishing one or calling one off makes room."
 }
