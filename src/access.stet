@@ -7,6 +7,7 @@ import ./duties
 import ./fairness
 import ./need { Need, Step }
 import ./routine { Routine }
+import ./routine_rules
 import ./rules
 import ./state { Family, Newcomer, Round, Sibling, State }
 
@@ -138,6 +139,11 @@ pub fn may_call_off(viewer: Viewer, saved: Need) -> Bool {
 // Every sibling may read and change each of their family's routines.
 
 pub fn routine(db: State, viewer: Viewer, id: Str) -> Routine {
+  claim if succeeds {
+    db.routines.row((viewer.family_id, id)) is some(row)
+      and identical(routine_rules.routine_in(row), result)
+  }
+
   stored = db.routines.get((viewer.family_id, id))
     else fail calls.not_found("That routine has been stopped. Have another look.")
   opened(viewer, stored)
@@ -145,6 +151,9 @@ pub fn routine(db: State, viewer: Viewer, id: Str) -> Routine {
 
 // The family's routines with their ids, oldest first.
 pub fn routines(db: State, viewer: Viewer) -> List<(Text, Routine)> {
+  claim routine_rules.lists_the_routines(db, viewer.family_id, result)
+  claim routine_rules.is_oldest_first(result)
+
   rows = db.routines.all().under(viewer.family_id).to_list()
   rows.map(((key, stored)) => (key.1, opened(viewer, stored)))
 }

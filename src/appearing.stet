@@ -2,13 +2,14 @@
 import server/backend { Tx }
 import server/jobs
 import ./access { Viewer }
+import ./fairness
 import ./need { Need }
 import ./needs { max_unfinished }
 import ./planning { Plan }
 import ./round_rules
 import ./rounds
 import ./routine { Routine }
-import ./routine_rules
+import ./routine_rules { has_new_need, only_catches_up }
 import ./rules
 import ./state { database, State }
 
@@ -34,29 +35,73 @@ pub fn holds(origins: [Text?], id: Str) -> List<Hold> {
 // Drops the family's dates that have lapsed, and adds a need for each of the others that's due, for
 // as long as there's room.
 pub fn catch_up(edit db: State, edit tx: Tx, viewer: Viewer) {
+  claim identical(db, State { ..old db, needs: db.needs, routines: db.routines, rounds: db.rounds })
+  claim only_catches_up(old db, db, viewer.family_id)
+  claim fairness.keeps_rounds_right(old db, db)
+  claim db.rounds.differs_only_at(old db.rounds, viewer.family_id)
+  claim identical(db.rounds, old db.rounds)
+    or (db.rounds.row(viewer.family_id)?.owner == viewer.family_id
+      and has_new_need(old db, db, viewer.family_id))
+
+  drop_lapsed(edit db, viewer, tx.now)
+  var under_way = origins(access.needs(db, viewer)), has_listed = false
+  while first_in_line(access.routines(db, viewer), under_way, tx.now) is some((id, due)) {
+    invariant identical(db, State { ..old db, needs: db.needs, routines: db.routines })
+    invariant only_catches_up(old db, db, viewer.family_id)
+    invariant if has_listed {
+      has_new_need(old db, db, viewer.family_id)
+    } else {
+      identical(db.needs, old db.needs)
+    }
+
+    spec so_far = db
+    list_next_date(edit db, edit tx, viewer, id, due)
+    proof routine_rules.catches_up_twice(old db, so_far, db, viewer.family_id)
+    under_way.push(id)
+    has_listed = true
+  }
+
+  if has_listed { rounds.renew(edit db, viewer) }
+}
+
+fn drop_lapsed(edit db: State, viewer: Viewer, now: Moment) {
+  claim identical(db, State { ..old db, routines: db.routines })
+  claim only_catches_up(old db, db, viewer.family_id)
+
   for (id, saved) in access.routines(db, viewer) {
-    current = saved.without_lapsed(tx.now)
+    invariant identical(db, State { ..old db, routines: db.routines })
+    invariant only_catches_up(old db, db, viewer.family_id)
+
+    current = saved.without_lapsed(now)
     if current != saved { access.put_routine(edit db, viewer, id, current) }
   }
-
-  var under_way = origins(access.needs(db, viewer))
-  at_first = under_way.size
-  while first_in_line(access.routines(db, viewer), under_way, tx.now) is some((id, due)) {
-    list_next_date(edit db, edit tx, viewer, id, due)
-    under_way.push(id)
-  }
-
-  if under_way.size > at_first { rounds.renew(edit db, viewer) }
 }
 
 // The earliest date goes first, and the older routine wins a tie.
 fn first_in_line(routines: [(Text, Routine)], origins: [Text?], now: Moment) -> (Text, Routine)? {
+  claim if result is some(first) { routines.has(first) and may_appear(first, origins, now) }
+  claim every other in routines {
+    if may_appear(other, origins, now) {
+      result is some(first) and (first.1.plan.next, first.0) <= (other.1.plan.next, other.0)
+    }
+  }
+
   routines
     .filter(((id, routine)) => routine.due_at() <= now and holds(origins, id).is_empty())
     .min_by(((id, routine)) => (routine.plan.next, id))
 }
 
+spec fn may_appear(row: (Text, Routine), origins: [Text?], now: Moment) -> Bool {
+  row.1.due_at() <= now and origins.size < 50 and origins.count(origin => origin == row.0) < 3
+}
+
 fn list_next_date(edit db: State, edit tx: Tx, viewer: Viewer, id: Str, due: Routine) {
+  proved require db.routines.row((viewer.family_id, id)) is some(stored)
+    and routine_rules.routine_in(stored) == due
+  claim identical(db, State { ..old db, needs: db.needs, routines: db.routines })
+  claim only_catches_up(old db, db, viewer.family_id)
+  claim has_new_need(old db, db, viewer.family_id)
+
   plan = Plan {
     title: due.plan.title,
     notes: due.plan.notes,
@@ -73,6 +118,12 @@ fn list_next_date(edit db: State, edit tx: Tx, viewer: Viewer, id: Str, due: Rou
   if db.needs.has((viewer.family_id, need_id)) { panic("a new id is never in use") }
   access.put_need(edit db, viewer, need_id, Need { ..need, routine_id: id })
   access.put_routine(edit db, viewer, id, Routine { ..later, last_listed: due.plan.next })
+  prove routine_rules.is_new_date(
+    old db,
+    db,
+    viewer.family_id,
+    db.needs.row((viewer.family_id, need_id)),
+  )
 }
 
 // ## With nobody signed in

@@ -7,6 +7,7 @@ import ./cards { NeedCard, StepTerms }
 import ./need { Details, Need }
 import ./planning { Plan }
 import ./rounds
+import ./routine_rules
 import ./rules
 import ./state { State }
 
@@ -42,6 +43,7 @@ export query plan(user: User, db: State, id: Text) -> Plan {
 }
 
 export mutation revise(user: User, edit db: State, id: Text, change: Edit<Plan>) -> Plan {
+  claim if succeeds { routine_rules.keeps_dates(old db, db) }
   claim if succeeds { rules.changes_lawfully(old db, db, user.id) }
   claim if succeeds {
     every key: (Text, Text) {
@@ -63,6 +65,8 @@ export mutation revise(user: User, edit db: State, id: Text, change: Edit<Plan>)
 // `seen` has its steps, so that nobody drops one without knowing who has accepted it. A need that
 // nobody has done any of is removed altogether.
 export mutation call_off(user: User, edit db: State, id: Text, seen: Seen<List<StepTerms>>) {
+  claim if succeeds { routine_rules.keeps_dates(old db, db) }
+
   viewer = access.viewer_for(db, user)
   saved = access.need(db, viewer, id)
   seen.check_unchanged(saved.steps.map(step => cards.terms_of(id, step)))

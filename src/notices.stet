@@ -67,6 +67,11 @@ pub fn card_for(sibling_id: Str, need_id: Str, need: Need) -> NoticeCard? {
 // This is "Got it". It moves no total, so the suggestions stay as they are.
 export mutation acknowledge(user: User, edit db: State, need_id: Text, seen: Seen<Details>) {
   claim if succeeds { rules.details_of(old db, user.id, need_id) == seen.value }
+  claim if succeeds {
+    every key: (Text, Text) {
+      rules.tells_holders(user.id, (old db).needs.row(key), db.needs.row(key))
+    }
+  }
 
   viewer = access.viewer_for(db, user)
   saved = access.need(db, viewer, need_id)

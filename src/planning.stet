@@ -19,6 +19,10 @@ pub fn new_need(plan: Plan) -> Need {
   }
 
   claim if succeeds { rules.has_distinct_ids(result.steps) }
+  claim if succeeds {
+    result == Need { title: plan.title, notes: plan.notes, due: plan.due, steps: result.steps }
+      and result.steps == plan.tasks.map(task => Step { task })
+  }
 
   check_tasks(plan.tasks)
   steps = plan.tasks.map(task => Step { task })
@@ -52,6 +56,7 @@ pub fn revised(need: Need, plan: Plan, editor: Str) -> Need {
   claim if succeeds { rules.is_lawful(editor, false, need.steps, result.steps) }
 
   claim if succeeds { rules.keeps_holders_told(editor, need, result) }
+  claim if succeeds { result.routine_id == need.routine_id }
   claim if succeeds { result.steps.map(step => step.task) == plan.tasks }
 
   // A step that's new or has been edited is offered afresh.
@@ -123,6 +128,7 @@ pub fn check_tasks(tasks: [Task]) {
 pub fn called_off(need: Need) -> Need {
   claim result.steps == need.steps.filter(step => step.is_done())
   claim rules.keeps_ids_distinct(need.steps, result.steps)
+  claim result.routine_id == need.routine_id
 
   Need {
     ..need,

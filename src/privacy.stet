@@ -13,6 +13,7 @@ import ./my_share
 import ./need { Need }
 import ./needs
 import ./routine { Routine }
+import ./routine_rules
 import ./routines
 import ./state { Round, State }
 
@@ -89,6 +90,47 @@ pub fn hides_from_other_families(
   proof_only(
     identical(one, one_after) and identical(all, all_after) and identical(round, round_after)
   )
+}
+
+// The same for the two functions that give routines.
+pub fn hides_routines_from_other_families(
+  edit db: State,
+  user: User,
+  id: Text,
+  secret: Secret,
+) -> ProofOnly<Bool> fails nothing {
+  claim result
+
+  viewer = access.viewer_for(db, user) catch _ { return proof_only(true) }
+  if viewer.family_id == secret.family_id { return proof_only(true) }
+  (one, all) = (outcome(() => access.routine(db, viewer, id)), access.routines(db, viewer))
+  spec before = db
+  change(edit db, secret)
+  (one_after, all_after) =
+    (outcome(() => access.routine(db, viewer, id)), access.routines(db, viewer))
+  proof routines_agree(before, db, viewer.family_id, all, all_after)
+  proof_only(identical(one, one_after) and identical(all, all_after))
+}
+
+proof fn routines_agree(
+  before: State,
+  after: State,
+  family_id: Str,
+  a: [(Text, Routine)],
+  b: [(Text, Routine)],
+) {
+  require routine_rules.lists_the_routines(before, family_id, a), routine_rules.is_oldest_first(a)
+  require routine_rules.lists_the_routines(after, family_id, b), routine_rules.is_oldest_first(b)
+  require every id: Text {
+    identical(before.routines.row((family_id, id)), after.routines.row((family_id, id)))
+  }
+
+  claim identical(a, b)
+
+  prove every x in a { b.has(x) }
+  prove every x in b { a.has(x) }
+
+  same_members_sorted(a, b, (x, y) => x.0 < y.0)
 }
 
 proof fn lists_agree(

@@ -42,6 +42,9 @@ pub fn new_routine(plan: RoutinePlan, today: Date) -> Routine {
 }
 
 pub fn Routine.revised(self, plan: RoutinePlan, today: Date) -> Routine {
+  claim if succeeds { result.plan == plan and result.last_listed == @last_listed }
+  claim if succeeds and plan != @plan { result.edits > @edits }
+
   if plan == @plan { return self }
   planning.check_tasks(plan.tasks)
   if plan.next != @plan.next { check_date(plan.next, today, @last_listed) }
@@ -67,6 +70,8 @@ fn check_date(date: Date, today: Date, last_listed: Date?) {
 
 // The routine without its next date. Returns none if the calendar has no later one.
 pub fn Routine.moved_on(self) -> Routine? {
+  claim if result is some(later) { @plan.next < later.plan.next and is_later_stage(self, later) }
+
   Interval { count, unit } = @plan.interval
   next = match unit {
     :weeks => try @plan.next.plus_days(7 * count)
@@ -86,10 +91,28 @@ pub fn Routine.lapses_at(self) -> Moment? {
 }
 
 pub fn Routine.without_lapsed(self, now: Moment) -> Routine {
+  claim is_later_stage(self, result)
+  claim result.lapses_at() is not some(lapse) or now < lapse
+
+  // A date is safe until its day is over, and one that's dropped leaves another that's due.
+  claim result == self or (@plan.next.start_of_day() + 24h <= now and result.due_at() <= now)
+
   var current = copy self
   while current.lapses_at() is some(lapse) and lapse <= now {
+    invariant is_later_stage(self, current)
+    invariant current == self
+      or (@plan.next.start_of_day() + 24h <= now and current.due_at() <= now)
+
     current = current.moved_on() else never
   }
 
   current
+}
+
+// Only the next date differs, and it's no earlier.
+spec fn is_later_stage(was: Routine, now: Routine) -> Bool {
+  was.plan.next <= now.plan.next
+    and now.plan == RoutinePlan { ..was.plan, next: now.plan.next }
+    and (now.counted_from, now.last_listed, now.edits)
+      == (was.counted_from, was.last_listed, was.edits)
 }

@@ -58,6 +58,12 @@ pub fn is_truly_marked(
   routine_id is none or is_new_date(before, after, family_id, now)
 }
 
+pub fn has_more_needs(before: State, after: State, family_id: Str) -> Bool {
+  claim if has_new_need(before, after, family_id) { result }
+
+  after.needs.all().under(family_id).keys().any(key => not before.needs.has(key))
+}
+
 // The routine is as it was, but for how far it has got through its dates.
 pub fn only_moves_on(was: Private<Routine>?, now: Private<Routine>?) -> Bool {
   (some(saved), some(stored)) = (was, now) else return false
@@ -85,4 +91,105 @@ pub fn is_timely(after: State, family_id: Str, added: Private<Need>, now: Moment
   })
 
   date.day_number() - time.date(now).day_number() <= lead and under_way <= 3
+}
+
+// ## For the proofs
+
+// No two needs that one change adds to a family are for the same date of the same routine.
+pub spec fn adds_no_date_twice(before: State, after: State) -> Bool {
+  every family_id: Text, one: Text, other: Text {
+    one == other
+      or added_date(before, after, (family_id, one)) is none
+      or added_date(before, after, (family_id, one))
+        != added_date(before, after, (family_id, other))
+  }
+}
+
+spec fn added_date(before: State, after: State, key: (Text, Text)) -> (Text, Date)? {
+  if before.needs.row(key) is not none { return none }
+  need = rules.need_in(try after.needs.row(key))
+  (try need.routine_id, try need.due)
+}
+
+// This is "a routine's date goes on the list once", for a mutation to claim.
+pub spec fn keeps_dates(before: State, after: State) -> Bool {
+  (every key: (Text, Text) {
+    (was, now) = (before.routines.row(key), after.routines.row(key))
+    identical(was, now) or remembers_its_dates(was, now)
+  })
+    and every key: (Text, Text) {
+      (was, now) = (before.needs.row(key), after.needs.row(key))
+      identical(was, now) or is_truly_marked(before, after, key.0, was, now)
+    }
+}
+
+pub spec fn has_new_need(before: State, after: State, family_id: Str) -> Bool {
+  any id: Text {
+    before.needs.row((family_id, id)) is none and after.needs.row((family_id, id)) is not none
+  }
+}
+
+// What the rules ask of a change that this family's routines make to the needs and to themselves.
+pub spec fn only_catches_up(before: State, after: State, family_id: Str) -> Bool {
+  adds_no_date_twice(before, after)
+    and (every key: (Text, Text) {
+      (was, now) = (before.needs.row(key), after.needs.row(key))
+      identical(was, now)
+        or (key.0 == family_id
+          and was is none
+          and now?.owner == family_id
+          and is_new_date(before, after, family_id, now)
+          and rules.has_distinct_ids(rules.steps_in(now)))
+    })
+    and every key: (Text, Text) {
+      (was, now) = (before.routines.row(key), after.routines.row(key))
+      identical(was, now)
+        or (key.0 == family_id
+          and now?.owner == family_id
+          and only_moves_on(was, now)
+          and remembers_its_dates(was, now))
+    }
+}
+
+pub proof fn catches_up_twice(first: State, second: State, third: State, family_id: Str) {
+  require only_catches_up(first, second, family_id), only_catches_up(second, third, family_id)
+  claim only_catches_up(first, third, family_id)
+}
+
+pub spec fn adds_only_new_dates(before: State, after: State) -> Bool {
+  every key: (Text, Text) {
+    (was, now) = (before.needs.row(key), after.needs.row(key))
+    identical(was, now) or (was is none and is_new_date(before, after, key.0, now))
+  }
+}
+
+// The needs are the same, and so is the last date that each routine has put on the list.
+pub spec fn lists_nothing(before: State, after: State) -> Bool {
+  identical(before.needs, after.needs) and every key: (Text, Text) {
+    identical(before.routines.row(key), after.routines.row(key))
+      or (before.routines.row(key) is some(was)
+        and after.routines.row(key) is some(now)
+        and routine_in(was).last_listed == routine_in(now).last_listed)
+  }
+}
+
+pub proof fn catches_up_after_an_edit(first: State, second: State, third: State, family_id: Str) {
+  require lists_nothing(first, second), only_catches_up(second, third, family_id)
+  claim adds_only_new_dates(first, third) and keeps_dates(first, third)
+}
+
+// Each of the family's routines, and no others.
+pub spec fn lists_the_routines(db: State, family_id: Str, routines: [(Text, Routine)]) -> Bool {
+  (every (id, routine) in routines {
+    db.routines.row((family_id, id)) is some(stored) and routine_in(stored) == routine
+  })
+    and (every id: Text {
+      if db.routines.row((family_id, id)) is some(stored) { routines.has((id, routine_in(stored))) }
+    })
+}
+
+pub spec fn is_oldest_first(routines: [(Text, Routine)]) -> Bool {
+  every j in 0..routines.size {
+    every i in 0..j { routines[i].0 < routines[j].0 }
+  }
 }

@@ -5,6 +5,7 @@ import server/backend { Now, Tx, User }
 import ./access { Viewer }
 import ./appearing { Hold }
 import ./routine { Interval, Routine, RoutinePlan, new_routine }
+import ./routine_rules
 import ./state { State }
 
 const max_routines = 20
@@ -67,22 +68,33 @@ export mutation revise(
   id: Text,
   change: Edit<RoutinePlan>,
 ) -> RoutinePlan {
+  claim if succeeds { routine_rules.keeps_dates(old db, db) }
+  claim if succeeds { routine_rules.adds_only_new_dates(old db, db) }
+
   viewer = access.viewer_for(db, user)
   saved = access.routine(db, viewer, id)
   typed = change.over(saved.plan)
   access.put_routine(edit db, viewer, id, saved.revised(typed, time.date(tx.now)))
+  spec edited = db
   appearing.catch_up(edit db, edit tx, viewer)
+  proof routine_rules.catches_up_after_an_edit(old db, edited, db, viewer.family_id)
   access.routine(db, viewer, id).plan
 }
 
 export mutation skip(user: User, edit db: State, seen: Seen<RoutineTerms>) {
+  claim if succeeds { is_current(old db, user.id, seen.value) }
+  claim if succeeds { routine_rules.keeps_dates(old db, db) }
+
   viewer = access.viewer_for(db, user)
   skipped = as_seen(db, viewer, seen).moved_on()
     else fail calls.invalid("The calendar has no later date. Stop the routine instead.")
   access.put_routine(edit db, viewer, seen.value.id, skipped)
+  prove routine_rules.lists_nothing(old db, db)
 }
 
 export mutation stop(user: User, edit db: State, seen: Seen<RoutineTerms>) {
+  claim if succeeds { is_current(old db, user.id, seen.value) }
+
   viewer = access.viewer_for(db, user)
   _ = as_seen(db, viewer, seen)
   access.remove_routine(edit db, viewer, seen.value.id)
@@ -97,4 +109,14 @@ fn as_seen(db: State, viewer: Viewer, seen: Seen<RoutineTerms>) -> Routine {
 
 fn terms_of(id: Str, saved: Routine) -> RoutineTerms {
   RoutineTerms { id, next: saved.plan.next, edits: saved.edits }
+}
+
+// ## What the claims mean
+
+// One of the user's family's routines has just this next date, and has had just this many edits.
+spec fn is_current(db: State, user_id: Str, terms: RoutineTerms) -> Bool {
+  sibling = db.siblings.row(user_id) else return false
+  stored = db.routines.row((sibling.family_id, terms.id)) else return false
+  saved = routine_rules.routine_in(stored)
+  saved.plan.next == terms.next and saved.edits == terms.edits
 }

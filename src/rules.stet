@@ -255,12 +255,15 @@ pub spec fn changes_lawfully(before: State, after: State, user: Str) -> Bool {
   }
 }
 
-// What's asked of a change to the steps alone: whoever still has one to do still has their notice.
+// What's asked of a change to the steps alone: the rest of the need stays, and whoever still has a
+// step to do still has their notice.
 pub spec fn keeps_notices(was: Need, now: Need) -> Bool {
-  details_in(was) == details_in(now) and every notice in was.notices {
-    now.notices.has(notice)
-      or every step in now.steps { step.progress != :accepted(notice.sibling_id) }
-  }
+  details_in(was) == details_in(now)
+    and was.routine_id == now.routine_id
+    and every notice in was.notices {
+      now.notices.has(notice)
+        or every step in now.steps { step.progress != :accepted(notice.sibling_id) }
+    }
 }
 
 pub spec fn keeps_all_notices(before: State, after: State) -> Bool {

@@ -171,8 +171,9 @@ pub State is saved_state.Stored {
 
     by_own_family = rounds.all_changes(before.rounds, (id, _, now) => {
       is_founder = not before.families.has(id) and rules.is_sibling(after, user, id)
-      has_new_need = needs.count_under(id) > before.needs.count_under(id)
-      (is_founder or has_new_need or rules.is_sibling(before, user, id))
+      (is_founder
+          or rules.is_sibling(before, user, id)
+          or routine_rules.has_more_needs(before, after, id))
         and (now is none or now?.owner == id)
     })
 
@@ -336,6 +337,10 @@ pub State is saved_state.Stored {
 
       // This is only proved, since a check on every save would have to visit each family.
       proved require rules.keeps_names_of_the_gone(before, after)
+
+      // "A routine's date goes on the list once" compares each need with earlier changes, and this
+      // with the rest of its own.
+      proved require routine_rules.adds_no_date_twice(before, after)
     }
   }
 
