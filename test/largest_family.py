@@ -2,9 +2,10 @@
 """Runs the built server on the largest list that the app allows.
 
 That's twelve siblings and fifty needs of twenty steps each, after years of finished ones, and then
-a notice for everyone in each. It fails if a call is refused, as it would be at the server's limit on
-CPU time, or if a total is wrong.
+a notice for everyone in each, and twenty routines that wait for room. It fails if a call is refused,
+as it would be at the server's limit on CPU time, or if a total is wrong.
 """
+import datetime
 import json
 import os
 import re
@@ -14,7 +15,7 @@ import urllib.request
 import uuid
 
 URL = os.environ["URL"]
-SIBLINGS, NEEDS, STEPS, FINISHED = 12, 50, 20, 500
+SIBLINGS, NEEDS, STEPS, FINISHED, ROUTINES = 12, 50, 20, 500, 20
 DETAILS = dict(title="x" * 100, notes="x" * 2000)
 slowest = {}
 
@@ -92,6 +93,27 @@ def give_everyone_a_notice(editor, others, need_id, tasks):
     editor.call("needs/revise", id=need_id, change=dict(was=saved, now=typed))
 
 
+def use_routines(organizer, needs):
+    tomorrow = datetime.datetime.now(datetime.timezone.utc).date() + datetime.timedelta(days=1)
+    weekly = dict(count=1, unit="weeks")
+    plan = dict(DETAILS, tasks=needs[0][1], next=tomorrow.isoformat(), interval=weekly, lead=14)
+    ids = [organizer.call("routines/add", plan=plan) for _ in range(ROUTINES)]
+    assert [routine["holds"] for routine in organizer.call("routines/all")] == [["full_list"]] * ROUTINES
+
+    # Each need that's called off makes room for the next routine's first date.
+    for need_id, _ in needs[:ROUTINES]:
+        steps = organizer.call("needs/one", id=need_id)["steps"]
+        organizer.call("needs/call_off", id=need_id, seen=[step["terms"] for step in steps])
+    wait_for(lambda: all(routine["terms"]["next"] > plan["next"] for routine in organizer.call("routines/all")))
+    listed = organizer.call("board/under_way")["under_way"]
+    assert len(listed) == NEEDS and sum(need["is_from_routine"] for need in listed) == ROUTINES
+
+    saved = organizer.call("routines/plan", id=ids[0])
+    organizer.call("routines/revise", id=ids[0], change=dict(was=saved, now=dict(saved, title="y" * 100)))
+    for route in ["routines/skip", "routines/stop"]:
+        organizer.call(route, seen=organizer.call("routines/all")[0]["terms"])
+
+
 def exercise():
     organizer, others = gather_family()
     for _ in range(FINISHED):
@@ -113,6 +135,7 @@ def exercise():
     others[0].call("notices/acknowledge", need_id=notices[0]["need_id"], seen=notices[0]["present"])
     assert len(others[0].call("my_share/share")["notices"]) == NEEDS - 1
     assert len(others[1].call("board/under_way")["under_way"]) == NEEDS
+    use_routines(organizer, needs)
     organizer.call("leaving/remove", id=loads[-1]["id"])
 
 
