@@ -53,6 +53,14 @@ test "a date that's due when its routine is added or edited appears at once" {
   })
 }
 
+test "whoever saves a routine isn't mailed about a need that appears at once, and the others are" {
+  with_groceries((_, noor, _, id) => {
+    since = quiet_moment()
+    edit_routine(noor, id, (edit typed) => { typed.lead = 14 })
+    expect mail_to("maya", since).size == 1 and mail_to("noor", since).is_empty()
+  })
+}
+
 test "a long lead can put three dates on the list at once" {
   play(() => {
     maya = founder("Maya")
@@ -174,7 +182,7 @@ test "a skipped date doesn't appear, and a next date can only be moved past thos
     expect theo.send(Server.routines.revise(id, Edit.of(form, form))) fails _
     for date in ["2027-03-18", "2027-03-19"].list() {
       expect edit_routine(maya, id, (edit typed) => { typed.next = day(date) }) fails e
-        and e.message.contains("already been put on the list")
+        and e.message == "Choose a date after Mar 19, 2027, which has already been put on the list."
     }
 
     edit_routine(maya, id, (edit typed) => { typed.next = day("2027-03-20") })
@@ -280,6 +288,23 @@ test "dates wait for room on a full list: the earliest first, and the older rout
     maya.send(calling_off(maya, another))
     wait(1h)
     expect listed(maya)[..2].has("{second} 2027-03-12") and held_up(maya) == []
+  })
+}
+
+test "after an outage, twenty routines fill the list at once, with the earliest of their dates" {
+  play(() => {
+    maya = founder("Maya")
+    weekly = RoutinePlan { ..groceries(), next: day("2027-03-16"), lead: 14 }
+    ids = List.filled_by(20, _ => maya.send(Server.routines.add(weekly)))
+    kill()
+    wait_until("2027-03-16")
+    start([])
+    wait(1h)
+    counts =
+      ["03-16", "03-23", "03-30"].list().map(date => listed(maya).count(it => it.ends_with(date)))
+    expect counts == [20, 20, 10]
+    waiting = maya.send(Server.routines.all()).filter(it => not it.holds.is_empty())
+    expect waiting.map(it => it.id) == ids[10..]
   })
 }
 

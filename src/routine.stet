@@ -1,6 +1,7 @@
 // A need that comes round again, and how its dates are counted. Days are UTC days.
 import calls
 import time { Date }
+import zone
 import ./need { Note, Task, Title }
 import ./planning
 
@@ -59,8 +60,9 @@ fn check_date(date: Date, today: Date, last_listed: Date?) {
   }
 
   if last_listed is some(listed) and date <= listed {
+    written = zone.format("%b %-d, %Y", listed.start_of_day())
     fail calls.invalid(
-      "Choose a date after {listed}, which has already been put on the list.",
+      "Choose a date after {written}, which has already been put on the list.",
       field: "next",
     )
   }

@@ -68,7 +68,7 @@ fn leave() {
 }
 
 fn close() {
-  detail = "Every need and note goes with it, and this can't be undone."
+  detail = "Every need, routine and note goes with it, and this can't be undone."
   if await dialog.confirm(
     "Delete this list?",
     detail: detail,
