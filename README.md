@@ -2,6 +2,8 @@
 
 A web app for siblings who are helping their father. They list what he needs, and split each need into ordered steps that can be done from anywhere or only in person. The in-person steps are shared out among those who live nearby, and then the remote ones go to whoever has the lightest total, so those far away carry real work. Each sibling accepts or passes on their suggestions, and sees which of their steps can begin.
 
+What comes round again, such as groceries or bills, can be a routine, which puts a need on the list a few days before each of its dates. A routine's days are UTC days, wherever the family lives, so a need that appears on the 9th is there on the evening of the 8th in New York.
+
     stet run --watch    # serves it at http://127.0.0.1:8081, and prints the mail that it would send
     stet test           # checks the code and runs its tests
     stet prove          # proves the claims
@@ -10,7 +12,7 @@ Create an account with the code that's printed, start a list, and send your sibl
 
 ## What's proved, and what's only tested
 
-"Proved for every mutation" covers any that's added later. It's about the changes that this build makes, and says nothing of rows that an earlier one saved.
+"Proved for every mutation" covers the job that makes a routine's dates appear, and any mutation or job that's added later. It's about the changes that this build makes, and says nothing of rows that an earlier one saved.
 
 | Rule | Proved | Checked on every save, or only tested |
 |-|-|-|
@@ -24,21 +26,26 @@ Create an account with the code that's printed, start a list, and send your sibl
 | Nothing that someone does after leaving changes the name beside their old steps and passes, unless they're let in again | For every mutation: the name that a family has for someone outside it stays as it was, even in the change that takes them out. That's the name on a step and its passes, for the board and a need | The names beside notes, in the table of finished needs, in refusals and among those asking to join are only tested |
 | One account's requests to join cause at most one mail to a family in 24 hours | Not proved | Tested on random histories, with restarts, new organizers and a relay that's down. As with any mail, the same one can arrive twice if the server dies just as the relay takes it |
 | Only its holder or the organizer can take a step away, and nobody can erase another's finished step, short of the organizer deleting the whole list | For every mutation | That the others have left first is checked on every save. That a leaver's unfinished steps are all freed is only tested |
-| Only the organizer lets someone in, removes someone else or changes who lives nearby. Only a family's siblings change its needs or its suggestions. Nobody sets another's name or turns off their mail | For every mutation | That the organizer is one of the siblings is checked on every save, and of the rows that a new release starts with |
-| Nobody outside a family can tell what the father needs | For someone in no family, the needs and suggestions make no difference to the reply or the refusal of any query that src/privacy.stet lists, which today is each one about a family. For another family's sibling, they make none to the rows that src/access.stet opens for them, and no other code may open one for a reply. The Family screen is sent the link, and who is waiting, only for the organizer | Whole replies to another family's sibling, and the replies of mutations, are only tested, on each route. Timing isn't looked at |
+| Only the organizer lets someone in, removes someone else or changes who lives nearby. Only a family's siblings change its needs, its suggestions or its routines, except that a routine moves on through its dates and adds its own needs, which are then shared out. Nobody sets another's name or turns off their mail | For every mutation | That the organizer is one of the siblings is checked on every save, and of the rows that a new release starts with |
+| Each of a routine's dates goes on the list at most once | For every mutation, whatever the clock says: a routine's new need is dated after the last that it put on the list, that last date never goes back, and no change adds one date twice. This trusts the store never to give a new routine a stopped one's id | |
+| A routine makes nothing anyone's duty, and never edits or removes a need | For every mutation: one that changes a routine, short of deleting the whole list, can only add needs, each with its routine's title, notes and steps, all open and with no passes | That a need appears only when it's due, and never as the fourth of its routine's under way, is checked on every save |
+| While the server runs, no due date is forgotten | Only in part. Of the routines that are due and have room, the one picked has the earliest date, and is the older on a tie. A routine drops nothing by itself until its next date has passed, and what it's left with is then due | Counting the dates and the needs under way, waking on time, and showing what's held up are only tested, on random histories with outages and a clock that's set back |
+| A stale screen can't skip or stop a routine, or undo an edit | Skip and Stop only work with the routine's present next date and count of edits | That a stale form is refused, which dates may be chosen, and that the page sends back what it drew, are only tested |
+| Nobody outside a family can tell what the father needs | For someone in no family, the needs, routines and suggestions make no difference to the reply or the refusal of any query that src/privacy.stet lists, which today is each one about a family. For another family's sibling, they make none to the rows that src/access.stet opens for them, and no other code may open one for a reply. The Family screen is sent the link, and who is waiting, only for the organizer | Whole replies to another family's sibling, and the replies of mutations, are only tested, on each route. Timing isn't looked at |
 
-The proofs about mutations and replies would also hold of a server that refused every call, or saved nothing. So src/rounds.tests and src/notices.tests play random histories in which each button that's offered has to work, and compare the screens' data with plain models. The limit on needs is checked on every save, and those on siblings and people waiting are only tested. A search sends generated requests to each route but the one that sets a password from a mailed link, which has a scene of its own.
+The proofs about mutations and replies would also hold of a server that refused every call, or saved nothing. So src/rounds.tests, src/notices.tests and src/routine_histories.tests play random histories in which each button that's offered has to work, and compare the screens' data with plain models. The limits on needs and routines are checked on every save, and those on siblings and people waiting are only tested. A search sends generated requests to each route but the one that sets a password from a mailed link, which has a scene of its own.
 
 The proofs stop at what the server returns, and trust Stet's store and sign-in. Nothing about the page or the mail is proved. Their tests use several people at once, stale screens, lost replies, restarts and a phone's width.
 
-Each call reads all of its family's needs, so it slows as their history grows. test/largest_family.py runs twelve siblings with 1,000 steps to do, 550 notices and 500 finished needs, where no call took more than a tenth of a second on our machine.
+Each call reads all of its family's needs, so it slows as their history grows. test/largest_family.py runs twelve siblings with 1,000 steps to do, 550 notices, 20 routines and 500 finished needs, where no call took more than a tenth of a second on our machine.
 
 ## Reading the code
 - src/sharing.stet decides who is asked, and src/rounds.stet feeds it.
 - src/need.stet, duties.stet and planning.stet say what can happen to a step, and notices.stet who is told when a need changes.
+- src/routine.stet counts a routine's dates, and appearing.stet puts them on the list. Each family has an alarm for when that's next needed, which every change keeps up to date.
 - src/state.stet has the tables and the rules that every save has to pass, and src/access.stet says who may see and do what. The files that src/routes.stet lists export what the page calls.
 - src/fairness.stet says what a right round is, src/asking.stet proves that nobody is asked who couldn't take the step, and src/privacy.stet proves what outsiders can't tell. None of them runs.
-- site/src/ is the page, which starts in app.stet. It uses Stet's own look, tables, sortable list, tabs, menus, dialogs and toasts. The bars are drawn by hand, since Stet has no part for charts.
+- site/src/ is the page, which starts in app.stet. It uses Stet's own look, tables, sortable list, tabs, menus, dialogs and toasts. The bars are drawn by hand, since Stet has no part for charts. The routines are a plain list and not a data table, since there are at most 20, in one order, each with a sentence and buttons.
 - After changing a saved type, run `stet accept`.
 
 ## Putting it online
@@ -49,6 +56,9 @@ For a hosting service, run `stet release --verify --target x86_64-linux-gnu` and
 - STET_BEHIND_PROXY=https says that a proxy in front of it handles TLS. With no proxy, as on a local network, set it to `none`. Passwords and cookies then travel unencrypted.
 - DATA is the folder that it saves in, which has to be on a disk that lasts. After the first start, set DATA_THERE=1, so that it won't start empty if that disk is missing. Back it up with `out/backup --from FOLDER --to NEW_FOLDER`, and never with cp.
 - SMTP is the mail relay's HOST:PORT, and SMTP_LOGIN is user:password@HOST if it needs a login. MAIL_FROM is the sender's address, and SITE_URL is where a mail's links lead.
+
+### If the clock was far ahead
+Routines go by the server's clock. If it's wrongly set ahead, they move on to that day, and they don't go back when it's corrected. Edit each one's next date, or stop it and add it again if it has already put a later date on the list.
 
 ### If Accept says "Something went wrong"
 An early build could save a list's totals wrongly if the server's clock was set back around a fresh tally. On such a list, Accept says "Something went wrong" until the steps are shared out again, and nothing repairs it at start-up. The organizer can clear it on the Family screen, by pressing whichever of their own Nearby and Far away buttons is already chosen.
