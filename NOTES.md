@@ -1,7 +1,7 @@
 # Notes
 
 ## Open questions
-None.
+- Should "I did this" work on a step while an earlier one isn't done? It was asked for on steps that nobody has accepted, but steps are always finished in order. That rule is kept, so it's offered only on a step that can begin, like Mark done, and is refused on a later one. Someone who paid the bill early has to wait, or move that step up by editing the need.
 
 ## Rules that always hold
 
@@ -27,11 +27,13 @@ None.
 ### Duties
 - A step becomes someone's duty only when they accept it themselves. Not even the organizer can do that for them.
 - Nobody is held to something that they didn't accept: only the sibling who has a step can change its wording, its minutes or its place.
-- Accept and Volunteer are refused, with a request for another look, if the need's title, notes or date differ from what they were when the screen was drawn. The other buttons go by the step alone.
+- Accept, Volunteer and "I did this" are refused, with a request for another look, if the need's title, notes or date differ from what they were when the screen was drawn. The other buttons go by the step alone.
 - Only that sibling or the organizer can take a step off their hands.
 - A need that's called off asks nothing of anyone.
 - A step can begin only when every step before it is done, and nobody can finish it sooner.
-- Only the sibling who has a step can finish it, and it stays in their name while the family lasts.
+- Only the sibling who has accepted a step can finish it. If nobody has, any sibling can, with "I did this". It stays in their name while the family lasts.
+- "I did this" happens whole or not at all. Cancelling it, or a refusal, changes nothing, and never leaves the step accepted.
+- It records a step only in the name of the sibling who pressed it, and counts its minutes once, even if a reply is lost or two people press together.
 
 ### Notices
 - While someone has an accepted, unfinished step in a need, nobody else can change its title, notes or date without their being shown what differs. They get a notice, on Your share and on the need's screen, and only they see it.
@@ -52,9 +54,12 @@ None.
 - A distant sibling may volunteer for an in-person step, as they might on a visit.
 - A tie between totals goes to a distant sibling, and then to whoever joined first, whatever the clock said. Someone who leaves and comes back is then the last to have joined.
 - Needs are shared out and listed by their dates, soonest first. Those with no date follow, oldest first. A date that has passed is only marked.
-- Accepting a suggestion, or finishing a step in the time estimated, leaves the other suggestions as they were. Any other change to the steps, the siblings or the tally shares out again whatever hasn't been accepted.
+- Accepting a suggestion, finishing an accepted step in the time estimated, or doing both at once with "I did this", leaves the other suggestions as they were. Any other change to the steps, the siblings or the tally shares out again whatever hasn't been accepted.
 - A step that nobody could take, because all have passed or nobody is nearby, is shown to everyone as needing a volunteer.
 - Anyone can volunteer for a step that hasn't been accepted, even one that they passed on.
+- "I did this" is on the need's screen and on Your share, and is quieter than Accept. It asks for the minutes, starting from the estimate, and an optional note, within Mark done's limits. It doesn't matter who the step was suggested for or who has passed, and a distant sibling isn't asked about being there.
+- A step that's recorded in that way is a finished step like any other. If it's reopened, it's that sibling's accepted step.
+- "I did this" is refused if the step has been edited, removed or accepted since the screen was drawn. Its form stays open, with what was typed, even if the step leaves the screen behind it.
 - Handing a step back, or having it released, counts as passing on it. Leaving or being removed doesn't.
 - A pass lasts, whoever accepts, volunteers for, finishes, reopens, hands back or releases the step afterwards, and whoever leaves.
 - A step's passes are forgotten only when someone edits its wording, its minutes or its place, whether it's open or their own. Correcting the minutes while finishing isn't such an edit, and nor is reordering the steps or editing the rest of the need.
