@@ -7,7 +7,8 @@ import server/two_worlds
 import ./account { joined, mailed_code }
 import ./helpers {
   admitted, asking, calling_off, day, details_seen, edit_routine, finish_step, founder, furnace,
-  groceries, id_of, invitation_code, plan, routine_seen, seen, set_date, take_step, three_siblings,
+  groceries, id_of, invitation_code, plan, recording, routine_seen, seen, set_date, take_step,
+  three_siblings,
 }
 import ./families
 import ./joining
@@ -231,6 +232,7 @@ fn set_up_family(name: Str) -> Customer {
   errand = sibling.send(Server.needs.add(plan("{name}'s bill", [("Pay it", 5, :anywhere)])))
   take_step(sibling, errand, 0)
   finish_step(sibling, errand, 0, "Paid by {name}.")
+  sibling.send(recording(sibling, sibling.send(Server.needs.add(furnace())), 0, 45))
   use_routines(sibling, name)
   admitted(organizer, "gone-{name}", :far).send(Server.leaving.leave())
   alone = founder("alone-{name}")

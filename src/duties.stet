@@ -115,9 +115,24 @@ pub fn finish(edit need: Need, at: Size, completion: Completion, minutes: Minute
     fail calls.forbidden("Only the sibling who accepted a step can finish it.")
   }
 
-  if not need.can_begin(at) { fail calls.invalid("An earlier step has to be done first.") }
+  check_can_begin(need, at)
   task = Task { ..need.steps[at].task, minutes }
   need.set_step(at, Step { ..need.steps[at], task, progress: :done(completion) })
+}
+
+// Finishes a step that nobody had accepted.
+pub fn record(edit need: Need, at: Size, completion: Completion, minutes: Minutes) {
+  require at < need.steps.size
+
+  // Both are checked first, so that a refusal can't leave the step accepted.
+  check_is_open(need.steps[at])
+  check_can_begin(need, at)
+  accept(edit need, at, completion.by)
+  finish(edit need, at, completion, minutes)
+}
+
+fn check_can_begin(need: Need, at: Size) {
+  if not need.can_begin(at) { fail calls.invalid("An earlier step has to be done first.") }
 }
 
 // For a step that was marked as done too soon. It's that sibling's duty again.

@@ -49,6 +49,17 @@ test "steps are finished in order, each by its holder" {
   expect need.can_begin(2) and not need.is_finished()
 }
 
+test "only an open step that can begin is recorded, and a refusal leaves it as it was" {
+  was = with_passes(need_with([done_by("maya"), :open, :open, :accepted("noor")]), 1, ["noor"])
+  var need = copy was
+  completion = Completion { by: "noor", at: Moment.epoch(), note: "Acme" }
+  for at in [0, 2, 3] { expect record(edit need, at, completion, 50) fails _ }
+  expect need == was
+  record(edit need, 1, completion, 50)
+  task = Task { ..was.steps[1].task, minutes: 50 }
+  expect need.steps[1] == Step { task, progress: :done(completion), passed_by: ["noor"] }
+}
+
 test "only the latest finished step is reopened, and only by whoever did it" {
   var need = need_with([done_by("noor"), done_by("maya")])
   expect release(edit need, 1) fails e and e.message.contains("already done")

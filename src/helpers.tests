@@ -117,6 +117,10 @@ pub fn finish_step(sibling: TestClient, need_id: Str, at: Size, note: Str = "") 
   sibling.send(Server.steps.finish(step, step.value.task.minutes, note))
 }
 
+pub fn recording(sibling: TestClient, need_id: Str, at: Size, minutes: Minutes) -> ExportCall<()> {
+  Server.steps.record(seen(sibling, need_id, at), details_seen(sibling, need_id), minutes, "")
+}
+
 // Says who has each step, as in "Noor did, Theo has, Maya?, nobody", where ? marks a suggestion.
 pub fn who_has(sibling: TestClient, need_id: Str) -> Text {
   sibling.send(Server.needs.one(need_id)).steps

@@ -102,10 +102,7 @@ export mutation finish(
   claim if succeeds { fairness.keeps_rounds_right(old db, db) }
 
   viewer = access.viewer_for(db, user)
-
-  // It has to count toward the tally, even if the clock has been set back since that began.
-  done_at = max(tx.now, access.family(db, viewer).tally_began else tx.now)
-  completion = Completion { by: viewer.id, at: done_at, note }
+  completion = completion_by(db, viewer, tx.now, note)
   change_step(
     edit db,
     viewer,
@@ -113,6 +110,42 @@ export mutation finish(
     (edit need, at) => duties.finish(edit need, at, completion, minutes),
   )
   if minutes != seen.value.task.minutes { rounds.renew(edit db, viewer) }
+}
+
+// This is "I did this". It finishes a step that nobody has accepted, whoever it was suggested for.
+export mutation record(
+  user: User,
+  edit db: State,
+  edit tx: Tx,
+  seen: Seen<StepTerms>,
+  details: Seen<Details>,
+  minutes: Minutes,
+  note: Note,
+) {
+  claim if succeeds {
+    rules.details_of(old db, user.id, seen.value.need_id) == details.value
+  }
+
+  claim if succeeds { rules.changes_lawfully(old db, db, user.id) }
+  claim if succeeds { rules.keeps_all_notices(old db, db) }
+  claim if succeeds { fairness.keeps_rounds_right(old db, db) }
+
+  viewer = access.viewer_for(db, user)
+  needs.check_details(access.need(db, viewer, seen.value.need_id), details)
+  goes_to_plan = minutes == seen.value.task.minutes and is_suggested(db, viewer, seen.value)
+  completion = completion_by(db, viewer, tx.now, note)
+  change_step(
+    edit db,
+    viewer,
+    seen,
+    (edit need, at) => duties.record(edit need, at, completion, minutes),
+  )
+  if not goes_to_plan { rounds.renew(edit db, viewer) }
+}
+
+// It has to count toward the tally, even if the clock has been set back since that began.
+fn completion_by(db: State, viewer: Viewer, now: Moment, note: Note) -> Completion {
+  Completion { by: viewer.id, at: max(now, access.family(db, viewer).tally_began else now), note }
 }
 
 export mutation reopen(user: User, edit db: State, seen: Seen<StepTerms>) {
@@ -128,7 +161,13 @@ export mutation reopen(user: User, edit db: State, seen: Seen<StepTerms>) {
 }
 
 fn check_is_suggested(db: State, viewer: Viewer, terms: StepTerms) {
-  claim if succeeds {
+  if not is_suggested(db, viewer, terms) {
+    fail calls.invalid("The plan has changed, and that step is no longer suggested for you.")
+  }
+}
+
+fn is_suggested(db: State, viewer: Viewer, terms: StepTerms) -> Bool {
+  claim if result {
     any made in fairness.suggestions_of(db, viewer.family_id) {
       made.opening.need_id == terms.need_id
         and made.opening.step_id == terms.task.id
@@ -136,9 +175,7 @@ fn check_is_suggested(db: State, viewer: Viewer, terms: StepTerms) {
     }
   }
 
-  if rounds.suggested_for(access.round(db, viewer), terms.need_id, terms.task.id) != viewer.id {
-    fail calls.invalid("The plan has changed, and that step is no longer suggested for you.")
-  }
+  rounds.suggested_for(access.round(db, viewer), terms.need_id, terms.task.id) == viewer.id
 }
 
 // Finds the step, and saves what `change` does to its need, which is given the step's position.
