@@ -58,7 +58,7 @@
 - A step that nobody could take, because all have passed or nobody is nearby, is shown to everyone as needing a volunteer.
 - Anyone can volunteer for a step that hasn't been accepted, even one that they passed on.
 - "I did this" is on the need's screen and on Your share, and is quieter than Accept. It asks for the minutes, starting from the estimate, and an optional note, within Mark done's limits. It doesn't matter who the step was suggested for or who has passed, and a distant sibling isn't asked about being there.
-- A step that's recorded in that way is a finished step like any other. If it's reopened, it's that sibling's accepted step.
+- A step that's recorded in that way is a finished step like any other. If it's reopened, it's that sibling's accepted step, so the thanks that follow have no Undo.
 - "I did this" is refused if the step has been edited, removed or accepted since the screen was drawn. Its form stays open, with what was typed, even if the step leaves the screen behind it.
 - Handing a step back, or having it released, counts as passing on it. Leaving or being removed doesn't.
 - A pass lasts, whoever accepts, volunteers for, finishes, reopens, hands back or releases the step afterwards, and whoever leaves.

@@ -178,7 +178,7 @@ pub fn put_round(edit db: State, viewer: Viewer, take latest: Round) {
 
 // ## Steps
 
-pub type StepAction = accept | pass | volunteer | finish | release | reopen
+pub type StepAction = accept | pass | volunteer | record | finish | release | reopen
 
 // What the page offers the viewer for the step at this position.
 pub fn step_actions(
@@ -192,6 +192,7 @@ pub fn step_actions(
   StepAction.all.filter(action => match action {
     :accept | :pass => is_open and suggested_id == viewer.id
     :volunteer => is_open and suggested_id != viewer.id
+    :record => is_open and saved.can_begin(at)
     :finish => step.progress == :accepted(viewer.id) and saved.can_begin(at)
     :release => step.progress is :accepted(_) and may_release(viewer, step)
     :reopen => duties.reopening_refusal(saved, at, viewer.id) is none

@@ -2,14 +2,12 @@
 import calls { Edit }
 import tasks
 import server/scenarios { TestClient, anonymous, move_clock, wait }
-import ./account { signed_in }
 import ./appearing { listed, need_for }
 import ./balance
 import ./helpers {
   accepting, asking, calling_off, day, edit_need, founder, furnace, groceries, plan, recording,
   refusal, seen, take_step, wait_until, who_has,
 }
-import ./main { play }
 import ./my_share
 import ./needs
 import ./nudges { mail_to, quiet_moment }
@@ -20,7 +18,7 @@ import ./steps { with_furnace }
 with scenarios
 
 // The minutes that Maya, Noor and Theo have each done and accepted.
-fn minutes_held(sibling: TestClient) -> List<(Int, Int)> {
+pub fn minutes_held(sibling: TestClient) -> List<(Int, Int)> {
   sibling.send(Server.balance.loads()).map(it => (it.done, it.accepted))
 }
 

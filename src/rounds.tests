@@ -9,7 +9,8 @@ import ./balance
 import ./cards { StepCard }
 import ./families
 import ./helpers {
-  volunteering, admitted, calling_off, furnace, id_of, invitation_code, plan, seen, three_siblings,
+  volunteering, admitted, calling_off, details_seen, furnace, id_of, invitation_code, plan, seen,
+  three_siblings,
 }
 import ./joining
 import ./leaving
@@ -33,6 +34,7 @@ type Move =
   | call_off(need: Pick)
   | act(step: Pick, action: Pick)
   | finish_in(step: Pick, size: Pick)
+  | record_in(step: Pick, size: Pick)
   | press_unoffered(step: Pick, StepAction)
   | acknowledge(need: Pick)
   | start_fresh_tally
@@ -177,6 +179,14 @@ fn make_move(
       actor.send(Server.steps.finish(Seen.of(terms), 10 * (size + 1), ""))
       if terms.task.minutes == 10 * (size + 1) { return :suggestions_kept }
     }
+    :record_in(pick, size) => {
+      open = next_steps(all_steps(actor, need_ids)).filter(step => step.terms.holder_id is none)
+      if open.is_empty() { return :suggestions_kept }
+      step = open[pick % open.size]
+      details = details_seen(actor, step.terms.need_id)
+      actor.send(Server.steps.record(Seen.of(step.terms), details, 10 * (size + 1), ""))
+      return outcome_of(:record, step, 10 * (size + 1))
+    }
     :press_unoffered(pick, action) => {
       steps = all_steps(actor, need_ids).filter(step => not allows(step, action))
       if not steps.is_empty() {
@@ -262,7 +272,20 @@ fn act(actor: TestClient, edit history: History, step_pick: Pick, action_pick: P
   }
 
   if action is :reopen { _ = history.forgotten.swap_remove(step.id) }
-  if action is :accept | :finish { :suggestions_kept } else { :shared_out_again }
+  outcome_of(action, step, step.terms.task.minutes)
+}
+
+// `minutes` is how long they say that the step took, if the action finishes it.
+fn outcome_of(action: StepAction, step: StepCard, minutes: Int) -> Outcome {
+  took_its_estimate = minutes == step.terms.task.minutes
+  is_kept = match action {
+    :accept => true
+    :finish => took_its_estimate
+    :record => took_its_estimate and step.status is :suggested(person) and person.is_me
+    else => false
+  }
+
+  if is_kept { :suggestions_kept } else { :shared_out_again }
 }
 
 // A need that was called off may have gone.

@@ -135,6 +135,10 @@ pub fn call_for(action: StepAction, sibling: TestClient, step: Seen<StepTerms>) 
     :accept => Server.steps.accept(step, details_seen(sibling, step.value.need_id))
     :pass => Server.steps.pass(step)
     :volunteer => Server.steps.volunteer(step, details_seen(sibling, step.value.need_id))
+    :record => {
+      details = details_seen(sibling, step.value.need_id)
+      Server.steps.record(step, details, step.value.task.minutes, "")
+    }
     :finish => Server.steps.finish(step, step.value.task.minutes, "")
     :release => Server.steps.release(step)
     :reopen => Server.steps.reopen(step)

@@ -2,6 +2,7 @@
 import ../../src/balance { Standing }
 import ../../src/my_share { Errand }
 import ../../src/need { Details }
+import ./finish_dialog { Recording }
 import ./step_buttons { StepButtons }
 import ./wording { DueDate, PlaceIcon, Terms, span, status_text }
 
@@ -11,6 +12,7 @@ pub view ErrandList(
   hint: Str,
   errands: [Errand],
   details: Map<Text, Details>,
+  on.record: Recording,
   ...section,
 ) {
   if errands.is_empty() { return }
@@ -20,13 +22,13 @@ pub view ErrandList(
       for errand in errands key errand.step.id {
         of_need =
           details.get(errand.step.terms.need_id) else panic("a share has its needs' details")
-        <ErrandCard errand={errand} details={of_need}/>
+        <ErrandCard errand={errand} details={of_need} on.record={on.record(value)}/>
       }
     </ul>
   </section>
 }
 
-view ErrandCard(errand: Errand, details: Details) {
+view ErrandCard(errand: Errand, details: Details, on.record: Recording) {
   live step = errand.step
   live asked = @step.terms.task
 
@@ -56,7 +58,7 @@ view ErrandCard(errand: Errand, details: Details) {
         }
       }
     </div>
-    <StepButtons step={@step} details={details}/>
+    <StepButtons step={@step} details={details} on.record={on.record(value)}/>
   </li>
 }
 

@@ -7,6 +7,7 @@ import widgets/relative_time { RelativeTime }
 import ../../src/cards { NeedCard, StepCard }
 import ../../src/need { Details }
 import ../../src/needs
+import ./finish_dialog { RecordDialog, Recording }
 import ./layout { InFamily }
 import ./notice { Notice }
 import ./step_buttons { StepButtons }
@@ -14,6 +15,7 @@ import ./wording { DueDate, FromRoutine, PlaceIcon, Terms, span, status_text }
 
 view NeedScreen(id: Text) at "/needs/{id}" in InFamily {
   live need = await Server.needs.one(id)
+  var recording: Recording? = none
 
   <title>{@need.details.title}</title>
   <header>
@@ -30,8 +32,13 @@ view NeedScreen(id: Text) at "/needs/{id}" in InFamily {
   if @need.notice is some(notice) { <Notice notice={notice}/> }
   if not @need.details.notes.is_blank() { <p class="notes">{@need.details.notes}</p> }
   <ol class="card timeline">
-    for step in @need.steps { <StepRow step={step} details={@need.details}/> }
+    for step in @need.steps {
+      <StepRow step={step} details={@need.details} on.record={@recording = value}/>
+    }
   </ol>
+  if @recording is some(recording) {
+    <RecordDialog recording={recording} on.close={@recording = none}/>
+  }
 }
 
 pub view Progress(need: NeedCard) {
@@ -61,7 +68,7 @@ pub view StepDisc(step: StepCard) {
   </span>
 }
 
-view StepRow(step: StepCard, details: Details) {
+view StepRow(step: StepCard, details: Details, on.record: Recording) {
   live asked = step.terms.task
 
   <li aria-current={if step.can_begin { "step" }}>
@@ -75,7 +82,7 @@ view StepRow(step: StepCard, details: Details) {
         <blockquote class="note">{note}</blockquote>
       }
     </div>
-    <StepButtons step={step} details={details}/>
+    <StepButtons step={step} details={details} on.record={on.record(value)}/>
   </li>
 }
 

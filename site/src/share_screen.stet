@@ -6,6 +6,7 @@ import ../../src/families { Roster }
 import ../../src/my_share { Share }
 import ../../src/routines
 import ./errands { ErrandList }
+import ./finish_dialog { RecordDialog, Recording }
 import ./layout { InFamily }
 import ./loads { LoadBars }
 import ./notice { Notice }
@@ -59,12 +60,15 @@ view OrganizerReminder(roster: Roster) {
 }
 
 view Errands(share: Share, father: Str) {
+  var recording: Recording? = none
+
   <ErrandList
     id="ready"
     title="You can begin"
     hint="Every step before these is done."
     errands={share.ready}
     details={share.details}
+    on.record={@recording = value}
   />
   <ErrandList
     id="suggested"
@@ -72,6 +76,7 @@ view Errands(share: Share, father: Str) {
     hint="None of these is yours unless you accept it."
     errands={share.suggested}
     details={share.details}
+    on.record={@recording = value}
   />
   <ErrandList
     id="unclaimed"
@@ -79,6 +84,7 @@ view Errands(share: Share, father: Str) {
     hint="There's nobody left to ask, so these will wait until someone offers."
     errands={share.unclaimed}
     details={share.details}
+    on.record={@recording = value}
   />
   <ErrandList
     id="waiting"
@@ -86,7 +92,11 @@ view Errands(share: Share, father: Str) {
     hint="These move up when the steps before them are done."
     errands={share.waiting}
     details={share.details}
+    on.record={@recording = value}
   />
+  if @recording is some(recording) {
+    <RecordDialog recording={recording} on.close={@recording = none}/>
+  }
   if not share.has_needs {
     <div class="card empty">
       <Icon name={icons.list_plus}/>

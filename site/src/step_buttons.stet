@@ -7,9 +7,9 @@ import ../../src/access { StepAction }
 import ../../src/cards { StepCard }
 import ../../src/need { Details }
 import ../../src/steps
-import ./finish_dialog { FinishDialog }
+import ./finish_dialog { FinishDialog, Recording }
 
-pub view StepButtons(step: StepCard, details: Details) {
+pub view StepButtons(step: StepCard, details: Details, on.record: Recording) {
   live decision = calls.deciding_on(step.terms)
   live commitment = calls.deciding_on(details)
   live title = step.terms.task.title
@@ -40,6 +40,7 @@ pub view StepButtons(step: StepCard, details: Details) {
       :accept => await Server.steps.accept(@decision.seen, @commitment.seen)
       :pass => await pass()
       :volunteer => await volunteer()
+      :record => on.record(Recording { step: @decision.seen, details: @commitment.seen })
       :finish => @is_finishing = true
       :release => await release()
       :reopen => await reopen()
@@ -51,7 +52,7 @@ pub view StepButtons(step: StepCard, details: Details) {
     for offered in step.actions key offered {
       <button
         class.primary={offered is :accept | :finish}
-        class.ghost={offered is :pass | :release | :reopen}
+        class.ghost={offered is :pass | :record | :release | :reopen}
         aria-label="{label(offered, is_mine(step))}: {@title}"
         on.click={await perform(offered)}
       >
@@ -68,6 +69,7 @@ table label(offered: StepAction, is_own: Bool) -> Str {
   :accept    | _     => "Accept"
   :pass      | _     => "Pass"
   :volunteer | _     => "Volunteer"
+  :record    | _     => "I did this"
   :finish    | _     => "Mark done"
   :release   | true  => "Hand back"
   :release   | false => "Release"
