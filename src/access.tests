@@ -232,7 +232,8 @@ fn set_up_family(name: Str) -> Customer {
   errand = sibling.send(Server.needs.add(plan("{name}'s bill", [("Pay it", 5, :anywhere)])))
   take_step(sibling, errand, 0)
   finish_step(sibling, errand, 0, "Paid by {name}.")
-  sibling.send(recording(sibling, sibling.send(Server.needs.add(furnace())), 0, 45))
+  visit = sibling.send(Server.needs.add(plan("{name}'s pills", [("Fill the box", 5, :in_person)])))
+  sibling.send(recording(sibling, visit, 0, 5))
   use_routines(sibling, name)
   admitted(organizer, "gone-{name}", :far).send(Server.leaving.leave())
   alone = founder("alone-{name}")
