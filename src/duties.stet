@@ -123,6 +123,20 @@ pub fn finish(edit need: Need, at: Size, completion: Completion, minutes: Minute
 // Finishes a step that nobody had accepted.
 pub fn record(edit need: Need, at: Size, completion: Completion, minutes: Minutes) {
   require at < need.steps.size
+  claim succeeds == ((old need).steps[at].progress is :open and (old need).can_begin(at))
+  claim if fails { identical(need, old need) }
+  claim if succeeds { rules.keeps_notices(old need, need) }
+  claim if succeeds {
+    rules.records_one((old need).steps, need.steps, at, completion, minutes)
+  }
+
+  claim if succeeds and minutes == (old need).steps[at].task.minutes {
+    changes_only_progress(old need, need, at)
+  }
+
+  claim if succeeds {
+    rules.is_lawful(completion.by, false, (old need).steps, need.steps)
+  }
 
   // Both are checked first, so that a refusal can't leave the step accepted.
   check_is_open(need.steps[at])

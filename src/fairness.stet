@@ -80,15 +80,28 @@ pub spec fn follows_the_round(before: State, after: State, family_id: Str, need_
   }
 }
 
-// A step has been accepted by whoever it was suggested for, or finished in the time estimated.
+// A step has been accepted by whoever it was suggested for, or finished in the time estimated, or
+// both at once.
 spec fn moves_no_total(db: State, family_id: Str, need_id: Str, was: Step, now: Step) -> Bool {
   tally_began = db.families.row(family_id)?.tally_began
   was.task == now.task and match (was.progress, now.progress) {
-    (:open, :accepted(by)) => any made in suggestions_of(db, family_id) {
-      is_about(made, need_id, now) and made.sharer_id == by
-    }
+    (:open, :accepted(by)) => is_suggested_for(db, family_id, need_id, now.task.id, by)
+    (:open, :done(it)) => is_suggested_for(db, family_id, need_id, now.task.id, it.by)
+      and credit(now, it.by, tally_began) == now.task.minutes
     (:accepted(by), :done(_)) => credit(now, by, tally_began) == credit(was, by, tally_began)
     else => false
+  }
+}
+
+pub spec fn is_suggested_for(
+  db: State,
+  family_id: Str,
+  need_id: Str,
+  step_id: Int,
+  id: Str,
+) -> Bool {
+  any made in suggestions_of(db, family_id) {
+    made.opening.need_id == need_id and made.opening.step_id == step_id and made.sharer_id == id
   }
 }
 

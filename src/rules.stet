@@ -1,7 +1,8 @@
 // The tests behind `State.rules`. The mutations don't use them, so that one slip can't get into
 // both a mutation and the rule that would have stopped it.
 import server/private_rows { Private }
-import ./need { Details, Need, Notice, Step }
+import ./need { Completion, Details, Need, Notice, Step, Task }
+import ./sharing { Minutes }
 import ./state { Round, Sibling, State, UserName }
 
 pub fn is_sibling(db: State, user: Str, family_id: Str) -> Bool {
@@ -216,6 +217,23 @@ pub fn has_only_live_notices(need: Need) -> Bool {
 pub spec fn details_of(db: State, user: Str, need_id: Str) -> Details? {
   sibling = try db.siblings.row(user)
   details_in(need_in(try db.needs.row((sibling.family_id, need_id))))
+}
+
+// The step at this position was open, with every earlier one done. Now it's done, in those minutes
+// and with its passes, and no other step differs.
+pub spec fn records_one(
+  was: [Step],
+  now: [Step],
+  at: Int,
+  completion: Completion,
+  minutes: Minutes,
+) -> Bool {
+  step = was.get(at) else return false
+  step.progress is :open
+    and (every earlier in 0..at { was[earlier].progress is :done(_) })
+    and now.size == was.size
+    and now[at] == Step { ..step, task: Task { ..step.task, minutes }, progress: :done(completion) }
+    and every i in 0..was.size { i == at or now[i] == was[i] }
 }
 
 // The name that a family sees for someone who is in it, or once was.

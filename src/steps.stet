@@ -122,6 +122,7 @@ export mutation record(
   minutes: Minutes,
   note: Note,
 ) {
+  claim if succeeds { records_only(old db, db, user.id, seen.value, minutes, note) }
   claim if succeeds {
     rules.details_of(old db, user.id, seen.value.need_id) == details.value
   }
@@ -143,6 +144,30 @@ export mutation record(
   if not goes_to_plan { rounds.renew(edit db, viewer) }
 }
 
+// The step that was seen is now done in the caller's name and counts toward the tally, and no other
+// step of any need differs.
+spec fn records_only(
+  before: State,
+  after: State,
+  user_id: Str,
+  terms: StepTerms,
+  minutes: Minutes,
+  note: Note,
+) -> Bool {
+  sibling = before.siblings.row(user_id) else return false
+  key = (sibling.family_id, terms.need_id)
+  (was, now) = (rules.steps_in(before.needs.row(key)), rules.steps_in(after.needs.row(key)))
+  tally_began = after.families.row(sibling.family_id)?.tally_began
+  after.needs.differs_only_at(before.needs, key) and any at, step in now {
+    step.progress is :done(completion)
+      and completion.by == user_id
+      and completion.note == note
+      and rules.records_one(was, now, at, completion, minutes)
+      and was[at].task == terms.task
+      and fairness.credit(step, user_id, tally_began) == minutes
+  }
+}
+
 // It has to count toward the tally, even if the clock has been set back since that began.
 fn completion_by(db: State, viewer: Viewer, now: Moment, note: Note) -> Completion {
   Completion { by: viewer.id, at: max(now, access.family(db, viewer).tally_began else now), note }
@@ -161,6 +186,10 @@ export mutation reopen(user: User, edit db: State, seen: Seen<StepTerms>) {
 }
 
 fn check_is_suggested(db: State, viewer: Viewer, terms: StepTerms) {
+  claim if succeeds {
+    fairness.is_suggested_for(db, viewer.family_id, terms.need_id, terms.task.id, viewer.id)
+  }
+
   if not is_suggested(db, viewer, terms) {
     fail calls.invalid("The plan has changed, and that step is no longer suggested for you.")
   }
@@ -168,11 +197,7 @@ fn check_is_suggested(db: State, viewer: Viewer, terms: StepTerms) {
 
 fn is_suggested(db: State, viewer: Viewer, terms: StepTerms) -> Bool {
   claim if result {
-    any made in fairness.suggestions_of(db, viewer.family_id) {
-      made.opening.need_id == terms.need_id
-        and made.opening.step_id == terms.task.id
-        and made.sharer_id == viewer.id
-    }
+    fairness.is_suggested_for(db, viewer.family_id, terms.need_id, terms.task.id, viewer.id)
   }
 
   rounds.suggested_for(access.round(db, viewer), terms.need_id, terms.task.id) == viewer.id
