@@ -114,6 +114,15 @@ def use_routines(organizer, needs):
         organizer.call(route, seen=organizer.call("routines/all")[0]["terms"])
 
 
+def record_first_steps(sibling):
+    for need in sibling.call("board/under_way")["under_way"]:
+        if need["is_from_routine"]:
+            seen = need["steps"][0]["terms"]
+            sibling.call("steps/record", seen=seen, details=need["details"], minutes=1440, note="x" * 2000)
+    [load] = [load for load in sibling.call("balance/loads") if load["person"]["is_me"]]
+    assert load["done"] == ROUTINES * 1440
+
+
 def exercise():
     organizer, others = gather_family()
     for _ in range(FINISHED):
@@ -136,6 +145,7 @@ def exercise():
     assert len(others[0].call("my_share/share")["notices"]) == NEEDS - 1
     assert len(others[1].call("board/under_way")["under_way"]) == NEEDS
     use_routines(organizer, needs)
+    record_first_steps(others[0])
     organizer.call("leaving/remove", id=loads[-1]["id"])
 
 
