@@ -1,6 +1,6 @@
 # The Far Sibling's Share
 
-A web app for siblings who are helping their father. They list what he needs, and split each need into ordered steps that can be done from anywhere or only in person. The in-person steps are shared out among those who live nearby, and then the remote ones go to whoever has the lightest total, so those far away carry real work. Each sibling accepts or passes on their suggestions, and sees which of their steps can begin.
+A web app for siblings who are helping their father. They list what he needs, and split each need into ordered steps that can be done from anywhere or only in person. The in-person steps are shared out among those who live nearby, and then the remote ones go to whoever has the lightest total, so those far away carry real work. Each sibling accepts or passes on their suggestions, and sees which of their steps can begin. Someone who has already done the next step of a need can record it in one go, with "I did this".
 
 What comes round again, such as groceries or bills, can be a routine, which puts a need on the list a few days before each of its dates. A routine's days are UTC days, wherever the family lives, so a need that appears on the 9th is there on the evening of the 8th in New York.
 
@@ -16,13 +16,14 @@ Create an account with the code that's printed, start a list, and send your sibl
 
 | Rule | Proved | Checked on every save, or only tested |
 |-|-|-|
-| Each step goes to the lowest running total among those who could take it. A tie goes to a distant sibling, and then to whoever joined first | For every mutation: it saves a round that starts from the family's true totals and follows this rule. Or else it leaves the round, the siblings and the tally alone, and a step changes only by being accepted as suggested, or finished in its estimate | The totals and who is named are also checked on every save. The order of joining is only checked there. The totals that the screens show are only tested, and so is keeping the tally right when the clock is set back |
+| Each step goes to the lowest running total among those who could take it. A tie goes to a distant sibling, and then to whoever joined first | For every mutation: it saves a round that starts from the family's true totals and follows this rule. Or else it leaves the round, the siblings and the tally alone, and a step changes only by being accepted as suggested, finished in its estimate, or both at once | The totals and who is named are also checked on every save. The order of joining is only checked there. The totals that the screens show are only tested, and so is keeping the tally right when the clock is set back |
 | The in-person steps are shared out first, and each kind by its need's date, with the older need winning a tie | For every mutation, in the same way. "Older" means a lower id, which the store hands out in order | The order on the screens is only tested |
 | No step is suggested for a distant sibling if it's in person, for someone who has passed on it, or for an outsider | For every mutation, starting from an empty server. Given such rows, it's proved of what's sent for the board, a need and your own suggestions. The table of turns is proved never to show a distant sibling as chosen for an in-person step | The saved suggestions are also checked on every save. That those screens leave nothing out is only tested |
-| You're shown which of your accepted steps can begin | You're sent as ready exactly those whose earlier steps are all done, and as waiting exactly the rest. `duties.finish`, which finishes a step, is allowed exactly when it's yours and can begin | No need is saved with its steps done out of order, or called off with a step left to do. That each step is listed only once is only tested |
+| You're shown which of your accepted steps can begin | You're sent as ready exactly those whose earlier steps are all done, and as waiting exactly the rest. `duties.finish`, which finishes an accepted step, is allowed exactly when it's yours and can begin | No need is saved with its steps done out of order, or called off with a step left to do. That each step is listed only once is only tested |
 | A step keeps its passes, in order, until its wording, minutes or place is edited, and then has none. A pass is added only for the caller, or for the holder who hands the step back or is released, and never twice. Handing back always counts as one, and leaving never does | For every mutation | That pressing Pass saves one, that it takes a suggestion, and that no name is left off the screen, are only tested |
 | A step becomes someone's duty only by their own call, and nobody else can change what it asks or finish it | For every mutation | |
-| Nobody else changes a need's title, notes or date around your unfinished step without your being shown what differs | For every mutation: someone else's change gives you a notice of the values before it, or leaves yours as it is, unless it has nothing left to say. Your own calls leave it too, unless they edit those values or touch no step, as "Got it" does. A need's screen is sent your notice and nobody else's, and Your share is sent each of yours in a need that's under way. Accept, Volunteer and "Got it" only work with the need's present values | That a notice goes with your last step or the last difference, and that you have at most one in a need, is checked on every save. What your own edit does to it, that "Got it" removes it, its mail, and that the page sends back the values that it drew, are only tested |
+| "I did this" happens whole or not at all, in the name of whoever pressed it, and counts once | A call that works found the step open and as it was seen, with every earlier one done. It leaves it done in the caller's name, with their minutes and note and its passes, and counting toward the tally. No other step of any need changes. `duties.record` is allowed exactly when the step is open and can begin, and otherwise leaves the need as it was | Cancelling, lost replies, crashes and two people pressing together are only tested. So are its mail, and that the other suggestions stay put when it was yours and took its estimate |
+| Nobody else changes a need's title, notes or date around your unfinished step without your being shown what differs | For every mutation: someone else's change gives you a notice of the values before it, or leaves yours as it is, unless it has nothing left to say. Your own calls leave it too, unless they edit those values or touch no step, as "Got it" does. A need's screen is sent your notice and nobody else's, and Your share is sent each of yours in a need that's under way. Accept, Volunteer, "I did this" and "Got it" only work with the need's present values | That a notice goes with your last step or the last difference, and that you have at most one in a need, is checked on every save. What your own edit does to it, that "Got it" removes it, its mail, and that the page sends back the values that it drew, are only tested |
 | Nothing that someone does after leaving changes the name beside their old steps and passes, unless they're let in again | For every mutation: the name that a family has for someone outside it stays as it was, even in the change that takes them out. That's the name on a step and its passes, for the board and a need | The names beside notes, in the table of finished needs, in refusals and among those asking to join are only tested |
 | One account's requests to join cause at most one mail to a family in 24 hours | Not proved | Tested on random histories, with restarts, new organizers and a relay that's down. As with any mail, the same one can arrive twice if the server dies just as the relay takes it |
 | Only its holder or the organizer can take a step away, and nobody can erase another's finished step, short of the organizer deleting the whole list | For every mutation | That the others have left first is checked on every save. That a leaver's unfinished steps are all freed is only tested |
