@@ -12,31 +12,47 @@ Create an account with the code that's printed, start a list, and send your sibl
 
 ## What's proved, and what's only tested
 
-"Proved for every mutation" covers the job that makes a routine's dates appear, and any mutation or job that's added later. It's about the changes that this build makes, and says nothing of rows that an earlier one saved.
+A rule that's *proved* holds for every input. One that's *checked on every save* is tested as the server runs, and a change that breaks it isn't saved. Unless a rule says otherwise, its proof covers every change that the server can make, including those that routines make by themselves and any that's added later.
 
-| Rule | Proved | Checked on every save, or only tested |
-|-|-|-|
-| Each step goes to the lowest running total among those who could take it. A tie goes to a distant sibling, and then to whoever joined first | For every mutation: it saves a round that starts from the family's true totals and follows this rule. Or else it leaves the round, the siblings and the tally alone, and a step changes only by being accepted as suggested, finished in its estimate, or both at once | The totals and who is named are also checked on every save. The order of joining is only checked there. The totals that the screens show are only tested, and so is keeping the tally right when the clock is set back |
-| The in-person steps are shared out first, and each kind by its need's date, with the older need winning a tie | For every mutation, in the same way. "Older" means a lower id, which the store hands out in order | The order on the screens is only tested |
-| No step is suggested for a distant sibling if it's in person, for someone who has passed on it, or for an outsider | For every mutation, starting from an empty server. Given such rows, it's proved of what's sent for the board, a need and your own suggestions. The table of turns is proved never to show a distant sibling as chosen for an in-person step | The saved suggestions are also checked on every save. That those screens leave nothing out is only tested |
-| You're shown which of your accepted steps can begin | You're sent as ready exactly those whose earlier steps are all done, and as waiting exactly the rest. `duties.finish`, which finishes an accepted step, is allowed exactly when it's yours and can begin | No need is saved with its steps done out of order, or called off with a step left to do. That each step is listed only once is only tested |
-| A step keeps its passes, in order, until its wording, minutes or place is edited, and then has none. A pass is added only for the caller, or for the holder who hands the step back or is released, and never twice. Handing back always counts as one, and leaving never does | For every mutation | That pressing Pass saves one, that it takes a suggestion, and that no name is left off the screen, are only tested |
-| A step becomes someone's duty only by their own call, and nobody else can change what it asks or finish it | For every mutation | |
-| "I did this" happens whole or not at all, in the name of whoever pressed it, and counts once | A call that works found the step open and as it was seen, with every earlier one done. It leaves it done in the caller's name, with their minutes and note and its passes, and counting toward the tally. No other step of any need changes. `duties.record` is allowed exactly when the step is open and can begin, and otherwise leaves the need as it was | Cancelling, lost replies, crashes and two people pressing together are only tested. So are its mail, and that the other suggestions stay put when it was yours and took its estimate |
-| Nobody else changes a need's title, notes or date around your unfinished step without your being shown what differs | For every mutation: someone else's change gives you a notice of the values before it, or leaves yours as it is, unless it has nothing left to say. Your own calls leave it too, unless they edit those values or touch no step, as "Got it" does. A need's screen is sent your notice and nobody else's, and Your share is sent each of yours in a need that's under way. Accept, Volunteer, "I did this" and "Got it" only work with the need's present values | That a notice goes with your last step or the last difference, and that you have at most one in a need, is checked on every save. What your own edit does to it, that "Got it" removes it, its mail, and that the page sends back the values that it drew, are only tested |
-| Nothing that someone does after leaving changes the name beside their old steps and passes, unless they're let in again | For every mutation: the name that a family has for someone outside it stays as it was, even in the change that takes them out. That's the name on a step and its passes, for the board and a need | The names beside notes, in the table of finished needs, in refusals and among those asking to join are only tested |
-| One account's requests to join cause at most one mail to a family in 24 hours | Not proved | Tested on random histories, with restarts, new organizers and a relay that's down. As with any mail, the same one can arrive twice if the server dies just as the relay takes it |
-| Only its holder or the organizer can take a step away, and nobody can erase another's finished step, short of the organizer deleting the whole list | For every mutation | That the others have left first is checked on every save. That a leaver's unfinished steps are all freed is only tested |
-| Only the organizer lets someone in, removes someone else or changes who lives nearby. Only a family's siblings change its needs, its suggestions or its routines, except that a routine moves on through its dates and adds its own needs, which are then shared out. Nobody sets another's name or turns off their mail | For every mutation | That the organizer is one of the siblings is checked on every save, and of the rows that a new release starts with |
-| Each of a routine's dates goes on the list at most once | For every mutation, whatever the clock says: a routine's new need is dated after the last that it put on the list, that last date never goes back, and no change adds one date twice. This trusts the store never to give a new routine a stopped one's id | |
-| A routine makes nothing anyone's duty, and never edits or removes a need | For every mutation: one that changes a routine, short of deleting the whole list, can only add needs, each with its routine's title, notes and steps, all open and with no passes | That a need appears only when it's due, and never as the fourth of its routine's under way, is checked on every save |
-| While the server runs, no due date is forgotten | Only in part. Of the routines that are due and have room, the one picked has the earliest date, and is the older on a tie. A routine drops nothing by itself until its next date has passed, and what it's left with is then due | Counting the dates and the needs under way, waking on time, and showing what's held up are only tested, on random histories with outages and a clock that's set back |
-| A stale screen can't skip or stop a routine, or undo an edit | Skip and Stop only work with the routine's present next date and count of edits | That a stale form is refused, which dates may be chosen, and that the page sends back what it drew, are only tested |
-| Nobody outside a family can tell what the father needs | For someone in no family, the needs, routines and suggestions make no difference to the reply or the refusal of any query that src/privacy.stet lists, which today is each one about a family. For another family's sibling, they make none to the rows that src/access.stet opens for them, and no other code may open one for a reply. The Family screen is sent the link, and who is waiting, only for the organizer | Whole replies to another family's sibling, and the replies of mutations, are only tested, on each route. Timing isn't looked at |
+All the proofs share these limits:
+- They stop at what the server sends. The page and the mail are only tested, and that includes the page's sending back what it showed.
+- They trust Stet's store and sign-in, and the store's giving out ids in order and never twice. They say nothing of data that an earlier build saved.
+- They would also hold of a server that refused every request, or saved nothing. That each button works is only tested.
 
-The proofs about mutations and replies would also hold of a server that refused every call, or saved nothing. So src/rounds.tests, src/notices.tests and src/routine_histories.tests play random histories in which each button that's offered has to work, and compare the screens' data with plain models. The limits on needs and routines are checked on every save, and those on siblings and people waiting are only tested. A search sends generated requests to each route but the one that sets a password from a mailed link, which has a scene of its own.
+### Suggestions
+- **Each step is suggested for the lowest running total among those who could take it.** A tie goes to a distant sibling, and then to whoever joined first. It's proved that every change either shares the steps out again in this way, from the true totals, or moves nobody's running total. Keeping the order of joining is checked on every save. The totals on the screens are only tested, and so is the tally when the clock is set back.
+- **In-person steps are shared out first.** Each kind goes by its need's date, and the older need wins a tie. This is proved, but the order on the screens is only tested.
+- **Nobody is suggested a step that they couldn't take,** because they're far away and it's in person, they've passed on it, or they're outside the family. This is proved of what's saved, and of what's sent for the Needs screen, a need and your own suggestions. For Balance's table, only the part about distance is proved. That those screens leave nothing out is only tested.
+- **A pass lasts until the step's wording, minutes or place is edited,** which clears them all. A step lists only those who passed on it, handed it back or were released from it, once each and in order. Handing back always counts as a pass, and leaving never does. All that is proved. It's only tested that Pass saves one, that it works only on your own suggestion, and that the screen shows every name.
 
-The proofs stop at what the server returns, and trust Stet's store and sign-in. Nothing about the page or the mail is proved. Their tests use several people at once, stale screens, lost replies, restarts and a phone's width.
+### Duties
+- **A step becomes your duty only when you accept it.** It's proved that only something you do yourself can make it yours, and that nobody else can then reword it, change its minutes or place, or finish it. Which of your buttons can make it yours is only tested.
+- **Only you or the organizer can take your step away, and nobody else can erase one that you've finished.** This is proved, with one exception: the organizer can delete the whole list. It's only tested that everyone else has to have left before that, and that leaving frees all of your unfinished steps.
+- **You're shown which of your accepted steps can begin.** It's proved that those are exactly the ones whose earlier steps are all done, and that the rest are shown as waiting. That each is listed once is only tested. It's checked on every save that steps are done in order, and that a need that's called off has none left to do.
+- **"I did this" happens whole or not at all, in your name, and counts once.** It's proved that when it works, the step was open, could begin, and was as you saw it. That step is then done in your name, with your minutes and note. It keeps its passes and counts toward the tally, and no other step changes. Cancelling, lost replies, crashes and two people pressing together are only tested. So is leaving the other suggestions alone when the step was suggested for you and took its estimate.
+- **You're shown when someone else changes a need's title, notes or date around your unfinished step.** This has a known gap. A notice goes by the values before the first change, even if you've accepted another step since. So if someone changes them back, it goes without a word (see REVIEWS.md).
+  - It's proved that their change gives you a notice, or keeps the one that you have, unless the values are back as that notice had them. Your share and the need's screen are sent your notices, and nobody else's. Accept, Volunteer, "I did this" and "Got it" work only if you saw the present values.
+  - It's checked on every save that you have at most one notice in a need, and that it goes with your last step or the last difference.
+  - What your own edit does to a notice is only tested, and so is removing it with "Got it".
+
+### The family
+- **Only the organizer lets someone in, removes someone else or says who lives nearby.** This is proved, and so is that nobody sets another's name or turns off their mail. That the organizer is one of the siblings is checked on every save, and when a new release starts.
+- **Only a family's siblings change its needs, suggestions and routines.** This is proved, with one exception: a routine can move on to a later date and add its needs, which are then shared out. That only a sibling can skip a next date that hasn't passed is checked on every save.
+- **Nobody outside a family can tell what the father needs.** For someone in no family, it's proved that the needs, routines and suggestions make no difference to anything that they can ask to see. That covers the queries listed in src/privacy.stet, which today are all those about a family. For another family's sibling, it's proved that only their own family's are opened for them, and the whole replies are only tested. Replies to changes are only tested too, and timing isn't looked at.
+- **Only the organizer's Family screen is sent the link to join, and who is waiting.** This is proved.
+- **Someone who has left keeps the name that they had then,** unless they're let in again. This is proved of the name on a step and its passes, on the Needs screen and a need's own. Other places are only tested, such as notes, finished needs, refusals and requests to join.
+- **One account's requests to join cause at most one mail to a family in 24 hours.** This is only tested. As with any mail, the same one can arrive twice if the server dies just as it's sent.
+
+### Routines
+- **Each of a routine's dates goes on the list at most once.** This is proved, whatever the clock says.
+- **A routine makes nothing anyone's duty, and never edits or removes a need.** It's proved that it only adds needs, each with the routine's title, notes and steps, all open and with no passes. It's checked on every save that one appears only when it's due, and never while three of that routine's are under way.
+- **While the server runs, no due date is forgotten.** This is mostly only tested: counting the dates and the needs under way, waking on time, which dates are dropped, and showing what's held up. Two helpers are proved, but not that their answers are followed. One picks the earliest due date that has room, and the older routine on a tie. The other drops nothing until the next date has passed, and then stops at a date that's due.
+- **A stale screen can't skip or stop a routine, or undo an edit.** It's proved that Skip and Stop work only if the routine and its next date are as you saw them. Refusing a stale edit form is only tested, and so is which dates may be chosen.
+
+### Limits and tests
+The limits of 50 needs under way and 20 routines are checked on every save. Those on siblings and people waiting are only tested.
+
+src/rounds.tests, src/notices.tests and src/routine_histories.tests play random histories in which each button that's offered has to work, and compare the screens' data with plain models. Other tests use several people at once, stale screens, lost replies, restarts, a wrong clock, a mail relay that's down and a phone's width. Generated requests go to every route but the one that sets a password from a mailed link, which has a test of its own.
 
 Each call reads all of its family's needs, so it slows as their history grows. test/largest_family.py runs twelve siblings with 1,000 steps to do, 550 notices, 20 routines and 500 finished needs, where no call took more than a tenth of a second on our machine.
 
