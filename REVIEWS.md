@@ -28,3 +28,38 @@ Each of these was seen, and may be deliberate.
 - **"I did this", on the page:** a reload, Escape, odd minutes, notes at the limit, and 360 pixels wide. While its form was open, someone else recorded the step, called the need off, or removed the sibling.
 - **The edit forms:** a step recorded while it was being moved or removed, and a routine reordered, changed, skipped or stopped by someone else. Also lost replies, and drafts of "Repeat this" for two needs.
 - **Odd values:** the years 1 and 9999, far eastern and western time zones, the largest step ids, and notes with markup, control characters and mixed line endings.
+
+## 9 January 2027, a second look at the same code
+
+One small bug was found. The family and Furnace are as above, and the bug above is still there.
+
+### Bug: finished steps can be reordered, which changes who may reopen and when the need ended
+**Input.**
+1. Noor finishes "Get quotes", and then Theo finishes "Book the visit". Noor can't reopen hers: "The next step has been done since."
+2. Noor opens Edit, where both steps are drawn locked. She drags "Get quotes" below "Book the visit", and saves.
+
+**The right answer.** The finished steps stay in the order that they were done. NOTES.md lets a sibling "reorder the unfinished steps", and reopen a finished one only "until the next one is done". So Theo can still reopen his, and Noor can't.
+
+**What the program did.** It saved the new order, so the need says that the visit was booked before the quotes were got. Theo's Reopen was refused with "The next step has been done since", though nobody had done anything since, so he can't correct his minutes. Noor's Reopen worked, which removed her note and made the step hers to do again.
+
+It also makes the Finished list wrong. Noor does the quotes on 1 March, and Theo does the other three on 20 March. If the quotes are then moved to the end, "Ended" goes from Mar 20 to Mar 1.
+
+### For the owner to decide
+Each of these was seen, and may be deliberate.
+- **Should Call off warn that it deletes a need with no finished step?** It says only "Its unfinished steps will be dropped", but the title and notes go for good, and it isn't under Finished. Any sibling can do it while nobody else has a step. A phone number that Maya added to the notes while Noor's question was open went too, with no request for another look.
+- **Should anyone be mailed when a step needs a volunteer?** Maya, the only one nearby, passes on driving Dad. Nobody is mailed, so the others only find out if they open the app.
+- **Should a refused mail be tried again?** Noor's mailbox is full (552) when her first suggestion is made. That mail is dropped after one try, and NOTES.md gives her no other until she has answered the suggestion that she never heard of.
+- **Should the organizer be able to correct a former sibling's name?** Theo renames himself "Maya took the money" and then leaves. That stays beside his finished steps, and nobody in the family can change it.
+- **Should "Count everything" ask first?** One press forgets when the tally began, and a fresh tally can only begin from now. "Start a fresh tally", beside it, does ask.
+- **Should a routine's first date go by the reader's day?** At 7 pm in Los Angeles, choosing today is refused with "Choose today or a later date." README.md says that a routine's days are UTC days, but the form doesn't.
+- **Should a called-off need's "Ended" be the day that it was called off?** One that was called off on 20 March is listed and sorted as Mar 1, the day of its last finished step.
+- **Should a template keep a title that was typed?** "A repair" replaces "Fix the leak over the porch" with "Get the furnace repaired". It asks only before replacing steps.
+
+### What was tried, and held
+Most of this used the built server, with Chromium and a mail relay on the same machine.
+- **Upgrades and files:** random histories saved by two earlier builds (a9d20a5 and e6d897d) opened with the same list, totals and names, and took 400 more random turns each with no 500. The server refused to start on a data file that was cut short, or on a folder that another was using.
+- **Mail:** after a refused address or a full mailbox, later mails still went, to that person and to the others.
+- **Two people editing one need:** twenty pairs of rewording, removing, adding, reordering and changing the notes, and a step edited, finished, reopened or handed back under an open form. Nobody's change was silently undone. When Mark done's form left the screen, its note was quoted.
+- **Doing it twice:** double clicks on Accept, Pass, Let in and Remove step, and double taps on Let in, didn't reach the next row. Lost replies to leaving, removing, letting in, handing over and deleting the list showed no error.
+- **Accounts:** a shared browser showed the next person no draft, and Back after signing out showed no need. Open screens followed being let in and removed. Names that were blank, the same as another's, emoji or markup were refused or shown plainly.
+- **The largest list, on the page:** with twelve siblings, 1,000 steps to do and 1,500 finished needs, each screen was drawn within two seconds. On smaller lists, Balance's table followed people joining and leaving, and the Finished list sorted and searched. Some 2,000 random presses in two tabs gave no error.
