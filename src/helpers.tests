@@ -69,6 +69,8 @@ pub fn furnace() -> Plan {
   ])
 }
 
+pub fn furnace_by_the_10th() -> Plan { Plan { ..furnace(), due: day("2027-03-10") } }
+
 // Its steps are suggested for Noor, Maya and Theo, in that order.
 pub fn cardiology() -> Plan {
   visit = plan("Cardiology visit", [

@@ -5,7 +5,7 @@ import time
 import server/scenarios { Checkpoint, TestClient, checkpoint, kill, start, wait }
 import ./helpers {
   accepting, calling_off, cardiology, id_of, invitation_code, details_seen, edit_need, finish_step,
-  refusal, seen, set_date, take_step, who_has,
+  furnace_by_the_10th, refusal, seen, set_date, take_step, volunteering, who_has,
 }
 import ./joining
 import ./leaving
@@ -124,6 +124,38 @@ test "someone who edits a need while their notice stands is shown it if their ed
     expect changes_for(maya, id) == ["February 10, 2027", "February 7, 2027"]
     set_date(noor, id, "2027-02-10")
     expect changes_for(maya, id) == ["February 7, 2027", "February 10, 2027"]
+  })
+}
+
+test "after taking on another step, a sibling is told of a change from the date that they saw then" {
+  with_need(furnace_by_the_10th(), (maya, noor, _, id) => {
+    noor.send(accepting(noor, id, 0))
+    since = checkpoint()
+    set_date(maya, id, "2027-03-20")
+    expect mails("noor", since).size == 1
+    take_step(noor, id, 3)
+    after_volunteering = changes_for(noor, id)
+    if each(true, false) { finish_step(noor, id, 0) }
+    day = each(10, 11)
+    set_date(maya, id, "2027-03-{day}")
+    expect changes_for(noor, id) == ["March 20, 2027", "March {day}, 2027"]
+    expect after_volunteering.is_empty() and mails("noor", since).size == 2
+  })
+}
+
+test "taking on a step answers one's own notice, and only if it works" {
+  with_need(furnace_by_the_10th(), (maya, noor, theo, id) => {
+    noor.send(accepting(noor, id, 0))
+    theo.send(accepting(theo, id, 1))
+    stale = volunteering(noor, id, 3)
+    set_date(maya, id, "2027-03-20")
+    later: List<Text> = ["March 10, 2027", "March 20, 2027"]
+    expect refusal(noor, stale).contains("Have another look.") and changes_for(noor, id) == later
+
+    noor.open_tab("/needs/{id}").click("Volunteer: Pay the bill")
+    expect changes_for(noor, id).is_empty() and changes_for(theo, id) == later
+    set_date(maya, id, "2027-03-10")
+    expect changes_for(noor, id) == later.reversed() and changes_for(theo, id).is_empty()
   })
 }
 
