@@ -3,6 +3,7 @@ import tasks
 import test_tabs { BrowserTab, css }
 import time
 import server/scenarios { Checkpoint, TestClient, checkpoint, kill, start, wait }
+import ./access { StepAction }
 import ./helpers {
   accepting, calling_off, cardiology, id_of, invitation_code, details_seen, edit_need, finish_step,
   furnace_by_the_10th, refusal, seen, set_date, take_step, volunteering, who_has,
@@ -159,6 +160,25 @@ test "taking on a step answers one's own notice, and only if it works" {
   })
 }
 
+// Noor has booking throughout, and the quotes are suggested for her.
+test "of the buttons on a step, only Accept and Volunteer answer a notice" {
+  presses: List<List<StepAction>> = [
+    [:accept], [:volunteer], [:pass], [:pass, :volunteer], [:record], [:record, :reopen],
+    [:record, :reopen, :finish], [:record, :reopen, :release],
+  ]
+
+  pressed = presses[each(0..presses.size)]
+  with_need(furnace_by_the_10th(), (maya, noor, theo, id) => {
+    take_step(theo, id, 3)
+    take_step(noor, id, 1)
+    set_date(maya, id, "2027-03-20")
+    for action in pressed { noor.send(call_for(action, noor, seen(noor, id, 0))) }
+    is_answered = pressed.any(action => action is :accept | :volunteer)
+    expect (noor.send(Server.needs.one(id)).notice is none) == is_answered
+    expect theo.send(Server.needs.one(id)).notice is not none
+  })
+}
+
 test "whichever comes first, an edit and an Accept or a Got it leave nobody uninformed" {
   set_time_limit(5m)
   with_need(cardiology(), (maya, noor, theo, id) => {
@@ -208,13 +228,13 @@ test "whoever has a step to do is shown each value that isn't what they believe"
     var memories = List.filled(3, Memory { believed: present })
     since = checkpoint()
     for (mover, move) in moves {
-      make_move(move, family[mover], maya, id)
+      agrees = make_move(move, family[mover], maya, id)
       was = replace(edit present, parts_of(details_seen(maya, id).value))
       for at, sibling in family {
         need = sibling.send(Server.needs.one(id))
         has_duty = need.steps.any(step => step.status is :accepted(holder) and holder.is_me)
         edit memory = memories[at]
-        if not has_duty or (at == mover and move is :got_it) {
+        if not has_duty or (at == mover and agrees) {
           (memory.believed, memory.at_first) = (present, none)
         } else if at == mover and move is :set(part, _) and present != was {
           memory.believed[part] = present[part]
@@ -241,14 +261,17 @@ fn check_notice(notice: NoticeCard?, memory: Memory, present: [Text]) {
   }
 }
 
-fn make_move(move: Move, mover: TestClient, organizer: TestClient, id: Str) {
+// Returns whether the mover has agreed to the need as it stands.
+fn make_move(move: Move, mover: TestClient, organizer: TestClient, id: Str) -> Bool {
   steps = mover.send(Server.needs.one(id)).steps
   match move {
     :set(0, value) => edit_need(mover, id, (edit typed) => { typed.title = "Visit {value}" })
     :set(1, value) => edit_need(mover, id, (edit typed) => { typed.notes = "At {value + 1} pm" })
     :set(_, value) => set_date(mover, id, ["2027-02-10", "2027-02-05", ""][value])
     :press(at, button) => if steps.get(at) is some(step) and not step.actions.is_empty() {
-      mover.send(call_for(step.actions[button % step.actions.size], mover, Seen.of(step.terms)))
+      action = step.actions[button % step.actions.size]
+      mover.send(call_for(action, mover, Seen.of(step.terms)))
+      return action is :accept | :volunteer
     }
     :got_it => mover.send(Server.notices.acknowledge(id, details_seen(mover, id)))
     :go => if id_of(mover) != id_of(organizer) {
@@ -263,4 +286,6 @@ fn make_move(move: Move, mover: TestClient, organizer: TestClient, id: Str) {
       organizer.send(calling_off(organizer, id))
     }
   }
+
+  move is :got_it
 }

@@ -202,6 +202,17 @@ pub fn details_in(need: Need) -> Details {
   Details { title: need.title, notes: need.notes, due: need.due }
 }
 
+// Whoever takes on a step agrees to the need as it stands, so nothing earlier is kept for them to
+// measure the next change from.
+pub fn goes_by_latest_agreement(user: Str, was: Private<Need>?, now: Private<Need>?) -> Bool {
+  edited = need_in(now else return true)
+  not takes_on(user, steps_in(was), edited.steps) or edited.notices.all(it => it.sibling_id != user)
+}
+
+fn takes_on(user: Str, was: [Step], now: [Step]) -> Bool {
+  now.any(step => step.progress == :accepted(user) and was.has(Step { ..step, progress: :open }))
+}
+
 // Each notice has something to say, to someone who has a step to do and no other notice.
 pub fn has_only_live_notices(need: Need) -> Bool {
   need.notices.all(notice => {

@@ -309,6 +309,12 @@ pub State is saved_state.Stored {
 
     tx.guard_rule("a notice goes with the last step, or the last difference", notices_live)
 
+    agreed_afresh = needs.all_changes(before.needs, (_, was, now) => {
+      rules.goes_by_latest_agreement(user, was, now)
+    })
+
+    tx.guard_rule("taking on a step answers one's notice", agreed_afresh)
+
     has_room = needs.all_changes(before.needs, (key, was, now) => {
       rules.keeps_to_the_limit(after, key.0, was, now)
     })

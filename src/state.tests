@@ -517,6 +517,9 @@ test "a notice lasts until it's answered, or has nothing left to say" {
     ("maya", noticed("Furnace", held, hers), "a notice goes"),
     ("noor", noticed("Boiler", done, []), none),
     ("noor", noticed("Boiler", done, hers), "a notice goes"),
+    ("noor", noticed("Boiler", held[..2] + [:accepted("noor")], hers), "answers one's notice"),
+    ("maya", noticed("Boiler", held[..2] + [:accepted("maya")], hers), none),
+    ("maya", noticed("Boiler", held[..2] + [:accepted("maya")], []), "leaves them a notice"),
   ]
 
   (user, changed, rule) = cases[each(0..cases.size)]
