@@ -1,8 +1,5 @@
 # Notes
 
-## Open questions
-- Should "I did this" work on a step while an earlier one isn't done? It was asked for on steps that nobody has accepted, but steps are always finished in order. That rule is kept, so it's offered only on a step that can begin, like Mark done, and is refused on a later one. Someone who paid the bill early has to wait, or move that step up by editing the need.
-
 ## Rules that always hold
 
 ### Who may see and do what
@@ -36,7 +33,7 @@
 - It records a step only in the name of the sibling who pressed it, and counts its minutes once, even if a reply is lost or two people press together.
 
 ### Notices
-- While someone has an accepted, unfinished step in a need, nobody else can change its title, notes or date without their being shown what differs. They get a notice, on Your share and on the need's screen, and only they see it.
+- While someone has an accepted, unfinished step in a need, nobody else can make its title, notes or date differ from what they last agreed to without their being shown what differs. They get a notice, on Your share and on the need's screen, and only they see it.
 - A notice blocks nothing and changes no suggestion.
 
 ### Routines
@@ -46,8 +43,9 @@
 - An edit from a stale form never silently undoes someone's change to a routine, or brings back a date.
 
 ## Other rules
-- A notice gives the earlier and the present value of each of the three that differs. "Earlier" is from before the first edit, however many follow and whoever makes them.
+- A notice gives the earlier and the present value of each of the three that differs. "Earlier" is from before the edit that raised it, however many follow and whoever makes them.
 - A notice goes when its sibling presses "Got it", when they have no unfinished step left in that need, or when all three values are back as they were. Reopening a step doesn't bring it back. "Got it" is refused if any of the three differs from what their screen showed.
+- A successful Accept or Volunteer counts as "Got it" for that need, so a later change brings a new notice and mail. No other button counts.
 - One's own edit raises no notice, and leaves a standing one in place. If someone else then undoes that edit, the value isn't taken to be back as it was: the notice stays, and gives what the sibling wrote as the earlier value.
 - A sibling may pass on a suggestion. It then goes to the lowest total among those who haven't passed on it.
 - Finished work stays in a running total until the organizer starts a fresh tally.
@@ -57,7 +55,7 @@
 - Accepting a suggestion, finishing an accepted step in the time estimated, or doing both at once with "I did this", leaves the other suggestions as they were. Any other change to the steps, the siblings or the tally shares out again whatever hasn't been accepted.
 - A step that nobody could take, because all have passed or nobody is nearby, is shown to everyone as needing a volunteer.
 - Anyone can volunteer for a step that hasn't been accepted, even one that they passed on.
-- "I did this" is on the need's screen and on Your share, and is quieter than Accept. It asks for the minutes, starting from the estimate, and an optional note, within Mark done's limits. It doesn't matter who the step was suggested for or who has passed, and a distant sibling isn't asked about being there.
+- "I did this" is only for a step that can begin. It's on the need's screen and on Your share, and is quieter than Accept. It asks for the minutes, starting from the estimate, and an optional note, within Mark done's limits. It doesn't matter who the step was suggested for or who has passed, and a distant sibling isn't asked about being there.
 - A step that's recorded in that way is a finished step like any other. If it's reopened, it's that sibling's accepted step, so the thanks that follow have no Undo.
 - "I did this" is refused if the step has been edited, removed or accepted since the screen was drawn. Its form stays open, with what was typed, even if the step leaves the screen behind it.
 - Handing a step back, or having it released, counts as passing on it. Leaving or being removed doesn't.

@@ -172,9 +172,10 @@ pub fn is_new(step: Step, was: [Step]) -> Bool {
 // ## Notices
 
 // Whoever has a step to do keeps their notice as it is, or gets one if the details change. Only
-// their own call is let off, if it edits the details or touches no step, as "Got it" does.
+// their own call is let off, if it edits the details, takes on a step, or touches no step, as
+// "Got it" does.
 pub fn keeps_holders_told(user: Str, was: Need, now: Need) -> Bool {
-  is_edit_or_answer = details_in(was) != details_in(now) or was.steps == now.steps
+  is_edit_or_answer = details_in(was) != details_in(now) or takes_on(user, was.steps, now.steps) or was.steps == now.steps
   now.steps.all(step => {
     step.progress is not :accepted(by)
       or (by == user and is_edit_or_answer)
@@ -303,4 +304,19 @@ pub spec fn keeps_all_notices(before: State, after: State) -> Bool {
         and now is some(edited)
         and keeps_notices(need_in(saved), need_in(edited)))
   }
+}
+
+// What's asked of Accept and Volunteer: the sibling's notice goes, and everyone else's stays.
+pub spec fn answers_own_notice(user: Str, was: Need, now: Need) -> Bool {
+  takes_on(user, was.steps, now.steps)
+    and (every notice in now.notices { notice.sibling_id != user })
+    and keeps_notices(Need { ..was, notices: was.notices.filter(it => it.sibling_id != user) }, now)
+}
+
+pub spec fn answers_one_notice(before: State, after: State, user: Str, need_id: Str) -> Bool {
+  sibling = before.siblings.row(user) else return false
+  key = (sibling.family_id, need_id)
+  (some(was), some(now)) = (before.needs.row(key), after.needs.row(key)) else return false
+  after.needs.differs_only_at(before.needs, key)
+    and answers_own_notice(user, need_in(was), need_in(now))
 }

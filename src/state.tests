@@ -518,6 +518,7 @@ test "a notice lasts until it's answered, or has nothing left to say" {
     ("noor", noticed("Boiler", done, []), none),
     ("noor", noticed("Boiler", done, hers), "a notice goes"),
     ("noor", noticed("Boiler", held[..2] + [:accepted("noor")], hers), "answers one's notice"),
+    ("noor", noticed("Boiler", held[..2] + [:accepted("noor")], []), none),
     ("maya", noticed("Boiler", held[..2] + [:accepted("maya")], hers), none),
     ("maya", noticed("Boiler", held[..2] + [:accepted("maya")], []), "leaves them a notice"),
   ]

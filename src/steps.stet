@@ -21,7 +21,10 @@ export mutation accept(user: User, edit db: State, seen: Seen<StepTerms>, detail
   }
 
   claim if succeeds { rules.changes_lawfully(old db, db, user.id) }
-  claim if succeeds { rules.keeps_all_notices(old db, db) }
+  claim if succeeds {
+    rules.answers_one_notice(old db, db, user.id, seen.value.need_id)
+  }
+
   claim if succeeds { fairness.keeps_rounds_right(old db, db) }
   claim identical(db.rounds, old db.rounds)
 
@@ -54,7 +57,10 @@ export mutation volunteer(
   }
 
   claim if succeeds { rules.changes_lawfully(old db, db, user.id) }
-  claim if succeeds { rules.keeps_all_notices(old db, db) }
+  claim if succeeds {
+    rules.answers_one_notice(old db, db, user.id, seen.value.need_id)
+  }
+
   claim if succeeds { fairness.keeps_rounds_right(old db, db) }
 
   viewer = access.viewer_for(db, user)
