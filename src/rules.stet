@@ -3,7 +3,7 @@
 import server/private_rows { Private }
 import ./need { Completion, Details, Need, Notice, Step, Task }
 import ./sharing { Minutes }
-import ./state { Round, Sibling, State, UserName }
+import ./state { Loss, LossKey, Round, Sibling, State, UserName }
 
 pub fn is_sibling(db: State, user: Str, family_id: Str) -> Bool {
   db.siblings.get(user) is some(sibling) and sibling.family_id == family_id
@@ -221,6 +221,41 @@ pub fn has_only_live_notices(need: Need) -> Bool {
       and need.steps.any(step => step.progress == :accepted(notice.sibling_id))
       and need.notices.count(other => other.sibling_id == notice.sibling_id) == 1
   })
+}
+
+// ## Losses
+
+pub fn loss_in(stored: Private<Loss>) -> Loss {
+  stored.read(private_rows.read_as(stored.owner)) else panic("an owner can read its own row")
+}
+
+// Whoever is still in the family has a loss for each step that the user has just taken from them.
+// A loss names its step by an id, which another rule keeps distinct.
+pub fn records_losses(
+  after: State,
+  user: Str,
+  key: (Text, Text),
+  was: Private<Need>?,
+  now: Private<Need>?,
+) -> Bool {
+  (saved, steps) = (need_in(was else return true), steps_in(now))
+  if not after.families.has(key.0) or not has_distinct_ids(saved.steps) { return true }
+  saved.steps.all(step => {
+    step.progress is not :accepted(by)
+      or by == user
+      or steps.has(step)
+      or not is_sibling(after, by, key.0)
+      or (after.losses.get((key.0, by, key.1, step.task.id)) is some(stored)
+        and loss_in(stored).need_title == saved.title
+        and loss_in(stored).step_title == step.task.title
+        and (loss_in(stored).cause is :called_off) == is_new(step, steps))
+  })
+}
+
+// Nobody gives themselves a loss, or clears that of someone who is still in the family.
+pub fn may_change_loss(after: State, user: Str, key: LossKey, now: Private<Loss>?) -> Bool {
+  stored = now else return key.1 == user or not is_sibling(after, key.1, key.0) or not after.families.has(key.0)
+  key.1 != user and stored.owner == key.0
 }
 
 // ## For the proofs

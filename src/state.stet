@@ -7,7 +7,7 @@ import server/store
 import ./appearing
 import ./asking
 import ./fairness
-import ./need { Need }
+import ./need { Need, Title }
 import ./nudges
 import ./round_rules
 import ./routine { Routine }
@@ -55,6 +55,14 @@ pub NewcomerIndexes is store.Indexes<Text, Newcomer> {
 // The latest sharing-out: where everyone's total stood, and the suggestions in the order made.
 pub data Round { sharers: List<Sharer>, suggestions: List<Suggestion> }
 
+pub type Cause = released | called_off
+
+// A step that someone else took from a sibling, worded as it was then. A later loss has a later id.
+pub data Loss { id: Text, need_title: Title, step_title: Title, cause: Cause }
+
+// The ids of the family, the sibling, the need and the step.
+pub type LossKey = (Text, Text, Text, Int)
+
 pub data AlarmIndexes { rings: store.Due }
 
 pub AlarmIndexes is store.Indexes<Text, Moment> {
@@ -82,6 +90,9 @@ pub type State {
   pub needs: store.Table<(Text, Text), Private<Need>> = store.Table(),
   pub routines: store.Table<(Text, Text), Private<Routine>> = store.Table(),
   pub rounds: store.Table<Text, Private<Round>> = store.Table(),  // by family
+
+  // These are kept apart from the needs, which may have gone.
+  pub losses: store.Table<LossKey, Private<Loss>> = store.Table(),
 
   // By family: when one of its routines' dates next has to appear or be dropped.
   pub alarms: store.Table<Text, Moment, store.InMemory, AlarmIndexes> = store.Table(),
@@ -121,6 +132,7 @@ pub State is saved_state.Stored {
       needs,
       routines,
       rounds,
+      losses,
       alarms: _,
     } = after
 
@@ -314,6 +326,27 @@ pub State is saved_state.Stored {
     })
 
     tx.guard_rule("taking on a step answers one's notice", agreed_afresh)
+
+    losers_told = needs.all_changes(before.needs, (key, was, now) => {
+      rules.records_losses(after, user, key, was, now)
+    })
+
+    kept_losers_told =
+      tx.keeps_rule("a step that someone else takes away is saved as a loss", losers_told)
+    proved require kept_losers_told
+
+    losses_last = losses.all_changes(before.losses, (key, _, now) => {
+      rules.may_change_loss(after, user, key, now)
+    })
+
+    kept_losses = tx.keeps_rule("only its sibling clears a loss, unless they've left", losses_last)
+    proved require kept_losses
+
+    losses_go = siblings.all_changes(before.siblings, (id, was, now) => {
+      now is not none or was is not some(gone) or losses.count_under((gone.family_id, id)) == 0
+    })
+
+    tx.guard_rule("a sibling's losses go when they do", losses_go)
 
     has_room = needs.all_changes(before.needs, (key, was, now) => {
       rules.keeps_to_the_limit(after, key.0, was, now)

@@ -378,7 +378,12 @@ test "only its holder finishes a step, or changes what it asks" {
 
 test "only the organizer takes a step off someone's hands, and not even she takes their credit" {
   released = with_passes(need_with([done_by("sam"), :open, :open]), 1, ["noor"])
-  expect is_allowed(each("noor", "maya"), db => set_furnace(edit db, released))
+  expect is_allowed("noor", db => set_furnace(edit db, released))
+  expect is_allowed("maya", db => {
+    set_furnace(edit db, released)
+    set_loss(edit db, "noor", released_call)
+  })
+
   expect breaks("off someone's hands", "sam", db => set_furnace(edit db, released))
   expect not may_set("maya", [:open, :accepted("noor"), :open])
   expect breaks("off someone's hands", "maya", db => db.needs.remove(("reyes", "furnace")))
@@ -404,6 +409,7 @@ fn broken_by_step(
   furnace.set_step(1, Step { task: Task { ..furnace.steps[1].task, minutes }, progress, passed_by })
   broken_rule_from(before, user_id, db => {
     set_furnace(edit db, furnace)
+    if was is :accepted(by) and by != user_id { set_loss(edit db, by, released_call) }
     share_again(edit db)
   })
 }
@@ -528,6 +534,57 @@ test "a notice lasts until it's answered, or has nothing left to say" {
   set_furnace(edit before, noticed("Boiler", held, hers))
   broken = broken_rule_from(before, user, db => {
     set_furnace(edit db, changed)
+    share_again(edit db)
+  })
+
+  expect if rule is some(words) { broken?.contains(words) == true } else { broken is none }
+}
+
+const released_call = Loss { id: "1", need_title: "Furnace", step_title: "Call", cause: :released }
+
+// It's about the furnace's second step.
+fn set_loss(edit db: State, sibling_id: Str, take loss: Loss) {
+  db.losses.put(("reyes", sibling_id, "furnace", 1), Private("reyes", loss))
+}
+
+test "a step that someone else takes away is saved as a loss" {
+  released = with_passes(need_with([done_by("sam"), :open, :open]), 1, ["noor"])
+  (ended, dropped_call) =
+    (need_with([done_by("sam")]), Loss { ..released_call, cause: :called_off })
+  cases: List<(Need, Text, Loss, Bool)> = [
+    (released, "noor", released_call, true),
+    (released, "sam", released_call, false),
+    (released, "noor", dropped_call, false),
+    (released, "noor", Loss { ..released_call, need_title: "Boiler" }, false),
+    (released, "noor", Loss { ..released_call, step_title: "Pay" }, false),
+    (ended, "noor", dropped_call, true),
+    (ended, "noor", released_call, false),
+  ]
+
+  (changed, sibling_id, loss, is_told) = cases[each(0..cases.size)]
+  broken = broken_rule("maya", db => {
+    set_furnace(edit db, changed)
+    set_loss(edit db, sibling_id, loss)
+    share_again(edit db)
+  })
+
+  expect if is_told { broken is none } else { broken?.contains("saved as a loss") == true }
+}
+
+test "a loss lasts until its sibling clears it or leaves, and no longer" {
+  cases: List<(Text, Bool, Bool, Text?)> = [
+    ("sam", true, false, none),
+    ("maya", true, false, "clears a loss"),
+    ("maya", true, true, none),
+    ("maya", false, true, "go when they do"),
+  ]
+
+  (user, is_cleared, leaves, rule) = cases[each(0..cases.size)]
+  var before = sample_state()
+  set_loss(edit before, "sam", released_call)
+  broken = broken_rule_from(before, user, db => {
+    if is_cleared { db.losses.remove(("reyes", "sam", "furnace", 1)) }
+    if leaves { db.siblings.remove("sam") }
     share_again(edit db)
   })
 
