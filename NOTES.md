@@ -34,7 +34,8 @@
 
 ### Notices
 - While someone has an accepted, unfinished step in a need, nobody else can make its title, notes or date differ from what they last agreed to without their being shown what differs. They get a notice, on Your share and on the need's screen, and only they see it.
-- A notice blocks nothing and changes no suggestion.
+- While someone is in the family, nobody else can release their accepted step, or call off its need before it's finished, without their being told. Your share names each such step, and only they see it.
+- Neither of those blocks anything, or changes a suggestion.
 
 ### Routines
 - Each of a routine's dates goes on the list at most once, whatever happens to that need, the server or its clock.
@@ -47,6 +48,7 @@
 - A notice goes when its sibling presses "Got it", when they have no unfinished step left in that need, or when all three values are back as they were. Reopening a step doesn't bring it back. "Got it" is refused if any of the three differs from what their screen showed.
 - A successful Accept or Volunteer counts as "Got it" for that need, so a later change brings a new notice and mail. No other button counts.
 - One's own edit raises no notice, and leaves a standing one in place. If someone else then undoes that edit, the value isn't taken to be back as it was: the notice stays, and gives what the sibling wrote as the earlier value.
+- A step that someone else has released or called off is named with its need, as both were worded then, and with which of the two happened, even if the need has gone. They're listed in the order that they were lost. Each stays until its sibling presses its "Got it", takes that step again with Accept, Volunteer or "I did this", or is no longer in the family. One's own doing brings no word and no mail.
 - A sibling may pass on a suggestion. It then goes to the lowest total among those who haven't passed on it.
 - Finished work stays in a running total until the organizer starts a fresh tally.
 - A distant sibling may volunteer for an in-person step, as they might on a visit.
@@ -74,7 +76,7 @@
 - A former sibling who asks to join again is listed under the name that the family last knew, until they're let in.
 - The organizer has to hand the role on before leaving. The last sibling left can delete the list.
 - Making a new link stops the old one, but whoever has already asked goes on waiting.
-- A sibling is emailed when someone else's change lets one of their steps begin, or gives them a suggestion when they had none. They're also emailed when a notice appears, and not again while it stands. The organizer is emailed when someone asks to join. A mail says nothing about the father, and each person can turn them off.
+- A sibling is emailed when someone else's change lets one of their steps begin, or gives them a suggestion when they had none. They're also emailed when a notice appears, and not again while it stands, and when someone else releases or calls off a step of theirs. The organizer is emailed when someone asks to join. A mail says nothing about the father, and each person can turn them off.
 - Every request to join shows on the Family screen, mailed or not. The 24 hours count from when the last mail about that account went, whoever organizes by then.
 - Mails of one kind that are still waiting to be sent to someone go as one.
 - A family has up to 12 siblings and 12 people waiting. While 50 needs are under way, no other can be added, and a finished one can't be reopened or given a new step. A need has 1 to 20 steps, each of 1 to 1,440 minutes. Finished needs are kept without limit, and there are no other quotas.

@@ -9,7 +9,7 @@ import ./need { Need, Step }
 import ./routine { Routine }
 import ./routine_rules
 import ./rules
-import ./state { Family, Newcomer, Round, Sibling, State }
+import ./state { Family, Loss, LossKey, Newcomer, Round, Sibling, State }
 
 // A caller who is one of a family's siblings, or else its routines. Only this module can make one,
 // so an export can't skip the check, or ask as someone else.
@@ -133,6 +133,35 @@ pub fn remove_need(edit db: State, viewer: Viewer, id: Str) {
 pub fn may_call_off(viewer: Viewer, saved: Need) -> Bool {
   viewer.is_organizer
     or saved.steps.all(step => step.progress is not :accepted(by) or by == viewer.id)
+}
+
+// ## Losses
+// Any sibling can leave one for another, but each reads and clears only their own.
+
+pub fn loss(db: State, viewer: Viewer, need_id: Str, step_id: Int) -> Loss {
+  stored = db.losses.get((viewer.family_id, viewer.id, need_id, step_id))
+    else fail calls.not_found("That's no longer on your share.")
+  opened(viewer, stored)
+}
+
+pub fn losses(db: State, viewer: Viewer) -> List<(LossKey, Loss)> {
+  rows = db.losses.all().under((viewer.family_id, viewer.id)).to_list()
+  rows.map(((key, stored)) => (key, opened(viewer, stored)))
+}
+
+pub fn put_loss(
+  edit db: State,
+  viewer: Viewer,
+  sibling_id: Str,
+  need_id: Str,
+  step_id: Int,
+  take saved: Loss,
+) {
+  db.losses.put((viewer.family_id, sibling_id, need_id, step_id), Private(viewer.family_id, saved))
+}
+
+pub fn remove_loss(edit db: State, viewer: Viewer, need_id: Str, step_id: Int) {
+  db.losses.remove((viewer.family_id, viewer.id, need_id, step_id))
 }
 
 // ## Routines

@@ -6,9 +6,9 @@ import server/scenarios { TestClient, anonymous, checkpoint }
 import server/two_worlds
 import ./account { joined, mailed_code }
 import ./helpers {
-  admitted, asking, calling_off, day, details_seen, edit_routine, finish_step, founder, furnace,
-  groceries, id_of, invitation_code, plan, recording, routine_seen, seen, set_date, take_step,
-  three_siblings,
+  admitted, asking, calling_off, day, details_seen, dismissing, lose_step, edit_routine,
+  finish_step, founder, furnace, groceries, id_of, invitation_code, plan, recording, routine_seen,
+  seen, set_date, take_step, three_siblings,
 }
 import ./families
 import ./joining
@@ -228,6 +228,8 @@ fn set_up_family(name: Str) -> Customer {
   take_step(organizer, need_id, 2)
   set_date(sibling, need_id, "2027-03-04")
   organizer.send(Server.notices.acknowledge(need_id, details_seen(organizer, need_id)))
+  for at in [1, 3] { lose_step(sibling, organizer, need_id, at) }
+  sibling.send(dismissing(sibling, 0))
   sibling.send(calling_off(sibling, sibling.send(Server.needs.add(furnace()))))
   errand = sibling.send(Server.needs.add(plan("{name}'s bill", [("Pay it", 5, :anywhere)])))
   take_step(sibling, errand, 0)

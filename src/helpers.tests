@@ -6,6 +6,8 @@ import ./account { joined }
 import ./cards { StepTerms }
 import ./families
 import ./joining
+import ./losses
+import ./my_share
 import ./need { Details, Task, Title }
 import ./needs
 import ./planning { Plan }
@@ -143,6 +145,16 @@ pub fn id_of(sibling: TestClient) -> Text {
 pub fn calling_off(sibling: TestClient, need_id: Str) -> ExportCall<()> {
   terms = sibling.send(Server.needs.one(need_id)).steps.map(step => step.terms)
   Server.needs.call_off(need_id, Seen.of(terms))
+}
+
+pub fn lose_step(sibling: TestClient, organizer: TestClient, need_id: Str, at: Size) {
+  take_step(sibling, need_id, at)
+  organizer.send(Server.steps.release(seen(organizer, need_id, at)))
+}
+
+// "Got it", for the sibling's loss at this position.
+pub fn dismissing(sibling: TestClient, at: Size) -> ExportCall<()> {
+  Server.losses.acknowledge(Seen.of(sibling.send(Server.my_share.share()).losses[at]))
 }
 
 // ## Routines

@@ -33,6 +33,7 @@ fn take_out(edit db: State, edit tx: Tx, viewer: Viewer, id: Str) {
 
   release_steps_of(edit db, viewer, id)
   db.siblings.remove(id)
+  _ = db.losses.remove_range(:under((viewer.family_id, id)))
   db.parting_names.put((viewer.family_id, id), account.name_of(db, id))
   tx.withhold_stored_responses(id)
   rounds.renew(edit db, viewer)
@@ -79,6 +80,7 @@ export mutation close(user: User, edit db: State) {
   remove_needs(edit db, organizer)
   for (id, _) in access.newcomers(db, organizer) { db.newcomers.remove(id) }
   _ = db.routines.remove_range(:under(organizer.family_id))
+  _ = db.losses.remove_range(:under(organizer.family_id))
   _ = db.parting_names.remove_range(:under(organizer.family_id))
   _ = db.announced.remove_range(:under(organizer.family_id))
   db.rounds.remove(organizer.family_id)

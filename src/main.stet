@@ -18,7 +18,7 @@ import ./privacy
 import ./routes
 import ./state { database }
 
-// A saved need or routine can only be read by a Viewer, which is one of its family, or by the
+// A saved need, routine or loss can only be read by a Viewer, which is one of its family, or by the
 // store's own rules, alarms and mail queue, which send nothing of it anywhere.
 claim never uses private_rows.read_as except [
   access.viewer_for,

@@ -5,6 +5,7 @@ import ./asking
 import ./balance { Standing, Turn }
 import ./cards { NeedCard, StepCard }
 import ./fairness
+import ./losses { LossCard }
 import ./need { Details }
 import ./notices { NoticeCard }
 import ./rules
@@ -32,6 +33,7 @@ pub data Share {
   has_needs: Bool,
   details: Map<Text, Details>,  // of each need that's under way, by its id
   notices: List<NoticeCard>,
+  losses: List<LossCard>,
   ready: List<Errand>,
   waiting: List<Errand>,
   suggested: List<Errand>,
@@ -46,6 +48,10 @@ export query share(user: User, db: State) -> Share {
   }
 
   claim if succeeds { lists_own_notices(db, user.id, result.notices) }
+  claim if succeeds {
+    db.siblings.row(user.id) is some(reader)
+      and losses.lists_own_losses(db, reader.family_id, user.id, result.losses)
+  }
 
   // Nobody is asked to come from far away, or asked again after saying no.
   claim if succeeds and asking.is_valid(db) {
@@ -73,6 +79,7 @@ export query share(user: User, db: State) -> Share {
     has_needs: not needs.is_empty(),
     details: Map.of(needs, need => (need.id, need.details)),
     notices: needs.filter_map(need => need.notice),
+    losses: losses.cards_for(db, viewer),
     ready,
     waiting,
     suggested: errands.filter(it => it.step.status is :suggested(person) and person.is_me),

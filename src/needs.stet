@@ -4,6 +4,7 @@ import server/backend { Tx, User }
 import ./access { Viewer }
 import ./asking
 import ./cards { NeedCard, StepTerms }
+import ./losses
 import ./need { Details, Need }
 import ./planning { Plan }
 import ./rounds
@@ -64,7 +65,7 @@ export mutation revise(user: User, edit db: State, id: Text, change: Edit<Plan>)
 
 // `seen` has its steps, so that nobody drops one without knowing who has accepted it. A need that
 // nobody has done any of is removed altogether.
-export mutation call_off(user: User, edit db: State, id: Text, seen: Seen<List<StepTerms>>) {
+export mutation call_off(user: User, edit db: State, edit tx: Tx, id: Text, seen: Seen<List<StepTerms>>) {
   claim if succeeds { routine_rules.keeps_dates(old db, db) }
 
   viewer = access.viewer_for(db, user)
@@ -77,6 +78,7 @@ export mutation call_off(user: User, edit db: State, id: Text, seen: Seen<List<S
     )
   }
 
+  for step in saved.steps { losses.record(edit db, edit tx, viewer, id, saved, step, :called_off) }
   remains = planning.called_off(saved)
   if remains.steps.is_empty() {
     access.remove_need(edit db, viewer, id)

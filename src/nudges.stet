@@ -18,6 +18,7 @@ table Kind  | subject: Str {
   can_begin | "One of your steps can begin"
   suggested | "A step has been suggested for you"
   changed   | "A need has changed around one of your steps"
+  lost      | "One of your steps has been released or called off"
   asking    | "Someone is asking to join your family"
 }
 
@@ -73,6 +74,11 @@ pub fn queue_for_change(before: State, after: State, edit tx: Tx) {
       if not had_notice.has(id) { queue(edit tx, id, :changed) }
     }
 
+    true
+  })
+
+  _ = after.losses.all_changes(before.losses, (key, _, now) => {
+    if now is not none { queue(edit tx, key.1, :lost) }
     true
   })
 

@@ -9,6 +9,7 @@ import ./board
 import ./families
 import ./joining
 import ./leaving
+import ./losses
 import ./my_share
 import ./needs
 import ./notices
@@ -33,6 +34,7 @@ pub fn add(edit router: backend.Router) {
   families.add_routes(edit router)
   joining.add_routes(edit router)
   leaving.add_routes(edit router)
+  losses.add_routes(edit router)
   my_share.add_routes(edit router)
   needs.add_routes(edit router)
   notices.add_routes(edit router)

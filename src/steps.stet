@@ -7,6 +7,7 @@ import ./account
 import ./cards { StepTerms }
 import ./duties
 import ./fairness
+import ./losses
 import ./need { Completion, Details, Need, Note }
 import ./needs
 import ./rounds
@@ -69,13 +70,24 @@ export mutation volunteer(
   rounds.renew(edit db, viewer)
 }
 
-export mutation release(user: User, edit db: State, seen: Seen<StepTerms>) {
+export mutation release(user: User, edit db: State, edit tx: Tx, seen: Seen<StepTerms>) {
   claim if succeeds { rules.changes_lawfully(old db, db, user.id) }
   claim if succeeds { rules.keeps_all_notices(old db, db) }
   claim if succeeds { fairness.keeps_rounds_right(old db, db) }
 
   viewer = access.viewer_for(db, user)
-  change_step(edit db, viewer, seen, (edit need, at) => release_as(viewer, edit need, at))
+  saved = access.need(db, viewer, seen.value.need_id)
+  released =
+    change_step(edit db, viewer, seen, (edit need, at) => release_as(viewer, edit need, at))
+  losses.record(
+    edit db,
+    edit tx,
+    viewer,
+    seen.value.need_id,
+    saved,
+    saved.steps[released],
+    :released,
+  )
   rounds.renew(edit db, viewer)
 }
 
@@ -210,12 +222,13 @@ fn is_suggested(db: State, viewer: Viewer, terms: StepTerms) -> Bool {
 }
 
 // Finds the step, and saves what `change` does to its need, which is given the step's position.
+// Returns that position.
 fn change_step(
   edit db: State,
   viewer: Viewer,
   seen: Seen<StepTerms>,
   change: fn(edit Need, Size) fails calls.CallError,
-) {
+) -> ignorable Size {
   need_id = seen.value.need_id
   var need = access.need(db, viewer, need_id)
   at = need.steps.find_where(step => step.task.id == seen.value.task.id)
@@ -223,7 +236,14 @@ fn change_step(
   current = cards.terms_of(need_id, need.steps[at])
   seen.check_unchanged(current, message: what_changed(db, viewer, seen.value, current))
   change(edit need, at)
+
+  // Someone who takes a step again no longer has to be told that they'd lost it.
+  if need.steps[at].holder() == viewer.id {
+    access.remove_loss(edit db, viewer, need_id, seen.value.task.id)
+  }
+
   access.put_need(edit db, viewer, need_id, need)
+  at
 }
 
 fn what_changed(db: State, viewer: Viewer, seen: StepTerms, current: StepTerms) -> Text {

@@ -9,6 +9,7 @@ import ./errands { ErrandList }
 import ./finish_dialog { RecordDialog, Recording }
 import ./layout { InFamily }
 import ./loads { LoadBars }
+import ./loss { Loss }
 import ./notice { Notice }
 import ./routine_list { HeldUp }
 
@@ -25,6 +26,7 @@ view ShareScreen() at "/" in InFamily {
   </header>
   <div class="share">
     <div class="errands">
+      for loss in @share.losses { <Loss loss={loss}/> }
       for notice in @share.notices { <Notice notice={notice}/> }
       for routine in @routines { <HeldUp routine={routine}/> }
       <OrganizerReminder roster={@roster}/><Errands share={@share} father={@roster.father}/>
