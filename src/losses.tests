@@ -1,12 +1,19 @@
 // Being told that someone else has released your step, or called off its need.
+import tasks
 import test_tabs { css }
 import server/scenarios { TestClient, kill, start }
-import ./helpers { accepting, calling_off, id_of, invitation_code, seen, take_step, who_has }
+import ./cards { NeedCard, StepCard }
+import ./helpers {
+  dismissing, edit_need, furnace, lose_step, plan, refusal, accepting, calling_off, id_of,
+  invitation_code, seen, take_step, who_has,
+}
 import ./joining
 import ./leaving
+import ./my_share
+import ./need { Title }
 import ./needs
 import ./nudges { mail_to, quiet_moment }
-import ./steps { with_furnace }
+import ./steps { call_for, with_furnace, with_need }
 
 with scenarios, test_tabs
 
@@ -89,4 +96,143 @@ test "everyone else is told of each step that was called off, until they leave" 
     rejoin(theo, maya, is_removed: each(true, false))
     expect losses_of(theo) == [] and losses_of(noor).size == 1
   })
+}
+
+test "a late Got it doesn't clear the word that the step was released again" {
+  with_furnace((maya, _, theo, id) => {
+    lose_step(theo, maya, id, 1)
+    late = dismissing(theo, 0)
+    expect refusal(maya, late) == "That's no longer on your share."
+    lose_step(theo, maya, id, 1)
+    expect refusal(theo, late).contains("Have another look.") and losses_of(theo).size == 1
+  })
+}
+
+test "whichever comes first, a sibling either finishes their step or is told that it has gone" {
+  set_time_limit(5m)
+  with_furnace((maya, noor, _, id) => {
+    take_step(noor, id, 0)
+    requests = [
+      noor.new_call(Server.steps.finish(seen(noor, id, 0), 45, "")),
+      maya.new_call(Server.steps.release(seen(maya, id, 0))),
+      maya.new_call(calling_off(maya, id)),
+    ]
+
+    simulate(only: [], () => {
+      worked = tasks.map_index(3, i => requests[i].send().status() == 200)
+      causes = noor.send(Server.my_share.share()).losses.map(it => it.cause)
+      expect causes == if worked[0] { [] } else if worked[1] { [:released] } else { [:called_off] }
+    })
+  })
+}
+
+test "on a phone, the longest titles of a lost step and its need fit the screen" {
+  title = Title.of(each(Text("Furnace"), "W".repeat(100))) else never
+  with_need(plan(title, [(title, 5, :anywhere)]), (maya, _, theo, id) => {
+    take_step(theo, id, 0)
+    maya.send(calling_off(maya, id))
+    tab = theo.open_tab("/")
+    tab.resize(360, 800)
+    expect tab.count(css(".loss")) == 1 and not tab.overflows_horizontally(css("html, main, .loss"))
+  })
+}
+
+// ## Random histories, against a plain model
+
+type Pick = Int where 0 <= it <= 3
+
+type Move =
+  | press(step: Pick, button: Pick)
+  | release(step: Pick)
+  | reword(step: Pick, wording: Pick)
+  | rename(wording: Pick)
+  | call_off
+  | got_it(Pick)
+  | go(is_removed: Bool)
+
+// What a sibling ought to be shown, and how many mails about it they ought to have had.
+data Memory { lost: List<LossCard> = [], mail_count: Int = 0 }
+
+test "a sibling is told of each step that someone else takes from them, and of no other" (
+  moves: [(Pick, Move); 24],
+) {
+  set_time_limit(5m)
+  with_furnace((maya, noor, theo, first_id) => {
+    (family, names) = ([copy maya, copy noor, copy theo], ["maya", "noor", "theo"])
+    ids = family.map(id_of)
+    var need_id = first_id, memories = List.filled(3, Memory {})
+    for at in 0..4 { take_step(family[(at + 1) % 3], need_id, at) }
+    since = quiet_moment()
+    for (pick, move) in moves {
+      was = maya.send(Server.needs.one(need_id))
+      actor = if move is :release(_) | :call_off { 0 } else { pick % 3 }
+      make_move(move, family[actor], maya, was, edit memories[actor])
+      steps = maya.send(Server.needs.one(need_id)).steps catch _ { [] }
+      for at, sibling in family {
+        edit memory = memories[at]
+        taken = if at == actor { [] } else { taken_from(ids[at], was, steps, move) }
+        if not taken.is_empty() { memory.mail_count += 1 }
+        memory.lost.extend(taken)
+        for step in steps.filter(it => it.terms.holder_id == ids[at]) {
+          memory.lost.retain(it => (it.need_id, it.step_id) != (need_id, step.terms.task.id))
+        }
+
+        shown = sibling.send(Server.my_share.share()).losses
+        expect shown.map(it => LossCard { ..it, id: "" }) == memory.lost
+        expect mail_to(names[at], since).count(it => it == taken_away) == memory.mail_count
+      }
+
+      if steps.all(step => step.status is :done(_, _, _)) {
+        need_id = maya.send(Server.needs.add(furnace()))
+        for at in 0..4 { take_step(family[(at + pick) % 3], need_id, at) }
+      }
+    }
+  })
+}
+
+fn taken_from(sibling_id: Str, was: NeedCard, now: [StepCard], move: Move) -> List<LossCard> {
+  was.steps
+    .filter(step => step.status is :accepted(_) and step.terms.holder_id == sibling_id)
+    .filter(step => not now.any(it => it.terms == step.terms))
+    .map(step => LossCard {
+      id: "",
+      need_id: was.id,
+      step_id: step.terms.task.id,
+      need_title: was.details.title,
+      step_title: step.terms.task.title,
+      cause: if move is :call_off { :called_off } else { :released },
+    })
+}
+
+fn make_move(
+  move: Move,
+  actor: TestClient,
+  organizer: TestClient,
+  need: NeedCard,
+  edit memory: Memory,
+) {
+  steps = actor.send(Server.needs.one(need.id)).steps
+  match move {
+    :press(at, button) => if not steps[at].actions.is_empty() {
+      actions = steps[at].actions
+      actor.send(call_for(actions[button % actions.size], actor, Seen.of(steps[at].terms)))
+    }
+    :release(at) => if steps[at].actions.has(:release) {
+      actor.send(Server.steps.release(Seen.of(steps[at].terms)))
+    }
+    :reword(at, wording) => if not steps[at].is_locked {
+      edit_need(actor, need.id, (edit typed) => { typed.tasks[at].title = "Wording {wording}" })
+    }
+    :rename(wording) => edit_need(actor, need.id, (edit typed) => { typed.title = "Job {wording}" })
+    :call_off => actor.send(calling_off(actor, need.id))
+    :got_it(pick) => if not memory.lost.is_empty() {
+      at = pick % memory.lost.size
+      actor.send(dismissing(actor, at))
+      _ = memory.lost.remove(at)
+    }
+    :go(is_removed) => if id_of(actor) != id_of(organizer) {
+      rejoin(actor, organizer, is_removed)
+      memory.lost.clear()
+    }
+  }
 }
