@@ -2,9 +2,11 @@
 import test_tabs { BrowserTab, css }
 import server/scenarios { wait }
 import ./board
-import ./helpers { edit_need, recording, seen, who_has }
+import ./helpers {
+  cardiology, edit_need, finish_step, recording, seen, set_date, take_step, who_has,
+}
 import ./needs
-import ./steps { with_furnace }
+import ./steps { call_for, with_furnace }
 
 with scenarios, test_tabs
 
@@ -51,5 +53,70 @@ test "Call off doesn't delete a need whose finished step was reopened after the 
         and ended.is_called_off
         and ended.minutes == 45
     }
+  })
+}
+
+// `late_reopen` is Maya's own, which is still on its way when she's asked.
+type Meanwhile =
+  | nothing_else
+  | title
+  | notes
+  | date
+  | first_step_flips
+  | late_reopen
+  | recorded
+  | other_need
+
+// Maya has the first step, and may have finished it. Her screen may hear of the change or not.
+test "Call off does just what its question said, to the need as it was then, or is refused" {
+  set_time_limit(5m)
+  (is_started, meanwhile) = (each(false, true), Meanwhile.all[each(0..Meanwhile.all.size)])
+  with_furnace((maya, noor, _, id) => {
+    take_step(maya, id, 0)
+    if is_started or meanwhile is :recorded | :late_reopen { finish_step(maya, id, 0) }
+    tab = maya.open_tab("/needs/{id}")
+    if meanwhile is :late_reopen {
+      tab.set_network(:late_request(5s))
+      tab.click("Reopen: Get quotes")
+    }
+
+    tab.click("Call off")
+    was_warned = warns_of_deleting(tab)
+    tab.set_network(each(:ok, :offline))
+    match meanwhile {
+      :nothing_else | :late_reopen => {}
+      :title => edit_need(noor, id, (edit typed) => { typed.title = "Boiler" })
+      :notes => edit_need(noor, id, (edit typed) => { typed.notes = "Acme 555 0100" })
+      :date => set_date(noor, id, "2027-03-20")
+      :first_step_flips =>
+        maya.send(call_for(if is_started { :reopen } else { :finish }, maya, seen(maya, id, 0)))
+      :recorded => noor.send(recording(noor, id, 1, 10))
+      :other_need => _ = noor.send(Server.needs.add(cardiology()))
+    }
+
+    wait(10s)
+    before = noor.send(Server.needs.one(id))
+    tab.click("Call it off")
+    tab.set_network(:ok)
+    wait(20s)
+    if meanwhile is not :nothing_else | :other_need {
+      expect noor.send(Server.needs.one(id)) == before and tab.screen().contains("another look")
+    } else if is_started {
+      expect not was_warned and who_has(noor, id) == "Maya did"
+    } else {
+      expect was_warned
+      expect noor.send(Server.needs.one(id)) fails e and e.kind is :not_found
+    }
+  })
+}
+
+test "a change that was on the screen before the question doesn't stop Call off" {
+  with_furnace((maya, noor, _, id) => {
+    tab = noor.open_tab("/needs/{id}")
+    edit_need(maya, id, (edit typed) => { typed.notes = "Acme 555 0100" })
+    wait(2s)
+    tab.click("Call off")
+    tab.click("Call it off")
+    expect maya.send(Server.needs.one(id)) fails e and e.kind is :not_found
   })
 }

@@ -14,6 +14,8 @@ import server/private_rows
 import server/saved_state
 import ./access
 import ./appearing
+import ./leaving
+import ./needs
 import ./privacy
 import ./routes
 import ./state { database }
@@ -29,6 +31,9 @@ claim never uses private_rows.read_as except [
 
 // The one Viewer that isn't a sibling is for the job that makes dates appear, which has no reply.
 claim never uses access.viewer_for_routines except [appearing.answer_alarms]
+
+// A need is only deleted by those two, each of which asks first.
+claim never uses access.remove_need except [needs.call_off, leaving.close]
 
 fn main() {
   system.private_file_modes()  // so that this machine's other users can't read what it saves
