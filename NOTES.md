@@ -27,6 +27,7 @@
 - Accept, Volunteer and "I did this" are refused, with a request for another look, if the need's title, notes or date differ from what they were when the screen was drawn. The other buttons go by the step alone.
 - Only that sibling or the organizer can take a step off their hands.
 - A need that's called off asks nothing of anyone.
+- Call off never deletes a need unless its question said so.
 - A step can begin only when every step before it is done, and nobody can finish it sooner.
 - Only the sibling who has accepted a step can finish it. If nobody has, any sibling can, with "I did this". It stays in their name while the family lasts.
 - "I did this" happens whole or not at all. Cancelling it, or a refusal, changes nothing, and never leaves the step accepted.
@@ -69,6 +70,7 @@
 - Any sibling can reorder the unfinished steps, even accepted ones, and can change a need's title, notes and date.
 - If a step is accepted or finished while someone is editing its need, their form puts that step back as it was, even if they had removed it.
 - Calling off a need drops its unfinished steps and keeps the rest. If someone else has accepted one, only the organizer can do that. Adding a step puts it under way again.
+- If no step is finished, Call off deletes the need and its notes for good. It's refused, with a request for another look, if the title, the notes, the date or which steps are finished differ from when its question was asked.
 - A fresh tally stops counting finished work, but not accepted work. The organizer can go back to counting everything.
 - Work that's finished after a fresh tally counts, and work that was finished before it doesn't, even if the server's clock has been set back in between. The later of the two is then dated by the earlier, and not by the clock.
 - When someone leaves or is removed, their unfinished steps are shared out again, and their finished ones stay in their name.

@@ -82,7 +82,8 @@ test "Call off does just what its question said, to the need as it was then, or 
 
     tab.click("Call off")
     was_warned = warns_of_deleting(tab)
-    tab.set_network(each(:ok, :offline))
+    is_online = each(true, false)
+    if not is_online { tab.set_network(:offline) }
     match meanwhile {
       :nothing_else | :late_reopen => {}
       :title => edit_need(noor, id, (edit typed) => { typed.title = "Boiler" })
@@ -100,7 +101,14 @@ test "Call off does just what its question said, to the need as it was then, or 
     tab.set_network(:ok)
     wait(20s)
     if meanwhile is not :nothing_else | :other_need {
-      expect noor.send(Server.needs.one(id)) == before and tab.screen().contains("another look")
+      // A screen that has seen a step change hands stops the press itself, in Stet's own words.
+      request = if meanwhile is :recorded and is_online {
+        "Please check it"
+      } else {
+        "Have another look."
+      }
+
+      expect noor.send(Server.needs.one(id)) == before and tab.screen().contains(request)
     } else if is_started {
       expect not was_warned and who_has(noor, id) == "Maya did"
     } else {

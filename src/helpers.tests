@@ -9,7 +9,7 @@ import ./joining
 import ./losses
 import ./my_share
 import ./need { Details, Task, Title }
-import ./needs
+import ./needs { CallOffQuestion }
 import ./planning { Plan }
 import ./routine { Interval, RoutinePlan }
 import ./routines { RoutineTerms }
@@ -143,8 +143,10 @@ pub fn id_of(sibling: TestClient) -> Text {
 }
 
 pub fn calling_off(sibling: TestClient, need_id: Str) -> ExportCall<()> {
-  terms = sibling.send(Server.needs.one(need_id)).steps.map(step => step.terms)
-  Server.needs.call_off(need_id, Seen.of(terms))
+  need = sibling.send(Server.needs.one(need_id))
+  finished = need.steps.filter(step => step.status is :done(_, _, _))
+  asked = CallOffQuestion { details: need.details, finished_ids: finished.map(step => step.terms.task.id) }
+  Server.needs.call_off(need_id, Seen.of(need.steps.map(step => step.terms)), Seen.of(asked))
 }
 
 pub fn lose_step(sibling: TestClient, organizer: TestClient, need_id: Str, at: Size) {

@@ -63,13 +63,36 @@ export mutation revise(user: User, edit db: State, id: Text, change: Edit<Plan>)
   typed
 }
 
+// What Call off's question went by. With no finished step, it says that the need will be deleted.
+pub data CallOffQuestion { details: Details, finished_ids: List<Int> }
+
 // `seen` has its steps, so that nobody drops one without knowing who has accepted it. A need that
 // nobody has done any of is removed altogether.
-export mutation call_off(user: User, edit db: State, edit tx: Tx, id: Text, seen: Seen<List<StepTerms>>) {
+export mutation call_off(
+  user: User,
+  edit db: State,
+  edit tx: Tx,
+  id: Text,
+  seen: Seen<List<StepTerms>>,
+  asked: Seen<CallOffQuestion>,
+) {
+  claim if succeeds { rules.details_of(old db, user.id, id) == asked.value.details }
+  claim if succeeds {
+    (old db).siblings.row(user.id) is some(caller)
+      and db.needs.differs_only_at((old db).needs, (caller.family_id, id))
+      and (db.needs.row((caller.family_id, id)) is none) == asked.value.finished_ids.is_empty()
+  }
+
   claim if succeeds { routine_rules.keeps_dates(old db, db) }
 
   viewer = access.viewer_for(db, user)
   saved = access.need(db, viewer, id)
+  finished_ids = saved.steps.filter(step => step.is_done()).map(step => step.task.id)
+  message = "That need has changed since you were asked. Have another look."
+  asked.check_unchanged(
+    CallOffQuestion { details: saved.details(), finished_ids },
+    message: message,
+  )
   seen.check_unchanged(saved.steps.map(step => cards.terms_of(id, step)))
   if saved.is_finished() { fail calls.invalid("That's already finished.") }
   if not access.may_call_off(viewer, saved) {
@@ -78,7 +101,10 @@ export mutation call_off(user: User, edit db: State, edit tx: Tx, id: Text, seen
     )
   }
 
-  for step in saved.steps { losses.record(edit db, edit tx, viewer, id, saved, step, :called_off) }
+  for step in saved.steps {
+    losses.record(edit db, edit tx, viewer, id, saved, step, :called_off)
+  }
+
   remains = planning.called_off(saved)
   if remains.steps.is_empty() {
     access.remove_need(edit db, viewer, id)

@@ -93,6 +93,11 @@ def give_everyone_a_notice(editor, others, need_id, tasks):
     editor.call("needs/revise", id=need_id, change=dict(was=saved, now=typed))
 
 
+def call_off(organizer, need):
+    asked = dict(details=need["details"], finished_ids=[])
+    organizer.call("needs/call_off", id=need["id"], seen=[step["terms"] for step in need["steps"]], asked=asked)
+
+
 def use_routines(organizer, needs):
     tomorrow = datetime.datetime.now(datetime.timezone.utc).date() + datetime.timedelta(days=1)
     weekly = dict(count=1, unit="weeks")
@@ -102,8 +107,7 @@ def use_routines(organizer, needs):
 
     # Each need that's called off makes room for the next routine's first date.
     for need_id, _ in needs[:ROUTINES]:
-        steps = organizer.call("needs/one", id=need_id)["steps"]
-        organizer.call("needs/call_off", id=need_id, seen=[step["terms"] for step in steps])
+        call_off(organizer, organizer.call("needs/one", id=need_id))
     wait_for(lambda: all(routine["terms"]["next"] > plan["next"] for routine in organizer.call("routines/all")))
     listed = organizer.call("board/under_way")["under_way"]
     assert len(listed) == NEEDS and sum(need["is_from_routine"] for need in listed) == ROUTINES

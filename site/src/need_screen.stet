@@ -1,12 +1,12 @@
 // One need, with its steps in order.
-import calls
+import calls { Seen }
 import icons { Icon }
 import router
 import widgets/dialog
 import widgets/relative_time { RelativeTime }
 import ../../src/cards { NeedCard, StepCard }
 import ../../src/need { Details }
-import ../../src/needs
+import ../../src/needs { CallOffQuestion }
 import ./finish_dialog { RecordDialog, Recording }
 import ./layout { InFamily }
 import ./notice { Notice }
@@ -111,14 +111,21 @@ view CallOffButton(id: Str, need: NeedCard) {
   live decision = calls.deciding_on(need.steps.map(step => step.terms))
 
   fn call_off() {
-    detail = "Its unfinished steps will be dropped, even those that someone has accepted."
+    finished = need.steps.filter(step => step.status is :done(_, _, _))
+    asked = CallOffQuestion { details: need.details, finished_ids: finished.map(step => step.terms.task.id) }
+    detail = if asked.finished_ids.is_empty() {
+      "No step is finished, so this need and its notes will be deleted for good, with all its steps, even those that someone has accepted."
+    } else {
+      "Its unfinished steps will be dropped, even those that someone has accepted."
+    }
+
     if await dialog.confirm(
-      "Call off “{need.details.title}”?",
+      "Call off “{asked.details.title}”?",
       detail: detail,
       accept: "Call it off",
       is_destructive: true,
     ) {
-      await Server.needs.call_off(id, @decision.seen)
+      await Server.needs.call_off(id, @decision.seen, Seen.of(asked))
       router.push("/needs")
     }
   }
