@@ -2,8 +2,10 @@
 import test_tabs { BrowserTab, css }
 import server/scenarios { TestClient, wait }
 import ./balance
-import ./helpers { accepting, recording, seen, who_has }
+import ./board
+import ./helpers { accepting, lose_step, plan, take_step, recording, seen, who_has }
 import ./needs
+import ./sharing { Minutes }
 import ./steps { with_furnace }
 
 with scenarios, test_tabs
@@ -59,5 +61,39 @@ test "Undo is refused once the next step is done" {
     theo.send(recording(theo, id, 1, 10))
     tab.click("Undo")
     expect tab.screen().contains("The next step has been done since.") and load_of(noor) == (0, 450)
+  })
+}
+
+data Mistake {
+  estimate: Minutes,
+  typed: Minutes,
+  has_note: Bool,
+  has_passes: Bool,
+  is_last: Bool,
+  is_on_share: Bool,
+}
+
+// The furnace is there to be shared out by whatever total Noor has.
+test "Mark done and then Undo leave the need, the totals and the suggestions as they were" (
+  mistake: Mistake,
+) {
+  set_time_limit(5m)
+  with_furnace((maya, noor, theo, _) => {
+    var bill = plan("Bill", [("Call", mistake.estimate, :anywhere), ("Pay", 15, :anywhere)])
+    if mistake.is_last { bill.tasks.truncate(1) }
+    id = maya.send(Server.needs.add(bill))
+    if mistake.has_passes { lose_step(theo, maya, id, 0) }
+    take_step(noor, id, 0)
+    before = (noor.send(Server.board.under_way()), noor.send(Server.balance.loads()))
+    tab = noor.open_tab(if mistake.is_on_share { "/" } else { "/needs/{id}" })
+    mark_done(tab, "Call", mistake.typed, note: if mistake.has_note { "Acme" } else { "" })
+    expect load_of(noor) == (0, mistake.typed)
+    tab.click("Undo")
+    expect (noor.send(Server.board.under_way()), noor.send(Server.balance.loads())) == before
+
+    // Only an open step shows its passes.
+    noor.send(Server.steps.release(seen(noor, id, 0)))
+    passed_by = noor.send(Server.needs.one(id)).steps[0].passed_by
+    expect passed_by == if mistake.has_passes { ["Theo", "Noor"] } else { ["Noor"] }
   })
 }
