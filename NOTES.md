@@ -63,10 +63,11 @@
 - "I did this" is refused if the step has been edited, removed or accepted since the screen was drawn. Its form stays open, with what was typed, even if the step leaves the screen behind it.
 - Handing a step back, or having it released, counts as passing on it. Leaving or being removed doesn't.
 - A pass lasts, whoever accepts, volunteers for, finishes, reopens, hands back or releases the step afterwards, and whoever leaves.
-- A step's passes are forgotten only when someone edits its wording, its minutes or its place, whether it's open or their own. Correcting the minutes while finishing isn't such an edit, and nor is reordering the steps or editing the rest of the need.
+- A step's passes are forgotten only when someone edits its wording, its minutes or its place, whether it's open or their own. Correcting the minutes while finishing, or undoing that, isn't such an edit, and nor is reordering the steps or editing the rest of the need.
 - While a step is open, "Passed on by" names each of them once, in the order that they first passed, even the reader or someone who has left. An accepted or finished step doesn't show its passes.
 - Someone who moves away keeps the in-person steps that they'd accepted, which are marked as taking a trip.
-- Whoever finishes a step can correct its minutes and leave a note for the others. They can reopen it, which removes the note, until the next one is done or the need is called off.
+- Whoever finishes a step can correct its minutes and leave a note for the others. They can reopen it, which removes the note, until the next one is done or the need is called off. That keeps the corrected minutes.
+- Undo, which follows Mark done, reopens the step with the minutes that it had before, and shares out again from those. It's refused when Reopen would be.
 - Any sibling can reorder the unfinished steps, even accepted ones, and can change a need's title, notes and date.
 - If a step is accepted or finished while someone is editing its need, their form puts that step back as it was, even if they had removed it.
 - Calling off a need drops its unfinished steps and keeps the rest. If someone else has accepted one, only the organizer can do that. Adding a step puts it under way again.

@@ -162,6 +162,8 @@ fn set_up_for_search(name: Str) -> Customer {
     sibling.send(call_for(action, sibling, seen(sibling, need_id, 0)))
   }
 
+  sibling.send(Server.steps.undo(seen(sibling, need_id, 0), 45))
+  finish_step(sibling, need_id, 0)
   for action in [StepAction.volunteer, :release, :volunteer] {
     sibling.send(call_for(action, sibling, seen(sibling, need_id, 1)))
   }
@@ -220,10 +222,12 @@ fn set_up_family(name: Str) -> Customer {
     due: time.Date.parse("2027-03-05"),
   })))
 
-  for action in [StepAction.accept, :finish, :reopen, :release] {
+  for action in [StepAction.accept, :finish, :reopen, :finish] {
     sibling.send(call_for(action, sibling, seen(sibling, need_id, 0)))
   }
 
+  sibling.send(Server.steps.undo(seen(sibling, need_id, 0), 45))
+  sibling.send(call_for(:release, sibling, seen(sibling, need_id, 0)))
   sibling.send(call_for(:pass, sibling, seen(sibling, need_id, 1)))
   take_step(organizer, need_id, 2)
   set_date(sibling, need_id, "2027-03-04")

@@ -164,6 +164,24 @@ pub fn reopen(edit need: Need, at: Size, sibling: Str) {
   need.set_progress(at, :accepted(sibling))
 }
 
+// Reopens the step with the minutes that it had before it was finished.
+pub fn undo(edit need: Need, at: Size, sibling: Str, minutes: Minutes) {
+  require at < need.steps.size
+  claim succeeds == (reopening_refusal(old need, at, sibling) is none)
+  claim if succeeds { rules.keeps_notices(old need, need) }
+  claim if succeeds {
+    was = (old need).steps[at]
+    need.steps[at] == Step { ..was, task: Task { ..was.task, minutes }, progress: :accepted(sibling) }
+  }
+
+  claim if succeeds {
+    rules.is_lawful(sibling, false, (old need).steps, need.steps)
+  }
+
+  reopen(edit need, at, sibling)
+  need.set_step(at, Step { ..need.steps[at], task: Task { ..need.steps[at].task, minutes } })
+}
+
 pub fn reopening_refusal(need: Need, at: Size, sibling: Str) -> Str? {
   require at < need.steps.size
 

@@ -92,6 +92,7 @@ test "a family has up to fifty needs under way" {
 test "reopening a step doesn't get a fifty-first need under way" {
   with_fifty_under_way((maya, paid) => {
     expect refusal(maya, Server.steps.reopen(seen(maya, paid, 0))).contains("already 50 needs")
+    expect refusal(maya, Server.steps.undo(seen(maya, paid, 0), 5)).contains("already 50 needs")
     expect maya.send(Server.board.under_way()).under_way.size == 50
   })
 }

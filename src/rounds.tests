@@ -9,8 +9,8 @@ import ./balance
 import ./cards { StepCard }
 import ./families
 import ./helpers {
-  volunteering, admitted, calling_off, details_seen, furnace, id_of, invitation_code, plan, seen,
-  three_siblings,
+  volunteering, admitted, calling_off, details_seen, furnace, id_of, invitation_code, plan, refusal,
+  seen, three_siblings,
 }
 import ./joining
 import ./leaving
@@ -34,6 +34,7 @@ type Move =
   | call_off(need: Pick)
   | act(step: Pick, action: Pick)
   | finish_in(step: Pick, size: Pick)
+  | undo_to(step: Pick, size: Pick)
   | record_in(step: Pick, size: Pick)
   | press_unoffered(step: Pick, StepAction)
   | acknowledge(need: Pick)
@@ -178,6 +179,15 @@ fn make_move(
       terms = ready[pick % ready.size].terms
       actor.send(Server.steps.finish(Seen.of(terms), 10 * (size + 1), ""))
       if terms.task.minutes == 10 * (size + 1) { return :suggestions_kept }
+    }
+    :undo_to(pick, size) => {
+      done = all_steps(actor, need_ids).filter(step => step.status is :done(_, _, _))
+      if done.is_empty() { return :suggestions_kept }
+      step = done[pick % done.size]
+      undoing = Server.steps.undo(Seen.of(step.terms), 10 * (size + 1))
+      expect (refusal(actor, undoing) == "") == step.actions.has(:reopen)
+      if not step.actions.has(:reopen) { return :suggestions_kept }
+      _ = history.forgotten.swap_remove(step.id)
     }
     :record_in(pick, size) => {
       open = next_steps(all_steps(actor, need_ids)).filter(step => step.terms.holder_id is none)

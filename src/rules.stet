@@ -141,8 +141,11 @@ fn has_only_real_passes(user: Str, step: Step, earlier: Step) -> Bool {
     and step.passed_by[earlier.passed_by.size] == passer
 }
 
-// Correcting the minutes while finishing isn't an edit.
-fn is_edited(step: Step, earlier: Step) -> Bool { step.task != earlier.task and not step.is_done() }
+// Correcting the minutes while finishing isn't an edit, and nor is putting them back with Undo.
+fn is_edited(step: Step, earlier: Step) -> Bool {
+  is_undone = earlier.is_done() and step.task == Task { ..earlier.task, minutes: step.task.minutes }
+  step.task != earlier.task and not step.is_done() and not is_undone
+}
 
 // Whoever a step has just been taken from has passed on it.
 pub fn counts_handing_back(was: [Step], now: [Step]) -> Bool {

@@ -427,6 +427,8 @@ test "a pass lasts until its step is edited" {
     (:accepted("noor"), done_by("noor"), 45, ["sam"], true),
     (:accepted("noor"), done_by("noor"), 45, [], false),
     (done_by("noor"), :accepted("noor"), 30, [], false),
+    (done_by("noor"), :accepted("noor"), 20, ["sam"], true),
+    (done_by("noor"), :accepted("noor"), 20, [], false),
   ]
 
   (was, progress, minutes, passed_by, is_fair) = cases[each(0..cases.size)]

@@ -197,8 +197,23 @@ export mutation reopen(user: User, edit db: State, seen: Seen<StepTerms>) {
   claim if succeeds { fairness.keeps_rounds_right(old db, db) }
 
   viewer = access.viewer_for(db, user)
+  reopen_with(edit db, viewer, seen, (edit need, at) => duties.reopen(edit need, at, viewer.id))
+}
+
+// `minutes` is what the step had before Mark done. It can come from the page, since whoever may
+// reopen a step could also finish it again in any minutes.
+export mutation undo(user: User, edit db: State, seen: Seen<StepTerms>, minutes: Minutes) {
+  claim if succeeds { rules.changes_lawfully(old db, db, user.id) }
+  claim if succeeds { rules.keeps_all_notices(old db, db) }
+  claim if succeeds { fairness.keeps_rounds_right(old db, db) }
+
+  viewer = access.viewer_for(db, user)
+  reopen_with(edit db, viewer, seen, (edit need, at) => duties.undo(edit need, at, viewer.id, minutes))
+}
+
+fn reopen_with(edit db: State, viewer: Viewer, seen: Seen<StepTerms>, change: fn(edit Need, Size) fails calls.CallError) {
   comes_under_way = access.need(db, viewer, seen.value.need_id).is_finished()
-  change_step(edit db, viewer, seen, (edit need, at) => duties.reopen(edit need, at, viewer.id))
+  change_step(edit db, viewer, seen, change)
   if comes_under_way { needs.check_list_fits(db, viewer) }
   rounds.renew(edit db, viewer)  // If it was done before a fresh tally, it now counts again.
 }

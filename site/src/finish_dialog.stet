@@ -14,9 +14,10 @@ data Report { minutes: Minutes, note: Note }
 
 pub view FinishDialog(terms: StepTerms, seen: Seen<StepTerms>, on.close) {
   fn finish(report: Report) {
+    estimate = terms.task.minutes
     finished = StepTerms { ..terms, task: Task { ..terms.task, minutes: report.minutes } }
     await Server.steps.finish(seen, report.minutes, report.note)
-    offer_undo(finished)
+    offer_undo(finished, estimate)
     on.close()
   }
 
@@ -82,11 +83,11 @@ view ReportForm(asked: Task, save: Str, on.save: Report, on.cancel) {
 fn thanks(minutes: Minutes) -> Text { "Thank you. That's {span(minutes)} done." }
 
 // This is at the top of the file, since the step's own view may be gone once it's done.
-action offer_undo(finished: StepTerms) {
+action offer_undo(finished: StepTerms, estimate: Minutes) {
   overlap if running
 
   if await toasts.show_with_button(thanks(finished.task.minutes), "Undo", kind: :success) {
     // allow(unchecked-edit): this is the step as it was just saved, which no refresh changes.
-    await Server.steps.reopen(Seen.of(finished))
+    await Server.steps.undo(Seen.of(finished), estimate)
   }
 }
