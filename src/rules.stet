@@ -93,6 +93,12 @@ fn is_someone_elses(step: Step, user: Str) -> Bool {
   }
 }
 
+// Each step that was finished is where it was. A need's type has those come first, so any that's
+// finished later comes after them.
+pub fn keeps_finished_in_place(was: [Step], now: [Step]) -> Bool {
+  every i in 0..was.size { not was[i].is_done() or now.get(i)?.task.id == was[i].task.id }
+}
+
 // A suggestion or a button names its step by that id.
 pub fn has_distinct_ids(steps: [Step]) -> Bool {
   every j in 0..steps.size {
@@ -308,6 +314,7 @@ pub spec fn keeps_names_of_the_gone(before: State, after: State) -> Bool {
 pub spec fn is_lawful(user: Str, is_organizer: Bool, was: [Step], now: [Step]) -> Bool {
   binds_nobody_else(user, was, now)
     and spares_others(user, is_organizer, was, now)
+    and keeps_finished_in_place(was, now)
     and keeps_ids_distinct(was, now)
     and keeps_passes(was, now)
     and invents_no_pass(user, was, now)

@@ -270,6 +270,14 @@ pub State is saved_state.Stored {
     kept_duties = tx.keeps_rule("only the organizer takes a step off someone's hands", left_alone)
     proved require kept_duties
 
+    in_place = needs.all_changes(before.needs, (key, was, now) => {
+      not families.has(key.0)
+        or rules.keeps_finished_in_place(rules.steps_in(was), rules.steps_in(now))
+    })
+
+    kept_order = tx.keeps_rule("finished steps stay in the order that they were done", in_place)
+    proved require kept_order
+
     ids_differ = needs.all_changes(before.needs, (_, was, now) => {
       rules.keeps_ids_distinct(rules.steps_in(was), rules.steps_in(now))
     })

@@ -389,6 +389,27 @@ test "only the organizer takes a step off someone's hands, and not even she take
   expect breaks("off someone's hands", "maya", db => db.needs.remove(("reyes", "furnace")))
 }
 
+test "finished steps stay in the order that they were done" {
+  saved = need_with([done_by("sam"), done_by("sam"), :open, :open])
+  var before = sample_state()
+  set_furnace(edit before, saved)
+  cases: List<(List<Size>, Bool)> = [
+    ([0, 1, 3, 2], true),
+    ([0, 1], true),
+    ([1, 0, 2, 3], false),
+    ([1, 2, 3], false),
+    ([0], false),
+  ]
+
+  (order, is_kept) = cases[each(0..cases.size)]
+  broken = broken_rule_from(before, "sam", db => {
+    set_furnace(edit db, Need { ..saved, steps: order.map(at => saved.steps[at]) })
+    share_again(edit db)
+  })
+
+  expect if is_kept { broken is none } else { broken?.contains("they were done") == true }
+}
+
 test "no two steps of a need have the same id" {
   var gutters = need_with([:open, :open])
   gutters.set_step(1, gutters.steps[0])
