@@ -171,7 +171,8 @@ pub fn undo(edit need: Need, at: Size, sibling: Str, minutes: Minutes) {
   claim if succeeds { rules.keeps_notices(old need, need) }
   claim if succeeds {
     was = (old need).steps[at]
-    need.steps[at] == Step { ..was, task: Task { ..was.task, minutes }, progress: :accepted(sibling) }
+    need.steps[at]
+      == Step { ..was, task: Task { ..was.task, minutes }, progress: :accepted(sibling) }
   }
 
   claim if succeeds {

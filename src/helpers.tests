@@ -145,7 +145,11 @@ pub fn id_of(sibling: TestClient) -> Text {
 pub fn calling_off(sibling: TestClient, need_id: Str) -> ExportCall<()> {
   need = sibling.send(Server.needs.one(need_id))
   finished = need.steps.filter(step => step.status is :done(_, _, _))
-  asked = CallOffQuestion { details: need.details, finished_ids: finished.map(step => step.terms.task.id) }
+  asked = CallOffQuestion {
+    details: need.details,
+    finished_ids: finished.map(step => step.terms.task.id),
+  }
+
   Server.needs.call_off(need_id, Seen.of(need.steps.map(step => step.terms)), Seen.of(asked))
 }
 

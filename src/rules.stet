@@ -96,7 +96,9 @@ fn is_someone_elses(step: Step, user: Str) -> Bool {
 // Each step that was finished is where it was. A need's type has those come first, so any that's
 // finished later comes after them.
 pub fn keeps_finished_in_place(was: [Step], now: [Step]) -> Bool {
-  every i in 0..was.size { not was[i].is_done() or now.get(i)?.task.id == was[i].task.id }
+  every i in 0..was.size {
+    not was[i].is_done() or now.get(i)?.task.id == was[i].task.id
+  }
 }
 
 // A suggestion or a button names its step by that id.
@@ -184,7 +186,9 @@ pub fn is_new(step: Step, was: [Step]) -> Bool {
 // their own call is let off, if it edits the details, takes on a step, or touches no step, as
 // "Got it" does.
 pub fn keeps_holders_told(user: Str, was: Need, now: Need) -> Bool {
-  is_edit_or_answer = details_in(was) != details_in(now) or takes_on(user, was.steps, now.steps) or was.steps == now.steps
+  is_edit_or_answer = details_in(was) != details_in(now)
+    or takes_on(user, was.steps, now.steps)
+    or was.steps == now.steps
   now.steps.all(step => {
     step.progress is not :accepted(by)
       or (by == user and is_edit_or_answer)
@@ -263,7 +267,10 @@ pub fn records_losses(
 
 // Nobody gives themselves a loss, or clears that of someone who is still in the family.
 pub fn may_change_loss(after: State, user: Str, key: LossKey, now: Private<Loss>?) -> Bool {
-  stored = now else return key.1 == user or not is_sibling(after, key.1, key.0) or not after.families.has(key.0)
+  stored = now
+    else return key.1 == user
+      or not is_sibling(after, key.1, key.0)
+      or not after.families.has(key.0)
   key.1 != user and stored.owner == key.0
 }
 

@@ -208,10 +208,20 @@ export mutation undo(user: User, edit db: State, seen: Seen<StepTerms>, minutes:
   claim if succeeds { fairness.keeps_rounds_right(old db, db) }
 
   viewer = access.viewer_for(db, user)
-  reopen_with(edit db, viewer, seen, (edit need, at) => duties.undo(edit need, at, viewer.id, minutes))
+  reopen_with(
+    edit db,
+    viewer,
+    seen,
+    (edit need, at) => duties.undo(edit need, at, viewer.id, minutes),
+  )
 }
 
-fn reopen_with(edit db: State, viewer: Viewer, seen: Seen<StepTerms>, change: fn(edit Need, Size) fails calls.CallError) {
+fn reopen_with(
+  edit db: State,
+  viewer: Viewer,
+  seen: Seen<StepTerms>,
+  change: fn(edit Need, Size) fails calls.CallError,
+) {
   comes_under_way = access.need(db, viewer, seen.value.need_id).is_finished()
   change_step(edit db, viewer, seen, change)
   if comes_under_way { needs.check_list_fits(db, viewer) }

@@ -112,7 +112,11 @@ view CallOffButton(id: Str, need: NeedCard) {
 
   fn call_off() {
     finished = need.steps.filter(step => step.status is :done(_, _, _))
-    asked = CallOffQuestion { details: need.details, finished_ids: finished.map(step => step.terms.task.id) }
+    asked = CallOffQuestion {
+      details: need.details,
+      finished_ids: finished.map(step => step.terms.task.id),
+    }
+
     detail = if asked.finished_ids.is_empty() {
       "No step is finished, so this need and its notes will be deleted for good, with all its steps, even those that someone has accepted."
     } else {
@@ -125,6 +129,7 @@ view CallOffButton(id: Str, need: NeedCard) {
       accept: "Call it off",
       is_destructive: true,
     ) {
+      // allow(unchecked-edit): this was read before the question, and no refresh changes it.
       await Server.needs.call_off(id, @decision.seen, Seen.of(asked))
       router.push("/needs")
     }
