@@ -29,6 +29,7 @@
 - A need that's called off asks nothing of anyone.
 - Call off never deletes a need unless its question said so.
 - A step can begin only when every step before it is done, and nobody can finish it sooner.
+- Finished steps stay in the order that they were done. The edit form can't move one, and an edit that changes their order is refused. A need that an earlier build let someone reorder stays as it is.
 - Only the sibling who has accepted a step can finish it. If nobody has, any sibling can, with "I did this". It stays in their name while the family lasts.
 - "I did this" happens whole or not at all. Cancelling it, or a refusal, changes nothing, and never leaves the step accepted.
 - It records a step only in the name of the sibling who pressed it, and counts its minutes once, even if a reply is lost or two people press together.
@@ -69,7 +70,7 @@
 - Whoever finishes a step can correct its minutes and leave a note for the others. They can reopen it, which removes the note, until the next one is done or the need is called off. That keeps the corrected minutes.
 - Undo, which follows Mark done, reopens the step with the minutes that it had before, and shares out again from those. It's refused when Reopen would be.
 - Any sibling can reorder the unfinished steps, even accepted ones, and can change a need's title, notes and date.
-- If a step is accepted or finished while someone is editing its need, their form puts that step back as it was, even if they had removed it.
+- If a step is accepted or finished while someone is editing its need, their form puts that step back as it was, even if they had removed it. A finished one also goes back to its place.
 - Calling off a need drops its unfinished steps and keeps the rest. If someone else has accepted one, only the organizer can do that. Adding a step puts it under way again.
 - If no step is finished, Call off deletes the need and its notes for good. It's refused, with a request for another look, if the title, the notes, the date or which steps are finished differ from when its question was asked.
 - A fresh tally stops counting finished work, but not accepted work. The organizer can go back to counting everything.

@@ -74,6 +74,10 @@ pub fn revised(need: Need, plan: Plan, editor: Str) -> Need {
     fail calls.invalid("The steps that are done have to stay first.")
   }
 
+  if any at, step in need.steps { step.is_done() and steps.get(at) != step } {
+    fail calls.invalid("The steps that are done have to stay in the order that they were done.")
+  }
+
   is_called_off = need.is_called_off and steps.all(step => step.is_done())
   edited = Need {
     ..need,

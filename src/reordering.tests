@@ -76,3 +76,35 @@ test "a form in which two steps were swapped before they were finished can't sav
     expect noor.send(Server.needs.plan(id)) == Plan { ..furnace(), title: "Boiler" }
   })
 }
+
+test "a form that was offline while steps were moved and then finished saves their new order" {
+  with_furnace((maya, noor, theo, id) => {
+    tab = maya.open_tab("/needs/{id}/edit")
+    tab.type("What does he need?", "Boiler")
+    tab.set_network(:offline)
+    edit_need(noor, id, (edit typed) => typed.tasks.swap(0, 3))
+    record_two(noor, theo, id)
+    var expected = noor.send(Server.needs.plan(id))
+    tab.set_network(:ok)
+    wait(1m)
+    expect tab.value("Step 1: what to do") == "Pay the bill"
+
+    // The form stops once, to show what has changed since the edit began.
+    for _ in 0..2 { tab.click("Save") }
+    expected.title = "Boiler"
+    expect noor.send(Server.needs.plan(id)) == expected
+  })
+}
+
+test "a step can be added to a need whose steps are all finished, and comes after them" {
+  with_furnace((_, noor, _, id) => {
+    for at in 0..4 { noor.send(recording(noor, id, at, 5)) }
+    tab = noor.open_tab("/needs/{id}/edit")
+    tab.click("Add a step")
+    expect tab.is_focused("Step 5: what to do")
+    tab.type("Step 5: what to do", "File the receipt")
+    tab.click("Save")
+    expect tab.texts(css(".timeline h2"))
+      == ["Get quotes", "Book the visit", "Let them in", "Pay the bill", "File the receipt"]
+  })
+}

@@ -1,5 +1,12 @@
 .heading-fields { display: grid; grid-template-columns: minmax(0, 1fr) 12rem; gap: 1rem }
 
+/* These have no handle, and are indented by its width to line up with the rest. */
+.finished-steps { margin-bottom: 0; padding: 0; list-style: none }
+.finished-steps > li { margin: 0; padding-inline: calc(2.5rem + 1px) calc(.75rem + 1px) }
+
+/* An empty list keeps room for a drop, and nothing can be dropped on this one. */
+:global(.step-fields:not(:has(li))) { display: none }
+
 .step {
   display: grid;
   flex: 1;

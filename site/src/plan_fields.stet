@@ -1,15 +1,21 @@
 // The fields for a need and its steps, which the forms for needs and for routines share.
 import editing { Draft }
 import icons { Icon }
-import extra/sortable { Sortable }
+import extra/sortable { Move, Sortable }
 import ../../src/need { Note, Task }
 import ../../src/planning { Plan }
 import ../../src/sharing { Place }
 import ./layout { Field }
 import ./wording { PlaceIcon, place_name, span }
 
-// `locks` says why a step can't be changed, by its id. `on.remove` is given a removed step's id.
-pub view PlanFields(edit plan: Draft<Plan>, locks: Map<Int, Text> = Map(), on.remove: Int) {
+// `locks` says why a step can't be changed, by its id. Those in `finished_ids` are drawn first,
+// and can't be moved. `on.remove` is given a removed step's id.
+pub view PlanFields(
+  edit plan: Draft<Plan>,
+  locks: Map<Int, Text> = Map(),
+  finished_ids: List<Int> = [],
+  on.remove: Int,
+) {
   <div class="card stack">
     <div class="heading-fields">
       <Field
@@ -22,7 +28,12 @@ pub view PlanFields(edit plan: Draft<Plan>, locks: Map<Int, Text> = Map(), on.re
     </div>
     <NotesField notes={edit @plan.notes}/>
   </div>
-  <StepList tasks={edit @plan.tasks} locks={locks} on.remove={on.remove(value)}/>
+  <StepList
+    tasks={edit @plan.tasks}
+    locks={locks}
+    finished_ids={finished_ids}
+    on.remove={on.remove(value)}
+  />
 }
 
 pub view NotesField(edit notes: Draft<Note>) {
@@ -41,8 +52,15 @@ pub fn add_first_step(edit tasks: Draft<List<Task>>) {
   first.place.set(:anywhere)
 }
 
-pub view StepList(edit tasks: Draft<List<Task>>, locks: Map<Int, Text> = Map(), on.remove: Int) {
+pub view StepList(
+  edit tasks: Draft<List<Task>>,
+  locks: Map<Int, Text> = Map(),
+  finished_ids: List<Int> = [],
+  on.remove: Int,
+) {
   live ids = @tasks.map(row => row.id.value() else 0)
+  live fixed_ids = finished_ids.filter(id => @ids.has(id))
+  live movable_ids = @ids.filter(id => not finished_ids.has(id))
 
   fn add_step() {
     id = Random.below(1 << 50)
@@ -60,29 +78,48 @@ pub view StepList(edit tasks: Draft<List<Task>>, locks: Map<Int, Text> = Map(), 
 
   fn position(id: Int) -> Size? { @ids.find(id) }
 
+  fn number_of(id: Int) -> Int { ((@fixed_ids + @movable_ids).find(id) else 0) + 1 }
+
+  fn move_step(move: Move<Int>) {
+    moved = @tasks.remove(position(move.id) else return)
+    @tasks.insert(@tasks.find_where(row => row.id.value() == move.before) else @tasks.size, moved)
+  }
+
   <hgroup>
     <h2>"Steps, in order"</h2>
     <p>
       "Split the arranging from the showing up. Each call, form or bill is a step that someone far away can take."
     </p>
   </hgroup>
+  if not @fixed_ids.is_empty() {
+    <ul class="finished-steps" aria-label="Finished steps">
+      for id in @fixed_ids key id {
+        at = position(id) else continue
+        <li>
+          <StepFields
+            row={edit @tasks[at]}
+            number={number_of(id)}
+            lock={locks.get(id)}
+            on.remove={remove_step(id)}
+          />
+        </li>
+      }
+    </ul>
+  }
   <Sortable
     class="step-fields"
-    items={@ids}
+    items={@movable_ids}
     id={id => id}
-    name={id => "step {(position(id) else 0) + 1}"}
+    name={id => "step {number_of(id)}"}
     label="Steps"
     by_handle_only={true}
-    on.move={
-      moved = @tasks.remove(value.from.index)
-      @tasks.insert(value.to.index, moved)
-    }
+    on.move={move_step(value)}
   >
     view row(id) {
       at = position(id) else return
       <StepFields
         row={edit @tasks[at]}
-        number={at + 1}
+        number={number_of(id)}
         lock={locks.get(id)}
         on.remove={remove_step(id)}
       />

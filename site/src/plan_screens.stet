@@ -66,6 +66,8 @@ view EditNeedScreen(id: Text) at "/needs/{id}/edit" in InFamily {
   live plan = await Server.needs.plan(id)
   live need = await Server.needs.one(id)
   live locked = @need.steps.filter(step => step.is_locked)
+  live finished_ids =
+    @need.steps.filter(step => step.status is :done(_, _, _)).map(step => step.terms.task.id)
   var draft = Draft.of(@plan)
 
   // The draft also lacks, for a moment, a step that someone else has just added.
@@ -89,12 +91,19 @@ view EditNeedScreen(id: Text) at "/needs/{id}/edit" in InFamily {
     }
   }
 
+  // That's how they're drawn, even if one was moved here before someone finished it.
+  fn put_finished_steps_first() {
+    ids = copy @finished_ids
+    @draft.tasks.sort_by(row => ids.find_where(it => it == row.id.value()) else ids.size)
+  }
+
   <title>"Edit {@plan.title}"</title>
   <form
     class="plan"
     edits={edit @draft}
     key={id}
     on.submit={
+      put_finished_steps_first()
       await Server.needs.revise(id, form)
       router.return_to("/needs/{id}")
     }
@@ -103,6 +112,7 @@ view EditNeedScreen(id: Text) at "/needs/{id}/edit" in InFamily {
     <PlanFields
       plan={edit @draft}
       locks={Map.of(@locked, step => (step.terms.task.id, status_text(step.status)))}
+      finished_ids={@finished_ids}
       on.remove={@removed_ids.push(value)}
     />
     <footer>
