@@ -2,7 +2,7 @@
 import calls { Edit }
 import test_tabs { BrowserTab, css }
 import server/scenarios { TestClient, wait }
-import ./helpers { edit_need, furnace, recording, refusal, seen }
+import ./helpers { accepting, edit_need, furnace, recording, refusal, seen }
 import ./needs
 import ./planning { Plan }
 import ./steps { with_furnace }
@@ -106,5 +106,19 @@ test "a step can be added to a need whose steps are all finished, and comes afte
     tab.click("Save")
     expect tab.texts(css(".timeline h2"))
       == ["Get quotes", "Book the visit", "Let them in", "Pay the bill", "File the receipt"]
+  })
+}
+
+test "when two people reorder the steps after a locked one, the form can still be answered" {
+  with_furnace((maya, noor, _, id) => {
+    noor.send(each(accepting(noor, id, 0), recording(noor, id, 0, 45)))
+    tab = maya.open_tab("/needs/{id}/edit")
+    move_step(tab, 2, ["down"])
+    edit_need(noor, id, (edit typed) => typed.tasks.swap(1, 3))
+    wait(2s)
+    tab.click("Save")
+    tab.click("Keep mine")
+    tab.click("Save")
+    expect order_of(noor, id) == [0, 2, 1, 3]
   })
 }
