@@ -113,10 +113,15 @@ test "when two people reorder the steps after a locked one, the form can still b
   with_furnace((maya, noor, _, id) => {
     noor.send(each(accepting(noor, id, 0), recording(noor, id, 0, 45)))
     tab = maya.open_tab("/needs/{id}/edit")
+    for control in ["Step 1: what to do", "Step 1: minutes", "Step 1: where", "Remove step 1"] {
+      expect tab.is_disabled(control)
+    }
+
     move_step(tab, 2, ["down"])
     edit_need(noor, id, (edit typed) => typed.tasks.swap(1, 3))
     wait(2s)
     tab.click("Save")
+    expect tab.bounding_box("Step 1: what to do").width > 200.0
     tab.click("Keep mine")
     tab.click("Save")
     expect order_of(noor, id) == [0, 2, 1, 3]

@@ -18,6 +18,9 @@
   padding-block: .5rem;
 }
 
+/* Stet puts a question about the steps' order after the last control. */
+.step > button ~ :global(*) { grid-column: 1 / -1 }
+
 .step input, .step select, .step .input { width: 100% }
 .what { overflow-wrap: anywhere }
 .step .input { gap: 0 }

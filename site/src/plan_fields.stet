@@ -141,8 +141,10 @@ fn minutes_at(rows: Draft<List<Task>>, place: Place) -> Int {
 
 view StepFields(edit row: Draft<Task>, number: Int, lock: Text?, on.remove) {
   live place = @row.place.value() else :anywhere
+  is_locked = lock is not none
 
-  <fieldset class="step {@place.name}" disabled={lock is not none} aria-label="Step {number}">
+  // Disabling the whole fieldset would also disable the answers to a question that's shown in it.
+  <fieldset class="step {@place.name}" aria-label="Step {number}">
     <span class="disc"><PlaceIcon place={@place}/></span>
     <div class="what">
       <input
@@ -150,6 +152,7 @@ view StepFields(edit row: Draft<Task>, number: Int, lock: Text?, on.remove) {
         aria-label="Step {number}: what to do"
         placeholder="What has to be done"
         value={edit @row.title}
+        disabled={is_locked}
         required
       />
       if lock is some(reason) { <small class="muted">{reason}</small> }
@@ -160,13 +163,14 @@ view StepFields(edit row: Draft<Task>, number: Int, lock: Text?, on.remove) {
           aria-label="Step {number}: minutes"
           inputmode="numeric"
           value={edit @row.minutes}
+          disabled={is_locked}
           required
         />
         <span>"min"</span>
       </span>
     </div>
     <div class="where">
-      <select aria-label="Step {number}: where" value={edit @row.place}>
+      <select aria-label="Step {number}: where" value={edit @row.place} disabled={is_locked}>
         for choice in Place.all {
           <option value={choice.name}>{place_name(choice)}</option>
         }
@@ -176,9 +180,10 @@ view StepFields(edit row: Draft<Task>, number: Int, lock: Text?, on.remove) {
       type="button"
       class="ghost icon"
       aria-label="Remove step {number}"
+      disabled={is_locked}
       on.click={on.remove()}
     >
-      <Icon name={if lock is none { icons.trash_2 } else { icons.lock }}/>
+      <Icon name={if is_locked { icons.lock } else { icons.trash_2 }}/>
     </button>
   </fieldset>
 }
