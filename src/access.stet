@@ -145,6 +145,19 @@ pub fn loss(db: State, viewer: Viewer, need_id: Str, step_id: Int) -> Loss {
 }
 
 pub fn losses(db: State, viewer: Viewer) -> List<(LossKey, Loss)> {
+  claim every (key, loss) in result {
+    key.0 == viewer.family_id
+      and key.1 == viewer.id
+      and db.losses.row(key) is some(row)
+      and rules.loss_in(row) == loss
+  }
+
+  claim every key: LossKey {
+    if key.0 == viewer.family_id and key.1 == viewer.id and db.losses.row(key) is some(row) {
+      result.has((key, rules.loss_in(row)))
+    }
+  }
+
   rows = db.losses.all().under((viewer.family_id, viewer.id)).to_list()
   rows.map(((key, stored)) => (key, opened(viewer, stored)))
 }

@@ -20,7 +20,7 @@ pub fn accept(edit need: Need, at: Size, sibling: Str) {
   need.notices = need.notices.filter(notice => notice.sibling_id != sibling)
 }
 
-spec fn changes_only_progress(was: Need, now: Need, at: Int) -> Bool {
+pub spec fn changes_only_progress(was: Need, now: Need, at: Int) -> Bool {
   was.due == now.due and was.steps.size == now.steps.size and every i, step in now.steps {
     step.task == was.steps[i].task and (i == at or step == was.steps[i])
   }
@@ -61,6 +61,7 @@ pub fn release(edit need: Need, at: Size) {
   claim if succeeds { rules.keeps_notices(old need, need) }
   claim succeeds == ((old need).steps[at].progress is :accepted(_))
   claim if succeeds { need.steps[at].progress is :open }
+  claim if succeeds { changes_only_progress(old need, need, at) }
 
   holder = accepted_by(need.steps[at])
   need.set_step(at, passed_on(need.steps[at], holder))
@@ -83,6 +84,7 @@ pub fn without(need: Need, sibling: Str) -> Need {
 // The only difference is that some steps which the sibling had accepted are now open.
 pub spec fn only_releases(was: [Step], now: [Step], sibling: Str) -> Bool {
   rules.keeps_ids_distinct(was, now)
+    and (every at, step in was { not step.is_done() or now.get(at) == step })
     and (every step in now {
       was.has(step)
         or (step.progress is :open and was.has(Step { ..step, progress: :accepted(sibling) }))

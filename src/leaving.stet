@@ -54,6 +54,8 @@ fn release_steps_of(edit db: State, viewer: Viewer, id: Str) {
       released = duties.without(need, id)
       spec at_first = rules.steps_in((old db).needs.row((viewer.family_id, need_id)))
       prove only_releases(at_first, released.steps, id)
+      prove (old db).needs.row((viewer.family_id, need_id)) is some(first)
+        and rules.keeps_notices(rules.need_in(first), released)
       access.put_need(edit db, viewer, need_id, released)
     }
   }

@@ -1,10 +1,12 @@
 // Telling a sibling that someone else has released their step, or called off its need.
 import calls { Seen }
 import server/backend { Tx, User }
+import server/private_rows { Private }
 import ./access { Viewer }
+import ./duties
 import ./need { Need, Step }
 import ./rules
-import ./state { Cause, Loss, State }
+import ./state { Cause, Loss, LossKey, State }
 
 // A loss as the page is sent it.
 pub data LossCard {
@@ -46,6 +48,25 @@ pub fn record(
   }
 }
 
+// The same for each step of a need that's being called off.
+pub fn record_all(edit db: State, edit tx: Tx, viewer: Viewer, need_id: Str, need: Need) {
+  claim only_adds_losses(old db, db, viewer)
+  claim if rules.has_distinct_ids(need.steps) {
+    every step in need.steps { is_saved(db, viewer, need_id, need, step, :called_off) }
+  }
+
+  for at, step in need.steps {
+    invariant only_adds_losses(old db, db, viewer)
+    invariant if rules.has_distinct_ids(need.steps) {
+      every i in 0..at {
+        is_saved(db, viewer, need_id, need, need.steps[i], :called_off)
+      }
+    }
+
+    record(edit db, edit tx, viewer, need_id, need, step, :called_off)
+  }
+}
+
 // This is "Got it".
 export mutation acknowledge(user: User, edit db: State, seen: Seen<LossCard>) {
   viewer = access.viewer_for(db, user)
@@ -69,4 +90,79 @@ pub spec fn lists_own_losses(db: State, family_id: Str, user_id: Str, shown: [Lo
       db.losses.row((family_id, user_id, need_id, step_id)) is none
         or any card in shown { card.need_id == need_id and card.step_id == step_id }
     }
+}
+
+// The only rows that differ are losses, which others in the viewer's family now have.
+spec fn only_adds_losses(before: State, after: State, viewer: Viewer) -> Bool {
+  identical(after, State { ..before, losses: after.losses }) and every key: LossKey {
+    identical(before.losses.row(key), after.losses.row(key))
+      or (key.1 != viewer.id and after.losses.row(key)?.owner == key.0)
+  }
+}
+
+// If the step was someone else's to do, they have a loss which gives this cause.
+spec fn is_saved(
+  db: State,
+  viewer: Viewer,
+  need_id: Str,
+  need: Need,
+  step: Step,
+  cause: Cause,
+) -> Bool {
+  step.progress is not :accepted(by)
+    or by == viewer.id
+    or (db.losses.row((viewer.family_id, by, need_id, step.task.id)) is some(stored)
+      and rules.loss_in(stored).need_title == need.title
+      and rules.loss_in(stored).step_title == step.task.title
+      and rules.loss_in(stored).cause == cause)
+}
+
+pub proof fn release_is_recorded(
+  db: State,
+  viewer: Viewer,
+  need_id: Text,
+  was: Private<Need>?,
+  now: Private<Need>?,
+  at: Size,
+) {
+  require was is some(saved)
+    and now is some(edited)
+    and at < rules.need_in(saved).steps.size
+    and duties.changes_only_progress(rules.need_in(saved), rules.need_in(edited), at)
+    and is_saved(
+      db,
+      viewer,
+      need_id,
+      rules.need_in(saved),
+      rules.need_in(saved).steps[at],
+      :released,
+    )
+  claim rules.records_losses(db, viewer.id, (viewer.family_id, need_id), was, now)
+
+  (before, after) = (rules.steps_in(was), rules.steps_in(now))
+  prove after[at].task.id == before[at].task.id
+  prove not rules.is_new(before[at], after)
+  prove every i, step in before { i == at or after.has(step) }
+}
+
+pub proof fn calling_off_is_recorded(
+  db: State,
+  viewer: Viewer,
+  need_id: Text,
+  was: Private<Need>?,
+  now: Private<Need>?,
+) {
+  require rules.steps_in(now) == rules.steps_in(was).filter(step => step.is_done())
+  require if was is some(saved) and rules.has_distinct_ids(rules.steps_in(was)) {
+    every step in rules.steps_in(was) {
+      is_saved(db, viewer, need_id, rules.need_in(saved), step, :called_off)
+    }
+  }
+
+  claim rules.records_losses(db, viewer.id, (viewer.family_id, need_id), was, now)
+
+  (before, after) = (rules.steps_in(was), rules.steps_in(now))
+  prove if rules.has_distinct_ids(before) {
+    every step in before { step.is_done() or rules.is_new(step, after) }
+  }
 }

@@ -84,6 +84,12 @@ export mutation call_off(
   }
 
   claim if succeeds { routine_rules.keeps_dates(old db, db) }
+  claim if succeeds { rules.changes_lawfully(old db, db, user.id) }
+  claim if succeeds {
+    every key: (Text, Text) {
+      rules.tells_holders(user.id, (old db).needs.row(key), db.needs.row(key))
+    }
+  }
 
   viewer = access.viewer_for(db, user)
   saved = access.need(db, viewer, id)
@@ -101,17 +107,17 @@ export mutation call_off(
     )
   }
 
-  for step in saved.steps {
-    losses.record(edit db, edit tx, viewer, id, saved, step, :called_off)
-  }
-
+  losses.record_all(edit db, edit tx, viewer, id, saved)
   remains = planning.called_off(saved)
+  prove rules.is_lawful(viewer.id, viewer.is_organizer, saved.steps, remains.steps)
   if remains.steps.is_empty() {
     access.remove_need(edit db, viewer, id)
   } else {
     access.put_need(edit db, viewer, id, remains)
   }
 
+  spec key = (viewer.family_id, id)
+  proof losses.calling_off_is_recorded(db, viewer, id, (old db).needs.row(key), db.needs.row(key))
   rounds.renew(edit db, viewer)
 }
 

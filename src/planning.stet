@@ -74,9 +74,7 @@ pub fn revised(need: Need, plan: Plan, editor: Str) -> Need {
     fail calls.invalid("The steps that are done have to stay first.")
   }
 
-  if any at, step in need.steps { step.is_done() and steps.get(at) != step } {
-    fail calls.invalid("The steps that are done have to stay in the order that they were done.")
-  }
+  check_finished_are_in_place(need.steps, steps)
 
   is_called_off = need.is_called_off and steps.all(step => step.is_done())
   edited = Need {
@@ -89,6 +87,14 @@ pub fn revised(need: Need, plan: Plan, editor: Str) -> Need {
   }
 
   Need { ..edited, notices: notices.after_edit(need, edited, editor) }
+}
+
+fn check_finished_are_in_place(saved: [Step], edited: [Step]) {
+  claim if succeeds { rules.keeps_finished_in_place(saved, edited) }
+
+  if any at, step in saved { step.is_done() and edited.get(at) != step } {
+    fail calls.invalid("The steps that are done have to stay in the order that they were done.")
+  }
 }
 
 // Whether the editor has to leave this step's task as it is.
@@ -132,6 +138,7 @@ pub fn check_tasks(tasks: [Task]) {
 pub fn called_off(need: Need) -> Need {
   claim result.steps == need.steps.filter(step => step.is_done())
   claim rules.keeps_ids_distinct(need.steps, result.steps)
+  claim rules.keeps_finished_in_place(need.steps, result.steps)
   claim result.routine_id == need.routine_id
 
   Need {

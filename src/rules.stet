@@ -187,8 +187,8 @@ pub fn is_new(step: Step, was: [Step]) -> Bool {
 // "Got it" does.
 pub fn keeps_holders_told(user: Str, was: Need, now: Need) -> Bool {
   is_edit_or_answer = details_in(was) != details_in(now)
-    or takes_on(user, was.steps, now.steps)
     or was.steps == now.steps
+    or takes_on(user, was.steps, now.steps)
   now.steps.all(step => {
     step.progress is not :accepted(by)
       or (by == user and is_edit_or_answer)
@@ -333,7 +333,8 @@ pub spec fn changes_lawfully(before: State, after: State, user: Str) -> Bool {
   every key: (Text, Text) {
     (was, now) = (before.needs.row(key), after.needs.row(key))
     identical(was, now)
-      or is_lawful(user, organizes(before, user, key.0), steps_in(was), steps_in(now))
+      or (is_lawful(user, organizes(before, user, key.0), steps_in(was), steps_in(now))
+        and records_losses(after, user, key, was, now))
   }
 }
 
@@ -360,9 +361,16 @@ pub spec fn keeps_all_notices(before: State, after: State) -> Bool {
 
 // What's asked of Accept and Volunteer: the sibling's notice goes, and everyone else's stays.
 pub spec fn answers_own_notice(user: Str, was: Need, now: Need) -> Bool {
+  opaque
   takes_on(user, was.steps, now.steps)
+    and details_in(was) == details_in(now)
+    and was.routine_id == now.routine_id
     and (every notice in now.notices { notice.sibling_id != user })
-    and keeps_notices(Need { ..was, notices: was.notices.filter(it => it.sibling_id != user) }, now)
+    and every notice in was.notices {
+      notice.sibling_id == user
+        or now.notices.has(notice)
+        or every step in now.steps { step.progress != :accepted(notice.sibling_id) }
+    }
 }
 
 pub spec fn answers_one_notice(before: State, after: State, user: Str, need_id: Str) -> Bool {

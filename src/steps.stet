@@ -79,6 +79,7 @@ export mutation release(user: User, edit db: State, edit tx: Tx, seen: Seen<Step
   saved = access.need(db, viewer, seen.value.need_id)
   released =
     change_step(edit db, viewer, seen, (edit need, at) => release_as(viewer, edit need, at))
+  prove rules.keeps_all_notices(old db, db)
   losses.record(
     edit db,
     edit tx,
@@ -88,12 +89,22 @@ export mutation release(user: User, edit db: State, edit tx: Tx, seen: Seen<Step
     saved.steps[released],
     :released,
   )
+  spec key = (viewer.family_id, seen.value.need_id)
+  proof losses.release_is_recorded(
+    db,
+    viewer,
+    key.1,
+    (old db).needs.row(key),
+    db.needs.row(key),
+    released,
+  )
   rounds.renew(edit db, viewer)
 }
 
 fn release_as(viewer: Viewer, edit need: Need, at: Size) {
   require at < need.steps.size
   claim if succeeds { rules.keeps_notices(old need, need) }
+  claim if succeeds { duties.changes_only_progress(old need, need, at) }
   claim if succeeds {
     rules.is_lawful(viewer.id, viewer.is_organizer, (old need).steps, need.steps)
   }
