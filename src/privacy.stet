@@ -15,15 +15,19 @@ import ./needs
 import ./routine { Routine }
 import ./routine_rules
 import ./routines
-import ./state { Round, State }
+import ./state { Loss, Round, State }
 
-// One of a family's needs and one of its routines, or their absence, and its suggestions.
+// One of a family's needs, one of its routines and one of its losses, or their absence, and its
+// suggestions.
 pub data Secret {
   family_id: Text,
   need_id: Text,
   need: Need?,
   routine_id: Text,
   routine: Routine?,
+  loser_id: Text,
+  step_id: Int,
+  loss: Loss?,
   round: Round,
 }
 
@@ -184,6 +188,13 @@ fn change(edit db: State, secret: Secret) {
     db.routines.put(routine_key, Private(secret.family_id, routine))
   } else {
     db.routines.remove(routine_key)
+  }
+
+  loss_key = (secret.family_id, secret.loser_id, secret.need_id, secret.step_id)
+  if secret.loss is some(loss) {
+    db.losses.put(loss_key, Private(secret.family_id, loss))
+  } else {
+    db.losses.remove(loss_key)
   }
 
   db.rounds.put(secret.family_id, Private(secret.family_id, secret.round))
