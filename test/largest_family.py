@@ -2,8 +2,9 @@
 """Runs the built server on the largest list that the app allows.
 
 That's twelve siblings and fifty needs of twenty steps each, after years of finished ones, and then
-a notice for everyone in each, and twenty routines that wait for room. It fails if a call is refused,
-as it would be at the server's limit on CPU time, or if a total is wrong.
+a notice for everyone in each, and twenty routines that wait for room. Last, one sibling loses every
+step that's left. It fails if a call is refused, as it would be at the server's limit on CPU time, or
+if a total is wrong.
 """
 import datetime
 import json
@@ -94,7 +95,8 @@ def give_everyone_a_notice(editor, others, need_id, tasks):
 
 
 def call_off(organizer, need):
-    asked = dict(details=need["details"], finished_ids=[])
+    finished_ids = [step["terms"]["task"]["id"] for step in need["steps"] if "done" in step["status"]]
+    asked = dict(details=need["details"], finished_ids=finished_ids)
     organizer.call("needs/call_off", id=need["id"], seen=[step["terms"] for step in need["steps"]], asked=asked)
 
 
@@ -127,6 +129,35 @@ def record_first_steps(sibling):
     assert load["done"] == ROUTINES * 1440
 
 
+def undo_first_steps(sibling):
+    for need in sibling.call("board/under_way")["under_way"]:
+        if need["is_from_routine"]:
+            sibling.call("steps/undo", seen=need["steps"][0]["terms"], minutes=10)
+    [load] = [load for load in sibling.call("balance/loads") if load["person"]["is_me"]]
+    assert load["done"] == 0
+
+
+def lose_every_step(organizer, sibling):
+    for routine in organizer.call("routines/all"):
+        organizer.call("routines/stop", seen=routine["terms"])
+    earlier = len(sibling.call("my_share/share")["losses"])
+    for need in sibling.call("board/under_way")["under_way"]:
+        for step in need["steps"]:
+            terms = step["terms"]
+            if "accepted" in step["status"]:
+                if step["status"]["accepted"]["is_me"]:
+                    continue
+                organizer.call("steps/release", seen=terms)
+            sibling.call("steps/volunteer", seen=dict(terms, holder_id=None), details=need["details"])
+        call_off(organizer, organizer.call("needs/one", id=need["id"]))
+
+    losses = sibling.call("my_share/share")["losses"]
+    assert len(losses) == earlier + NEEDS * STEPS
+    sibling.call("losses/acknowledge", seen=losses[0])
+    assert sibling.call("my_share/share")["losses"] == losses[1:]
+    sibling.call("leaving/leave")
+
+
 def exercise():
     organizer, others = gather_family()
     for _ in range(FINISHED):
@@ -151,6 +182,8 @@ def exercise():
     use_routines(organizer, needs)
     record_first_steps(others[0])
     organizer.call("leaving/remove", id=loads[-1]["id"])
+    undo_first_steps(others[0])
+    lose_every_step(organizer, others[0])
 
 
 with open("server.log", "w") as log:
