@@ -1,5 +1,8 @@
 # Notes
 
+## Open questions
+- Should Reopen or Undo show what changed in a need while the sibling had nothing left to do there? Noor finishes her last step, Maya moves the date, and Noor reopens the step. It's her duty again, for a date that she never agreed to. As before, she gets no notice, since she had no unfinished step when it moved.
+
 ## Rules that always hold
 
 ### Who may see and do what

@@ -30,15 +30,23 @@ All the proofs share these limits:
 - **Only you or the organizer can take your step away, and nobody else can erase one that you've finished.** This is proved, with one exception: the organizer can delete the whole list. It's only tested that everyone else has to have left before that, and that leaving frees all of your unfinished steps.
 - **You're shown which of your accepted steps can begin.** It's proved that those are exactly the ones whose earlier steps are all done, and that the rest are shown as waiting. That each is listed once is only tested. It's checked on every save that steps are done in order, and that a need that's called off has none left to do.
 - **"I did this" happens whole or not at all, in your name, and counts once.** It's proved that when it works, the step was open, could begin, and was as you saw it. That step is then done in your name, with your minutes and note. It keeps its passes and counts toward the tally, and no other step changes. Cancelling, lost replies, crashes and two people pressing together are only tested. So is leaving the other suggestions alone when the step was suggested for you and took its estimate.
-- **You're shown when someone else changes a need's title, notes or date around your unfinished step.** This has a known gap. A notice goes by the values before the first change, even if you've accepted another step since. So if someone changes them back, it goes without a word (see REVIEWS.md).
+- **Finished steps stay in the order that they were done.** It's proved that no change moves or removes a finished step, short of deleting the whole list. That the form can't move one is only tested.
+- **Undo puts back the minutes that a step had before Mark done.** This is only tested, since the page remembers them. That the step keeps its passes is proved.
+- **Call off never deletes a need unless its question said so.** It's proved that it deletes the need exactly when the page says that no step was finished as it asked, and works only if the title, notes and date are as they were then. The question's wording is only tested, and so is being refused for any other change in which steps are finished.
+- **You're shown when someone else changes a need's title, notes or date around your unfinished step.**
   - It's proved that their change gives you a notice, or keeps the one that you have, unless the values are back as that notice had them. Your share and the need's screen are sent your notices, and nobody else's. Accept, Volunteer, "I did this" and "Got it" work only if you saw the present values.
+  - It's proved that Accept and Volunteer remove your notice in that need, so that the next goes by what you've just agreed to. A step's other buttons keep it while you have a step to do there.
   - It's checked on every save that you have at most one notice in a need, and that it goes with your last step or the last difference.
   - What your own edit does to a notice is only tested, and so is removing it with "Got it".
+- **You're shown when someone else releases your step or calls it off.** The code calls that a *loss*.
+  - It's proved that any change which takes your unfinished step, while you're in the family, saves a loss with the step's wording, the need's title and which of the two happened. Nobody else can remove it while you stay, and your own doing never gives you one. Your share is sent all of yours, and nobody else's.
+  - It's checked on every save that your losses go when you leave.
+  - It's only tested that you get no loss for a step that you still have, that they're listed in order, and that of your own buttons only "Got it" and taking the step again clear one.
 
 ### The family
 - **Only the organizer lets someone in, removes someone else or says who lives nearby.** This is proved, and so is that nobody sets another's name or turns off their mail. That the organizer is one of the siblings is checked on every save, and when a new release starts.
 - **Only a family's siblings change its needs, suggestions and routines.** This is proved, with one exception: a routine can move on to a later date and add its needs, which are then shared out. That only a sibling can skip a next date that hasn't passed is checked on every save.
-- **Nobody outside a family can tell what the father needs.** For someone in no family, it's proved that the needs, routines and suggestions make no difference to anything that they can ask to see. That covers the queries listed in src/privacy.stet, which today are all those about a family. For another family's sibling, it's proved that only their own family's are opened for them, and the whole replies are only tested. Replies to changes are only tested too, and timing isn't looked at.
+- **Nobody outside a family can tell what the father needs.** For someone in no family, it's proved that the needs, routines, losses and suggestions make no difference to anything that they can ask to see. That covers the queries listed in src/privacy.stet, which today are all those about a family. For another family's sibling, it's proved that only their own family's are opened for them, and the whole replies are only tested. Replies to changes are only tested too, and timing isn't looked at.
 - **Only the organizer's Family screen is sent the link to join, and who is waiting.** This is proved.
 - **Someone who has left keeps the name that they had then,** unless they're let in again. This is proved of the name on a step and its passes, on the Needs screen and a need's own. Other places are only tested, such as notes, finished needs, refusals and requests to join.
 - **One account's requests to join cause at most one mail to a family in 24 hours.** This is only tested. As with any mail, the same one can arrive twice if the server dies just as it's sent.
@@ -52,17 +60,17 @@ All the proofs share these limits:
 ### Limits and tests
 The limits of 50 needs under way and 20 routines are checked on every save. Those on siblings and people waiting are only tested.
 
-src/rounds.tests, src/notices.tests and src/routine_histories.tests play random histories in which each button that's offered has to work, and compare the screens' data with plain models. Other tests use several people at once, stale screens, lost replies, restarts, a wrong clock, a mail relay that's down and a phone's width. Generated requests go to every route but the one that sets a password from a mailed link, which has a test of its own.
+src/rounds.tests, src/notices.tests, src/losses.tests and src/routine_histories.tests play random histories in which each button that's offered has to work, and compare the screens' data with plain models. Other tests use several people at once, stale screens, lost replies, restarts, a wrong clock, a mail relay that's down and a phone's width. Generated requests go to every route but the one that sets a password from a mailed link, which has a test of its own.
 
-Each call reads all of its family's needs, so it slows as their history grows. test/largest_family.py runs twelve siblings with 1,000 steps to do, 550 notices, 20 routines and 500 finished needs, where no call took more than a tenth of a second on our machine.
+Each call reads all of its family's needs, so it slows as their history grows. test/largest_family.py runs twelve siblings with 1,000 steps to do, 550 notices, 1,000 losses, 20 routines and 500 finished needs, where no call took more than a tenth of a second on our machine.
 
 ## Reading the code
 - src/sharing.stet decides who is asked, and src/rounds.stet feeds it.
-- src/need.stet, duties.stet and planning.stet say what can happen to a step, and notices.stet who is told when a need changes.
+- src/need.stet, duties.stet and planning.stet say what can happen to a step. notices.stet says who is told when a need changes, and losses.stet when a step is taken away.
 - src/routine.stet counts a routine's dates, and appearing.stet puts them on the list. Each family has an alarm for when that's next needed, which every change keeps up to date.
 - src/state.stet has the tables and the rules that every save has to pass, and src/access.stet says who may see and do what. The files that src/routes.stet lists export what the page calls.
 - src/fairness.stet says what a right round is, src/asking.stet proves that nobody is asked who couldn't take the step, and src/privacy.stet proves what outsiders can't tell. None of them runs.
-- site/src/ is the page, which starts in app.stet. It uses Stet's own look, tables, sortable list, tabs, menus, dialogs and toasts. The bars are drawn by hand, since Stet has no part for charts. The routines are a plain list and not a data table, since there are at most 20, in one order, each with a sentence and buttons.
+- site/src/ is the page, which starts in app.stet. It uses Stet's own look, tables, sortable list, tabs, menus, dialogs and toasts. The bars are drawn by hand, since Stet has no part for charts. The edit form's finished steps are a plain list above the sortable one, which can't hold a row still. The routines are a plain list and not a data table, since there are at most 20, in one order, each with a sentence and buttons.
 - After changing a saved type, run `stet accept`.
 
 ## Putting it online

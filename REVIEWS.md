@@ -1,5 +1,7 @@
 # Reviews
 
+Both bugs below have been fixed. NOTES.md has the owner's answers about Undo, steps that are taken away, Call off's question and "I did this".
+
 ## 9 January 2027, after "I did this"
 
 One bug was found. In each case Maya organizes and lives nearby, and Noor and Theo are far away. The need is "Furnace": "Get quotes" (45 minutes), "Book the visit" (10), "Let them in" (120, in person) and "Pay the bill" (15).

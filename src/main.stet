@@ -32,7 +32,7 @@ claim never uses private_rows.read_as except [
 // The one Viewer that isn't a sibling is for the job that makes dates appear, which has no reply.
 claim never uses access.viewer_for_routines except [appearing.answer_alarms]
 
-// A need is only deleted by those two, each of which asks first.
+// Deleting a need can't be undone, and the page asks before it calls either of these.
 claim never uses access.remove_need except [needs.call_off, leaving.close]
 
 fn main() {
