@@ -49,6 +49,7 @@ test "no stranger, newcomer or former sibling can tell what the father needs" wi
     unchanged = Server.needs.revise(id, Edit.of(furnace(), furnace()))
     guesses = StepAction.all.map(action => call_for(action, maya, seen(maya, id, 0)))
       + [calling_off(maya, id), Server.notices.acknowledge(id, details_seen(maya, id))]
+      + [Server.steps.undo(seen(maya, id, 0), 45)]
     secret = plan("Oncologist", [("Drive him", 90, :in_person)])
     _ = worlds.secretly_either(
       owner: maya,
@@ -66,6 +67,8 @@ test "no stranger, newcomer or former sibling can tell what the father needs" wi
     use_routines(ivy, "Ivy")
     ivy.send(call_for(:accept, ivy, seen(ivy, own_id, 0)))
     ivy.send(call_for(:pass, ivy, seen(ivy, own_id, 1)))
+    finish_step(ivy, own_id, 0)
+    ivy.send(Server.steps.undo(seen(ivy, own_id, 0), 45))
     ivy.send(Server.leaving.leave())
     reset_password("Noor")
   })
@@ -134,6 +137,8 @@ test "a family can't tell what someone who has left now calls himself" with scen
       // These only work on a step of one's own, or for a sibling who doesn't organize.
       finish_step(noor, id, 1)
       noor.send(Server.steps.reopen(seen(noor, id, 1)))
+      finish_step(noor, id, 1)
+      noor.send(Server.steps.undo(seen(noor, id, 1), 10))
       noor.send(Server.steps.pass(seen(noor, id, 3)))
       use_routines(noor, "Noor")
       noor.send(Server.leaving.leave())
@@ -162,8 +167,6 @@ fn set_up_for_search(name: Str) -> Customer {
     sibling.send(call_for(action, sibling, seen(sibling, need_id, 0)))
   }
 
-  sibling.send(Server.steps.undo(seen(sibling, need_id, 0), 45))
-  finish_step(sibling, need_id, 0)
   for action in [StepAction.volunteer, :release, :volunteer] {
     sibling.send(call_for(action, sibling, seen(sibling, need_id, 1)))
   }
@@ -204,6 +207,27 @@ fn use_routines(sibling: TestClient, name: Str) {
   sibling.send(Server.routines.stop(routine_seen(sibling, stopped)))
 }
 
+// This leaves the first step done and the second accepted, so the search can send these again.
+fn redo_chore(sibling: TestClient, name: Str) {
+  id = sibling.send(Server.needs.add(plan("{name}'s forms", [
+    ("Fill in", 1, :anywhere), ("Send", 1, :anywhere),
+  ])))
+  for (action, at) in [
+    (StepAction.volunteer, 1),
+    (:release, 1),
+    (:volunteer, 1),
+    (:volunteer, 0),
+    (:finish, 0),
+    (:reopen, 0),
+    (:finish, 0),
+  ] {
+    sibling.send(call_for(action, sibling, seen(sibling, id, at)))
+  }
+
+  sibling.send(Server.steps.undo(seen(sibling, id, 0), 1))
+  finish_step(sibling, id, 0)
+}
+
 // This is called for each of two families, on one server.
 fn set_up_family(name: Str) -> Customer {
   (organizer, signed_out) = (founder(name), joined("old-{name}"))
@@ -215,6 +239,7 @@ fn set_up_family(name: Str) -> Customer {
   newcomer.send(Server.joining.ask(invitation_code(organizer)))
   newcomer.send(Server.joining.withdraw())
   newcomer.send(Server.joining.ask(invitation_code(organizer)))
+  redo_chore(organizer, name)
   need_id = sibling.send(Server.needs.add(furnace()))
   _ = sibling.send(Server.needs.revise(need_id, Edit.of(furnace(), Plan {
     ..furnace(),
@@ -222,12 +247,10 @@ fn set_up_family(name: Str) -> Customer {
     due: time.Date.parse("2027-03-05"),
   })))
 
-  for action in [StepAction.accept, :finish, :reopen, :finish] {
+  for action in [StepAction.accept, :finish, :reopen, :release] {
     sibling.send(call_for(action, sibling, seen(sibling, need_id, 0)))
   }
 
-  sibling.send(Server.steps.undo(seen(sibling, need_id, 0), 45))
-  sibling.send(call_for(:release, sibling, seen(sibling, need_id, 0)))
   sibling.send(call_for(:pass, sibling, seen(sibling, need_id, 1)))
   take_step(organizer, need_id, 2)
   set_date(sibling, need_id, "2027-03-04")
