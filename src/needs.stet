@@ -109,7 +109,8 @@ export mutation call_off(
 
   losses.record_all(edit db, edit tx, viewer, id, saved)
   remains = planning.called_off(saved)
-  prove rules.is_lawful(viewer.id, viewer.is_organizer, saved.steps, remains.steps)
+  spec kept = remains.steps
+  prove rules.is_lawful(viewer.id, viewer.is_organizer, saved.steps, kept)
   if remains.steps.is_empty() {
     access.remove_need(edit db, viewer, id)
   } else {
@@ -117,6 +118,7 @@ export mutation call_off(
   }
 
   spec key = (viewer.family_id, id)
+  prove rules.steps_in(db.needs.row(key)) == kept
   proof losses.calling_off_is_recorded(db, viewer, id, (old db).needs.row(key), db.needs.row(key))
   rounds.renew(edit db, viewer)
 }
