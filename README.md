@@ -1,8 +1,16 @@
 # The Far Sibling's Share
 
-A web app for siblings who are helping their father. They list what he needs, and split each need into ordered steps that can be done from anywhere or only in person. The in-person steps are shared out among those who live nearby, and then the remote ones go to whoever has the lightest total, so those far away carry real work. Each sibling accepts or passes on their suggestions, and sees which of their steps can begin. Someone who has already done the next step of a need can record it in one go, with "I did this".
+This is a web app for siblings who are helping their father. It separates arranging things from showing up, so that those who live far away can carry real work. One sibling, the organizer, starts the family's list, lets the others in and records who lives nearby.
 
-What comes round again, such as groceries or bills, can be a routine, which puts a need on the list a few days before each of its dates. A routine's days are UTC days, wherever the family lives, so a need that appears on the 9th is there on the evening of the 8th in New York.
+The app has a few words of its own:
+- A **need** is something that their father needs, such as having the furnace repaired. It has a title, and may have notes and a date.
+- A **step** is one part of a need, such as booking the visit. A need's steps are done in order. Each has an estimate in minutes, and can be done either from anywhere or only in person.
+- A **suggestion** is the app's offer of a step to one sibling. The step becomes their duty only when they accept it.
+- A **pass** is a sibling's "no" to a suggestion. That step is then suggested for someone else.
+- The **tally** counts the minutes that each sibling has accepted or finished. Finished work stays in it until the organizer starts a fresh tally.
+- A **routine** is for what comes round again, such as groceries. It puts a need on the list a few days before each of its dates. Those are UTC days, so a need that appears on the 9th is there on the evening of the 8th in New York.
+
+The app shares out the in-person steps first, among those who live nearby, and then the remote ones, among everyone. Each time it takes the needs by their dates, soonest first, and then those with no date, oldest first. A step is suggested for the sibling with the lowest **running total** who hasn't passed on it. That total is their tally plus what has been suggested for them so far. A tie goes to a distant sibling, and then to whoever joined first. If nobody could take a step, everyone is shown that it needs a volunteer.
 
     stet run --watch    # serves it at http://127.0.0.1:8081, and prints the mail that it would send
     stet test           # checks the code and runs its tests
