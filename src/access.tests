@@ -5,12 +5,12 @@ import server/request_search
 import server/scenarios { TestClient, anonymous, checkpoint }
 import server/two_worlds
 import ./account { joined, mailed_code }
+import ./families
 import ./helpers {
-  admitted, asking, calling_off, day, details_seen, dismissing, lose_step, edit_routine,
-  finish_step, founder, furnace, groceries, id_of, invitation_code, plan, recording, routine_seen,
+  admitted, asking, call_for, calling_off, day, details_seen, dismissing, edit_routine, finish_step,
+  founder, furnace, groceries, id_of, invitation_code, lose_step, plan, recording, routine_seen,
   seen, set_date, take_step, three_siblings,
 }
-import ./families
 import ./joining
 import ./leaving
 import ./main { play }
@@ -20,7 +20,7 @@ import ./planning { Plan }
 import ./reset
 import ./routine { RoutinePlan }
 import ./routines
-import ./steps { call_for }
+import ./steps
 
 // This fails if one family can see or change what's another's. It finds each export by itself.
 test "each route keeps families apart" with scenarios {

@@ -3,32 +3,19 @@ import tasks
 import server/scenarios { TestClient, kill, move_clock, start, wait }
 import ./account { signed_in }
 import ./balance
-import ./board
 import ./helpers {
-  accepting, calling_off, day, edit_routine, finish_step, founder, furnace, groceries, refusal,
-  routine_seen, seen, set_date, wait_until, who_has,
+  accepting, calling_off, coming, day, edit_routine, finish_step, founder, groceries, listed,
+  mail_to, need_for, quiet_moment, refusal, routine_seen, seen, set_date, wait_until, who_has,
+  with_full_list, with_groceries,
 }
 import ./leaving
 import ./main { play }
-import ./nudges { mail_to, quiet_moment }
 import ./steps
 import ./routine { Interval, RoutinePlan }
-import ./routines { coming, with_groceries }
+import ./routines
 import ./families
 
 with scenarios
-
-// Gives each need that's under way as in "Groceries 2027-03-12".
-pub fn listed(sibling: TestClient) -> List<Text> {
-  sibling.send(Server.board.under_way()).under_way
-    .map(it => "{it.details.title} {it.details.due else day("0000-01-01")}")
-}
-
-// The id of the need that's under way with this date.
-pub fn need_for(sibling: TestClient, date: Str) -> Text {
-  under_way = sibling.send(Server.board.under_way()).under_way
-  copy (under_way.first_where(it => it.details.due == day(date)) else panic("not listed")).id
-}
 
 test "a date that's due when its routine is added or edited appears at once" {
   with_groceries((maya, _, theo, id) => {
@@ -259,17 +246,6 @@ test "a date waits behind three unfinished needs, and is dropped once the follow
     wait(1h)
     expect listed(maya) == ["Groceries 2027-04-09", "Groceries 2027-04-16", "Groceries 2027-04-30"]
     expect coming(maya) == ["Groceries 2027-05-07, appearing 2027-05-04"] and held_up(maya) == []
-  })
-}
-
-// Groceries and then Pills were saved before the list filled up. The scene is given two of its
-// needs.
-pub fn with_full_list(pills_date: Str, scene: fn(TestClient, TestClient, Text, Text)) {
-  with_groceries((maya, _, theo, _) => {
-    pills = RoutinePlan { ..groceries(), title: "Pills", next: day(pills_date), lead: 2 }
-    _ = theo.send(Server.routines.add(pills))
-    ids = List.filled_by(50, _ => maya.send(Server.needs.add(furnace())))
-    scene(maya, theo, copy ids[0], copy ids[1])
   })
 }
 

@@ -1,7 +1,9 @@
 import test_tabs { css }
 import server/scenarios { TestClient, move_clock, wait }
-import ./helpers { accepting, admitted, finish_step, refusal, seen, take_step, who_has }
-import ./steps { with_furnace }
+import ./helpers {
+  accepting, admitted, finish_step, refusal, seen, take_step, who_has, with_furnace,
+}
+import ./steps
 
 with scenarios
 

@@ -1,10 +1,9 @@
 import test_tabs { css }
 import time
 import server/scenarios { wait }
-import ./helpers { calling_off, finish_step, plan, take_step }
+import ./helpers { calling_off, finish_step, plan, take_step, with_furnace }
 import ./needs
 import ./planning { Plan }
-import ./steps { with_furnace }
 
 with scenarios, test_tabs
 

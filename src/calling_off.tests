@@ -3,10 +3,11 @@ import test_tabs { BrowserTab, css }
 import server/scenarios { wait }
 import ./board
 import ./helpers {
-  cardiology, edit_need, finish_step, recording, seen, set_date, take_step, who_has,
+  call_for, cardiology, edit_need, finish_step, recording, seen, set_date, take_step, who_has,
+  with_furnace,
 }
 import ./needs
-import ./steps { call_for, with_furnace }
+import ./steps
 
 with scenarios, test_tabs
 

@@ -5,13 +5,14 @@ import time
 import server/scenarios { TestClient, becomes_true, wait }
 import ./helpers {
   cardiology, edit_need, finish_step, furnace, plan, seen, set_date, take_step, who_has,
+  with_furnace, with_need,
 }
 import ./need { Title }
 import ./needs
 import ./planning { Plan }
 import ./sharing { Minutes, Place }
 import ./state { UserName }
-import ./steps { with_furnace, with_need }
+import ./steps
 import ./families
 
 with scenarios, test_tabs

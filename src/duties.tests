@@ -1,22 +1,5 @@
-import ./need { Progress, is_done_in_order }
-
-pub fn done_by(by: Str) -> Progress { :done(Completion { by, at: Moment.epoch(), note: "" }) }
-
-// Its steps have the ids 0, 1 and so on.
-pub fn need_with(progress: [Progress]) -> Need {
-  steps = List.filled_by(progress.size, id => Step {
-    task: Task { id, title: "Call", minutes: 30, place: :anywhere },
-    progress: progress[id],
-  })
-
-  Need { title: "Furnace", notes: "", due: none, steps }
-}
-
-pub fn with_passes(need: Need, at: Size, take passed_by: List<Text>) -> Need {
-  var passed = copy need
-  passed.set_step(at, Step { ..need.steps[at], passed_by })
-  passed
-}
+import ./helpers { done_by, need_with, with_passes }
+import ./need { is_done_in_order }
 
 fn finish_as(edit need: Need, at: Size, by: Str) {
   finish(edit need, at, Completion { by, at: Moment.epoch(), note: "" }, 50)

@@ -5,11 +5,11 @@ import ./account { UserName }
 import ./families
 import ./helpers {
   asking, cardiology, finish_step, founder, id_of, invitation_code, refusal, seen, take_step,
-  who_has,
+  who_has, with_furnace, with_need,
 }
 import ./joining
 import ./needs
-import ./steps { with_furnace, with_need }
+import ./steps
 
 with scenarios
 

@@ -4,16 +4,17 @@ import test_tabs { css }
 import server/scenarios { TestClient, kill, start }
 import ./cards { NeedCard, StepCard }
 import ./helpers {
-  dismissing, edit_need, furnace, lose_step, plan, refusal, accepting, calling_off, id_of,
-  invitation_code, seen, take_step, who_has,
+  accepting, call_for, calling_off, dismissing, edit_need, furnace, id_of, invitation_code,
+  lose_step, mail_to, plan, quiet_moment, refusal, seen, take_step, who_has, with_furnace,
+  with_need,
 }
 import ./joining
 import ./leaving
 import ./my_share
 import ./need { Title }
 import ./needs
-import ./nudges { mail_to, quiet_moment }
-import ./steps { call_for, with_furnace, with_need }
+import ./nudges
+import ./steps
 
 with scenarios, test_tabs
 

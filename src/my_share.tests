@@ -1,11 +1,10 @@
 import test_tabs { css }
 import time
 import server/scenarios { becomes_true, wait }
-import ./helpers { finish_step, founder, furnace, plan, take_step }
+import ./helpers { finish_step, founder, furnace, plan, take_step, with_furnace }
 import ./main { play }
 import ./needs
 import ./planning { Plan }
-import ./steps { with_furnace }
 
 with scenarios
 

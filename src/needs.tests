@@ -3,11 +3,12 @@ import server/scenarios { TestClient, anonymous, kill, start, wait }
 import ./board
 import ./helpers {
   asking, calling_off, finish_step, founder, furnace, refusal, seen, take_step, three_siblings,
+  with_furnace,
 }
 import ./main { play }
 import ./need { Task }
 import ./sharing { Minutes }
-import ./steps { with_furnace }
+import ./steps
 
 with scenarios
 

@@ -5,15 +5,16 @@ import time
 import server/scenarios { Checkpoint, TestClient, checkpoint, kill, start, wait }
 import ./access { StepAction }
 import ./helpers {
-  accepting, calling_off, cardiology, id_of, invitation_code, details_seen, edit_need, finish_step,
-  furnace_by_the_10th, refusal, seen, set_date, take_step, volunteering, who_has,
+  accepting, call_for, calling_off, cardiology, details_seen, edit_need, finish_step,
+  furnace_by_the_10th, id_of, invitation_code, refusal, seen, set_date, take_step, volunteering,
+  who_has, with_need,
 }
 import ./joining
 import ./leaving
 import ./my_share
 import ./nudges
 import ./planning { Plan }
-import ./steps { call_for, with_need }
+import ./steps
 
 with scenarios, test_tabs
 

@@ -4,27 +4,15 @@ import server/scenarios { Checkpoint, checkpoint, kill, set_peer, start, wait }
 import ./account { joined }
 import ./families
 import ./helpers {
-  admitted, asking, finish_step, founder, furnace, id_of, invitation_code, take_step,
-  three_siblings,
+  admitted, asking, finish_step, founder, furnace, id_of, invitation_code, mail_to, quiet_moment,
+  take_step, three_siblings, with_furnace,
 }
 import ./joining
 import ./leaving
 import ./main { play }
 import ./needs
-import ./steps { with_furnace }
 
 with scenarios
-
-// Returns the first line of each mail that they've been sent.
-pub fn mail_to(name: Str, since: Checkpoint) -> List<Text> {
-  wait(10s)
-  since.outgoing_calls("MAIL {name}@example.com").map(call => Text(call.body.lines()[0]))
-}
-
-pub fn quiet_moment() -> Checkpoint {
-  wait(10s)
-  checkpoint()
-}
 
 const can_begin = "One of your steps can begin. Have a look:"
 

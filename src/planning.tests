@@ -1,4 +1,4 @@
-import ./duties { done_by, need_with, with_passes }
+import ./helpers { done_by, need_with, with_passes }
 
 fn furnace() -> Need {
   with_passes(need_with([done_by("noor"), :accepted("theo"), :accepted("maya"), :open]), 3, [

@@ -2,25 +2,18 @@
 import calls { Edit }
 import tasks
 import server/scenarios { TestClient, anonymous, move_clock, wait }
-import ./appearing { listed, need_for }
 import ./balance
 import ./helpers {
-  accepting, asking, calling_off, day, edit_need, founder, furnace, groceries, plan, recording,
-  refusal, seen, take_step, wait_until, who_has,
+  accepting, asking, day, edit_need, founder, groceries, listed, mail_to, minutes_held, need_for,
+  plan, quiet_moment, recording, refusal, seen, take_step, wait_until, who_has, with_furnace,
 }
 import ./my_share
 import ./needs
-import ./nudges { mail_to, quiet_moment }
 import ./routine { RoutinePlan }
 import ./routines
-import ./steps { with_furnace }
+import ./steps
 
 with scenarios
-
-// The minutes that Maya, Noor and Theo have each done and accepted.
-pub fn minutes_held(sibling: TestClient) -> List<(Int, Int)> {
-  sibling.send(Server.balance.loads()).map(it => (it.done, it.accepted))
-}
 
 test "a step that was passed on is recorded, brings the usual mail, and is reopened as one's own" {
   with_furnace((maya, noor, theo, id) => {

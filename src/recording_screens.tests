@@ -1,10 +1,9 @@
 // "I did this", through the page.
 import test_tabs { BrowserTab, css }
 import server/scenarios { wait }
-import ./helpers { edit_need, plan, seen, take_step, who_has }
+import ./helpers { edit_need, minutes_held, plan, seen, take_step, who_has, with_furnace }
 import ./needs
-import ./recording { minutes_held }
-import ./steps { with_furnace }
+import ./steps
 
 with scenarios, test_tabs
 

@@ -2,10 +2,10 @@
 import calls { Edit }
 import test_tabs { BrowserTab, css }
 import server/scenarios { TestClient, wait }
-import ./helpers { accepting, edit_need, furnace, recording, refusal, seen }
+import ./helpers { accepting, edit_need, furnace, recording, refusal, seen, with_furnace }
 import ./needs
 import ./planning { Plan }
-import ./steps { with_furnace }
+import ./steps
 
 with scenarios, test_tabs
 

@@ -9,8 +9,8 @@ import ./balance
 import ./cards { StepCard }
 import ./families
 import ./helpers {
-  volunteering, admitted, calling_off, details_seen, furnace, id_of, invitation_code, plan, refusal,
-  seen, three_siblings,
+  admitted, call_for, calling_off, details_seen, furnace, id_of, invitation_code, plan, refusal,
+  three_siblings, volunteering, with_furnace,
 }
 import ./joining
 import ./leaving
@@ -21,7 +21,7 @@ import ./notices
 import ./planning { Plan }
 import ./sharing { Place }
 import ./state { Lives }
-import ./steps { call_for, with_furnace }
+import ./steps
 
 with scenarios
 

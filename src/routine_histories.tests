@@ -7,8 +7,8 @@ import ./account { signed_in }
 import ./appearing { Hold }
 import ./board
 import ./helpers {
-  calling_off, day, edit_routine, finish_step, founder, groceries, plan, refusal, routine_seen,
-  seen, take_step,
+  calling_off, day, edit_routine, finish_step, founder, groceries, plan, routine_seen, seen,
+  take_step,
 }
 import ./main { play }
 import ./need { Title }

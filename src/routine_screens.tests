@@ -1,16 +1,15 @@
 import test_tabs { BrowserTab, css }
 import server/scenarios { kill, move_clock, start, wait }
-import ./appearing { listed, need_for, with_full_list }
 import ./helpers {
-  calling_off, day, edit_routine, finish_step, founder, furnace, groceries, routine_seen, take_step,
-  wait_until,
+  calling_off, coming, day, edit_routine, finish_step, founder, furnace, groceries, listed,
+  need_for, routine_seen, take_step, wait_until, with_full_list, with_groceries,
 }
 import ./main { play }
 import ./need { Task, Title }
 import ./needs
 import ./planning { Plan }
 import ./routine { Interval, RoutinePlan }
-import ./routines { coming, with_groceries }
+import ./routines
 
 with scenarios, test_tabs
 

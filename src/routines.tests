@@ -1,26 +1,12 @@
 import json
 import server/scenarios { TestClient, anonymous }
 import ./helpers {
-  asking, day, edit_routine, founder, groceries, refusal, routine_seen, three_siblings,
+  asking, coming, day, edit_routine, founder, groceries, refusal, routine_seen, with_groceries,
 }
 import ./leaving
 import ./main { play }
 
 with scenarios
-
-// The scene is also given the id of Groceries, which Noor has just saved.
-pub fn with_groceries(scene: fn(TestClient, TestClient, TestClient, Text)) {
-  play(() => {
-    (maya, noor, theo) = three_siblings()
-    scene(maya, noor, theo, noor.send(Server.routines.add(groceries())))
-  })
-}
-
-// Gives each routine as in "Groceries 2027-03-12, appearing 2027-03-09".
-pub fn coming(sibling: TestClient) -> List<Text> {
-  sibling.send(Server.routines.all())
-    .map(it => "{it.title} {it.terms.next}, appearing {it.appears}")
-}
 
 test "any sibling adds a routine, edits it, skips a date and stops it" {
   with_groceries((maya, noor, theo, id) => {

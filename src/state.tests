@@ -4,9 +4,8 @@ import calls { Edit }
 import time
 import server/backend { fake_user }
 import ./account
-import ./duties { done_by, need_with, with_passes }
 import ./families
-import ./helpers
+import ./helpers { done_by, need_with, with_passes }
 import ./need { Details, Notice, Progress, Step, Task, Title }
 import ./needs
 import ./planning

@@ -3,26 +3,13 @@ import tasks
 import server/scenarios { TestClient }
 import ./access { StepAction }
 import ./helpers {
-  volunteering, accepting, calling_off, details_seen, finish_step, furnace, id_of, plan, refusal,
-  seen, take_step, three_siblings, who_has,
+  accepting, call_for, calling_off, finish_step, furnace, id_of, plan, refusal, seen, take_step,
+  volunteering, who_has, with_furnace,
 }
-import ./main { play }
 import ./needs
 import ./families
-import ./planning { Plan }
 
 with scenarios
-
-pub fn with_furnace(scene: fn(TestClient, TestClient, TestClient, Text)) {
-  with_need(furnace(), scene)
-}
-
-pub fn with_need(first: Plan, scene: fn(TestClient, TestClient, TestClient, Text)) {
-  play(() => {
-    (maya, noor, theo) = three_siblings()
-    scene(maya, noor, theo, maya.send(Server.needs.add(first)))
-  })
-}
 
 test "a suggestion is only a suggestion until it's accepted, which moves none of the others" {
   with_furnace((maya, noor, theo, id) => {
@@ -127,22 +114,6 @@ test "nobody is asked to do a step of a need that has been called off" {
     expect offered.is_empty() and reopening == "That need has been called off."
     expect handing_back == "That step is already done."
   })
-}
-
-// The need's details are those that this sibling sees now.
-pub fn call_for(action: StepAction, sibling: TestClient, step: Seen<StepTerms>) -> ExportCall<()> {
-  match action {
-    :accept => Server.steps.accept(step, details_seen(sibling, step.value.need_id))
-    :pass => Server.steps.pass(step)
-    :volunteer => Server.steps.volunteer(step, details_seen(sibling, step.value.need_id))
-    :record => {
-      details = details_seen(sibling, step.value.need_id)
-      Server.steps.record(step, details, step.value.task.minutes, "")
-    }
-    :finish => Server.steps.finish(step, step.value.task.minutes, "")
-    :release => Server.steps.release(step)
-    :reopen => Server.steps.reopen(step)
-  }
 }
 
 test "the server refuses each action that the page doesn't offer" {

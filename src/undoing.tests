@@ -3,10 +3,10 @@ import test_tabs { BrowserTab, css }
 import server/scenarios { TestClient, wait }
 import ./balance
 import ./board
-import ./helpers { accepting, lose_step, plan, take_step, recording, seen, who_has }
+import ./helpers { accepting, lose_step, plan, recording, seen, take_step, who_has, with_furnace }
 import ./needs
 import ./sharing { Minutes }
-import ./steps { with_furnace }
+import ./steps
 
 with scenarios, test_tabs
 
