@@ -8,8 +8,8 @@ import ./account { joined, mailed_code }
 import ./families
 import ./helpers {
   admitted, asking, call_for, calling_off, day, details_seen, dismissing, edit_routine, finish_step,
-  founder, furnace, groceries, id_of, invitation_code, lose_step, plan, recording, routine_seen,
-  seen, set_date, take_step, three_siblings,
+  founder, furnace, groceries, id_of, invitation_code, leave_and_return, lose_step, plan, recording,
+  routine_seen, seen, set_date, take_step, three_siblings,
 }
 import ./joining
 import ./leaving
@@ -172,17 +172,7 @@ fn set_up_for_search(name: Str) -> Customer {
   }
 
   restless = admitted(organizer, "restless-{name}", :far)
-  restless_id = id_of(restless)
-  for is_removed in [true, false] {
-    if is_removed {
-      organizer.send(Server.leaving.remove(restless_id))
-    } else {
-      restless.send(Server.leaving.leave())
-    }
-
-    restless.send(Server.joining.ask(invitation_code(organizer)))
-    organizer.send(Server.joining.let_in(restless_id, :far))
-  }
+  for is_removed in [true, false] { leave_and_return(restless, organizer, is_removed) }
 
   only_child = founder("only-{name}")
   only_child.send(Server.leaving.close())

@@ -1,7 +1,7 @@
 import test_tabs { css }
 import server/scenarios { TestClient, move_clock, wait }
 import ./helpers {
-  accepting, admitted, finish_step, refusal, seen, take_step, who_has, with_furnace,
+  accepting, admitted, finish_step, minutes_held, refusal, seen, take_step, who_has, with_furnace,
 }
 import ./steps
 
@@ -57,17 +57,13 @@ test "a fresh tally forgets finished work, until it's reopened or everything is 
   })
 }
 
-fn minutes_done(sibling: TestClient) -> List<Int> {
-  sibling.send(Server.balance.loads()).map(it => it.done)
-}
-
 test "a step that's finished after a fresh tally counts, even if the clock has been set back" {
   with_furnace((maya, noor, _, id) => {
     take_step(noor, id, 0)
     maya.send(Server.balance.start_fresh_tally())
     move_clock(each(0s, -1h))
     finish_step(noor, id, 0)
-    expect minutes_done(maya) == [0, 45, 0]
+    expect minutes_held(maya) == [(0, 0), (45, 0), (0, 0)]
   })
 }
 
@@ -77,7 +73,7 @@ test "a fresh tally forgets a step that was finished just now, even if the clock
     finish_step(noor, id, 0)
     move_clock(each(0s, -1h))
     maya.send(Server.balance.start_fresh_tally())
-    expect minutes_done(maya) == [0, 0, 0]
+    expect minutes_held(maya) == [(0, 0), (0, 0), (0, 0)]
   })
 }
 

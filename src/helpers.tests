@@ -10,6 +10,7 @@ import ./board
 import ./cards { StepTerms }
 import ./families
 import ./joining
+import ./leaving
 import ./losses
 import ./main { play }
 import ./my_share
@@ -52,6 +53,24 @@ pub fn admitted(organizer: TestClient, name: Str, lives: Lives) -> TestClient {
   (newcomer, id) = asking(organizer, name)
   organizer.send(Server.joining.let_in(id, lives))
   newcomer
+}
+
+// The sibling leaves or is removed, and is then let in again.
+pub fn leave_and_return(
+  sibling: TestClient,
+  organizer: TestClient,
+  is_removed: Bool,
+  lives: Lives = :far,
+) {
+  id = id_of(sibling)
+  if is_removed {
+    organizer.send(Server.leaving.remove(id))
+  } else {
+    sibling.send(Server.leaving.leave())
+  }
+
+  sibling.send(Server.joining.ask(invitation_code(organizer)))
+  organizer.send(Server.joining.let_in(id, lives))
 }
 
 pub fn id_of(sibling: TestClient) -> Text {
@@ -206,7 +225,7 @@ pub fn who_has(sibling: TestClient, need_id: Str) -> Text {
     .join(", ")
 }
 
-// The minutes that Maya, Noor and Theo have each done and accepted.
+// The minutes that each sibling has done and accepted, in the order that they joined.
 pub fn minutes_held(sibling: TestClient) -> List<(Int, Int)> {
   sibling.send(Server.balance.loads()).map(it => (it.done, it.accepted))
 }

@@ -4,12 +4,10 @@ import test_tabs { css }
 import server/scenarios { TestClient, kill, start }
 import ./cards { NeedCard, StepCard }
 import ./helpers {
-  accepting, call_for, calling_off, dismissing, edit_need, furnace, id_of, invitation_code,
+  accepting, call_for, calling_off, dismissing, edit_need, furnace, id_of, leave_and_return,
   lose_step, mail_to, plan, quiet_moment, refusal, seen, take_step, who_has, with_furnace,
   with_need,
 }
-import ./joining
-import ./leaving
 import ./my_share
 import ./need { Title }
 import ./needs
@@ -26,18 +24,6 @@ fn losses_of(sibling: TestClient) -> List<Text> {
   shown = tab.texts(css(".loss p"))
   tab.close()
   shown
-}
-
-fn rejoin(sibling: TestClient, organizer: TestClient, is_removed: Bool) {
-  id = id_of(sibling)
-  if is_removed {
-    organizer.send(Server.leaving.remove(id))
-  } else {
-    sibling.send(Server.leaving.leave())
-  }
-
-  sibling.send(Server.joining.ask(invitation_code(organizer)))
-  organizer.send(Server.joining.let_in(id, :far))
 }
 
 test "a sibling is told that their step was released, until they answer or take it again" {
@@ -94,7 +80,7 @@ test "everyone else is told of each step that was called off, until they leave" 
     ]
 
     expect losses_of(maya) == []
-    rejoin(theo, maya, is_removed: each(true, false))
+    leave_and_return(theo, maya, is_removed: each(true, false))
     expect losses_of(theo) == [] and losses_of(noor).size == 1
   })
 }
@@ -232,7 +218,7 @@ fn make_move(
       _ = memory.lost.remove(at)
     }
     :go(is_removed) => if id_of(actor) != id_of(organizer) {
-      rejoin(actor, organizer, is_removed)
+      leave_and_return(actor, organizer, is_removed)
       memory.lost.clear()
     }
   }

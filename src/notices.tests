@@ -6,11 +6,9 @@ import server/scenarios { Checkpoint, TestClient, checkpoint, kill, start, wait 
 import ./access { StepAction }
 import ./helpers {
   accepting, call_for, calling_off, cardiology, details_seen, edit_need, finish_step,
-  furnace_by_the_10th, id_of, invitation_code, refusal, seen, set_date, take_step, volunteering,
+  furnace_by_the_10th, id_of, leave_and_return, refusal, seen, set_date, take_step, volunteering,
   who_has, with_need,
 }
-import ./joining
-import ./leaving
 import ./my_share
 import ./nudges
 import ./planning { Plan }
@@ -276,10 +274,7 @@ fn make_move(move: Move, mover: TestClient, organizer: TestClient, id: Str) -> B
     }
     :got_it => mover.send(Server.notices.acknowledge(id, details_seen(mover, id)))
     :go => if id_of(mover) != id_of(organizer) {
-      mover_id = id_of(mover)
-      mover.send(Server.leaving.leave())
-      mover.send(Server.joining.ask(invitation_code(organizer)))
-      organizer.send(Server.joining.let_in(mover_id, :far))
+      leave_and_return(mover, organizer, is_removed: false)
     }
 
     // Any sooner would remove the need, or end the history too often.

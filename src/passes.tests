@@ -5,7 +5,9 @@ import test_tabs { css }
 import time
 import server/scenarios { TestClient, kill, start }
 import ./families
-import ./helpers { accepting, id_of, plan, seen, take_step, three_siblings, who_has }
+import ./helpers {
+  accepting, edit_need, id_of, plan, seen, take_step, three_siblings, who_has, with_need,
+}
 import ./leaving
 import ./main { play }
 import ./my_share
@@ -15,13 +17,7 @@ import ./steps
 
 with scenarios
 
-fn with_insurance(scene: fn(TestClient, TestClient, TestClient, Text)) {
-  play(() => {
-    (maya, noor, theo) = three_siblings()
-    id = maya.send(Server.needs.add(plan("Insurance", [("Call the insurer", 30, :anywhere)])))
-    scene(maya, noor, theo, id)
-  })
-}
+fn insurance() -> Plan { plan("Insurance", [("Call the insurer", 30, :anywhere)]) }
 
 fn pass(sibling: TestClient, id: Str) { sibling.send(Server.steps.pass(seen(sibling, id, 0))) }
 
@@ -31,20 +27,13 @@ fn release(sibling: TestClient, id: Str) {
   sibling.send(Server.steps.release(seen(sibling, id, 0)))
 }
 
-fn revise(sibling: TestClient, id: Str, change: fn(edit Plan)) {
-  saved = sibling.send(Server.needs.plan(id))
-  var typed = copy saved
-  change(edit typed)
-  _ = sibling.send(Server.needs.revise(id, Edit.of(saved, typed)))
-}
-
 // Who has the step, and who is said to have passed on it.
 fn standing(sibling: TestClient, id: Str) -> (Text, Text) {
   (who_has(sibling, id), sibling.send(Server.needs.one(id)).steps[0].passed_by.join(", "))
 }
 
 test "a pass outlasts someone else accepting the step and handing it back" {
-  with_insurance((maya, noor, theo, id) => {
+  with_need(insurance(), (maya, noor, theo, id) => {
     pass(noor, id)
     accept(theo, id)
     expect standing(maya, id) == ("Theo has", "")
@@ -54,7 +43,7 @@ test "a pass outlasts someone else accepting the step and handing it back" {
 }
 
 test "a step that everyone has passed on needs a volunteer, and does again if that's handed back" {
-  with_insurance((maya, noor, theo, id) => {
+  with_need(insurance(), (maya, noor, theo, id) => {
     pass(noor, id)
     accept(theo, id)
     release(theo, id)
@@ -72,7 +61,7 @@ test "a step that everyone has passed on needs a volunteer, and does again if th
 }
 
 test "handing a step back and being released both count as passes that last" {
-  with_insurance((maya, noor, theo, id) => {
+  with_need(insurance(), (maya, noor, theo, id) => {
     accept(noor, id)
     release(noor, id)
     accept(theo, id)
@@ -82,7 +71,7 @@ test "handing a step back and being released both count as passes that last" {
 }
 
 test "a pass outlasts the step's holder going, which isn't a pass itself" {
-  with_insurance((maya, noor, theo, id) => {
+  with_need(insurance(), (maya, noor, theo, id) => {
     pass(noor, id)
     accept(theo, id)
     if each(true, false) {
@@ -96,7 +85,7 @@ test "a pass outlasts the step's holder going, which isn't a pass itself" {
 }
 
 test "a pass outlasts finishing in other minutes, a restart and reopening" {
-  with_insurance((maya, noor, theo, id) => {
+  with_need(insurance(), (maya, noor, theo, id) => {
     pass(noor, id)
     accept(theo, id)
     theo.send(Server.steps.finish(seen(theo, id, 0), 45, ""))
@@ -110,20 +99,20 @@ test "a pass outlasts finishing in other minutes, a restart and reopening" {
 }
 
 test "passes are forgotten when the step's holder edits it" {
-  with_insurance((maya, noor, theo, id) => {
+  with_need(insurance(), (maya, noor, theo, id) => {
     pass(noor, id)
     accept(theo, id)
-    revise(theo, id, typed => { typed.tasks[0].minutes = 40 })
+    edit_need(theo, id, typed => { typed.tasks[0].minutes = 40 })
     release(theo, id)
     expect standing(maya, id) == ("Noor?", "Theo")
   })
 }
 
 test "a pass outlasts an edit to the rest of the need" {
-  with_insurance((maya, noor, theo, id) => {
+  with_need(insurance(), (maya, noor, theo, id) => {
     pass(noor, id)
     accept(theo, id)
-    revise(maya, id, typed => {
+    edit_need(maya, id, typed => {
       typed.title = "Home insurance"
       typed.due = time.Date.parse("2027-03-05")
     })
@@ -158,7 +147,7 @@ fn check_shown(sibling: TestClient, id: Str, names: Str) {
 }
 
 test "everyone is shown who has passed, in the order that they first did" with test_tabs {
-  with_insurance((maya, noor, theo, id) => {
+  with_need(insurance(), (maya, noor, theo, id) => {
     for sibling in [copy noor, copy theo, copy maya] { pass(sibling, id) }
     take_step(noor, id, 0)
     expect not maya.open_tab("/needs/{id}").screen().contains("Passed on")
@@ -170,7 +159,7 @@ test "everyone is shown who has passed, in the order that they first did" with t
 }
 
 test "someone who passed and then left is still named" with test_tabs {
-  with_insurance((maya, noor, theo, id) => {
+  with_need(insurance(), (maya, noor, theo, id) => {
     for sibling in [copy noor, copy theo, copy maya] { pass(sibling, id) }
     noor.send(Server.leaving.leave())
     check_shown(theo, id, "Noor, Theo, Maya")
@@ -184,7 +173,7 @@ test "every screen has the same passes, whatever their order and whoever has lef
   picks: [Pick; 4],
   leaver: Pick,
 ) with test_tabs {
-  with_insurance((maya, noor, theo, id) => {
+  with_need(insurance(), (maya, noor, theo, id) => {
     (siblings, names) = ([copy maya, noor, theo], ["Maya", "Noor", "Theo"])
     var expected = Set<Text>()
     for pick in picks.map(it => it) + [0, 1, 2] {

@@ -9,11 +9,9 @@ import ./balance
 import ./cards { StepCard }
 import ./families
 import ./helpers {
-  admitted, call_for, calling_off, details_seen, furnace, id_of, invitation_code, plan, refusal,
+  admitted, call_for, calling_off, details_seen, furnace, id_of, leave_and_return, plan, refusal,
   three_siblings, volunteering, with_furnace,
 }
-import ./joining
-import ./leaving
 import ./main { play }
 import ./my_share
 import ./needs
@@ -225,12 +223,13 @@ fn make_move(
     }
     :move_house(lives) => organizer.send(Server.families.set_lives(id_of(actor), lives))
     :leave_and_return(is_removed) => {
-      id = id_of(actor)
-      remover = if is_removed { organizer } else { actor }
-      going = if is_removed { Server.leaving.remove(id) } else { Server.leaving.leave() }
-      remover.send(going) catch e { return refused(e) }
-      actor.send(Server.joining.ask(invitation_code(organizer)))
-      organizer.send(Server.joining.let_in(id, :nearby))
+      if id_of(actor) == id_of(organizer) {
+        expect leave_and_return(actor, organizer, is_removed) fails e
+          and e.message == "Make someone else the organizer before you leave."
+        return :suggestions_kept
+      }
+
+      leave_and_return(actor, organizer, is_removed, lives: :nearby)
     }
     :restart => {
       kill()
@@ -322,7 +321,7 @@ fn suggestions(steps: [StepCard]) -> Map<Text, Text> {
 
 fn model(organizer: TestClient, steps: [StepCard], history: History) -> Map<Text, Text> {
   siblings = organizer.send(Server.families.roster()).siblings
-  var totals = Map.of(siblings, it => (it.id, minutes_held(steps, it.id, history)))
+  var totals = Map.of(siblings, it => (it.id, modeled_total(steps, it.id, history)))
   var expected = Map<Text, Text>()
   for place in [Place.in_person, :anywhere] {
     for step in steps.filter(it => it.terms.holder_id is none and it.terms.task.place == place) {
@@ -341,7 +340,7 @@ fn model(organizer: TestClient, steps: [StepCard], history: History) -> Map<Text
   expected
 }
 
-fn minutes_held(steps: [StepCard], id: Str, history: History) -> Int {
+fn modeled_total(steps: [StepCard], id: Str, history: History) -> Int {
   steps
     .filter(step => step.terms.holder_id == id and not history.forgotten.has(step.id))
     .sum(step => Int(step.terms.task.minutes))
@@ -370,7 +369,7 @@ fn check_duties(before: [StepCard], after: [StepCard], actor_id: Str) {
 // The actor's own screens agree with the needs' screens.
 fn check_screens(actor: TestClient, steps: [StepCard], history: History) {
   load = actor.send(Server.balance.loads()).first_where(it => it.person.is_me) else never
-  expect load.done + load.accepted == minutes_held(steps, load.id, history)
+  expect load.done + load.accepted == modeled_total(steps, load.id, history)
 
   suggested = steps.filter(step => suggestions(steps).get(step.id) == load.person.name)
   expect load.suggested == suggested.sum(step => Int(step.terms.task.minutes))

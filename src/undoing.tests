@@ -3,7 +3,9 @@ import test_tabs { BrowserTab, css }
 import server/scenarios { TestClient, wait }
 import ./balance
 import ./board
-import ./helpers { accepting, lose_step, plan, recording, seen, take_step, who_has, with_furnace }
+import ./helpers {
+  accepting, lose_step, minutes_held, plan, recording, seen, take_step, who_has, with_furnace,
+}
 import ./needs
 import ./sharing { Minutes }
 import ./steps
@@ -18,12 +20,6 @@ fn mark_done(tab: BrowserTab, title: Str, minutes: Int, note: Str = "") {
   tab.click("It's done")
 }
 
-// The minutes that they've accepted, and those that they've done.
-fn load_of(sibling: TestClient) -> (Int, Int) {
-  load = sibling.send(Server.balance.loads()).first_where(it => it.person.is_me) else never
-  (load.accepted, load.done)
-}
-
 fn with_mistyped_quotes(scene: fn(TestClient, TestClient, BrowserTab, Text)) {
   with_furnace((_, noor, theo, id) => {
     noor.send(accepting(noor, id, 0))
@@ -36,7 +32,7 @@ fn with_mistyped_quotes(scene: fn(TestClient, TestClient, BrowserTab, Text)) {
 test "Undo puts back the minutes that were mistyped" {
   with_mistyped_quotes((noor, _, tab, id) => {
     tab.click("Undo")
-    expect load_of(noor) == (45, 0)
+    expect minutes_held(noor)[1] == (0, 45)
     wait(1s)
     tab.click("Mark done: Get quotes")
     expect tab.value("Minutes it really took") == "45"
@@ -52,7 +48,7 @@ test "Reopen keeps the corrected minutes" {
   with_mistyped_quotes((noor, _, tab, _) => {
     wait(1s)
     tab.click("Reopen: Get quotes")
-    expect load_of(noor) == (450, 0)
+    expect minutes_held(noor)[1] == (0, 450)
   })
 }
 
@@ -60,7 +56,8 @@ test "Undo is refused once the next step is done" {
   with_mistyped_quotes((noor, theo, tab, id) => {
     theo.send(recording(theo, id, 1, 10))
     tab.click("Undo")
-    expect tab.screen().contains("The next step has been done since.") and load_of(noor) == (0, 450)
+    expect tab.screen().contains("The next step has been done since.")
+      and minutes_held(noor)[1] == (450, 0)
   })
 }
 
@@ -87,7 +84,7 @@ test "Mark done and then Undo leave the need, the totals and the suggestions as 
     before = (noor.send(Server.board.under_way()), noor.send(Server.balance.loads()))
     tab = noor.open_tab(if mistake.is_on_share { "/" } else { "/needs/{id}" })
     mark_done(tab, "Call", mistake.typed, note: if mistake.has_note { "Acme" } else { "" })
-    expect load_of(noor) == (0, mistake.typed)
+    expect minutes_held(noor)[1] == (mistake.typed, 0)
     tab.click("Undo")
     expect (noor.send(Server.board.under_way()), noor.send(Server.balance.loads())) == before
 
