@@ -1,5 +1,5 @@
-// These tests break each rule in `State.rules` on purpose. The mutations never do, so nothing else
-// would notice if a rule were weakened or removed.
+// These tests break each rule in `State.rules` on purpose, subject by subject. The mutations never
+// do, so nothing else would notice if a rule were weakened or removed.
 import calls { Edit }
 import time
 import server/backend { fake_user }
@@ -12,6 +12,21 @@ import ./planning
 import ./rounds
 import ./routine { RoutinePlan }
 import ./sharing { Minutes }
+
+// Makes a change as this user, and returns the first rule that it breaks. The steps are normally
+// shared out again afterwards, so that only the change itself can break one.
+fn broken_rule(
+  user_id: Str,
+  change: fn(edit State),
+  before: State = sample_state(),
+  shares_again: Bool = true,
+) -> Text? {
+  var after = copy before, tx = saved_state.fake_tx(user_id, Moment.epoch())
+  change(edit after)
+  if shares_again { share_again(edit after) }
+  saved_state.run_rules(before, after, edit tx)
+  tx.broken_rule.map(error => "{error.text()}")
+}
 
 // Maya organizes the Reyes family, which has Sam and Noor too. Theo is waiting to be let in, and
 // Zed is a stranger.
@@ -26,10 +41,19 @@ fn sample_state() -> State {
   sample
 }
 
+fn set_need(edit db: State, id: Str, take need: Need) {
+  db.needs.put(("reyes", id), Private("reyes", need))
+}
+
+fn set_furnace(edit db: State, take furnace: Need) { set_need(edit db, "furnace", furnace) }
+
 fn set_steps(edit db: State, progress: [Progress]) { set_furnace(edit db, need_with(progress)) }
 
-fn set_furnace(edit db: State, take furnace: Need) {
-  db.needs.put(("reyes", "furnace"), Private("reyes", furnace))
+// The step at this position takes these minutes.
+fn lasting(minutes: Minutes, at: Size, progress: [Progress]) -> Need {
+  var need = need_with(progress)
+  need.set_step(at, Step { ..need.steps[at], task: Task { ..need.steps[at].task, minutes } })
+  need
 }
 
 const newcomer = Newcomer { family_id: "reyes", email: "someone@example.com" }
@@ -40,6 +64,10 @@ fn family_of(organizer_id: Str) -> Family {
 
 fn reyes(lives: Lives) -> Sibling {
   Sibling { family_id: "reyes", lives, joined: Moment.epoch() }
+}
+
+fn joining_after(gap: Duration) -> Sibling {
+  Sibling { ..reyes(:far), joined: Moment.epoch() + gap }
 }
 
 // The round that `rounds.renew` would make.
@@ -53,119 +81,110 @@ fn set_round(edit db: State, take round: Round) { db.rounds.put("reyes", Private
 
 fn share_again(edit db: State) { set_round(edit db, right_round(db)) }
 
-fn suggest_all(edit db: State, sharer_id: Text?) {
-  round = right_round(db)
-  suggestions = round.suggestions.map(it => Suggestion { ..it, sharer_id })
-  set_round(edit db, Round { ..round, suggestions })
-}
-
-// These two bring the suggestions up to date, so that only the edit itself can break a rule.
-fn is_allowed(user_id: Str, make_edit: fn(edit State)) -> Bool {
-  broken_rule(user_id, db => {
-    make_edit(edit db)
-    share_again(edit db)
-  }) is none
-}
-
-// `rule` is some of the words in its name.
-fn breaks(rule: Str, user_id: Str, make_edit: fn(edit State)) -> Bool {
-  broken = broken_rule(user_id, db => {
-    make_edit(edit db)
-    share_again(edit db)
-  })
-
-  broken?.contains(rule) == true
-}
-
-fn broken_rule(user_id: Str, make_edit: fn(edit State)) -> Text? {
-  broken_rule_from(sample_state(), user_id, make_edit)
-}
-
-fn broken_rule_from(before: State, user_id: Str, make_edit: fn(edit State)) -> Text? {
-  var after = copy before, tx = saved_state.fake_tx(user_id, Moment.epoch())
-  make_edit(edit after)
-  saved_state.run_rules(before, after, edit tx)
-  tx.broken_rule.map(error => "{error.text()}")
-}
+// ## People
 
 test "nobody sets someone else's name" {
-  expect is_allowed("sam", db => db.names.put("sam", "Sam"))
-  expect breaks("else's name", "maya", db => db.names.put("sam", "Sam"))
+  expect broken_rule("sam", db => db.names.put("sam", "Sam")) is none
+  expect broken_rule("maya", db => db.names.put("sam", "Sam")) == "nobody sets someone else's name"
 }
 
 test "nobody turns off someone else's mail" {
-  expect is_allowed("sam", db => db.muted.put("sam", true))
-  expect breaks("else's mail", "maya", db => db.muted.put("sam", true))
+  rule = "nobody turns off someone else's mail"
+  expect broken_rule("sam", db => db.muted.put("sam", true)) is none
+  expect broken_rule("maya", db => db.muted.put("sam", true)) == rule
 }
 
 test "only its organizer changes a family" {
-  expect is_allowed("maya", db => db.families.put("reyes", family_of("sam")))
-  expect breaks("changes a family", "sam", db => db.families.put("reyes", family_of("sam")))
-  expect breaks("changes a family", "sam", db => db.families.remove("reyes"))
-  expect breaks("changes a family", "zed", db => db.families.put("other", family_of("sam")))
+  rule = "only its organizer changes a family"
+  expect broken_rule("maya", db => db.families.put("reyes", family_of("sam"))) is none
+  expect broken_rule("sam", db => db.families.put("reyes", family_of("sam"))) == rule
+  expect broken_rule("sam", db => db.families.remove("reyes")) == rule
+  expect broken_rule("zed", db => db.families.put("other", family_of("sam"))) == rule
 }
 
 test "nobody asks to join for someone else" {
-  expect is_allowed("zed", db => db.newcomers.put("zed", newcomer))
-  expect breaks("asks to join", "maya", db => db.newcomers.put("zed", newcomer))
+  rule = "nobody asks to join for someone else"
+  expect broken_rule("zed", db => db.newcomers.put("zed", newcomer)) is none
+  expect broken_rule("maya", db => db.newcomers.put("zed", newcomer)) == rule
 }
+
+const who_is_in = "only the organizer says who is in, and who lives nearby"
 
 test "only the organizer lets someone in, and only if they've asked" {
   latest = joining_after(1s)
-  expect is_allowed("maya", db => db.siblings.put("theo", latest))
-  expect breaks("who is in", each("theo", "sam"), db => db.siblings.put("theo", latest))
-  expect breaks("who is in", each("maya", "zed"), db => db.siblings.put("zed", latest))
-}
-
-fn joining_after(gap: Duration) -> Sibling {
-  Sibling { ..reyes(:far), joined: Moment.epoch() + gap }
-}
-
-test "the siblings stay in the order that they joined" {
-  rule = "order that they joined"
-  expect is_allowed("maya", db => db.siblings.put("theo", joining_after(1ms)))
-  expect breaks(rule, "maya", db => db.siblings.put("theo", joining_after(each(0s, -1h))))
-  expect breaks(rule, "maya", db => db.siblings.put("noor", joining_after(each(1h, -1h))))
+  expect broken_rule("maya", db => db.siblings.put("theo", latest)) is none
+  expect broken_rule(each("theo", "sam"), db => db.siblings.put("theo", latest)) == who_is_in
+  expect broken_rule(each("maya", "zed"), db => db.siblings.put("zed", latest)) == who_is_in
 }
 
 test "only the organizer records who lives nearby" {
-  expect is_allowed("maya", db => db.siblings.put("sam", reyes(:far)))
-  expect breaks(
-    "who lives nearby",
-    each("sam", "noor", "zed"),
-    db => db.siblings.put("sam", reyes(:far)),
-  )
+  expect broken_rule("maya", db => db.siblings.put("sam", reyes(:far))) is none
+  user = each("sam", "noor", "zed")
+  expect broken_rule(user, db => db.siblings.put("sam", reyes(:far))) == who_is_in
 }
 
 test "a sibling can leave, or be removed by the organizer" {
-  expect is_allowed(each("maya", "sam"), db => db.siblings.remove("sam"))
-  expect breaks("who is in", each("noor", "zed"), db => db.siblings.remove("sam"))
+  expect broken_rule(each("maya", "sam"), db => db.siblings.remove("sam")) is none
+  expect broken_rule(each("noor", "zed"), db => db.siblings.remove("sam")) == who_is_in
+}
+
+test "the siblings stay in the order that they joined" {
+  rule = "the siblings stay in the order that they joined"
+  expect broken_rule("maya", db => db.siblings.put("theo", joining_after(1ms))) is none
+  expect broken_rule("maya", db => db.siblings.put("theo", joining_after(each(0s, -1h)))) == rule
+  expect broken_rule("maya", db => db.siblings.put("noor", joining_after(each(1h, -1h)))) == rule
 }
 
 test "a family's organizer is one of its siblings" {
-  expect breaks("one of its siblings", "maya", db => db.siblings.remove("maya"))
-  expect breaks("one of its siblings", "maya", db => db.families.put("reyes", family_of("theo")))
-  expect breaks("one of its siblings", "maya", db => db.families.remove("reyes"))
+  rule = "a family's organizer is one of its siblings"
+  expect broken_rule("maya", db => db.siblings.remove("maya")) == rule
+  expect broken_rule("maya", db => db.families.put("reyes", family_of("theo"))) == rule
+  expect broken_rule("maya", db => db.families.remove("reyes")) == rule
 }
+
+// Theo is waiting to be let in. Only a step or a pass can show that he was in the family before.
+test "someone who left under an earlier release keeps the name that they had at the upgrade" {
+  trace_left = each("step", "pass", "nothing")
+  var db = sample_state()
+  for id in ["maya", "sam", "noor", "theo"] { db.names.put(id, "Old name") }
+  furnace = need_with([done_by(if trace_left == "step" { "theo" } else { "sam" }), :open])
+  set_furnace(edit db, with_passes(furnace, 1, if trace_left == "pass" { ["theo"] } else { [] }))
+  share_again(edit db)
+  _ = account.rename(fake_user("theo"), edit db, Edit.of("Old name", "Ted"))
+  _ = account.rename(fake_user("theo"), edit db, Edit.of("Ted", "Ed"))
+
+  steps = needs.one(fake_user("maya"), db, "furnace").steps
+  expect steps[0].status is :done(by, _, _) and by.name == "Old name"
+  expect steps[1].passed_by == if trace_left == "pass" { ["Old name"] } else { [] }
+  expect families.roster(fake_user("maya"), db).waiting.map(it => it.name)
+    == [if trace_left == "nothing" { "Ed" } else { "Old name" }]
+}
+
+// ## Needs
+
+const whose_needs = "only a family's siblings change its needs, unless a date appears"
 
 test "only a family's siblings change its needs" {
   gutters = need_with([:open])
-  expect is_allowed("sam", db => db.needs.put(("reyes", "gutters"), Private("reyes", gutters)))
-  expect breaks(
-    "its needs",
-    "sam",
-    db => db.needs.put(("reyes", "gutters"), Private("other", gutters)),
-  )
-  expect breaks("its needs", each("theo", "zed"), db => {
-    db.needs.put(("reyes", "gutters"), Private("reyes", gutters))
-  })
+  misfiled = Private("other", gutters)
+  expect broken_rule("sam", db => set_need(edit db, "gutters", gutters)) is none
+  expect broken_rule("sam", db => db.needs.put(("reyes", "gutters"), misfiled)) == whose_needs
+  expect broken_rule(each("theo", "zed"), db => set_need(edit db, "gutters", gutters))
+    == whose_needs
+}
+
+test "no two steps of a need have the same id" {
+  var gutters = need_with([:open, :open])
+  gutters.set_step(1, gutters.steps[0])
+  expect broken_rule("sam", db => set_need(edit db, "gutters", gutters))
+    == "no two steps of a need have the same id"
 }
 
 test "no change puts a fifty-first need under way" {
   under_way = each(49, 50, 51)
   var before = sample_state()
-  for number in 1..under_way { set_need(edit before, "errand {number}", [:open]) }
-  set_need(edit before, "bill", [done_by("sam")])
+  for number in 1..under_way { set_need(edit before, "errand {number}", need_with([:open])) }
+  set_need(edit before, "bill", need_with([done_by("sam")]))
   share_again(edit before)
 
   changes: List<(Text, List<Progress>, Bool)> = [
@@ -176,54 +195,24 @@ test "no change puts a fifty-first need under way" {
   ]
 
   for (id, progress, comes_under_way) in changes {
-    broken = broken_rule_from(before, "sam", db => {
-      set_need(edit db, id, progress)
-      share_again(edit db)
-    })
-
+    broken = broken_rule("sam", db => set_need(edit db, id, need_with(progress)), before: before)
     if comes_under_way and under_way >= 50 {
-      expect broken?.contains("fifty-first") == true
+      expect broken == "no change puts a fifty-first need under way"
     } else {
       expect broken is none
     }
   }
 }
 
-fn set_need(edit db: State, id: Str, progress: [Progress]) {
-  add_need(edit db, id, need_with(progress))
-}
+// ## Routines
 
-test "only a family's siblings change its suggestions" {
-  var before = sample_state()
-  before.rounds.remove("reyes")
-  user = each("sam", "theo", "zed")
-  broken = broken_rule_from(before, user, share_again)
-  expect if user == "sam" { broken is none } else { broken?.contains("its suggestions") == true }
-  expect broken_rule("zed", db => db.rounds.remove("reyes"))?.contains("its suggestions") == true
-}
-
-test "a family's suggestions can't be given to another family to read" {
-  broken = broken_rule("sam", db => db.rounds.put("reyes", Private("other", right_round(db))))
-  expect broken?.contains("its suggestions") == true
-}
+const whose_routines = "only a family's siblings change its routines, apart from moving on"
 
 fn set_routine(edit db: State, id: Str, take routine: Routine) {
   db.routines.put(("reyes", id), Private("reyes", routine))
 }
 
 const groceries = Routine { plan: helpers.groceries(), counted_from: helpers.groceries().next }
-
-test "only a family's siblings change its routines" {
-  expect is_allowed("sam", db => set_routine(edit db, "shop", groceries))
-  expect breaks(
-    "its routines",
-    each("theo", "zed", ""),
-    db => set_routine(edit db, "shop", groceries),
-  )
-  expect breaks("its routines", "sam", db => {
-    db.routines.put(("reyes", "shop"), Private("other", groceries))
-  })
-}
 
 // What Groceries puts on the list for this date.
 fn shopping(date: Str) -> Need {
@@ -241,41 +230,38 @@ fn having_listed(date: Str) -> Routine {
   }
 }
 
-fn add_need(edit db: State, id: Str, take need: Need) {
-  db.needs.put(("reyes", id), Private("reyes", need))
-}
-
-// Makes an edit once Groceries has put 2 January on the list. Returns "" if no rule is broken.
-fn broken_with_groceries(user_id: Str, make_edit: fn(edit State)) -> Text {
-  var before = sample_state()
-  set_routine(edit before, "shop", having_listed("1970-01-02"))
-  add_need(edit before, "first", shopping("1970-01-02"))
-  share_again(edit before)
-  broken = broken_rule_from(before, user_id, db => {
-    make_edit(edit db)
-    share_again(edit db)
-  })
-
-  broken else ""
-}
-
 fn list_date(edit db: State, date: Str) {
   set_routine(edit db, "shop", having_listed(date))
-  add_need(edit db, date, shopping(date))
+  set_need(edit db, date, shopping(date))
+}
+
+// Groceries has put 2 January on the list.
+fn state_with_groceries() -> State {
+  var sample = sample_state()
+  set_routine(edit sample, "shop", having_listed("1970-01-02"))
+  set_need(edit sample, "first", shopping("1970-01-02"))
+  share_again(edit sample)
+  sample
+}
+
+test "only a family's siblings change its routines" {
+  (outsider, misfiled) = (each("theo", "zed", ""), Private("other", groceries))
+  expect broken_rule("sam", db => set_routine(edit db, "shop", groceries)) is none
+  expect broken_rule(outsider, db => set_routine(edit db, "shop", groceries)) == whose_routines
+  expect broken_rule("sam", db => db.routines.put(("reyes", "shop"), misfiled)) == whose_routines
 }
 
 test "a routine's date goes on the list once" {
-  expect broken_with_groceries("sam", db => list_date(edit db, "1970-01-04")) == ""
-  way = each(0..5)
-  broken = broken_with_groceries("sam", db => match way {
-    0 => list_date(edit db, "1970-01-02")
-    1 => add_need(edit db, "second", shopping("1970-01-04"))
-    2 => set_routine(edit db, "shop", having_listed("1970-01-01"))
-    3 => set_routine(edit db, "shop", groceries)
-    else => add_need(edit db, "first", Need { ..shopping("1970-01-02"), routine_id: none })
-  })
+  (rule, before) = ("a routine's date goes on the list once", state_with_groceries())
+  expect broken_rule("sam", db => list_date(edit db, "1970-01-04"), before: before) is none
+  expect broken_rule("sam", db => list_date(edit db, "1970-01-02"), before: before) == rule
 
-  expect broken.contains("on the list once")
+  not_reached = shopping("1970-01-04")
+  expect broken_rule("sam", db => set_need(edit db, "second", not_reached), before: before) == rule
+  forgetful = each(having_listed("1970-01-01"), groceries)
+  expect broken_rule("sam", db => set_routine(edit db, "shop", forgetful), before: before) == rule
+  unmarked = Need { ..shopping("1970-01-02"), routine_id: none }
+  expect broken_rule("sam", db => set_need(edit db, "first", unmarked), before: before) == rule
 }
 
 // Groceries is next due on 4 January. A change that nobody asked for has "" for its user.
@@ -285,52 +271,52 @@ test "with nobody signed in, a routine can add its own need and move on, and not
   (listed, need) = (having_listed("1970-01-04"), shopping("1970-01-04"))
   var accepted = copy need
   accepted.set_progress(0, :accepted(""))
+  too_soon = "only a sibling drops a date that hasn't passed"
   cases: List<(Routine, Need?, Text?)> = [
     (listed, need, none),
-    (listed, Need { ..need, title: "Pills" }, "its needs"),
-    (listed, Need { ..need, routine_id: none }, "its needs"),
-    (listed, accepted, "its needs"),
-    (Routine { ..listed, plan: RoutinePlan { ..listed.plan, lead: 9 } }, need, "its routines"),
-    (Routine { ..listed, last_listed: helpers.day("1969-12-28") }, none, "hasn't passed"),
+    (listed, Need { ..need, title: "Pills" }, whose_needs),
+    (listed, Need { ..need, routine_id: none }, whose_needs),
+    (listed, accepted, whose_needs),
+    (Routine { ..listed, plan: RoutinePlan { ..listed.plan, lead: 9 } }, need, whose_routines),
+    (Routine { ..listed, last_listed: helpers.day("1969-12-28") }, none, too_soon),
   ]
 
   (routine, added, rule) = cases[each(0..cases.size)]
-  broken = broken_rule_from(before, "", db => {
+  broken = broken_rule("", before: before, change: db => {
     set_routine(edit db, "shop", routine)
-    if added is some(new) { add_need(edit db, "second", new) }
-    share_again(edit db)
+    if added is some(new) { set_need(edit db, "second", new) }
   })
 
-  expect if rule is some(words) { broken?.contains(words) == true } else { broken is none }
+  expect broken == rule
 }
 
+type Overreach = edits_a_need | removes_a_need | adds_a_duty
+
 test "a routine only adds needs, whose steps are open" {
-  way = each(0..3)
-  broken = broken_with_groceries("sam", db => {
+  overreach = each(Overreach.all)
+  broken = broken_rule("sam", before: state_with_groceries(), change: db => {
     list_date(edit db, "1970-01-04")
-    match way {
-      0 => add_need(edit db, "first", Need { ..shopping("1970-01-02"), title: "Food shop" })
-      1 => db.needs.remove(("reyes", "first"))
-      else => set_need(edit db, "gutters", [:accepted("sam")])
+    match overreach {
+      :edits_a_need =>
+        set_need(edit db, "first", Need { ..shopping("1970-01-02"), title: "Food shop" })
+      :removes_a_need => db.needs.remove(("reyes", "first"))
+      :adds_a_duty => set_need(edit db, "gutters", need_with([:accepted("sam")]))
     }
   })
 
-  expect broken.contains("only adds needs")
+  expect broken == "a routine only adds needs, whose steps are open"
 }
 
 test "a date appears only when it's due, and isn't held up" {
-  expect broken_with_groceries("sam", db => list_date(edit db, "1970-01-05"))
-    .contains("when it's due")
+  rule = "a date appears only when it's due, and isn't held up"
+  expect broken_rule("sam", db => list_date(edit db, "1970-01-05"), before: state_with_groceries())
+    == rule
 
   var before = sample_state()
   under_way = each(2, 3)
-  for number in 0..under_way { add_need(edit before, "{number}", shopping("1969-12-01")) }
-  broken = broken_rule_from(before, "sam", db => {
-    list_date(edit db, "1970-01-04")
-    share_again(edit db)
-  })
-
-  expect if under_way == 2 { broken is none } else { broken?.contains("isn't held up") == true }
+  for number in 0..under_way { set_need(edit before, "{number}", shopping("1969-12-01")) }
+  broken = broken_rule("sam", db => list_date(edit db, "1970-01-04"), before: before)
+  expect if under_way == 2 { broken is none } else { broken == rule }
 }
 
 test "no family has a twenty-first routine" {
@@ -339,7 +325,7 @@ test "no family has a twenty-first routine" {
     for number in 0..count { set_routine(edit db, "shop {number}", groceries) }
   })
 
-  expect if count == 20 { broken is none } else { broken?.contains("twenty-first") == true }
+  expect if count == 20 { broken is none } else { broken == "no family has a twenty-first routine" }
 }
 
 test "routines are deleted with their list" {
@@ -348,47 +334,48 @@ test "routines are deleted with their list" {
   before.siblings.insert("maya", reyes(:nearby))
   set_routine(edit before, "shop", groceries)
   is_kept = each(true, false)
-  broken = broken_rule_from(before, "maya", db => {
+  broken = broken_rule("maya", before: before, shares_again: false, change: db => {
     db.families.remove("reyes")
     db.siblings.remove("maya")
     if not is_kept { db.routines.remove(("reyes", "shop")) }
   })
 
-  expect if is_kept { broken?.contains("with their list") == true } else { broken is none }
+  expect if is_kept { broken == "routines are deleted with their list" } else { broken is none }
 }
 
-fn may_set(user_id: Str, progress: [Progress]) -> Bool {
-  is_allowed(user_id, db => set_steps(edit db, progress))
-}
+// ## Duties
+
+const by_consent = "a step is someone's duty only if they accepted it"
 
 test "a step is someone's duty only if they accepted it" {
   sam_accepts = [done_by("sam"), :accepted("noor"), :accepted("sam")]
-  expect may_set("sam", sam_accepts) and not may_set(each("maya", "noor"), sam_accepts)
+  expect broken_rule("sam", db => set_steps(edit db, sam_accepts)) is none
+  expect broken_rule(each("maya", "noor"), db => set_steps(edit db, sam_accepts)) == by_consent
 }
 
 test "only its holder finishes a step, or changes what it asks" {
-  noor_finishes = [done_by("sam"), done_by("noor"), :open]
-  expect may_set("noor", noor_finishes) and not may_set(each("maya", "sam"), noor_finishes)
-
-  longer = lasting(600, 1, [done_by("sam"), :accepted("noor"), :open])
-  user = each("maya", "noor")
-  expect is_allowed(user, db => set_furnace(edit db, longer)) == (user == "noor")
+  finished = need_with([done_by("sam"), done_by("noor"), :open])
+  changed = each(finished, lasting(600, 1, [done_by("sam"), :accepted("noor"), :open]))
+  expect broken_rule("noor", db => set_furnace(edit db, changed)) is none
+  expect broken_rule(each("maya", "sam"), db => set_furnace(edit db, changed)) == by_consent
 }
 
 test "only the organizer takes a step off someone's hands, and not even she takes their credit" {
+  rule = "only the organizer takes a step off someone's hands"
   released = with_passes(need_with([done_by("sam"), :open, :open]), 1, ["noor"])
-  expect is_allowed("noor", db => set_furnace(edit db, released))
-  expect is_allowed("maya", db => {
+  expect broken_rule("noor", db => set_furnace(edit db, released)) is none
+  expect broken_rule("maya", db => {
     set_furnace(edit db, released)
     set_loss(edit db, "noor", released_call)
-  })
+  }) is none
 
-  expect breaks("off someone's hands", "sam", db => set_furnace(edit db, released))
-  expect not may_set("maya", [:open, :accepted("noor"), :open])
-  expect breaks("off someone's hands", "maya", db => db.needs.remove(("reyes", "furnace")))
+  expect broken_rule("sam", db => set_furnace(edit db, released)) == rule
+  expect broken_rule("maya", db => set_steps(edit db, [:open, :accepted("noor"), :open])) == rule
+  expect broken_rule("maya", db => db.needs.remove(("reyes", "furnace"))) == rule
 }
 
 test "finished steps stay in the order that they were done" {
+  rule = "finished steps stay in the order that they were done"
   saved = need_with([done_by("sam"), done_by("sam"), :open, :open])
   var before = sample_state()
   set_furnace(edit before, saved)
@@ -401,40 +388,29 @@ test "finished steps stay in the order that they were done" {
   ]
 
   (order, is_kept) = cases[each(0..cases.size)]
-  broken = broken_rule_from(before, "sam", db => {
-    set_furnace(edit db, Need { ..saved, steps: order.map(at => saved.steps[at]) })
-    share_again(edit db)
-  })
-
-  expect if is_kept { broken is none } else { broken?.contains("they were done") == true }
+  reordered = Need { ..saved, steps: order.map(at => saved.steps[at]) }
+  broken = broken_rule("sam", db => set_furnace(edit db, reordered), before: before)
+  expect if is_kept { broken is none } else { broken == rule }
 }
 
-test "no two steps of a need have the same id" {
-  var gutters = need_with([:open, :open])
-  gutters.set_step(1, gutters.steps[0])
-  expect breaks("the same id", "sam", db => {
-    db.needs.put(("reyes", "gutters"), Private("reyes", gutters))
-  })
+// ## Passes
+
+const real_passes = "a step lists only those who passed on it as it is now"
+
+// Sam has passed on the furnace's second step, which takes 30 minutes.
+fn state_with_a_pass(progress: Progress) -> State {
+  var sample = sample_state()
+  set_second_step(edit sample, progress, 30, ["sam"])
+  sample
 }
 
-fn broken_by_step(
-  user_id: Str,
-  was: Progress,
-  progress: Progress,
-  minutes: Minutes,
-  passed_by: List<Text>,
-) -> Text? {
-  var before = sample_state(), furnace = need_with([done_by("sam"), was, :open])
-  set_furnace(edit before, with_passes(furnace, 1, ["sam"]))
-  furnace.set_step(1, Step { task: Task { ..furnace.steps[1].task, minutes }, progress, passed_by })
-  broken_rule_from(before, user_id, db => {
-    set_furnace(edit db, furnace)
-    if was is :accepted(by) and by != user_id { set_loss(edit db, by, released_call) }
-    share_again(edit db)
-  })
+fn set_second_step(edit db: State, progress: Progress, minutes: Minutes, passed_by: List<Text>) {
+  set_furnace(
+    edit db,
+    with_passes(lasting(minutes, 1, [done_by("sam"), progress, :open]), 1, passed_by),
+  )
 }
 
-// Sam has passed on a step of 30 minutes, and Noor changes it.
 test "a pass lasts until its step is edited" {
   cases: List<(Progress, Progress, Minutes, List<Text>, Bool)> = [
     (:open, :accepted("noor"), 30, ["sam"], true),
@@ -452,11 +428,13 @@ test "a pass lasts until its step is edited" {
   ]
 
   (was, progress, minutes, passed_by, is_fair) = cases[each(0..cases.size)]
-  broken = broken_by_step("noor", was, progress, minutes, passed_by)
-  expect if is_fair { broken is none } else { broken?.contains("a pass lasts") == true }
+  broken = broken_rule("noor", before: state_with_a_pass(was), change: db => {
+    set_second_step(edit db, progress, minutes, passed_by)
+  })
+
+  expect if is_fair { broken is none } else { broken == "a pass lasts until its step is edited" }
 }
 
-// Sam has passed on a step of 30 minutes, and Maya, who organizes, changes it.
 test "a step lists only those who passed on it as it is now, once each" {
   cases: List<(Progress, Progress, Minutes, List<Text>, Bool)> = [
     (:open, :open, 30, ["sam", "maya"], true),
@@ -475,36 +453,43 @@ test "a step lists only those who passed on it as it is now, once each" {
   ]
 
   (was, progress, minutes, passed_by, is_real) = cases[each(0..cases.size)]
-  broken = broken_by_step("maya", was, progress, minutes, passed_by)
-  expect if is_real { broken is none } else { broken?.contains("lists only those") == true }
+  broken = broken_rule("maya", before: state_with_a_pass(was), change: db => {
+    set_second_step(edit db, progress, minutes, passed_by)
+    if was is :accepted(by) and by != "maya" { set_loss(edit db, by, released_call) }
+  })
+
+  expect if is_real { broken is none } else { broken == real_passes }
 }
 
 test "a new step has no passes" {
   gutters = with_passes(need_with([:open]), 0, [each("sam", "noor")])
-  expect breaks("lists only those", "sam", db => {
-    db.needs.put(("reyes", "gutters"), Private("reyes", gutters))
-  })
+  expect broken_rule("sam", db => set_need(edit db, "gutters", gutters)) == real_passes
 }
 
 test "handing a step back counts as passing, and leaving doesn't" {
-  released = [done_by("sam"), :open, :open]
-  user = each("noor", "maya")
-  expect not may_set(user, released)
-  expect is_allowed(user, db => {
+  (user, released) = (each("noor", "maya"), [done_by("sam"), :open, :open])
+  expect broken_rule(user, db => set_steps(edit db, released))
+    == "handing a step back counts as passing"
+  expect broken_rule(user, db => {
     set_steps(edit db, released)
     db.siblings.remove("noor")
-  })
+  }) is none
 
-  expect breaks("leaving frees only", user, db => {
+  leaving = "leaving frees only the leaver's steps, with no pass"
+  expect broken_rule(user, db => {
     set_furnace(edit db, with_passes(need_with(released), 1, ["noor"]))
     db.siblings.remove("noor")
-  })
+  }) == leaving
 
-  expect breaks("leaving frees only", "maya", db => {
+  expect broken_rule("maya", db => {
     set_steps(edit db, released)
     db.siblings.remove("sam")
-  })
+  }) == leaving
 }
+
+// ## Notices
+
+const gives_notice = "a change around someone's step leaves them a notice"
 
 fn noors_notice(title: Title) -> Notice {
   details = Details { title, notes: "", due: none }
@@ -524,9 +509,9 @@ test "a change around someone's step leaves them a notice" {
   )
 
   told = Need { ..untold, notices: [noors_notice("Furnace")] }
-  expect breaks("leaves them a notice", "maya", db => set_furnace(edit db, untold))
-  expect is_allowed("maya", db => set_furnace(edit db, told))
-  expect is_allowed("noor", db => set_furnace(edit db, untold))
+  expect broken_rule("maya", db => set_furnace(edit db, untold)) == gives_notice
+  expect broken_rule("maya", db => set_furnace(edit db, told)) is none
+  expect broken_rule("noor", db => set_furnace(edit db, untold)) is none
 }
 
 // Noor has a notice that the furnace is now called the boiler.
@@ -534,33 +519,32 @@ test "a notice lasts until it's answered, or has nothing left to say" {
   (held, done) =
     ([done_by("sam"), :accepted("noor"), :open], [done_by("sam"), done_by("noor"), :open])
   (hers, restarted) = ([noors_notice("Furnace")], [noors_notice("Boiler")])
+  goes = "a notice goes with the last step, or the last difference"
+  answers = "taking on a step answers one's notice"
   cases: List<(Text, Need, Text?)> = [
     ("noor", noticed("Boiler", held, []), none),
-    ("maya", noticed("Boiler", held, []), "leaves them a notice"),
-    ("noor", noticed("Boiler", [done_by("sam"), :accepted("noor")], []), "leaves them a notice"),
+    ("maya", noticed("Boiler", held, []), gives_notice),
+    ("noor", noticed("Boiler", [done_by("sam"), :accepted("noor")], []), gives_notice),
     ("maya", noticed("Heating", held, hers), none),
-    ("maya", noticed("Heating", held, restarted), "leaves them a notice"),
-    ("maya", noticed("Heating", held, hers[..] + restarted), "a notice goes"),
+    ("maya", noticed("Heating", held, restarted), gives_notice),
+    ("maya", noticed("Heating", held, hers[..] + restarted), goes),
     ("maya", noticed("Furnace", held, []), none),
-    ("maya", noticed("Furnace", held, hers), "a notice goes"),
+    ("maya", noticed("Furnace", held, hers), goes),
     ("noor", noticed("Boiler", done, []), none),
-    ("noor", noticed("Boiler", done, hers), "a notice goes"),
-    ("noor", noticed("Boiler", held[..2] + [:accepted("noor")], hers), "answers one's notice"),
+    ("noor", noticed("Boiler", done, hers), goes),
+    ("noor", noticed("Boiler", held[..2] + [:accepted("noor")], hers), answers),
     ("noor", noticed("Boiler", held[..2] + [:accepted("noor")], []), none),
     ("maya", noticed("Boiler", held[..2] + [:accepted("maya")], hers), none),
-    ("maya", noticed("Boiler", held[..2] + [:accepted("maya")], []), "leaves them a notice"),
+    ("maya", noticed("Boiler", held[..2] + [:accepted("maya")], []), gives_notice),
   ]
 
   (user, changed, rule) = cases[each(0..cases.size)]
   var before = sample_state()
   set_furnace(edit before, noticed("Boiler", held, hers))
-  broken = broken_rule_from(before, user, db => {
-    set_furnace(edit db, changed)
-    share_again(edit db)
-  })
-
-  expect if rule is some(words) { broken?.contains(words) == true } else { broken is none }
+  expect broken_rule(user, db => set_furnace(edit db, changed), before: before) == rule
 }
+
+// ## Losses
 
 const released_call = Loss { id: "1", need_title: "Furnace", step_title: "Call", cause: :released }
 
@@ -570,6 +554,7 @@ fn set_loss(edit db: State, sibling_id: Str, take loss: Loss) {
 }
 
 test "a step that someone else takes away is saved as a loss" {
+  rule = "a step that someone else takes away is saved as a loss"
   released = with_passes(need_with([done_by("sam"), :open, :open]), 1, ["noor"])
   (ended, dropped_call) =
     (need_with([done_by("sam")]), Loss { ..released_call, cause: :called_off })
@@ -587,46 +572,69 @@ test "a step that someone else takes away is saved as a loss" {
   broken = broken_rule("maya", db => {
     set_furnace(edit db, changed)
     set_loss(edit db, sibling_id, loss)
-    share_again(edit db)
   })
 
-  expect if is_told { broken is none } else { broken?.contains("saved as a loss") == true }
+  expect if is_told { broken is none } else { broken == rule }
 }
 
 test "a loss lasts until its sibling clears it or leaves, and no longer" {
   cases: List<(Text, Bool, Bool, Text?)> = [
     ("sam", true, false, none),
-    ("maya", true, false, "clears a loss"),
+    ("maya", true, false, "only its sibling clears a loss, unless they've left"),
     ("maya", true, true, none),
-    ("maya", false, true, "go when they do"),
+    ("maya", false, true, "a sibling's losses go when they do"),
   ]
 
   (user, is_cleared, leaves, rule) = cases[each(0..cases.size)]
   var before = sample_state()
   set_loss(edit before, "sam", released_call)
-  broken = broken_rule_from(before, user, db => {
+  broken = broken_rule(user, before: before, change: db => {
     if is_cleared { db.losses.remove(("reyes", "sam", "furnace", 1)) }
     if leaves { db.siblings.remove("sam") }
-    share_again(edit db)
   })
 
-  expect if rule is some(words) { broken?.contains(words) == true } else { broken is none }
+  expect broken == rule
+}
+
+// ## Suggestions
+
+const whose_round = "only a family's siblings change its suggestions, unless a date appears"
+const lowest_total = "a step is suggested for the lowest total that could take it"
+
+fn suggest_all(edit db: State, sharer_id: Text?) {
+  round = right_round(db)
+  suggestions = round.suggestions.map(it => Suggestion { ..it, sharer_id })
+  set_round(edit db, Round { ..round, suggestions })
 }
 
 fn add_visit(edit db: State) {
   visit = planning.new_need(helpers.plan("Visit", [("Drive him", 60, :in_person)]))
-  db.needs.put(("reyes", "visit"), Private("reyes", visit))
+  set_need(edit db, "visit", visit)
+}
+
+test "only a family's siblings change its suggestions" {
+  var before = sample_state()
+  before.rounds.remove("reyes")
+  expect broken_rule("sam", share_again, before: before) is none
+  expect broken_rule(each("theo", "zed"), share_again, before: before) == whose_round
+  expect broken_rule("zed", db => db.rounds.remove("reyes"), shares_again: false) == whose_round
+}
+
+test "a family's suggestions can't be given to another family to read" {
+  misfiled = Private("other", right_round(sample_state()))
+  expect broken_rule("sam", db => db.rounds.put("reyes", misfiled), shares_again: false)
+    == whose_round
 }
 
 test "an in-person step is never suggested for a distant sibling" {
-  expect is_allowed("maya", db => add_visit(edit db))
+  expect broken_rule("maya", db => add_visit(edit db)) is none
   sharer_id = each("noor", "zed")
-  broken = broken_rule("maya", db => {
+  broken = broken_rule("maya", shares_again: false, change: db => {
     add_visit(edit db)
     suggest_all(edit db, sharer_id)
   })
 
-  expect broken?.contains("never suggested") == true
+  expect broken == "an in-person step is never suggested for a distant sibling"
 }
 
 // Maya has no minutes, and Sam and Noor have 30 each.
@@ -647,83 +655,74 @@ test "a step is suggested for the lowest total that could take it" {
   furnace = need_with([done_by("sam"), :accepted("noor"), :open])
   set_furnace(edit before, with_passes(furnace, 2, passed_by))
   before.rounds.remove("reyes")
-  broken = broken_rule_from(before, "sam", db => suggest_all(edit db, sharer_id))
-  expect if is_fair { broken is none } else { broken?.contains("the lowest total") == true }
+  broken =
+    broken_rule("sam", db => suggest_all(edit db, sharer_id), before: before, shares_again: false)
+  expect if is_fair { broken is none } else { broken == lowest_total }
 }
 
 test "what has been suggested so far counts toward the next suggestion" {
-  broken = broken_rule("maya", db => {
+  broken = broken_rule("maya", shares_again: false, change: db => {
     add_visit(edit db)
     suggest_all(edit db, "maya")
   })
 
-  expect broken?.contains("the lowest total") == true
+  expect broken == lowest_total
+}
+
+table Shift   | by: Str {
+  new_need    | "maya"
+  moving_away | "maya"
+  new_sibling | "maya"
+  pass        | "sam"
 }
 
 test "a change that should share the steps out again can't forget to" {
-  way = each(0..4)
-  broken = broken_rule(if way == 3 { "sam" } else { "maya" }, db => match way {
-    0 => add_visit(edit db)
-    1 => db.siblings.put("sam", reyes(:far))
-    2 => db.siblings.put("theo", joining_after(1s))
-    else => set_furnace(
-      edit db,
-      with_passes(need_with([done_by("sam"), :accepted("noor"), :open]), 2, ["sam"]),
-    )
+  shift = each(Shift.all)
+  passed = with_passes(need_with([done_by("sam"), :accepted("noor"), :open]), 2, ["sam"])
+  broken = broken_rule(shift.by, shares_again: false, change: db => match shift {
+    :new_need => add_visit(edit db)
+    :moving_away => db.siblings.put("sam", reyes(:far))
+    :new_sibling => db.siblings.put("theo", joining_after(1s))
+    :pass => set_furnace(edit db, passed)
   })
 
-  expect broken?.contains("today's steps") == true
+  expect broken == "the suggestions go by today's steps and siblings"
+}
+
+table Recount     | by: Str {
+  volunteering    | "sam"
+  finishing_late  | "noor"
+  accepting_more  | "maya"
+  dropping_a_step | "maya"
+  fresh_tally     | "maya"
+  wrong_total     | "maya"
 }
 
 // The open step is suggested for Maya.
 test "a change to someone's total can't forget to share the steps out again" {
-  way = each(0..6)
-  broken = broken_rule(["sam", "noor", "maya", "maya", "maya", "maya"][way], db => match way {
-    0 => set_steps(edit db, [done_by("sam"), :accepted("noor"), :accepted("sam")])
-    1 => set_furnace(edit db, lasting(45, 1, [done_by("sam"), done_by("noor"), :open]))
-    2 => set_furnace(edit db, lasting(45, 2, [
-      done_by("sam"), :accepted("noor"), :accepted("maya"),
-    ]))
-    3 => set_steps(edit db, [done_by("sam"), :accepted("noor")])
-    4 => db.families.put("reyes", Family { ..family_of("maya"), tally_began: Moment.epoch() + 1s })
-    else => {
+  recount = each(Recount.all)
+  broken = broken_rule(recount.by, shares_again: false, change: db => match recount {
+    :volunteering => set_steps(edit db, [done_by("sam"), :accepted("noor"), :accepted("sam")])
+    :finishing_late =>
+      set_furnace(edit db, lasting(45, 1, [done_by("sam"), done_by("noor"), :open]))
+    :accepting_more =>
+      set_furnace(edit db, lasting(45, 2, [done_by("sam"), :accepted("noor"), :accepted("maya")]))
+    :dropping_a_step => set_steps(edit db, [done_by("sam"), :accepted("noor")])
+    :fresh_tally =>
+      db.families.put("reyes", Family { ..family_of("maya"), tally_began: Moment.epoch() + 1s })
+    :wrong_total => {
       var round = right_round(db)
       round.sharers[1].minutes += 1
       set_round(edit db, round)
     }
   })
 
-  expect broken?.contains("today's totals") == true
+  expect broken == "the suggestions go by today's totals"
 }
 
 test "accepting a suggestion, or finishing in the time estimated, needs no new round" {
   accepted = [done_by("sam"), :accepted("noor"), :accepted("maya")]
-  expect broken_rule("maya", db => set_steps(edit db, accepted)) is none
+  expect broken_rule("maya", db => set_steps(edit db, accepted), shares_again: false) is none
   finished = [done_by("sam"), done_by("noor"), :open]
-  expect broken_rule("noor", db => set_steps(edit db, finished)) is none
-}
-
-// The step at this position takes these minutes.
-fn lasting(minutes: Minutes, at: Size, progress: [Progress]) -> Need {
-  var need = need_with(progress)
-  need.set_step(at, Step { ..need.steps[at], task: Task { ..need.steps[at].task, minutes } })
-  need
-}
-
-// Theo is waiting to be let in. Only a step or a pass can show that he was in the family before.
-test "someone who left under an earlier release keeps the name that they had at the upgrade" {
-  trace_left = each("step", "pass", "nothing")
-  var db = sample_state()
-  for id in ["maya", "sam", "noor", "theo"] { db.names.put(id, "Old name") }
-  furnace = need_with([done_by(if trace_left == "step" { "theo" } else { "sam" }), :open])
-  set_furnace(edit db, with_passes(furnace, 1, if trace_left == "pass" { ["theo"] } else { [] }))
-  share_again(edit db)
-  _ = account.rename(fake_user("theo"), edit db, Edit.of("Old name", "Ted"))
-  _ = account.rename(fake_user("theo"), edit db, Edit.of("Ted", "Ed"))
-
-  steps = needs.one(fake_user("maya"), db, "furnace").steps
-  expect steps[0].status is :done(by, _, _) and by.name == "Old name"
-  expect steps[1].passed_by == if trace_left == "pass" { ["Old name"] } else { [] }
-  expect families.roster(fake_user("maya"), db).waiting.map(it => it.name)
-    == [if trace_left == "nothing" { "Ed" } else { "Old name" }]
+  expect broken_rule("noor", db => set_steps(edit db, finished), shares_again: false) is none
 }
