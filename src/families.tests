@@ -1,6 +1,6 @@
 import test_tabs { css, open_tab }
 import server/scenarios { becomes_true, wait }
-import ./account { join_by_form }
+import ./account { join_by_form, joined }
 import ./helpers { admitted, asking, founder, invitation_code, refusal, three_siblings }
 import ./main { play }
 
@@ -37,6 +37,26 @@ test "a sibling follows the link, and their page opens when they're let in" with
     expect becomes_true(15s, () => noor.is_visible("Who's helping Dad"))
     expect noor.texts(css(".siblings .badge")) == ["Nearby", "Far away"]
     expect not noor.is_visible("Copy link") and not noor.is_visible("Noor: Nearby")
+  })
+}
+
+test "a new link stops the old one, and whoever has asked waits until they stop" with test_tabs {
+  play(() => {
+    (maya, _, _) = three_siblings()
+    (old_link, sam) = ("/join/{invitation_code(maya)}", asking(maya, "Sam").0.open_tab("/"))
+    organizer = maya.open_tab("/family")
+    organizer.click("Make a new link")
+    organizer.click("Replace it")
+    wait(5s)
+    expect organizer.is_visible("sam@example.com") and sam.is_visible("Waiting for Maya")
+    expect joined("Zed")
+      .open_tab(old_link)
+      .screen()
+      .contains("That link no longer works. Ask your sibling for a new one.")
+
+    sam.click("Stop waiting")
+    expect sam.is_visible("Start your family's list")
+    expect becomes_true(15s, () => not organizer.is_visible("sam@example.com"))
   })
 }
 

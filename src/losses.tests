@@ -2,14 +2,16 @@
 import tasks
 import test_tabs { css }
 import server/scenarios { TestClient, kill, start }
+import ./board
 import ./cards { NeedCard, StepCard }
 import ./helpers {
-  accepting, call_for, calling_off, dismissing, edit_need, furnace, id_of, leave_and_return,
-  lose_step, mail_to, plan, quiet_moment, refusal, seen, take_step, who_has, with_furnace,
-  with_need,
+  accepting, call_for, calling_off, dismissing, edit_need, furnace, furnace_by_the_10th, id_of,
+  leave_and_return, lose_step, mail_to, plan, quiet_moment, recording, refusal, seen, take_step,
+  who_has, with_furnace, with_need,
 }
+import ./leaving
 import ./my_share
-import ./need { Title }
+import ./need { Task, Title }
 import ./needs
 import ./nudges
 import ./steps
@@ -82,6 +84,40 @@ test "everyone else is told of each step that was called off, until they leave" 
     expect losses_of(maya) == []
     leave_and_return(theo, maya, is_removed: each(true, false))
     expect losses_of(theo) == [] and losses_of(noor).size == 1
+  })
+}
+
+test "a loss stays when a new step puts its need under way again" {
+  with_need(furnace_by_the_10th(), (maya, noor, theo, id) => {
+    noor.send(recording(noor, id, 0, 45))
+    theo.send(accepting(theo, id, 1))
+    maya.send(calling_off(maya, id))
+    expect maya.send(Server.board.finished()).map(it => it.title) == ["Furnace"]
+    refund = Task { id: 9, title: "Ask for a refund", minutes: 20, place: :anywhere }
+    edit_need(maya, id, (edit typed) => typed.tasks.push(refund))
+    expect maya.send(Server.board.finished()).is_empty() and who_has(maya, id) == "Noor did, Theo?"
+
+    theo.send(accepting(theo, id, 1))
+    noor.send(Server.steps.reopen(seen(noor, id, 0)))
+    tab = theo.open_tab("/")
+    expect tab.texts(css("#waiting h3")) == ["Ask for a refund"]
+    expect tab.texts(css(".waits-for")) == ["Waiting on “Get quotes” · Accepted by Noor"]
+    expect losses_of(theo) == ["“Book the visit”, of Furnace, was called off."]
+  })
+}
+
+test "a former organizer is told when the new one releases her step" {
+  with_need(furnace_by_the_10th(), (maya, noor, _, id) => {
+    maya.send(accepting(maya, id, 2))
+    maya.send(Server.leaving.hand_over(id_of(noor)))
+    since = quiet_moment()
+    noor.send(Server.steps.release(seen(noor, id, 2)))
+    expect who_has(maya, id) == "Noor?, Theo?, nobody, Maya?"
+    expect noor.open_tab("/").texts(css("#unclaimed .reason")) == ["Passed on by Maya."]
+    expect losses_of(maya) == ["“Let them in”, of Furnace, was released."]
+    expect mail_to("maya", since).sorted()
+      == ["A step has been suggested for you. Have a look:", taken_away]
+    expect since.outgoing_calls("MAIL").size == 2
   })
 }
 

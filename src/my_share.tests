@@ -1,10 +1,14 @@
 import test_tabs { css }
 import time
 import server/scenarios { becomes_true, wait }
-import ./helpers { finish_step, founder, furnace, plan, take_step, with_furnace }
+import ./helpers {
+  finish_step, founder, furnace, furnace_by_the_10th, plan, seen, take_step, who_has, with_furnace,
+  with_need,
+}
 import ./main { play }
 import ./needs
 import ./planning { Plan }
+import ./steps
 
 with scenarios
 
@@ -118,5 +122,22 @@ test "a new family is told what to do first, and what happens when nobody lives 
     expect tab.texts(css(".total")) == ["0 min"]
     _ = noor.send(Server.needs.add(furnace()))
     expect becomes_true(5s, () => tab.texts(css("#unclaimed .reason")) == ["Nobody lives nearby."])
+  })
+}
+
+test "a sibling is told why a step is suggested for them when there's nobody else to ask"
+    with test_tabs {
+  with_need(furnace_by_the_10th(), (maya, noor, theo, id) => {
+    for sibling in [noor, theo] { sibling.send(Server.steps.pass(seen(sibling, id, 0))) }
+    expect who_has(maya, id) == "Maya?, Noor?, Maya?, Theo?"
+    expect maya.open_tab("/").texts(css("#suggested .reason")) == [
+      "Why you? Anyone else who could do it has passed.",
+      "Why you? You're the only one nearby.",
+    ]
+
+    ivy = founder("Ivy")
+    _ = ivy.send(Server.needs.add(furnace_by_the_10th()))
+    expect ivy.open_tab("/").texts(css("#suggested .reason"))
+      == List.filled(4, Text("Why you? Nobody else has joined yet."))
   })
 }

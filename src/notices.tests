@@ -6,8 +6,8 @@ import server/scenarios { Checkpoint, TestClient, checkpoint, kill, start, wait 
 import ./access { StepAction }
 import ./helpers {
   accepting, call_for, calling_off, cardiology, details_seen, edit_need, finish_step,
-  furnace_by_the_10th, id_of, leave_and_return, refusal, seen, set_date, take_step, volunteering,
-  who_has, with_need,
+  furnace_by_the_10th, id_of, leave_and_return, mail_to, quiet_moment, refusal, seen, set_date,
+  take_step, volunteering, who_has, with_need,
 }
 import ./my_share
 import ./nudges
@@ -175,6 +175,23 @@ test "of the buttons on a step, only Accept and Volunteer answer a notice" {
     is_answered = pressed.any(action => action is :accept | :volunteer)
     expect (noor.send(Server.needs.one(id)).notice is none) == is_answered
     expect theo.send(Server.needs.one(id)).notice is not none
+  })
+}
+
+test "Reopen and Undo bring no notice of what changed while the sibling had nothing to do" {
+  with_need(furnace_by_the_10th(), (maya, noor, _, id) => {
+    noor.send(accepting(noor, id, 0))
+    finish_step(noor, id, 0)
+    since = quiet_moment()
+    set_date(maya, id, "2027-03-05")
+    quotes = seen(noor, id, 0)
+    noor.send(each(Server.steps.reopen(quotes), Server.steps.undo(quotes, 45)))
+    expect who_has(maya, id).starts_with("Noor has")
+    expect changes_for(noor, id).is_empty() and mail_to("noor", since).is_empty()
+
+    set_date(maya, id, "2027-03-03")
+    expect changes_for(noor, id) == ["March 5, 2027", "March 3, 2027"]
+    expect mail_to("noor", since) == ["A need has changed around one of your steps. Have a look:"]
   })
 }
 

@@ -1,8 +1,9 @@
 import test_tabs { BrowserTab, css }
-import server/scenarios { kill, move_clock, start, wait }
+import server/scenarios { TestClient, kill, move_clock, start, wait }
 import ./helpers {
-  calling_off, coming, day, edit_routine, finish_step, founder, furnace, groceries, listed,
-  need_for, routine_seen, take_step, wait_until, with_full_list, with_groceries,
+  calling_off, coming, day, edit_routine, finish_step, founder, furnace, furnace_by_the_10th,
+  groceries, listed, need_for, routine_seen, take_step, wait_until, with_full_list, with_groceries,
+  with_need,
 }
 import ./main { play }
 import ./need { Task, Title }
@@ -118,13 +119,38 @@ test "everyone is shown that a routine is held up by its unfinished needs" {
   with_groceries((maya, noor, theo, _) => {
     wait_until("2027-03-30")
     for sibling in [maya, noor, theo] {
-      tab = sibling.open_tab("/")
-      expect tab.texts(css(".held-up"))
+      expect held_up_for(sibling)
         == ["Groceries for Apr 2, 2027 is held up: 3 of its needs are unfinished. {makes_room}"]
-
-      tab.close()
     }
   })
+}
+
+test "a date that's held up for two reasons gives both, and appears once neither applies" {
+  with_need(furnace_by_the_10th(), (maya, _, theo, _) => {
+    _ = maya.send(Server.routines.add(groceries()))
+    wait_until("2027-03-24")
+    errands = List.filled_by(46, _ => maya.send(Server.needs.add(furnace())))
+    wait_until("2027-03-30")
+    (held_up, own) = ("Groceries for Apr 2, 2027 is held up:", "3 of its needs are unfinished.")
+    expect held_up_for(theo) == ["{held_up} the list of needs is full, and {own} {makes_room}"]
+
+    maya.send(calling_off(maya, errands[0]))
+    wait(1h)
+    expect held_up_for(theo) == ["{held_up} {own} {makes_room}"]
+
+    maya.send(calling_off(maya, need_for(maya, "2027-03-12")))
+    wait(1h)
+    expect held_up_for(theo) == []
+    expect listed(maya).has("Groceries 2027-04-02") and listed(maya).size == 49
+  })
+}
+
+// What a fresh look at Your share says is held up.
+fn held_up_for(sibling: TestClient) -> List<Text> {
+  tab = sibling.open_tab("/")
+  shown = tab.texts(css(".held-up"))
+  tab.close()
+  shown
 }
 
 // ## The forms

@@ -1,7 +1,8 @@
 import json
 import server/scenarios { TestClient, anonymous }
 import ./helpers {
-  asking, coming, day, edit_routine, founder, groceries, refusal, routine_seen, with_groceries,
+  asking, coming, day, edit_routine, founder, groceries, refusal, routine_seen, seen,
+  with_groceries,
 }
 import ./leaving
 import ./main { play }

@@ -4,7 +4,8 @@ import server/scenarios { TestClient, wait }
 import ./balance
 import ./board
 import ./helpers {
-  accepting, lose_step, minutes_held, plan, recording, seen, take_step, who_has, with_furnace,
+  accepting, calling_off, lose_step, minutes_held, plan, recording, seen, take_step, who_has,
+  with_furnace,
 }
 import ./needs
 import ./sharing { Minutes }
@@ -20,17 +21,17 @@ fn mark_done(tab: BrowserTab, title: Str, minutes: Int, note: Str = "") {
   tab.click("It's done")
 }
 
-fn with_mistyped_quotes(scene: fn(TestClient, TestClient, BrowserTab, Text)) {
-  with_furnace((_, noor, theo, id) => {
+fn with_mistyped_quotes(scene: fn(TestClient, TestClient, TestClient, BrowserTab, Text)) {
+  with_furnace((maya, noor, theo, id) => {
     noor.send(accepting(noor, id, 0))
     tab = noor.open_tab("/needs/{id}")
     mark_done(tab, "Get quotes", 450)
-    scene(noor, theo, tab, id)
+    scene(maya, noor, theo, tab, id)
   })
 }
 
 test "Undo puts back the minutes that were mistyped" {
-  with_mistyped_quotes((noor, _, tab, id) => {
+  with_mistyped_quotes((_, noor, _, tab, id) => {
     tab.click("Undo")
     expect minutes_held(noor)[1] == (0, 45)
     wait(1s)
@@ -45,7 +46,7 @@ test "Undo puts back the minutes that were mistyped" {
 }
 
 test "Reopen keeps the corrected minutes" {
-  with_mistyped_quotes((noor, _, tab, _) => {
+  with_mistyped_quotes((_, noor, _, tab, _) => {
     wait(1s)
     tab.click("Reopen: Get quotes")
     expect minutes_held(noor)[1] == (0, 450)
@@ -53,11 +54,31 @@ test "Reopen keeps the corrected minutes" {
 }
 
 test "Undo is refused once the next step is done" {
-  with_mistyped_quotes((noor, theo, tab, id) => {
+  with_mistyped_quotes((_, noor, theo, tab, id) => {
     theo.send(recording(theo, id, 1, 10))
     tab.click("Undo")
     expect tab.screen().contains("The next step has been done since.")
       and minutes_held(noor)[1] == (450, 0)
+  })
+}
+
+test "Undo is refused once the step has been finished again in other minutes" {
+  with_mistyped_quotes((_, noor, _, tab, id) => {
+    other_tab = noor.open_tab("/needs/{id}")
+    other_tab.click("Reopen: Get quotes")
+    mark_done(other_tab, "Get quotes", 60)
+    tab.click("Undo")
+    expect tab.screen().contains("That step has been edited. Have another look.")
+    expect minutes_held(noor)[1] == (60, 0)
+  })
+}
+
+test "Undo is refused once the need has been called off" {
+  with_mistyped_quotes((maya, noor, _, tab, id) => {
+    maya.send(calling_off(maya, id))
+    tab.click("Undo")
+    expect tab.screen().contains("That need has been called off.")
+    expect minutes_held(noor)[1] == (450, 0)
   })
 }
 
