@@ -117,277 +117,47 @@ pub State is saved_state.Stored {
   }
 
   // This runs after every change, whichever mutation, job or sign-up made it. If a rule is broken,
-  // nothing is saved. A `proved require` has `stet prove` show that no mutation breaks that rule.
+  // nothing is saved.
   fn rules(before: State, after: State, edit tx: saved_state.Tx) {
-    // A new table won't compile until it's listed here.
+    // A new table won't compile until it's listed here, as a reminder to give it rules.
     State {
-      names,
+      names: _,
       earlier_names: _,
-      muted,
-      siblings,
-      newcomers,
-      families,
+      muted: _,
+      siblings: _,
+      newcomers: _,
+      families: _,
       parting_names: _,
       announced: _,
-      needs,
-      routines,
-      rounds,
-      losses,
+      needs: _,
+      routines: _,
+      rounds: _,
+      losses: _,
       alarms: _,
     } = after
 
-    user = tx.user_id
+    check_people(before, after, edit tx)
+    check_needs(before, after, edit tx)
+    check_routines(before, after, edit tx)
+    check_duties(before, after, edit tx)
+    check_passes(before, after, edit tx)
+    check_notices(before, after, edit tx)
+    check_losses(before, after, edit tx)
+    check_suggestions(before, after, edit tx)
 
-    only_own_name = names.all_changes(before.names, (id, _, _) => id == user)
-    kept_names = tx.keeps_rule("nobody sets someone else's name", only_own_name)
-    proved require kept_names
-
-    only_own_mail = muted.all_changes(before.muted, (id, _, _) => id == user)
-    kept_mail = tx.keeps_rule("nobody turns off someone else's mail", only_own_mail)
-    proved require kept_mail
-
-    by_organizer = families.all_changes(before.families, (_, was, now) => {
-      (was?.organizer_id else now?.organizer_id else "") == user
-    })
-
-    kept_families = tx.keeps_rule("only its organizer changes a family", by_organizer)
-    proved require kept_families
-
-    asks_for_self =
-      newcomers.all_changes(before.newcomers, (id, _, now) => now is none or id == user)
-    kept_asking = tx.keeps_rule("nobody asks to join for someone else", asks_for_self)
-    proved require kept_asking
-
-    places_recorded = siblings.all_changes(before.siblings, (id, was, now) => {
-      rules.may_change_sibling(before, user, id, was, now)
-    })
-
-    kept_siblings =
-      tx.keeps_rule("only the organizer says who is in, and who lives nearby", places_recorded)
-    proved require kept_siblings
-
-    in_order = siblings.all_changes(before.siblings, (_, was, now) => {
-      rules.keeps_order_of_joining(before, was, now)
-    })
-
-    tx.guard_rule("the siblings stay in the order that they joined", in_order)
-
-    by_sibling = needs.all_changes(before.needs, (key, was, now) => {
-      appears = was is none and routine_rules.is_new_date(before, after, key.0, now)
-      (appears or rules.is_sibling(before, user, key.0)) and (now is none or now?.owner == key.0)
-    })
-
-    kept_needs =
-      tx.keeps_rule("only a family's siblings change its needs, unless a date appears", by_sibling)
-    proved require kept_needs
-
-    by_own_family = rounds.all_changes(before.rounds, (id, _, now) => {
-      is_founder = not before.families.has(id) and rules.is_sibling(after, user, id)
-      (is_founder
-          or rules.is_sibling(before, user, id)
-          or routine_rules.has_more_needs(before, after, id))
-        and (now is none or now?.owner == id)
-    })
-
-    kept_rounds = tx.keeps_rule(
-      "only a family's siblings change its suggestions, unless a date appears",
-      by_own_family,
-    )
-    proved require kept_rounds
-
-    routines_by_sibling = routines.all_changes(before.routines, (key, was, now) => {
-      (rules.is_sibling(before, user, key.0) or routine_rules.only_moves_on(was, now))
-        and (now is none or now?.owner == key.0)
-    })
-
-    kept_routines = tx.keeps_rule(
-      "only a family's siblings change its routines, apart from moving on",
-      routines_by_sibling,
-    )
-    proved require kept_routines
-
-    dates_remembered = routines.all_changes(before.routines, (_, was, now) => {
-      routine_rules.remembers_its_dates(was, now)
-    })
-
-    dates_are_new = needs.all_changes(before.needs, (key, was, now) => {
-      routine_rules.is_truly_marked(before, after, key.0, was, now)
-    })
-
-    kept_dates =
-      tx.keeps_rule("a routine's date goes on the list once", dates_remembered and dates_are_new)
-    proved require kept_dates
-
-    no_routine_changed = routines.all_changes(before.routines, (_, _, _) => false)
-    only_adds = no_routine_changed or needs.all_changes(before.needs, (key, was, now) => {
-      not families.has(key.0)
-        or (was is none and routine_rules.is_new_date(before, after, key.0, now))
-    })
-
-    kept_list = tx.keeps_rule("a routine only adds needs, whose steps are open", only_adds)
-    proved require kept_list
-
-    timely = needs.all_changes(before.needs, (key, was, now) => {
-      was is not none
-        or now is not some(added)
-        or routine_rules.is_timely(after, key.0, added, tx.now)
-    })
-
-    tx.guard_rule("a date appears only when it's due, and isn't held up", timely)
-
-    drops_late = routines.all_changes(before.routines, (key, was, now) => {
-      rules.is_sibling(before, user, key.0) or routine_rules.drops_only_the_past(was, now, tx.now)
-    })
-
-    tx.guard_rule("only a sibling drops a date that hasn't passed", drops_late)
-
-    few_routines = routines.all_changes(before.routines, (key, _, _) => {
-      routine_rules.keeps_to_the_limit(after, key.0)
-    })
-
-    tx.guard_rule("no family has a twenty-first routine", few_routines)
-
-    routines_go = families.all_changes(before.families, (id, _, _) => {
-      routine_rules.is_gone_with_its_family(after, id)
-    })
-
-    tx.guard_rule("routines are deleted with their list", routines_go)
-
-    by_consent = needs.all_changes(before.needs, (_, was, now) => {
-      rules.binds_nobody_else(user, rules.steps_in(was), rules.steps_in(now))
-    })
-
-    kept_consent = tx.keeps_rule("a step is someone's duty only if they accepted it", by_consent)
-    proved require kept_consent
-
-    left_alone = needs.all_changes(before.needs, (key, was, now) => {
-      is_organizer = rules.organizes(before, user, key.0)
-      is_closing = is_organizer and not families.has(key.0)
-      is_closing
-        or rules.spares_others(user, is_organizer, rules.steps_in(was), rules.steps_in(now))
-    })
-
-    kept_duties = tx.keeps_rule("only the organizer takes a step off someone's hands", left_alone)
-    proved require kept_duties
-
-    in_place = needs.all_changes(before.needs, (key, was, now) => {
-      not families.has(key.0)
-        or rules.keeps_finished_in_place(rules.steps_in(was), rules.steps_in(now))
-    })
-
-    kept_order = tx.keeps_rule("finished steps stay in the order that they were done", in_place)
-    proved require kept_order
-
-    ids_differ = needs.all_changes(before.needs, (_, was, now) => {
-      rules.keeps_ids_distinct(rules.steps_in(was), rules.steps_in(now))
-    })
-
-    kept_ids = tx.keeps_rule("no two steps of a need have the same id", ids_differ)
-    proved require kept_ids
-
-    passes_last = needs.all_changes(before.needs, (_, was, now) => {
-      rules.keeps_passes(rules.steps_in(was), rules.steps_in(now))
-    })
-
-    kept_passes = tx.keeps_rule("a pass lasts until its step is edited", passes_last)
-    proved require kept_passes
-
-    passes_are_real = needs.all_changes(before.needs, (_, was, now) => {
-      rules.invents_no_pass(user, rules.steps_in(was), rules.steps_in(now))
-    })
-
-    kept_real_passes =
-      tx.keeps_rule("a step lists only those who passed on it as it is now", passes_are_real)
-    proved require kept_real_passes
-
-    nobody_left = siblings.all_changes(before.siblings, (_, _, now) => now is not none)
-    counts_as_pass = not nobody_left or needs.all_changes(before.needs, (_, was, now) => {
-      rules.counts_handing_back(rules.steps_in(was), rules.steps_in(now))
-    })
-
-    kept_handing_back = tx.keeps_rule("handing a step back counts as passing", counts_as_pass)
-    proved require kept_handing_back
-
-    leaves_quietly = nobody_left or needs.all_changes(before.needs, (_, was, now) => {
-      rules.frees_only_leavers(after, rules.steps_in(was), rules.steps_in(now))
-    })
-
-    kept_leaving =
-      tx.keeps_rule("leaving frees only the leaver's steps, with no pass", leaves_quietly)
-    proved require kept_leaving
-
-    holders_told =
-      needs.all_changes(before.needs, (_, was, now) => { rules.tells_holders(user, was, now) })
-
-    kept_telling =
-      tx.keeps_rule("a change around someone's step leaves them a notice", holders_told)
-    proved require kept_telling
-
-    notices_live = needs.all_changes(before.needs, (_, _, now) => {
-      now is not some(row) or rules.has_only_live_notices(rules.need_in(row))
-    })
-
-    tx.guard_rule("a notice goes with the last step, or the last difference", notices_live)
-
-    agreed_afresh = needs.all_changes(before.needs, (_, was, now) => {
-      rules.goes_by_latest_agreement(user, was, now)
-    })
-
-    tx.guard_rule("taking on a step answers one's notice", agreed_afresh)
-
-    losers_told = needs.all_changes(before.needs, (key, was, now) => {
-      rules.records_losses(after, user, key, was, now)
-    })
-
-    kept_losers_told =
-      tx.keeps_rule("a step that someone else takes away is saved as a loss", losers_told)
-    proved require kept_losers_told
-
-    losses_last = losses.all_changes(before.losses, (key, _, now) => {
-      rules.may_change_loss(after, user, key, now)
-    })
-
-    kept_losses = tx.keeps_rule("only its sibling clears a loss, unless they've left", losses_last)
-    proved require kept_losses
-
-    losses_go = siblings.all_changes(before.siblings, (id, was, now) => {
-      now is not none or was is not some(gone) or losses.count_under((gone.family_id, id)) == 0
-    })
-
-    tx.guard_rule("a sibling's losses go when they do", losses_go)
-
-    has_room = needs.all_changes(before.needs, (key, was, now) => {
-      rules.keeps_to_the_limit(after, key.0, was, now)
-    })
-
-    tx.guard_rule("no change puts a fifty-first need under way", has_room)
-
-    changed = round_rules.changed_families(before, after)
-    within_reach = changed.all(id => round_rules.asks_nobody_to_travel(after, id))
-    tx.guard_rule("an in-person step is never suggested for a distant sibling", within_reach)
-
-    is_current = changed.all(id => round_rules.is_up_to_date(after, id))
-    tx.guard_rule("the suggestions go by today's steps and siblings", is_current)
-
-    has_true_totals = changed.all(id => round_rules.has_true_totals(after, id))
-    tx.guard_rule("the suggestions go by today's totals", has_true_totals)
-
-    is_fair = changed.all(id => round_rules.asks_the_lightest(after, id))
-    tx.guard_rule("a step is suggested for the lowest total that could take it", is_fair)
-
-    // Those four are checked as the server runs. This is proved of every mutation, and also covers
-    // ties and the order of the steps.
+    // These are only proved, and never run.
     if not tx.skips_proof {
-      proved require fairness.keeps_rounds_right(before, after)
-      proof asking.stays_valid(before, after)
-      proved require if asking.is_valid(before) { asking.is_valid(after) }
-
-      // This is only proved, since a check on every save would have to visit each family.
+      // Someone who has left keeps their name. To check that would mean visiting each family.
       proved require rules.keeps_names_of_the_gone(before, after)
 
       // "A routine's date goes on the list once" compares each need with earlier changes, and this
       // with the rest of its own.
       proved require routine_rules.adds_no_date_twice(before, after)
+
+      // These say what `check_suggestions` checks, and also cover ties and the order of the steps.
+      proved require fairness.keeps_rounds_right(before, after)
+      proof asking.stays_valid(before, after)
+      proved require if asking.is_valid(before) { asking.is_valid(after) }
     }
   }
 
@@ -406,4 +176,306 @@ pub State is saved_state.Stored {
       has_organizer and keeps_organizer,
     )
   }
+}
+
+// ## The rules, by subject
+// Each is checked on every save. A `keeps_rule`, which `proved require` follows, is also proved of
+// every mutation and job, and a `guard_rule` isn't. In each subject the proved ones come first.
+
+fn check_people(before: State, after: State, edit tx: saved_state.Tx) {
+  user = tx.user_id
+
+  own_name = tx.keeps_rule(
+    "nobody sets someone else's name",
+    after.names.all_changes(before.names, (id, _, _) => id == user),
+  )
+  proved require own_name
+
+  own_mail = tx.keeps_rule(
+    "nobody turns off someone else's mail",
+    after.muted.all_changes(before.muted, (id, _, _) => id == user),
+  )
+  proved require own_mail
+
+  by_organizer = tx.keeps_rule(
+    "only its organizer changes a family",
+    after.families.all_changes(before.families, (_, was, now) => {
+      (was?.organizer_id else now?.organizer_id else "") == user
+    }),
+  )
+  proved require by_organizer
+
+  asks_for_self = tx.keeps_rule(
+    "nobody asks to join for someone else",
+    after.newcomers.all_changes(before.newcomers, (id, _, now) => now is none or id == user),
+  )
+  proved require asks_for_self
+
+  organizer_decides = tx.keeps_rule(
+    "only the organizer says who is in, and who lives nearby",
+    after.siblings.all_changes(before.siblings, (id, was, now) => {
+      rules.may_change_sibling(before, user, id, was, now)
+    }),
+  )
+  proved require organizer_decides
+
+  tx.guard_rule(
+    "the siblings stay in the order that they joined",
+    after.siblings.all_changes(before.siblings, (_, was, now) => {
+      rules.keeps_order_of_joining(before, was, now)
+    }),
+  )
+}
+
+fn check_needs(before: State, after: State, edit tx: saved_state.Tx) {
+  user = tx.user_id
+
+  by_sibling = tx.keeps_rule(
+    "only a family's siblings change its needs, unless a date appears",
+    after.needs.all_changes(before.needs, (key, was, now) => {
+      appears = was is none and routine_rules.is_new_date(before, after, key.0, now)
+      (appears or rules.is_sibling(before, user, key.0)) and (now is none or now?.owner == key.0)
+    }),
+  )
+  proved require by_sibling
+
+  ids_differ = tx.keeps_rule(
+    "no two steps of a need have the same id",
+    after.needs.all_changes(before.needs, (_, was, now) => {
+      rules.keeps_ids_distinct(rules.steps_in(was), rules.steps_in(now))
+    }),
+  )
+  proved require ids_differ
+
+  tx.guard_rule(
+    "no change puts a fifty-first need under way",
+    after.needs.all_changes(before.needs, (key, was, now) => {
+      rules.keeps_to_the_limit(after, key.0, was, now)
+    }),
+  )
+}
+
+fn check_routines(before: State, after: State, edit tx: saved_state.Tx) {
+  (user, clock) = (tx.user_id, tx.now)
+
+  by_sibling = tx.keeps_rule(
+    "only a family's siblings change its routines, apart from moving on",
+    after.routines.all_changes(before.routines, (key, was, now) => {
+      (rules.is_sibling(before, user, key.0) or routine_rules.only_moves_on(was, now))
+        and (now is none or now?.owner == key.0)
+    }),
+  )
+  proved require by_sibling
+
+  dates_remembered = after.routines.all_changes(before.routines, (_, was, now) => {
+    routine_rules.remembers_its_dates(was, now)
+  })
+
+  listed_once = tx.keeps_rule(
+    "a routine's date goes on the list once",
+    dates_remembered and after.needs.all_changes(before.needs, (key, was, now) => {
+      routine_rules.is_truly_marked(before, after, key.0, was, now)
+    }),
+  )
+  proved require listed_once
+
+  no_routine_changed = after.routines.all_changes(before.routines, (_, _, _) => false)
+  only_adds = tx.keeps_rule(
+    "a routine only adds needs, whose steps are open",
+    no_routine_changed or after.needs.all_changes(before.needs, (key, was, now) => {
+      not after.families.has(key.0)
+        or (was is none and routine_rules.is_new_date(before, after, key.0, now))
+    }),
+  )
+  proved require only_adds
+
+  tx.guard_rule(
+    "a date appears only when it's due, and isn't held up",
+    after.needs.all_changes(before.needs, (key, was, now) => {
+      was is not none
+        or now is not some(added)
+        or routine_rules.is_timely(after, key.0, added, clock)
+    }),
+  )
+
+  tx.guard_rule(
+    "only a sibling drops a date that hasn't passed",
+    after.routines.all_changes(before.routines, (key, was, now) => {
+      rules.is_sibling(before, user, key.0) or routine_rules.drops_only_the_past(was, now, clock)
+    }),
+  )
+
+  tx.guard_rule(
+    "no family has a twenty-first routine",
+    after.routines.all_changes(before.routines, (key, _, _) => {
+      routine_rules.keeps_to_the_limit(after, key.0)
+    }),
+  )
+
+  tx.guard_rule(
+    "routines are deleted with their list",
+    after.families.all_changes(before.families, (id, _, _) => {
+      routine_rules.is_gone_with_its_family(after, id)
+    }),
+  )
+}
+
+fn check_duties(before: State, after: State, edit tx: saved_state.Tx) {
+  user = tx.user_id
+
+  by_consent = tx.keeps_rule(
+    "a step is someone's duty only if they accepted it",
+    after.needs.all_changes(before.needs, (_, was, now) => {
+      rules.binds_nobody_else(user, rules.steps_in(was), rules.steps_in(now))
+    }),
+  )
+  proved require by_consent
+
+  left_alone = tx.keeps_rule(
+    "only the organizer takes a step off someone's hands",
+    after.needs.all_changes(before.needs, (key, was, now) => {
+      is_organizer = rules.organizes(before, user, key.0)
+      is_closing = is_organizer and not after.families.has(key.0)
+      is_closing
+        or rules.spares_others(user, is_organizer, rules.steps_in(was), rules.steps_in(now))
+    }),
+  )
+  proved require left_alone
+
+  in_place = tx.keeps_rule(
+    "finished steps stay in the order that they were done",
+    after.needs.all_changes(before.needs, (key, was, now) => {
+      not after.families.has(key.0)
+        or rules.keeps_finished_in_place(rules.steps_in(was), rules.steps_in(now))
+    }),
+  )
+  proved require in_place
+}
+
+fn check_passes(before: State, after: State, edit tx: saved_state.Tx) {
+  user = tx.user_id
+
+  passes_last = tx.keeps_rule(
+    "a pass lasts until its step is edited",
+    after.needs.all_changes(before.needs, (_, was, now) => {
+      rules.keeps_passes(rules.steps_in(was), rules.steps_in(now))
+    }),
+  )
+  proved require passes_last
+
+  passes_are_real = tx.keeps_rule(
+    "a step lists only those who passed on it as it is now",
+    after.needs.all_changes(before.needs, (_, was, now) => {
+      rules.invents_no_pass(user, rules.steps_in(was), rules.steps_in(now))
+    }),
+  )
+  proved require passes_are_real
+
+  nobody_left = after.siblings.all_changes(before.siblings, (_, _, now) => now is not none)
+  counts_as_pass = tx.keeps_rule(
+    "handing a step back counts as passing",
+    not nobody_left or after.needs.all_changes(before.needs, (_, was, now) => {
+      rules.counts_handing_back(rules.steps_in(was), rules.steps_in(now))
+    }),
+  )
+  proved require counts_as_pass
+
+  leaves_quietly = tx.keeps_rule(
+    "leaving frees only the leaver's steps, with no pass",
+    nobody_left or after.needs.all_changes(before.needs, (_, was, now) => {
+      rules.frees_only_leavers(after, rules.steps_in(was), rules.steps_in(now))
+    }),
+  )
+  proved require leaves_quietly
+}
+
+fn check_notices(before: State, after: State, edit tx: saved_state.Tx) {
+  user = tx.user_id
+
+  holders_told = tx.keeps_rule(
+    "a change around someone's step leaves them a notice",
+    after.needs.all_changes(before.needs, (_, was, now) => rules.tells_holders(user, was, now)),
+  )
+  proved require holders_told
+
+  tx.guard_rule(
+    "a notice goes with the last step, or the last difference",
+    after.needs.all_changes(before.needs, (_, _, now) => {
+      now is not some(row) or rules.has_only_live_notices(rules.need_in(row))
+    }),
+  )
+
+  tx.guard_rule(
+    "taking on a step answers one's notice",
+    after.needs.all_changes(before.needs, (_, was, now) => {
+      rules.goes_by_latest_agreement(user, was, now)
+    }),
+  )
+}
+
+fn check_losses(before: State, after: State, edit tx: saved_state.Tx) {
+  user = tx.user_id
+
+  losers_told = tx.keeps_rule(
+    "a step that someone else takes away is saved as a loss",
+    after.needs.all_changes(before.needs, (key, was, now) => {
+      rules.records_losses(after, user, key, was, now)
+    }),
+  )
+  proved require losers_told
+
+  losses_last = tx.keeps_rule(
+    "only its sibling clears a loss, unless they've left",
+    after.losses.all_changes(before.losses, (key, _, now) => {
+      rules.may_change_loss(after, user, key, now)
+    }),
+  )
+  proved require losses_last
+
+  tx.guard_rule(
+    "a sibling's losses go when they do",
+    after.siblings.all_changes(before.siblings, (id, was, now) => {
+      now is not none
+        or was is not some(gone)
+        or after.losses.count_under((gone.family_id, id)) == 0
+    }),
+  )
+}
+
+fn check_suggestions(before: State, after: State, edit tx: saved_state.Tx) {
+  user = tx.user_id
+
+  by_sibling = tx.keeps_rule(
+    "only a family's siblings change its suggestions, unless a date appears",
+    after.rounds.all_changes(before.rounds, (id, _, now) => {
+      is_founder = not before.families.has(id) and rules.is_sibling(after, user, id)
+      (is_founder
+          or rules.is_sibling(before, user, id)
+          or routine_rules.has_more_needs(before, after, id))
+        and (now is none or now?.owner == id)
+    }),
+  )
+  proved require by_sibling
+
+  // The end of `State.rules` proves these four, in the terms of fairness.stet.
+  changed = round_rules.changed_families(before, after)
+  tx.guard_rule(
+    "an in-person step is never suggested for a distant sibling",
+    changed.all(id => round_rules.asks_nobody_to_travel(after, id)),
+  )
+
+  tx.guard_rule(
+    "the suggestions go by today's steps and siblings",
+    changed.all(id => round_rules.is_up_to_date(after, id)),
+  )
+
+  tx.guard_rule(
+    "the suggestions go by today's totals",
+    changed.all(id => round_rules.has_true_totals(after, id)),
+  )
+
+  tx.guard_rule(
+    "a step is suggested for the lowest total that could take it",
+    changed.all(id => round_rules.asks_the_lightest(after, id)),
+  )
 }
