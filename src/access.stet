@@ -8,6 +8,7 @@ import ./fairness
 import ./need { Need, Step }
 import ./routine { Routine }
 import ./routine_rules
+import ./rows { contents }
 import ./rules
 import ./state { Family, Loss, LossKey, Newcomer, Round, Sibling, State }
 
@@ -96,7 +97,7 @@ pub fn awaited_family(db: State, user: User) -> Family? {
 
 pub fn need(db: State, viewer: Viewer, id: Str) -> Need {
   claim if succeeds {
-    db.needs.row((viewer.family_id, id)) is some(row) and identical(rules.need_in(row), result)
+    db.needs.row((viewer.family_id, id)) is some(row) and identical(contents(row), result)
   }
 
   stored = db.needs.get((viewer.family_id, id))
@@ -149,12 +150,12 @@ pub fn losses(db: State, viewer: Viewer) -> List<(LossKey, Loss)> {
     key.0 == viewer.family_id
       and key.1 == viewer.id
       and db.losses.row(key) is some(row)
-      and rules.loss_in(row) == loss
+      and contents(row) == loss
   }
 
   claim every key: LossKey {
     if key.0 == viewer.family_id and key.1 == viewer.id and db.losses.row(key) is some(row) {
-      result.has((key, rules.loss_in(row)))
+      result.has((key, contents(row)))
     }
   }
 
@@ -182,8 +183,7 @@ pub fn remove_loss(edit db: State, viewer: Viewer, need_id: Str, step_id: Int) {
 
 pub fn routine(db: State, viewer: Viewer, id: Str) -> Routine {
   claim if succeeds {
-    db.routines.row((viewer.family_id, id)) is some(row)
-      and identical(routine_rules.routine_in(row), result)
+    db.routines.row((viewer.family_id, id)) is some(row) and identical(contents(row), result)
   }
 
   stored = db.routines.get((viewer.family_id, id))

@@ -6,11 +6,10 @@ import ./fairness
 import ./need { Need }
 import ./needs { max_unfinished }
 import ./planning { Plan }
-import ./round_rules
 import ./rounds
 import ./routine { Routine }
 import ./routine_rules { has_new_need, only_catches_up }
-import ./rules
+import ./rows { contents }
 import ./state { database, State }
 
 const max_unfinished_each = 3
@@ -96,8 +95,7 @@ spec fn may_appear(row: (Text, Routine), origins: [Text?], now: Moment) -> Bool 
 }
 
 fn list_next_date(edit db: State, edit tx: Tx, viewer: Viewer, id: Str, due: Routine) {
-  proved require db.routines.row((viewer.family_id, id)) is some(stored)
-    and routine_rules.routine_in(stored) == due
+  proved require db.routines.row((viewer.family_id, id)) is some(stored) and contents(stored) == due
   claim identical(db, State { ..old db, needs: db.needs, routines: db.routines })
   claim only_catches_up(old db, db, viewer.family_id)
   claim has_new_need(old db, db, viewer.family_id)
@@ -139,7 +137,7 @@ fn wake(edit db: State, edit tx: Tx, family_id: Str) {
 
 // This runs with every change, so a mutation that makes room doesn't have to remember it.
 pub fn set_alarms(before: State, edit after: State) {
-  var family_ids = Set.of(round_rules.changed_families(before, after))
+  var family_ids = Set.of(rows.changed_families(before, after))
   _ = after.routines.all_changes(before.routines, (key, _, _) => {
     family_ids.add(key.0)
     true
@@ -158,10 +156,10 @@ fn alarm_for(db: State, family_id: Str) -> Moment? {
   routines = db.routines.all().under(family_id).to_list()
   if routines.is_empty() { return none }
   needs = db.needs.all().under(family_id).to_list()
-  under_way = origins(needs.map(((key, stored)) => (key.1, rules.need_in(stored))))
+  under_way = origins(needs.map(((key, stored)) => (key.1, contents(stored))))
   routines
     .filter_map(((key, stored)) => {
-      routine = routine_rules.routine_in(stored)
+      routine = contents(stored)
       if holds(under_way, key.1).is_empty() { routine.due_at() } else { routine.lapses_at() }
     })
     .min()

@@ -7,6 +7,7 @@ import ./need { Details, Need, Step, Task }
 import ./notices { NoticeCard }
 import ./planning
 import ./rounds
+import ./rows { contents }
 import ./rules
 import ./sharing { Suggestion }
 import ./state { Round, State }
@@ -171,7 +172,7 @@ pub proof fn shown_suggestions_are_sound(db: State, viewer: Viewer, card: NeedCa
 
 pub spec fn has_own_notice(db: State, family_id: Str, user_id: Str, card: NeedCard) -> Bool {
   stored = db.needs.row((family_id, card.id)) else return false
-  notices.is_shown(user_id, card.id, rules.need_in(stored), card.notice)
+  notices.is_shown(user_id, card.id, contents(stored), card.notice)
 }
 
 // The card has each step of a saved need of this family's.

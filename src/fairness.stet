@@ -1,7 +1,7 @@
 // What it means for a family's suggestions to be right, in terms of the saved rows. Only claims use
 // these. They repeat rounds.stet on purpose, so that one slip can't get into both.
 import ./need { Need, Step, Task }
-import ./rules
+import ./rows { contents }
 import ./sharing { Opening, Suggestion }
 import ./state { Round, Sibling, State }
 
@@ -34,7 +34,7 @@ pub spec fn is_made_from(
   lists_the_siblings(db, family_id, siblings)
     and lists_the_needs(db, family_id, needs)
     and is_most_urgent_first(needs)
-    and is_right(rules.round_in(stored), siblings, needs, family.tally_began)
+    and is_right(contents(stored), siblings, needs, family.tally_began)
 }
 
 // The round starts from the true totals, has every open step, and gives each to the lowest total.
@@ -74,7 +74,7 @@ pub spec fn needs_no_new_round(before: State, after: State, family_id: Str) -> B
 pub spec fn follows_the_round(before: State, after: State, family_id: Str, need_id: Str) -> Bool {
   was_row = before.needs.row((family_id, need_id)) else return false
   now_row = after.needs.row((family_id, need_id)) else return false
-  (was, now) = (rules.need_in(was_row), rules.need_in(now_row))
+  (was, now) = (contents(was_row), contents(now_row))
   was.due == now.due and was.steps.size == now.steps.size and every i, step in now.steps {
     step == was.steps[i] or moves_no_total(before, family_id, need_id, was.steps[i], step)
   }
@@ -107,7 +107,7 @@ pub spec fn is_suggested_for(
 
 pub spec fn suggestions_of(db: State, family_id: Str) -> List<Suggestion> {
   stored = db.rounds.row(family_id) else return []
-  rules.round_in(stored).suggestions
+  contents(stored).suggestions
 }
 
 pub spec fn is_about(made: Suggestion, need_id: Str, step: Step) -> Bool {
@@ -166,10 +166,10 @@ pub spec fn lists_the_siblings(db: State, family_id: Str, siblings: [(Text, Sibl
 pub spec fn lists_the_needs(db: State, family_id: Str, needs: [(Text, Need)]) -> Bool {
   opaque
   (every (id, need) in needs {
-    db.needs.row((family_id, id)) is some(stored) and rules.need_in(stored) == need
+    db.needs.row((family_id, id)) is some(stored) and contents(stored) == need
   })
     and every id: Text {
-      if db.needs.row((family_id, id)) is some(stored) { needs.has((id, rules.need_in(stored))) }
+      if db.needs.row((family_id, id)) is some(stored) { needs.has((id, contents(stored))) }
     }
 }
 

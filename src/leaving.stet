@@ -5,6 +5,7 @@ import ./access { Viewer }
 import ./account
 import ./duties { only_releases }
 import ./rounds
+import ./rows { contents }
 import ./rules
 import ./state { Family, State }
 
@@ -55,7 +56,7 @@ fn release_steps_of(edit db: State, viewer: Viewer, id: Str) {
       spec at_first = rules.steps_in((old db).needs.row((viewer.family_id, need_id)))
       prove only_releases(at_first, released.steps, id)
       prove (old db).needs.row((viewer.family_id, need_id)) is some(first)
-        and rules.keeps_notices(rules.need_in(first), released)
+        and rules.keeps_notices(contents(first), released)
       access.put_need(edit db, viewer, need_id, released)
     }
   }

@@ -5,6 +5,7 @@ import server/private_rows { Private }
 import ./access { Viewer }
 import ./duties
 import ./need { Need, Step }
+import ./rows { contents }
 import ./rules
 import ./state { Cause, Loss, LossKey, State }
 
@@ -82,9 +83,9 @@ export mutation acknowledge(user: User, edit db: State, seen: Seen<LossCard>) {
 pub spec fn lists_own_losses(db: State, family_id: Str, user_id: Str, shown: [LossCard]) -> Bool {
   (every card in shown {
     db.losses.row((family_id, user_id, card.need_id, card.step_id)) is some(stored)
-      and rules.loss_in(stored).need_title == card.need_title
-      and rules.loss_in(stored).step_title == card.step_title
-      and rules.loss_in(stored).cause == card.cause
+      and contents(stored).need_title == card.need_title
+      and contents(stored).step_title == card.step_title
+      and contents(stored).cause == card.cause
   })
     and every need_id: Text, step_id: Int {
       db.losses.row((family_id, user_id, need_id, step_id)) is none
@@ -112,9 +113,9 @@ spec fn is_saved(
   step.progress is not :accepted(by)
     or by == viewer.id
     or (db.losses.row((viewer.family_id, by, need_id, step.task.id)) is some(stored)
-      and rules.loss_in(stored).need_title == need.title
-      and rules.loss_in(stored).step_title == step.task.title
-      and rules.loss_in(stored).cause == cause)
+      and contents(stored).need_title == need.title
+      and contents(stored).step_title == step.task.title
+      and contents(stored).cause == cause)
 }
 
 pub proof fn release_is_recorded(
@@ -127,16 +128,9 @@ pub proof fn release_is_recorded(
 ) {
   require was is some(saved)
     and now is some(edited)
-    and at < rules.need_in(saved).steps.size
-    and duties.changes_only_progress(rules.need_in(saved), rules.need_in(edited), at)
-    and is_saved(
-      db,
-      viewer,
-      need_id,
-      rules.need_in(saved),
-      rules.need_in(saved).steps[at],
-      :released,
-    )
+    and at < contents(saved).steps.size
+    and duties.changes_only_progress(contents(saved), contents(edited), at)
+    and is_saved(db, viewer, need_id, contents(saved), contents(saved).steps[at], :released)
   claim rules.records_losses(db, viewer.id, (viewer.family_id, need_id), was, now)
 
   (before, after) = (rules.steps_in(was), rules.steps_in(now))
@@ -155,7 +149,7 @@ pub proof fn calling_off_is_recorded(
   require rules.steps_in(now) == rules.steps_in(was).filter(step => step.is_done())
   require if was is some(saved) and rules.has_distinct_ids(rules.steps_in(was)) {
     every step in rules.steps_in(was) {
-      is_saved(db, viewer, need_id, rules.need_in(saved), step, :called_off)
+      is_saved(db, viewer, need_id, contents(saved), step, :called_off)
     }
   }
 

@@ -8,6 +8,7 @@ import ./fairness
 import ./losses { LossCard }
 import ./need { Details }
 import ./notices { NoticeCard }
+import ./rows { contents }
 import ./rules
 import ./state { State }
 
@@ -154,12 +155,12 @@ spec fn lists_own_notices(db: State, user_id: Str, shown: [NoticeCard]) -> Bool 
   sibling = db.siblings.row(user_id) else return false
   (every card in shown {
     db.needs.row((sibling.family_id, card.need_id)) is some(stored)
-      and notices.is_shown(user_id, card.need_id, rules.need_in(stored), card)
+      and notices.is_shown(user_id, card.need_id, contents(stored), card)
   })
     and every need_id: Text {
       if db.needs.row((sibling.family_id, need_id)) is some(stored)
-          and (any step in rules.need_in(stored).steps { step.progress is not :done(_) })
-          and (any saved in rules.need_in(stored).notices { saved.sibling_id == user_id }) {
+          and (any step in contents(stored).steps { step.progress is not :done(_) })
+          and (any saved in contents(stored).notices { saved.sibling_id == user_id }) {
         any card in shown { card.need_id == need_id }
       }
     }

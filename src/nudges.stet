@@ -10,8 +10,7 @@ import server/private_rows { Private }
 import ./account_mail
 import ./mail_settings { Mailer }
 import ./need { Need }
-import ./round_rules
-import ./rules
+import ./rows { contents }
 import ./state { database, State }
 
 table Kind  | subject: Str {
@@ -55,7 +54,7 @@ export mutation set_wanted(user: User, edit db: State, is_on: Bool) {
 
 // This runs with every change, so no mutation has to remember it.
 pub fn queue_for_change(before: State, after: State, edit tx: Tx) {
-  for family_id in round_rules.changed_families(before, after) {
+  for family_id in rows.changed_families(before, after) {
     (was_ready, was_asked) = (ready_steps(before, family_id), asked(before, family_id))
     for step in ready_steps(after, family_id) {
       if not was_ready.has(step) { queue(edit tx, step.holder_id, :can_begin) }
@@ -109,7 +108,7 @@ data ReadyStep { need_id: Text, step_id: Int, holder_id: Text }
 
 fn ready_steps(db: State, family_id: Str) -> List<ReadyStep> {
   db.needs.all().under(family_id).to_list().filter_map(((key, stored)) => {
-    need = rules.need_in(stored)
+    need = contents(stored)
     next = try need.steps.first_where(step => not step.is_done())
     ReadyStep { need_id: key.1, step_id: next.task.id, holder_id: try next.holder() }
   })
@@ -117,15 +116,20 @@ fn ready_steps(db: State, family_id: Str) -> List<ReadyStep> {
 
 // The siblings who have a suggestion to answer.
 fn asked(db: State, family_id: Str) -> Set<Text> {
-  Set.of(
-    round_rules.open_steps(db, family_id).filter_map(((_, suggestion)) => suggestion?.sharer_id)
-  )
+  round = contents(db.rounds.get(family_id) else return Set())
+  suggested_for =
+    Map.of(round.suggestions, it => ((it.opening.need_id, it.opening.step_id), it.sharer_id))
+  Set.of(db.needs.all().under(family_id).to_list().flat_map(((key, stored)) => {
+    contents(stored).steps
+      .filter(step => step.progress is :open)
+      .filter_map(step => try suggested_for.get((key.1, step.task.id)))
+  }))
 }
 
 // The siblings who have a notice in this need.
 fn noticed(row: Private<Need>?) -> List<Text> {
   stored = row else return []
-  rules.need_in(stored).notices.map(notice => notice.sibling_id)
+  contents(stored).notices.map(notice => notice.sibling_id)
 }
 
 // ## Sending

@@ -1,31 +1,10 @@
-// The tests behind the rules about saved suggestions. They run on every save, beside the proof in
-// fairness.stet's terms, and share no code with sharing.stet or rounds.stet.
+// The checks behind the rules about saved suggestions. They run on every save, beside the proof in
+// fairness.stet's terms. Only rules call them, and they share no code with sharing.stet or
+// rounds.stet.
 import ./need { Step }
-import ./rules
+import ./rows { contents }
 import ./sharing { Opening, Sharer, Suggestion }
 import ./state { Round, State }
-
-// The families whose suggestions a change could have made wrong.
-pub fn changed_families(before: State, after: State) -> List<Text> {
-  var ids = List<Text>()
-  _ = after.rounds.all_changes(before.rounds, (id, _, _) => note(edit ids, id))
-  _ = after.needs.all_changes(before.needs, (key, _, _) => note(edit ids, key.0))
-  _ = after.families.all_changes(before.families, (id, was, now) => {
-    was?.tally_began == now?.tally_began or note(edit ids, id)
-  })
-
-  _ = after.siblings.all_changes(before.siblings, (_, was, now) => {
-    note(edit ids, was?.family_id else now?.family_id else "")
-  })
-
-  ids
-}
-
-// Returns true, so that the walk goes on.
-fn note(edit ids: List<Text>, id: Str) -> Bool {
-  if not ids.has(id) { ids.push(id) }
-  true
-}
 
 pub fn asks_nobody_to_travel(db: State, family_id: Str) -> Bool {
   open_steps(db, family_id).all(((step, suggestion)) => {
@@ -99,7 +78,7 @@ fn total_if_able(sharer: Sharer, opening: Opening) -> Int? {
 }
 
 // Each step that nobody has accepted, with what the round says of it.
-pub fn open_steps(db: State, family_id: Str) -> List<(Step, Suggestion?)> {
+fn open_steps(db: State, family_id: Str) -> List<(Step, Suggestion?)> {
   steps_where(db, family_id, step => step.progress is :open)
 }
 
@@ -113,7 +92,7 @@ fn steps_where(
   })
 
   db.needs.all().under(family_id).to_list().flat_map(((key, stored)) => {
-    rules.need_in(stored).steps
+    contents(stored).steps
       .filter(is_wanted)
       .map(step => (step, suggestions.get((key.1, step.task.id))))
   })
@@ -121,5 +100,5 @@ fn steps_where(
 
 fn saved_round(db: State, family_id: Str) -> Round {
   stored = db.rounds.get(family_id) else return Round { sharers: [], suggestions: [] }
-  rules.round_in(stored)
+  contents(stored)
 }

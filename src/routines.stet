@@ -6,6 +6,7 @@ import ./access { Viewer }
 import ./appearing { Hold }
 import ./routine { Interval, Routine, RoutinePlan, new_routine }
 import ./routine_rules
+import ./rows { contents }
 import ./state { State }
 
 const max_routines = 20
@@ -117,6 +118,6 @@ fn terms_of(id: Str, saved: Routine) -> RoutineTerms {
 spec fn is_current(db: State, user_id: Str, terms: RoutineTerms) -> Bool {
   sibling = db.siblings.row(user_id) else return false
   stored = db.routines.row((sibling.family_id, terms.id)) else return false
-  saved = routine_rules.routine_in(stored)
+  saved = contents(stored)
   saved.plan.next == terms.next and saved.edits == terms.edits
 }

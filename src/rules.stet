@@ -1,7 +1,8 @@
-// The tests behind `State.rules`. The mutations don't use them, so that one slip can't get into
+// The checks behind `State.rules`. Only rules and claims call them, so that one slip can't get into
 // both a mutation and the rule that would have stopped it.
 import server/private_rows { Private }
 import ./need { Completion, Details, Need, Notice, Step, Task }
+import ./rows { contents }
 import ./sharing { Minutes }
 import ./state { Loss, LossKey, Round, Sibling, State, UserName }
 
@@ -60,15 +61,7 @@ pub fn is_under_way(row: Private<Need>?) -> Bool { steps_in(row).any(step => not
 // A need that hasn't been added yet, or has been removed, has no steps.
 pub fn steps_in(row: Private<Need>?) -> List<Step> {
   stored = row else return []
-  need_in(stored).steps
-}
-
-pub fn need_in(stored: Private<Need>) -> Need {
-  stored.read(private_rows.read_as(stored.owner)) else panic("an owner can read its own row")
-}
-
-pub fn round_in(stored: Private<Round>) -> Round {
-  stored.read(private_rows.read_as(stored.owner)) else panic("an owner can read its own row")
+  contents(stored).steps
 }
 
 // Each step that's someone else's was theirs before, with the same task and the same progress.
@@ -199,7 +192,7 @@ pub fn keeps_holders_told(user: Str, was: Need, now: Need) -> Bool {
 // A need that's new has no holder but its author, and one that has gone has none.
 pub fn tells_holders(user: Str, was: Private<Need>?, now: Private<Need>?) -> Bool {
   (some(saved), some(edited)) = (was, now) else return true
-  keeps_holders_told(user, need_in(saved), need_in(edited))
+  keeps_holders_told(user, contents(saved), contents(edited))
 }
 
 pub fn is_told(id: Text, was: Need, now: Need) -> Bool {
@@ -219,7 +212,7 @@ pub fn details_in(need: Need) -> Details {
 // Whoever takes on a step agrees to the need as it stands, so nothing earlier is kept for them to
 // measure the next change from.
 pub fn goes_by_latest_agreement(user: Str, was: Private<Need>?, now: Private<Need>?) -> Bool {
-  edited = need_in(now else return true)
+  edited = contents(now else return true)
   not takes_on(user, steps_in(was), edited.steps) or edited.notices.all(it => it.sibling_id != user)
 }
 
@@ -238,10 +231,6 @@ pub fn has_only_live_notices(need: Need) -> Bool {
 
 // ## Losses
 
-pub fn loss_in(stored: Private<Loss>) -> Loss {
-  stored.read(private_rows.read_as(stored.owner)) else panic("an owner can read its own row")
-}
-
 // Whoever is still in the family has a loss for each step that the user has just taken from them.
 // A loss names its step by an id, which another rule keeps distinct.
 pub fn records_losses(
@@ -251,7 +240,7 @@ pub fn records_losses(
   was: Private<Need>?,
   now: Private<Need>?,
 ) -> Bool {
-  (saved, steps) = (need_in(was else return true), steps_in(now))
+  (saved, steps) = (contents(was else return true), steps_in(now))
   if not after.families.has(key.0) or not has_distinct_ids(saved.steps) { return true }
   saved.steps.all(step => {
     step.progress is not :accepted(by)
@@ -259,9 +248,9 @@ pub fn records_losses(
       or steps.has(step)
       or not is_sibling(after, by, key.0)
       or (after.losses.get((key.0, by, key.1, step.task.id)) is some(stored)
-        and loss_in(stored).need_title == saved.title
-        and loss_in(stored).step_title == step.task.title
-        and (loss_in(stored).cause is :called_off) == is_new(step, steps))
+        and contents(stored).need_title == saved.title
+        and contents(stored).step_title == step.task.title
+        and (contents(stored).cause is :called_off) == is_new(step, steps))
   })
 }
 
@@ -279,7 +268,7 @@ pub fn may_change_loss(after: State, user: Str, key: LossKey, now: Private<Loss>
 // The title, notes and date of a need of the user's family.
 pub spec fn details_of(db: State, user: Str, need_id: Str) -> Details? {
   sibling = try db.siblings.row(user)
-  details_in(need_in(try db.needs.row((sibling.family_id, need_id))))
+  details_in(contents(try db.needs.row((sibling.family_id, need_id))))
 }
 
 // The step at this position was open, with every earlier one done. Now it's done, in those minutes
@@ -355,7 +344,7 @@ pub spec fn keeps_all_notices(before: State, after: State) -> Bool {
     identical(was, now)
       or (was is some(saved)
         and now is some(edited)
-        and keeps_notices(need_in(saved), need_in(edited)))
+        and keeps_notices(contents(saved), contents(edited)))
   }
 }
 
@@ -378,5 +367,5 @@ pub spec fn answers_one_notice(before: State, after: State, user: Str, need_id: 
   key = (sibling.family_id, need_id)
   (some(was), some(now)) = (before.needs.row(key), after.needs.row(key)) else return false
   after.needs.differs_only_at(before.needs, key)
-    and answers_own_notice(user, need_in(was), need_in(now))
+    and answers_own_notice(user, contents(was), contents(now))
 }

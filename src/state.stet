@@ -12,6 +12,7 @@ import ./nudges
 import ./round_rules
 import ./routine { Routine }
 import ./routine_rules
+import ./rows { contents }
 import ./rules
 import ./sharing { Sharer, Suggestion }
 
@@ -401,7 +402,7 @@ fn check_notices(before: State, after: State, edit tx: saved_state.Tx) {
   tx.guard_rule(
     "a notice goes with the last step, or the last difference",
     after.needs.all_changes(before.needs, (_, _, now) => {
-      now is not some(row) or rules.has_only_live_notices(rules.need_in(row))
+      now is not some(row) or rules.has_only_live_notices(contents(row))
     }),
   )
 
@@ -458,7 +459,7 @@ fn check_suggestions(before: State, after: State, edit tx: saved_state.Tx) {
   proved require by_sibling
 
   // The end of `State.rules` proves these four, in the terms of fairness.stet.
-  changed = round_rules.changed_families(before, after)
+  changed = rows.changed_families(before, after)
   tx.guard_rule(
     "an in-person step is never suggested for a distant sibling",
     changed.all(id => round_rules.asks_nobody_to_travel(after, id)),

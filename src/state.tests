@@ -73,7 +73,7 @@ fn joining_after(gap: Duration) -> Sibling {
 // The round that `rounds.renew` would make.
 fn right_round(db: State) -> Round {
   siblings = db.siblings.all_with_key(it => it.family, "reyes").to_list()
-  needs = db.needs.all().to_list().map(((key, stored)) => (key.1, rules.need_in(stored)))
+  needs = db.needs.all().to_list().map(((key, stored)) => (key.1, contents(stored)))
   rounds.new_round(siblings, rounds.by_urgency(needs), db.families.get("reyes")?.tally_began)
 }
 
