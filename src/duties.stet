@@ -4,10 +4,9 @@ import ./need { Completion, Need, Step, Task }
 import ./rules
 import ./sharing { Minutes }
 
-// They agree to the need as it stands, so this also counts as "Got it".
 pub fn accept(edit need: Need, at: Size, sibling: Str) {
   require at < need.steps.size
-  claim if succeeds { rules.answers_own_notice(sibling, old need, need) }
+  claim if succeeds { rules.keeps_notices(old need, need) }
   claim succeeds == ((old need).steps[at].progress is :open)
   claim if succeeds { need.steps[at].progress == :accepted(sibling) }
   claim if succeeds { changes_only_progress(old need, need, at) }
@@ -17,7 +16,6 @@ pub fn accept(edit need: Need, at: Size, sibling: Str) {
 
   check_is_open(need.steps[at])
   need.set_progress(at, :accepted(sibling))
-  need.notices = need.notices.filter(notice => notice.sibling_id != sibling)
 }
 
 pub spec fn changes_only_progress(was: Need, now: Need, at: Int) -> Bool {
@@ -78,7 +76,7 @@ pub fn without(need: Need, sibling: Str) -> Need {
     step
   })
 
-  Need { ..need, steps, notices: need.notices.filter(notice => notice.sibling_id != sibling) }
+  Need { ..need, steps }
 }
 
 // The only difference is that some steps which the sibling had accepted are now open.
@@ -124,7 +122,7 @@ pub fn finish(edit need: Need, at: Size, completion: Completion, minutes: Minute
   need.set_step(at, Step { ..need.steps[at], task, progress: :done(completion) })
 }
 
-// Finishes a step that nobody had accepted. Unlike accepting it, this answers no notice.
+// Finishes a step that nobody had accepted.
 pub fn record(edit need: Need, at: Size, completion: Completion, minutes: Minutes) {
   require at < need.steps.size
   claim succeeds == ((old need).steps[at].progress is :open and (old need).can_begin(at))

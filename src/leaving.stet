@@ -4,6 +4,7 @@ import server/backend { Tx, User }
 import ./access { Viewer }
 import ./account
 import ./duties { only_releases }
+import ./notices
 import ./rounds
 import ./rows { contents }
 import ./rules
@@ -52,7 +53,7 @@ fn release_steps_of(edit db: State, viewer: Viewer, id: Str) {
 
     need = access.need(db, viewer, need_id)
     if not need.is_finished() {
-      released = duties.without(need, id)
+      released = notices.after_step_change(duties.without(need, id))
       spec at_first = rules.steps_in((old db).needs.row((viewer.family_id, need_id)))
       prove only_releases(at_first, released.steps, id)
       prove (old db).needs.row((viewer.family_id, need_id)) is some(first)

@@ -26,8 +26,12 @@ pub type Progress = open | accepted(by: Text) | done(Completion)
 // `passed_by` is in the order that they first passed, and lasts until the task is edited.
 pub data Step { task: Task, progress: Progress = :open, passed_by: List<Text> = [] }
 
-// What a sibling hasn't yet acknowledged. `earlier` is from before the first change by someone
-// else. `known` is the same, but for what they've since written themselves.
+// A change that a sibling hasn't yet acknowledged. notices.stet keeps these up to date. `earlier` is
+// from before someone else first changed the need, and `known` adds the sibling's own edits since.
+//
+// Say that Maya has a step for the 10th, and Noor moves it to the 5th. Both dates are then the 10th.
+// If Maya moves it to the 7th, `known` becomes the 7th. So if Noor then puts it back to the 10th,
+// that's still news to Maya, who is shown that it was the 7th.
 pub data Notice { sibling_id: Text, earlier: Details, known: Details }
 
 // A need that's called off has only steps that are done, so it asks nothing of anyone.
@@ -82,7 +86,6 @@ pub fn Need.set_step(edit self, at: Size, take step: Step) {
   require at < @steps.size
 
   @steps[at] = step
-  @notices = @notices.filter(notice => @has_duty(notice.sibling_id))
 }
 
 pub fn Need.set_progress(edit self, at: Size, take progress: Progress) {

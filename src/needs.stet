@@ -6,6 +6,7 @@ import ./asking
 import ./cards { NeedCard, StepTerms }
 import ./losses
 import ./need { Details, Need }
+import ./notices
 import ./planning { Plan }
 import ./rounds
 import ./routine_rules
@@ -55,7 +56,7 @@ export mutation revise(user: User, edit db: State, id: Text, change: Edit<Plan>)
   viewer = access.viewer_for(db, user)
   saved = access.need(db, viewer, id)
   typed = change.over(planning.plan_of(saved))
-  revised = planning.revised(saved, typed, viewer.id)
+  revised = notices.after_edit(saved, planning.revised(saved, typed, viewer.id), viewer.id)
   comes_under_way = saved.is_finished() and not revised.is_finished()
   access.put_need(edit db, viewer, id, revised)
   if comes_under_way { check_list_fits(db, viewer) }
@@ -108,7 +109,7 @@ export mutation call_off(
   }
 
   losses.record_all(edit db, edit tx, viewer, id, saved)
-  remains = planning.called_off(saved)
+  remains = notices.after_step_change(planning.called_off(saved))
   spec kept = remains.steps
   prove rules.is_lawful(viewer.id, viewer.is_organizer, saved.steps, kept)
   if remains.steps.is_empty() {

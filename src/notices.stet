@@ -1,5 +1,6 @@
 // Telling a sibling that a need's title, notes or date have changed around a step that they have to
-// do. Each need keeps its own notices, and drops one with that sibling's last step.
+// do. Each need keeps its own notices, and only this file changes them. `Notice`, in need.stet, has
+// an example.
 import calls { Seen }
 import server/backend { User }
 import ./access
@@ -8,34 +9,53 @@ import ./needs
 import ./rules
 import ./state { State }
 
-// The notices that stand once `editor` has turned `was` into `now`.
-pub fn after_edit(was: Need, now: Need, editor: Str) -> List<Notice> {
+// ## Raising and dropping them
+
+// Returns the need that `editor` has turned `was` into, with a notice for each of those who have to
+// be told. A notice goes once it has nothing left to say.
+pub fn after_edit(was: Need, now: Need, editor: Str) -> Need {
+  claim identical(result, Need { ..now, notices: result.notices })
   claim every step in now.steps {
     if step.progress is :accepted(by) and (by != editor or was.details() == now.details()) {
-      rules.is_told(by, was, Need { ..now, notices: result })
+      rules.is_told(by, was, result)
     }
   }
 
+  claim rules.keeps_holders_told(editor, was, result)
+
   (before, after) = (was.details(), now.details())
-  standing = was.notices.map(notice => if notice.sibling_id == editor {
+  kept = was.notices.map(notice => if notice.sibling_id == editor {
     Notice { ..notice, known: with_own_edit(notice.known, before, after) }
   } else {
     notice
   })
 
-  fresh = holders(now)
+  raised = on_duty(now)
     .filter(id => id != editor and not was.notices.any(it => it.sibling_id == id))
     .map(id => Notice { sibling_id: id, earlier: before, known: before })
-  (standing + fresh).filter(
-    it => now.has_duty(it.sibling_id) and (it.earlier != after or it.known != after)
-  )
+  notices = (kept + raised).filter(it => it.earlier != after or it.known != after)
+  after_step_change(Need { ..now, notices })
 }
 
-// Everyone who has accepted or finished a step, once each.
-fn holders(need: Need) -> List<Text> {
+// Drops the notice of anyone who has no step left to do. Call it after any change that can end a
+// duty.
+pub fn after_step_change(need: Need) -> Need {
+  claim identical(result, Need { ..need, notices: result.notices })
+  claim rules.keeps_notices(need, result)
+
+  Need { ..need, notices: need.notices.filter(it => need.has_duty(it.sibling_id)) }
+}
+
+// The sibling agrees to the need as it stands, by "Got it" or by taking on one of its steps.
+pub fn answer(edit need: Need, sibling_id: Str) {
+  need.notices = need.notices.filter(it => it.sibling_id != sibling_id)
+}
+
+// Everyone who has a step to do, once each.
+fn on_duty(need: Need) -> List<Text> {
   claim every step in need.steps { step.progress is not :accepted(by) or result.has(by) }
 
-  Set.of(need.steps.filter_map(step => step.holder())).keys()
+  Set.of(need.steps.filter(step => not step.is_done()).filter_map(step => step.holder())).keys()
 }
 
 fn with_own_edit(known: Details, before: Details, after: Details) -> Details {
@@ -46,10 +66,13 @@ fn with_own_edit(known: Details, before: Details, after: Details) -> Details {
   }
 }
 
+// ## Showing them
+
 // A notice as the page is sent it. The page shows the values that differ.
 pub data NoticeCard { key need_id: Text, earlier: Details, present: Details }
 
-// A value that's back as it was is still news to someone who had changed it themselves meanwhile.
+// A value that's back as it was is still news to someone who had changed it themselves meanwhile,
+// so they're shown what they wrote.
 pub fn card_for(sibling_id: Str, need_id: Str, need: Need) -> NoticeCard? {
   claim is_shown(sibling_id, need_id, need, result)
 
@@ -74,10 +97,10 @@ export mutation acknowledge(user: User, edit db: State, need_id: Text, seen: See
   }
 
   viewer = access.viewer_for(db, user)
-  saved = access.need(db, viewer, need_id)
-  needs.check_details(saved, seen)
-  notices = saved.notices.filter(it => it.sibling_id != viewer.id)
-  access.put_need(edit db, viewer, need_id, Need { ..saved, notices })
+  var need = access.need(db, viewer, need_id)
+  needs.check_details(need, seen)
+  answer(edit need, viewer.id)
+  access.put_need(edit db, viewer, need_id, need)
 }
 
 // ## What the claims mean

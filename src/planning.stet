@@ -2,7 +2,6 @@
 import calls
 import time
 import ./need { Need, Note, Step, Task, Title, is_done_in_order, max_steps }
-import ./notices
 import ./rules
 
 // The part of a need that its form edits.
@@ -55,7 +54,7 @@ pub fn revised(need: Need, plan: Plan, editor: Str) -> Need {
 
   claim if succeeds { rules.is_lawful(editor, false, need.steps, result.steps) }
 
-  claim if succeeds { rules.keeps_holders_told(editor, need, result) }
+  claim if succeeds { result.notices == need.notices }
   claim if succeeds { result.routine_id == need.routine_id }
   claim if succeeds { result.steps.map(step => step.task) == plan.tasks }
 
@@ -77,16 +76,7 @@ pub fn revised(need: Need, plan: Plan, editor: Str) -> Need {
   check_finished_are_in_place(need.steps, steps)
 
   is_called_off = need.is_called_off and steps.all(step => step.is_done())
-  edited = Need {
-    ..need,
-    title: plan.title,
-    notes: plan.notes,
-    due: plan.due,
-    steps,
-    is_called_off,
-  }
-
-  Need { ..edited, notices: notices.after_edit(need, edited, editor) }
+  Need { ..need, title: plan.title, notes: plan.notes, due: plan.due, steps, is_called_off }
 }
 
 fn check_finished_are_in_place(saved: [Step], edited: [Step]) {
@@ -141,10 +131,5 @@ pub fn called_off(need: Need) -> Need {
   claim rules.keeps_finished_in_place(need.steps, result.steps)
   claim result.routine_id == need.routine_id
 
-  Need {
-    ..need,
-    steps: need.steps.filter(step => step.is_done()),
-    is_called_off: true,
-    notices: [],
-  }
+  Need { ..need, steps: need.steps.filter(step => step.is_done()), is_called_off: true }
 }

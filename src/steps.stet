@@ -10,6 +10,7 @@ import ./fairness
 import ./losses
 import ./need { Completion, Details, Need, Note }
 import ./needs
+import ./notices
 import ./rounds
 import ./rules
 import ./sharing { Minutes }
@@ -32,7 +33,7 @@ export mutation accept(user: User, edit db: State, seen: Seen<StepTerms>, detail
   viewer = access.viewer_for(db, user)
   needs.check_details(access.need(db, viewer, seen.value.need_id), details)
   check_is_suggested(db, viewer, seen.value)
-  change_step(edit db, viewer, seen, (edit need, at) => duties.accept(edit need, at, viewer.id))
+  change_step(edit db, viewer, seen, (edit need, at) => take_on(viewer, edit need, at))
 }
 
 export mutation pass(user: User, edit db: State, seen: Seen<StepTerms>) {
@@ -66,8 +67,23 @@ export mutation volunteer(
 
   viewer = access.viewer_for(db, user)
   needs.check_details(access.need(db, viewer, seen.value.need_id), details)
-  change_step(edit db, viewer, seen, (edit need, at) => duties.accept(edit need, at, viewer.id))
+  change_step(edit db, viewer, seen, (edit need, at) => take_on(viewer, edit need, at))
+  prove rules.changes_lawfully(old db, db, user.id)
   rounds.renew(edit db, viewer)
+}
+
+// Whoever takes on a step agrees to its need as it stands. "I did this" doesn't count as that.
+fn take_on(viewer: Viewer, edit need: Need, at: Size) {
+  require at < need.steps.size
+  claim if succeeds { rules.answers_own_notice(viewer.id, old need, need) }
+  claim if succeeds { need.steps[at].progress == :accepted(viewer.id) }
+  claim if succeeds { duties.changes_only_progress(old need, need, at) }
+  claim if succeeds {
+    rules.is_lawful(viewer.id, false, (old need).steps, need.steps)
+  }
+
+  duties.accept(edit need, at, viewer.id)
+  notices.answer(edit need, viewer.id)
 }
 
 export mutation release(user: User, edit db: State, edit tx: Tx, seen: Seen<StepTerms>) {
@@ -272,6 +288,9 @@ fn change_step(
   current = cards.terms_of(need_id, need.steps[at])
   seen.check_unchanged(current, message: what_changed(db, viewer, seen.value, current))
   change(edit need, at)
+
+  // This may have been the last step that someone had to do.
+  if need.steps[at].progress is not :accepted(_) { need = notices.after_step_change(need) }
 
   // Someone who takes a step again no longer has to be told that they'd lost it.
   if need.steps[at].holder() == viewer.id {
