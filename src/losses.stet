@@ -1,7 +1,6 @@
 // Telling a sibling that someone else has released their step, or called off its need.
 import calls { Seen }
 import server/backend { Tx, User }
-import server/private_rows { Private }
 import ./access { Viewer }
 import ./duties
 import ./need { Need, Step }
@@ -118,45 +117,50 @@ spec fn is_saved(
       and contents(stored).cause == cause)
 }
 
+// A step has been released, with a loss if it was someone else's, and that's all that the rule
+// asks.
 pub proof fn release_is_recorded(
-  db: State,
+  before: State,
+  after: State,
   viewer: Viewer,
   need_id: Text,
-  was: Private<Need>?,
-  now: Private<Need>?,
   at: Size,
 ) {
+  spec key = (viewer.family_id, need_id)
+  spec was = before.needs.row(key)
+  spec now = after.needs.row(key)
+
   require was is some(saved)
     and now is some(edited)
     and at < contents(saved).steps.size
     and duties.changes_only_progress(contents(saved), contents(edited), at)
-    and is_saved(db, viewer, need_id, contents(saved), contents(saved).steps[at], :released)
-  claim rules.records_losses(db, viewer.id, (viewer.family_id, need_id), was, now)
+    and is_saved(after, viewer, need_id, contents(saved), contents(saved).steps[at], :released)
 
-  (before, after) = (rules.steps_in(was), rules.steps_in(now))
-  prove after[at].task.id == before[at].task.id
-  prove not rules.is_new(before[at], after)
-  prove every i, step in before { i == at or after.has(step) }
+  claim rules.records_losses(after, viewer.id, key, was, now)
+
+  (old_steps, new_steps) = (rules.steps_in(was), rules.steps_in(now))
+  prove new_steps[at].task.id == old_steps[at].task.id
+  prove not rules.is_new(old_steps[at], new_steps)
+  prove every i, step in old_steps { i == at or new_steps.has(step) }
 }
 
-pub proof fn calling_off_is_recorded(
-  db: State,
-  viewer: Viewer,
-  need_id: Text,
-  was: Private<Need>?,
-  now: Private<Need>?,
-) {
+// The same for a need that has been called off.
+pub proof fn calling_off_is_recorded(before: State, after: State, viewer: Viewer, need_id: Text) {
+  spec key = (viewer.family_id, need_id)
+  spec was = before.needs.row(key)
+  spec now = after.needs.row(key)
+
   require rules.steps_in(now) == rules.steps_in(was).filter(step => step.is_done())
   require if was is some(saved) and rules.has_distinct_ids(rules.steps_in(was)) {
     every step in rules.steps_in(was) {
-      is_saved(db, viewer, need_id, contents(saved), step, :called_off)
+      is_saved(after, viewer, need_id, contents(saved), step, :called_off)
     }
   }
 
-  claim rules.records_losses(db, viewer.id, (viewer.family_id, need_id), was, now)
+  claim rules.records_losses(after, viewer.id, key, was, now)
 
-  (before, after) = (rules.steps_in(was), rules.steps_in(now))
-  prove if rules.has_distinct_ids(before) {
-    every step in before { step.is_done() or rules.is_new(step, after) }
+  (old_steps, new_steps) = (rules.steps_in(was), rules.steps_in(now))
+  prove if rules.has_distinct_ids(old_steps) {
+    every step in old_steps { step.is_done() or rules.is_new(step, new_steps) }
   }
 }

@@ -26,12 +26,13 @@ pub type Progress = open | accepted(by: Text) | done(Completion)
 // `passed_by` is in the order that they first passed, and lasts until the task is edited.
 pub data Step { task: Task, progress: Progress = :open, passed_by: List<Text> = [] }
 
-// A change that a sibling hasn't yet acknowledged. notices.stet keeps these up to date. `earlier` is
-// from before someone else first changed the need, and `known` adds the sibling's own edits since.
+// A change that a sibling hasn't yet acknowledged. notices.stet keeps these up to date. `earlier`
+// is from before someone else first changed the need, and `known` adds the sibling's own edits
+// since.
 //
-// Say that Maya has a step for the 10th, and Noor moves it to the 5th. Both dates are then the 10th.
-// If Maya moves it to the 7th, `known` becomes the 7th. So if Noor then puts it back to the 10th,
-// that's still news to Maya, who is shown that it was the 7th.
+// Say that Maya has a step for the 10th, and Noor moves it to the 5th. Both dates are then the
+// 10th. If Maya moves it to the 7th, `known` becomes the 7th. So if Noor then puts it back to the
+// 10th, that's still news to Maya, who is shown that it was the 7th.
 pub data Notice { sibling_id: Text, earlier: Details, known: Details }
 
 // A need that's called off has only steps that are done, so it asks nothing of anyone.

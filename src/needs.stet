@@ -94,6 +94,32 @@ export mutation call_off(
 
   viewer = access.viewer_for(db, user)
   saved = access.need(db, viewer, id)
+  check_can_call_off(viewer, id, saved, seen, asked)
+  losses.record_all(edit db, edit tx, viewer, id, saved)
+  remains = notices.after_step_change(planning.called_off(saved))
+  if remains.steps.is_empty() {
+    access.remove_need(edit db, viewer, id)
+  } else {
+    access.put_need(edit db, viewer, id, remains)
+  }
+
+  rounds.renew(edit db, viewer)
+
+  proof losses.calling_off_is_recorded(old db, db, viewer, id)
+}
+
+fn check_can_call_off(
+  viewer: Viewer,
+  id: Str,
+  saved: Need,
+  seen: Seen<List<StepTerms>>,
+  asked: Seen<CallOffQuestion>,
+) {
+  claim if succeeds {
+    kept = planning.called_off(saved).steps
+    rules.is_lawful(viewer.id, viewer.is_organizer, saved.steps, kept)
+  }
+
   finished_ids = saved.steps.filter(step => step.is_done()).map(step => step.task.id)
   message = "That need has changed since you were asked. Have another look."
   asked.check_unchanged(
@@ -107,21 +133,6 @@ export mutation call_off(
       "Someone else has accepted a step, so only the organizer can call this off."
     )
   }
-
-  losses.record_all(edit db, edit tx, viewer, id, saved)
-  remains = notices.after_step_change(planning.called_off(saved))
-  spec kept = remains.steps
-  prove rules.is_lawful(viewer.id, viewer.is_organizer, saved.steps, kept)
-  if remains.steps.is_empty() {
-    access.remove_need(edit db, viewer, id)
-  } else {
-    access.put_need(edit db, viewer, id, remains)
-  }
-
-  spec key = (viewer.family_id, id)
-  prove rules.steps_in(db.needs.row(key)) == kept
-  proof losses.calling_off_is_recorded(db, viewer, id, (old db).needs.row(key), db.needs.row(key))
-  rounds.renew(edit db, viewer)
 }
 
 pub fn check_details(saved: Need, seen: Seen<Details>) {

@@ -39,7 +39,7 @@ pub fn after_edit(was: Need, now: Need, editor: Str) -> Need {
 
 // Drops the notice of anyone who has no step left to do. Call it after any change that can end a
 // duty.
-pub fn after_step_change(need: Need) -> Need {
+pub fn after_step_change(take need: Need) -> Need {
   claim identical(result, Need { ..need, notices: result.notices })
   claim rules.keeps_notices(need, result)
 

@@ -92,29 +92,14 @@ export mutation release(user: User, edit db: State, edit tx: Tx, seen: Seen<Step
   claim if succeeds { fairness.keeps_rounds_right(old db, db) }
 
   viewer = access.viewer_for(db, user)
-  saved = access.need(db, viewer, seen.value.need_id)
+  need_id = seen.value.need_id
+  saved = access.need(db, viewer, need_id)
   released =
     change_step(edit db, viewer, seen, (edit need, at) => release_as(viewer, edit need, at))
-  prove rules.keeps_all_notices(old db, db)
-  losses.record(
-    edit db,
-    edit tx,
-    viewer,
-    seen.value.need_id,
-    saved,
-    saved.steps[released],
-    :released,
-  )
-  spec key = (viewer.family_id, seen.value.need_id)
-  proof losses.release_is_recorded(
-    db,
-    viewer,
-    key.1,
-    (old db).needs.row(key),
-    db.needs.row(key),
-    released,
-  )
+  losses.record(edit db, edit tx, viewer, need_id, saved, saved.steps[released], :released)
   rounds.renew(edit db, viewer)
+
+  proof losses.release_is_recorded(old db, db, viewer, need_id, released)
 }
 
 fn release_as(viewer: Viewer, edit need: Need, at: Size) {
