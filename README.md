@@ -77,7 +77,7 @@ Each call reads all of its family's needs, so it slows as their history grows. t
 - src/need.stet, duties.stet and planning.stet say what can happen to a step. notices.stet says who is told when a need changes, and losses.stet when a step is taken away.
 - src/routine.stet counts a routine's dates, and appearing.stet puts them on the list. Each family has an alarm for when that's next needed, which every change keeps up to date.
 - src/state.stet has the tables and the rules that every save has to pass, and src/access.stet says who may see and do what. The files that src/routes.stet lists export what the page calls.
-- src/fairness.stet says what a right round is, src/asking.stet proves that nobody is asked who couldn't take the step, and src/privacy.stet proves what outsiders can't tell. None of them runs.
+- src/fairness.stet says what a right round is, src/eligibility.stet proves that no step is suggested for someone who couldn't take it, and src/privacy.stet proves what outsiders can't tell. None of them runs.
 - site/src/ is the page, which starts in app.stet. It uses Stet's own look, tables, sortable list, tabs, menus, dialogs and toasts. The bars are drawn by hand, since Stet has no part for charts. The edit form's finished steps are a plain list above the sortable one, which can't hold a row still. The routines are a plain list and not a data table, since there are at most 20, in one order, each with a sentence and buttons.
 - After changing a saved type, run `stet accept`.
 

@@ -1,8 +1,8 @@
 // Everyone's totals, and the reason for each suggestion.
 import server/backend { Tx, User }
 import ./access { Viewer }
-import ./asking
 import ./cards { Person }
+import ./eligibility
 import ./need { Need, Step }
 import ./rounds
 import ./sharing { Opening, Place, Sharer, Suggestion }
@@ -86,16 +86,16 @@ pub data Turn {
 
 // The latest round, in the order that it was shared out.
 export query turns(user: User, db: State) -> List<Turn> {
-  claim if succeeds and asking.is_valid(db) {
+  claim if succeeds and eligibility.is_valid(db) {
     db.siblings.row(user.id) is some(reader)
-      and every shown in result { asks_nobody_to_travel(db, reader.family_id, user.id, shown) }
+      and every shown in result { suggests_no_trip(db, reader.family_id, user.id, shown) }
   }
 
   replay(db, access.viewer_for(db, user))
 }
 
 // Whoever is shown as chosen for an in-person step lives nearby.
-spec fn asks_nobody_to_travel(db: State, family_id: Str, user_id: Str, shown: Turn) -> Bool {
+spec fn suggests_no_trip(db: State, family_id: Str, user_id: Str, shown: Turn) -> Bool {
   every standing in shown.standings {
     if shown.place is :in_person and standing.verdict is :chosen {
       any id: Text {
@@ -107,10 +107,8 @@ spec fn asks_nobody_to_travel(db: State, family_id: Str, user_id: Str, shown: Tu
 }
 
 pub fn replay(db: State, viewer: Viewer) -> List<Turn> {
-  claim if asking.is_within_reach(db, viewer.family_id) {
-    every shown in result {
-      asks_nobody_to_travel(db, viewer.family_id, viewer.id, shown)
-    }
+  claim if eligibility.is_within_reach(db, viewer.family_id) {
+    every shown in result { suggests_no_trip(db, viewer.family_id, viewer.id, shown) }
   }
 
   (needs, round) = (access.needs(db, viewer), access.round(db, viewer))
@@ -145,7 +143,7 @@ fn turn(needs: [(Text, Need)], opening: Opening, take standings: List<Standing>)
 
 fn verdict(sharer: Sharer, suggestion: Suggestion) -> Verdict {
   if suggestion.sharer_id == sharer.id { return :chosen }
-  if sharing.may_be_asked(sharer, suggestion.opening) { return :in_the_running }
+  if sharing.is_eligible(sharer, suggestion.opening) { return :in_the_running }
   if suggestion.opening.passed_by.has(sharer.id) { :passed } else { :too_far }
 }
 

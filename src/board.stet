@@ -3,8 +3,8 @@ import fields
 import server/backend { User }
 import ./access { Viewer }
 import ./account
-import ./asking
 import ./cards { NeedCard }
+import ./eligibility
 import ./need { Need }
 import ./rounds
 import ./state { State }
@@ -12,14 +12,14 @@ import ./state { State }
 pub data Board { father: Text, under_way: List<NeedCard> }
 
 export query under_way(user: User, db: State) -> Board {
-  claim if succeeds and asking.is_valid(db) {
-    every card in result.under_way { cards.asks_only_the_able(db, user.id, card) }
+  claim if succeeds and eligibility.is_valid(db) {
+    every card in result.under_way { cards.suggests_only_the_able(db, user.id, card) }
   }
 
   viewer = access.viewer_for(db, user)
   listed = cards.unfinished(db, viewer)
   prove every card in listed {
-    if asking.is_valid(db) { cards.asks_only_the_able(db, user.id, card) }
+    if eligibility.is_valid(db) { cards.suggests_only_the_able(db, user.id, card) }
   } by {
     cards.shown_suggestions_are_sound(db, viewer, card)
   }

@@ -1,7 +1,7 @@
 // Needs and steps as the page is sent them.
 import ./access { StepAction, Viewer }
 import ./account
-import ./asking
+import ./eligibility
 import ./fairness
 import ./need { Details, Need, Step, Task }
 import ./notices { NoticeCard }
@@ -150,14 +150,14 @@ pub fn person(db: State, viewer: Viewer, id: Str) -> Person {
 // ## What the claims mean
 
 // Whoever the card says that a step is suggested for could take that step.
-pub spec fn asks_only_the_able(db: State, user_id: Str, card: NeedCard) -> Bool {
+pub spec fn suggests_only_the_able(db: State, user_id: Str, card: NeedCard) -> Bool {
   reader = db.siblings.row(user_id) else return false
   steps = rules.steps_in(db.needs.row((reader.family_id, card.id)))
   every at, shown in card.steps {
     if shown.status is :suggested(person) {
       steps.get(at) is some(step) and shown.terms.task == step.task and any id: Text {
         names(db, reader.family_id, user_id, person, id)
-          and asking.could_take(db, reader.family_id, id, step)
+          and eligibility.could_take(db, reader.family_id, id, step)
       }
     }
   }
@@ -167,7 +167,7 @@ pub proof fn shown_suggestions_are_sound(db: State, viewer: Viewer, card: NeedCa
   require db.siblings.row(viewer.id)?.family_id == viewer.family_id,
     db.families.row(viewer.family_id) is not none
   require shows_need(db, viewer, card)
-  claim if asking.is_valid(db) { asks_only_the_able(db, viewer.id, card) }
+  claim if eligibility.is_valid(db) { suggests_only_the_able(db, viewer.id, card) }
 }
 
 pub spec fn has_own_notice(db: State, family_id: Str, user_id: Str, card: NeedCard) -> Bool {

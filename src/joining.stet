@@ -17,9 +17,10 @@ fn Invitation.new(db: State, family: Family) -> Invitation {
   Invitation { father: family.father, organizer: account.name_of(db, family.organizer_id) }
 }
 
-pub type Standing = alone | waiting(Invitation) | in_family
+pub type Membership = alone | waiting(Invitation) | in_family
 
-export query my_standing(user: User, db: State) -> Standing {
+// The route keeps its old name. Elsewhere a standing is a running total, as in balance.stet.
+export query my_standing(user: User, db: State) -> Membership {
   if db.siblings.has(user.id) { return :in_family }
   family = access.awaited_family(db, user) else return :alone
   :waiting(Invitation(db, family))

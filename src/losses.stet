@@ -33,7 +33,7 @@ pub fn cards_for(db: State, viewer: Viewer) -> List<LossCard> {
 }
 
 // Saves a loss if the step, which the viewer is taking away, is someone else's to do.
-pub fn record(
+pub fn save(
   edit db: State,
   edit tx: Tx,
   viewer: Viewer,
@@ -49,7 +49,7 @@ pub fn record(
 }
 
 // The same for each step of a need that's being called off.
-pub fn record_all(edit db: State, edit tx: Tx, viewer: Viewer, need_id: Str, need: Need) {
+pub fn save_all(edit db: State, edit tx: Tx, viewer: Viewer, need_id: Str, need: Need) {
   claim only_adds_losses(old db, db, viewer)
   claim if rules.has_distinct_ids(need.steps) {
     every step in need.steps { is_saved(db, viewer, need_id, need, step, :called_off) }
@@ -63,7 +63,7 @@ pub fn record_all(edit db: State, edit tx: Tx, viewer: Viewer, need_id: Str, nee
       }
     }
 
-    record(edit db, edit tx, viewer, need_id, need, step, :called_off)
+    save(edit db, edit tx, viewer, need_id, need, step, :called_off)
   }
 }
 
@@ -117,9 +117,8 @@ spec fn is_saved(
       and contents(stored).cause == cause)
 }
 
-// A step has been released, with a loss if it was someone else's, and that's all that the rule
-// asks.
-pub proof fn release_is_recorded(
+// Releasing a step keeps the rule about losses, so long as that step's loss is saved.
+pub proof fn release_saves_its_loss(
   before: State,
   after: State,
   viewer: Viewer,
@@ -136,7 +135,7 @@ pub proof fn release_is_recorded(
     and duties.changes_only_progress(contents(saved), contents(edited), at)
     and is_saved(after, viewer, need_id, contents(saved), contents(saved).steps[at], :released)
 
-  claim rules.records_losses(after, viewer.id, key, was, now)
+  claim rules.saves_losses(after, viewer.id, key, was, now)
 
   (old_steps, new_steps) = (rules.steps_in(was), rules.steps_in(now))
   prove new_steps[at].task.id == old_steps[at].task.id
@@ -144,8 +143,13 @@ pub proof fn release_is_recorded(
   prove every i, step in old_steps { i == at or new_steps.has(step) }
 }
 
-// The same for a need that has been called off.
-pub proof fn calling_off_is_recorded(before: State, after: State, viewer: Viewer, need_id: Text) {
+// The same for calling off a need.
+pub proof fn calling_off_saves_its_losses(
+  before: State,
+  after: State,
+  viewer: Viewer,
+  need_id: Text,
+) {
   spec key = (viewer.family_id, need_id)
   spec was = before.needs.row(key)
   spec now = after.needs.row(key)
@@ -157,7 +161,7 @@ pub proof fn calling_off_is_recorded(before: State, after: State, viewer: Viewer
     }
   }
 
-  claim rules.records_losses(after, viewer.id, key, was, now)
+  claim rules.saves_losses(after, viewer.id, key, was, now)
 
   (old_steps, new_steps) = (rules.steps_in(was), rules.steps_in(now))
   prove if rules.has_distinct_ids(old_steps) {

@@ -1,9 +1,9 @@
 // One sibling's part of the work, across all the needs.
 import server/backend { User }
 import ./access { Viewer }
-import ./asking
 import ./balance { Standing, Turn }
 import ./cards { NeedCard, StepCard }
+import ./eligibility
 import ./fairness
 import ./losses { LossCard }
 import ./need { Details }
@@ -28,7 +28,7 @@ pub data Errand {
   standings: List<Standing>,
 }
 
-// `ready` and `waiting` are the steps that they've accepted. Nobody could be asked to do those in
+// `ready` and `waiting` are the steps that they've accepted. Nobody could take those in
 // `unclaimed`, so everyone is shown them.
 pub data Share {
   has_needs: Bool,
@@ -54,8 +54,8 @@ export query share(user: User, db: State) -> Share {
       and losses.lists_own_losses(db, reader.family_id, user.id, result.losses)
   }
 
-  // Nobody is asked to come from far away, or asked again after saying no.
-  claim if succeeds and asking.is_valid(db) {
+  // No step is suggested for someone who is too far away, or who has passed on it.
+  claim if succeeds and eligibility.is_valid(db) {
     every errand in result.suggested { may_take(db, user.id, errand) }
   }
 
@@ -65,7 +65,7 @@ export query share(user: User, db: State) -> Share {
   errands = errands_in(needs, turns)
   prove every errand in errands { is_saved(db, viewer, errand.step) }
   prove every errand in errands {
-    if asking.is_valid(db) and errand.step.status is :suggested(person) and person.is_me {
+    if eligibility.is_valid(db) and errand.step.status is :suggested(person) and person.is_me {
       may_take(db, user.id, errand)
     }
   } by {
@@ -169,7 +169,8 @@ spec fn lists_own_notices(db: State, user_id: Str, shown: [NoticeCard]) -> Bool 
 spec fn may_take(db: State, user_id: Str, errand: Errand) -> Bool {
   sibling = db.siblings.row(user_id) else return false
   any step in rules.steps_in(db.needs.row((sibling.family_id, errand.step.terms.need_id))) {
-    step.task == errand.step.terms.task and asking.could_take(db, sibling.family_id, user_id, step)
+    step.task == errand.step.terms.task
+      and eligibility.could_take(db, sibling.family_id, user_id, step)
   }
 }
 
@@ -184,7 +185,7 @@ spec fn is_saved(db: State, viewer: Viewer, card: StepCard) -> Bool {
 proof fn own_suggestion_is_sound(db: State, viewer: Viewer, errand: Errand) {
   require db.siblings.row(viewer.id)?.family_id == viewer.family_id,
     db.families.row(viewer.family_id) is not none
-  require asking.is_valid(db), is_saved(db, viewer, errand.step)
+  require eligibility.is_valid(db), is_saved(db, viewer, errand.step)
   require errand.step.status is :suggested(person) and person.is_me
   claim may_take(db, viewer.id, errand)
 }

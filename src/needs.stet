@@ -2,8 +2,8 @@
 import calls { Edit, Seen }
 import server/backend { Tx, User }
 import ./access { Viewer }
-import ./asking
 import ./cards { NeedCard, StepTerms }
+import ./eligibility
 import ./losses
 import ./need { Details, Need }
 import ./notices
@@ -16,7 +16,10 @@ import ./state { State }
 pub const max_unfinished = 50
 
 export query one(user: User, db: State, id: Text) -> NeedCard {
-  claim if succeeds and asking.is_valid(db) { cards.asks_only_the_able(db, user.id, result) }
+  claim if succeeds and eligibility.is_valid(db) {
+    cards.suggests_only_the_able(db, user.id, result)
+  }
+
   claim if succeeds {
     db.siblings.row(user.id) is some(reader)
       and result.id == id
@@ -95,7 +98,7 @@ export mutation call_off(
   viewer = access.viewer_for(db, user)
   saved = access.need(db, viewer, id)
   check_can_call_off(viewer, id, saved, seen, asked)
-  losses.record_all(edit db, edit tx, viewer, id, saved)
+  losses.save_all(edit db, edit tx, viewer, id, saved)
   remains = notices.after_step_change(planning.called_off(saved))
   if remains.steps.is_empty() {
     access.remove_need(edit db, viewer, id)
@@ -105,7 +108,7 @@ export mutation call_off(
 
   rounds.renew(edit db, viewer)
 
-  proof losses.calling_off_is_recorded(old db, db, viewer, id)
+  proof losses.calling_off_saves_its_losses(old db, db, viewer, id)
 }
 
 fn check_can_call_off(

@@ -55,14 +55,15 @@ export mutation set_wanted(user: User, edit db: State, is_on: Bool) {
 // This runs with every change, so no mutation has to remember it.
 pub fn queue_for_change(before: State, after: State, edit tx: Tx) {
   for family_id in rows.changed_families(before, after) {
-    (was_ready, was_asked) = (ready_steps(before, family_id), asked(before, family_id))
+    (was_ready, had_suggestion) =
+      (ready_steps(before, family_id), with_suggestions(before, family_id))
     for step in ready_steps(after, family_id) {
       if not was_ready.has(step) { queue(edit tx, step.holder_id, :can_begin) }
     }
 
     // Someone who has yet to answer an earlier suggestion isn't told again.
-    for id in asked(after, family_id) {
-      if not was_asked.has(id) { queue(edit tx, id, :suggested) }
+    for id in with_suggestions(after, family_id) {
+      if not had_suggestion.has(id) { queue(edit tx, id, :suggested) }
     }
   }
 
@@ -115,7 +116,7 @@ fn ready_steps(db: State, family_id: Str) -> List<ReadyStep> {
 }
 
 // The siblings who have a suggestion to answer.
-fn asked(db: State, family_id: Str) -> Set<Text> {
+fn with_suggestions(db: State, family_id: Str) -> Set<Text> {
   round = contents(db.rounds.get(family_id) else return Set())
   suggested_for =
     Map.of(round.suggestions, it => ((it.opening.need_id, it.opening.step_id), it.sharer_id))

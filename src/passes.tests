@@ -28,7 +28,7 @@ fn release(sibling: TestClient, id: Str) {
 }
 
 // Who has the step, and who is said to have passed on it.
-fn standing(sibling: TestClient, id: Str) -> (Text, Text) {
+fn who_has_and_passed(sibling: TestClient, id: Str) -> (Text, Text) {
   (who_has(sibling, id), sibling.send(Server.needs.one(id)).steps[0].passed_by.join(", "))
 }
 
@@ -36,9 +36,9 @@ test "a pass outlasts someone else accepting the step and handing it back" {
   with_need(insurance(), (maya, noor, theo, id) => {
     pass(noor, id)
     accept(theo, id)
-    expect standing(maya, id) == ("Theo has", "")
+    expect who_has_and_passed(maya, id) == ("Theo has", "")
     release(theo, id)
-    expect standing(maya, id) == ("Maya?", "Noor, Theo")
+    expect who_has_and_passed(maya, id) == ("Maya?", "Noor, Theo")
   })
 }
 
@@ -49,14 +49,14 @@ test "a step that everyone has passed on needs a volunteer, and does again if th
     release(theo, id)
     pass(maya, id)
     for sibling in [copy maya, copy noor, copy theo] {
-      expect standing(sibling, id) == ("nobody", "Noor, Theo, Maya")
+      expect who_has_and_passed(sibling, id) == ("nobody", "Noor, Theo, Maya")
       expect sibling.send(Server.my_share.share()).unclaimed.size == 1
     }
 
     take_step(noor, id, 0)
-    expect standing(maya, id) == ("Noor has", "")
+    expect who_has_and_passed(maya, id) == ("Noor has", "")
     release(noor, id)
-    expect standing(maya, id) == ("nobody", "Noor, Theo, Maya")
+    expect who_has_and_passed(maya, id) == ("nobody", "Noor, Theo, Maya")
   })
 }
 
@@ -66,7 +66,7 @@ test "handing a step back and being released both count as passes that last" {
     release(noor, id)
     accept(theo, id)
     release(maya, id)
-    expect standing(maya, id) == ("Maya?", "Noor, Theo")
+    expect who_has_and_passed(maya, id) == ("Maya?", "Noor, Theo")
   })
 }
 
@@ -80,7 +80,7 @@ test "a pass outlasts the step's holder going, which isn't a pass itself" {
       maya.send(Server.leaving.remove(id_of(theo)))
     }
 
-    expect standing(maya, id) == ("Maya?", "Noor")
+    expect who_has_and_passed(maya, id) == ("Maya?", "Noor")
   })
 }
 
@@ -89,12 +89,12 @@ test "a pass outlasts finishing in other minutes, a restart and reopening" {
     pass(noor, id)
     accept(theo, id)
     theo.send(Server.steps.finish(seen(theo, id, 0), 45, ""))
-    expect standing(maya, id) == ("Theo did", "")
+    expect who_has_and_passed(maya, id) == ("Theo did", "")
     kill()
     start([])
     theo.send(Server.steps.reopen(seen(theo, id, 0)))
     release(theo, id)
-    expect standing(maya, id) == ("Maya?", "Noor, Theo")
+    expect who_has_and_passed(maya, id) == ("Maya?", "Noor, Theo")
   })
 }
 
@@ -104,7 +104,7 @@ test "passes are forgotten when the step's holder edits it" {
     accept(theo, id)
     edit_need(theo, id, typed => { typed.tasks[0].minutes = 40 })
     release(theo, id)
-    expect standing(maya, id) == ("Noor?", "Theo")
+    expect who_has_and_passed(maya, id) == ("Noor?", "Theo")
   })
 }
 
@@ -118,7 +118,7 @@ test "a pass outlasts an edit to the rest of the need" {
     })
 
     release(theo, id)
-    expect standing(maya, id) == ("Maya?", "Noor, Theo")
+    expect who_has_and_passed(maya, id) == ("Maya?", "Noor, Theo")
   })
 }
 
@@ -130,7 +130,7 @@ test "an in-person step that everyone nearby has passed on isn't suggested for a
     pass(maya, id)
     accept(noor, id)
     release(noor, id)
-    expect standing(maya, id) == ("nobody", "Maya, Noor")
+    expect who_has_and_passed(maya, id) == ("nobody", "Maya, Noor")
   })
 }
 

@@ -6,7 +6,7 @@ import ./rows { contents }
 import ./sharing { Opening, Sharer, Suggestion }
 import ./state { Round, State }
 
-pub fn asks_nobody_to_travel(db: State, family_id: Str) -> Bool {
+pub fn suggests_no_trip(db: State, family_id: Str) -> Bool {
   open_steps(db, family_id).all(((step, suggestion)) => {
     sharer_id = suggestion?.sharer_id else return true
     step.task.place is :anywhere or db.siblings.get(sharer_id)?.lives == :nearby
@@ -55,7 +55,7 @@ pub fn has_true_totals(db: State, family_id: Str) -> Bool {
 
 // Each suggestion names someone who could take the step, and whose running total was the lowest of
 // all who could. It names nobody only if nobody could.
-pub fn asks_the_lightest(db: State, family_id: Str) -> Bool {
+pub fn suggests_the_lightest(db: State, family_id: Str) -> Bool {
   round = saved_round(db, family_id)
   var running = copy round.sharers
   for Suggestion { opening, sharer_id } in round.suggestions {

@@ -233,7 +233,7 @@ pub fn has_only_live_notices(need: Need) -> Bool {
 
 // Whoever is still in the family has a loss for each step that the user has just taken from them.
 // A loss names its step by an id, which another rule keeps distinct.
-pub fn records_losses(
+pub fn saves_losses(
   after: State,
   user: Str,
   key: (Text, Text),
@@ -323,7 +323,7 @@ pub spec fn changes_lawfully(before: State, after: State, user: Str) -> Bool {
     (was, now) = (before.needs.row(key), after.needs.row(key))
     identical(was, now)
       or (is_lawful(user, organizes(before, user, key.0), steps_in(was), steps_in(now))
-        and records_losses(after, user, key, was, now))
+        and saves_losses(after, user, key, was, now))
   }
 }
 

@@ -16,14 +16,14 @@ pub data Opening {
   passed_by: List<Text>,
 }
 
-// `sharer_id` is none if nobody can be asked.
+// `sharer_id` is none if nobody could take the step.
 pub data Suggestion { opening: Opening, sharer_id: Text? }
 
 // Returns a suggestion for each opening, in the order that they were made.
 pub fn share_out(sharers: [Sharer], openings: [Opening]) -> List<Suggestion> {
   claim is_shared_fairly(sharers, openings, result)
 
-  // Nobody is asked to come from far away, or asked again after saying no.
+  // No step is suggested for someone who is too far away, or who has passed on it.
   claim every suggestion in result {
     if suggestion.sharer_id is some(id) {
       not suggestion.opening.passed_by.has(id) and any sharer in sharers {
@@ -83,7 +83,7 @@ fn lightest(sharers: [Sharer], totals: [Int], opening: Opening) -> Text? {
       }
     }
 
-    if not may_be_asked(sharer, opening) { continue }
+    if not is_eligible(sharer, opening) { continue }
     if best is some(rival)
         and (totals[rival], sharers[rival].is_nearby) <= (totals[i], sharer.is_nearby) {
       continue
@@ -95,7 +95,7 @@ fn lightest(sharers: [Sharer], totals: [Int], opening: Opening) -> Text? {
   sharers[try best].id
 }
 
-pub fn may_be_asked(sharer: Sharer, opening: Opening) -> Bool {
+pub fn is_eligible(sharer: Sharer, opening: Opening) -> Bool {
   (opening.place is :anywhere or sharer.is_nearby) and not opening.passed_by.has(sharer.id)
 }
 

@@ -5,7 +5,7 @@ import server/private_rows { Private }
 import server/saved_state
 import server/store
 import ./appearing
-import ./asking
+import ./eligibility
 import ./fairness
 import ./need { Need, Title }
 import ./nudges
@@ -157,8 +157,8 @@ pub State is saved_state.Stored {
 
       // These say what `check_suggestions` checks, and also cover ties and the order of the steps.
       proved require fairness.keeps_rounds_right(before, after)
-      proof asking.stays_valid(before, after)
-      proved require if asking.is_valid(before) { asking.is_valid(after) }
+      proof eligibility.stays_valid(before, after)
+      proved require if eligibility.is_valid(before) { eligibility.is_valid(after) }
     }
   }
 
@@ -420,7 +420,7 @@ fn check_losses(before: State, after: State, edit tx: saved_state.Tx) {
   losers_told = tx.keeps_rule(
     "a step that someone else takes away is saved as a loss",
     after.needs.all_changes(before.needs, (key, was, now) => {
-      rules.records_losses(after, user, key, was, now)
+      rules.saves_losses(after, user, key, was, now)
     }),
   )
   proved require losers_told
@@ -462,7 +462,7 @@ fn check_suggestions(before: State, after: State, edit tx: saved_state.Tx) {
   changed = rows.changed_families(before, after)
   tx.guard_rule(
     "an in-person step is never suggested for a distant sibling",
-    changed.all(id => round_rules.asks_nobody_to_travel(after, id)),
+    changed.all(id => round_rules.suggests_no_trip(after, id)),
   )
 
   tx.guard_rule(
@@ -477,6 +477,6 @@ fn check_suggestions(before: State, after: State, edit tx: saved_state.Tx) {
 
   tx.guard_rule(
     "a step is suggested for the lowest total that could take it",
-    changed.all(id => round_rules.asks_the_lightest(after, id)),
+    changed.all(id => round_rules.suggests_the_lightest(after, id)),
   )
 }

@@ -96,10 +96,10 @@ export mutation release(user: User, edit db: State, edit tx: Tx, seen: Seen<Step
   saved = access.need(db, viewer, need_id)
   released =
     change_step(edit db, viewer, seen, (edit need, at) => release_as(viewer, edit need, at))
-  losses.record(edit db, edit tx, viewer, need_id, saved, saved.steps[released], :released)
+  losses.save(edit db, edit tx, viewer, need_id, saved, saved.steps[released], :released)
   rounds.renew(edit db, viewer)
 
-  proof losses.release_is_recorded(old db, db, viewer, need_id, released)
+  proof losses.release_saves_its_loss(old db, db, viewer, need_id, released)
 }
 
 fn release_as(viewer: Viewer, edit need: Need, at: Size) {

@@ -5,12 +5,12 @@ import ./layout { Shell }
 
 view JoinScreen(code: Text) at "/join/{code}" in Shell {
   live invitation = await Server.joining.invitation(code)
-  live standing = await Server.joining.my_standing()
+  live membership = await Server.joining.my_standing()
 
   <title>"Join your family"</title>
   <div class="card stack lone">
     <h1>"{@invitation.organizer} is organizing help for {@invitation.father}"</h1>
-    if @standing is :in_family {
+    if @membership is :in_family {
       <p>"You're already in a family, and can only be in one at a time."</p>
       <a class="button" href="/family">"See your family"</a>
     } else {

@@ -27,7 +27,7 @@ pub view Doorway(children: view()) in Layout { <main class="flow narrow">childre
 // Goes around the screens that need one.
 pub view Shell(children: view()) in Layout {
   live name = await Server.account.my_name()
-  live standing = await Server.joining.my_standing()
+  live membership = await Server.joining.my_standing()
 
   // Shows what the rest of the family has done meanwhile.
   task live { await Server.follow_changes() }
@@ -35,7 +35,7 @@ pub view Shell(children: view()) in Layout {
   <div class="shell">
     <header>
       <a class="brand" href="/"><Icon name={icons.house_heart}/>"The Far Sibling's Share"</a>
-      if @standing is :in_family { <Sections/> }
+      if @membership is :in_family { <Sections/> }
       <a class="row account-link" href="/account" aria-label="Your account">
         <Avatar name={@name}/>
         <span class="wide-only">{@name}</span>
@@ -68,9 +68,9 @@ view Sections() {
 
 // Goes around the screens that need a family, and stands in for them until there is one.
 pub view InFamily(children: view()) in Shell {
-  live standing = await Server.joining.my_standing()
+  live membership = await Server.joining.my_standing()
 
-  match @standing {
+  match @membership {
     :alone => <StartFamily/>
     :waiting(invitation) => <Waiting invitation={invitation}/>
     :in_family => children()

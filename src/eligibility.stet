@@ -1,4 +1,4 @@
-// Proves that nobody is ever asked to do a step that they couldn't take. State.rules keeps this
+// Proves that a step is never suggested for someone who couldn't take it. State.rules keeps this
 // true of the saved rows, and cards.stet carries it to the screens.
 import ./fairness { is_about, suggestions_of }
 import ./need { Need, Step }
@@ -9,11 +9,11 @@ pub spec fn is_valid(db: State) -> Bool {
   opaque
   (every key: (Text, Text) { rules.has_distinct_ids(rules.steps_in(db.needs.row(key))) })
     and every family_id: Text {
-      db.families.row(family_id) is none or asks_only_the_able(db, family_id)
+      db.families.row(family_id) is none or suggests_only_the_able(db, family_id)
     }
 }
 
-pub spec fn asks_only_the_able(db: State, family_id: Str) -> Bool {
+pub spec fn suggests_only_the_able(db: State, family_id: Str) -> Bool {
   is_within_reach(db, family_id) and every need_id: Text {
     every step in rules.steps_in(db.needs.row((family_id, need_id))) {
       every made in suggestions_of(db, family_id) {
@@ -59,30 +59,32 @@ pub proof fn stays_valid(before: State, after: State) {
 
   prove every family_id: Text {
     if is_valid(before) and after.families.row(family_id) is not none {
-      asks_only_the_able(after, family_id)
+      suggests_only_the_able(after, family_id)
     }
   } by {
     if fairness.is_fresh(after, family_id) {
-      fresh_round_asks_the_able(after, family_id)
+      fresh_round_suggests_the_able(after, family_id)
     } else {
-      kept_round_asks_the_able(before, after, family_id)
+      kept_round_suggests_the_able(before, after, family_id)
     }
   }
 }
 
-proof fn fresh_round_asks_the_able(db: State, family_id: Str) {
+proof fn fresh_round_suggests_the_able(db: State, family_id: Str) {
   require fairness.is_fresh(db, family_id)
   require every key: (Text, Text) { rules.has_distinct_ids(rules.steps_in(db.needs.row(key))) }
-  claim asks_only_the_able(db, family_id)
+  claim suggests_only_the_able(db, family_id)
 
   prove every siblings: List<(Text, Sibling)>, needs: List<(Text, Need)> {
-    if fairness.is_made_from(db, family_id, siblings, needs) { asks_only_the_able(db, family_id) }
+    if fairness.is_made_from(db, family_id, siblings, needs) {
+      suggests_only_the_able(db, family_id)
+    }
   } by {
-    right_round_asks_the_able(db, family_id, siblings, needs)
+    right_round_suggests_the_able(db, family_id, siblings, needs)
   }
 }
 
-proof fn right_round_asks_the_able(
+proof fn right_round_suggests_the_able(
   db: State,
   family_id: Str,
   siblings: [(Text, Sibling)],
@@ -90,7 +92,7 @@ proof fn right_round_asks_the_able(
 ) {
   require fairness.is_made_from(db, family_id, siblings, needs)
   require every key: (Text, Text) { rules.has_distinct_ids(rules.steps_in(db.needs.row(key))) }
-  claim asks_only_the_able(db, family_id)
+  claim suggests_only_the_able(db, family_id)
 
   prove every made in suggestions_of(db, family_id) { fairness.open_steps(needs).has(made.opening) }
   prove every opening in fairness.open_steps(needs) {
@@ -109,8 +111,8 @@ proof fn right_round_asks_the_able(
   }
 }
 
-proof fn kept_round_asks_the_able(before: State, after: State, family_id: Str) {
+proof fn kept_round_suggests_the_able(before: State, after: State, family_id: Str) {
   require fairness.needs_no_new_round(before, after, family_id)
-  require asks_only_the_able(before, family_id)
-  claim asks_only_the_able(after, family_id)
+  require suggests_only_the_able(before, family_id)
+  claim suggests_only_the_able(after, family_id)
 }
