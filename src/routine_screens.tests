@@ -269,3 +269,24 @@ test "with the longest words that are allowed, the routines and their forms fit 
     expect too_wide == []
   })
 }
+
+test "Cancel leaves each of the four forms, and forgets what was typed" {
+  with_groceries((maya, _, _, routine_id) => {
+    id = maya.send(Server.needs.add(furnace()))
+    forms: List<(Text, Text, Text)> = [
+      ("/new", "", "/needs"),
+      ("/needs/{id}/edit", "Furnace", "/needs/{id}"),
+      ("/routines/new", "", "/needs?show=routines"),
+      ("/routines/{routine_id}/edit", "Groceries", "/needs?show=routines"),
+    ]
+
+    (path, title, back_to) = forms[each(0..forms.size)]
+    tab = maya.open_tab(path)
+    tab.type("What does he need?", "Gutters")
+    wait(5s)
+    tab.click("Cancel")
+    expect tab.address() == back_to
+    tab.visit(path)
+    expect tab.value("What does he need?") == title and not tab.screen().contains("Gutters")
+  })
+}

@@ -1,21 +1,19 @@
-// The fields for a need and its steps, which the forms for needs and for routines share.
+// The fields for a need and its steps, and the footer, which the forms for needs and for routines
+// share.
 import editing { Draft }
 import icons { Icon }
+import router
 import extra/sortable { Move, Sortable }
+import ../../src/cards { StepCard }
 import ../../src/need { Note, Task }
 import ../../src/planning { Plan }
 import ../../src/sharing { Place }
 import ./layout { Field }
-import ./wording { PlaceIcon, place_name, span }
+import ./wording { PlaceIcon, place_name, span, status_text }
 
-// `locks` says why a step can't be changed, by its id. Those in `finished_ids` are drawn first,
-// and can't be moved. `on.remove` is given a removed step's id.
-pub view PlanFields(
-  edit plan: Draft<Plan>,
-  locks: Map<Int, Text> = Map(),
-  finished_ids: List<Int> = [],
-  on.remove: Int,
-) {
+// `locked` has the need's steps that can't be changed, in its order. `on.remove` is given a removed
+// step's id.
+pub view PlanFields(edit plan: Draft<Plan>, locked: List<StepCard> = [], on.remove: Int) {
   <div class="card stack">
     <div class="heading-fields">
       <Field
@@ -28,12 +26,7 @@ pub view PlanFields(
     </div>
     <NotesField notes={edit @plan.notes}/>
   </div>
-  <StepList
-    tasks={edit @plan.tasks}
-    locks={locks}
-    finished_ids={finished_ids}
-    on.remove={on.remove(value)}
-  />
+  <StepList tasks={edit @plan.tasks} locked={locked} on.remove={on.remove(value)}/>
 }
 
 pub view NotesField(edit notes: Draft<Note>) {
@@ -44,6 +37,21 @@ pub view NotesField(edit notes: Draft<Note>) {
   </div>
 }
 
+pub view FormFooter(save: Str, back_to: Href) {
+  <footer>
+    <button
+      type="button"
+      on.click={
+        form.reset()
+        router.return_to(back_to)
+      }
+    >
+      "Cancel"
+    </button>
+    <button class="primary">{save}</button>
+  </footer>
+}
+
 // What a blank form starts with.
 pub fn add_first_step(edit tasks: Draft<List<Task>>) {
   edit first = tasks.add()
@@ -52,15 +60,25 @@ pub fn add_first_step(edit tasks: Draft<List<Task>>) {
   first.place.set(:anywhere)
 }
 
-pub view StepList(
-  edit tasks: Draft<List<Task>>,
-  locks: Map<Int, Text> = Map(),
-  finished_ids: List<Int> = [],
-  on.remove: Int,
-) {
-  live ids = @tasks.map(row => row.id.value() else 0)
-  live fixed_ids = finished_ids.filter(id => @ids.has(id))
-  live movable_ids = @ids.filter(id => not finished_ids.has(id))
+// Where a step is among the finished ones, if it's finished.
+fn finished_place(id: Int, locked: [StepCard]) -> Size? {
+  locked.find_where(step => step.terms.task.id == id and step.status is :done(_, _, _))
+}
+
+// The finished steps come first, in the order that they were done, even if one was moved here
+// before someone finished it. The rest keep the draft's order.
+fn sort_key(row: Draft<Task>, locked: [StepCard]) -> Size {
+  finished_place(row.id.value() else 0, locked) else locked.size
+}
+
+// Puts the draft's steps in the order that they're drawn. Only call this on saving. Any sooner, it
+// would race with the form's merging of other people's changes.
+pub fn sort_as_drawn(edit tasks: Draft<List<Task>>, locked: [StepCard]) {
+  tasks.sort_by(row => sort_key(row, locked))
+}
+
+pub view StepList(edit tasks: Draft<List<Task>>, locked: List<StepCard> = [], on.remove: Int) {
+  live ids = @tasks.sorted_by(row => sort_key(row, locked)).map(row => row.id.value() else 0)
 
   fn add_step() {
     id = Random.below(1 << 50)
@@ -76,9 +94,7 @@ pub view StepList(
     @tasks.retain(row => row.id.value() != id)
   }
 
-  fn position(id: Int) -> Size? { @ids.find(id) }
-
-  fn number_of(id: Int) -> Int { ((@fixed_ids + @movable_ids).find(id) else 0) + 1 }
+  fn position(id: Int) -> Size? { @tasks.find_where(row => row.id.value() == id) }
 
   fn move_step(move: Move<Int>) {
     moved = @tasks.remove(position(move.id) else return)
@@ -91,19 +107,34 @@ pub view StepList(
       "Split the arranging from the showing up. Each call, form or bill is a step that someone far away can take."
     </p>
   </hgroup>
-  if not @fixed_ids.is_empty() {
+  <StepOrder ids={@ids} locked={locked} on.move={move_step(value)}>
+    view fields(id, number) {
+      at = position(id) else return
+      <StepFields
+        row={edit @tasks[at]}
+        number={number}
+        lock={why_locked(id, locked)}
+        on.remove={remove_step(id)}
+      />
+    }
+  </StepOrder>
+  <div class="row">
+    <button type="button" on.click={add_step()}><Icon name={icons.plus}/>"Add a step"</button>
+    <output class="end muted">{split(@tasks)}</output>
+  </div>
+}
+
+// A Sortable can't hold a row still, so the finished steps are a plain list above it. `fields` is
+// given a step's id and its number.
+view StepOrder(ids: [Int], locked: [StepCard], fields: view(Int, Int), on.move: Move<Int>) {
+  live finished_ids = ids.filter(id => finished_place(id, locked) is not none)
+  live movable_ids = ids.filter(id => not @finished_ids.has(id))
+
+  fn number_of(id: Int) -> Int { (ids.find(id) else 0) + 1 }
+
+  if not @finished_ids.is_empty() {
     <ul class="finished-steps" aria-label="Finished steps">
-      for id in @fixed_ids key id {
-        at = position(id) else continue
-        <li>
-          <StepFields
-            row={edit @tasks[at]}
-            number={number_of(id)}
-            lock={locks.get(id)}
-            on.remove={remove_step(id)}
-          />
-        </li>
-      }
+      for id in @finished_ids key id { <li>fields(id, number_of(id))</li> }
     </ul>
   }
   <Sortable
@@ -113,22 +144,14 @@ pub view StepList(
     name={id => "step {number_of(id)}"}
     label="Steps"
     by_handle_only={true}
-    on.move={move_step(value)}
+    on.move={on.move(value)}
   >
-    view row(id) {
-      at = position(id) else return
-      <StepFields
-        row={edit @tasks[at]}
-        number={number_of(id)}
-        lock={locks.get(id)}
-        on.remove={remove_step(id)}
-      />
-    }
+    view row(id) { fields(id, number_of(id)) }
   </Sortable>
-  <div class="row">
-    <button type="button" on.click={add_step()}><Icon name={icons.plus}/>"Add a step"</button>
-    <output class="end muted">{split(@tasks)}</output>
-  </div>
+}
+
+fn why_locked(id: Int, locked: [StepCard]) -> Text? {
+  status_text((try locked.first_where(step => step.terms.task.id == id)).status)
 }
 
 fn split(rows: Draft<List<Task>>) -> Text {

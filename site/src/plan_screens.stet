@@ -6,9 +6,8 @@ import widgets/dialog
 import ../../src/needs
 import ../../src/planning { Plan }
 import ./layout { InFamily }
-import ./plan_fields { PlanFields, add_first_step }
+import ./plan_fields { FormFooter, PlanFields, add_first_step, sort_as_drawn }
 import ./templates { Template }
-import ./wording { status_text }
 
 view NewNeedScreen() at "/new" in InFamily {
   var draft = Draft<Plan>.blank().preset((edit plan) => add_first_step(edit plan.tasks))
@@ -47,18 +46,7 @@ view NewNeedScreen() at "/new" in InFamily {
     </div>
     <PlanFields plan={edit @draft}/>
     <drafts.Autosave name="new need"/>
-    <footer>
-      <button
-        type="button"
-        on.click={
-          form.reset()
-          router.return_to("/needs")
-        }
-      >
-        "Cancel"
-      </button>
-      <button class="primary">"Add and share out"</button>
-    </footer>
+    <FormFooter save="Add and share out" back_to="/needs"/>
   </form>
 }
 
@@ -66,8 +54,6 @@ view EditNeedScreen(id: Text) at "/needs/{id}/edit" in InFamily {
   live plan = await Server.needs.plan(id)
   live need = await Server.needs.one(id)
   live locked = @need.steps.filter(step => step.is_locked)
-  live finished_ids =
-    @need.steps.filter(step => step.status is :done(_, _, _)).map(step => step.terms.task.id)
   var draft = Draft.of(@plan)
 
   // The draft also lacks, for a moment, a step that someone else has just added.
@@ -91,41 +77,19 @@ view EditNeedScreen(id: Text) at "/needs/{id}/edit" in InFamily {
     }
   }
 
-  // That's how they're drawn, even if one was moved here before someone finished it.
-  fn put_finished_steps_first() {
-    ids = copy @finished_ids
-    @draft.tasks.sort_by(row => ids.find_where(it => it == row.id.value()) else ids.size)
-  }
-
   <title>"Edit {@plan.title}"</title>
   <form
     class="plan"
     edits={edit @draft}
     key={id}
     on.submit={
-      put_finished_steps_first()
+      sort_as_drawn(edit @draft.tasks, @locked)
       await Server.needs.revise(id, form)
       router.return_to("/needs/{id}")
     }
   >
     <h1>"Edit this need"</h1>
-    <PlanFields
-      plan={edit @draft}
-      locks={Map.of(@locked, step => (step.terms.task.id, status_text(step.status)))}
-      finished_ids={@finished_ids}
-      on.remove={@removed_ids.push(value)}
-    />
-    <footer>
-      <button
-        type="button"
-        on.click={
-          form.reset()
-          router.return_to("/needs/{id}")
-        }
-      >
-        "Cancel"
-      </button>
-      <button class="primary">"Save"</button>
-    </footer>
+    <PlanFields plan={edit @draft} locked={@locked} on.remove={@removed_ids.push(value)}/>
+    <FormFooter save="Save" back_to="/needs/{id}"/>
   </form>
 }

@@ -7,7 +7,7 @@ import ../../src/planning { Plan }
 import ../../src/routine { RoutinePlan, Unit }
 import ../../src/routines
 import ./layout { Field, InFamily }
-import ./plan_fields { NotesField, StepList, add_first_step }
+import ./plan_fields { FormFooter, NotesField, StepList, add_first_step }
 
 view NewRoutineScreen() at "/routines/new" in InFamily {
   <NewRoutineForm source={none} came_from="/needs?show=routines"/>
@@ -47,18 +47,7 @@ view NewRoutineForm(source: Plan?, came_from: Href) {
     <h1>"Add a routine"</h1>
     <RoutineFields plan={edit @draft} date_label="First date"/>
     <drafts.Autosave name="new routine"/>
-    <footer>
-      <button
-        type="button"
-        on.click={
-          form.reset()
-          router.return_to(came_from)
-        }
-      >
-        "Cancel"
-      </button>
-      <button class="primary">"Save the routine"</button>
-    </footer>
+    <FormFooter save="Save the routine" back_to={came_from}/>
   </form>
 }
 
@@ -81,18 +70,7 @@ view EditRoutineScreen(id: Text) at "/routines/{id}/edit" in InFamily {
       <p>"The needs that it has already put on the list stay as they are."</p>
     </hgroup>
     <RoutineFields plan={edit @draft} date_label="Next date"/>
-    <footer>
-      <button
-        type="button"
-        on.click={
-          form.reset()
-          router.return_to("/needs?show=routines")
-        }
-      >
-        "Cancel"
-      </button>
-      <button class="primary">"Save"</button>
-    </footer>
+    <FormFooter save="Save" back_to="/needs?show=routines"/>
   </form>
 }
 
