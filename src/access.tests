@@ -148,7 +148,7 @@ test "a family can't tell what someone who has left now calls himself" with scen
   )
 }
 
-// A search takes half a minute, so this tries four of the 128 seeds. To try them all, make `seed` a
+// Each search is slow, so this tries four of the 128 seeds. To try them all, make `seed` a
 // parameter of the test, as a `request_search.Seed`. It can't replay a mailed code, so
 // reset/set_password is left to reset.tests.
 test "no request breaks a rule or panics" with scenarios {
@@ -158,21 +158,17 @@ test "no request breaks a rule or panics" with scenarios {
 }
 
 // The search sends the set-up's requests again once it has ended. So this leaves things where those
-// that undo something will work a second time.
+// that undo something will work a second time. Even one more query in a set-up can change which
+// routes these four seeds reach, so after editing one, read the test's "not tested" notes.
 fn set_up_for_search(name: Str) -> Customer {
   family = set_up_family(name)
   (organizer, sibling) = (copy family.people[0], copy family.people[1])
   need_id = sibling.send(Server.needs.add(furnace()))
-  for action in [StepAction.volunteer, :finish, :reopen, :finish] {
-    sibling.send(call_for(action, sibling, seen(sibling, need_id, 0)))
-  }
-
-  for action in [StepAction.volunteer, :release, :volunteer] {
-    sibling.send(call_for(action, sibling, seen(sibling, need_id, 1)))
-  }
-
+  finish_twice(sibling, need_id, 0)
+  take_twice(sibling, need_id, 1)
   restless = admitted(organizer, "restless-{name}", :far)
-  for is_removed in [true, false] { leave_and_return(restless, organizer, is_removed) }
+  restless_id = id_of(restless)
+  for is_removed in [true, false] { leave_and_return(restless, restless_id, organizer, is_removed) }
 
   only_child = founder("only-{name}")
   only_child.send(Server.leaving.close())
@@ -197,25 +193,19 @@ fn use_routines(sibling: TestClient, name: Str) {
   sibling.send(Server.routines.stop(routine_seen(sibling, stopped)))
 }
 
-// This leaves the first step done and the second accepted, so the search can send these again.
-fn redo_chore(sibling: TestClient, name: Str) {
-  id = sibling.send(Server.needs.add(plan("{name}'s forms", [
-    ("Fill in", 1, :anywhere), ("Send", 1, :anywhere),
-  ])))
-  for (action, at) in [
-    (StepAction.volunteer, 1),
-    (:release, 1),
-    (:volunteer, 1),
-    (:volunteer, 0),
-    (:finish, 0),
-    (:reopen, 0),
-    (:finish, 0),
-  ] {
-    sibling.send(call_for(action, sibling, seen(sibling, id, at)))
-  }
+// These two end with the step done, or accepted, so the search can send Reopen or Release again.
+fn finish_twice(sibling: TestClient, need_id: Str, at: Size) {
+  press_each(sibling, need_id, at, [:volunteer, :finish, :reopen, :finish])
+}
 
-  sibling.send(Server.steps.undo(seen(sibling, id, 0), 1))
-  finish_step(sibling, id, 0)
+fn take_twice(sibling: TestClient, need_id: Str, at: Size) {
+  press_each(sibling, need_id, at, [:volunteer, :release, :volunteer])
+}
+
+fn press_each(sibling: TestClient, need_id: Str, at: Size, actions: [StepAction]) {
+  for action in actions {
+    sibling.send(call_for(action, sibling, seen(sibling, need_id, at)))
+  }
 }
 
 // This is called for each of two families, on one server.
@@ -229,7 +219,12 @@ fn set_up_family(name: Str) -> Customer {
   newcomer.send(Server.joining.ask(invitation_code(organizer)))
   newcomer.send(Server.joining.withdraw())
   newcomer.send(Server.joining.ask(invitation_code(organizer)))
-  redo_chore(organizer, name)
+  forms = plan("{name}'s forms", [("Fill in", 1, :anywhere), ("Send", 1, :anywhere)])
+  forms_id = organizer.send(Server.needs.add(forms))
+  take_twice(organizer, forms_id, 1)
+  finish_twice(organizer, forms_id, 0)
+  organizer.send(Server.steps.undo(seen(organizer, forms_id, 0), 1))
+  finish_step(organizer, forms_id, 0)
   need_id = sibling.send(Server.needs.add(furnace()))
   _ = sibling.send(Server.needs.revise(need_id, Edit.of(furnace(), Plan {
     ..furnace(),
@@ -237,11 +232,8 @@ fn set_up_family(name: Str) -> Customer {
     due: time.Date.parse("2027-03-05"),
   })))
 
-  for action in [StepAction.accept, :finish, :reopen, :release] {
-    sibling.send(call_for(action, sibling, seen(sibling, need_id, 0)))
-  }
-
-  sibling.send(call_for(:pass, sibling, seen(sibling, need_id, 1)))
+  press_each(sibling, need_id, 0, [:accept, :finish, :reopen, :release])
+  press_each(sibling, need_id, 1, [:pass])
   take_step(organizer, need_id, 2)
   set_date(sibling, need_id, "2027-03-04")
   organizer.send(Server.notices.acknowledge(need_id, details_seen(organizer, need_id)))

@@ -55,14 +55,14 @@ pub fn admitted(organizer: TestClient, name: Str, lives: Lives) -> TestClient {
   newcomer
 }
 
-// The sibling leaves or is removed, and is then let in again.
+// The sibling, who has this id, leaves or is removed, and is then let in again.
 pub fn leave_and_return(
   sibling: TestClient,
+  id: Str,
   organizer: TestClient,
   is_removed: Bool,
   lives: Lives = :far,
 ) {
-  id = id_of(sibling)
   if is_removed {
     organizer.send(Server.leaving.remove(id))
   } else {

@@ -82,7 +82,7 @@ test "everyone else is told of each step that was called off, until they leave" 
     ]
 
     expect losses_of(maya) == []
-    leave_and_return(theo, maya, is_removed: each(true, false))
+    leave_and_return(theo, id_of(theo), maya, is_removed: each(true, false))
     expect losses_of(theo) == [] and losses_of(noor).size == 1
   })
 }
@@ -254,7 +254,7 @@ fn make_move(
       _ = memory.lost.remove(at)
     }
     :go(is_removed) => if id_of(actor) != id_of(organizer) {
-      leave_and_return(actor, organizer, is_removed)
+      leave_and_return(actor, id_of(actor), organizer, is_removed)
       memory.lost.clear()
     }
   }

@@ -291,7 +291,7 @@ fn make_move(move: Move, mover: TestClient, organizer: TestClient, id: Str) -> B
     }
     :got_it => mover.send(Server.notices.acknowledge(id, details_seen(mover, id)))
     :go => if id_of(mover) != id_of(organizer) {
-      leave_and_return(mover, organizer, is_removed: false)
+      leave_and_return(mover, id_of(mover), organizer, is_removed: false)
     }
 
     // Any sooner would remove the need, or end the history too often.

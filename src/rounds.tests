@@ -224,12 +224,12 @@ fn make_move(
     :move_house(lives) => organizer.send(Server.families.set_lives(id_of(actor), lives))
     :leave_and_return(is_removed) => {
       if id_of(actor) == id_of(organizer) {
-        expect leave_and_return(actor, organizer, is_removed) fails e
+        expect leave_and_return(actor, id_of(actor), organizer, is_removed) fails e
           and e.message == "Make someone else the organizer before you leave."
         return :suggestions_kept
       }
 
-      leave_and_return(actor, organizer, is_removed, lives: :nearby)
+      leave_and_return(actor, id_of(actor), organizer, is_removed, lives: :nearby)
     }
     :restart => {
       kill()
