@@ -12,74 +12,83 @@ The app has a few words of its own:
 
 The app shares out the in-person steps first, among those who live nearby, and then the remote ones, among everyone. Each time it takes the needs by their dates, soonest first, and then those with no date, oldest first. A step is suggested for the sibling with the lowest **running total** who hasn't passed on it. That total is their tally plus what has been suggested for them so far. A tie goes to a distant sibling, and then to whoever joined first. If nobody could take a step, everyone is shown that it needs a volunteer.
 
-    stet run --watch    # serves it at http://127.0.0.1:8081, and prints the mail that it would send
-    stet test           # checks the code and runs its tests
-    stet prove          # proves the claims
+Each sibling sees which of their steps can begin. Anyone can **volunteer** for a step that nobody has accepted, or press **I did this** if they've already done it. An accepted step can be handed back, or **released** by the organizer, and a whole need can be **called off**. If someone else changes a need's title, notes or date around your step, you're shown a **notice**. If they release your step or call its need off, you're shown a **loss**. NOTES.md has the rest of the rules.
 
-Create an account with the code that's printed, start a list, and send your siblings the link on the Family screen. It needs Node 22.15 or later, and some tests need Chromium and Python 3. NOTES.md has the rules in full.
+## Trying it
+You need Stet, and Node 22.15 or later. Start the server in this folder, and wait until it says "Open http://127.0.0.1:8081":
+
+    stet run --watch
+
+It saves its data in data/, and prints its mail in place of sending it. Use a different browser, or browser profile, for each of the three siblings.
+
+1. As Maya, open http://127.0.0.1:8081 and press **Create an account**. Enter maya@example.com, the name Maya and the password `a-password`, and press **Join**. The server prints a code such as `3pza-zt39-cguh`. Enter that, and press **Join** again.
+2. Choose **Near him**, and press **Start the list**. Go to **Family**, and press **Copy link**.
+3. As Noor, open that link, create an account in the same way, and press **Ask to join**. On Maya's Family screen, press **Let in as far away**. Then do the same for Theo.
+4. As Maya, go to **Your share**, and press **Add a need**. Press **A repair**, which fills in four steps, and then **Add and share out**.
+
+The need's screen now shows who each step is suggested for:
+
+| Step | Minutes | Where | Suggested for | Why |
+|-|-|-|-|-|
+| Call around for three quotes | 45 | From anywhere | Noor | She and Theo are tied at 0, and she joined first. |
+| Book the visit | 15 | From anywhere | Theo | He has 0, Noor has 45 and Maya has 120. |
+| Let the technician in | 120 | In person | Maya | She's the only one nearby. This step is shared out first. |
+| Pay the bill and file the warranty | 20 | From anywhere | Theo | He has 15, which is still the lowest. |
+
+Each sibling finds their own suggestions on **Your share**, with the reason, and can **Accept** or **Pass**. **Balance** shows the running totals at each turn.
 
 ## What's proved, and what's only tested
 
-A rule that's *proved* holds for every input. One that's *checked on every save* is tested as the server runs, and a change that breaks it isn't saved. Unless a rule says otherwise, its proof covers every change that the server can make, including those that routines make by themselves and any that's added later.
+### Proved
+These hold for every input, and `stet prove` shows it.
 
-All the proofs share these limits:
-- They stop at what the server sends. The page and the mail are only tested, and that includes the page's sending back what it showed.
-- They trust Stet's store and sign-in, and the store's giving out ids in order and never twice. They say nothing of data that an earlier build saved.
-- They would also hold of a server that refused every request, or saved nothing. That each button works is only tested.
+- Each step is suggested for the lowest running total among those who could take it, in the order and with the ties described above. Every change either shares the steps out again in that way, or moves nobody's running total.
+- No step is suggested for someone who is too far away, has passed on it or is outside the family.
+- A pass lasts until its step is edited, and a step lists only those who passed on it, handed it back or were released from it.
+- Only something that you do yourself can make a step yours. Nobody else can then edit it or finish it, and only the organizer can take it away.
+- Nothing moves or removes a finished step, short of deleting the whole list.
+- The steps that you're told you can begin are exactly your accepted ones whose earlier steps are done.
+- "I did this" works only on an open step that can begin. It finishes that step in your name, and changes no other.
+- Call off deletes a need only if the page says that no step was finished when it asked.
+- If someone else changes the title, notes or date around your unfinished step, you have a notice, unless they've put those back as they were. If they take your step away while you're in the family, you get a loss. You're sent your own of each, and nobody else's.
+- Accept, Volunteer, "I did this", Call off and a notice's "Got it" work only if you saw the need's present title, notes and date. Skip and Stop work only if you saw the routine as it is.
+- Only the organizer lets someone in, removes someone else, says who lives nearby or is sent the Family screen's link to join. Nobody sets another's name or turns off their mail.
+- Only a family's siblings change its needs, suggestions and routines, except that a routine moves on by itself and adds its needs.
+- A family's needs, routines, losses and suggestions make no difference to what the queries in src/privacy.stet tell someone in no family.
+- On a need's steps, someone who has left keeps the name that they had then, unless they're let in again.
+- Each of a routine's dates goes on the list at most once. A routine only adds needs, whose steps are all open.
 
-### Suggestions
-- **Each step is suggested for the lowest running total among those who could take it.** A tie goes to a distant sibling, and then to whoever joined first. It's proved that every change either shares the steps out again in this way, from the true totals, or moves nobody's running total. Keeping the order of joining is checked on every save. The totals on the screens are only tested, and so is the tally when the clock is set back.
-- **In-person steps are shared out first.** Each kind goes by its need's date, and the older need wins a tie. This is proved, but the order on the screens is only tested.
-- **Nobody is suggested a step that they couldn't take,** because they're far away and it's in person, they've passed on it, or they're outside the family. This is proved of what's saved, and of what's sent for the Needs screen, a need and your own suggestions. For Balance's table, only the part about distance is proved. That those screens leave nothing out is only tested.
-- **A pass lasts until the step's wording, minutes or place is edited,** which clears them all. A step lists only those who passed on it, handed it back or were released from it, once each and in order. Handing back always counts as a pass, and leaving never does. All that is proved. It's only tested that Pass saves one, that it works only on your own suggestion, and that the screen shows every name.
+The proofs stop at what the server sends. They trust Stet's store and sign-in, and say nothing of data that an earlier build saved. They would also hold of a server that refused every request.
 
-### Duties
-- **A step becomes your duty only when you accept it.** It's proved that only something you do yourself can make it yours, and that nobody else can then reword it, change its minutes or place, or finish it. Which of your buttons can make it yours is only tested.
-- **Only you or the organizer can take your step away, and nobody else can erase one that you've finished.** This is proved, with one exception: the organizer can delete the whole list. It's only tested that everyone else has to have left before that, and that leaving frees all of your unfinished steps.
-- **You're shown which of your accepted steps can begin.** It's proved that those are exactly the ones whose earlier steps are all done, and that the rest are shown as waiting. That each is listed once is only tested. It's checked on every save that steps are done in order, and that a need that's called off has none left to do.
-- **"I did this" happens whole or not at all, in your name, and counts once.** It's proved that when it works, the step was open, could begin, and was as you saw it. That step is then done in your name, with your minutes and note. It keeps its passes and counts toward the tally, and no other step changes. Cancelling, lost replies, crashes and two people pressing together are only tested. So is leaving the other suggestions alone when the step was suggested for you and took its estimate.
-- **Finished steps stay in the order that they were done.** It's proved that no change moves or removes a finished step, short of deleting the whole list. That the form can't move one is only tested.
-- **Undo puts back the minutes that a step had before Mark done.** This is only tested, since the page remembers them. That the step keeps its passes is proved.
-- **Call off never deletes a need unless its question said so.** It's proved that it deletes the need exactly when the page says that no step was finished as it asked, and works only if the title, notes and date are as they were then. The question's wording is only tested, and so is being refused for any other change in which steps are finished.
-- **You're shown when someone else changes a need's title, notes or date around your unfinished step.**
-  - It's proved that their change gives you a notice, or keeps the one that you have, unless the values are back as that notice had them. Your share and the need's screen are sent your notices, and nobody else's. Accept, Volunteer, "I did this" and "Got it" work only if you saw the present values.
-  - It's proved that Accept and Volunteer remove your notice in that need, so that the next goes by what you've just agreed to. A step's other buttons keep it while you have a step to do there.
-  - It's checked on every save that you have at most one notice in a need, and that it goes with your last step or the last difference.
-  - What your own edit does to a notice is only tested, and so is removing it with "Got it".
-- **You're shown when someone else releases your step or calls it off.** The code calls that a *loss*.
-  - It's proved that any change which takes your unfinished step, while you're in the family, saves a loss with the step's wording, the need's title and which of the two happened. Nobody else can remove it while you stay, and your own doing never gives you one. Your share is sent all of yours, and nobody else's.
-  - It's checked on every save that your losses go when you leave.
-  - It's only tested that you get no loss for a step that you still have, that they're listed in order, and that of your own buttons only "Got it" and taking the step again clear one.
+### Checked on every save
+These aren't proved, but the server refuses to save a change that breaks one.
 
-### The family
-- **Only the organizer lets someone in, removes someone else or says who lives nearby.** This is proved, and so is that nobody sets another's name or turns off their mail. That the organizer is one of the siblings is checked on every save, and when a new release starts.
-- **Only a family's siblings change its needs, suggestions and routines.** This is proved, with one exception: a routine can move on to a later date and add its needs, which are then shared out. That only a sibling can skip a next date that hasn't passed is checked on every save.
-- **Nobody outside a family can tell what the father needs.** For someone in no family, it's proved that the needs, routines, losses and suggestions make no difference to anything that they can ask to see. That covers the queries listed in src/privacy.stet, which today are all those about a family. For another family's sibling, it's proved that only their own family's are opened for them, and the whole replies are only tested. Replies to changes are only tested too, and timing isn't looked at.
-- **Only the organizer's Family screen is sent the link to join, and who is waiting.** This is proved.
-- **Someone who has left keeps the name that they had then,** unless they're let in again. This is proved of the name on a step and its passes, on the Needs screen and a need's own. Other places are only tested, such as notes, finished needs, refusals and requests to join.
-- **One account's requests to join cause at most one mail to a family in 24 hours.** This is only tested. As with any mail, the same one can arrive twice if the server dies just as it's sent.
+- The organizer is one of the siblings, and the siblings keep the order that they joined in.
+- Steps are done in order, and a need that's called off has none left to do.
+- A notice goes with its sibling's last step or the last difference, and their losses go when they leave.
+- A routine's need appears only when it's due, and never while three of its others are under way. Only a sibling can skip a date that hasn't passed.
+- No change gives a family more than 50 needs under way, or more than 20 routines.
 
-### Routines
-- **Each of a routine's dates goes on the list at most once.** This is proved, whatever the clock says.
-- **A routine makes nothing anyone's duty, and never edits or removes a need.** It's proved that it only adds needs, each with the routine's title, notes and steps, all open and with no passes. It's checked on every save that one appears only when it's due, and never while three of that routine's are under way.
-- **While the server runs, no due date is forgotten.** This is mostly only tested: counting the dates and the needs under way, waking on time, which dates are dropped, and showing what's held up. Two helpers are proved, but not that their answers are followed. One picks the earliest due date that has room, and the older routine on a tie. The other drops nothing until the next date has passed, and then stops at a date that's due.
-- **A stale screen can't skip or stop a routine, or undo an edit.** It's proved that Skip and Stop work only if the routine and its next date are as you saw them. Refusing a stale edit form is only tested, and so is which dates may be chosen.
+### Only tested
+Everything else is only tested, by `stet test`. These matter most:
 
-### Limits and tests
-The limits of 50 needs under way and 20 routines are checked on every save. Those on siblings and people waiting are only tested.
+- Each button works, and the page shows what it's sent and sends back what it showed. That includes Call off's question, the minutes that Undo puts back, and the totals on the screens.
+- The right people are mailed, and one account's requests to join cause at most one mail a day. A mail can arrive twice if the server dies just as it's sent.
+- Another family's sibling learns nothing from any reply, and no outsider does from the reply to a change. Timing isn't looked at.
+- Routines count their dates rightly, wake on time and show what's held up, and a stale form can't undo an edit to one.
+- Leaving frees all of your unfinished steps, only the last sibling can delete the list, and a family has at most 12 siblings and 12 people waiting.
+- Finished work counts once, even if a reply goes missing, the server crashes, its clock is set back or two people press together.
 
-src/rounds.tests, src/notices.tests, src/losses.tests and src/routine_histories.tests play random histories in which each button that's offered has to work, and compare the screens' data with plain models. Other tests use several people at once, stale screens, lost replies, restarts, a wrong clock, a mail relay that's down and a phone's width. Generated requests go to every route but the one that sets a password from a mailed link, which has a test of its own.
-
-Each call reads all of its family's needs, so it slows as their history grows. test/largest_family.py runs twelve siblings with 1,000 steps to do, 550 notices, 1,000 losses, 20 routines and 500 finished needs, where no call took more than a tenth of a second on our machine.
+The tests play random histories against plain models, and send generated requests to the routes. Some need Chromium and Python 3. Each call reads all of its family's needs, so it slows as their history grows. `stet test --scripts` also runs twelve siblings with 1,000 steps to do and 500 finished needs, where no call took more than a tenth of a second on our machine.
 
 ## Reading the code
-- src/sharing.stet decides who is asked, and src/rounds.stet feeds it.
-- src/need.stet, duties.stet and planning.stet say what can happen to a step. notices.stet says who is told when a need changes, and losses.stet when a step is taken away.
-- src/routine.stet counts a routine's dates, and appearing.stet puts them on the list. Each family has an alarm for when that's next needed, which every change keeps up to date.
-- src/state.stet has the tables and the rules that every save has to pass, and src/access.stet says who may see and do what. The files that src/routes.stet lists export what the page calls.
-- src/fairness.stet says what a right round is, src/eligibility.stet proves that no step is suggested for someone who couldn't take it, and src/privacy.stet proves what outsiders can't tell. None of them runs.
+- src/sharing.stet decides who each step is suggested for, and src/rounds.stet feeds it.
+- src/need.stet, duties.stet and planning.stet say what can happen to a step. notices.stet raises and drops notices, losses.stet saves losses, and nudges.stet sends the mail.
+- src/routine.stet counts a routine's dates, and appearing.stet puts them on the list.
+- src/access.stet says who may see and do what. The files that src/routes.stet lists export what the page calls.
+- src/state.stet has the tables, and the rules that every save has to pass, by subject. Their checks are in rules.stet, round_rules.stet and routine_rules.stet.
+- src/fairness.stet, eligibility.stet and privacy.stet are only for the proofs, and never run.
 - site/src/ is the page, which starts in app.stet. It uses Stet's own look, tables, sortable list, tabs, menus, dialogs and toasts. The bars are drawn by hand, since Stet has no part for charts. The edit form's finished steps are a plain list above the sortable one, which can't hold a row still. The routines are a plain list and not a data table, since there are at most 20, in one order, each with a sentence and buttons.
-- After changing a saved type, run `stet accept`.
 
 ## Putting it online
 Stet's pages are experimental. The server starts with no settings, but nobody can create an account until it can send mail. To try a built server on your own machine, set SMTP=log, which prints the mail.
