@@ -154,7 +154,7 @@ pub proof fn calling_off_saves_its_losses(
   spec was = before.needs.row(key)
   spec now = after.needs.row(key)
 
-  require rules.steps_in(now) == rules.steps_in(was).filter(step => step.is_done())
+  require every step in rules.steps_in(now) { step.is_done() and rules.steps_in(was).has(step) }
   require if was is some(saved) and rules.has_distinct_ids(rules.steps_in(was)) {
     every step in rules.steps_in(was) {
       is_saved(after, viewer, need_id, contents(saved), step, :called_off)

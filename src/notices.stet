@@ -34,6 +34,12 @@ pub fn after_edit(was: Need, now: Need, editor: Str) -> Need {
     .filter(id => id != editor and not was.notices.any(it => it.sibling_id == id))
     .map(id => Notice { sibling_id: id, earlier: before, known: before })
   notices = (kept + raised).filter(it => it.earlier != after or it.known != after)
+  prove every step in now.steps {
+    if step.progress is :accepted(by) and (by != editor or before == after) {
+      rules.is_told(by, was, Need { ..now, notices })
+    }
+  }
+
   after_step_change(Need { ..now, notices })
 }
 
@@ -41,7 +47,9 @@ pub fn after_edit(was: Need, now: Need, editor: Str) -> Need {
 // duty.
 pub fn after_step_change(take need: Need) -> Need {
   claim identical(result, Need { ..need, notices: result.notices })
-  claim rules.keeps_notices(need, result)
+  claim every was: Need {
+    if rules.keeps_notices(was, need) { rules.keeps_notices(was, result) }
+  }
 
   Need { ..need, notices: need.notices.filter(it => need.has_duty(it.sibling_id)) }
 }
