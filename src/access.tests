@@ -168,7 +168,9 @@ fn set_up_for_search(name: Str) -> Customer {
   take_twice(sibling, need_id, 1)
   restless = admitted(organizer, "restless-{name}", :far)
   restless_id = id_of(restless)
-  for is_removed in [true, false] { leave_and_return(restless, restless_id, organizer, is_removed) }
+  for is_removed in [true, false] {
+    leave_and_return(restless, restless_id, organizer, is_removed)
+  }
 
   only_child = founder("only-{name}")
   only_child.send(Server.leaving.close())
