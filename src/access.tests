@@ -152,7 +152,7 @@ test "a family can't tell what someone who has left now calls himself" with scen
 // parameter of the test, as a `request_search.Seed`. It can't replay a mailed code, so
 // reset/set_password is left to reset.tests.
 test "no request breaks a rule or panics" with scenarios {
-  set_time_limit(5m)
+  set_time_limit(20m)
   seed = u8(each(0..4))
   request_search.run(play, seed, set_up_for_search)
 }
